@@ -1,0 +1,56 @@
+// These tests run the real main on a simulated machine.
+import server/scenarios { CommandResult, read_file, read_file_bytes, run_command, start_command }
+
+const five = "a\nb\nc\nd\ne\n"
+
+// Runs a test's commands on a machine whose file `in` has five records.
+fn with_tool(scene: fn()) {
+  scenarios.run(main, autostart: false, files: [("in", five)], scene)
+}
+
+fn refusal(exit_code: Int, message: Str) -> CommandResult {
+  CommandResult { exit_code, stderr: "fairshuffle: {message}\n" }
+}
+
+// People keep seeds to repeat their experiments, so these orders must never change.
+test "a seed has one order, wherever the records come from and go" with scenarios {
+  with_tool(() => {
+    shuffled = "e\na\nb\nc\nd\n"
+    expect run_command("in --seed 1") == CommandResult { stdout: shuffled }
+    expect run_command("--seed 1", input: five) == CommandResult { stdout: shuffled }
+    expect run_command("- --seed 1", input: five) == CommandResult { stdout: shuffled }
+    expect run_command("in --seed 2").stdout != shuffled
+
+    expect run_command("in --seed 1 --out in") == CommandResult {}
+    expect read_file("in") == shuffled
+  })
+}
+
+test "a record is any bytes, and the last is given a newline" with scenarios {
+  with_tool(() => {
+    expect run_command("-s 1", input: "") == CommandResult {}
+    expect run_command("-s 1", input: "\n\n") == CommandResult { stdout: "\n\n" }
+    expect run_command("-s 1", input: "a") == CommandResult { stdout: "a\n" }
+
+    odd: List<u8> = [0xef, 0xbb, 0xbf, 0, 0xff, '\r', '\n']
+    expect run_command("-s 1 -o out", input: odd) == CommandResult {}
+    expect read_file_bytes("out") == odd
+  })
+}
+
+test "a missing input or seed is refused" with scenarios {
+  with_tool(() => {
+    expect run_command("x -s 1 -o out") == refusal(1, "\"x\": no such file or folder")
+    expect read_file("out") is none
+    expect run_command("in").exit_code == 2
+    expect run_command("in --seed=-1").exit_code == 2
+  })
+}
+
+test "a reader that goes away ends the tool with 141" with scenarios {
+  with_tool(() => {
+    process = start_command("in -s 1")
+    process.close_output()
+    expect process.wait_for_exit(1m) == 141
+  })
+}

@@ -1,0 +1,12 @@
+#!/bin/sh
+# Runs the built program, $PROGRAM, on real files and pipes. It starts in an empty folder.
+set -eu
+export LC_ALL=C
+
+seq 300000 > in
+
+# The output has the input's records in another order, which a pipe doesn't change.
+"$PROGRAM" in --seed 7 --out out
+sort -n out | cmp - in
+if cmp -s in out; then echo "the records weren't shuffled"; exit 1; fi
+cat in | "$PROGRAM" --seed 7 | cmp - out
