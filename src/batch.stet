@@ -1,6 +1,6 @@
 // Shuffles records that fit in memory.
-import masks
 import random
+import ./lines
 
 // Offsets are 32 bits, which halves the index. It's no limit on the input, since a larger pile is
 // scattered again.
@@ -34,29 +34,9 @@ pub fn Batch.write<E>(edit self, add: fn([u8]) fails E) {
   @written = @order.size
 }
 
-// Tests 64 bytes at a time, since records are often too short for a search each to pay.
-simd fn find_records(bytes: [u8]) -> List<Span> {
-  require bytes.size <= max_bytes
-
-  var spans = List<Span>(), start: u32 = 0, at: Size = 0
-  while at + 64 <= bytes.size {
-    var newlines = masks.bitmask_x64(k => bytes[at + k] == '\n')
-    while newlines != 0 {
-      end = u32(at + masks.first_set_bit(newlines) + 1)
-      spans.push(Span { start, end })
-      start = end
-      newlines = masks.clear_first_set_bit(newlines)
-    }
-
-    at += 64
-  }
-
-  for last in at..bytes.size {
-    if bytes[last] == '\n' {
-      spans.push(Span { start, end: u32(last + 1) })
-      start = u32(last + 1)
-    }
-  }
-
+fn find_records(bytes: [u8]) -> List<Span> {
+  var spans = List<Span>()
+  spans.reserve_exact(lines.count(bytes))
+  _ = lines.each_span(bytes, (start, end) => spans.push(Span { start: u32(start), end: u32(end) }))
   spans
 }

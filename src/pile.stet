@@ -1,0 +1,50 @@
+// A temporary file that records are added to, and that's later read back.
+import file_changes
+import io
+import ./source { Source }
+
+// The file has no name, so its space is freed when the pile is dropped or the program is killed.
+pub type Pile {
+  file: io.File,
+  buffer: List<u8>,
+  buffer_limit: Size,
+  pub readonly size: Size = 0,  // It counts the bytes that are still in the buffer.
+  pub readonly records: Size = 0,
+}
+
+pub fn Pile.new(folder: Path, buffer_limit: Size) -> Pile {
+  var buffer = List<u8>()
+  buffer.reserve_exact(buffer_limit)
+  Pile { file: file_changes.create_unnamed(folder), buffer, buffer_limit }
+}
+
+pub inline fn Pile.add(edit self, record: [u8]) {
+  if @buffer.size + record.size > @buffer_limit { @flush() }
+  if record.size > @buffer_limit { @file.write_at(@size, record) } else { @buffer.extend(record) }
+  @size += record.size
+  @records += 1
+}
+
+// Writes what's buffered, and gives back the buffer's memory. Call it before any read.
+pub fn Pile.finish(edit self) {
+  @flush()
+  @buffer = []
+  @buffer_limit = 0
+}
+
+fn Pile.flush(edit self) {
+  @file.write_at(@size - @buffer.size, @buffer)
+  @buffer.clear()
+}
+
+pub fn Pile.read_all(self) -> List<u8> {
+  require @buffer.is_empty()
+
+  @file.read_exact(0, @size) else fail @file.error(:changed)
+}
+
+pub fn Pile.source(self) -> Source {
+  require @buffer.is_empty()
+
+  Source.new(@file.reader())
+}

@@ -1,0 +1,18 @@
+import io
+import system { FakeDisk }
+
+with Fs, Disk, FileInfo, FileControl = FakeDisk.new()
+
+test "a pile gives back what was added, whatever its buffer" (lengths: List<u8>, limit: u8) {
+  records = List.filled_by(lengths.size, i => "{"{i},".repeat(lengths[i] % 30)}\n")
+  var pile = Pile.new(".", limit)
+  for record in records {
+    pile.add(record)
+    expect pile.buffer.size <= limit
+  }
+
+  pile.finish()
+  expect pile.read_all() == records.join("").bytes
+  expect pile.records == records.size
+  expect io.list_names(".").is_empty()
+}

@@ -1,0 +1,45 @@
+import io
+import system { FakeDisk }
+
+with Fs, Disk, FileInfo, FileControl = FakeDisk.new(), Stdin = system.FakeStdin.new("")
+
+type Window = Int where 1 <= it <= 40
+
+fn source_of(text: Str) -> Source {
+  Fs.files["in"] = copy text.bytes
+  Source.new(io.reader("in"))
+}
+
+fn records_of(take source: Source, window: Window) -> List<Text> {
+  var records = List<Text>()
+  source.each_record(window, record => records.push(record.utf8_lossy()))
+  records
+}
+
+test "each record comes whole, whatever the window and however far it has looked ahead" (
+  lengths: List<u8>,
+  window: Window,
+  lookahead: u8,
+  is_unfinished: Bool,
+) {
+  var records = List.filled_by(lengths.size, i => "{"{i},".repeat(lengths[i] % 30)}\n")
+  var text = records.join("")
+  if is_unfinished {
+    text.add("last")
+    records.push("last\n")
+  }
+
+  var source = source_of(text)
+  expect source.take_all_if(lookahead, (_, _) => false) is none
+  expect records_of(source, window) == records
+}
+
+test "an input is taken whole only if it's under the limit with its last newline" {
+  text = each("a\nb\n", "a\nb")
+  var small = source_of(text)
+  expect small.take_all_if(5, (bytes, records) => bytes == 4 and records == 2) == "a\nb\n".bytes
+
+  var large = source_of(text)
+  expect large.take_all_if(4, (_, _) => true) is none
+  expect records_of(large, 1) == ["a\n", "b\n"]
+}
