@@ -15,11 +15,14 @@ const lookahead = 16
 // Some records in their shuffled order, and how many of them have been written.
 pub type Batch { bytes: List<u8>, order: List<Span>, written: Size = 0 }
 
+// The memory that a batch of this size takes, with its index.
+pub fn cost(bytes: Size, records: Size) -> Int { bytes + 8 * records }
+
 // `bytes` has to be whole records, each with its newline.
-pub fn Batch.shuffled(take bytes: List<u8>, edit rng: random.Rng) -> Batch {
+pub fn Batch.shuffled(take bytes: List<u8>, seed: u64) -> Batch {
   require bytes.size <= max_bytes
 
-  var order = find_records(bytes)
+  var order = find_records(bytes), rng = random.new(seed)
   rng.shuffle(edit order)
   Batch { bytes, order }
 }

@@ -8,9 +8,9 @@ fn written(take batch: Batch) -> List<u8> {
 
 test "a batch is the plain shuffle of its lines" (lengths: List<u8>, seed: u64) {
   var lines = List.filled_by(lengths.size, i => "{"{i},".repeat(lengths[i] % 40)}\n")
-  var rng = random.new(seed), plain_rng = random.new(seed)
-  batch = Batch.shuffled(copy lines.join("").bytes, edit rng)
+  batch = Batch.shuffled(copy lines.join("").bytes, seed)
 
-  plain_rng.shuffle(edit lines)
+  var rng = random.new(seed)
+  rng.shuffle(edit lines)
   expect written(batch) == lines.join("").bytes
 }

@@ -1,27 +1,56 @@
 // The command line of fairshuffle, and where its output goes.
 import cli
 import io
-import random
-import ./batch { Batch }
+import settings
+import ./plan { Budget, Plan }
+import ./shuffle { Settings, Shuffle }
+import ./source { Source }
 
-// Shuffles the lines of a file.
+// Shuffles the lines of a file, which may be far larger than memory.
 data Options {
-  file: cli.FileOrDash?,  // what to shuffle, or else standard input
-  seed: u64,              // the same seed and settings give the same order
-  out: cli.File?,         // the file to write, or else standard output
+  file: cli.FileOrDash?,                         // what to shuffle, or else standard input
+  seed: u64,                                     // the same seed and settings give the same order
+  memory: Memory = Memory { bytes: 256 << 20 },  // the budget, such as 64M or 2G
+  out: cli.File?,                                // the file to write, or else standard output
+  temp_dir: cli.File?,                           // where the piles go, or else $TMPDIR or /tmp
 }
 
 Options is cli.Cli {
-  file as "FILE", seed as "-s --seed N", out as "-o --out PATH"
+  file as "FILE",
+  seed as "-s --seed N",
+  memory as "-m --memory SIZE",
+  out as "-o --out PATH",
+  temp_dir as "-T --temp-dir DIR"
+}
+
+data Memory { bytes: Budget }
+
+Memory is Shown {
+  fn text(self) -> Text {
+    if @bytes % (1 << 20) == 0 { "{@bytes >> 20}M" } else { "{@bytes}" }
+  }
+}
+
+Memory is FromText {
+  misfit = "must be a size of 64K or more, such as 500M"
+
+  fn read(text: Str) -> Memory? {
+    Memory { bytes: try Budget.of(try settings.SizeBase.binary.parse_size(text)) }
+  }
 }
 
 fn run(options: Options) {
-  var bytes = io.reader_or_stdin(options.file?.path()).read_all(batch.max_bytes - 1)
-  if bytes.last() is some(last) and last != '\n' { bytes.push('\n') }
+  chosen = Settings {
+    plan: Plan.new(options.memory.bytes),
+    temp_folder: options.temp_dir?.path() else io.temp_folder(),
+  }
 
-  var rng = random.new(options.seed)
-  var shuffled = Batch.shuffled(bytes, edit rng)
-  io.save_or_print(options.out?.path(), add => shuffled.write(add))
+  // The output is opened first, so that a wrong path is reported before the long read.
+  io.save_or_print(options.out?.path(), add => {
+    input = Source.new(io.reader_or_stdin(options.file?.path()))
+    var shuffle = Shuffle.new(input, options.seed, chosen)
+    shuffle.write(add)
+  })
 }
 
 fn main() -> u8 {

@@ -1,5 +1,8 @@
 // These tests run the real main on a simulated machine.
-import server/scenarios { CommandResult, read_file, read_file_bytes, run_command, start_command }
+import io
+import server/scenarios {
+  main_host, write_file, CommandResult, read_file, read_file_bytes, run_command, start_command,
+}
 
 const five = "a\nb\nc\nd\ne\n"
 
@@ -35,6 +38,30 @@ test "a record is any bytes, and the last is given a newline" with scenarios {
     odd: List<u8> = [0xef, 0xbb, 0xbf, 0, 0xff, '\r', '\n']
     expect run_command("-s 1 -o out", input: odd) == CommandResult {}
     expect read_file_bytes("out") == odd
+  })
+}
+
+// More than the smallest budget holds.
+fn numbers() -> Text { List.filled_by(10_000, n => "{n}\n").join("") }
+
+test "an input that's over the budget has one order too, and leaves no piles" with scenarios {
+  with_tool(() => {
+    write_file("big", numbers())
+    write_file("piles/other", "")
+    result = run_command("big -s 1 -m 64K -T piles")
+    expect result.stdout.lines().first_items(4) == ["7087", "9891", "7696", "7935"]
+    expect result.stdout.lines().sorted() == numbers().lines().sorted()
+    expect run_command("-s 1 -m 64K -T piles", input: numbers()) == result
+    expect main_host().run_function(() => io.list_names("piles")) == ["other"]
+
+    expect run_command("big -s 1 -m 64K -T x") == refusal(1, "\"x\": no such file or folder")
+  })
+}
+
+test "a budget has to be a size of 64K or more" with scenarios {
+  with_tool(() => {
+    expect run_command("in -s 1 -m {each("512", "65535", "lots")}")
+      == refusal(2, "--memory must be a size of 64K or more, such as 500M (see --help)")
   })
 }
 

@@ -10,3 +10,10 @@ seq 300000 > in
 sort -n out | cmp - in
 if cmp -s in out; then echo "the records weren't shuffled"; exit 1; fi
 cat in | "$PROGRAM" --seed 7 | cmp - out
+
+# The same holds in piles of piles, which leave nothing behind.
+mkdir piles
+"$PROGRAM" in --seed 7 --memory 64K --temp-dir piles --out out
+sort -n out | cmp - in
+cat in | TMPDIR=piles "$PROGRAM" --seed 7 --memory 64K | cmp - out
+rmdir piles

@@ -1,0 +1,52 @@
+// Divides the memory budget. The order depends on `room` and `max_piles`, so a change to either
+// changes what every saved seed gives.
+import ./batch
+
+pub type Budget = Int where it >= 64 * 1024
+
+// A scatter keeps a file open for each pile, and scatters nest. This many leaves room for several
+// levels under the usual limit of 1,024 open files.
+pub type PileCount = Int where 2 <= it <= 128
+
+const min_pile_buffer = 1024
+const max_pile_buffer = 64 * 1024
+const max_window = 256 * 1024
+
+pub data Plan {
+  room: Size,    // The most that a batch may take, with its index.
+  window: Size,  // How much a scatter reads at a time.
+  max_piles: PileCount,
+  pile_buffer: Size,
+} where 1 <= room <= batch.max_bytes, window >= 1
+
+pub fn Plan.new(budget: Budget) -> Plan {
+  // The first scatter may begin with `room` bytes that it read in the hope that they were all.
+  claim result.room + result.max_piles * result.pile_buffer <= budget
+  claim result.window <= result.room
+
+  buffers = min(budget / 4, 128 * max_pile_buffer)
+  max_piles = min(buffers / min_pile_buffer, 128)
+  Plan {
+    room: min(budget - buffers, batch.max_bytes),
+    window: min(budget / 4, max_window),
+    max_piles,
+    pile_buffer: buffers / max_piles,
+  }
+}
+
+// How many piles to scatter a pile among, if it would take `cost` bytes as a batch. They're meant
+// to be well under `room`, so that chance seldom makes one too large.
+pub fn Plan.piles_for(self, cost: Int) -> PileCount {
+  require cost > @room
+
+  rooms = cost / @room
+  if rooms > @max_piles / 8 { @max_piles } else { 8 * rooms }
+}
+
+expect Plan.new(64 * 1024)
+  == Plan { room: 49_152, window: 16_384, max_piles: 16, pile_buffer: 1024 }
+
+expect Plan.new(256 << 20)
+  == Plan { room: 248 << 20, window: 256 << 10, max_piles: 128, pile_buffer: 64 << 10 }
+
+expect Plan.new(Int.max_value()).room == batch.max_bytes
