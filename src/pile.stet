@@ -1,6 +1,7 @@
 // A temporary file that records are added to, and that's later read back.
 import file_changes
 import io
+import ./record { Record }
 import ./source { Source }
 
 // The file has no name, so its space is freed when the pile is dropped or the program is killed.
@@ -18,10 +19,13 @@ pub fn Pile.new(folder: Path, buffer_limit: Size) -> Pile {
   Pile { file: file_changes.create_unnamed(folder), buffer, buffer_limit }
 }
 
-pub inline fn Pile.add(edit self, record: [u8]) {
-  if @buffer.size + record.size > @buffer_limit { @flush() }
-  if record.size > @buffer_limit { @file.write_at(@size, record) } else { @buffer.extend(record) }
-  @size += record.size
+pub inline fn Pile.add(edit self, record: Record) {
+  record.each_piece(piece => {
+    if @buffer.size + piece.size > @buffer_limit { @flush() }
+    if piece.size > @buffer_limit { @file.write_at(@size, piece) } else { @buffer.extend(piece) }
+    @size += piece.size
+  })
+
   @records += 1
 }
 
@@ -41,6 +45,13 @@ pub fn Pile.read_all(self) -> List<u8> {
   require @buffer.is_empty()
 
   @file.read_exact(0, @size) else fail @file.error(:changed)
+}
+
+// Passes the pile's bytes to `add` as they are, however many there are.
+pub fn Pile.write<E>(self, add: fn([u8]) fails E | io.Error) {
+  require @buffer.is_empty()
+
+  @file.read_with(add)
 }
 
 pub fn Pile.source(self) -> Source {

@@ -7,7 +7,7 @@ test "a pile gives back what was added, whatever its buffer" (lengths: List<u8>,
   records = List.filled_by(lengths.size, i => "{"{i},".repeat(lengths[i] % 30)}\n")
   var pile = Pile.new(".", limit)
   for record in records {
-    pile.add(record)
+    pile.add(:held(record))
     expect pile.buffer.size <= limit
   }
 

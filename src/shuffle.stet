@@ -1,6 +1,7 @@
 // Shuffles more records than memory holds. Each record goes to a pile that's chosen at random, each
 // pile is shuffled in the same way, and the piles are joined. No record is treated differently from
 // any other, so every order is equally likely (Rao, 1961, and Sandelius, 1962).
+import io
 import random
 import ./batch { Batch }
 import ./pile { Pile }
@@ -29,7 +30,7 @@ pub fn Shuffle.new(take input: Source, seed: u64, settings: Settings) -> Shuffle
 }
 
 // Passes the records to `add`, in their shuffled order.
-pub fn Shuffle.write<E>(edit self, add: fn([u8]) fails E) {
+pub fn Shuffle.write<E>(edit self, add: fn([u8]) fails E | io.Error) {
   loop {
     if edit @current is some(current) { current.write(add) }
     @current = none  // Its memory is needed for the next pile.
@@ -38,7 +39,7 @@ pub fn Shuffle.write<E>(edit self, add: fn([u8]) fails E) {
     if @settings.fits(pile.size, pile.records) {
       @current = Batch.shuffled(pile.read_all(), seed)
     } else if pile.records == 1 {
-      pile.source().each_record(@settings.plan.window, add)
+      pile.write(add)
     } else {
       count = @settings.plan.piles_for(batch.cost(pile.size, pile.records))
       @waiting.append(scatter(pile.source(), count, seed, @settings))
@@ -58,7 +59,9 @@ fn scatter(take source: Source, count: PileCount, seed: u64, settings: Settings)
     seed: rng.next(),
   })
 
-  source.each_record(settings.plan.window, record => piles[rng.below(count)].pile.add(record))
+  source.each_record(settings.plan.window, settings.temp_folder, record => {
+    piles[rng.below(count)].pile.add(record)
+  })
 
   piles.retain(waiting => waiting.pile.records > 0)
   for edit waiting in piles { waiting.pile.finish() }

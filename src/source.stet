@@ -1,6 +1,8 @@
 // Reads the input or a pile in order, and holds only a window of it.
+import file_changes
 import io
 import ./lines
+import ./record { Record }
 
 pub type Source {
   reader: io.Reader,
@@ -24,17 +26,44 @@ pub fn Source.take_all_if(edit self, limit: Size, fits: fn(Size, Size) -> Bool) 
   }
 }
 
-// Calls `f` with each record, and reads `window` bytes at a time.
-pub fn Source.each_record<E>(take self, window: Size, f: fn([u8]) fails E | io.Error) {
+// Calls `f` with each record, and holds `window` bytes at a time. A longer record is stored in
+// `temp_folder` during its call.
+pub fn Source.each_record<E>(
+  take self,
+  window: Size,
+  temp_folder: Path,
+  f: fn(Record) fails E | io.Error,
+) {
   require window > 0
 
   var source = self
   loop {
-    source.fill(source.buffer.size + window)
+    source.fill(window)
     if source.buffer.is_empty() { return }
 
-    used = lines.each_span(source.buffer, (start, end) => f(source.buffer[start..end]))
-    source.buffer.remove_range(0, used)
+    if source.buffer.has('\n') {
+      used = lines.each_span(source.buffer, (start, end) => f(:held(source.buffer[start..end])))
+      source.buffer.remove_range(0, used)
+    } else {
+      file = file_changes.create_unnamed(temp_folder)
+      f(:stored(file, source.move_record_to(file, window)))
+    }
+  }
+}
+
+// Moves the next record to an empty file, and returns its size.
+fn Source.move_record_to(edit self, file: io.File, window: Size) -> Size {
+  var size: Size = 0
+  loop {
+    @fill(window)
+    if @buffer.is_empty() { panic("`fill` ends the last record with a newline") }
+
+    newline = @buffer.find('\n')
+    length = if newline is some(at) { at + 1 } else { @buffer.size }
+    file.write_at(size, @buffer[..length])
+    @buffer.remove_range(0, length)
+    size += length
+    if newline is not none { return size }
   }
 }
 

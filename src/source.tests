@@ -12,7 +12,13 @@ fn source_of(text: Str) -> Source {
 
 fn records_of(take source: Source, window: Window) -> List<Text> {
   var records = List<Text>()
-  source.each_record(window, record => records.push(record.utf8_lossy()))
+  source.each_record(window, ".", record => {
+    var bytes = List<u8>()
+    record.each_piece(piece => bytes.extend(piece))
+    if record is :stored(_, size) { expect size == bytes.size }
+    records.push(bytes.utf8_lossy())
+  })
+
   records
 }
 
@@ -42,4 +48,11 @@ test "an input is taken whole only if it's under the limit with its last newline
   var large = source_of(text)
   expect large.take_all_if(4, (_, _) => true) is none
   expect records_of(large, 1) == ["a\n", "b\n"]
+}
+
+test "only a record that's longer than the window is stored" {
+  var is_stored = List<Bool>()
+  source_of("a\nbcd\nefgh\ni")
+    .each_record(4, ".", record => is_stored.push(record is :stored(_, _)))
+  expect is_stored == [false, false, true, false]
 }

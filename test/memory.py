@@ -1,0 +1,58 @@
+#!/usr/bin/env python3
+"""Checks that the built program stays within its budget, on inputs that are many times larger."""
+import filecmp
+import os
+import subprocess
+
+BUDGET_MB = 16
+OVERHEAD_MB = 6  # The program itself, and its buffers for input and output.
+
+
+def peak_mb(pid):
+    # getrusage would count this script's memory too, which the child had before its exec.
+    with open(f"/proc/{pid}/status") as status:
+        return next(int(line.split()[1]) for line in status if line.startswith("VmHWM")) / 1024
+
+
+def shuffle(name, *options):
+    """Shuffles `in` from a file and from a pipe, and returns the output's records."""
+    command = [os.environ["PROGRAM"], "-s", "1", "-m", f"{BUDGET_MB}M", "-T", ".", *options]
+    size = os.path.getsize("in")
+    for source in ["file", "pipe"]:
+        cat = subprocess.Popen(["cat", "in"], stdout=subprocess.PIPE) if source == "pipe" else None
+        run = subprocess.Popen(
+            command if cat else command + ["in"], stdin=cat and cat.stdout, stdout=subprocess.PIPE
+        )
+        with open(source, "wb") as out:
+            # The program is still alive while more than a pipe holds is left to read.
+            while (left := size - out.tell() - 200_000) > 0:
+                piece = run.stdout.read(min(left, 1 << 20))
+                assert piece, f"{name}: the output is short"
+                out.write(piece)
+            peak = peak_mb(run.pid)
+            out.write(run.stdout.read())
+        assert run.wait() == 0 and (not cat or cat.wait() == 0), name
+        assert peak <= BUDGET_MB + OVERHEAD_MB, f"{name}, from a {source}: took {peak} MB"
+        print(f"{name}, from a {source}: {peak:.1f} MB")
+
+    assert filecmp.cmp("file", "pipe", shallow=False), f"{name}: a pipe changed the order"
+    with open("file", "rb") as out:
+        return out.readlines()
+
+
+def check(name, records):
+    with open("in", "wb") as file:
+        file.writelines(records)
+    assert sorted(shuffle(name)) == sorted(records), name
+
+
+if not os.path.exists("/proc/self/status"):
+    with open(os.environ["SKIP_FILE"], "w") as skip:
+        skip.write("there's no /proc to measure memory by")
+    raise SystemExit
+
+short = [b"%d\t%s\n" % (n, b"x" * (n % 150)) for n in range(1_000_000)]
+check("many records", short)
+check("records that only just fit", short[:130_000])
+check("empty records, whose index is larger than they are", [b"\n"] * 5_000_000)
+check("records larger than the budget", [b"a" * 40_000_000 + b"\n", *short[:999], b"b" * 40_000_000 + b"\n"])
