@@ -11,3 +11,13 @@ pub inline fn Record.each_piece<E>(self, f: fn([u8]) fails E | io.Error) {
     :stored(file, _) => file.read_with(f)
   }
 }
+
+// Returns a copy of some of the record's bytes.
+pub fn Record.read(self, start: Size, end: Size) -> List<u8> {
+  require start <= end
+
+  match self {
+    :held(bytes) => copy bytes[start..end]
+    :stored(file, _) => file.read_exact(start, end - start) else fail file.error(:changed)
+  }
+}

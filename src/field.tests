@@ -1,0 +1,69 @@
+import io
+import system { FakeDisk }
+
+with Fs, Disk, FileInfo, FileControl = FakeDisk.new()
+
+const salt = [u8(7); 16]
+
+fn file_of(name: Str, text: Str) -> io.File {
+  io.save("./{name}", text)
+  io.open("./{name}")
+}
+
+fn key_of(record: Str, number: FieldNumber) -> Str? {
+  key = try Field { number, separator: ',' }.find(record)
+  record[key.start..key.end]
+}
+
+expect key_of("a,b,c\n", 1) == "a"
+expect key_of("a,b,c\n", 2) == "b"
+expect key_of("a,b,c\r\n", 3) == "c"
+expect key_of("a,b,c\n", 4) is none
+expect key_of("a,,c\n", 2) == ""
+expect key_of("a,\n", 2) == ""
+expect key_of("\n", 1) == ""
+expect key_of("a\r,b\n", 1) == "a\r"
+expect key_of("a\n", Int.max_value()) is none
+
+table Symbol | text: Str {
+  letter     | "a"
+  other      | "b"
+  comma      | ","
+  cr         | "\r"
+}
+
+type SmallNumber = Int where 1 <= it <= 4
+
+test "a key is what splitting gives, whether its record is held or stored" (
+  symbols: List<Symbol>,
+  number: SmallNumber,
+) {
+  line = symbols.map(symbol => symbol.text).join("")
+  record = "{line}\n"
+  expect key_of(record, number) == line.trim_suffix("\r").split(',').get(number - 1)
+
+  field = Field { number, separator: ',' }
+  file = file_of("record", record)
+  expect field.find_in(:stored(file, record.size)) == field.find(record)
+  if field.find(record) is some(key) {
+    expect hash(:stored(file, record.size), key, salt) == hash(:held(record), key, salt)
+  }
+}
+
+test "a long key is found, hashed and compared to its last byte" {
+  size = each(block_size - 1, block_size, block_size + 1, 2 * block_size, 2 * block_size + 1)
+  field = Field { number: 2, separator: ',' }
+  key = "k".repeat(size)
+  text = "{"x".repeat(size)},{key},y\n"
+  file = file_of("record", text)
+  stored: Record = :stored(file, text.size)
+  place = Place { start: size + 1, end: 2 * size + 1 }
+  expect field.find_in(stored) == place
+
+  for (other_key, is_same) in [(key, true), ("{key[1..]}j", false), ("{key}k", false)] {
+    other = ",{other_key}\n"
+    other_place = Place { start: 1, end: 1 + other_key.size }
+    expect are_equal(stored, place, :held(other), other_place) == is_same
+    expect (hash(stored, place, salt) == hash(:held(other), other_place, salt)) == is_same
+  }
+}
