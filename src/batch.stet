@@ -1,13 +1,10 @@
 // Shuffles records that fit in memory.
 import random
-import ./lines
+import ./lines { Span }
 
 // Offsets are 32 bits, which halves the index. It's no limit on the input, since a larger pile is
 // scattered again.
 pub const max_bytes = (1 << 32) - 1
-
-// Where a record is among its batch's bytes. It includes the newline.
-data Span { start: u32, end: u32 }
 
 // How many records ahead to ask for memory that will be read at random.
 const lookahead = 16
@@ -31,7 +28,7 @@ pub fn Batch.shuffled(take bytes: List<u8>, seed: u64) -> Batch {
 pub fn Batch.write<E>(edit self, add: fn([u8]) fails E) {
   for at in @written..@order.size {
     if @order.get(at + lookahead) is some(soon) { @bytes.prefetch(soon.start) }
-    add(@bytes[@order[at].start..@order[at].end])
+    add(@order[at].of(@bytes))
   }
 
   @written = @order.size

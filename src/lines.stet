@@ -1,6 +1,11 @@
 // Finds the records among some bytes. A record is a line, with its newline.
 import masks
 
+// Where a record or a key is among some bytes.
+pub data Span { start: u32, end: u32 }
+
+pub inline fn Span.of(self, bytes: [u8]) -> [u8] { bytes[@start..@end] }
+
 // Calls `f` with the start and the end of each whole record, and returns where the last one ends.
 // It tests 64 bytes at a time, since records are often too short for a search each to pay.
 pub simd fn each_span<E>(bytes: [u8], f: fn(Size, Size) fails E) -> Size {
