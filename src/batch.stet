@@ -1,5 +1,7 @@
 // Shuffles records that fit in memory.
 import random
+import ./field { Field, MissingField }
+import ./groups { Groups }
 import ./lines { Span }
 
 // Offsets are 32 bits, which halves the index. It's no limit on the input, since a larger pile is
@@ -13,14 +15,23 @@ const lookahead = 16
 pub type Batch { bytes: List<u8>, order: List<Span>, written: Size = 0 }
 
 // The memory that a batch of this size takes, with its index.
-pub fn cost(bytes: Size, records: Size) -> Int { bytes + 8 * records }
+pub fn cost(bytes: Size, records: Size, group_by: Field?) -> Int {
+  bytes + records * if group_by is none { 8 } else { groups.bytes_per_record }
+}
 
 // `bytes` has to be whole records, each with its newline.
-pub fn Batch.shuffled(take bytes: List<u8>, seed: u64) -> Batch {
+pub fn Batch.shuffled(take bytes: List<u8>, group_by: Field?, seed: u64) -> Batch {
   require bytes.size <= max_bytes
 
   var order = find_records(bytes), rng = random.new(seed)
-  rng.shuffle(edit order)
+  if group_by is some(by) {
+    salt = field.new_salt(edit rng)
+    found = Groups.find(bytes, find_keys(bytes, order, by), salt)
+    order = found.shuffle(order, edit rng)
+  } else {
+    rng.shuffle(edit order)
+  }
+
   Batch { bytes, order }
 }
 
@@ -39,4 +50,12 @@ fn find_records(bytes: [u8]) -> List<Span> {
   spans.reserve_exact(lines.count(bytes))
   _ = lines.each_span(bytes, (start, end) => spans.push(Span { start: u32(start), end: u32(end) }))
   spans
+}
+
+fn find_keys(bytes: [u8], records: [Span], by: Field) -> List<Span> {
+  List.filled_by(records.size, at => {
+    record = records[at]
+    key = by.find(record.of(bytes)) else fail MissingField { line: at + 1, field: by.number }
+    Span { start: record.start + u32(key.start), end: record.start + u32(key.end) }
+  })
 }

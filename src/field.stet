@@ -1,10 +1,18 @@
 // The field that says which group a record is in. Its bytes are the record's key.
 import io
+import random
 import siphash
 import ./record { Record }
 
 pub type FieldNumber = Int where it >= 1, "must be 1 or more"
 pub data Field { number: FieldNumber, separator: u8 }
+
+// A record has too few fields. `line` counts from 1.
+pub data MissingField { line: Int, field: FieldNumber }
+
+pub MissingField is Shown {
+  fn text(self) -> LogLine { "line {@line} has no field {@field} (see --separator)" }
+}
 
 // Where a key is in its record.
 pub data Place { start: Size, end: Size } where start <= end
@@ -58,6 +66,13 @@ inline fn Field.locate<E>(
   }
 
   Place { start, end: next_separator(start, end) }
+}
+
+pub fn new_salt(edit rng: random.Rng) -> [u8; 16] {
+  var salt = [u8(0); 16]
+  salt.store_le64(0, rng.next())
+  salt.store_le64(8, rng.next())
+  salt
 }
 
 // Equal keys get equal hashes, whether they're held or stored. With a random `salt`, different keys

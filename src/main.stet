@@ -2,26 +2,34 @@
 import cli
 import io
 import settings
+import ./field { Field, FieldNumber, MissingField }
 import ./plan { Budget, Plan }
 import ./shuffle { Settings, Shuffle }
 import ./source { Source }
 
 // Shuffles the lines of a file, which may be far larger than memory.
 data Options {
-  file: cli.FileOrDash?,                         // what to shuffle, or else standard input
-  seed: u64,                                     // the same seed and settings give the same order
+  file: cli.FileOrDash?,  // what to shuffle, or else standard input
+  seed: u64,  // the same seed and settings give the same order
   memory: Memory = Memory { bytes: 256 << 20 },  // the budget, such as 64M or 2G
-  out: cli.File?,                                // the file to write, or else standard output
-  temp_dir: cli.File?,                           // where the piles go, or else $TMPDIR or /tmp
-}
+  group_by: FieldNumber?,  // keep together the records that share this field, counted from 1
+  separator: Separator?,  // the character between fields, or else a tab
+  out: cli.File?,  // the file to write, or else standard output
+  temp_dir: cli.File?,  // where the piles go, or else $TMPDIR or /tmp
+} where separator is none or group_by is not none, "--separator needs --group-by"
 
 Options is cli.Cli {
   file as "FILE",
   seed as "-s --seed N",
   memory as "-m --memory SIZE",
+  group_by as "-g --group-by FIELD",
+  separator as "-t --separator CHAR",
   out as "-o --out PATH",
   temp_dir as "-T --temp-dir DIR"
 }
+
+type Separator = Text
+  where it.size == 1 and it != "\n", "must be one ASCII character, and not a newline"
 
 data Memory { bytes: Budget }
 
@@ -42,6 +50,10 @@ Memory is FromText {
 fn run(options: Options) {
   chosen = Settings {
     plan: Plan.new(options.memory.bytes),
+    group_by: options.group_by.map(number => Field {
+      number,
+      separator: (options.separator else "\t")[0],
+    }),
     temp_folder: options.temp_dir?.path() else io.temp_folder(),
   }
 

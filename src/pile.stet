@@ -1,6 +1,7 @@
 // A temporary file that records are added to, and that's later read back.
 import file_changes
 import io
+import ./field { Field, Place }
 import ./record { Record }
 import ./source { Source }
 
@@ -58,4 +59,34 @@ pub fn Pile.source(self) -> Source {
   require @buffer.is_empty()
 
   Source.new(@file.reader())
+}
+
+type SecondKey {}
+
+// Compares the keys themselves, and not their hashes. It stops at the first that differs.
+pub fn Pile.has_one_key(self, by: Field, window: Size, temp_folder: Path) -> Bool {
+  var first_key: Place? = none, first_size: Size = 0, first_if_held: List<u8>? = none
+  @source().each_record(window, temp_folder, record => {
+    key = by.find_in(record) else panic("a record's field is found before it's put in a pile")
+    if first_key is some(place) {
+      // A first record that was too long to hold is read again, from the start of this pile.
+      first: Record = if first_if_held is some(bytes) {
+        :held(bytes)
+      } else {
+        :stored(@file, first_size)
+      }
+
+      if not field.are_equal(first, place, record, key) { fail SecondKey {} }
+    } else {
+      first_key = key
+      match record {
+        :held(bytes) => first_if_held = copy bytes
+        :stored(_, size) => first_size = size
+      }
+    }
+  }) catch SecondKey(_) {
+    return false
+  }
+
+  true
 }

@@ -1,14 +1,18 @@
 // Shuffles more records than memory holds. Each record goes to a pile that's chosen at random, each
 // pile is shuffled in the same way, and the piles are joined. No record is treated differently from
 // any other, so every order is equally likely (Rao, 1961, and Sandelius, 1962).
+//
+// With groups, a key chooses the pile for all of its records. A pile keeps its records in the order
+// that they came, so a group's order survives any number of scatters.
 import io
 import random
 import ./batch { Batch }
+import ./field { Field, MissingField }
 import ./pile { Pile }
 import ./plan { PileCount, Plan }
 import ./source { Source }
 
-pub data Settings { plan: Plan, temp_folder: Path }
+pub data Settings { plan: Plan, group_by: Field?, temp_folder: Path }
 
 // Each pile has its own seed, so its order doesn't depend on when it's shuffled.
 data Waiting { pile: Pile, seed: u64 }
@@ -21,7 +25,7 @@ pub fn Shuffle.new(take input: Source, seed: u64, settings: Settings) -> Shuffle
   var shuffle = Shuffle { settings }, source = input
   plan = settings.plan
   match take source.take_all_if(plan.room, (bytes, records) => settings.fits(bytes, records)) {
-    some(bytes) => shuffle.current = Batch.shuffled(bytes, seed)
+    some(bytes) => shuffle.current = Batch.shuffled(bytes, settings.group_by, seed)
     // A file's size isn't used here, since a pipe has to get the same order.
     none => shuffle.waiting = scatter(source, plan.max_piles, seed, settings)
   }
@@ -37,18 +41,23 @@ pub fn Shuffle.write<E>(edit self, add: fn([u8]) fails E | io.Error) {
 
     Waiting { pile, seed } = take (@waiting.pop() else return)
     if @settings.fits(pile.size, pile.records) {
-      @current = Batch.shuffled(pile.read_all(), seed)
-    } else if pile.records == 1 {
+      @current = Batch.shuffled(pile.read_all(), @settings.group_by, seed)
+    } else if @settings.is_one_group(pile) {
       pile.write(add)
     } else {
-      count = @settings.plan.piles_for(batch.cost(pile.size, pile.records))
+      count = @settings.plan.piles_for(batch.cost(pile.size, pile.records, @settings.group_by))
       @waiting.append(scatter(pile.source(), count, seed, @settings))
     }
   }
 }
 
 fn Settings.fits(self, bytes: Size, records: Size) -> Bool {
-  batch.cost(bytes, records) <= @plan.room
+  batch.cost(bytes, records, @group_by) <= @plan.room
+}
+
+// Scattering such a pile would never make it smaller, and it has only one order anyway.
+fn Settings.is_one_group(self, pile: Pile) -> Bool {
+  pile.records == 1 or (@group_by is some(by) and pile.has_one_key(by, @plan.window, @temp_folder))
 }
 
 // Returns the piles that got any records.
@@ -59,9 +68,22 @@ fn scatter(take source: Source, count: PileCount, seed: u64, settings: Settings)
     seed: rng.next(),
   })
 
-  source.each_record(settings.plan.window, settings.temp_folder, record => {
-    piles[rng.below(count)].pile.add(record)
-  })
+  if settings.group_by is some(by) {
+    // There may be too many keys to remember their piles, so each key seeds its own choice. The
+    // salt is new for each scatter, or keys that had shared a pile would share one again.
+    salt = field.new_salt(edit rng)
+    var line = 0
+    source.each_record(settings.plan.window, settings.temp_folder, record => {
+      line += 1
+      key = by.find_in(record) else fail MissingField { line, field: by.number }
+      var key_rng = random.new(field.hash(record, key, salt))
+      piles[key_rng.below(count)].pile.add(record)
+    })
+  } else {
+    source.each_record(settings.plan.window, settings.temp_folder, record => {
+      piles[rng.below(count)].pile.add(record)
+    })
+  }
 
   piles.retain(waiting => waiting.pile.records > 0)
   for edit waiting in piles { waiting.pile.finish() }

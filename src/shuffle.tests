@@ -1,6 +1,8 @@
 import io
 import random
+import siphash
 import system { FakeDisk }
+import ./field { Field, MissingField }
 import ./plan { Plan }
 import ./source { Source }
 
@@ -17,30 +19,53 @@ fn SmallPlan.plan(self) -> Plan {
   Plan { room: @room, window: @window, max_piles: @max_piles, pile_buffer: @pile_buffer }
 }
 
-fn shuffled(records: [Text], seed: u64, plan: Plan) -> List<Text> {
+// If `is_grouped`, the key is the second of the fields that commas divide.
+fn shuffled(records: [Text], seed: u64, plan: Plan, is_grouped: Bool) -> List<Text> {
   Fs.files["in"] = copy records.join("").bytes
-  var shuffle = Shuffle.new(Source.new(io.reader("in")), seed, Settings { plan, temp_folder: "." })
-  var output = List<u8>()
+  group_by: Field? = if is_grouped { Field { number: 2, separator: ',' } } else { none }
+  settings = Settings { plan, group_by, temp_folder: "." }
+  var shuffle = Shuffle.new(Source.new(io.reader("in")), seed, settings), output = List<u8>()
   shuffle.write(bytes => output.extend(bytes))
   output.split_inclusive('\n').map(record => record.utf8_lossy())
 }
 
+fn key_of(record: Str) -> Text { record.trim_end().split(',').get(1) else panic("no key") }
+
 // The spec's method, on lists in memory. It makes the same random choices as the program.
-fn model(records: [Text], seed: u64, plan: Plan, is_input: Bool = true) -> List<Text> {
+fn model(groups: [List<Text>], seed: u64, plan: Plan, is_grouped: Bool, depth: Int) -> List<Text> {
   var rng = random.new(seed)
-  cost = records.sum(record => record.size + 8)
-  if cost <= plan.room or records.size <= 1 {
-    var order = copy records
+  cost = groups.flatten().sum(record => record.size + if is_grouped { 40 } else { 8 })
+  if cost <= plan.room or groups.size == 1 {
+    var order = copy groups
+    if is_grouped { _ = model_salt(edit rng) }
     rng.shuffle(edit order)
-    return order
+    return order.flatten()
   }
 
-  count = if is_input { plan.max_piles } else { min(cost / plan.room * 8, plan.max_piles) }
+  count = if depth == 0 { plan.max_piles } else { min(cost / plan.room * 8, plan.max_piles) }
   seeds = List.filled_by(count, _ => rng.next())
-  var piles = List.filled(count, List<Text>()), joined = List<Text>()
-  for record in records { piles[rng.below(count)].push(record) }
-  for i, pile in reverse piles { joined.append(model(pile, seeds[i], plan, is_input: false)) }
+  var piles = List.filled(count, List<List<Text>>()), joined = List<Text>()
+  if is_grouped {
+    salt = model_salt(edit rng)
+    for group in groups {
+      var key_rng = random.new(siphash.siphash13(salt, 0, key_of(group[0])))
+      piles[key_rng.below(count)].push(group)
+    }
+  } else {
+    for group in groups { piles[rng.below(count)].push(group) }
+  }
+
+  for i, pile in reverse piles {
+    joined.append(model(pile, seeds[i], plan, is_grouped, depth + 1))
+  }
+
   joined
+}
+
+fn model_salt(edit rng: random.Rng) -> [u8; 16] {
+  var salt = [u8(0); 16]
+  salt.copy_from(concat([rng.next().le_bytes(), rng.next().le_bytes()]))
+  salt
 }
 
 test "the output is the input's records, in the model's order" (
@@ -49,22 +74,49 @@ test "the output is the input's records, in the model's order" (
   small: SmallPlan,
 ) {
   records = List.filled_by(lengths.size, i => "{"{i},".repeat(lengths[i] % 30)}\n")
-  output = shuffled(records, seed, small.plan())
+  output = shuffled(records, seed, small.plan(), is_grouped: false)
   expect output.sorted() == records.sorted()
-  expect output == model(records, seed, small.plan())
+  expect output == model(records.map(record => [record]), seed, small.plan(), false, 0)
 }
 
-// Pearson's statistic for how evenly `seeds` seeds fall among the 24 orders of four things.
-fn unevenness(records: [Text], plan: Plan, seeds: Int) -> F64 {
+// Records that all differ, with a few keys of several lengths, in the last field or not.
+fn keyed_records(shapes: [(u8, u8)]) -> List<Text> {
+  List.filled_by(shapes.size, i => {
+    (key, padding) = shapes[i]
+    "{i}{"x".repeat(padding % 50)},{"k".repeat(key % 7 * 9)}{["\n", "\r\n", ",z\n"][padding % 3]}"
+  })
+}
+
+test "each group comes out whole and in its old order, where the model puts it" (
+  shapes: List<(u8, u8)>,
+  seed: u64,
+  small: SmallPlan,
+) {
+  records = keyed_records(shapes)
+  groups = records.group_by(key_of).values()
+  output = shuffled(records, seed, small.plan(), is_grouped: true)
+  expect output.chunks_by(key_of).map(run => copy run).sorted() == groups.sorted()
+  expect output == model(groups, seed, small.plan(), true, 0)
+}
+
+test "a record that lacks the field is refused by its line number" (small: SmallPlan) {
+  records: List<Text> = ["a,1\n", "b,2\n", "a long record with one field\n", "\n"]
+  expect shuffled(records, 1, small.plan(), is_grouped: true) fails MissingField {
+    line: 3,
+    field: 2,
+  }
+}
+
+// Pearson's statistic for how evenly 1,200 seeds fall among the 24 orders of four things.
+fn unevenness(records: [Text], plan: Plan, is_grouped: Bool) -> F64 {
   var counts = Map<Text, Int>()
-  for seed in 0..seeds {
-    counts.increment(shuffled(records, u64(seed), plan).join(""))
+  for seed in 0..1200 {
+    counts.increment(shuffled(records, u64(seed), plan, is_grouped).join(""))
   }
 
   expect counts.size == 24
 
-  expected = F64(seeds) / 24.0
-  counts.values().sum(count => (F64(count) - expected).powi(2) / expected)
+  counts.values().sum(count => (F64(count) - 50.0).powi(2) / 50.0)
 }
 
 // A fair shuffle is under this 999 times in 1,000. The seeds are fixed, so no test is flaky.
@@ -73,5 +125,13 @@ const fair_limit = 49.7
 test "every order is as likely as any other, in memory, in piles and in piles of piles" {
   set_time_limit(120s)
   plan = Plan { room: each(1000, 40, 20), window: 8, max_piles: 3, pile_buffer: 64 }
-  expect unevenness(["a\n", "b\n", "c\n", "a much longer one\n"], plan, 1200) < fair_limit
+  records: List<Text> = ["a\n", "b\n", "c\n", "a much longer one\n"]
+  expect unevenness(records, plan, is_grouped: false) < fair_limit
+}
+
+test "so is every order of groups, whatever their sizes" {
+  set_time_limit(120s)
+  plan = Plan { room: each(1000, 200, 90), window: 8, max_piles: 3, pile_buffer: 64 }
+  records: List<Text> = ["1,a\n", "2,b\n", "3,a\n", "4,\n", "5,d\n", "6,a\n", "7,b\n"]
+  expect unevenness(records, plan, is_grouped: true) < fair_limit
 }

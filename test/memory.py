@@ -1,6 +1,7 @@
 #!/usr/bin/env python3
 """Checks that the built program stays within its budget, on inputs that are many times larger."""
 import filecmp
+import itertools
 import os
 import subprocess
 
@@ -46,6 +47,18 @@ def check(name, records):
     assert sorted(shuffle(name)) == sorted(records), name
 
 
+def check_groups(name, records):
+    def key(record):
+        return record[:-1].split(b"\t")[1]
+
+    with open("in", "wb") as file:
+        file.writelines(records)
+    output = shuffle(name, "--group-by", "2")
+    assert sorted(output, key=key) == sorted(records, key=key), name  # The sort is stable.
+    runs = sum(1 for _ in itertools.groupby(output, key))
+    assert runs == len(set(map(key, records))), f"{name}: a group was split"
+
+
 if not os.path.exists("/proc/self/status"):
     with open(os.environ["SKIP_FILE"], "w") as skip:
         skip.write("there's no /proc to measure memory by")
@@ -56,3 +69,15 @@ check("many records", short)
 check("records that only just fit", short[:130_000])
 check("empty records, whose index is larger than they are", [b"\n"] * 5_000_000)
 check("records larger than the budget", [b"a" * 40_000_000 + b"\n", *short[:999], b"b" * 40_000_000 + b"\n"])
+
+check_groups("many groups", [b"%d\t%d\n" % (n, n % 300_000) for n in range(900_000)])
+check_groups("groups that only just fit", [b"\t%d\n" % n for n in range(260_000)])
+check_groups(
+    "a group larger than the budget",
+    [b"%d\t%d\t%s\n" % (n, 0 if n % 10 else n, b"x" * 200) for n in range(300_000)],
+)
+huge = b"k" * 25_000_000
+check_groups(
+    "keys larger than the budget",
+    [b"1\t%sa\n" % huge, b"2\t%sb\n" % huge, *short[:999], b"%s\t%sa\n" % (huge, huge)],
+)
