@@ -12,7 +12,7 @@ pub const max_bytes = (1 << 32) - 1
 const lookahead = 16
 
 // Some records in their shuffled order, and how many of them have been written.
-pub type Batch { bytes: List<u8>, order: List<Span>, written: Size = 0 }
+pub type Batch { bytes: List<u8>, order: List<Span>, group_by: Field?, written: Size = 0 }
 
 // The memory that a batch of this size takes, with its index.
 pub fn cost(bytes: Size, records: Size, group_by: Field?) -> Int {
@@ -32,17 +32,36 @@ pub fn Batch.shuffled(take bytes: List<u8>, group_by: Field?, seed: u64) -> Batc
     rng.shuffle(edit order)
   }
 
-  Batch { bytes, order }
+  Batch { bytes, order, group_by }
 }
 
-// Passes the records to `add`, in their shuffled order.
-pub fn Batch.write<E>(edit self, add: fn([u8]) fails E) {
-  for at in @written..@order.size {
+pub fn Batch.records(self) -> Size { @order.size }
+
+pub fn Batch.is_written(self) -> Bool { @written == @order.size }
+
+// Passes the next `wanted` records to `add`, or all that are left, and then the rest of the last
+// one's group. Returns how many it passed.
+pub fn Batch.write<E>(edit self, wanted: Size, add: fn([u8]) fails E) -> Size {
+  require wanted > 0
+
+  start = @written
+  var end = min(start + wanted, @order.size)
+  while end < @order.size and @are_in_one_group(@order[end - 1], @order[end]) { end += 1 }
+
+  for at in start..end {
     if @order.get(at + lookahead) is some(soon) { @bytes.prefetch(soon.start) }
     add(@order[at].of(@bytes))
   }
 
-  @written = @order.size
+  @written = end
+  end - start
+}
+
+fn Batch.are_in_one_group(self, first: Span, second: Span) -> Bool {
+  by = @group_by else return false
+  (some(a), some(b)) = (find_key(@bytes, first, by), find_key(@bytes, second, by))
+    else panic("every record's key was found when the batch was shuffled")
+  a.of(@bytes) == b.of(@bytes)
 }
 
 fn find_records(bytes: [u8]) -> List<Span> {
@@ -54,8 +73,11 @@ fn find_records(bytes: [u8]) -> List<Span> {
 
 fn find_keys(bytes: [u8], records: [Span], by: Field) -> List<Span> {
   List.filled_by(records.size, at => {
-    record = records[at]
-    key = by.find(record.of(bytes)) else fail MissingField { line: at + 1, field: by.number }
-    Span { start: record.start + u32(key.start), end: record.start + u32(key.end) }
+    find_key(bytes, records[at], by) else fail MissingField { line: at + 1, field: by.number }
   })
+}
+
+inline fn find_key(bytes: [u8], record: Span, by: Field) -> Span? {
+  key = try by.find(record.of(bytes))
+  Span { start: record.start + u32(key.start), end: record.start + u32(key.end) }
 }

@@ -2,7 +2,7 @@ import random
 
 fn written(take batch: Batch) -> List<u8> {
   var output = List<u8>()
-  batch.write(bytes => output.extend(bytes))
+  _ = batch.write(Size.largest(), bytes => output.extend(bytes))
   output
 }
 

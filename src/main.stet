@@ -1,8 +1,11 @@
 // The command line of fairshuffle, and where its output goes.
 import cli
+import file_trees
 import io
 import settings
-import ./field { Field, FieldNumber, MissingField }
+import system
+import ./field { Field, FieldNumber }
+import ./parts { Parts }
 import ./plan { Budget, Plan }
 import ./shuffle { Settings, Shuffle }
 import ./source { Source }
@@ -14,9 +17,12 @@ data Options {
   memory: Memory = Memory { bytes: 256 << 20 },  // the budget, such as 64M or 2G
   group_by: FieldNumber?,  // keep together the records that share this field, counted from 1
   separator: Separator?,  // the character between fields, or else a tab
-  out: cli.File?,  // the file to write, or else standard output
+  parts: Parts?,  // divide the output, as in 80%,20% or 1000,5%,rest
+  out: cli.File?,  // the file to write, or a new folder for the parts
   temp_dir: cli.File?,  // where the piles go, or else $TMPDIR or /tmp
-} where separator is none or group_by is not none, "--separator needs --group-by"
+}
+  where separator is none or group_by is not none, "--separator needs --group-by",
+    parts is none or out is not none, "--parts needs --out"
 
 Options is cli.Cli {
   file as "FILE",
@@ -24,6 +30,7 @@ Options is cli.Cli {
   memory as "-m --memory SIZE",
   group_by as "-g --group-by FIELD",
   separator as "-t --separator CHAR",
+  parts as "-p --parts SIZES",
   out as "-o --out PATH",
   temp_dir as "-T --temp-dir DIR"
 }
@@ -47,22 +54,49 @@ Memory is FromText {
   }
 }
 
-fn run(options: Options) {
-  chosen = Settings {
-    plan: Plan.new(options.memory.bytes),
-    group_by: options.group_by.map(number => Field {
-      number,
-      separator: (options.separator else "\t")[0],
-    }),
-    temp_folder: options.temp_dir?.path() else io.temp_folder(),
+fn Options.start_shuffle(self) -> Shuffle {
+  separator = (@separator else "\t")[0]
+  Shuffle.new(Source.new(io.reader_or_stdin(@file?.path())), @seed, Settings {
+    plan: Plan.new(@memory.bytes),
+    group_by: @group_by.map(number => Field { number, separator }),
+    temp_folder: @temp_dir?.path() else io.temp_folder(),
+  })
+}
+
+// Both kinds of output are opened before the input is read, so that a wrong path is reported at
+// once.
+fn write_whole(options: Options, out: Path?) {
+  io.save_or_print(out, add => {
+    var shuffle = options.start_shuffle()
+    shuffle.write_until(shuffle.records, add)
+  })
+}
+
+// The folder appears with all of its parts or not at all. Parts from two runs would share records,
+// so they must never be mixed.
+fn write_parts(options: Options, parts: Parts, folder: Path) {
+  tree = system.TreeOptions {
+    max_total_bytes: Size.largest(),
+    mode: 0o666,
+    allow_empty_target: true,
   }
 
-  // The output is opened first, so that a wrong path is reported before the long read.
-  io.save_or_print(options.out?.path(), add => {
-    input = Source.new(io.reader_or_stdin(options.file?.path()))
-    var shuffle = Shuffle.new(input, options.seed, chosen)
-    shuffle.write(add)
+  file_trees.save_tree_with(folder, tree, (edit writer) => {
+    var shuffle = options.start_shuffle()
+    ends = parts.ends(shuffle.records)
+    digits = "{ends.size}".size
+    for index, end in ends {
+      writer.add_file("part-{(index + 1).zero_pad(digits)}", add => shuffle.write_until(end, add))
+    }
   })
+}
+
+fn run(options: Options) {
+  if options.parts is some(parts) and options.out is some(folder) {
+    write_parts(options, parts, folder.path())
+  } else {
+    write_whole(options, options.out?.path())
+  }
 }
 
 fn main() -> u8 {

@@ -52,7 +52,7 @@ test "an input that's over the budget has one order too, and leaves no piles" wi
     expect result.stdout.lines().first_items(4) == ["7087", "9891", "7696", "7935"]
     expect result.stdout.lines().sorted() == numbers().lines().sorted()
     expect run_command("-s 1 -m 64K -T piles", input: numbers()) == result
-    expect main_host().run_function(() => io.list_names("piles")) == ["other"]
+    expect names_in("piles") == ["other"]
 
     expect run_command("big -s 1 -m 64K -T x") == refusal(1, "\"x\": no such file or folder")
   })
@@ -78,6 +78,36 @@ test "a field that's missing or badly described is refused" with scenarios {
     expect run_command("in -s 1 -t ,") == refusal(2, "--separator needs --group-by (see --help)")
     expect run_command("in -s 1 -g 1 -t ab")
       == refusal(2, "--separator: must be one ASCII character, and not a newline (see --help)")
+  })
+}
+
+fn names_in(folder: Path) -> List<Text> { main_host().run_function(() => io.list_names(folder)) }
+
+test "parts go in a new folder, in the order that one file would have" with scenarios {
+  with_tool(() => {
+    expect run_command("in -s 1 -p 1,40%,0,rest -o out") == CommandResult {}
+    expect names_in("out") == ["part-1", "part-2", "part-3", "part-4"]
+    parts = names_in("out").filter_map(name => read_file("out/{name}"))
+    expect parts == ["e\n", "a\nb\n", "", "c\nd\n"]
+
+    // The names sort in order, however many there are.
+    expect run_command("in -s 1 -p {"10%,".repeat(9)}10% -o ten") == CommandResult {}
+    expect names_in("ten").filter_map(name => read_file("ten/{name}")).join("") == parts.join("")
+    expect names_in("ten")[0] == "part-01"
+  })
+}
+
+test "parts are refused if they don't add up, or their folder is in use" with scenarios {
+  with_tool(() => {
+    expect run_command("in -s 1 -p 3,1 -o out")
+      == refusal(1, "the parts add up to 4 records, but the input has 5")
+    expect run_command("in -s 1 -p 80%,10% -o out").exit_code == 2
+    expect run_command("in -s 1 -p 3,2") == refusal(2, "--parts needs --out (see --help)")
+    expect names_in(".") == ["data", "in"]  // The simulated machine comes with data/.
+
+    write_file("out/part-9", "old\n")
+    expect run_command("in -s 1 -p 3,2 -o out") == refusal(1, "\"out\": it already exists")
+    expect names_in("out") == ["part-9"]
   })
 }
 

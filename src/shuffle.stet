@@ -19,34 +19,54 @@ data Waiting { pile: Pile, seed: u64 }
 
 // A shuffle that has read all of its input. What's left to write is `current`, and then `waiting`
 // from its last pile to its first.
-pub type Shuffle { settings: Settings, current: Batch? = none, waiting: List<Waiting> = [] }
-
-pub fn Shuffle.new(take input: Source, seed: u64, settings: Settings) -> Shuffle {
-  var shuffle = Shuffle { settings }, source = input
-  plan = settings.plan
-  match take source.take_all_if(plan.room, (bytes, records) => settings.fits(bytes, records)) {
-    some(bytes) => shuffle.current = Batch.shuffled(bytes, settings.group_by, seed)
-    // A file's size isn't used here, since a pipe has to get the same order.
-    none => shuffle.waiting = scatter(source, plan.max_piles, seed, settings)
-  }
-
-  shuffle
+pub type Shuffle {
+  settings: Settings,
+  current: Batch? = none,
+  waiting: List<Waiting> = [],
+  pub readonly records: Size,
+  written: Size = 0,
 }
 
-// Passes the records to `add`, in their shuffled order.
-pub fn Shuffle.write<E>(edit self, add: fn([u8]) fails E | io.Error) {
-  loop {
-    if edit @current is some(current) { current.write(add) }
-    @current = none  // Its memory is needed for the next pile.
+pub fn Shuffle.new(take input: Source, seed: u64, settings: Settings) -> Shuffle {
+  var source = input
+  plan = settings.plan
+  match take source.take_all_if(plan.room, (bytes, records) => settings.fits(bytes, records)) {
+    some(bytes) => {
+      all = Batch.shuffled(bytes, settings.group_by, seed)
+      Shuffle { settings, records: all.records(), current: all }
+    }
+    none => {
+      // A file's size doesn't choose the number of piles, since a pipe has to get the same order.
+      piles = scatter(source, plan.max_piles, seed, settings)
+      Shuffle { settings, records: piles.sum(waiting => waiting.pile.records), waiting: piles }
+    }
+  }
+}
 
-    Waiting { pile, seed } = take (@waiting.pop() else return)
-    if @settings.fits(pile.size, pile.records) {
-      @current = Batch.shuffled(pile.read_all(), @settings.group_by, seed)
-    } else if @settings.is_one_group(pile) {
-      pile.write(add)
+// Passes whole groups to `add`, in their shuffled order, until at least `end` records have been
+// written by this call and the earlier ones.
+pub fn Shuffle.write_until<E>(edit self, end: Size, add: fn([u8]) fails E | io.Error) {
+  require end <= @records
+  claim if succeeds { @written >= end }
+
+  while @written < end {
+    if edit @current is some(current) {
+      @written += current.write(end - @written, add)
+      if current.is_written() { @current = none }  // Its memory is needed for the next pile.
+      continue
+    }
+
+    next = @waiting.pop() else panic("the piles hold every record that hasn't been written")
+    if @settings.fits(next.pile.size, next.pile.records) {
+      @current = Batch.shuffled(next.pile.read_all(), @settings.group_by, next.seed)
+    } else if @settings.is_one_group(next.pile) {
+      next.pile.write(add)
+      @written += next.pile.records
     } else {
-      count = @settings.plan.piles_for(batch.cost(pile.size, pile.records, @settings.group_by))
-      @waiting.append(scatter(pile.source(), count, seed, @settings))
+      cost = batch.cost(next.pile.size, next.pile.records, @settings.group_by)
+      @waiting.append(
+        scatter(next.pile.source(), @settings.plan.piles_for(cost), next.seed, @settings)
+      )
     }
   }
 }

@@ -20,13 +20,21 @@ fn SmallPlan.plan(self) -> Plan {
 }
 
 // If `is_grouped`, the key is the second of the fields that commas divide.
-fn shuffled(records: [Text], seed: u64, plan: Plan, is_grouped: Bool) -> List<Text> {
+fn start(records: [Text], seed: u64, plan: Plan, is_grouped: Bool) -> Shuffle {
   Fs.files["in"] = copy records.join("").bytes
   group_by: Field? = if is_grouped { Field { number: 2, separator: ',' } } else { none }
-  settings = Settings { plan, group_by, temp_folder: "." }
-  var shuffle = Shuffle.new(Source.new(io.reader("in")), seed, settings), output = List<u8>()
-  shuffle.write(bytes => output.extend(bytes))
+  Shuffle.new(Source.new(io.reader("in")), seed, Settings { plan, group_by, temp_folder: "." })
+}
+
+fn Shuffle.next_part(edit self, end: Size) -> List<Text> {
+  var output = List<u8>()
+  @write_until(end, bytes => output.extend(bytes))
   output.split_inclusive('\n').map(record => record.utf8_lossy())
+}
+
+fn shuffled(records: [Text], seed: u64, plan: Plan, is_grouped: Bool) -> List<Text> {
+  var shuffle = start(records, seed, plan, is_grouped)
+  shuffle.next_part(shuffle.records)
 }
 
 fn key_of(record: Str) -> Text { record.trim_end().split(',').get(1) else panic("no key") }
@@ -97,6 +105,26 @@ test "each group comes out whole and in its old order, where the model puts it" 
   output = shuffled(records, seed, small.plan(), is_grouped: true)
   expect output.chunks_by(key_of).map(run => copy run).sorted() == groups.sorted()
   expect output == model(groups, seed, small.plan(), true, 0)
+}
+
+test "parts join into the whole order, and each group is in the part where it begins" (
+  shapes: List<(u8, u8)>,
+  cuts: List<u8>,
+  is_grouped: Bool,
+  seed: u64,
+  small: SmallPlan,
+) {
+  records = keyed_records(shapes)
+  ends = cuts.map(cut => Int(cut) % (records.size + 1)).sorted() + [records.size]
+  whole = shuffled(records, seed, small.plan(), is_grouped)
+  var expected = List.filled(ends.size, List<Text>()), position = 0
+  for group in whole.chunks_by(record => if is_grouped { key_of(record) } else { record }) {
+    expected[ends.count(end => end <= position)].extend(group)
+    position += group.size
+  }
+
+  var shuffle = start(records, seed, small.plan(), is_grouped)
+  expect ends.map(end => shuffle.next_part(end)) == expected
 }
 
 test "a record that lacks the field is refused by its line number" (small: SmallPlan) {

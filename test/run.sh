@@ -17,3 +17,9 @@ mkdir piles
 sort -n out | cmp - in
 cat in | TMPDIR=piles "$PROGRAM" --seed 7 --memory 64K | cmp - out
 rmdir piles
+
+# Parts have their sizes, and join into that same order.
+"$PROGRAM" in --seed 7 --memory 64K --parts 80%,1000,rest --out split
+cat split/* | cmp - out
+[ "$(wc -l < split/part-1)" -eq 240000 ]
+[ "$(wc -l < split/part-2)" -eq 1000 ]
