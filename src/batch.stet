@@ -11,16 +11,16 @@ pub const max_bytes = (1 << 32) - 1
 // How many records ahead to ask for memory that will be read at random.
 const lookahead = 16
 
-// Some records in their shuffled order, and how many of them have been written.
-pub type Batch { bytes: List<u8>, order: List<Span>, group_by: Field?, written: Size = 0 }
+// Some records that are still to be written: `bytes[at..]` has `records` of them, shuffled.
+pub type Batch { bytes: List<u8>, at: Size = 0, pub readonly records: Size, group_by: Field? }
 
-// The memory that a batch of this size takes, with its index.
+// The memory that it takes to make a batch: the records before and after, and their index.
 pub fn cost(bytes: Size, records: Size, group_by: Field?) -> Int {
-  bytes + records * if group_by is none { 8 } else { groups.bytes_per_record }
+  2 * bytes + records * if group_by is none { 8 } else { groups.bytes_per_record }
 }
 
 // `bytes` has to be whole records, each with its newline.
-pub fn Batch.shuffled(take bytes: List<u8>, group_by: Field?, seed: u64) -> Batch {
+pub fn Batch.shuffled(bytes: [u8], group_by: Field?, seed: u64) -> Batch {
   require bytes.size <= max_bytes
 
   var order = find_records(bytes), rng = random.new(seed)
@@ -32,36 +32,62 @@ pub fn Batch.shuffled(take bytes: List<u8>, group_by: Field?, seed: u64) -> Batc
     rng.shuffle(edit order)
   }
 
-  Batch { bytes, order, group_by }
+  Batch { bytes: collect(bytes, order), records: order.size, group_by }
 }
-
-pub fn Batch.records(self) -> Size { @order.size }
-
-pub fn Batch.is_written(self) -> Bool { @written == @order.size }
 
 // Passes the next `wanted` records to `add`, or all that are left, and then the rest of the last
 // one's group. Returns how many it passed.
 pub fn Batch.write<E>(edit self, wanted: Size, add: fn([u8]) fails E) -> Size {
   require wanted > 0
 
-  start = @written
-  var end = min(start + wanted, @order.size)
-  while end < @order.size and @are_in_one_group(@order[end - 1], @order[end]) { end += 1 }
-
-  for at in start..end {
-    if @order.get(at + lookahead) is some(soon) { @bytes.prefetch(soon.start) }
-    add(@order[at].of(@bytes))
+  left = @bytes[@at..]
+  (size, count) = if wanted >= @records {
+    (left.size, @records)
+  } else {
+    cut(left, wanted, @group_by)
   }
 
-  @written = end
-  end - start
+  add(left[..size])
+  @at += size
+  @records -= count
+  count
 }
 
-fn Batch.are_in_one_group(self, first: Span, second: Span) -> Bool {
-  by = @group_by else return false
-  (some(a), some(b)) = (find_key(@bytes, first, by), find_key(@bytes, second, by))
+// Returns the bytes and the records up to the first end of a group at or after `wanted` records.
+fn cut(bytes: [u8], wanted: Size, group_by: Field?) -> (Size, Size) {
+  var size: Size = 0, count: Size = 0, last = bytes[..0]
+  while size < bytes.size {
+    record = bytes[size..size + bytes[size..].find_or_end('\n') + 1]
+    if count >= wanted and not are_in_one_group(last, record, group_by) { break }
+
+    last = record
+    size += record.size
+    count += 1
+  }
+
+  (size, count)
+}
+
+fn are_in_one_group(first: [u8], second: [u8], group_by: Field?) -> Bool {
+  by = group_by else return false
+  (some(a), some(b)) = (by.find(first), by.find(second))
     else panic("every record's key was found when the batch was shuffled")
-  a.of(@bytes) == b.of(@bytes)
+  first[a.start..a.end] == second[b.start..b.end]
+}
+
+fn collect(bytes: [u8], order: [Span]) -> List<u8> {
+  var collected = List<u8>()
+  collected.reserve_exact(bytes.size)
+  for at, record in order {
+    if order.get(at + lookahead) is some(soon) {
+      bytes.prefetch(soon.start)
+      bytes.prefetch(soon.end - 1)
+    }
+
+    collected.extend(record.of(bytes))
+  }
+
+  collected
 }
 
 fn find_records(bytes: [u8]) -> List<Span> {
@@ -73,11 +99,8 @@ fn find_records(bytes: [u8]) -> List<Span> {
 
 fn find_keys(bytes: [u8], records: [Span], by: Field) -> List<Span> {
   List.filled_by(records.size, at => {
-    find_key(bytes, records[at], by) else fail MissingField { line: at + 1, field: by.number }
+    record = records[at]
+    key = by.find(record.of(bytes)) else fail MissingField { line: at + 1, field: by.number }
+    Span { start: record.start + u32(key.start), end: record.start + u32(key.end) }
   })
-}
-
-inline fn find_key(bytes: [u8], record: Span, by: Field) -> Span? {
-  key = try by.find(record.of(bytes))
-  Span { start: record.start + u32(key.start), end: record.start + u32(key.end) }
 }

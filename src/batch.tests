@@ -8,7 +8,7 @@ fn written(take batch: Batch) -> List<u8> {
 
 test "a batch is the plain shuffle of its lines" (lengths: List<u8>, seed: u64) {
   var lines = List.filled_by(lengths.size, i => "{"{i},".repeat(lengths[i] % 40)}\n")
-  batch = Batch.shuffled(copy lines.join("").bytes, none, seed)
+  batch = Batch.shuffled(lines.join(""), none, seed)
 
   var rng = random.new(seed)
   rng.shuffle(edit lines)

@@ -8,29 +8,44 @@ pub type Budget = Int where it >= 64 * 1024
 // levels under the usual limit of 1,024 open files.
 pub type PileCount = Int where 2 <= it <= 128
 
+// With more, reading and writing would take longer than shuffling anyway.
+type CoreCount = Int where 1 <= it <= 8
+
+// A thread keeps some of the memory that it has freed, which was measured at under 3 MB.
+const bytes_per_extra_core = 4 << 20
+
 const min_pile_buffer = 1024
 const max_pile_buffer = 64 * 1024
 const max_window = 256 * 1024
 
 pub data Plan {
-  room: Size,    // The most that a batch may take, with its index.
+  room: Size,    // The most that batches may take together.
   window: Size,  // How much a scatter reads at a time.
   max_piles: PileCount,
   pile_buffer: Size,
+  cores: CoreCount = 1,  // It's the same on every machine, since `room` depends on it.
 } where 1 <= room <= batch.max_bytes, window >= 1
 
 pub fn Plan.new(budget: Budget) -> Plan {
-  // The first scatter may begin with `room` bytes that it read in the hope that they were all.
-  claim result.room + result.max_piles * result.pile_buffer <= budget
-  claim result.window <= result.room
+  // The first scatter still holds what it read in the hope of making one batch, so these add up.
+  claim result.room
+      + result.max_piles * result.pile_buffer
+      + (result.cores - 1) * bytes_per_extra_core
+    <= budget
+  claim result.room >= min(budget / 2, batch.max_bytes)
+
+  // Comparing keys holds a record beside a window.
+  claim 2 * result.window <= result.room
 
   buffers = min(budget / 4, 128 * max_pile_buffer)
   max_piles = min(buffers / min_pile_buffer, 128)
+  cores = min(1 + budget / 8 / bytes_per_extra_core, 8)
   Plan {
-    room: min(budget - buffers, batch.max_bytes),
+    room: min(budget - buffers - (cores - 1) * bytes_per_extra_core, batch.max_bytes),
     window: min(budget / 4, max_window),
     max_piles,
     pile_buffer: buffers / max_piles,
+    cores,
   }
 }
 
@@ -43,10 +58,10 @@ pub fn Plan.piles_for(self, cost: Int) -> PileCount {
   if rooms > @max_piles / 8 { @max_piles } else { 8 * rooms }
 }
 
-expect Plan.new(64 * 1024)
-  == Plan { room: 49_152, window: 16_384, max_piles: 16, pile_buffer: 1024 }
+expect Plan.new(64 << 10)
+  == Plan { room: 48 << 10, window: 16 << 10, max_piles: 16, pile_buffer: 1 << 10, cores: 1 }
 
 expect Plan.new(256 << 20)
-  == Plan { room: 248 << 20, window: 256 << 10, max_piles: 128, pile_buffer: 64 << 10 }
+  == Plan { room: 220 << 20, window: 256 << 10, max_piles: 128, pile_buffer: 64 << 10, cores: 8 }
 
 expect Plan.new(Int.max_value()).room == batch.max_bytes

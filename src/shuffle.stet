@@ -4,6 +4,7 @@
 //
 // With groups, a key chooses the pile for all of its records. A pile keeps its records in the order
 // that they came, so a group's order survives any number of scatters.
+import cores
 import io
 import random
 import ./batch { Batch }
@@ -17,11 +18,11 @@ pub data Settings { plan: Plan, group_by: Field?, temp_folder: Path }
 // Each pile has its own seed, so its order doesn't depend on when it's shuffled.
 data Waiting { pile: Pile, seed: u64 }
 
-// A shuffle that has read all of its input. What's left to write is `current`, and then `waiting`
-// from its last pile to its first.
+// A shuffle that has read all of its input. What's left to write is `ready` and then `waiting`,
+// each from its last item to its first.
 pub type Shuffle {
   settings: Settings,
-  current: Batch? = none,
+  ready: List<Batch> = [],
   waiting: List<Waiting> = [],
   pub readonly records: Size,
   written: Size = 0,
@@ -30,10 +31,11 @@ pub type Shuffle {
 pub fn Shuffle.new(take input: Source, seed: u64, settings: Settings) -> Shuffle {
   var source = input
   plan = settings.plan
-  match take source.take_all_if(plan.room, (bytes, records) => settings.fits(bytes, records)) {
+  too_many_bytes = plan.room / 2 + 1  // A batch costs twice its bytes.
+  match take source.take_all_if(too_many_bytes, (bytes, records) => settings.fits(bytes, records)) {
     some(bytes) => {
       all = Batch.shuffled(bytes, settings.group_by, seed)
-      Shuffle { settings, records: all.records(), current: all }
+      Shuffle { settings, records: all.records, ready: [all] }
     }
     none => {
       // A file's size doesn't choose the number of piles, since a pipe has to get the same order.
@@ -50,26 +52,40 @@ pub fn Shuffle.write_until<E>(edit self, end: Size, add: fn([u8]) fails E | io.E
   claim if succeeds { @written >= end }
 
   while @written < end {
-    if edit @current is some(current) {
-      @written += current.write(end - @written, add)
-      if current.is_written() { @current = none }  // Its memory is needed for the next pile.
-      continue
-    }
-
-    next = @waiting.pop() else panic("the piles hold every record that hasn't been written")
-    if @settings.fits(next.pile.size, next.pile.records) {
-      @current = Batch.shuffled(next.pile.read_all(), @settings.group_by, next.seed)
-    } else if @settings.is_one_group(next.pile) {
-      next.pile.write(add)
-      @written += next.pile.records
+    if edit @ready.last() is some(next) {
+      @written += next.write(end - @written, add)
+      if next.records == 0 { @ready.pop() }
+    } else if @piles_that_fit() > 0 {
+      settings = @settings
+      piles = @waiting.split_off(@waiting.size - @piles_that_fit())
+      @ready =
+        cores.map(piles, next => Batch.shuffled(next.pile.read_all(), settings.group_by, next.seed))
     } else {
-      cost = batch.cost(next.pile.size, next.pile.records, @settings.group_by)
-      @waiting.append(
-        scatter(next.pile.source(), @settings.plan.piles_for(cost), next.seed, @settings)
-      )
+      next = @waiting.pop() else panic("the piles hold every record that hasn't been written")
+      if @settings.is_one_group(next.pile) {
+        next.pile.write(add)
+        @written += next.pile.records
+      } else {
+        count = @settings.plan.piles_for(@settings.cost_of(next.pile))
+        @waiting.append(scatter(next.pile.source(), count, next.seed, @settings))
+      }
     }
   }
 }
+
+// How many of the next piles can be shuffled side by side. It has no effect on the order.
+fn Shuffle.piles_that_fit(self) -> Size {
+  var cost = 0, count: Size = 0
+  for next in reverse @waiting.last_items(@settings.plan.cores) {
+    cost += @settings.cost_of(next.pile)
+    if cost > @settings.plan.room { break }
+    count += 1
+  }
+
+  count
+}
+
+fn Settings.cost_of(self, pile: Pile) -> Int { batch.cost(pile.size, pile.records, @group_by) }
 
 fn Settings.fits(self, bytes: Size, records: Size) -> Bool {
   batch.cost(bytes, records, @group_by) <= @plan.room

@@ -9,14 +9,21 @@ import ./source { Source }
 with Fs, Disk, FileInfo, FileControl = FakeDisk.new(), Stdin = system.FakeStdin.new("")
 
 // Plans this small make a few records take every path.
-type Room = Int where 1 <= it <= 400
+type Room = Int where 1 <= it <= 800
 type Window = Int where 1 <= it <= 50
 type Piles = Int where 2 <= it <= 10
 type Buffer = Int where 0 <= it <= 40
-data SmallPlan { room: Room, window: Window, max_piles: Piles, pile_buffer: Buffer }
+type Cores = Int where 1 <= it <= 8
+data SmallPlan { room: Room, window: Window, max_piles: Piles, pile_buffer: Buffer, cores: Cores }
 
 fn SmallPlan.plan(self) -> Plan {
-  Plan { room: @room, window: @window, max_piles: @max_piles, pile_buffer: @pile_buffer }
+  Plan {
+    room: @room,
+    window: @window,
+    max_piles: @max_piles,
+    pile_buffer: @pile_buffer,
+    cores: @cores,
+  }
 }
 
 // If `is_grouped`, the key is the second of the fields that commas divide.
@@ -42,7 +49,7 @@ fn key_of(record: Str) -> Text { record.trim_end().split(',').get(1) else panic(
 // The spec's method, on lists in memory. It makes the same random choices as the program.
 fn model(groups: [List<Text>], seed: u64, plan: Plan, is_grouped: Bool, depth: Int) -> List<Text> {
   var rng = random.new(seed)
-  cost = groups.flatten().sum(record => record.size + if is_grouped { 40 } else { 8 })
+  cost = groups.flatten().sum(record => 2 * record.size + if is_grouped { 40 } else { 8 })
   if cost <= plan.room or groups.size == 1 {
     var order = copy groups
     if is_grouped { _ = model_salt(edit rng) }
@@ -152,14 +159,14 @@ const fair_limit = 49.7
 
 test "every order is as likely as any other, in memory, in piles and in piles of piles" {
   set_time_limit(120s)
-  plan = Plan { room: each(1000, 40, 20), window: 8, max_piles: 3, pile_buffer: 64 }
+  plan = Plan { room: each(1000, 60, 26), window: 8, max_piles: 3, pile_buffer: 64 }
   records: List<Text> = ["a\n", "b\n", "c\n", "a much longer one\n"]
   expect unevenness(records, plan, is_grouped: false) < fair_limit
 }
 
 test "so is every order of groups, whatever their sizes" {
   set_time_limit(120s)
-  plan = Plan { room: each(1000, 200, 90), window: 8, max_piles: 3, pile_buffer: 64 }
+  plan = Plan { room: each(1000, 200, 100), window: 8, max_piles: 3, pile_buffer: 64 }
   records: List<Text> = ["1,a\n", "2,b\n", "3,a\n", "4,\n", "5,d\n", "6,a\n", "7,b\n"]
   expect unevenness(records, plan, is_grouped: true) < fair_limit
 }

@@ -5,7 +5,6 @@ import itertools
 import os
 import subprocess
 
-BUDGET_MB = 16
 OVERHEAD_MB = 6  # The program itself, and its buffers for input and output.
 
 
@@ -15,9 +14,9 @@ def peak_mb(pid):
         return next(int(line.split()[1]) for line in status if line.startswith("VmHWM")) / 1024
 
 
-def shuffle(name, *options):
+def shuffle(name, budget_mb, *options):
     """Shuffles `in` from a file and from a pipe, and returns the output's records."""
-    command = [os.environ["PROGRAM"], "-s", "1", "-m", f"{BUDGET_MB}M", "-T", ".", *options]
+    command = [os.environ["PROGRAM"], "-s", "1", "-m", f"{budget_mb}M", "-T", ".", *options]
     size = os.path.getsize("in")
     for source in ["file", "pipe"]:
         cat = subprocess.Popen(["cat", "in"], stdout=subprocess.PIPE) if source == "pipe" else None
@@ -25,15 +24,15 @@ def shuffle(name, *options):
             command if cat else command + ["in"], stdin=cat and cat.stdout, stdout=subprocess.PIPE
         )
         with open(source, "wb") as out:
-            # The program is still alive while more than a pipe holds is left to read.
-            while (left := size - out.tell() - 200_000) > 0:
+            # The program is still alive while more is left than its pipe holds, which may be 1 MB.
+            while (left := size - out.tell() - 1_200_000) > 0:
                 piece = run.stdout.read(min(left, 1 << 20))
                 assert piece, f"{name}: the output is short"
                 out.write(piece)
             peak = peak_mb(run.pid)
             out.write(run.stdout.read())
         assert run.wait() == 0 and (not cat or cat.wait() == 0), name
-        assert peak <= BUDGET_MB + OVERHEAD_MB, f"{name}, from a {source}: took {peak} MB"
+        assert peak <= budget_mb + OVERHEAD_MB, f"{name}, from a {source}: took {peak} MB"
         print(f"{name}, from a {source}: {peak:.1f} MB")
 
     assert filecmp.cmp("file", "pipe", shallow=False), f"{name}: a pipe changed the order"
@@ -41,10 +40,10 @@ def shuffle(name, *options):
         return out.readlines()
 
 
-def check(name, records):
+def check(name, records, budget_mb=16):
     with open("in", "wb") as file:
         file.writelines(records)
-    assert sorted(shuffle(name)) == sorted(records), name
+    assert sorted(shuffle(name, budget_mb)) == sorted(records), name
 
 
 def check_groups(name, records):
@@ -53,7 +52,7 @@ def check_groups(name, records):
 
     with open("in", "wb") as file:
         file.writelines(records)
-    output = shuffle(name, "--group-by", "2")
+    output = shuffle(name, 16, "--group-by", "2")
     assert sorted(output, key=key) == sorted(records, key=key), name  # The sort is stable.
     runs = sum(1 for _ in itertools.groupby(output, key))
     assert runs == len(set(map(key, records))), f"{name}: a group was split"
@@ -66,12 +65,14 @@ if not os.path.exists("/proc/self/status"):
 
 short = [b"%d\t%s\n" % (n, b"x" * (n % 150)) for n in range(1_000_000)]
 check("many records", short)
-check("records that only just fit", short[:130_000])
+check("records that only just fit", short[:70_000])
+check("the smallest budgets", short[:200_000], budget_mb=1)
+check("piles on several cores", [b"%d%s\n" % (n, b"x" * 7_000_000) for n in range(30)], budget_mb=64)
 check("empty records, whose index is larger than they are", [b"\n"] * 5_000_000)
 check("records larger than the budget", [b"a" * 40_000_000 + b"\n", *short[:999], b"b" * 40_000_000 + b"\n"])
 
 check_groups("many groups", [b"%d\t%d\n" % (n, n % 300_000) for n in range(900_000)])
-check_groups("groups that only just fit", [b"\t%d\n" % n for n in range(260_000)])
+check_groups("groups that only just fit", [b"\t%d\n" % n for n in range(225_000)])
 check_groups(
     "a group larger than the budget",
     [b"%d\t%d\t%s\n" % (n, 0 if n % 10 else n, b"x" * 200) for n in range(300_000)],
