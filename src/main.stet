@@ -3,6 +3,7 @@ import cli
 import file_trees
 import io
 import settings
+import sockets
 import system
 import ./field { Field, FieldNumber }
 import ./parts { Parts }
@@ -91,16 +92,27 @@ fn write_parts(options: Options, parts: Parts, folder: Path) {
   })
 }
 
-fn run(options: Options) {
-  if options.parts is some(parts) and options.out is some(folder) {
-    write_parts(options, parts, folder.path())
-  } else {
-    write_whole(options, options.out?.path())
+fn run(options: Options) -> u8 {
+  {
+    if options.parts is some(parts) and options.out is some(folder) {
+      write_parts(options, parts, folder.path())
+    } else {
+      write_whole(options, options.out?.path())
+    }
+  } catch e {
+    return io.report(1, "fairshuffle: {e}")
   }
+
+  0
 }
 
 fn main() -> u8 {
   options = cli.read<Options>("fairshuffle") catch e { return cli.report(e) }
-  run(options) catch e { return io.report(1, "fairshuffle: {e}") }
-  0
+  if options.out is none { return run(options) }
+
+  // An unfinished output may be huge and has a hidden name, so it's removed before a signal ends
+  // us.
+  (exit_code, received) = sockets.until_signal([:int, :term, :hup], 30s, () => run(options))
+  if received is some(signal) { Signals.exit_with_signal(signal) }
+  exit_code
 }

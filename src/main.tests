@@ -1,7 +1,8 @@
 // These tests run the real main on a simulated machine.
 import io
 import server/scenarios {
-  main_host, write_file, CommandResult, read_file, read_file_bytes, run_command, start_command,
+  main_host, write_file, CommandResult, check_all_or_nothing, set_disk_fault, read_file,
+  read_file_bytes, run_command, start_command,
 }
 
 const five = "a\nb\nc\nd\ne\n"
@@ -124,6 +125,33 @@ test "a missing input or seed is refused" with scenarios {
     expect read_file("out") is none
     expect run_command("in").exit_code == 2
     expect run_command("in --seed=-1").exit_code == 2
+  })
+}
+
+// Long records, so that a few of them need piles and there are few operations to fail.
+fn long_records() -> Text {
+  List.filled_by(5, n => "{n % 3}\t{"x".repeat(4000 * n)}\n").join("")
+}
+
+test "whatever fails, the output is the old one or the whole new one" with scenarios {
+  set_time_limit(120s)
+  with_tool(() => {
+    write_file("long", long_records())
+    check_all_or_nothing("long -s 1 -m 64K -g 1 -T data -o in")
+  })
+}
+
+test "whatever fails, there are all of the parts or none" with scenarios {
+  set_time_limit(120s)
+  with_tool(() => check_all_or_nothing("in -s 1 -p 2,rest -o out"))
+}
+
+test "a full disk is reported, and nothing is written" with scenarios {
+  with_tool(() => {
+    write_file("big", numbers())
+    set_disk_fault(:full)
+    result = run_command("big -s 1 -m 64K -T data")
+    expect result.exit_code == 1 and result.stdout == "" and result.stderr.contains("disk is full")
   })
 }
 

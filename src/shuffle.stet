@@ -7,6 +7,7 @@
 import cores
 import io
 import random
+import tasks
 import ./batch { Batch }
 import ./field { Field, MissingField }
 import ./pile { Pile }
@@ -14,6 +15,12 @@ import ./plan { PileCount, Plan }
 import ./source { Source }
 
 pub data Settings { plan: Plan, group_by: Field?, temp_folder: Path }
+
+pub data Stopped {}
+
+pub Stopped is Shown {
+  fn text(self) -> LogLine { "it was stopped" }
+}
 
 // Each pile has its own seed, so its order doesn't depend on when it's shuffled.
 data Waiting { pile: Pile, seed: u64 }
@@ -52,6 +59,9 @@ pub fn Shuffle.write_until<E>(edit self, end: Size, add: fn([u8]) fails E | io.E
   claim if succeeds { @written >= end }
 
   while @written < end {
+    // Nothing else in this loop has to wait, so it might not notice a signal until the end.
+    if not tasks.yield_now() { fail Stopped {} }
+
     if edit @ready.last() is some(next) {
       @written += next.write(end - @written, add)
       if next.records == 0 { @ready.pop() }

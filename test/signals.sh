@@ -1,0 +1,17 @@
+#!/bin/sh
+# A run that's stopped by a signal leaves neither piles nor an unfinished output.
+set -eu
+
+mkdir work
+for options in "" "--parts 50%,50%"; do
+  # The input would take far longer to shuffle than the signal takes to come.
+  yes "a record" | head -c 4000000000 | "$PROGRAM" --seed 1 --memory 1M --temp-dir work --out work/out $options 2> err &
+  pid=$!
+  while [ -z "$(ls -A work)" ]; do sleep 0.05; done
+  sleep 0.2
+  kill -TERM "$pid"
+  code=0
+  wait "$pid" || code=$?
+  [ "$code" -eq 143 ] || { echo "expected the exit code 143, but got $code: $(cat err)"; exit 1; }
+  [ -z "$(ls -A work)" ] || { echo "it left $(ls -A work)"; exit 1; }
+done
