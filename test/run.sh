@@ -23,3 +23,7 @@ rmdir piles
 cat split/* | cmp - out
 [ "$(wc -l < split/part-1)" -eq 240000 ]
 [ "$(wc -l < split/part-2)" -eq 1000 ]
+
+# People keep seeds to repeat their experiments, so these orders must never change.
+[ "$(cksum < out)" = "3773865798 1988895" ]
+[ "$("$PROGRAM" in --seed 7 --memory 64K --group-by 1 --separator 5 | cksum)" = "309390921 1988895" ]
