@@ -21,3 +21,21 @@ The spec is a brief, so these were decided without asking.
 5. It stays within my memory budget, however large the file, a group or a record is.
 6. The parts have the sizes that I asked for, as nearly as whole groups allow.
 7. A run that fails says so, and never leaves a file or a folder that looks finished and isn't.
+
+## Other rules that a user would notice
+- A last record that lacks its newline is given one. No other byte is changed.
+- Keys are compared byte for byte. The CR of a CR LF isn't part of one, and an empty field is a key.
+- A blank line is a record with one empty field, so grouping by a later field refuses it.
+- Percentages may have six decimal places. Their running total is rounded down to whole records.
+- Parts' names are padded to sort in order, as in part-01, and joining them gives the order that one
+  file would have had.
+- Parts that don't add up are refused before any is written, but counts can only be checked once the
+  input has been read.
+- An input is shuffled without piles if it takes well under half of the budget, and under 2 GB. Only
+  an input that needs piles finds out that `--temp-dir` is wrong.
+- Each level of scattering keeps up to 128 files open. If the system's hard limit is too low for
+  that, the run fails and says so.
+- A seed has 64 bits, so seeds can't reach every order of more than 20 records, and the order is no
+  secret from someone who studies the output.
+- SIGINT, SIGTERM and SIGHUP remove an unfinished output. After SIGKILL it stays under a hidden name,
+  until the next run with the same `--out`.

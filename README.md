@@ -1,3 +1,62 @@
 # fairshuffle
 
-Shuffles the lines of a file, in an order that a seed repeats.
+Shuffles the lines of a file that may be far larger than memory. It scatters them at random among
+temporary piles, shuffles each pile in memory and joins them. A pile that's too large is scattered
+again. The same seed and settings always give the same order.
+
+## Using it
+Build it with `stet release -o out/fairshuffle`. Then:
+
+```sh
+seq 1000000 | awk '{ print "user" int($1 / 4) "," $1 }' > events.csv
+
+# Shuffle it in 4 MB of memory.
+out/fairshuffle events.csv --seed 42 --memory 4M --out shuffled.csv
+
+# Keep each user's events together and in order, and write split/part-1 to split/part-3.
+out/fairshuffle events.csv --seed 42 --group-by 1 --separator , --parts 80%,1000,rest --out split
+
+# It reads and writes pipes too.
+seq 5 | out/fairshuffle --seed 1
+```
+
+| Option | Meaning |
+|-|-|
+| `-s`, `--seed N` | Any number from 0 to 2^64 - 1. It's required. |
+| `-m`, `--memory SIZE` | The budget, which is 64K or more, and 256M by default. The program itself adds up to 6 MB. **A different budget may give a different order.** |
+| `-g`, `--group-by FIELD` | Records that share this field, counted from 1, come out together and in their old order. |
+| `-t`, `--separator CHAR` | What divides fields, which is a tab by default. Quotes mean nothing, as for `cut`. |
+| `-p`, `--parts SIZES` | Counts of records or percentages. They have to add up to the input, or end with `rest`. A group stays in the part where it begins. |
+| `-o`, `--out PATH` | The file to write, which may be the input. With `--parts`, a folder that's new or empty. Either appears whole or not at all. |
+| `-T`, `--temp-dir DIR` | Where the piles go, which is `$TMPDIR` or /tmp by default. They take about the input's size, or up to three times that if most of it is one group or record. Choose a real disk if /tmp is in memory. |
+
+It exits with 2 for a wrong command line, and with 1 for any other failure.
+
+On four cores with the default budget, 2 GB in 40 million records took 6 s from file to file, or 8 s
+in groups. 31 GB took 155 s from pipe to pipe, in 165 MB of memory.
+
+## How sure it is
+**Proved:**
+- Given the sizes and the number of records, each part is planned to end where its size says, the
+  plan covers every record once, and it's refused exactly when the sizes don't add up. Reading the
+  sizes, and cutting the output by that plan, are only tested.
+- The shares that the budget is divided into add up to no more than it. That the program keeps to
+  those shares is only measured.
+
+Every random choice is made by the `random` library's `below` or `shuffle`. They reject the draws
+that would favor a remainder, and the library proves that the rest are split evenly.
+
+**Tested:**
+- The output has exactly the input's records, and groups are whole and in order. Generated inputs
+  are compared with a plain model under tiny budgets, and 30 million records go through the built
+  program.
+- A seed's order is the same from a file or a pipe, and on one core or several. Some orders are
+  pinned, so that a later version can't change them unnoticed.
+- The 24 orders of four records, or four unequal groups, come up equally often, in memory and in
+  piles of piles.
+- Peak memory is within the budget, even if a group, a record or a key is larger than it.
+- A kill, a power cut or a failing disk leaves the old output or the whole new one, and SIGTERM
+  leaves no temporary files.
+
+**Checked at run time:** the indexes and sums that the compiler couldn't prove safe, and that the
+piles don't run out before every record is written.
