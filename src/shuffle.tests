@@ -16,6 +16,10 @@ type Buffer = Int where 0 <= it <= 40
 type Cores = Int where 1 <= it <= 8
 data SmallPlan { room: Room, window: Window, max_piles: Piles, pile_buffer: Buffer, cores: Cores }
 
+// Such a plan may take a file for each record at each level, so thousands would take minutes.
+type Lengths = List<u8> where it.size <= 100
+type Shapes = List<(u8, u8)> where it.size <= 100
+
 fn SmallPlan.plan(self) -> Plan {
   Plan {
     room: @room,
@@ -84,7 +88,7 @@ fn model_salt(edit rng: random.Rng) -> [u8; 16] {
 }
 
 test "the output is the input's records, in the model's order" (
-  lengths: List<u8>,
+  lengths: Lengths,
   seed: u64,
   small: SmallPlan,
 ) {
@@ -92,6 +96,15 @@ test "the output is the input's records, in the model's order" (
   output = shuffled(records, seed, small.plan(), is_grouped: false)
   expect output.sorted() == records.sorted()
   expect output == model(records.map(record => [record]), seed, small.plan(), false, 0)
+}
+
+test "thousands of records get through a dozen levels of piles" {
+  set_time_limit(120s)
+  plan = Plan { room: 2, window: 16, max_piles: 2, pile_buffer: 64, cores: 2 }
+  records = List.filled_by(2079, i => "{i}\n")
+  output = shuffled(records, 2, plan, is_grouped: false)
+  expect output.sorted() == records.sorted()
+  expect output == model(records.map(record => [record]), 2, plan, false, 0)
 }
 
 // Records that all differ, with a few keys of several lengths, in the last field or not.
@@ -103,7 +116,7 @@ fn keyed_records(shapes: [(u8, u8)]) -> List<Text> {
 }
 
 test "each group comes out whole and in its old order, where the model puts it" (
-  shapes: List<(u8, u8)>,
+  shapes: Shapes,
   seed: u64,
   small: SmallPlan,
 ) {
@@ -115,7 +128,7 @@ test "each group comes out whole and in its old order, where the model puts it" 
 }
 
 test "parts join into the whole order, and each group is in the part where it begins" (
-  shapes: List<(u8, u8)>,
+  shapes: Shapes,
   cuts: List<u8>,
   is_grouped: Bool,
   seed: u64,
