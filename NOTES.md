@@ -1,28 +1,29 @@
 # Notes
 
 ## Open questions about the spec
-The spec is a brief, so these were decided without asking.
-
-1. **What is a record, and what is a field?** A record is a line of any bytes. Fields are divided by
-   one byte, as for `cut`. CSV's quotes mean nothing, and a header is shuffled like any other line.
-2. **Is a group only a run of neighbors?** No. Records with the same field are one group wherever
-   they stand, and come out side by side.
-3. **What if a record lacks the field?** The run is refused. That's usually a wrong separator, and
-   guessing would make the whole file one group, which would come out unshuffled.
-4. **What is a part's size?** A number of records, or a percentage of them, and not bytes.
-5. **What if a part should end inside a group?** The group stays whole, in the part where it began.
-   The later cuts stay where they were asked for, so the next part is smaller, and may be empty.
+There are none.
 
 ## Rules that must always hold
 1. No record is lost, repeated or changed: the output holds exactly the input's records.
-2. The same input, seed and settings give me the same order, from a file or a pipe, on any machine.
+2. The same input, seed and settings give me the order that they gave before, from a file or a pipe,
+   on any machine.
 3. A group is never split, even between parts, and its records stay in the input's order.
 4. Every order is equally likely, whether or not the input fits in memory.
-5. It stays within my memory budget, however large the file, a group or a record is.
+5. It stays within my memory budget, however large the file, a group or a record is, and however
+   uneven the groups are. That is, its peak resident memory is at most the budget plus 6 MB, for
+   every budget and seed, on any number of cores.
 6. The parts have the sizes that I asked for, as nearly as whole groups allow.
 7. A run that fails says so, and never leaves a file or a folder that looks finished and isn't.
 
 ## Other rules that a user would notice
+- A record is a line of any bytes. Fields are divided by one byte, as for `cut`. CSV's quotes mean
+  nothing, and a header is shuffled like any other line.
+- Records with the same field are one group wherever they stand, and come out side by side.
+- If a record lacks the field, the run is refused. That's usually a wrong separator, and guessing
+  would make the whole file one group, which would come out unshuffled.
+- A part's size is a number of records, or a percentage of them, and not bytes.
+- If a part should end inside a group, the group stays whole, in the part where it began. The later
+  cuts stay where they were asked for, so the next part is smaller, and may be empty.
 - A last record that lacks its newline is given one. No other byte is changed.
 - Keys are compared byte for byte. The CR of a CR LF isn't part of one, and an empty field is a key.
 - A blank line is a record with one empty field, so grouping by a later field refuses it.
