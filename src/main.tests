@@ -1,5 +1,7 @@
 // These tests run the real main on a simulated machine.
+import codec
 import io
+import sha256
 import server/scenarios {
   main_host, write_file, CommandResult, check_all_or_nothing, set_disk_fault, read_file,
   read_file_bytes, run_command, start_command,
@@ -68,6 +70,46 @@ test "records that share a field come out together" with scenarios {
     keyed = List.filled_by(5000, n => "{n}\t{n % 1000}\n").join("")
     expect run_command("-s 1 -g 2 -m 64K -T .", input: keyed).stdout.lines().first_items(6)
       == ["208\t208", "1208\t208", "2208\t208", "3208\t208", "4208\t208", "374\t374"]
+  })
+}
+
+test "uneven groups keep their saved orders in memory" with scenarios {
+  with_tool(() => {
+    events =
+      "1\tu2\n2\tu0\n3\tu0\n4\tu0\n5\tu4\n6\tu2\n7\tu0\n8\tu0\n9\tu0\n10\tu3\n11\tu1\n12\tu0\n"
+    u0 = "2\tu0\n3\tu0\n4\tu0\n7\tu0\n8\tu0\n9\tu0\n12\tu0\n"
+    write_file("events", events)
+    expect run_command("events -s 1 -g 2 -m 64M")
+      == CommandResult { stdout: "10\tu3\n1\tu2\n6\tu2\n11\tu1\n{u0}5\tu4\n" }
+    expect run_command("-s 7 -g 2 -m 100M", input: events)
+      == CommandResult { stdout: "1\tu2\n6\tu2\n{u0}5\tu4\n10\tu3\n11\tu1\n" }
+  })
+}
+
+// The SHA-256 of what a command prints, which has to succeed.
+fn output_digest(command: Str, input: Str = "") -> Text {
+  result = run_command(command, input: input)
+  expect result.exit_code == 0
+  codec.hex(sha256.sha256(result.stdout))
+}
+
+fn numbered_lines(count: Size, line: fn(Int) -> Text) -> Text {
+  List.filled_by(count, i => "{line(i + 1)}\n").join("")
+}
+
+test "uneven groups, and plain records, keep their saved orders in piles" with scenarios {
+  with_tool(() => {
+    skewed = numbered_lines(1000, n => "{n}\tu{60 * (n * 7919 % 10007).pow(3) / 10007.pow(3)}")
+    write_file("events", skewed)
+    expect output_digest("events -s 1 -g 2 -m 64K -T .")
+      == "d1d0015078a368b3a32c7b36fd528754ac73a297426fb11fedc9dbfce3f19682"
+
+    mostly_one = numbered_lines(1100, n => if n % 40 == 0 { "{n}\tu{n / 80}" } else { "{n}\ta" })
+    expect output_digest("-s 2 -g 2 -m 64K -T .", mostly_one)
+      == "58a1fad478eab28cf470def9ecf3bb41c362efc5d8eff2ff57af576752f2ef4b"
+
+    expect output_digest("-s 3 -m 64K -T .", numbered_lines(3000, n => "{n}"))
+      == "8458bf653060236540d1df8266d1263abe00fa8de207fc75c5bb93fb7513adac"
   })
 }
 
