@@ -46,13 +46,13 @@ def check(name, records, budget_mb=16):
     assert sorted(shuffle(name, budget_mb)) == sorted(records), name
 
 
-def check_groups(name, records):
+def check_groups(name, records, budget_mb=16):
     def key(record):
         return record[:-1].split(b"\t")[1]
 
     with open("in", "wb") as file:
         file.writelines(records)
-    output = shuffle(name, 16, "--group-by", "2")
+    output = shuffle(name, budget_mb, "--group-by", "2")
     assert sorted(output, key=key) == sorted(records, key=key), name  # The sort is stable.
     runs = sum(1 for _ in itertools.groupby(output, key))
     assert runs == len(set(map(key, records))), f"{name}: a group was split"
@@ -76,6 +76,15 @@ check_groups("groups that only just fit", [b"\t%d\n" % n for n in range(225_000)
 check_groups(
     "a group larger than the budget",
     [b"%d\t%d\t%s\n" % (n, 0 if n % 10 else n, b"x" * 200) for n in range(300_000)],
+)
+check_groups(
+    "uneven groups that each take much of the budget",
+    [
+        b"%d\t%d\t%s\n" % (n, key, b"x" * 1000)
+        for key in range(24)
+        for n in range(1000 * (1 + key * 7 % 24))
+    ],
+    budget_mb=64,
 )
 huge = b"k" * 25_000_000
 check_groups(
