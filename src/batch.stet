@@ -23,6 +23,9 @@ pub fn cost(bytes: Size, records: Size, group_by: Field?) -> Int {
 pub fn Batch.shuffled(bytes: [u8], group_by: Field?, seed: u64) -> Batch {
   require bytes.size <= max_bytes
 
+  // The allocator keeps some of what's freed, and no budget could allow for that.
+  claim never allocates
+
   var order = find_records(bytes), rng = random.new(seed)
   if group_by is some(by) {
     salt = field.new_salt(edit rng)

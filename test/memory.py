@@ -1,41 +1,13 @@
 #!/usr/bin/env python3
 """Checks that the built program stays within its budget, on inputs that are many times larger."""
-import filecmp
 import itertools
-import os
-import subprocess
 
-OVERHEAD_MB = 6  # The program itself, and its buffers for input and output.
-
-
-def peak_mb(pid):
-    # getrusage would count this script's memory too, which the child had before its exec.
-    with open(f"/proc/{pid}/status") as status:
-        return next(int(line.split()[1]) for line in status if line.startswith("VmHWM")) / 1024
+from peak import measure, skip_without_proc
 
 
 def shuffle(name, budget_mb, *options):
-    """Shuffles `in` from a file and from a pipe, and returns the output's records."""
-    command = [os.environ["PROGRAM"], "-s", "1", "-m", f"{budget_mb}M", "-T", ".", *options]
-    size = os.path.getsize("in")
-    for source in ["file", "pipe"]:
-        cat = subprocess.Popen(["cat", "in"], stdout=subprocess.PIPE) if source == "pipe" else None
-        run = subprocess.Popen(
-            command if cat else command + ["in"], stdin=cat and cat.stdout, stdout=subprocess.PIPE
-        )
-        with open(source, "wb") as out:
-            # The program is still alive while more is left than its pipe holds, which may be 1 MB.
-            while (left := size - out.tell() - 1_200_000) > 0:
-                piece = run.stdout.read(min(left, 1 << 20))
-                assert piece, f"{name}: the output is short"
-                out.write(piece)
-            peak = peak_mb(run.pid)
-            out.write(run.stdout.read())
-        assert run.wait() == 0 and (not cat or cat.wait() == 0), name
-        assert peak <= budget_mb + OVERHEAD_MB, f"{name}, from a {source}: took {peak} MB"
-        print(f"{name}, from a {source}: {peak:.1f} MB")
-
-    assert filecmp.cmp("file", "pipe", shallow=False), f"{name}: a pipe changed the order"
+    """Shuffles `in` within its budget, and returns the output's records."""
+    measure(name, budget_mb << 10, "-s", "1", *options)
     with open("file", "rb") as out:
         return out.readlines()
 
@@ -58,10 +30,7 @@ def check_groups(name, records, budget_mb=16):
     assert runs == len(set(map(key, records))), f"{name}: a group was split"
 
 
-if not os.path.exists("/proc/self/status"):
-    with open(os.environ["SKIP_FILE"], "w") as skip:
-        skip.write("there's no /proc to measure memory by")
-    raise SystemExit
+skip_without_proc()
 
 short = [b"%d\t%s\n" % (n, b"x" * (n % 150)) for n in range(1_000_000)]
 check("many records", short)

@@ -1,0 +1,43 @@
+"""Measures the built program's peak memory, for the scripts beside this."""
+import filecmp
+import os
+import subprocess
+
+OVERHEAD_MB = 6  # The program itself, and its buffers for input and output.
+
+
+def peak_mb(pid):
+    # getrusage would count this script's memory too, which the child had before its exec.
+    with open(f"/proc/{pid}/status") as status:
+        return next(int(line.split()[1]) for line in status if line.startswith("VmHWM")) / 1024
+
+
+def measure(name, budget_kb, *options):
+    """Shuffles `in` from a file and from a pipe, into files of those names, and checks each peak."""
+    command = [os.environ["PROGRAM"], "-m", f"{budget_kb}K", "-T", ".", *options]
+    size = os.path.getsize("in")
+    for source in ["file", "pipe"]:
+        cat = subprocess.Popen(["cat", "in"], stdout=subprocess.PIPE) if source == "pipe" else None
+        run = subprocess.Popen(
+            command if cat else command + ["in"], stdin=cat and cat.stdout, stdout=subprocess.PIPE
+        )
+        with open(source, "wb") as out:
+            # The program is still alive while more is left than its pipe holds, which may be 1 MB.
+            while (left := size - out.tell() - 1_200_000) > 0:
+                piece = run.stdout.read(min(left, 1 << 20))
+                assert piece, f"{name}: the output is short"
+                out.write(piece)
+            peak = peak_mb(run.pid)
+            out.write(run.stdout.read())
+        assert run.wait() == 0 and (not cat or cat.wait() == 0), name
+        assert peak <= budget_kb / 1024 + OVERHEAD_MB, f"{name}, from a {source}: took {peak} MB"
+        print(f"{name}, from a {source}: {peak:.1f} MB")
+
+    assert filecmp.cmp("file", "pipe", shallow=False), f"{name}: a pipe changed the order"
+
+
+def skip_without_proc():
+    if not os.path.exists("/proc/self/status"):
+        with open(os.environ["SKIP_FILE"], "w") as skip:
+            skip.write("there's no /proc to measure memory by")
+        raise SystemExit
