@@ -1,8 +1,9 @@
-// Shuffles records that fit in memory.
+// Shuffles records that fit in memory, in a space that the caller lends it.
 import random
-import ./field { Field, MissingField }
-import ./groups { Groups }
+import ./field { Field }
+import ./groups
 import ./lines { Span }
+import ./tables
 
 // Offsets are 32 bits, which halves the index. It's no limit on the input, since a larger pile is
 // scattered again.
@@ -11,39 +12,55 @@ pub const max_bytes = (1 << 32) - 1
 // How many records ahead to ask for memory that will be read at random.
 const lookahead = 16
 
-// Some records that are still to be written: `bytes[at..]` has `records` of them, shuffled.
-pub type Batch { bytes: List<u8>, at: Size = 0, pub readonly records: Size, group_by: Field? }
+// Some records, and the space in the workspace where they're shuffled, which begins at `start`. It
+// has `size` bytes of whole records, then as many for the same records shuffled, then their index.
+pub type Batch {
+  start: Size,
+  size: Size,
+  pub readonly records: Size,  // How many are still to be written.
+  group_by: Field?,
+  seed: u64,
+  written_bytes: Size = 0,
+}
+
+pub fn Batch.new(start: Size, size: Size, records: Size, group_by: Field?, seed: u64) -> Batch {
+  Batch { start, size, records, group_by, seed }
+}
 
 // The memory that it takes to make a batch: the records before and after, and their index.
 pub fn cost(bytes: Size, records: Size, group_by: Field?) -> Int {
-  2 * bytes + records * if group_by is none { 8 } else { groups.bytes_per_record }
+  2 * bytes + records * if group_by is none { tables.span_size } else { groups.bytes_per_record }
 }
 
-// `bytes` has to be whole records, each with its newline.
-pub fn Batch.shuffled(bytes: [u8], group_by: Field?, seed: u64) -> Batch {
-  require bytes.size <= max_bytes
+// `space` is this batch's part of the workspace, and has to begin with its records.
+pub fn Batch.shuffle(self, edit space: [u8]) {
+  require space.size == cost(@size, @records, @group_by), space.size <= max_bytes
 
   // The allocator keeps some of what's freed, and no budget could allow for that.
   claim never allocates
 
-  var order = find_records(bytes), rng = random.new(seed)
-  if group_by is some(by) {
-    salt = field.new_salt(edit rng)
-    found = Groups.find(bytes, find_keys(bytes, order, by), salt)
-    order = found.shuffle(order, edit rng)
-  } else {
-    rng.shuffle(edit order)
-  }
+  var rng = random.new(@seed)
+  space.edit_split(@size, (bytes, rest) => rest.edit_split(@size, (shuffled, index) => {
+    index.edit_split(tables.span_size * @records, (order, scratch) => {
+      find_records(bytes, edit order)
+      if @group_by is some(by) {
+        groups.shuffle(bytes, edit order, by, edit rng, edit scratch)
+      } else {
+        tables.shuffle_spans(edit order, edit rng)
+      }
 
-  Batch { bytes: collect(bytes, order), records: order.size, group_by }
+      collect(bytes, order, edit shuffled)
+    })
+  }))
 }
 
 // Passes the next `wanted` records to `add`, or all that are left, and then the rest of the last
 // one's group. Returns how many it passed.
-pub fn Batch.write<E>(edit self, wanted: Size, add: fn([u8]) fails E) -> Size {
+pub fn Batch.write<E>(edit self, workspace: [u8], wanted: Size, add: fn([u8]) fails E) -> Size {
   require wanted > 0
 
-  left = @bytes[@at..]
+  shuffled = workspace[@start + @size..@start + 2 * @size]
+  left = shuffled[@written_bytes..]
   (size, count) = if wanted >= @records {
     (left.size, @records)
   } else {
@@ -51,7 +68,7 @@ pub fn Batch.write<E>(edit self, wanted: Size, add: fn([u8]) fails E) -> Size {
   }
 
   add(left[..size])
-  @at += size
+  @written_bytes += size
   @records -= count
   count
 }
@@ -78,32 +95,29 @@ fn are_in_one_group(first: [u8], second: [u8], group_by: Field?) -> Bool {
   first[a.start..a.end] == second[b.start..b.end]
 }
 
-fn collect(bytes: [u8], order: [Span]) -> List<u8> {
-  var collected = List<u8>()
-  collected.reserve_exact(bytes.size)
-  for at, record in order {
-    if order.get(at + lookahead) is some(soon) {
+fn collect(bytes: [u8], order: [u8], edit into: [u8]) {
+  records = order.size / tables.span_size
+  var size: Size = 0
+  for at in 0..records {
+    if at + lookahead < records {
+      soon = tables.span(order, at + lookahead)
       bytes.prefetch(soon.start)
       bytes.prefetch(soon.end - 1)
     }
 
-    collected.extend(record.of(bytes))
+    record = tables.span(order, at).of(bytes)
+    into[size..size + record.size].copy_from(record)
+    size += record.size
   }
-
-  collected
 }
 
-fn find_records(bytes: [u8]) -> List<Span> {
-  var spans = List<Span>()
-  spans.reserve_exact(lines.count(bytes))
-  _ = lines.each_span(bytes, (start, end) => spans.push(Span { start: u32(start), end: u32(end) }))
-  spans
-}
-
-fn find_keys(bytes: [u8], records: [Span], by: Field) -> List<Span> {
-  List.filled_by(records.size, at => {
-    record = records[at]
-    key = by.find(record.of(bytes)) else fail MissingField { line: at + 1, field: by.number }
-    Span { start: record.start + u32(key.start), end: record.start + u32(key.end) }
+fn find_records(bytes: [u8], edit spans: [u8]) {
+  var count: Size = 0
+  _ = lines.each_span(bytes, (start, end) => {
+    tables.set_span(edit spans, count, Span { start: u32(start), end: u32(end) })
+    count += 1
   })
+
+  // The table may hold an earlier batch's spans, and none of those can be left.
+  if tables.span_size * count != spans.size { panic("a batch has the records that were counted") }
 }

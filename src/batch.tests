@@ -1,16 +1,18 @@
 import random
 
-fn written(take batch: Batch) -> List<u8> {
-  var output = List<u8>()
-  _ = batch.write(Size.largest(), bytes => output.extend(bytes))
-  output
-}
-
-test "a batch is the plain shuffle of its lines" (lengths: List<u8>, seed: u64) {
+test "a batch is the plain shuffle of its lines, whatever its space held before" (
+  lengths: List<u8>,
+  seed: u64,
+  stale: u8,
+) {
   var lines = List.filled_by(lengths.size, i => "{"{i},".repeat(lengths[i] % 40)}\n")
-  batch = Batch.shuffled(lines.join(""), none, seed)
+  var space = copy lines.join("").bytes, output = List<u8>()
+  var batch = Batch.new(0, space.size, lines.size, none, seed)
+  space.grow_to(cost(space.size, lines.size, none), stale)
+  batch.shuffle(edit space)
+  _ = batch.write(space, Size.largest(), bytes => output.extend(bytes))
 
   var rng = random.new(seed)
   rng.shuffle(edit lines)
-  expect written(batch) == lines.join("").bytes
+  expect output == lines.join("").bytes
 }

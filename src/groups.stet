@@ -1,7 +1,10 @@
-// Finds the groups among records that are in memory, and shuffles whole groups.
+// Finds the groups among records that are in memory, and shuffles whole groups. Apart from `bytes`,
+// each `[u8]` here is a table, or room for some.
 import random
 import siphash
+import ./field { Field, MissingField }
 import ./lines { Span }
+import ./tables { set_span, set_word, span, span_size, word, word_size }
 
 // The most memory that this module and its caller take for each record: its span and its key's, its
 // hash, its group's number and two slots.
@@ -10,66 +13,138 @@ pub const bytes_per_record = 40
 // How many records ahead to ask for a slot.
 const lookahead = 16
 
-// The group of each record. They're numbered from 0, in the order that they first appear.
-pub data Groups { of_record: List<u32>, count: Size }
+// Reorders the spans in `records`, so that their groups are in a random order, and each group's
+// records are in their old order.
+pub fn shuffle(
+  bytes: [u8],
+  edit records: [u8],
+  by: Field,
+  edit rng: random.Rng,
+  edit scratch: [u8],
+) {
+  require records.size + scratch.size == records.size / span_size * bytes_per_record
 
-// `first` is 1 more than the position of its group's first record, or 0 if the slot is free.
-data Slot { hash: u32, first: u32 }
+  salt = field.new_salt(edit rng)
+  scratch.edit_split(records.size / span_size * word_size, (group_of, rest) => {
+    count = rest.edit_split(records.size, (keys, unused) => {
+      find_keys(bytes, records, by, edit keys)
+      number_groups(bytes, keys, salt, edit group_of, edit unused)
+    })
 
-// `salt` only decides where keys fall in a table, and doesn't affect the result.
-pub fn Groups.find(bytes: [u8], keys: [Span], salt: [u8; 16]) -> Groups {
-  require keys.size < 1 << 31
+    rest.edit_split(records.size, (old_order, unused) => {
+      old_order.copy_from(records)
+      arrange(old_order, group_of, count, edit rng, edit records, edit unused)
+    })
+  })
+}
 
-  hashes = keys.map(key => u32.wrap(siphash.siphash13(salt, 0, key.of(bytes))))
-  var slots = List.filled(2 * keys.size, Slot { hash: 0, first: 0 })
-  var of_record = List<u32>(), count: u32 = 0
-  of_record.reserve_exact(keys.size)
-  for record, hash in hashes {
-    if hashes.get(record + lookahead) is some(soon) { slots.prefetch(home(soon, slots.size)) }
-
-    // At most half of the slots are in use, so the search ends.
-    var at = home(hash, slots.size)
-    loop {
-      slot = slots[at]
-      if slot.first == 0 {
-        slots[at] = Slot { hash, first: u32(record + 1) }
-        of_record.push(count)
-        count += 1
-        break
-      }
-
-      if slot.hash == hash and keys[slot.first - 1].of(bytes) == keys[record].of(bytes) {
-        of_record.push(of_record[slot.first - 1])
-        break
-      }
-
-      at = if at + 1 == slots.size { 0 } else { at + 1 }
-    }
+fn find_keys(bytes: [u8], records: [u8], by: Field, edit keys: [u8]) {
+  for at in 0..records.size / span_size {
+    record = span(records, at)
+    key = by.find(record.of(bytes)) else fail MissingField { line: at + 1, field: by.number }
+    set_span(edit keys, at, Span {
+      start: record.start + u32(key.start),
+      end: record.start + u32(key.end),
+    })
   }
+}
 
-  Groups { of_record, count }
+// Sets `group_of` to the group of each key, and returns how many groups there are. They're numbered
+// from 0, in the order that they first appear. `salt` only decides where keys fall among the slots,
+// and doesn't affect the result.
+fn number_groups(
+  bytes: [u8],
+  keys: [u8],
+  salt: [u8; 16],
+  edit group_of: [u8],
+  edit scratch: [u8],
+) -> Size {
+  require keys.size / span_size < 1 << 31
+
+  records = keys.size / span_size
+  scratch.edit_split(word_size * records, (hashes, slots) => {
+    for record in 0..records {
+      set_word(
+        edit hashes,
+        record,
+        u32.wrap(siphash.siphash13(salt, 0, span(keys, record).of(bytes))),
+      )
+    }
+
+    // A slot is two words: a hash, and 1 more than the position of its group's first record, or 0
+    // if the slot is free.
+    slot_count = 2 * records
+    slots.fill(0)
+    var count: u32 = 0
+    for record in 0..records {
+      if record + lookahead < records {
+        slots.prefetch(2 * word_size * home(word(hashes, record + lookahead), slot_count))
+      }
+
+      // At most half of the slots are in use, so the search ends.
+      hash = word(hashes, record)
+      var at = home(hash, slot_count)
+      loop {
+        first = word(slots, 2 * at + 1)
+        if first == 0 {
+          set_word(edit slots, 2 * at, hash)
+          set_word(edit slots, 2 * at + 1, u32(record + 1))
+          set_word(edit group_of, record, count)
+          count += 1
+          break
+        }
+
+        if word(slots, 2 * at) == hash
+            and span(keys, first - 1).of(bytes) == span(keys, record).of(bytes) {
+          set_word(edit group_of, record, word(group_of, first - 1))
+          break
+        }
+
+        at = if at + 1 == slot_count { 0 } else { at + 1 }
+      }
+    }
+
+    Size(count)
+  })
 }
 
 // The slot at which the search for a hash begins.
 fn home(hash: u32, slots: Size) -> Int { Int((u64(hash) * u64(slots)) >> 32) }
 
-// Returns the records with their groups in a random order, and each group's in their old order.
-pub fn Groups.shuffle(self, records: [Span], edit rng: random.Rng) -> List<Span> {
-  require records.size == @of_record.size
+// Sets `order` to `records`, with their `count` groups in a random order.
+fn arrange(
+  records: [u8],
+  group_of: [u8],
+  count: Size,
+  edit rng: random.Rng,
+  edit order: [u8],
+  edit scratch: [u8],
+) {
+  scratch[..2 * word_size * count].edit_split(word_size * count, (group_order, next) => {
+    for group in 0..count { set_word(edit group_order, group, u32(group)) }
+    tables.shuffle_words(edit group_order, edit rng)
 
-  var group_order = List.filled_by(@count, group => u32(group))
-  rng.shuffle(edit group_order)
+    // This is a counting sort. Each group's size is replaced with where its next record goes.
+    next.fill(0)
+    for at in 0..records.size / span_size { _ = advance(edit next, word(group_of, at)) }
 
-  // This is a counting sort. Each group's size is replaced with where its next record goes.
-  var next = List.filled(@count, u32(0)), start: u32 = 0
-  for group in @of_record { next[group] += 1 }
-  for group in group_order { start += replace(edit next[group], start) }
+    var start: u32 = 0
+    for at in 0..count {
+      group = word(group_order, at)
+      size = word(next, group)
+      set_word(edit next, group, start)
+      start += size
+    }
 
-  var order = List.filled(records.size, Span { start: 0, end: 0 })
-  for at, group in @of_record {
-    order[next[group]] = records[at]
-    next[group] += 1
-  }
+    for at in 0..records.size / span_size {
+      set_span(edit order, advance(edit next, word(group_of, at)), span(records, at))
+    }
+  })
+}
 
-  order
+// Adds 1 to a word, and returns what it was.
+inline fn advance(edit table: [u8], at: Size) -> u32 {
+  before = word(table, at)
+  set_word(edit table, at, before + 1)
+  before
 }

@@ -4,14 +4,26 @@ import ./lines { Span }
 
 const salt = [u8(7); 16]
 
-fn groups_of(keys: [Text]) -> Groups {
-  var bytes = "", spans = List<Span>()
-  for key in keys {
-    spans.push(Span { start: u32(bytes.size), end: u32(bytes.size + key.size) })
-    bytes.add(key)
+data Groups { of_record: List<u32>, count: Size }
+
+// An earlier batch may have left anything in the room for a table.
+fn stale_bytes(size: Size) -> List<u8> { List.filled(size, u8(0xa5)) }
+
+// A table of where each of these is, once they're joined.
+fn spans_of(texts: [Text]) -> List<u8> {
+  var spans = stale_bytes(span_size * texts.size), start = 0
+  for at, text in texts {
+    set_span(edit spans, at, Span { start: u32(start), end: u32(start + text.size) })
+    start += text.size
   }
 
-  Groups.find(bytes, spans, salt)
+  spans
+}
+
+fn groups_of(keys: [Text]) -> Groups {
+  var group_of = stale_bytes(word_size * keys.size), scratch = stale_bytes(20 * keys.size)
+  count = number_groups(keys.join(""), spans_of(keys), salt, edit group_of, edit scratch)
+  Groups { of_record: List.filled_by(keys.size, at => word(group_of, at)), count }
 }
 
 expect groups_of([]) == Groups { of_record: [], count: 0 }
@@ -43,10 +55,15 @@ test "two keys with the same hash are still two groups" {
 }
 
 test "shuffling groups is shuffling a list of lists" (numbers: List<u8>, seed: u64) {
-  groups = groups_of(numbers.map(number => "{number % 6}"))
-  records = List.filled_by(numbers.size, at => Span { start: u32(at), end: u32(at + 1) })
+  lines = List.filled_by(numbers.size, at => "{numbers[at] % 6},{at}\n")
+  bytes = lines.join("")
+  var records = spans_of(lines), scratch = stale_bytes((bytes_per_record - span_size) * lines.size)
   var rng = random.new(seed), plain_rng = random.new(seed)
-  var lists = records.group_by(record => numbers[record.start] % 6).values()
+  shuffle(bytes, edit records, Field { number: 1, separator: ',' }, edit rng, edit scratch)
+
+  var lists = lines.group_by(line => line[0]).values()
+  _ = field.new_salt(edit plain_rng)
   plain_rng.shuffle(edit lists)
-  expect groups.shuffle(records, edit rng) == lists.flatten()
+  expect List.filled_by(lines.size, at => span(records, at).of(bytes).utf8_lossy())
+    == lists.flatten()
 }

@@ -42,10 +42,10 @@ fn Pile.flush(edit self) {
   @buffer.clear()
 }
 
-pub fn Pile.read_all(self) -> List<u8> {
-  require @buffer.is_empty()
+pub fn Pile.read_into(self, edit bytes: [u8]) {
+  require @buffer.is_empty(), bytes.size == @size
 
-  @file.read_exact(0, @size) else fail @file.error(:changed)
+  if @file.read_at(0, edit bytes) < @size { fail @file.error(:changed) }
 }
 
 // Passes the pile's bytes to `add` as they are, however many there are.

@@ -12,7 +12,9 @@ test "a pile gives back what was added, whatever its buffer" (lengths: List<u8>,
   }
 
   pile.finish()
-  expect pile.read_all() == records.join("").bytes
+  var bytes = List.filled(pile.size, u8(0))
+  pile.read_into(edit bytes)
+  expect bytes == records.join("").bytes
   expect pile.records == records.size
   expect io.list_names(".").is_empty()
 }

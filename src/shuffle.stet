@@ -4,12 +4,13 @@
 //
 // With groups, a key chooses the pile for all of its records. A pile keeps its records in the order
 // that they came, so a group's order survives any number of scatters.
-import cores
 import io
+import parallel
 import random
 import tasks
 import ./batch { Batch }
 import ./field { Field, MissingField }
+import ./lines
 import ./pile { Pile }
 import ./plan { PileCount, Plan }
 import ./source { Source }
@@ -29,11 +30,13 @@ data Waiting { pile: Pile, seed: u64 }
 // each from its last item to its first.
 pub type Shuffle {
   settings: Settings,
+  workspace: List<u8> = [],  // Every batch is made in it, and it's never freed or made smaller.
   ready: List<Batch> = [],
   waiting: List<Waiting> = [],
   pub readonly records: Size,
   written: Size = 0,
 }
+  claim @workspace.size <= @settings.plan.room
 
 pub fn Shuffle.new(take input: Source, seed: u64, settings: Settings) -> Shuffle {
   var source = input
@@ -41,8 +44,11 @@ pub fn Shuffle.new(take input: Source, seed: u64, settings: Settings) -> Shuffle
   too_many_bytes = plan.room / 2 + 1  // A batch costs twice its bytes.
   match take source.take_all_if(too_many_bytes, (bytes, records) => settings.fits(bytes, records)) {
     some(bytes) => {
-      all = Batch.shuffled(bytes, settings.group_by, seed)
-      Shuffle { settings, records: all.records, ready: [all] }
+      var workspace = bytes
+      all = Batch.new(0, workspace.size, lines.count(workspace), settings.group_by, seed)
+      workspace.grow_to(batch.cost(workspace.size, all.records, settings.group_by), 0)
+      all.shuffle(edit workspace)
+      Shuffle { settings, workspace, records: all.records, ready: [all] }
     }
     none => {
       // A file's size doesn't choose the number of piles, since a pipe has to get the same order.
@@ -63,13 +69,10 @@ pub fn Shuffle.write_until<E>(edit self, end: Size, add: fn([u8]) fails E | io.E
     if not tasks.yield_now() { fail Stopped {} }
 
     if edit @ready.last() is some(next) {
-      @written += next.write(end - @written, add)
+      @written += next.write(@workspace, end - @written, add)
       if next.records == 0 { @ready.pop() }
-    } else if @piles_that_fit() > 0 {
-      settings = @settings
-      piles = @waiting.split_off(@waiting.size - @piles_that_fit())
-      @ready =
-        cores.map(piles, next => Batch.shuffled(next.pile.read_all(), settings.group_by, next.seed))
+    } else if @waiting.last() is some(next) and @settings.fits(next.pile.size, next.pile.records) {
+      @make_batches()
     } else {
       next = @waiting.pop() else panic("the piles hold every record that hasn't been written")
       if @settings.is_one_group(next.pile) {
@@ -83,16 +86,23 @@ pub fn Shuffle.write_until<E>(edit self, end: Size, add: fn([u8]) fails E | io.E
   }
 }
 
-// How many of the next piles can be shuffled side by side. It has no effect on the order.
-fn Shuffle.piles_that_fit(self) -> Size {
-  var cost = 0, count: Size = 0
-  for next in reverse @waiting.last_items(@settings.plan.cores) {
-    cost += @settings.cost_of(next.pile)
-    if cost > @settings.plan.room { break }
-    count += 1
+// Shuffles the next piles side by side, as many as fit. How many has no effect on the order.
+fn Shuffle.make_batches(edit self) {
+  var batches = List<Batch>(), bounds: List<Int> = [0], start: Size = 0
+  while batches.size < @settings.plan.cores and @waiting.last() is some(next) {
+    end = start + @settings.cost_of(next.pile)
+    if end > @settings.plan.room { break }
+
+    @workspace.grow_to(end, 0)
+    next.pile.read_into(edit @workspace[start..start + next.pile.size])
+    batches.push(Batch.new(start, next.pile.size, next.pile.records, @settings.group_by, next.seed))
+    bounds.push(end)
+    start = end
+    _ = @waiting.pop()
   }
 
-  count
+  parallel.parts(edit @workspace, bounds, (i, edit space) => batches[i].shuffle(edit space))
+  @ready = batches.reversed()
 }
 
 fn Settings.cost_of(self, pile: Pile) -> Int { batch.cost(pile.size, pile.records, @group_by) }
