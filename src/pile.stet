@@ -66,7 +66,8 @@ type SecondKey {}
 // Compares the keys themselves, and not their hashes. It stops at the first that differs.
 pub fn Pile.has_one_key(self, by: Field, window: Size, temp_folder: Path) -> Bool {
   var first_key: Place? = none, first_size: Size = 0, first_if_held: List<u8>? = none
-  @source().each_record(window, temp_folder, record => {
+  var source = @source()
+  source.each_record(window, temp_folder, record => {
     key = by.find_in(record) else panic("a record's field is found before it's put in a pile")
     if first_key is some(place) {
       // A first record that was too long to hold is read again, from the start of this pile.

@@ -15,6 +15,11 @@ import ./pile { Pile }
 import ./plan { PileCount, Plan }
 import ./source { Source }
 
+// The most that's reserved for the workspace at the start. The system may refuse a reservation
+// that's larger than the machine, though the input would never have used it. A list of this size
+// was measured to grow in place, so a larger workspace leaves no old copy behind either.
+const max_reserved = 256 << 20
+
 pub data Settings { plan: Plan, group_by: Field?, temp_folder: Path }
 
 pub data Stopped {}
@@ -30,7 +35,7 @@ data Waiting { pile: Pile, seed: u64 }
 // each from its last item to its first.
 pub type Shuffle {
   settings: Settings,
-  workspace: List<u8> = [],  // Every batch is made in it, and it's never freed or made smaller.
+  workspace: List<u8>,  // Every batch is made in it, and it's never freed or made smaller.
   ready: List<Batch> = [],
   waiting: List<Waiting> = [],
   pub readonly records: Size,
@@ -41,20 +46,21 @@ pub type Shuffle {
 pub fn Shuffle.new(take input: Source, seed: u64, settings: Settings) -> Shuffle {
   var source = input
   plan = settings.plan
+
+  // The input's buffer becomes the workspace, so that what's read ahead is never freed either.
+  source.reserve(min(plan.room, max_reserved))
   too_many_bytes = plan.room / 2 + 1  // A batch costs twice its bytes.
-  match take source.take_all_if(too_many_bytes, (bytes, records) => settings.fits(bytes, records)) {
-    some(bytes) => {
-      var workspace = bytes
-      all = Batch.new(0, workspace.size, lines.count(workspace), settings.group_by, seed)
-      workspace.grow_to(batch.cost(workspace.size, all.records, settings.group_by), 0)
-      all.shuffle(edit workspace)
-      Shuffle { settings, workspace, records: all.records, ready: [all] }
-    }
-    none => {
-      // A file's size doesn't choose the number of piles, since a pipe has to get the same order.
-      piles = scatter(source, plan.max_piles, seed, settings)
-      Shuffle { settings, records: piles.sum(waiting => waiting.pile.records), waiting: piles }
-    }
+  if source.holds_all(too_many_bytes, (bytes, records) => settings.fits(bytes, records)) {
+    var workspace = source.into_buffer()
+    all = Batch.new(0, workspace.size, lines.count(workspace), settings.group_by, seed)
+    workspace.grow_to(batch.cost(workspace.size, all.records, settings.group_by), 0)
+    all.shuffle(edit workspace)
+    Shuffle { settings, workspace, records: all.records, ready: [all] }
+  } else {
+    // A file's size doesn't choose the number of piles, since a pipe has to get the same order.
+    piles = scatter(edit source, plan.max_piles, seed, settings)
+    records = piles.sum(waiting => waiting.pile.records)
+    Shuffle { settings, workspace: source.into_buffer(), records, waiting: piles }
   }
 }
 
@@ -80,7 +86,8 @@ pub fn Shuffle.write_until<E>(edit self, end: Size, add: fn([u8]) fails E | io.E
         @written += next.pile.records
       } else {
         count = @settings.plan.piles_for(@settings.cost_of(next.pile))
-        @waiting.append(scatter(next.pile.source(), count, next.seed, @settings))
+        var source = next.pile.source()
+        @waiting.append(scatter(edit source, count, next.seed, @settings))
       }
     }
   }
@@ -117,7 +124,7 @@ fn Settings.is_one_group(self, pile: Pile) -> Bool {
 }
 
 // Returns the piles that got any records.
-fn scatter(take source: Source, count: PileCount, seed: u64, settings: Settings) -> List<Waiting> {
+fn scatter(edit source: Source, count: PileCount, seed: u64, settings: Settings) -> List<Waiting> {
   var rng = random.new(seed)
   var piles = List.filled_by(count, _ => Waiting {
     pile: Pile.new(settings.temp_folder, settings.plan.pile_buffer),

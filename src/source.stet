@@ -13,40 +13,42 @@ pub type Source {
 
 pub fn Source.new(take reader: io.Reader) -> Source { Source { reader } }
 
-// Returns all the records if they have fewer than `limit` bytes, and `fits` accepts their numbers
-// of bytes and of records. Otherwise nothing is used up, though it may hold `limit` bytes.
-pub fn Source.take_all_if(edit self, limit: Size, fits: fn(Size, Size) -> Bool) -> List<u8>? {
-  if @reader.size() is some(size) and size >= limit { return none }
+// Makes room for the buffer to grow to `size` bytes without moving. That takes no memory until it's
+// used.
+pub fn Source.reserve(edit self, size: Size) { @buffer.reserve_exact(size) }
+
+// Gives up the buffer, with its room and whatever hasn't been used up.
+pub fn Source.into_buffer(take self) -> List<u8> { take @buffer }
+
+// Reads ahead, and returns whether the buffer has all the records, they have fewer than `limit`
+// bytes, and `fits` accepts their numbers of bytes and of records. It may hold `limit` bytes.
+pub fn Source.holds_all(edit self, limit: Size, fits: fn(Size, Size) -> Bool) -> Bool {
+  if @reader.size() is some(size) and size >= limit { return false }
 
   @fill(limit)
-  if @buffer.size < limit and fits(@buffer.size, lines.count(@buffer)) {
-    @buffer.take()
-  } else {
-    none
-  }
+  @buffer.size < limit and fits(@buffer.size, lines.count(@buffer))
 }
 
 // Calls `f` with each record, and holds `window` bytes at a time. A longer record is stored in
 // `temp_folder` during its call.
 pub fn Source.each_record<E>(
-  take self,
+  edit self,
   window: Size,
   temp_folder: Path,
   f: fn(Record) fails E | io.Error,
 ) {
   require window > 0
 
-  var source = self
   loop {
-    source.fill(window)
-    if source.buffer.is_empty() { return }
+    @fill(window)
+    if @buffer.is_empty() { return }
 
-    if source.buffer.has('\n') {
-      used = lines.each_span(source.buffer, (start, end) => f(:held(source.buffer[start..end])))
-      source.buffer.remove_range(0, used)
+    if @buffer.has('\n') {
+      used = lines.each_span(@buffer, (start, end) => f(:held(@buffer[start..end])))
+      @buffer.remove_range(0, used)
     } else {
       file = file_changes.create_unnamed(temp_folder)
-      f(:stored(file, source.move_record_to(file, window)))
+      f(:stored(file, @move_record_to(file, window)))
     }
   }
 }

@@ -36,23 +36,24 @@ test "each record comes whole, whatever the window and however far it has looked
   }
 
   var source = source_of(text)
-  expect source.take_all_if(lookahead, (_, _) => false) is none
+  expect not source.holds_all(lookahead, (_, _) => false)
   expect records_of(source, window) == records
 }
 
 test "an input is taken whole only if it's under the limit with its last newline" {
   text = each("a\nb\n", "a\nb")
   var small = source_of(text)
-  expect small.take_all_if(5, (bytes, records) => bytes == 4 and records == 2) == "a\nb\n".bytes
+  expect small.holds_all(5, (bytes, records) => bytes == 4 and records == 2)
+  expect small.into_buffer() == "a\nb\n".bytes
 
   var large = source_of(text)
-  expect large.take_all_if(4, (_, _) => true) is none
+  expect not large.holds_all(4, (_, _) => true)
   expect records_of(large, 1) == ["a\n", "b\n"]
 }
 
 test "only a record that's longer than the window is stored" {
   var is_stored = List<Bool>()
-  source_of("a\nbcd\nefgh\ni")
-    .each_record(4, ".", record => is_stored.push(record is :stored(_, _)))
+  var source = source_of("a\nbcd\nefgh\ni")
+  source.each_record(4, ".", record => is_stored.push(record is :stored(_, _)))
   expect is_stored == [false, false, true, false]
 }
