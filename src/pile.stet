@@ -5,6 +5,9 @@ import ./field { Field, Place }
 import ./record { Record }
 import ./source { Source }
 
+// A read has a time limit, which all of a large pile could pass on a slow disk.
+const max_read = 1 << 20
+
 // The file has no name, so its space is freed when the pile is dropped or the program is killed.
 pub type Pile {
   file: io.File,
@@ -45,7 +48,10 @@ fn Pile.flush(edit self) {
 pub fn Pile.read_into(self, edit bytes: [u8]) {
   require @buffer.is_empty(), bytes.size == @size
 
-  if @file.read_at(0, edit bytes) < @size { fail @file.error(:changed) }
+  for at in 0..@size by max_read {
+    end = min(at + max_read, @size)
+    if @file.read_at(at, edit bytes[at..end]) < end - at { fail @file.error(:changed) }
+  }
 }
 
 // Passes the pile's bytes to `add` as they are, however many there are.

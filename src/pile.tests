@@ -18,3 +18,14 @@ test "a pile gives back what was added, whatever its buffer" (lengths: List<u8>,
   expect pile.records == records.size
   expect io.list_names(".").is_empty()
 }
+
+test "a pile that takes several reads comes back whole" {
+  records = List.filled_by(3, i => "{"{i}".repeat(max_read - 7)}\n")
+  var pile = Pile.new(".", 0)
+  for record in records { pile.add(:held(record)) }
+
+  pile.finish()
+  var bytes = List.filled(pile.size, u8(0))
+  pile.read_into(edit bytes)
+  expect bytes == records.join("").bytes
+}
