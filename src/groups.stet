@@ -6,8 +6,8 @@ import ./field { Field, MissingField }
 import ./lines { Span }
 import ./tables { set_span, set_word, span, span_size, word, word_size }
 
-// The most memory that this module and its caller take for each record: its span and its key's, its
-// hash, its group's number and two slots.
+// The size of a batch's index for each record: its span and its key's, its hash, its group's number
+// and two slots.
 pub const bytes_per_record = 40
 
 // How many records ahead to ask for a slot.
@@ -26,14 +26,14 @@ pub fn shuffle(
 
   salt = field.new_salt(edit rng)
   scratch.edit_split(records.size / span_size * word_size, (group_of, rest) => {
-    count = rest.edit_split(records.size, (keys, unused) => {
+    count = rest.edit_split(records.size, (keys, spare) => {
       find_keys(bytes, records, by, edit keys)
-      number_groups(bytes, keys, salt, edit group_of, edit unused)
+      number_groups(bytes, keys, salt, edit group_of, edit spare)
     })
 
-    rest.edit_split(records.size, (old_order, unused) => {
+    rest.edit_split(records.size, (old_order, spare) => {
       old_order.copy_from(records)
-      arrange(old_order, group_of, count, edit rng, edit records, edit unused)
+      arrange(old_order, group_of, count, edit rng, edit records, edit spare)
     })
   })
 }
@@ -64,11 +64,8 @@ fn number_groups(
   records = keys.size / span_size
   scratch.edit_split(word_size * records, (hashes, slots) => {
     for record in 0..records {
-      set_word(
-        edit hashes,
-        record,
-        u32.wrap(siphash.siphash13(salt, 0, span(keys, record).of(bytes))),
-      )
+      key = span(keys, record).of(bytes)
+      set_word(edit hashes, record, u32.wrap(siphash.siphash13(salt, 0, key)))
     }
 
     // A slot is two words: a hash, and 1 more than the position of its group's first record, or 0

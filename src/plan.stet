@@ -11,7 +11,7 @@ pub type PileCount = Int where 2 <= it <= 128
 // With more, reading and writing would take longer than shuffling anyway.
 type CoreCount = Int where 1 <= it <= 8
 
-// A thread keeps some of the memory that it has freed, which was measured at under 3 MB.
+// Set aside for each further thread. It's more than one takes, but `room` depends on it.
 const bytes_per_extra_core = 4 << 20
 
 const min_pile_buffer = 1024
@@ -19,7 +19,7 @@ const max_pile_buffer = 64 * 1024
 const max_window = 256 * 1024
 
 pub data Plan {
-  room: Size,    // The most that batches may take together.
+  room: Size,    // The size of the workspace, which batches share.
   window: Size,  // How much a scatter reads at a time.
   max_piles: PileCount,
   pile_buffer: Size,

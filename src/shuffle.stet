@@ -32,10 +32,11 @@ pub Stopped is Shown {
 data Waiting { pile: Pile, seed: u64 }
 
 // A shuffle that has read all of its input. What's left to write is `ready` and then `waiting`,
-// each from its last item to its first.
+// each from its last item to its first. Every batch is made in the one `workspace`, since memory
+// that's freed may stay resident, beside whatever is allocated next.
 pub type Shuffle {
   settings: Settings,
-  workspace: List<u8>,  // Every batch is made in it, and it's never freed or made smaller.
+  workspace: List<u8>,
   ready: List<Batch> = [],
   waiting: List<Waiting> = [],
   pub readonly records: Size,
