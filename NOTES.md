@@ -1,7 +1,10 @@
 # Notes
 
 ## Open questions about the spec
-There are none.
+1. **Does the budget cover the list of parts?** Today it doesn't. Each part takes about 100 bytes of
+   the program's 6 MB, much of it in the library that writes the folder. So more than about 10,000
+   parts can go over a budget of less than 32M. The room can't shrink for them without changing the
+   order, and such a run isn't refused.
 
 ## Rules that must always hold
 1. No record is lost, repeated or changed: the output holds exactly the input's records.
