@@ -9,44 +9,40 @@ import ./source { Source }
 const max_read = 1 << 20
 
 // The file has no name, so its space is freed when the pile is dropped or the program is killed.
+// Its buffer is only lent to it, and has to be the same one from an `add` until the next `flush`.
 pub type Pile {
   file: io.File,
-  buffer: List<u8>,
-  buffer_limit: Size,
+  buffered: Size = 0,
   pub readonly size: Size = 0,  // It counts the bytes that are still in the buffer.
   pub readonly records: Size = 0,
 }
 
-pub fn Pile.new(folder: Path, buffer_limit: Size) -> Pile {
-  var buffer = List<u8>()
-  buffer.reserve_exact(buffer_limit)
-  Pile { file: file_changes.create_unnamed(folder), buffer, buffer_limit }
-}
+pub fn Pile.new(folder: Path) -> Pile { Pile { file: file_changes.create_unnamed(folder) } }
 
-pub inline fn Pile.add(edit self, record: Record) {
+pub inline fn Pile.add(edit self, record: Record, edit buffer: [u8]) {
   record.each_piece(piece => {
-    if @buffer.size + piece.size > @buffer_limit { @flush() }
-    if piece.size > @buffer_limit { @file.write_at(@size, piece) } else { @buffer.extend(piece) }
+    if @buffered + piece.size > buffer.size { @flush(buffer) }
+    if piece.size > buffer.size {
+      @file.write_at(@size, piece)
+    } else {
+      buffer[@buffered..@buffered + piece.size].copy_from(piece)
+      @buffered += piece.size
+    }
+
     @size += piece.size
   })
 
   @records += 1
 }
 
-// Writes what's buffered, and gives back the buffer's memory. Call it before any read.
-pub fn Pile.finish(edit self) {
-  @flush()
-  @buffer = []
-  @buffer_limit = 0
-}
-
-fn Pile.flush(edit self) {
-  @file.write_at(@size - @buffer.size, @buffer)
-  @buffer.clear()
+// Writes what's buffered. Call it before any read.
+pub fn Pile.flush(edit self, buffer: [u8]) {
+  @file.write_at(@size - @buffered, buffer[..@buffered])
+  @buffered = 0
 }
 
 pub fn Pile.read_into(self, edit bytes: [u8]) {
-  require @buffer.is_empty(), bytes.size == @size
+  require @buffered == 0, bytes.size == @size
 
   for at in 0..@size by max_read {
     end = min(at + max_read, @size)
@@ -56,41 +52,54 @@ pub fn Pile.read_into(self, edit bytes: [u8]) {
 
 // Passes the pile's bytes to `add` as they are, however many there are.
 pub fn Pile.write<E>(self, add: fn([u8]) fails E | io.Error) {
-  require @buffer.is_empty()
+  require @buffered == 0
 
   @file.read_with(add)
 }
 
 pub fn Pile.source(self) -> Source {
-  require @buffer.is_empty()
+  require @buffered == 0
 
   Source.new(@file.reader())
 }
 
 type SecondKey {}
 
-// Compares the keys themselves, and not their hashes. It stops at the first that differs.
-pub fn Pile.has_one_key(self, by: Field, window: Size, temp_folder: Path) -> Bool {
-  var first_key: Place? = none, first_size: Size = 0, first_if_held: List<u8>? = none
+// Compares the keys themselves, and not their hashes. It stops at the first that differs. `space`
+// needs room for two windows.
+pub fn Pile.has_one_key(
+  self,
+  by: Field,
+  edit space: [u8],
+  window: Size,
+  temp_folder: Path,
+) -> Bool {
+  var first_key: Place? = none, first_size: Size = 0, is_first_held = false
   var source = @source()
-  source.each_record(window, temp_folder, record => {
-    key = by.find_in(record) else panic("a record's field is found before it's put in a pile")
-    if first_key is some(place) {
-      // A first record that was too long to hold is read again, from the start of this pile.
-      first: Record = if first_if_held is some(bytes) {
-        :held(bytes)
-      } else {
-        :stored(@file, first_size)
-      }
+  space.edit_split(window, (first_bytes, rest) => {
+    source.each_record(edit rest, window, temp_folder, record => {
+      key = by.find_in(record) else panic("a record's field is found before it's put in a pile")
+      if first_key is some(place) {
+        // A first record that was too long to hold is read again, from the start of this pile.
+        first: Record = if is_first_held {
+          :held(first_bytes[..first_size])
+        } else {
+          :stored(@file, first_size)
+        }
 
-      if not field.are_equal(first, place, record, key) { fail SecondKey {} }
-    } else {
-      first_key = key
-      match record {
-        :held(bytes) => first_if_held = copy bytes
-        :stored(_, size) => first_size = size
+        if not field.are_equal(first, place, record, key) { fail SecondKey {} }
+      } else {
+        first_key = key
+        match record {
+          :held(bytes) => {
+            first_bytes[..bytes.size].copy_from(bytes)
+            first_size = bytes.size
+            is_first_held = true
+          }
+          :stored(_, size) => first_size = size
+        }
       }
-    }
+    })
   }) catch SecondKey(_) {
     return false
   }

@@ -5,13 +5,13 @@ with Fs, Disk, FileInfo, FileControl = FakeDisk.new()
 
 test "a pile gives back what was added, whatever its buffer" (lengths: List<u8>, limit: u8) {
   records = List.filled_by(lengths.size, i => "{"{i},".repeat(lengths[i] % 30)}\n")
-  var pile = Pile.new(".", limit)
+  var pile = Pile.new("."), buffer = List.filled(limit, u8(0))
   for record in records {
-    pile.add(:held(record))
-    expect pile.buffer.size <= limit
+    pile.add(:held(record), edit buffer)
+    expect pile.buffered <= limit
   }
 
-  pile.finish()
+  pile.flush(buffer)
   var bytes = List.filled(pile.size, u8(0))
   pile.read_into(edit bytes)
   expect bytes == records.join("").bytes
@@ -21,10 +21,10 @@ test "a pile gives back what was added, whatever its buffer" (lengths: List<u8>,
 
 test "a pile that takes several reads comes back whole" {
   records = List.filled_by(3, i => "{"{i}".repeat(max_read - 7)}\n")
-  var pile = Pile.new(".", 0)
-  for record in records { pile.add(:held(record)) }
+  var pile = Pile.new("."), buffer = List<u8>()
+  for record in records { pile.add(:held(record), edit buffer) }
 
-  pile.finish()
+  pile.flush(buffer)
   var bytes = List.filled(pile.size, u8(0))
   pile.read_into(edit bytes)
   expect bytes == records.join("").bytes

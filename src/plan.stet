@@ -19,23 +19,23 @@ const max_pile_buffer = 64 * 1024
 const max_window = 256 * 1024
 
 pub data Plan {
-  room: Size,    // The size of the workspace, which batches share.
+  room: Size,    // The size of the workspace, which batches and scatters share.
   window: Size,  // How much a scatter reads at a time.
   max_piles: PileCount,
   pile_buffer: Size,
   cores: CoreCount = 1,  // It's the same on every machine, since `room` depends on it.
-} where 1 <= room <= batch.max_bytes, window >= 1
+} where 1 <= room <= batch.max_bytes, window >= 1, pile_buffer <= max_pile_buffer
 
 pub fn Plan.new(budget: Budget) -> Plan {
-  // The first scatter still holds what it read in the hope of making one batch, so these add up.
+  // The piles' buffers are in the workspace, so the share that's named for them is left unused. It
+  // covers the system's rounding of the workspace up to large pages.
   claim result.room
       + result.max_piles * result.pile_buffer
       + (result.cores - 1) * bytes_per_extra_core
     <= budget
   claim result.room >= min(budget / 2, batch.max_bytes)
 
-  // Comparing keys holds a record beside a window.
-  claim 2 * result.window <= result.room
+  claim result.scatter_cost(result.max_read_ahead()) <= result.room
 
   buffers = min(budget / 4, 128 * max_pile_buffer)
   max_piles = min(buffers / min_pile_buffer, 128)
@@ -47,6 +47,15 @@ pub fn Plan.new(budget: Budget) -> Plan {
     pile_buffer: buffers / max_piles,
     cores,
   }
+}
+
+// An input of this many bytes is too large for one batch, which costs twice its bytes.
+pub fn Plan.max_read_ahead(self) -> Size { @room / 2 + 1 }
+
+// How much of the workspace a scatter takes: a window, or what was read ahead in the hope of making
+// one batch, and then the piles' buffers. Comparing keys needs a second window in their place.
+pub fn Plan.scatter_cost(self, read_ahead: Size) -> Int {
+  max(read_ahead, @window) + max(@max_piles * @pile_buffer, @window)
 }
 
 // How many piles to scatter a pile among, if it would take `cost` bytes as a batch. They're meant

@@ -32,8 +32,8 @@ pub Stopped is Shown {
 data Waiting { pile: Pile, seed: u64 }
 
 // A shuffle that has read all of its input. What's left to write is `ready` and then `waiting`,
-// each from its last item to its first. Every batch is made in the one `workspace`, since memory
-// that's freed may stay resident, beside whatever is allocated next.
+// each from its last item to its first. Every batch and every scatter uses the one `workspace`,
+// since memory that's freed may stay resident, beside whatever is allocated next.
 pub type Shuffle {
   settings: Settings,
   workspace: List<u8>,
@@ -42,26 +42,27 @@ pub type Shuffle {
   pub readonly records: Size,
   written: Size = 0,
 }
-  claim @workspace.size <= @settings.plan.room
+  // For a plan that comes from a budget, the larger of these is the room.
+  claim @workspace.size
+    <= max(@settings.plan.room, @settings.plan.scatter_cost(@settings.plan.max_read_ahead()))
 
 pub fn Shuffle.new(take input: Source, seed: u64, settings: Settings) -> Shuffle {
-  var source = input
+  var source = input, workspace = List<u8>()
   plan = settings.plan
-
-  // The input's buffer becomes the workspace, so that what's read ahead is never freed either.
-  source.reserve(min(plan.room, max_reserved))
-  too_many_bytes = plan.room / 2 + 1  // A batch costs twice its bytes.
-  if source.holds_all(too_many_bytes, (bytes, records) => settings.fits(bytes, records)) {
-    var workspace = source.into_buffer()
+  workspace.reserve_exact(min(plan.room, max_reserved))
+  limit = plan.max_read_ahead()
+  if source.holds_all(edit workspace, limit, (bytes, records) => settings.fits(bytes, records)) {
     all = Batch.new(0, workspace.size, lines.count(workspace), settings.group_by, seed)
     workspace.grow_to(batch.cost(workspace.size, all.records, settings.group_by), 0)
     all.shuffle(edit workspace)
     Shuffle { settings, workspace, records: all.records, ready: [all] }
   } else {
+    workspace.grow_to(plan.scatter_cost(workspace.size), 0)
+
     // A file's size doesn't choose the number of piles, since a pipe has to get the same order.
-    piles = scatter(edit source, plan.max_piles, seed, settings)
+    piles = scatter(edit source, plan.max_piles, seed, settings, edit workspace)
     records = piles.sum(waiting => waiting.pile.records)
-    Shuffle { settings, workspace: source.into_buffer(), records, waiting: piles }
+    Shuffle { settings, workspace, records, waiting: piles }
   }
 }
 
@@ -82,13 +83,13 @@ pub fn Shuffle.write_until<E>(edit self, end: Size, add: fn([u8]) fails E | io.E
       @make_batches()
     } else {
       next = @waiting.pop() else panic("the piles hold every record that hasn't been written")
-      if @settings.is_one_group(next.pile) {
+      if @settings.is_one_group(next.pile, edit @workspace) {
         next.pile.write(add)
         @written += next.pile.records
       } else {
         count = @settings.plan.piles_for(@settings.cost_of(next.pile))
         var source = next.pile.source()
-        @waiting.append(scatter(edit source, count, next.seed, @settings))
+        @waiting.append(scatter(edit source, count, next.seed, @settings, edit @workspace))
       }
     }
   }
@@ -120,36 +121,48 @@ fn Settings.fits(self, bytes: Size, records: Size) -> Bool {
 }
 
 // Scattering such a pile would never make it smaller, and it has only one order anyway.
-fn Settings.is_one_group(self, pile: Pile) -> Bool {
-  pile.records == 1 or (@group_by is some(by) and pile.has_one_key(by, @plan.window, @temp_folder))
+fn Settings.is_one_group(self, pile: Pile, edit space: [u8]) -> Bool {
+  pile.records == 1
+    or (@group_by is some(by) and pile.has_one_key(by, edit space, @plan.window, @temp_folder))
 }
 
-// Returns the piles that got any records.
-fn scatter(edit source: Source, count: PileCount, seed: u64, settings: Settings) -> List<Waiting> {
+// Returns the piles that got any records. The piles' buffers go at the end of `space`, and the rest
+// is lent to `source`.
+fn scatter(
+  edit source: Source,
+  count: PileCount,
+  seed: u64,
+  settings: Settings,
+  edit space: [u8],
+) -> List<Waiting> {
   var rng = random.new(seed)
-  var piles = List.filled_by(count, _ => Waiting {
-    pile: Pile.new(settings.temp_folder, settings.plan.pile_buffer),
-    seed: rng.next(),
+  var piles =
+    List.filled_by(count, _ => Waiting { pile: Pile.new(settings.temp_folder), seed: rng.next() })
+
+  size = settings.plan.pile_buffer
+  space.edit_split(space.size - count * size, (input, buffers) => {
+    if settings.group_by is some(by) {
+      // There may be too many keys to remember their piles, so each key seeds its own choice. The
+      // salt is new for each scatter, or keys that had shared a pile would share one again.
+      salt = field.new_salt(edit rng)
+      var line = 0
+      source.each_record(edit input, settings.plan.window, settings.temp_folder, record => {
+        line += 1
+        key = by.find_in(record) else fail MissingField { line, field: by.number }
+        var key_rng = random.new(field.hash(record, key, salt))
+        at = key_rng.below(count)
+        piles[at].pile.add(record, edit buffers[at * size..(at + 1) * size])
+      })
+    } else {
+      source.each_record(edit input, settings.plan.window, settings.temp_folder, record => {
+        at = rng.below(count)
+        piles[at].pile.add(record, edit buffers[at * size..(at + 1) * size])
+      })
+    }
+
+    for at in 0..count { piles[at].pile.flush(buffers[at * size..(at + 1) * size]) }
   })
 
-  if settings.group_by is some(by) {
-    // There may be too many keys to remember their piles, so each key seeds its own choice. The
-    // salt is new for each scatter, or keys that had shared a pile would share one again.
-    salt = field.new_salt(edit rng)
-    var line = 0
-    source.each_record(settings.plan.window, settings.temp_folder, record => {
-      line += 1
-      key = by.find_in(record) else fail MissingField { line, field: by.number }
-      var key_rng = random.new(field.hash(record, key, salt))
-      piles[key_rng.below(count)].pile.add(record)
-    })
-  } else {
-    source.each_record(settings.plan.window, settings.temp_folder, record => {
-      piles[rng.below(count)].pile.add(record)
-    })
-  }
-
   piles.retain(waiting => waiting.pile.records > 0)
-  for edit waiting in piles { waiting.pile.finish() }
   piles
 }

@@ -10,9 +10,10 @@ fn source_of(text: Str) -> Source {
   Source.new(io.reader("in"))
 }
 
-fn records_of(take source: Source, window: Window) -> List<Text> {
+fn records_of(take source: Source, take buffer: List<u8>, window: Window) -> List<Text> {
   var records = List<Text>()
-  source.each_record(window, ".", record => {
+  buffer.grow_to(window, '\n')
+  source.each_record(edit buffer, window, ".", record => {
     var bytes = List<u8>()
     record.each_piece(piece => bytes.extend(piece))
     if record is :stored(_, size) { expect size == bytes.size }
@@ -35,25 +36,32 @@ test "each record comes whole, whatever the window and however far it has looked
     records.push("last\n")
   }
 
-  var source = source_of(text)
-  expect not source.holds_all(lookahead, (_, _) => false)
-  expect records_of(source, window) == records
+  var source = source_of(text), buffer = List<u8>()
+  expect not source.holds_all(edit buffer, lookahead, (_, _) => false)
+  expect records_of(source, buffer, window) == records
 }
 
 test "an input is taken whole only if it's under the limit with its last newline" {
   text = each("a\nb\n", "a\nb")
-  var small = source_of(text)
-  expect small.holds_all(5, (bytes, records) => bytes == 4 and records == 2)
-  expect small.into_buffer() == "a\nb\n".bytes
+  var small = source_of(text), whole = List<u8>()
+  expect small.holds_all(edit whole, 5, (bytes, records) => bytes == 4 and records == 2)
+  expect whole == "a\nb\n".bytes
 
-  var large = source_of(text)
-  expect not large.holds_all(4, (_, _) => true)
-  expect records_of(large, 1) == ["a\n", "b\n"]
+  var large = source_of(text), ahead = List<u8>()
+  expect not large.holds_all(edit ahead, 4, (_, _) => true)
+  expect records_of(large, ahead, 1) == ["a\n", "b\n"]
+}
+
+test "an input that ends near a step of reading ahead is taken whole" {
+  text = "x".repeat(read_ahead_step + each(-2..=1))
+  var source = source_of(text + each("", "\n")), buffer = List<u8>()
+  expect source.holds_all(edit buffer, 3 * read_ahead_step, (_, records) => records == 1)
+  expect buffer == "{text}\n".bytes
 }
 
 test "only a record that's longer than the window is stored" {
   var is_stored = List<Bool>()
-  var source = source_of("a\nbcd\nefgh\ni")
-  source.each_record(4, ".", record => is_stored.push(record is :stored(_, _)))
+  var source = source_of("a\nbcd\nefgh\ni"), buffer = List.filled(9, u8(0))
+  source.each_record(edit buffer, 4, ".", record => is_stored.push(record is :stored(_, _)))
   expect is_stored == [false, false, true, false]
 }
