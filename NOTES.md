@@ -2,9 +2,9 @@
 
 ## Open questions about the spec
 1. **Does the budget cover the list of parts?** Today it doesn't. Each part takes about 100 bytes of
-   the program's 6 MB, much of it in the library that writes the folder. So more than about 10,000
-   parts can go over a budget of less than 32M. The room can't shrink for them without changing the
-   order, and such a run isn't refused.
+   the program's 6 MB, much of it in the library that writes the folder. So more than about 20,000
+   parts can go over a budget of less than 8M, by up to 2.5 MB for the 65,000 that a command line
+   holds. The room can't shrink for them without changing the order, and such a run isn't refused.
 
 ## Rules that must always hold
 1. No record is lost, repeated or changed: the output holds exactly the input's records.

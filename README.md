@@ -23,7 +23,7 @@ seq 5 | out/fairshuffle --seed 1
 | Option | Meaning |
 |-|-|
 | `-s`, `--seed N` | Any number from 0 to 2^64 - 1. It's required. |
-| `-m`, `--memory SIZE` | The budget, which is 64K or more, and 256M by default. The program itself adds up to 6 MB, or a little more for over 10,000 parts. **A different budget may give a different order.** |
+| `-m`, `--memory SIZE` | The budget, which is 64K or more, and 256M by default. The program itself adds up to 6 MB. Over 20,000 parts need a budget of 8M or more to stay within that. **A different budget may give a different order.** |
 | `-g`, `--group-by FIELD` | Records that share this field, counted from 1, come out together and in their old order. |
 | `-t`, `--separator CHAR` | What divides fields, which is a tab by default. Quotes mean nothing, as for `cut`. |
 | `-p`, `--parts SIZES` | Counts of records or percentages. They have to add up to the input, or end with `rest`. A group stays in the part where it begins. |
@@ -41,9 +41,9 @@ in groups, and at most 230 MB of memory.
   plan covers every record once, and it's refused exactly when the sizes don't add up. Reading the
   sizes, and cutting the output by that plan, are only tested.
 - The shares that the budget is divided into add up to no more than it. The workspace, where
-  records are shuffled, is never longer than its share once the input has been read, and shuffling
-  in it allocates nothing. What the buffers, the threads and the first read take, and so the peak
-  resident memory, is only measured.
+  records are read, scattered and shuffled, is within its share after the input is read and after
+  each part is written, and shuffling a batch in it allocates nothing. What long keys, the threads
+  and the libraries take beside it, and so the peak resident memory, is only measured.
 
 Every random choice is made by the `random` library's `below`. It rejects the draws that would
 favor a remainder, and the library proves that the rest are split evenly. That shuffling in memory
@@ -59,7 +59,7 @@ gives the same order as the library's `shuffle` is only tested.
   piles of piles.
 - Peak memory is within the budget, even if a group, a record or a key is larger than it, and for
   drawn budgets, numbers of cores and uneven inputs. slow/event_log.sh checks it on logs of 2 and
-  4 GB, and is run by hand.
+  4 GB, and slow/many_scatters.py on piles that are scattered again and again. Both are run by hand.
 - A kill, a power cut or a failing disk leaves the old output or the whole new one, and SIGTERM
   leaves no temporary files.
 
