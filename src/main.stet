@@ -6,6 +6,7 @@ import settings
 import sockets
 import system
 import ./field { Field, FieldNumber }
+import ./output
 import ./parts { Parts }
 import ./plan { Budget, Plan }
 import ./shuffle { Settings, Shuffle }
@@ -67,7 +68,7 @@ fn Options.start_shuffle(self) -> Shuffle {
 // Both kinds of output are opened before the input is read, so that a wrong path is reported at
 // once.
 fn write_whole(options: Options, out: Path?) {
-  io.save_or_print(out, add => {
+  output.save_or_print(out, add => {
     var shuffle = options.start_shuffle()
     shuffle.write_until(shuffle.records, add)
   })
@@ -87,7 +88,8 @@ fn write_parts(options: Options, parts: Parts, folder: Path) {
     ends = parts.ends(shuffle.records)
     digits = "{ends.size}".size
     for index, end in ends {
-      writer.add_file("part-{(index + 1).zero_pad(digits)}", add => shuffle.write_until(end, add))
+      name = "part-{(index + 1).zero_pad(digits)}"
+      output.add_file(edit writer, folder, name, add => shuffle.write_until(end, add))
     }
   })
 }
