@@ -1,18 +1,59 @@
 import random
+import ./field { Field }
+
+fn shuffled(
+  lines: [Text],
+  group_by: Field?,
+  seed: u64,
+  take space: List<u8>,
+  step: Size,
+) -> List<u8> {
+  text = lines.join("")
+  var batch = Batch.new(space, text.size, lines.size, group_by, seed, (at, edit into) => {
+    into.copy_from(text.bytes[at..at + into.size])
+  })
+
+  var out = Outflow.new(step), output = List<u8>()
+  _ = batch.write(Size.largest(), edit out, bytes => output.extend(bytes))
+  out.flush(bytes => output.extend(bytes))
+  expect batch.space.size <= max(max_space(text.size, lines.size, group_by), 5000)
+  output
+}
 
 test "a batch is the plain shuffle of its lines, whatever its space held before" (
   lengths: List<u8>,
   seed: u64,
   stale: u8,
+  step: u8,
 ) {
   var lines = List.filled_by(lengths.size, i => "{"{i},".repeat(lengths[i] % 40)}\n")
-  var space = copy lines.join("").bytes, output = List<u8>()
-  var batch = Batch.new(0, space.size, lines.size, none, seed)
-  space.grow_to(cost(space.size, lines.size, none), stale)
-  batch.shuffle(edit space)
-  _ = batch.write(space, Size.largest(), bytes => output.extend(bytes))
+  output = shuffled(lines, none, seed, List.filled(5000, stale), Int(step) + 1)
 
   var rng = random.new(seed)
   rng.shuffle(edit lines)
   expect output == lines.join("").bytes
+}
+
+const first_field = Field { number: 1, separator: ',' }
+
+fn plain_group_shuffle(lines: [Text], seed: u64) -> Text {
+  var lists = lines.group_by(line => "{line.cut(',').0}").values(), rng = random.new(seed)
+  _ = field.new_salt(edit rng)
+  rng.shuffle(edit lists)
+  lists.flatten().join("")
+}
+
+test "shuffling groups is shuffling a list of lists" (numbers: List<u8>, seed: u64, stale: u8) {
+  lines = List.filled_by(numbers.size, at => "{numbers[at] % 6},{at}\n")
+  expect shuffled(lines, first_field, seed, List.filled(5000, stale), 100)
+    == plain_group_shuffle(lines, seed).bytes
+}
+
+test "so it is with several reads, a record longer than one, and groups that outgrow their table" {
+  keys = each(50, 2000)
+  lines = List.filled_by(3000, at => {
+    "{at % keys},{"x".repeat(if at == 1500 { 2 * read_step } else { at % 300 })}\n"
+  })
+
+  expect shuffled(lines, first_field, 1, [], 4096) == plain_group_shuffle(lines, 1).bytes
 }

@@ -1,7 +1,10 @@
 // The field that says which group a record is in. Its bytes are the record's key.
+import hint
 import io
+import masks
 import random
 import siphash
+import ./lines { Span }
 import ./record { Record }
 
 pub type FieldNumber = Int where it >= 1, "must be 1 or more"
@@ -27,6 +30,57 @@ pub inline fn Field.find(self, record: [u8]) -> Place? {
     at => record[at],
     (from, to) => from + record[from..to].find_or_end(@separator),
   )
+}
+
+// Does what `find` does, for one of many records. It tests a block at once, even past the record's
+// end, and most keys end within that.
+pub inline fn Field.find_among(self, bytes: [u8], record: Span) -> Span? {
+  start = Size(record.start)
+  size = record.size()
+  if start + lines.block_size <= bytes.size and size >= 2 and @number <= lines.block_size {
+    block = bytes[start..start + lines.block_size]
+    var ends = masks.bitmask_x64(k => block[k] == @separator), key_start = 0
+    last = size - 1 - Int(bytes[start + size - 2] == '\r')
+    if last < lines.block_size { ends = (ends & ((u64(1) << last) - 1)) | (u64(1) << last) }
+    for _ in 1..@number {
+      key_start = ends.trailing_zeros() + 1
+      ends &= ends -% 1
+    }
+
+    if ends != 0 {
+      return Span { start: u32(start + key_start), end: u32(start + masks.first_set_bit(ends)) }
+    }
+  }
+
+  @find_far(bytes, record)
+}
+
+fn Field.find_far(self, bytes: [u8], record: Span) -> Span? {
+  hint.no_inline()
+  key = try @find(record.of(bytes))
+  Span { start: record.start + u32(key.start), end: record.start + u32(key.end) }
+}
+
+// For each size up to 16, the bits of two words that so many bytes fill.
+const key_masks: List<(u64, u64)> = List.filled_by(17, size => {
+  bytes = List.filled_by(16, at => if at < size { u8(255) } else { u8(0) })
+  (bytes.load_le64(0), bytes.load_le64(8))
+})
+
+// Returns up to 16 bytes as two little-endian words, padded with zeros.
+pub inline fn short_key(bytes: [u8], start: Size, size: Size) -> (u64, u64) {
+  require size <= 16
+
+  if start + 16 > bytes.size { return padded(bytes[start..start + size]) }
+  (low, high) = key_masks[size]
+  (bytes.load_le64(start) & low, bytes.load_le64(start + 8) & high)
+}
+
+fn padded(key: [u8]) -> (u64, u64) {
+  hint.no_inline()
+  var bytes = [u8(0); 16]
+  bytes[..key.size].copy_from(key)
+  (bytes.load_le64(0), bytes.load_le64(8))
 }
 
 pub inline fn Field.find_in(self, record: Record) -> Place? {

@@ -50,6 +50,20 @@ test "a key is what splitting gives, whether its record is held or stored" (
   }
 }
 
+test "a key is found among other records just as it is alone" (
+  symbols: List<Symbol>,
+  padding: u8,
+  number: SmallNumber,
+  separator: Symbol,
+  following: u8,
+) {
+  record = "{"x".repeat(padding % 70)}{symbols.map(symbol => symbol.text).join("")}\n"
+  field = Field { number, separator: separator.text[0] }
+  bytes = ",\r\n{record}{",a\n".repeat(following % 40)}"
+  expect field.find_among(bytes, Span { start: 3, end: u32(3 + record.size) })
+    == field.find(record).map(key => Span { start: u32(3 + key.start), end: u32(3 + key.end) })
+}
+
 test "a long key is found, hashed and compared to its last byte" {
   size = each(block_size - 1, block_size, block_size + 1, 2 * block_size, 2 * block_size + 1)
   field = Field { number: 2, separator: ',' }

@@ -1,142 +1,175 @@
 // Finds the groups among records that are in memory, and shuffles whole groups. Apart from `bytes`,
-// each `[u8]` here is a table, or room for some.
+// each `[u8]` here is a table, or room for some. `starts` says where each record starts, and then
+// where the last one ends.
 import random
-import siphash
 import ./field { Field, MissingField }
 import ./lines { Span }
 import ./tables { set_span, set_word, span, span_size, word, word_size }
 
-// The size of a batch's index for each record: its span and its key's, its hash, its group's number
-// and two slots.
-pub const bytes_per_record = 40
+// Keys are looked up this many at a time, so that their waits for memory overlap.
+const stride = 64
 
-// How many records ahead to ask for a slot.
-const lookahead = 16
+// The scratch space for records that come four or more to a group, on average.
+pub fn min_space(records: Size) -> Int { 10 * records }
 
-// Reorders the spans in `records`, so that their groups are in a random order, and each group's
-// records are in their old order.
-pub fn shuffle(
+// The scratch space for any records.
+pub fn max_space(records: Size) -> Int { 20 * records }
+
+// The groups of the first `numbered` records, numbered from 0 in the order that they first appear.
+// Its scratch space is only lent to it. That has a word for each record, which is its group, then
+// the spans of `capacity` keys, and then twice as many slots. A slot is a word, which is 1 more
+// than a group, or 0 if it's free.
+pub type Groups { records: Size, numbered: Size = 0, count: Size = 0, capacity: Size = 0 }
+
+pub fn Groups.new(records: Size) -> Groups { Groups { records } }
+
+// Goes on until `end` records are numbered, or returns false if that takes `max_space`. `salt` only
+// decides where keys fall among the slots, and doesn't affect the result.
+pub simd fn Groups.number(
+  edit self,
   bytes: [u8],
-  edit records: [u8],
+  starts: [u8],
+  end: Size,
   by: Field,
-  edit rng: random.Rng,
+  salt: u64,
   edit scratch: [u8],
-) {
-  require records.size + scratch.size == records.size / span_size * bytes_per_record
+) -> Bool {
+  // The allocator keeps some of what's freed, and no budget could allow for that.
+  claim never allocates
 
-  salt = field.new_salt(edit rng)
-  scratch.edit_split(records.size / span_size * word_size, (group_of, rest) => {
-    count = rest.edit_split(records.size, (keys, spare) => {
-      find_keys(bytes, records, by, edit keys)
-      number_groups(bytes, keys, salt, edit group_of, edit spare)
+  var keys = [Span { start: 0, end: 0 }; stride], homes = [u32(0); stride]
+  while @numbered < end {
+    first = @numbered
+    size = min(end - first, stride)
+    if @count + size > @capacity {
+      capacity = if @count + size <= @records / 4 { @records / 4 } else { @records }
+      if word_size * @records + 2 * span_size * capacity > scratch.size { return false }
+      @grow(capacity, bytes, salt, edit scratch[word_size * @records..])
+    }
+
+    var count = @count
+    known_size = span_size * @capacity
+    scratch.edit_split(word_size * @records, (group_of, rest) => {
+      rest[..2 * known_size].edit_split(known_size, (known, slots) => {
+        for k in 0..size {
+          record = Span { start: word(starts, first + k), end: word(starts, first + k + 1) }
+          keys[k] = by.find_among(bytes, record)
+            else fail MissingField { line: first + k + 1, field: by.number }
+          homes[k] = home(bytes, keys[k], salt, slots)
+          slots.prefetch(word_size * homes[k])
+        }
+
+        for k in 0..size {
+          slot = word(slots, homes[k])
+          if slot != 0 { bytes.prefetch(span(known, slot - 1).start) }
+        }
+
+        for k in 0..size {
+          // At most half of the slots are in use, so the search ends.
+          var at = Size(homes[k]), slot = word(slots, at)
+          while slot != 0 and not are_equal(bytes, span(known, slot - 1), keys[k]) {
+            at = after(at, slots)
+            slot = word(slots, at)
+          }
+
+          if slot == 0 {
+            set_span(edit known, count, keys[k])
+            count += 1
+            slot = u32(count)
+            set_word(edit slots, at, slot)
+          }
+
+          set_word(edit group_of, first + k, slot - 1)
+        }
+      })
     })
 
-    rest.edit_split(records.size, (old_order, spare) => {
-      old_order.copy_from(records)
-      arrange(old_order, group_of, count, edit rng, edit records, edit spare)
-    })
-  })
-}
-
-fn find_keys(bytes: [u8], records: [u8], by: Field, edit keys: [u8]) {
-  for at in 0..records.size / span_size {
-    record = span(records, at)
-    key = by.find(record.of(bytes)) else fail MissingField { line: at + 1, field: by.number }
-    set_span(edit keys, at, Span {
-      start: record.start + u32(key.start),
-      end: record.start + u32(key.end),
-    })
+    @count = count
+    @numbered += size
   }
+
+  true
 }
 
-// Sets `group_of` to the group of each key, and returns how many groups there are. They're numbered
-// from 0, in the order that they first appear. `salt` only decides where keys fall among the slots,
-// and doesn't affect the result.
-fn number_groups(
-  bytes: [u8],
-  keys: [u8],
-  salt: [u8; 16],
-  edit group_of: [u8],
-  edit scratch: [u8],
-) -> Size {
-  require keys.size / span_size < 1 << 31
-
-  records = keys.size / span_size
-  scratch.edit_split(word_size * records, (hashes, slots) => {
-    for record in 0..records {
-      key = span(keys, record).of(bytes)
-      set_word(edit hashes, record, u32.wrap(siphash.siphash13(salt, 0, key)))
-    }
-
-    // A slot is two words: a hash, and 1 more than the position of its group's first record, or 0
-    // if the slot is free.
-    slot_count = 2 * records
+// Makes room for `capacity` keys in `table`, which begins with the known ones.
+fn Groups.grow(edit self, capacity: Size, bytes: [u8], salt: u64, edit table: [u8]) {
+  @capacity = capacity
+  table[..2 * span_size * capacity].edit_split(span_size * capacity, (known, slots) => {
     slots.fill(0)
-    var count: u32 = 0
-    for record in 0..records {
-      if record + lookahead < records {
-        slots.prefetch(2 * word_size * home(word(hashes, record + lookahead), slot_count))
-      }
-
-      // At most half of the slots are in use, so the search ends.
-      hash = word(hashes, record)
-      var at = home(hash, slot_count)
-      loop {
-        first = word(slots, 2 * at + 1)
-        if first == 0 {
-          set_word(edit slots, 2 * at, hash)
-          set_word(edit slots, 2 * at + 1, u32(record + 1))
-          set_word(edit group_of, record, count)
-          count += 1
-          break
-        }
-
-        if word(slots, 2 * at) == hash
-            and span(keys, first - 1).of(bytes) == span(keys, record).of(bytes) {
-          set_word(edit group_of, record, word(group_of, first - 1))
-          break
-        }
-
-        at = if at + 1 == slot_count { 0 } else { at + 1 }
-      }
+    for group in 0..@count {
+      var at = Size(home(bytes, span(known, group), salt, slots))
+      while word(slots, at) != 0 { at = after(at, slots) }
+      set_word(edit slots, at, u32(group + 1))
     }
-
-    Size(count)
   })
 }
 
-// The slot at which the search for a hash begins.
-fn home(hash: u32, slots: Size) -> Int { Int((u64(hash) * u64(slots)) >> 32) }
+inline fn after(at: Size, slots: [u8]) -> Size {
+  if word_size * (at + 1) == slots.size { 0 } else { at + 1 }
+}
 
-// Sets `order` to `records`, with their `count` groups in a random order.
-fn arrange(
-  records: [u8],
-  group_of: [u8],
-  count: Size,
-  edit rng: random.Rng,
-  edit order: [u8],
-  edit scratch: [u8],
-) {
-  scratch[..2 * word_size * count].edit_split(word_size * count, (group_order, next) => {
-    for group in 0..count { set_word(edit group_order, group, u32(group)) }
-    tables.shuffle_words(edit group_order, edit rng)
+// The slot at which the search for a key begins.
+inline fn home(bytes: [u8], key: Span, salt: u64, slots: [u8]) -> u32 {
+  var hash = mix(salt ^ u64(key.size())), at = Size(key.start)
+  while at + 16 < key.end {
+    hash = mix(mix(hash ^ bytes.load_le64(at)) ^ bytes.load_le64(at + 8))
+    at += 16
+  }
 
-    // This is a counting sort. Each group's size is replaced with where its next record goes.
-    next.fill(0)
-    for at in 0..records.size / span_size { _ = advance(edit next, word(group_of, at)) }
+  (low, high) = field.short_key(bytes, at, key.end - at)
+  u32(mix(mix(hash ^ low) ^ high).mul_high(u64(slots.size / word_size)))
+}
 
-    var start: u32 = 0
-    for at in 0..count {
-      group = word(group_order, at)
-      size = word(next, group)
-      set_word(edit next, group, start)
-      start += size
-    }
+inline fn mix(bits: u64) -> u64 {
+  (bits *% 0x9e37_79b9_7f4a_7c15) ^ bits.mul_high(0x9e37_79b9_7f4a_7c15)
+}
 
-    for at in 0..records.size / span_size {
-      set_span(edit order, advance(edit next, word(group_of, at)), span(records, at))
-    }
-  })
+inline fn are_equal(bytes: [u8], a: Span, b: Span) -> Bool {
+  size = a.size()
+  if size != b.size() { return false }
+  if size > 16 { return a.of(bytes) == b.of(bytes) }
+  field.short_key(bytes, a.start, size) == field.short_key(bytes, b.start, size)
+}
+
+// Makes a table of the records' starts, with their groups in a random order, and each group's
+// records in their old order. Returns where that is in `scratch`.
+pub fn Groups.shuffle(self, starts: [u8], edit rng: random.Rng, edit scratch: [u8]) -> Size {
+  require @numbered == @records
+  claim never allocates
+
+  // Nothing needs these draws, but saved seeds depend on their being made.
+  _ = field.new_salt(edit rng)
+
+  table_size = word_size * @records
+  scratch.edit_split(table_size, (group_of, rest) => rest.edit_split(table_size, (order, spare) => {
+    spare[..2 * word_size * @count].edit_split(word_size * @count, (group_order, next) => {
+      for group in 0..@count { set_word(edit group_order, group, u32(group)) }
+      tables.shuffle_words(edit group_order, edit rng)
+      arrange(starts, group_of, group_order, edit next, edit order)
+    })
+  }))
+
+  table_size
+}
+
+// This is a counting sort. In `next`, each group's size is replaced with where its next record
+// goes.
+fn arrange(starts: [u8], group_of: [u8], group_order: [u8], edit next: [u8], edit order: [u8]) {
+  records = order.size / word_size
+  next.fill(0)
+  for at in 0..records { _ = advance(edit next, word(group_of, at)) }
+
+  var start: u32 = 0
+  for at in 0..group_order.size / word_size {
+    group = word(group_order, at)
+    size = word(next, group)
+    set_word(edit next, group, start)
+    start += size
+  }
+
+  for at in 0..records {
+    set_word(edit order, advance(edit next, word(group_of, at)), word(starts, at))
+  }
 }
 
 // Adds 1 to a word, and returns what it was.

@@ -1,10 +1,57 @@
 // Finds the records among some bytes. A record is a line, with its newline.
 import masks
+import ./tables { set_word, word_size }
+
+// How many bytes are tested or copied at once.
+pub const block_size = 64
 
 // Where a record or a key is among some bytes.
 pub data Span { start: u32, end: u32 }
 
 pub inline fn Span.of(self, bytes: [u8]) -> [u8] { bytes[@start..@end] }
+
+pub inline fn Span.size(self) -> Size { @end - @start }
+
+// Adds the end of each record that ends after `from` to a table that has `known` words, and returns
+// how many it then has. Later words may be overwritten.
+pub simd fn find_ends(bytes: [u8], from: Size, edit ends: [u8], known: Size) -> Size {
+  require bytes.size + block_size < 1 << 32
+  claim never allocates
+
+  var count = known
+  for block in from..bytes.size by block_size {
+    var newlines = newlines_at(bytes, block)
+    if word_size * (count + 2) <= ends.size {
+      // Few blocks have more than two, and it's quicker to write two than to ask.
+      second = newlines & (newlines -% 1)
+      set_word(edit ends, count, u32(block + newlines.trailing_zeros() + 1))
+      set_word(edit ends, count + 1, u32(block + second.trailing_zeros() + 1))
+      count += Int(newlines != 0) + Int(second != 0)
+      newlines = second & (second -% 1)
+    }
+
+    while newlines != 0 {
+      set_word(edit ends, count, u32(block + masks.first_set_bit(newlines) + 1))
+      count += 1
+      newlines = masks.clear_first_set_bit(newlines)
+    }
+  }
+
+  count
+}
+
+// Copies the block at `from`, or as much as there is of it, and returns a bit for each newline.
+pub inline fn copy_block(bytes: [u8], from: Size, edit into: [u8]) -> u64 {
+  require into.size == block_size
+
+  if from + block_size <= bytes.size {
+    into.copy_from(bytes[from..from + block_size])
+  } else {
+    into[..bytes.size - from].copy_from(bytes[from..])
+  }
+
+  newlines_at(bytes, from)
+}
 
 // Calls `f` with the start and the end of each whole record, and returns where the last one ends.
 // It tests 64 bytes at a time, since records are often too short for a search each to pay.

@@ -5,9 +5,6 @@ import ./field { Field, Place }
 import ./record { Record }
 import ./source { Source }
 
-// A read has a time limit, which all of a large pile could pass on a slow disk.
-const max_read = 1 << 20
-
 // The file has no name, so its space is freed when the pile is dropped or the program is killed.
 // Its buffer is only lent to it, and has to be the same one from an `add` until the next `flush`.
 pub type Pile {
@@ -41,13 +38,10 @@ pub fn Pile.flush(edit self, buffer: [u8]) {
   @buffered = 0
 }
 
-pub fn Pile.read_into(self, edit bytes: [u8]) {
-  require @buffered == 0, bytes.size == @size
+pub fn Pile.read_at(self, at: Size, edit into: [u8]) {
+  require @buffered == 0, at + into.size <= @size
 
-  for at in 0..@size by max_read {
-    end = min(at + max_read, @size)
-    if @file.read_at(at, edit bytes[at..end]) < end - at { fail @file.error(:changed) }
-  }
+  if @file.read_at(at, edit into) < into.size { fail @file.error(:changed) }
 }
 
 // Passes the pile's bytes to `add` as they are, however many there are.

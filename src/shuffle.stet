@@ -5,10 +5,9 @@
 // With groups, a key chooses the pile for all of its records. A pile keeps its records in the order
 // that they came, so a group's order survives any number of scatters.
 import io
-import parallel
 import random
 import tasks
-import ./batch { Batch }
+import ./batch { Batch, Outflow }
 import ./field { Field, MissingField }
 import ./lines
 import ./pile { Pile }
@@ -37,14 +36,12 @@ data Waiting { pile: Pile, seed: u64 }
 pub type Shuffle {
   settings: Settings,
   workspace: List<u8>,
-  ready: List<Batch> = [],
+  out: Outflow,
+  ready: Batch? = none,
   waiting: List<Waiting> = [],
   pub readonly records: Size,
   written: Size = 0,
 }
-  // For a plan that comes from a budget, the larger of these is the room.
-  claim @workspace.size
-    <= max(@settings.plan.room, @settings.plan.scatter_cost(@settings.plan.max_read_ahead()))
 
 pub fn Shuffle.new(take input: Source, seed: u64, settings: Settings) -> Shuffle {
   var source = input, workspace = List<u8>()
@@ -52,17 +49,16 @@ pub fn Shuffle.new(take input: Source, seed: u64, settings: Settings) -> Shuffle
   workspace.reserve_exact(min(plan.room, max_reserved))
   limit = plan.max_read_ahead()
   if source.holds_all(edit workspace, limit, (bytes, records) => settings.fits(bytes, records)) {
-    all = Batch.new(0, workspace.size, lines.count(workspace), settings.group_by, seed)
-    workspace.grow_to(batch.cost(workspace.size, all.records, settings.group_by), 0)
-    all.shuffle(edit workspace)
-    Shuffle { settings, workspace, records: all.records, ready: [all] }
+    (size, records) = (workspace.size, lines.count(workspace))
+    all = Batch.new(workspace, size, records, settings.group_by, seed, (_, _) => {})
+    Shuffle { settings, workspace: [], out: Outflow.new(plan.window), records, ready: all }
   } else {
     workspace.grow_to(plan.scatter_cost(workspace.size), 0)
 
     // A file's size doesn't choose the number of piles, since a pipe has to get the same order.
     piles = scatter(edit source, plan.max_piles, seed, settings, edit workspace)
     records = piles.sum(waiting => waiting.pile.records)
-    Shuffle { settings, workspace, records, waiting: piles }
+    Shuffle { settings, workspace, out: Outflow.new(plan.window), records, waiting: piles }
   }
 }
 
@@ -76,14 +72,16 @@ pub fn Shuffle.write_until<E>(edit self, end: Size, add: fn([u8]) fails E | io.E
     // Nothing else in this loop has to wait, so it might not notice a signal until the end.
     if not tasks.yield_now() { fail Stopped {} }
 
-    if edit @ready.last() is some(next) {
-      @written += next.write(@workspace, end - @written, add)
-      if next.records == 0 { @ready.pop() }
-    } else if @waiting.last() is some(next) and @settings.fits(next.pile.size, next.pile.records) {
-      @make_batches()
+    if edit @ready is some(next) and next.records > 0 {
+      @written += next.write(end - @written, edit @out, add)
+    } else if @ready.take() is some(done) {
+      @workspace = done.into_space()
     } else {
       next = @waiting.pop() else panic("the piles hold every record that hasn't been written")
-      if @settings.is_one_group(next.pile, edit @workspace) {
+      if @settings.fits(next.pile.size, next.pile.records) {
+        @ready = next.load(replace(edit @workspace, []), @settings.group_by)
+      } else if @settings.is_one_group(next.pile, edit @workspace) {
+        @out.flush(add)
         next.pile.write(add)
         @written += next.pile.records
       } else {
@@ -93,25 +91,14 @@ pub fn Shuffle.write_until<E>(edit self, end: Size, add: fn([u8]) fails E | io.E
       }
     }
   }
+
+  @out.flush(add)
 }
 
-// Shuffles the next piles side by side, as many as fit. How many has no effect on the order.
-fn Shuffle.make_batches(edit self) {
-  var batches = List<Batch>(), bounds: List<Int> = [0], start: Size = 0
-  while batches.size < @settings.plan.cores and @waiting.last() is some(next) {
-    end = start + @settings.cost_of(next.pile)
-    if end > @settings.plan.room { break }
-
-    @workspace.grow_to(end, 0)
-    next.pile.read_into(edit @workspace[start..start + next.pile.size])
-    batches.push(Batch.new(start, next.pile.size, next.pile.records, @settings.group_by, next.seed))
-    bounds.push(end)
-    start = end
-    _ = @waiting.pop()
-  }
-
-  parallel.parts(edit @workspace, bounds, (i, edit space) => batches[i].shuffle(edit space))
-  @ready = batches.reversed()
+fn Waiting.load(self, take space: List<u8>, group_by: Field?) -> Batch {
+  Batch.new(space, @pile.size, @pile.records, group_by, @seed, (at, edit into) => {
+    @pile.read_at(at, edit into)
+  })
 }
 
 fn Settings.cost_of(self, pile: Pile) -> Int { batch.cost(pile.size, pile.records, @group_by) }

@@ -21,8 +21,10 @@ pub inline fn set_span(edit table: [u8], at: Size, value: Span) {
   table.store_le64(span_size * at, u64(value.start) | (u64(value.end) << 32))
 }
 
-// These two give the order that `rng.shuffle` would give a list, which saved seeds depend on.
+// It gives the order that `rng.shuffle` would give a list, which saved seeds depend on.
 pub fn shuffle_words(edit table: [u8], edit rng: random.Rng) {
+  claim never allocates
+
   for at in reverse 1..table.size / word_size {
     other = rng.below(at + 1)
     (last, picked) = (word(table, at), word(table, other))
@@ -31,30 +33,12 @@ pub fn shuffle_words(edit table: [u8], edit rng: random.Rng) {
   }
 }
 
-pub fn shuffle_spans(edit table: [u8], edit rng: random.Rng) {
-  for at in reverse 1..table.size / span_size {
-    other = rng.below(at + 1)
-    (last, picked) = (span(table, at), span(table, other))
-    set_span(edit table, at, picked)
-    set_span(edit table, other, last)
-  }
-}
-
 test "a table is shuffled as a list would be" (numbers: List<u32>, seed: u64) {
   var words = List.filled(word_size * numbers.size, u8(0))
-  var spans = List.filled(span_size * numbers.size, u8(0))
-  for at, number in numbers {
-    set_word(edit words, at, number)
-    set_span(edit spans, at, Span { start: number, end: ~number })
-  }
+  for at, number in numbers { set_word(edit words, at, number) }
 
-  var list = copy numbers
-  var list_rng = random.new(seed), words_rng = random.new(seed), spans_rng = random.new(seed)
+  var list = copy numbers, list_rng = random.new(seed), words_rng = random.new(seed)
   list_rng.shuffle(edit list)
   shuffle_words(edit words, edit words_rng)
-  shuffle_spans(edit spans, edit spans_rng)
-  for at, number in list {
-    expect word(words, at) == number
-    expect span(spans, at) == Span { start: number, end: ~number }
-  }
+  for at, number in list { expect word(words, at) == number }
 }
