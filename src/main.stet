@@ -56,27 +56,27 @@ Memory is FromText {
   }
 }
 
-fn Options.start_shuffle(self) -> Shuffle {
+fn Options.settings(self) -> Settings {
   separator = (@separator else "\t")[0]
-  Shuffle.new(Source.new(io.reader_or_stdin(@file?.path())), @seed, Settings {
+  Settings {
     plan: Plan.new(@memory.bytes),
     group_by: @group_by.map(number => Field { number, separator }),
     temp_folder: @temp_dir?.path() else io.temp_folder(),
-  })
+  }
 }
 
 // Both kinds of output are opened before the input is read, so that a wrong path is reported at
 // once.
-fn write_whole(options: Options, out: Path?) {
+fn write_whole(plan: Plan, out: Path?) {
   output.save_or_print(out, add => {
-    var shuffle = options.start_shuffle()
+    var shuffle = Shuffle.new(plan)
     shuffle.write_until(shuffle.records, add)
   })
 }
 
 // The folder appears with all of its parts or not at all. Parts from two runs would share records,
 // so they must never be mixed.
-fn write_parts(options: Options, parts: Parts, folder: Path) {
+fn write_parts(plan: Plan, parts: Parts, folder: Path) {
   tree = system.TreeOptions {
     max_total_bytes: Size.largest(),
     mode: 0o666,
@@ -84,7 +84,7 @@ fn write_parts(options: Options, parts: Parts, folder: Path) {
   }
 
   file_trees.save_tree_with(folder, tree, (edit writer) => {
-    var shuffle = options.start_shuffle()
+    var shuffle = Shuffle.new(plan)
     ends = parts.ends(shuffle.records)
     digits = "{ends.size}".size
     for index, end in ends {
@@ -95,13 +95,19 @@ fn write_parts(options: Options, parts: Parts, folder: Path) {
 }
 
 fn run(options: Options) -> u8 {
-  {
-    if options.parts is some(parts) and options.out is some(folder) {
-      write_parts(options, parts, folder.path())
-    } else {
-      write_whole(options, options.out?.path())
-    }
-  } catch e {
+  chosen = options.settings()
+  shuffle.run(
+    () => Source.new(io.reader_or_stdin(options.file?.path())),
+    options.seed,
+    chosen,
+    () => {
+      if options.parts is some(parts) and options.out is some(folder) {
+        write_parts(chosen.plan, parts, folder.path())
+      } else {
+        write_whole(chosen.plan, options.out?.path())
+      }
+    },
+  ) catch e {
     return io.report(1, "fairshuffle: {e}")
   }
 

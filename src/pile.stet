@@ -1,6 +1,7 @@
 // A temporary file that records are added to, and that's later read back.
 import file_changes
 import io
+import system { Disk }
 import ./field { Field, Place }
 import ./record { Record }
 import ./source { Source }
@@ -43,6 +44,10 @@ pub fn Pile.read_at(self, at: Size, edit into: [u8]) {
 
   if @file.read_at(at, edit into) < into.size { fail @file.error(:changed) }
 }
+
+// Frees its place on the disk and in the system's cache now, before the system has spent time on
+// writing it out. Nothing can be read afterward, so nothing is lost if closing fails.
+pub fn Pile.discard(self) { _ = Disk.close(@file.handle) }
 
 // Passes the pile's bytes to `add` as they are, however many there are.
 pub fn Pile.write<E>(self, add: fn([u8]) fails E | io.Error) {

@@ -14,6 +14,9 @@ type CoreCount = Int where 1 <= it <= 8
 // Set aside for each further thread. It's more than one takes, but `room` depends on it.
 const bytes_per_extra_core = 4 << 20
 
+// That many keep the writer busy.
+pub const max_loaders = 3
+
 const min_pile_buffer = 1024
 const max_pile_buffer = 64 * 1024
 const max_window = 256 * 1024
@@ -47,6 +50,34 @@ pub fn Plan.new(budget: Budget) -> Plan {
     pile_buffer: buffers / max_piles,
     cores,
   }
+}
+
+// One core is the writer's, and it loads too if there aren't two others.
+pub fn Plan.loaders(self) -> Int { (@cores - 1).clamp(1, max_loaders) }
+
+// The most that a loader's space may take. The first's holds any batch whose cost fits in the room.
+pub fn Plan.max_space(self, loader: Int) -> Size {
+  match loader {
+    0 => @room * 3 / 5 + 4
+    1 => @room / 4
+    else => @room / 8
+  }
+}
+
+// Chooses a loader for each of some batches, given the space that they need. The loaders take
+// turns, but the first gets all that are unusually large, so that only one space grows for those.
+pub fn Plan.share_out(self, needs: [Int], loaders: Int) -> List<Int> {
+  require not needs.is_empty(), loaders >= 1
+
+  usual = needs.sorted()[needs.size * 7 / 8]
+  var chosen = List<Int>(), next = 0
+  for need in needs {
+    loader = if need <= min(usual + usual / 8, @max_space(next)) { next } else { 0 }
+    chosen.push(loader)
+    next = (loader + 1) % loaders
+  }
+
+  chosen
 }
 
 // An input of this many bytes is too large for one batch, which costs twice its bytes.

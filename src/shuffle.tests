@@ -30,11 +30,29 @@ fn SmallPlan.plan(self) -> Plan {
   }
 }
 
-// If `is_grouped`, the key is the second of the fields that commas divide.
-fn start(records: [Text], seed: u64, plan: Plan, is_grouped: Bool) -> Shuffle {
+shared port Written = Shelf<List<List<Text>>>
+
+// Returns the parts that end at `ends`. If `is_grouped`, the key is the second of the fields that
+// commas divide.
+fn parts_of(
+  records: [Text],
+  seed: u64,
+  plan: Plan,
+  is_grouped: Bool,
+  ends: [Int],
+) -> List<List<Text>> {
   Fs.files["in"] = copy records.join("").bytes
   group_by: Field? = if is_grouped { Field { number: 2, separator: ',' } } else { none }
-  Shuffle.new(Source.new(io.reader("in")), seed, Settings { plan, group_by, temp_folder: "." })
+  settings = Settings { plan, group_by, temp_folder: "." }
+  with Written = shelf.new<List<List<Text>>>(tasks.Notify.new()) {
+    run(() => Source.new(io.reader("in")), seed, settings, () => {
+      var shuffle = Shuffle.new(plan)
+      expect shuffle.records == records.size
+      Written.put(0, ends.map(end => shuffle.next_part(end)))
+    })
+
+    shelf.wait_for(Written, 0)
+  }
 }
 
 fn Shuffle.next_part(edit self, end: Size) -> List<Text> {
@@ -44,8 +62,7 @@ fn Shuffle.next_part(edit self, end: Size) -> List<Text> {
 }
 
 fn shuffled(records: [Text], seed: u64, plan: Plan, is_grouped: Bool) -> List<Text> {
-  var shuffle = start(records, seed, plan, is_grouped)
-  shuffle.next_part(shuffle.records)
+  parts_of(records, seed, plan, is_grouped, [records.size]).flatten()
 }
 
 fn key_of(record: Str) -> Text { record.trim_end().split(',').get(1) else panic("no key") }
@@ -143,8 +160,7 @@ test "parts join into the whole order, and each group is in the part where it be
     position += group.size
   }
 
-  var shuffle = start(records, seed, small.plan(), is_grouped)
-  expect ends.map(end => shuffle.next_part(end)) == expected
+  expect parts_of(records, seed, small.plan(), is_grouped, ends) == expected
 }
 
 test "a record that lacks the field is refused by its line number" (small: SmallPlan) {
