@@ -52,7 +52,7 @@ pub simd fn Groups.number(
     scratch.edit_split(word_size * @records, (group_of, rest) => {
       rest[..2 * known_size].edit_split(known_size, (known, slots) => {
         for k in 0..size {
-          record = Span { start: word(starts, first + k), end: word(starts, first + k + 1) }
+          record = tables.record(starts, first + k)
           keys[k] = by.find_among(bytes, record)
             else fail MissingField { line: first + k + 1, field: by.number }
           homes[k] = home(bytes, keys[k], salt, slots)

@@ -5,11 +5,12 @@ import io
 import settings
 import sockets
 import system
+import ./choices { Settings }
 import ./field { Field, FieldNumber }
 import ./output
 import ./parts { Parts }
 import ./plan { Budget, Plan }
-import ./shuffle { Settings, Shuffle }
+import ./shuffle { Shuffle }
 import ./source { Source }
 
 // Shuffles the lines of a file, which may be far larger than memory.
@@ -67,16 +68,16 @@ fn Options.settings(self) -> Settings {
 
 // Both kinds of output are opened before the input is read, so that a wrong path is reported at
 // once.
-fn write_whole(plan: Plan, out: Path?) {
+fn write_whole(out: Path?) {
   output.save_or_print(out, add => {
-    var shuffle = Shuffle.new(plan)
+    var shuffle = Shuffle.new()
     shuffle.write_until(shuffle.records, add)
   })
 }
 
 // The folder appears with all of its parts or not at all. Parts from two runs would share records,
 // so they must never be mixed.
-fn write_parts(plan: Plan, parts: Parts, folder: Path) {
+fn write_parts(parts: Parts, folder: Path) {
   tree = system.TreeOptions {
     max_total_bytes: Size.largest(),
     mode: 0o666,
@@ -84,7 +85,7 @@ fn write_parts(plan: Plan, parts: Parts, folder: Path) {
   }
 
   file_trees.save_tree_with(folder, tree, (edit writer) => {
-    var shuffle = Shuffle.new(plan)
+    var shuffle = Shuffle.new()
     ends = parts.ends(shuffle.records)
     digits = "{ends.size}".size
     for index, end in ends {
@@ -95,19 +96,13 @@ fn write_parts(plan: Plan, parts: Parts, folder: Path) {
 }
 
 fn run(options: Options) -> u8 {
-  chosen = options.settings()
-  shuffle.run(
-    () => Source.new(io.reader_or_stdin(options.file?.path())),
-    options.seed,
-    chosen,
-    () => {
-      if options.parts is some(parts) and options.out is some(folder) {
-        write_parts(chosen.plan, parts, folder.path())
-      } else {
-        write_whole(chosen.plan, options.out?.path())
-      }
-    },
-  ) catch e {
+  shuffle.run(() => Source.open(options.file?.path()), options.seed, options.settings(), () => {
+    if options.parts is some(parts) and options.out is some(folder) {
+      write_parts(parts, folder.path())
+    } else {
+      write_whole(options.out?.path())
+    }
+  }) catch e {
     return io.report(1, "fairshuffle: {e}")
   }
 

@@ -1,46 +1,68 @@
 // A temporary file that records are added to, and that's later read back.
-import file_changes
 import io
-import system { Disk }
+import system { Disk, FileId }
 import ./field { Field, Place }
+import ./plan { Plan }
 import ./record { Record }
 import ./source { Source }
 
-// The file has no name, so its space is freed when the pile is dropped or the program is killed.
-// Its buffer is only lent to it, and has to be the same one from an `add` until the next `flush`.
-pub type Pile {
-  file: io.File,
-  buffered: Size = 0,
-  pub readonly size: Size = 0,  // It counts the bytes that are still in the buffer.
-  pub readonly records: Size = 0,
+// Writes a file from pieces that may come out of order, a whole buffer at a time. The system caches
+// such writes in larger pages, which are far quicker to fill, to read and to free.
+pub type PileWriter {
+  file: FileId,
+  name: Text,
+  buffer: List<u8>,
+  written: Size = 0,
+  buffered: Size = 0,  // There may be gaps between them.
+} where buffer.size > 0
+
+// The file has to stay open.
+pub fn PileWriter.new(file: io.File, buffer_size: Size) -> PileWriter {
+  buffer = List.filled(max(buffer_size, 1), u8(0))
+  PileWriter { file: file.handle.id(), name: file.name, buffer }
 }
 
-pub fn Pile.new(folder: Path) -> Pile { Pile { file: file_changes.create_unnamed(folder) } }
-
-pub inline fn Pile.add(edit self, record: Record, edit buffer: [u8]) {
-  record.each_piece(piece => {
-    if @buffered + piece.size > buffer.size { @flush(buffer) }
-    if piece.size > buffer.size {
-      @file.write_at(@size, piece)
+// Takes the first of the bytes that belong at offset `at`, and returns how many. The rest have to
+// wait until earlier ones have come. No byte may be given twice.
+pub fn PileWriter.put(edit self, at: Size, bytes: [u8]) -> Size {
+  var taken: Size = 0
+  while taken < bytes.size and at + taken < @written + @buffer.size {
+    start = at + taken - @written
+    left = bytes[taken..]
+    if start == 0 and left.size >= @buffer.size {
+      whole_buffers = left.size - left.size % @buffer.size
+      @write(left[..whole_buffers])
+      @written += whole_buffers
+      taken += whole_buffers
     } else {
-      buffer[@buffered..@buffered + piece.size].copy_from(piece)
+      piece = left.first_items(@buffer.size - start)
+      @buffer[start..start + piece.size].copy_from(piece)
       @buffered += piece.size
+      taken += piece.size
+      if @buffered == @buffer.size { @flush() }
     }
+  }
 
-    @size += piece.size
-  })
-
-  @records += 1
+  taken
 }
 
-// Writes what's buffered. Call it before any read.
-pub fn Pile.flush(edit self, buffer: [u8]) {
-  @file.write_at(@size - @buffered, buffer[..@buffered])
+// Writes what's buffered. Call it once all the bytes have been put.
+pub fn PileWriter.flush(edit self) {
+  @write(@buffer[..@buffered])
+  @written += @buffered
   @buffered = 0
 }
 
+fn PileWriter.write(self, bytes: [u8]) {
+  @file.write_at(@written, bytes) catch why { fail io.Error { path: @name, reason: why } }
+}
+
+// The file has no name, so its space is freed when the pile is dropped or the program is killed.
+// Each pile has its own seed, so its order doesn't depend on when it's shuffled.
+pub data Pile { file: io.File, size: Size, records: Size, seed: u64 }
+
 pub fn Pile.read_at(self, at: Size, edit into: [u8]) {
-  require @buffered == 0, at + into.size <= @size
+  require at + into.size <= @size
 
   if @file.read_at(at, edit into) < into.size { fail @file.error(:changed) }
 }
@@ -49,56 +71,32 @@ pub fn Pile.read_at(self, at: Size, edit into: [u8]) {
 // writing it out. Nothing can be read afterward, so nothing is lost if closing fails.
 pub fn Pile.discard(self) { _ = Disk.close(@file.handle) }
 
-// Passes the pile's bytes to `add` as they are, however many there are.
-pub fn Pile.write<E>(self, add: fn([u8]) fails E | io.Error) {
-  require @buffered == 0
-
-  @file.read_with(add)
-}
-
-pub fn Pile.source(self) -> Source {
-  require @buffered == 0
-
-  Source.new(@file.reader())
-}
+pub fn Pile.source(self) -> Source { Source.of_file(@file, @size) }
 
 type SecondKey {}
 
-// Compares the keys themselves, and not their hashes. It stops at the first that differs. `space`
-// needs room for two windows.
-pub fn Pile.has_one_key(
-  self,
-  by: Field,
-  edit space: [u8],
-  window: Size,
-  temp_folder: Path,
-) -> Bool {
-  var first_key: Place? = none, first_size: Size = 0, is_first_held = false
+// Compares the keys themselves, and not their hashes. It stops at the first that differs.
+pub fn Pile.has_one_key(self, by: Field, plan: Plan, temp_folder: Path) -> Bool {
+  var first_key: Place? = none, first_size: Size = 0, first_bytes = List<u8>()
   var source = @source()
-  space.edit_split(window, (first_bytes, rest) => {
-    source.each_record(edit rest, window, temp_folder, record => {
-      key = by.find_in(record) else panic("a record's field is found before it's put in a pile")
-      if first_key is some(place) {
-        // A first record that was too long to hold is read again, from the start of this pile.
-        first: Record = if is_first_held {
-          :held(first_bytes[..first_size])
-        } else {
-          :stored(@file, first_size)
-        }
-
-        if not field.are_equal(first, place, record, key) { fail SecondKey {} }
+  source.each_record([], plan.chunk, plan.window, temp_folder, record => {
+    key = by.find_in(record) else panic("a record's field is found before it's put in a pile")
+    if first_key is some(place) {
+      // A first record that was too long to hold is read again, from the start of this pile.
+      first: Record = if first_bytes.is_empty() {
+        :stored(@file, first_size)
       } else {
-        first_key = key
-        match record {
-          :held(bytes) => {
-            first_bytes[..bytes.size].copy_from(bytes)
-            first_size = bytes.size
-            is_first_held = true
-          }
-          :stored(_, size) => first_size = size
-        }
+        :held(first_bytes)
       }
-    })
+
+      if not field.are_equal(first, place, record, key) { fail SecondKey {} }
+    } else {
+      first_key = key
+      match record {
+        :held(bytes) => first_bytes.extend(bytes)
+        :stored(_, size) => first_size = size
+      }
+    }
   }) catch SecondKey(_) {
     return false
   }

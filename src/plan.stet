@@ -1,6 +1,7 @@
 // Divides the memory budget. The order depends on `room` and `max_piles`, so a change to either
 // changes what every saved seed gives.
 import ./batch
+import ./lines
 
 pub type Budget = Int where it >= 64 * 1024
 
@@ -11,7 +12,8 @@ pub type PileCount = Int where 2 <= it <= 128
 // With more, reading and writing would take longer than shuffling anyway.
 type CoreCount = Int where 1 <= it <= 8
 
-// Set aside for each further thread. It's more than one takes, but `room` depends on it.
+// Set aside for each further thread. It covers the thread's part in a scatter, and `room` depends
+// on it.
 const bytes_per_extra_core = 4 << 20
 
 // That many keep the writer busy.
@@ -21,31 +23,40 @@ const min_pile_buffer = 1024
 const max_pile_buffer = 64 * 1024
 const max_window = 256 * 1024
 
+// A chunk and its sorted copy should fit in one core's cache.
+const max_chunk = 256 * 1024
+
 pub data Plan {
-  room: Size,    // The size of the workspace, which batches and scatters share.
-  window: Size,  // How much a scatter reads at a time.
+  room: Size,  // The highest cost of a batch. The loaders' spaces and one core's scatter share it.
+  chunk: Size,  // How much a scatter reads at a time.
+  window: Size,  // The most that it holds of a record that's in several chunks.
   max_piles: PileCount,
   pile_buffer: Size,
   cores: CoreCount = 1,  // It's the same on every machine, since `room` depends on it.
-} where 1 <= room <= batch.max_bytes, window >= 1, pile_buffer <= max_pile_buffer
+}
+  where 1 <= room <= batch.max_bytes,
+    1 <= chunk <= max_chunk,
+    window >= 1,
+    pile_buffer <= max_pile_buffer
 
 pub fn Plan.new(budget: Budget) -> Plan {
-  // The piles' buffers are in the workspace, so the share that's named for them is left unused. It
-  // covers the system's rounding of the workspace up to large pages.
   claim result.room
       + result.max_piles * result.pile_buffer
       + (result.cores - 1) * bytes_per_extra_core
     <= budget
   claim result.room >= min(budget / 2, batch.max_bytes)
 
-  claim result.scatter_cost(result.max_read_ahead()) <= result.room
+  claim result.max_space(0) + result.max_space(1) + result.max_space(2) + result.scatter_cost()
+    <= result.room
+  claim result.scatter_cost() <= bytes_per_extra_core
 
   buffers = min(budget / 4, 128 * max_pile_buffer)
   max_piles = min(buffers / min_pile_buffer, 128)
   cores = min(1 + budget / 8 / bytes_per_extra_core, 8)
   Plan {
     room: min(budget - buffers - (cores - 1) * bytes_per_extra_core, batch.max_bytes),
-    window: min(budget / 4, max_window),
+    chunk: min(budget / 64, max_chunk),
+    window: min(budget / 20, max_window),
     max_piles,
     pile_buffer: buffers / max_piles,
     cores,
@@ -57,10 +68,12 @@ pub fn Plan.loaders(self) -> Int { (@cores - 1).clamp(1, max_loaders) }
 
 // The most that a loader's space may take. The first's holds any batch whose cost fits in the room.
 pub fn Plan.max_space(self, loader: Int) -> Size {
+  first = @room * 3 / 5 + 4
+  spare = max(@room - first - @scatter_cost(), 0)
   match loader {
-    0 => @room * 3 / 5 + 4
-    1 => @room / 4
-    else => @room / 8
+    0 => first
+    1 => spare * 2 / 3
+    else => spare / 3
   }
 }
 
@@ -83,10 +96,10 @@ pub fn Plan.share_out(self, needs: [Int], loaders: Int) -> List<Int> {
 // An input of this many bytes is too large for one batch, which costs twice its bytes.
 pub fn Plan.max_read_ahead(self) -> Size { @room / 2 + 1 }
 
-// How much of the workspace a scatter takes: a window, or what was read ahead in the hope of making
-// one batch, and then the piles' buffers. Comparing keys needs a second window in their place.
-pub fn Plan.scatter_cost(self, read_ahead: Size) -> Int {
-  max(read_ahead, @window) + max(@max_piles * @pile_buffer, @window)
+// The most that one core takes to scatter: a chunk, its sorted copy, five bytes for each of its
+// records, and two windows. Comparing keys needs a third.
+pub fn Plan.scatter_cost(self) -> Int {
+  7 * @chunk + 4 + @max_piles * lines.block_size + 3 * @window
 }
 
 // How many piles to scatter a pile among, if it would take `cost` bytes as a batch. They're meant
@@ -98,10 +111,22 @@ pub fn Plan.piles_for(self, cost: Int) -> PileCount {
   if rooms > @max_piles / 8 { @max_piles } else { 8 * rooms }
 }
 
-expect Plan.new(64 << 10)
-  == Plan { room: 48 << 10, window: 16 << 10, max_piles: 16, pile_buffer: 1 << 10, cores: 1 }
+expect Plan.new(64 << 10) == Plan {
+  room: 48 << 10,
+  chunk: 1 << 10,
+  window: 3276,
+  max_piles: 16,
+  pile_buffer: 1 << 10,
+  cores: 1,
+}
 
-expect Plan.new(256 << 20)
-  == Plan { room: 220 << 20, window: 256 << 10, max_piles: 128, pile_buffer: 64 << 10, cores: 8 }
+expect Plan.new(256 << 20) == Plan {
+  room: 220 << 20,
+  chunk: 256 << 10,
+  window: 256 << 10,
+  max_piles: 128,
+  pile_buffer: 64 << 10,
+  cores: 8,
+}
 
 expect Plan.new(Int.max_value()).room == batch.max_bytes

@@ -1,4 +1,5 @@
 // One record on its way to a pile, which may be too long to hold in memory.
+import file_changes
 import io
 
 // Either way it ends with its newline. A stored record is at the start of a temporary file.
@@ -20,4 +21,44 @@ pub fn Record.read(self, start: Size, end: Size) -> List<u8> {
     :held(bytes) => copy bytes[start..end]
     :stored(file, _) => file.read_exact(start, end - start) else fail file.error(:changed)
   }
+}
+
+// A file that has held no more than this is kept for the next long record.
+const max_kept_file = 1 << 20
+
+// A record that arrives in pieces. It's stored once it has more than `window` bytes.
+pub type Partial {
+  window: Size,
+  held: List<u8>,
+  file: io.File? = none,
+  pub readonly size: Size = 0,
+}
+
+pub fn Partial.new(window: Size) -> Partial {
+  var held = List<u8>()
+  held.reserve_exact(window)
+  Partial { window, held }
+}
+
+pub fn Partial.add(edit self, piece: [u8], temp_folder: Path) {
+  if @size + piece.size <= @window {
+    @held.extend(piece)
+  } else {
+    file = @file.take() else file_changes.create_unnamed(temp_folder)
+    if @size <= @window { file.write_at(0, @held) }
+    file.write_at(@size, piece)
+    @file = file
+  }
+
+  @size += piece.size
+}
+
+pub fn Partial.clear(edit self) {
+  if @size > max_kept_file { @file = none }
+  @held.clear()
+  @size = 0
+}
+
+pub fn Partial.record(self) -> Record {
+  if @size > @window and @file is some(file) { :stored(file, @size) } else { :held(@held) }
 }

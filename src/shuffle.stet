@@ -9,13 +9,14 @@
 // into batches. The other writes each batch, and gives its space back to its loader.
 import cores
 import io
-import random
 import tasks
 import ./batch { Batch, Outflow }
-import ./field { Field, MissingField }
+import ./field { MissingField }
 import ./lines
 import ./pile { Pile }
-import ./plan { PileCount, Plan, max_loaders }
+import ./plan { Plan, max_loaders }
+import ./scatter
+import ./choices { Settings }
 import ./shelf { Shelf }
 import ./source { Source }
 
@@ -24,10 +25,8 @@ import ./source { Source }
 // measured to grow in place, so a larger space leaves no old copy behind either.
 const max_reserved = 256 << 20
 
-pub data Settings { plan: Plan, group_by: Field?, temp_folder: Path }
-
-// Each pile has its own seed, so its order doesn't depend on when it's shuffled.
-data Waiting { pile: Pile, seed: u64 }
+// How much is written at a time. Its buffer is part of the program's 6 MB, and not of the budget.
+const write_step = 256 * 1024
 
 // What's ready to be written. A group that's too large for a batch takes the first loader's space
 // along, so that only one such file is held open for the writer at a time.
@@ -71,9 +70,9 @@ pub type Shuffle {
   turn: Size = 0,  // The number of the next parcel.
 }
 
-pub fn Shuffle.new(plan: Plan) -> Shuffle {
+pub fn Shuffle.new(step: Size = write_step) -> Shuffle {
   for loader in 0..max_loaders { Spaces.put(loader, []) }
-  Shuffle { records: shelf.wait_for(Total, 0), out: Outflow.new(plan.window) }
+  Shuffle { records: shelf.wait_for(Total, 0), out: Outflow.new(step) }
 }
 
 // Passes whole groups to `add`, in their shuffled order, until at least `end` records have been
@@ -104,7 +103,7 @@ pub fn Shuffle.write_until<E>(
       }
       :one_group(pile, space) => {
         @out.flush(add)
-        pile.write(add)
+        pile.file.read_with(add)
         @written += pile.records
         Spaces.put(0, space)
       }
@@ -127,74 +126,68 @@ fn deal(open: fn() -> Source fails io.Error, seed: u64, settings: Settings) {
     Parcels.put(0, :shuffled(all, 0))
     Total.put(0, records)
   } else {
-    space.grow_to(plan.scatter_cost(space.size), 0)
-
     // A file's size doesn't choose the number of piles, since a pipe has to get the same order.
-    piles = scatter(edit source, plan.max_piles, seed, settings, edit space)
+    piles = scatter.into_piles(source, space, plan.max_piles, seed, settings)
     Spaces.put(0, space)
-    Total.put(0, piles.sum(waiting => waiting.pile.records))
+    Total.put(0, piles.sum(pile => pile.records))
     deal_piles(piles, settings)
   }
 }
 
 // Makes piles into parcels, from the last to the first.
-fn deal_piles(take waiting: List<Waiting>, settings: Settings) {
+fn deal_piles(take waiting: List<Pile>, settings: Settings) {
   var turn: Size = 0
   loop {
-    too_large =
-      waiting.find_last_where(next => not settings.fits(next.pile.size, next.pile.records))
+    too_large = waiting.find_last_where(next => not settings.fits(next.size, next.records))
     var fitting = waiting.split_off((too_large else -1) + 1)
     fitting.reverse()
     load_all(fitting, turn, settings)
     turn += fitting.size
 
     next = waiting.pop() else return
-    var space = wait_for_space(0, settings.plan)
-    if settings.is_one_group(next.pile, edit space) {
-      Parcels.put(turn, :one_group(take next.pile, space))
+    if settings.is_one_group(next) {
+      Parcels.put(turn, :one_group(next, wait_for_space(0, settings.plan)))
       turn += 1
     } else {
-      count = settings.plan.piles_for(settings.cost_of(next.pile))
-      var source = next.pile.source()
-      waiting.append(scatter(edit source, count, next.seed, settings, edit space))
-      Spaces.put(0, space)
+      count = settings.plan.piles_for(settings.cost_of(next))
+      waiting.append(scatter.into_piles(next.source(), [], count, next.seed, settings))
     }
   }
 }
 
 // Makes a batch of each pile, several at a time. How many has no effect on the order.
-fn load_all(piles: [Waiting], first_turn: Size, settings: Settings) {
+fn load_all(piles: [Pile], first_turn: Size, settings: Settings) {
   loaders = min(min(settings.plan.loaders(), cores.count()), piles.size)
   if loaders <= 1 {
-    for at, next in piles { next.load(0, first_turn + at, settings) }
+    for at, next in piles { load(next, 0, first_turn + at, settings) }
     return
   }
 
-  needs = piles.map(next => batch.max_space(next.pile.size, next.pile.records, settings.group_by))
+  needs = piles.map(next => batch.max_space(next.size, next.records, settings.group_by))
   loader_of = settings.plan.share_out(needs, loaders)
 
   // The first core is left to the writer.
   cores.each(
     1 + loaders,
     core => for at, next in piles {
-      if core == 1 + loader_of[at] { next.load(loader_of[at], first_turn + at, settings) }
+      if core == 1 + loader_of[at] { load(next, loader_of[at], first_turn + at, settings) }
     },
   )
 }
 
-fn Waiting.load(self, loader: Int, turn: Size, settings: Settings) {
+fn load(pile: Pile, loader: Int, turn: Size, settings: Settings) {
   space = wait_for_space(loader, settings.plan)
   loaded = Batch.new(
     space,
-    @pile.size,
-    @pile.records,
+    pile.size,
+    pile.records,
     settings.group_by,
-    @seed,
-    (at, edit into) => { @pile.read_at(at, edit into) },
+    pile.seed,
+    (at, edit into) => { pile.read_at(at, edit into) },
   )
 
   Parcels.put(turn, :shuffled(loaded, loader))
-  @pile.discard()
+  pile.discard()
 }
 
 fn wait_for_space(loader: Int, plan: Plan) -> List<u8> {
@@ -204,57 +197,4 @@ fn wait_for_space(loader: Int, plan: Plan) -> List<u8> {
   }
 
   space
-}
-
-fn Settings.cost_of(self, pile: Pile) -> Int { batch.cost(pile.size, pile.records, @group_by) }
-
-fn Settings.fits(self, bytes: Size, records: Size) -> Bool {
-  batch.cost(bytes, records, @group_by) <= @plan.room
-}
-
-// Scattering such a pile would never make it smaller, and it has only one order anyway.
-fn Settings.is_one_group(self, pile: Pile, edit space: [u8]) -> Bool {
-  pile.records == 1
-    or (@group_by is some(by) and pile.has_one_key(by, edit space, @plan.window, @temp_folder))
-}
-
-// Returns the piles that got any records. The piles' buffers go at the end of `space`, and the rest
-// is lent to `source`.
-fn scatter(
-  edit source: Source,
-  count: PileCount,
-  seed: u64,
-  settings: Settings,
-  edit space: [u8],
-) -> List<Waiting> {
-  var rng = random.new(seed)
-  var piles =
-    List.filled_by(count, _ => Waiting { pile: Pile.new(settings.temp_folder), seed: rng.next() })
-
-  size = settings.plan.pile_buffer
-  space.edit_split(space.size - count * size, (input, buffers) => {
-    if settings.group_by is some(by) {
-      // There may be too many keys to remember their piles, so each key seeds its own choice. The
-      // salt is new for each scatter, or keys that had shared a pile would share one again.
-      salt = field.new_salt(edit rng)
-      var line = 0
-      source.each_record(edit input, settings.plan.window, settings.temp_folder, record => {
-        line += 1
-        key = by.find_in(record) else fail MissingField { line, field: by.number }
-        var key_rng = random.new(field.hash(record, key, salt))
-        at = key_rng.below(count)
-        piles[at].pile.add(record, edit buffers[at * size..(at + 1) * size])
-      })
-    } else {
-      source.each_record(edit input, settings.plan.window, settings.temp_folder, record => {
-        at = rng.below(count)
-        piles[at].pile.add(record, edit buffers[at * size..(at + 1) * size])
-      })
-    }
-
-    for at in 0..count { piles[at].pile.flush(buffers[at * size..(at + 1) * size]) }
-  })
-
-  piles.retain(waiting => waiting.pile.records > 0)
-  piles
 }

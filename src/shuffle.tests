@@ -10,11 +10,20 @@ with Fs, Disk, FileInfo, FileControl = FakeDisk.new(), Stdin = system.FakeStdin.
 
 // Plans this small make a few records take every path.
 type Room = Int where 1 <= it <= 800
+type ChunkSize = Int where 1 <= it <= 600
 type Window = Int where 1 <= it <= 50
 type Piles = Int where 2 <= it <= 10
 type Buffer = Int where 0 <= it <= 40
 type Cores = Int where 1 <= it <= 8
-data SmallPlan { room: Room, window: Window, max_piles: Piles, pile_buffer: Buffer, cores: Cores }
+
+data SmallPlan {
+  room: Room,
+  chunk: ChunkSize,
+  window: Window,
+  max_piles: Piles,
+  pile_buffer: Buffer,
+  cores: Cores,
+}
 
 // Such a plan may take a file for each record at each level, so thousands would take minutes.
 type Lengths = List<u8> where it.size <= 100
@@ -23,6 +32,7 @@ type Shapes = List<(u8, u8)> where it.size <= 100
 fn SmallPlan.plan(self) -> Plan {
   Plan {
     room: @room,
+    chunk: @chunk,
     window: @window,
     max_piles: @max_piles,
     pile_buffer: @pile_buffer,
@@ -46,7 +56,7 @@ fn parts_of(
   settings = Settings { plan, group_by, temp_folder: "." }
   with Written = shelf.new<List<List<Text>>>(tasks.Notify.new()) {
     run(() => Source.new(io.reader("in")), seed, settings, () => {
-      var shuffle = Shuffle.new(plan)
+      var shuffle = Shuffle.new(plan.window)
       expect shuffle.records == records.size
       Written.put(0, ends.map(end => shuffle.next_part(end)))
     })
@@ -117,7 +127,7 @@ test "the output is the input's records, in the model's order" (
 
 test "thousands of records get through a dozen levels of piles" {
   set_time_limit(120s)
-  plan = Plan { room: 2, window: 16, max_piles: 2, pile_buffer: 64, cores: 2 }
+  plan = Plan { room: 2, chunk: 16, window: 16, max_piles: 2, pile_buffer: 64, cores: 2 }
   records = List.filled_by(2079, i => "{i}\n")
   output = shuffled(records, 2, plan, is_grouped: false)
   expect output.sorted() == records.sorted()
@@ -188,14 +198,14 @@ const fair_limit = 49.7
 
 test "every order is as likely as any other, in memory, in piles and in piles of piles" {
   set_time_limit(120s)
-  plan = Plan { room: each(1000, 60, 26), window: 8, max_piles: 3, pile_buffer: 64 }
+  plan = Plan { room: each(1000, 60, 26), chunk: 8, window: 8, max_piles: 3, pile_buffer: 64 }
   records: List<Text> = ["a\n", "b\n", "c\n", "a much longer one\n"]
   expect unevenness(records, plan, is_grouped: false) < fair_limit
 }
 
 test "so is every order of groups, whatever their sizes" {
   set_time_limit(120s)
-  plan = Plan { room: each(1000, 200, 100), window: 8, max_piles: 3, pile_buffer: 64 }
+  plan = Plan { room: each(1000, 200, 100), chunk: 8, window: 8, max_piles: 3, pile_buffer: 64 }
   records: List<Text> = ["1,a\n", "2,b\n", "3,a\n", "4,\n", "5,d\n", "6,a\n", "7,b\n"]
   expect unevenness(records, plan, is_grouped: true) < fair_limit
 }

@@ -1,22 +1,100 @@
-// Reads the input or a pile in order, and holds only a window of it.
-import file_changes
+// Divides the input or a pile into chunks, which needn't end where records do.
 import io
+import system { FileId }
 import ./lines
-import ./record { Record }
+import ./record { Partial, Record }
 
 // How much a list grows at a time as it's read into, so that a short input takes little memory.
 const read_ahead_step = 64 * 1024
 
-// Its buffer is only lent to it, and has to begin with the same `buffered` bytes from one call to
-// the next.
+// A smaller file is read as a stream, since those in /proc and /sys misstate their sizes.
+const min_shared_file = 1 << 20
+
+// Some of a file that's open elsewhere.
+data Extent { file: FileId, name: Text, start: Size, end: Size }
+
+// Several cores can read a file at once, but they have to take turns at a stream.
+type Origin = stream(io.Reader) | file(Extent)
+
 pub type Source {
-  reader: io.Reader,
-  buffered: Size = 0,           // They begin at the start of a record.
-  is_mid_record: Bool = false,  // The last byte from `reader` wasn't a newline.
+  origin: Origin,
+  opened: io.File? = none,  // The input, which stays open for as long as this.
+  ahead: Size = 0,          // How many bytes `holds_all` read.
+  ahead_used: Size = 0,
+  pub readonly chunks: Size = 0,
   has_ended: Bool = false,
 }
 
-pub fn Source.new(take reader: io.Reader) -> Source { Source { reader } }
+pub fn Source.new(take reader: io.Reader) -> Source { Source { origin: :stream(reader) } }
+
+// Reads the first `size` bytes of a file, which has to stay open.
+pub fn Source.of_file(file: io.File, size: Size) -> Source {
+  Source { origin: :file(Extent { file: file.handle.id(), name: file.name, start: 0, end: size }) }
+}
+
+// Reads a file up to the size that it has now, or else standard input.
+pub fn Source.open(path: Path?) -> Source {
+  reader = io.reader_or_stdin(path)
+  if (reader.size() else 0) < min_shared_file { return Source.new(reader) }
+
+  opened: io.File? = if path is some(named) { io.open(named) } else { io.open_stdin() }
+  file = take opened else return Source.new(reader)
+  var source = Source.of_file(file, file.size())
+  source.opened = file
+  source
+}
+
+// The chunks are numbered from 0, and all those after the end are empty.
+pub type Chunk { pub readonly number: Size, pub readonly size: Size, unread: Extent? = none }
+
+// Returns the next chunk, which is in `into` once its `finish` has been called. `ahead` has to
+// begin with what `holds_all` read.
+pub fn Source.next(edit self, ahead: [u8], edit into: [u8]) -> Chunk {
+  require into.size > 0
+
+  number = @chunks
+  @chunks += 1
+  if @ahead_used == @ahead { return @begin_read(number, edit into) }
+
+  size = min(@ahead - @ahead_used, into.size)
+  into[..size].copy_from(ahead[@ahead_used..@ahead_used + size])
+  @ahead_used += size
+  Chunk { number, size }
+}
+
+fn Source.begin_read(edit self, number: Size, edit into: [u8]) -> Chunk {
+  match edit @origin {
+    :file(left) => {
+      size = min(left.end - left.start, into.size)
+      unread = Extent { ..left, end: left.start + size }
+      left.start += size
+      Chunk { number, size, unread }
+    }
+    :stream(reader) => {
+      var size: Size = 0
+      while size < into.size and not @has_ended {
+        @has_ended = reader.fill(1) == 0
+        piece = reader.buffered().first_items(into.size - size)
+        into[size..size + piece.size].copy_from(piece)
+        size += piece.size
+        reader.skip(piece.size)
+      }
+
+      Chunk { number, size }
+    }
+  }
+}
+
+// Does the part of the reading that other cores needn't wait for.
+pub fn Chunk.finish(self, edit into: [u8]) {
+  from = @unread else return
+  size = from.file.read(from.start, edit into[..@size]) catch why {
+    fail io.Error { path: from.name, reason: why }
+  }
+
+  // This is what an `io.Reader` says of a file that has become shorter.
+  if size < @size { fail io.Error { path: from.name, reason: :busy } }
+}
 
 // Reads ahead into an empty list, and returns whether that has all the records, they have fewer
 // than `limit` bytes, and `fits` accepts their numbers of bytes and of records.
@@ -29,81 +107,74 @@ pub fn Source.holds_all(
   require buffer.is_empty()
   claim buffer.size <= limit
 
-  if @reader.size() is some(size) and size >= limit { return false }
+  if @origin is :file(all) and all.end >= limit { return false }
 
-  while buffer.size < limit and not @has_ended {
-    buffer.grow_to(min(buffer.size + read_ahead_step, limit), 0)
-    @fill(edit buffer)
+  var records: Size = 0
+  while buffer.size < limit {
+    start = buffer.size
+    buffer.grow_to(min(start + read_ahead_step, limit), 0)
+    chunk = @begin_read(0, edit buffer[start..])
+    chunk.finish(edit buffer[start..])
+    buffer.truncate(start + chunk.size)
+    if chunk.size == 0 {
+      if (buffer.last() else '\n') == '\n' { break }
+      buffer.push('\n')
+    }
+
+    records += lines.count(buffer[start..])
   }
 
-  buffer.truncate(@buffered)
-  buffer.size < limit and fits(buffer.size, lines.count(buffer))
+  @ahead = buffer.size
+  buffer.size < limit and fits(buffer.size, records)
 }
 
-// Calls `f` with each record, and holds `window` bytes at a time. A longer record is stored in
+// A chunk's bytes. `head` belongs to the record that was under way, `whole` is whole records, and
+// `tail` begins another.
+pub data Pieces { head: [u8], whole: [u8], tail: [u8] }
+
+pub fn Pieces.of(chunk: [u8]) -> Pieces {
+  start = min(chunk.find_or_end('\n') + 1, chunk.size)
+  end = start + (chunk[start..].find_last('\n') else -1) + 1
+  Pieces { head: chunk[..start], whole: chunk[start..end], tail: chunk[end..] }
+}
+
+// Carries `partial` over this chunk. If its record ends there, this moves that to `finished`, and
+// returns true. A last record that lacks its newline is given one, or it would run into whichever
+// record came next.
+pub fn Pieces.carry(
+  self,
+  edit partial: Partial,
+  edit finished: Partial,
+  temp_folder: Path,
+) -> Bool {
+  is_cut_off = @head.is_empty() and partial.size > 0
+  partial.add(if is_cut_off { "\n".bytes } else { @head }, temp_folder)
+  if not is_cut_off and not @head.ends_with("\n") { return false }
+
+  swap(edit partial, edit finished)
+  partial.clear()
+  partial.add(@tail, temp_folder)
+  true
+}
+
+// Calls `f` with each record. One that's in several chunks, and longer than `window`, is stored in
 // `temp_folder` during its call.
 pub fn Source.each_record<E>(
   edit self,
-  edit buffer: [u8],
+  ahead: [u8],
+  chunk_size: Size,
   window: Size,
   temp_folder: Path,
   f: fn(Record) fails E | io.Error,
 ) {
-  require 0 < window <= buffer.size
-
+  var buffer = List.filled(chunk_size, u8(0))
+  var partial = Partial.new(window), finished = Partial.new(window)
   loop {
-    @fill(edit buffer[..window])
-    if @buffered == 0 { return }
-
-    if buffer[..@buffered].has('\n') {
-      used = lines.each_span(buffer[..@buffered], (start, end) => f(:held(buffer[start..end])))
-      @discard(edit buffer, used)
-    } else {
-      file = file_changes.create_unnamed(temp_folder)
-      f(:stored(file, @move_record_to(file, edit buffer, window)))
-    }
+    chunk = @next(ahead, edit buffer)
+    chunk.finish(edit buffer)
+    pieces = Pieces.of(buffer[..chunk.size])
+    if pieces.carry(edit partial, edit finished, temp_folder) { f(finished.record()) }
+    _ = lines.each_span(pieces.whole, (start, end) => f(:held(pieces.whole[start..end])))
+    if chunk.size == 0 { return }
   }
-}
-
-// Moves the next record to an empty file, and returns its size.
-fn Source.move_record_to(edit self, file: io.File, edit buffer: [u8], window: Size) -> Size {
-  var size: Size = 0
-  loop {
-    @fill(edit buffer[..window])
-    if @buffered == 0 { panic("`fill` ends the last record with a newline") }
-
-    newline = buffer[..@buffered].find('\n')
-    length = if newline is some(at) { at + 1 } else { @buffered }
-    file.write_at(size, buffer[..length])
-    @discard(edit buffer, length)
-    size += length
-    if newline is not none { return size }
-  }
-}
-
-// Reads until the buffer is full or the input ends. A last record that lacks its newline
-// is given one, or it would run into whichever record came next.
-fn Source.fill(edit self, edit buffer: [u8]) {
-  while @buffered < buffer.size and not @has_ended {
-    if @reader.fill(1) == 0 {
-      if @is_mid_record {
-        buffer[@buffered] = '\n'
-        @buffered += 1
-      }
-
-      @has_ended = true
-    } else {
-      piece = @reader.buffered().first_items(buffer.size - @buffered)
-      buffer[@buffered..@buffered + piece.size].copy_from(piece)
-      @buffered += piece.size
-      @is_mid_record = not piece.ends_with("\n")
-      @reader.skip(piece.size)
-    }
-  }
-}
-
-// Drops the first `size` bytes, and moves the rest to the start.
-fn Source.discard(edit self, edit buffer: [u8], size: Size) {
-  @buffered -= size
-  buffer.copy_items(size, 0, @buffered)
 }

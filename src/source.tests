@@ -10,10 +10,9 @@ fn source_of(text: Str) -> Source {
   Source.new(io.reader("in"))
 }
 
-fn records_of(take source: Source, take buffer: List<u8>, window: Window) -> List<Text> {
+fn records_of(take source: Source, buffer: [u8], chunk: Window, window: Window) -> List<Text> {
   var records = List<Text>()
-  buffer.grow_to(window, '\n')
-  source.each_record(edit buffer, window, ".", record => {
+  source.each_record(buffer, chunk, window, ".", record => {
     var bytes = List<u8>()
     record.each_piece(piece => bytes.extend(piece))
     if record is :stored(_, size) { expect size == bytes.size }
@@ -25,7 +24,9 @@ fn records_of(take source: Source, take buffer: List<u8>, window: Window) -> Lis
 
 test "each record comes whole, whatever the window and however far it has looked ahead" (
   lengths: List<u8>,
+  chunk: Window,
   window: Window,
+  is_stream: Bool,
   lookahead: u8,
   is_unfinished: Bool,
 ) {
@@ -37,8 +38,10 @@ test "each record comes whole, whatever the window and however far it has looked
   }
 
   var source = source_of(text), buffer = List<u8>()
+  file = io.open("in")
+  if not is_stream { source = Source.of_file(file, text.size) }
   expect not source.holds_all(edit buffer, lookahead, (_, _) => false)
-  expect records_of(source, buffer, window) == records
+  expect records_of(source, buffer, chunk, window) == records
 }
 
 test "an input is taken whole only if it's under the limit with its last newline" {
@@ -49,7 +52,7 @@ test "an input is taken whole only if it's under the limit with its last newline
 
   var large = source_of(text), ahead = List<u8>()
   expect not large.holds_all(edit ahead, 4, (_, _) => true)
-  expect records_of(large, ahead, 1) == ["a\n", "b\n"]
+  expect records_of(large, ahead, 1, 1) == ["a\n", "b\n"]
 }
 
 test "an input that ends near a step of reading ahead is taken whole" {
@@ -61,7 +64,13 @@ test "an input that ends near a step of reading ahead is taken whole" {
 
 test "only a record that's longer than the window is stored" {
   var is_stored = List<Bool>()
-  var source = source_of("a\nbcd\nefgh\ni"), buffer = List.filled(9, u8(0))
-  source.each_record(edit buffer, 4, ".", record => is_stored.push(record is :stored(_, _)))
+  var source = source_of("a\nbcd\nefgh\ni")
+  source.each_record([], 4, 4, ".", record => is_stored.push(record is :stored(_, _)))
   expect is_stored == [false, false, true, false]
+}
+
+test "a file that has become shorter is reported" {
+  io.save("in", "a\n")
+  file = io.open("in")
+  expect records_of(Source.of_file(file, 3), [], 8, 8) fails io.Error { reason: :busy, .. }
 }

@@ -17,6 +17,9 @@ pub inline fn span(table: [u8], at: Size) -> Span {
   Span { start: u32.wrap(both), end: u32(both >> 32) }
 }
 
+// A record's span, from a table of words that has each one's start, and then the last one's end.
+pub inline fn record(starts: [u8], at: Size) -> Span { span(starts[word_size * at..], 0) }
+
 pub inline fn set_span(edit table: [u8], at: Size, value: Span) {
   table.store_le64(span_size * at, u64(value.start) | (u64(value.end) << 32))
 }

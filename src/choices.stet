@@ -1,0 +1,18 @@
+// What the user chose for a shuffle, and what that means for a pile.
+import ./batch
+import ./field { Field }
+import ./pile { Pile }
+import ./plan { Plan }
+
+pub data Settings { plan: Plan, group_by: Field?, temp_folder: Path }
+
+pub fn Settings.cost_of(self, pile: Pile) -> Int { batch.cost(pile.size, pile.records, @group_by) }
+
+pub fn Settings.fits(self, bytes: Size, records: Size) -> Bool {
+  batch.cost(bytes, records, @group_by) <= @plan.room
+}
+
+// Scattering such a pile would never make it smaller, and it has only one order anyway.
+pub fn Settings.is_one_group(self, pile: Pile) -> Bool {
+  pile.records == 1 or (@group_by is some(by) and pile.has_one_key(by, @plan, @temp_folder))
+}

@@ -1,0 +1,274 @@
+// Scatters records at random among piles, on several cores. Each core takes a chunk of the input,
+// and sorts its records by pile. Whatever depends on the earlier chunks is done in a short turn, so
+// the piles are those that one core would make, a record at a time.
+import cores
+import file_changes
+import io
+import random
+import tasks
+import ./choices { Settings }
+import ./field { Field, MissingField }
+import ./lines { Span, block_size }
+import ./pile { Pile, PileWriter }
+import ./plan { PileCount, Plan }
+import ./record { Partial, Record }
+import ./shelf { Shelf }
+import ./source { Pieces, Source }
+import ./tables { word, word_size }
+
+// A number for each pile, with room for any byte as the pile's number.
+type ByPile = [Int; 256]
+
+// What each chunk's turn passes on to the next.
+data Tally {
+  rng: random.Rng,
+  partial: Partial,
+  lines: Size = 0,
+  sizes: ByPile = [0; 256],
+  records: ByPile = [0; 256],
+}
+
+locked port Input = Shelf<Source>
+locked port Turns = Shelf<Tally>
+
+// Each pile has its own lock.
+port Piles {
+  put(pile: Int, at: Size, bytes: [u8]) -> Size fails io.Error
+  flush(pile: Int) fails io.Error
+}
+
+locked type LockedPile { writer: PileWriter, is_awaited: Bool = false }
+
+const pile_grown = tasks.Notify.new()
+
+LockedPile is Piles {
+  fn put(edit self, _pile: Int, at: Size, bytes: [u8]) -> Size fails io.Error {
+    taken = @writer.put(at, bytes)
+    if taken > 0 and replace(edit @is_awaited, false) { pile_grown.wake_all() }
+    if taken < bytes.size { @is_awaited = true }
+    taken
+  }
+
+  fn flush(edit self, _pile: Int) fails io.Error { @writer.flush() }
+}
+
+// Returns the piles that got any records. `ahead` begins with what `source` has read ahead.
+pub fn into_piles(
+  take source: Source,
+  ahead: [u8],
+  count: PileCount,
+  seed: u64,
+  settings: Settings,
+) -> List<Pile> {
+  plan = settings.plan
+  var rng = random.new(seed)
+  var piles = List.filled_by(count, _ => {
+    file = file_changes.create_unnamed(settings.temp_folder)
+    Pile { file, size: 0, records: 0, seed: rng.next() }
+  })
+
+  // There may be too many keys to remember their piles, so each key seeds its own choice. The salt
+  // is new for each scatter, or keys that had shared a pile would share one again.
+  keys = settings.group_by.map(by => Keys { by, salt: field.new_salt(edit rng) })
+  sorters = min(plan.cores, cores.count())
+  with Input = shelf.new<Source>(tasks.Notify.new()),
+      Turns = shelf.new<Tally>(tasks.Notify.new()),
+      Piles =
+        piles.map(pile => LockedPile { writer: PileWriter.new(pile.file, plan.pile_buffer) }) {
+    Input.put(0, source)
+    Turns.put(0, Tally { rng, partial: Partial.new(plan.window) })
+    if sorters == 1 {
+      sort_chunks(ahead, count, keys, settings)
+    } else {
+      cores.each(sorters, _ => sort_chunks(ahead, count, keys, settings))
+    }
+
+    tally = shelf.wait_for(Turns, shelf.wait_for(Input, 0).chunks)
+    for at, edit pile in piles {
+      Piles.flush(at)
+      pile.size = tally.sizes[at]
+      pile.records = tally.records[at]
+    }
+  }
+
+  piles.retain(pile => pile.records > 0)
+  piles
+}
+
+data Keys { by: Field, salt: [u8; 16] }
+
+inline fn pile_of_hash(hash: u64, count: PileCount) -> u8 {
+  var rng = random.new(hash)
+  u8(rng.below(count))
+}
+
+// One core's work, until the input ends.
+fn sort_chunks(ahead: [u8], count: PileCount, keys: Keys?, settings: Settings) {
+  plan = settings.plan
+  var input = List.filled(plan.chunk, u8(0)), sorter = Sorter.new(plan.chunk, count)
+  var head = Partial.new(plan.window)
+  loop {
+    var source = shelf.wait_for(Input, 0)
+    chunk = source.next(ahead, edit input)
+    Input.put(0, source)
+    chunk.finish(edit input)
+
+    pieces = Pieces.of(input[..chunk.size])
+    sorter.find_records(pieces.whole)
+    keyless = if keys is some(chooser) { sorter.choose_by_key(pieces.whole, chooser) } else { none }
+
+    var tally = shelf.wait_for(Turns, chunk.number), head_place: (Int, Size)? = none
+    if pieces.carry(edit tally.partial, edit head, settings.temp_folder) {
+      head_place = tally.place(head, count, keys)
+    }
+
+    if keys is none { sorter.choose_at_random(edit tally.rng) }
+    if keyless is some(at) and keys is some(chooser) {
+      fail MissingField { line: tally.lines + at + 1, field: chooser.by.number }
+    }
+
+    offsets = tally.sizes
+    tally.add(sorter)
+    Turns.put(chunk.number + 1, tally)
+
+    sorter.sort(pieces.whole)
+    if head_place is some((pile, offset)) { put_record(pile, offset, head.record()) }
+    sorter.put_runs(offsets)
+    if chunk.size == 0 { return }
+  }
+}
+
+// Counts one record, and returns its pile and its offset there.
+fn Tally.place(edit self, whole: Partial, count: PileCount, keys: Keys?) -> (Int, Size) {
+  @lines += 1
+  pile = if keys is some(Keys { by, salt }) {
+    key = by.find_in(whole.record()) else fail MissingField { line: @lines, field: by.number }
+    Int(pile_of_hash(field.hash(whole.record(), key, salt), count))
+  } else {
+    @rng.below(count)
+  }
+
+  @records[pile] += 1
+  @sizes[pile] += whole.size
+  (pile, @sizes[pile] - whole.size)
+}
+
+fn Tally.add(edit self, sorter: Sorter) {
+  @lines += sorter.count
+  for pile in 0..sorter.piles {
+    @sizes[pile] += sorter.size_of(pile)
+    @records[pile] += Int(sorter.totals[pile] >> 32)
+  }
+}
+
+fn put_record(pile: Int, offset: Size, record: Record) {
+  var at = offset
+  record.each_piece(piece => {
+    put_all(pile, at, piece)
+    at += piece.size
+  })
+}
+
+// This waits only for earlier chunks, whose cores never wait for a later one.
+fn put_all(pile: Int, at: Size, bytes: [u8]) {
+  var taken: Size = 0
+  if not pile_grown.wait_until(forever, () => {
+    taken += Piles.put(pile, at + taken, bytes[taken..])
+    taken == bytes.size
+  }) {
+    fail shelf.Stopped {}
+  }
+}
+
+// Sorts a chunk's whole records into a *run* for each pile. Its tables have room for a chunk of
+// empty records, but take memory only as far as they're used.
+type Sorter {
+  piles: PileCount,
+  count: Size = 0,
+  starts: List<u8>,  // A word for where each record starts, and one for where the last ends.
+  pile_of: List<u8>,
+  totals: [u64; 256] = [0; 256],  // Each run's records in the high half, and its bytes in the low.
+  runs: List<u8>,                 // Each is followed by a spare block.
+}
+
+fn Sorter.new(chunk: Size, piles: PileCount) -> Sorter {
+  Sorter {
+    piles,
+    starts: List.filled(word_size * (chunk + 1), u8(0)),
+    pile_of: List.filled(chunk, u8(0)),
+    runs: List.filled(chunk + piles * block_size, u8(0)),
+  }
+}
+
+fn Sorter.size_of(self, pile: Int) -> Size { u32.wrap(@totals[pile]) }
+
+fn Sorter.find_records(edit self, bytes: [u8]) {
+  @count = lines.find_ends(bytes, 0, edit @starts[word_size..], 0)
+  @totals[..@piles].fill(0)
+}
+
+inline fn Sorter.record(self, at: Size) -> Span { tables.record(@starts, at) }
+
+inline fn Sorter.assign(edit self, at: Size, pile: u8) {
+  @pile_of[at] = pile
+  @totals[pile] += (1 << 32) + u64(@record(at).size())
+}
+
+fn Sorter.choose_at_random(edit self, edit rng: random.Rng) {
+  // A local one stays in registers.
+  var local = rng
+  for at in 0..@count { @assign(at, u8(local.below(@piles))) }
+  rng = local
+}
+
+// Returns the position of the first record that lacks the field, if any does.
+simd fn Sorter.choose_by_key(edit self, bytes: [u8], keys: Keys) -> Size? {
+  for at in 0..@count {
+    key = keys.by.find_among(bytes, @record(at)) else return at
+    hash = field.hash(:held(bytes), field.Place { start: key.start, end: key.end }, keys.salt)
+    @assign(at, pile_of_hash(hash, @piles))
+  }
+
+  none
+}
+
+simd fn Sorter.sort(edit self, bytes: [u8]) {
+  var next = [u32(0); 256]
+  for pile in 1..@piles {
+    next[pile] = next[pile - 1] + u32(@size_of(pile - 1) + block_size)
+  }
+
+  edit runs = @runs[..]
+  starts = @starts[..]
+  for at, pile in @pile_of[..@count] {
+    record = tables.record(starts, at)
+    (from, to, size) = (Size(record.start), Size(next[pile]), record.size())
+    if size <= block_size and from + block_size <= bytes.size {
+      // Copying too much is quicker, and the run's next record overwrites the excess.
+      runs[to..to + block_size].copy_from(bytes[from..from + block_size])
+    } else {
+      runs[to..to + size].copy_from(record.of(bytes))
+    }
+
+    next[pile] = u32(to + size)
+  }
+}
+
+// Adds each run to its pile, at that pile's offset. Any that has to wait is left until last.
+fn Sorter.put_runs(self, offsets: ByPile) {
+  var taken: ByPile = [0; 256]
+  for may_wait in [false, true] {
+    var start: Size = 0
+    for pile in 0..@piles {
+      rest = @runs[start + taken[pile]..start + @size_of(pile)]
+      start += @size_of(pile) + block_size
+      if rest.is_empty() { continue }
+
+      if may_wait {
+        put_all(pile, offsets[pile] + taken[pile], rest)
+      } else {
+        taken[pile] = Piles.put(pile, offsets[pile], rest)
+      }
+    }
+  }
+}
