@@ -32,8 +32,10 @@ pub type Batch {
   space: List<u8>,
   size: Size,
   group_by: Field?,
-  order: Size,  // Where in `space` the starts of the records that are still to be written begin.
-  pub readonly records: Size,  // How many of those there are.
+  pub readonly records: Size,
+  order: Size,  // Where in `space` the shuffled table of starts is.
+  chosen: Size = 0,
+  gathered: Progress = Progress {},
 }
 
 // Shuffles the records that `read(at, edit into)` gives, in a list that may hold anything, and that
@@ -85,42 +87,27 @@ pub fn Batch.new<E>(
 
 pub fn Batch.into_space(take self) -> List<u8> { take @space }
 
-// Gathers records into writes of `step` bytes, which stay in the cache and fill whole pages.
-pub type Outflow { buffer: List<u8>, step: Size, size: Size = 0 }
+// Chooses the next `wanted` records to be gathered, or all that are left, and then the rest of the
+// last one's group. Returns how many it chose.
+pub fn Batch.choose(edit self, wanted: Size) -> Size {
+  require wanted > 0, not @has_chosen()
 
-pub fn Outflow.new(step: Size) -> Outflow {
-  require step > 0
-
-  Outflow { buffer: List.filled(step + block_size, u8(0)), step }
+  var end = min(@chosen + wanted, @records)
+  while end < @records and @is_in_same_group_as_last(end) { end += 1 }
+  end - replace(edit @chosen, end)
 }
 
-pub fn Outflow.flush<E>(edit self, add: fn([u8]) fails E) {
-  if @size > 0 { add(@buffer[..@size]) }
-  @size = 0
-}
+// Whether any chosen record is still to be gathered.
+pub fn Batch.has_chosen(self) -> Bool { @gathered.records < @chosen }
 
-// Passes the next `wanted` records to `add` by way of `out`, or all that are left, and then the
-// rest of the last one's group. Returns how many it passed.
-pub fn Batch.write<E>(edit self, wanted: Size, edit out: Outflow, add: fn([u8]) fails E) -> Size {
-  require wanted > 0
+// Copies chosen records to `into`, until they run out or only its last block is left, which may be
+// in the middle of one. Returns how many bytes that is.
+pub fn Batch.gather(edit self, edit into: [u8]) -> Size {
+  require into.size > block_size
+  claim never allocates
 
-  var count = min(wanted, @records)
-  while count < @records and @is_in_same_group_as_last(count) { count += 1 }
-
-  order = @space[@order..@order + word_size * count]
-  var progress = Progress {}
-  while progress.records < count {
-    out.size = gather(@space[..@size], order, edit progress, edit out.buffer, out.size)
-    while out.size >= out.step {
-      add(out.buffer[..out.step])
-      out.size -= out.step
-      out.buffer.copy_items(out.step, 0, out.size)
-    }
-  }
-
-  @order += word_size * count
-  @records -= count
-  count
+  order = @space[@order..@order + word_size * @chosen]
+  copy_records(@space[..@size], order, edit @gathered, edit into)
 }
 
 fn Batch.is_in_same_group_as_last(self, position: Size) -> Bool {
@@ -137,18 +124,11 @@ fn Batch.key_at(self, position: Size, by: Field) -> [u8] {
 // How many whole records have been gathered, and how many bytes of the next.
 data Progress { records: Size = 0, bytes: Size = 0 }
 
-// Copies records to `into`, after its first `filled` bytes, until they run out or it has only a
-// block to spare. Returns how full it is. It finds each record's end as it copies it.
-simd fn gather(
-  bytes: [u8],
-  order: [u8],
-  edit progress: Progress,
-  edit into: [u8],
-  filled: Size,
-) -> Size {
-  records = order.size / word_size
-  var size = filled, at = progress.records, done = progress.bytes
-  while at < records and size + block_size < into.size {
+// It finds each record's end as it copies it, a block at a time.
+simd fn copy_records(bytes: [u8], order: [u8], edit progress: Progress, edit into: [u8]) -> Size {
+  (records, limit) = (order.size / word_size, into.size - block_size)
+  var size: Size = 0, at = progress.records, done = progress.bytes
+  while at < records and size < limit {
     if at + lookahead < records {
       soon = Int(word(order, at + lookahead))
       bytes.prefetch(soon)
@@ -156,25 +136,24 @@ simd fn gather(
     }
 
     start = Size(word(order, at))
-    var from = start + done, newlines: u64 = 0
-    while size + block_size < into.size {
-      newlines = lines.copy_block(bytes, from, edit into[size..size + block_size])
-      if newlines != 0 { break }
-
-      bytes.prefetch(from + 8 * block_size)
-      from += block_size
-      size += block_size
+    var newlines: u64 = 0
+    while newlines == 0 and size < limit {
+      newlines = lines.copy_block(bytes, start + done, edit into[size..size + block_size])
+      if newlines == 0 {
+        bytes.prefetch(start + done + 8 * block_size)
+        done += block_size
+        size += block_size
+      }
     }
 
-    if newlines == 0 {
-      done = from - start
-    } else {
+    if newlines != 0 {
+      done += masks.first_set_bit(newlines) + 1
       size += masks.first_set_bit(newlines) + 1
-      at += 1
-      done = 0
+      if size <= limit { (at, done) = (at + 1, 0) }
     }
   }
 
-  progress = Progress { records: at, bytes: done }
-  size
+  // What went past the limit will be copied again.
+  progress = Progress { records: at, bytes: done - max(size - limit, 0) }
+  min(size, limit)
 }

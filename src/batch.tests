@@ -13,9 +13,14 @@ fn shuffled(
     into.copy_from(text.bytes[at..at + into.size])
   })
 
-  var out = Outflow.new(step), output = List<u8>()
-  _ = batch.write(Size.largest(), edit out, bytes => output.extend(bytes))
-  out.flush(bytes => output.extend(bytes))
+  var buffer = List.filled(step + block_size, u8(0)), output = List<u8>()
+  expect batch.choose(lines.size + 1) == lines.size
+  while batch.has_chosen() {
+    size = batch.gather(edit buffer)
+    expect size == step or not batch.has_chosen()
+    output.extend(buffer[..size])
+  }
+
   expect batch.space.size <= max(max_space(text.size, lines.size, group_by), 5000)
   output
 }

@@ -7,10 +7,11 @@ import sockets
 import system
 import ./choices { Settings }
 import ./field { Field, FieldNumber }
+import ./outlet { Shuffled }
 import ./output
 import ./parts { Parts }
 import ./plan { Budget, Plan }
-import ./shuffle { Shuffle }
+import ./shuffle
 import ./source { Source }
 
 // Shuffles the lines of a file, which may be far larger than memory.
@@ -70,8 +71,8 @@ fn Options.settings(self) -> Settings {
 // once.
 fn write_whole(out: Path?) {
   output.save_or_print(out, add => {
-    var shuffle = Shuffle.new()
-    shuffle.write_until(shuffle.records, add)
+    var shuffled = Shuffled.new(total => [total])
+    shuffled.write_until(shuffled.records, add)
   })
 }
 
@@ -85,24 +86,27 @@ fn write_parts(parts: Parts, folder: Path) {
   }
 
   file_trees.save_tree_with(folder, tree, (edit writer) => {
-    var shuffle = Shuffle.new()
-    ends = parts.ends(shuffle.records)
+    var shuffled = Shuffled.new(total => parts.ends(total))
+    ends = shuffled.ends
     digits = "{ends.size}".size
     for index, end in ends {
       name = "part-{(index + 1).zero_pad(digits)}"
-      output.add_file(edit writer, folder, name, add => shuffle.write_until(end, add))
+      output.add_file(edit writer, folder, name, add => shuffled.write_until(end, add))
     }
   })
 }
 
 fn run(options: Options) -> u8 {
-  shuffle.run(() => Source.open(options.file?.path()), options.seed, options.settings(), () => {
-    if options.parts is some(parts) and options.out is some(folder) {
-      write_parts(parts, folder.path())
-    } else {
-      write_whole(options.out?.path())
-    }
-  }) catch e {
+  outlet.connect(
+    () => shuffle.send(Source.open(options.file?.path()), options.seed, options.settings()),
+    () => {
+      if options.parts is some(parts) and options.out is some(folder) {
+        write_parts(parts, folder.path())
+      } else {
+        write_whole(options.out?.path())
+      }
+    },
+  ) catch e {
     return io.report(1, "fairshuffle: {e}")
   }
 

@@ -30,6 +30,7 @@ pub data Plan {
   room: Size,  // The highest cost of a batch. The loaders' spaces and one core's scatter share it.
   chunk: Size,  // How much a scatter reads at a time.
   window: Size,  // The most that it holds of a record that's in several chunks.
+  parcel: Size = 256 * 1024,  // How much is written at a time.
   max_piles: PileCount,
   pile_buffer: Size,
   cores: CoreCount = 1,  // It's the same on every machine, since `room` depends on it.
@@ -37,6 +38,7 @@ pub data Plan {
   where 1 <= room <= batch.max_bytes,
     1 <= chunk <= max_chunk,
     window >= 1,
+    parcel >= 1,
     pile_buffer <= max_pile_buffer
 
 pub fn Plan.new(budget: Budget) -> Plan {

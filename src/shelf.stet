@@ -14,7 +14,7 @@ pub fn new<T: Owned>(stocked: tasks.Notify) -> Shelf<T> { Shelf { stocked } }
 
 pub fn Shelf.put<T: Owned>(edit self, number: Int, take item: T) {
   @items.push((number, item))
-  @stocked.wake_all()
+  @stocked.derive(number).wake_all()
 }
 
 pub fn Shelf.clear<T: Owned>(edit self) { @items.clear() }
@@ -31,6 +31,7 @@ pub fn wait_for<T: Owned>(shelf: port Shelf<T>, number: Int) -> T {
   // A task that always finds its item would otherwise keep its core's other tasks from running.
   if not tasks.yield_now() { fail Stopped {} }
 
-  :ok(item) = shelf.bell().wait_for_item(() => shelf.remove(number)) else fail Stopped {}
+  :ok(item) = shelf.bell().derive(number).wait_for_item(() => shelf.remove(number))
+    else fail Stopped {}
   item
 }

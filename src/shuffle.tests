@@ -20,6 +20,7 @@ data SmallPlan {
   room: Room,
   chunk: ChunkSize,
   window: Window,
+  parcel: ChunkSize,
   max_piles: Piles,
   pile_buffer: Buffer,
   cores: Cores,
@@ -34,6 +35,7 @@ fn SmallPlan.plan(self) -> Plan {
     room: @room,
     chunk: @chunk,
     window: @window,
+    parcel: @parcel,
     max_piles: @max_piles,
     pile_buffer: @pile_buffer,
     cores: @cores,
@@ -55,19 +57,22 @@ fn parts_of(
   group_by: Field? = if is_grouped { Field { number: 2, separator: ',' } } else { none }
   settings = Settings { plan, group_by, temp_folder: "." }
   with Written = shelf.new<List<List<Text>>>(tasks.Notify.new()) {
-    run(() => Source.new(io.reader("in")), seed, settings, () => {
-      var shuffle = Shuffle.new(plan.window)
-      expect shuffle.records == records.size
-      Written.put(0, ends.map(end => shuffle.next_part(end)))
-    })
+    outlet.connect(
+      () => send(Source.new(io.reader("in")), seed, settings),
+      () => {
+        var shuffle = outlet.Shuffled.new(_ => ends.map(end => Size(end)))
+        expect shuffle.records == records.size
+        Written.put(0, ends.map(end => next_part(edit shuffle, end)))
+      },
+    )
 
     shelf.wait_for(Written, 0)
   }
 }
 
-fn Shuffle.next_part(edit self, end: Size) -> List<Text> {
+fn next_part(edit shuffle: outlet.Shuffled, end: Size) -> List<Text> {
   var output = List<u8>()
-  @write_until(end, bytes => output.extend(bytes))
+  shuffle.write_until(end, bytes => output.extend(bytes))
   output.split_inclusive('\n').map(record => record.utf8_lossy())
 }
 
@@ -127,7 +132,16 @@ test "the output is the input's records, in the model's order" (
 
 test "thousands of records get through a dozen levels of piles" {
   set_time_limit(120s)
-  plan = Plan { room: 2, chunk: 16, window: 16, max_piles: 2, pile_buffer: 64, cores: 2 }
+  plan = Plan {
+    room: 2,
+    chunk: 16,
+    window: 16,
+    parcel: 16,
+    max_piles: 2,
+    pile_buffer: 64,
+    cores: 2,
+  }
+
   records = List.filled_by(2079, i => "{i}\n")
   output = shuffled(records, 2, plan, is_grouped: false)
   expect output.sorted() == records.sorted()
@@ -198,14 +212,30 @@ const fair_limit = 49.7
 
 test "every order is as likely as any other, in memory, in piles and in piles of piles" {
   set_time_limit(120s)
-  plan = Plan { room: each(1000, 60, 26), chunk: 8, window: 8, max_piles: 3, pile_buffer: 64 }
+  plan = Plan {
+    room: each(1000, 60, 26),
+    chunk: 8,
+    window: 8,
+    parcel: 16,
+    max_piles: 3,
+    pile_buffer: 64,
+  }
+
   records: List<Text> = ["a\n", "b\n", "c\n", "a much longer one\n"]
   expect unevenness(records, plan, is_grouped: false) < fair_limit
 }
 
 test "so is every order of groups, whatever their sizes" {
   set_time_limit(120s)
-  plan = Plan { room: each(1000, 200, 100), chunk: 8, window: 8, max_piles: 3, pile_buffer: 64 }
+  plan = Plan {
+    room: each(1000, 200, 100),
+    chunk: 8,
+    window: 8,
+    parcel: 16,
+    max_piles: 3,
+    pile_buffer: 64,
+  }
+
   records: List<Text> = ["1,a\n", "2,b\n", "3,a\n", "4,\n", "5,d\n", "6,a\n", "7,b\n"]
   expect unevenness(records, plan, is_grouped: true) < fair_limit
 }
