@@ -1,60 +1,78 @@
 // A temporary file that records are added to, and that's later read back.
 import io
-import system { Disk, FileId }
 import ./field { Field, Place }
 import ./plan { Plan }
 import ./record { Record }
 import ./source { Source }
 
-// Writes a file from pieces that may come out of order, a whole buffer at a time. The system caches
-// such writes in larger pages, which are far quicker to fill, to read and to free.
-pub type PileWriter {
-  file: FileId,
-  name: Text,
-  buffer: List<u8>,
-  written: Size = 0,
-  buffered: Size = 0,  // There may be gaps between them.
-} where buffer.size > 0
+// Collects a file's bytes into aligned *blocks*. The system caches such writes in larger pages,
+// which are far quicker to fill, to read and to free. It has room for an even block and an odd one,
+// so a piece that comes out of order seldom has to wait.
+pub type PileBuffer { blocks: [Block; 2] }
 
-// The file has to stay open.
-pub fn PileWriter.new(file: io.File, buffer_size: Size) -> PileWriter {
-  buffer = List.filled(max(buffer_size, 1), u8(0))
-  PileWriter { file: file.handle.id(), name: file.name, buffer }
+// There may be gaps between the `filled` bytes.
+data Block { bytes: List<u8>, offset: Size, filled: Size = 0 }
+
+// Returns a list as large as each block of a buffer of this size.
+pub fn new_block(buffer_size: Size) -> List<u8> { List.filled(max(buffer_size / 2, 1), u8(0)) }
+
+pub fn PileBuffer.new(size: Size) -> PileBuffer {
+  (even, odd) = (new_block(size), new_block(size))
+  offset = even.size
+  PileBuffer { blocks: [Block { bytes: even, offset: 0 }, Block { bytes: odd, offset }] }
 }
 
-// Takes the first of the bytes that belong at offset `at`, and returns how many. The rest have to
-// wait until earlier ones have come. No byte may be given twice.
-pub fn PileWriter.put(edit self, at: Size, bytes: [u8]) -> Size {
-  var taken: Size = 0
-  while taken < bytes.size and at + taken < @written + @buffer.size {
-    start = at + taken - @written
-    left = bytes[taken..]
-    if start == 0 and left.size >= @buffer.size {
-      whole_buffers = left.size - left.size % @buffer.size
-      @write(left[..whole_buffers])
-      @written += whole_buffers
-      taken += whole_buffers
-    } else {
-      piece = left.first_items(@buffer.size - start)
-      @buffer[start..start + piece.size].copy_from(piece)
-      @buffered += piece.size
-      taken += piece.size
-      if @buffered == @buffer.size { @flush() }
-    }
+// What became of the first `size` bytes of a piece. The caller does any writing, so that a buffer
+// that cores share isn't locked meanwhile.
+pub type Put =
+  | too_early  // Earlier bytes have to come first.
+  | held(size: Size)
+  | filled(size: Size, offset: Size)  // The full block was swapped with the spare one.
+  | passed(size: Size)                // They make a whole block by themselves.
+
+// Takes the first of the bytes that belong at offset `at`. No byte may be given twice.
+pub fn PileBuffer.put(edit self, at: Size, piece: [u8], edit spare: List<u8>) -> Put {
+  edit block = @blocks[at / spare.size % 2]
+  start = at - block.offset
+  if start >= spare.size { return :too_early }
+
+  size = min(piece.size, spare.size - start)
+  if size == spare.size {
+    block.offset += 2 * size
+    return :passed(size)
   }
 
-  taken
+  block.bytes[start..start + size].copy_from(piece[..size])
+  block.filled += size
+  if block.filled < spare.size { return :held(size) }
+
+  swap(edit block.bytes, edit spare)
+  block.filled = 0
+  block.offset += 2 * spare.size
+  :filled(size, at - start)
 }
 
-// Writes what's buffered. Call it once all the bytes have been put.
-pub fn PileWriter.flush(edit self) {
-  @write(@buffer[..@buffered])
-  @written += @buffered
-  @buffered = 0
+// Does the write that a `put` with these arguments left, and returns how many bytes it took.
+pub fn Put.finish(self, file: io.File, at: Size, piece: [u8], spare: [u8]) -> Size {
+  match self {
+    :too_early => 0
+    :held(size) => size
+    :filled(size, offset) => {
+      file.write_at(offset, spare)
+      size
+    }
+    :passed(size) => {
+      file.write_at(at, piece[..size])
+      size
+    }
+  }
 }
 
-fn PileWriter.write(self, bytes: [u8]) {
-  @file.write_at(@written, bytes) catch why { fail io.Error { path: @name, reason: why } }
+// Writes what's left, once all the bytes have been put.
+pub fn PileBuffer.flush(self, file: io.File) {
+  for block in @blocks {
+    if block.filled > 0 { file.write_at(block.offset, block.bytes[..block.filled]) }
+  }
 }
 
 // The file has no name, so its space is freed when the pile is dropped or the program is killed.
@@ -68,8 +86,8 @@ pub fn Pile.read_at(self, at: Size, edit into: [u8]) {
 }
 
 // Frees its place on the disk and in the system's cache now, before the system has spent time on
-// writing it out. Nothing can be read afterward, so nothing is lost if closing fails.
-pub fn Pile.discard(self) { _ = Disk.close(@file.handle) }
+// writing it out. Closing would do that too, but holds up the other cores' calls on files.
+pub fn Pile.discard(self) { @file.resize(0) }
 
 pub fn Pile.source(self) -> Source { Source.of_file(@file, @size) }
 

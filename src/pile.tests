@@ -19,17 +19,21 @@ test "a pile gives back what was put, whatever its buffer and the order of the p
 
   text = records.join("")
   file = file_changes.create_unnamed(".")
-  var writer = PileWriter.new(file, limit)
+  var buffer = PileBuffer.new(limit), spare = new_block(limit)
   while not left.is_empty() {
     pick = rng.below(min(left.size, 4))
     (start, end) = left[pick]
-    taken = writer.put(start, text.bytes[start..end])
-    expect writer.buffered <= limit
-    if pick == 0 { expect taken == end - start }
+    piece = text.bytes[start..end]
+    taken = buffer.put(start, piece, edit spare).finish(file, start, piece, spare)
+    expect buffer.blocks.sum(block => block.filled) <= limit
+    if pick == 0 {
+      expect taken == min(end - start, spare.size - start % spare.size)
+    }
+
     if taken == end - start { _ = left.remove(pick) } else { left[pick] = (start + taken, end) }
   }
 
-  writer.flush()
+  buffer.flush(file)
   expect file.read_all() == text.bytes
   expect io.list_names(".").is_empty()
 }
@@ -37,9 +41,14 @@ test "a pile gives back what was put, whatever its buffer and the order of the p
 test "a pile that takes several reads comes back whole" {
   text = List.filled_by(3, i => "{"{i}".repeat((1 << 20) - 7)}\n").join("")
   pile = Pile { file: file_changes.create_unnamed("."), size: text.size, records: 3, seed: 0 }
-  var writer = PileWriter.new(pile.file, 1000), bytes = List.filled(pile.size, u8(0))
-  expect writer.put(0, text) == text.size
-  writer.flush()
+  var buffer = PileBuffer.new(1000), spare = new_block(1000), done = 0
+  var bytes = List.filled(pile.size, u8(0))
+  while done < text.size {
+    left = text.bytes[done..]
+    done += buffer.put(done, left, edit spare).finish(pile.file, done, left, spare)
+  }
+
+  buffer.flush(pile.file)
   for at in 0..bytes.size by 1 << 20 {
     pile.read_at(at, edit bytes[at..min(at + (1 << 20), pile.size)])
   }

@@ -9,7 +9,7 @@ import tasks
 import ./choices { Settings }
 import ./field { Field, MissingField }
 import ./lines { Span, block_size }
-import ./pile { Pile, PileWriter }
+import ./pile { Pile, PileBuffer, Put, new_block }
 import ./plan { PileCount, Plan }
 import ./record { Partial, Record }
 import ./shelf { Shelf }
@@ -31,25 +31,29 @@ data Tally {
 locked port Input = Shelf<Source>
 locked port Turns = Shelf<Tally>
 
-// Each pile has its own lock.
-port Piles {
-  put(pile: Int, at: Size, bytes: [u8]) -> Size fails io.Error
-  flush(pile: Int) fails io.Error
+// Each pile's buffer has its own lock.
+port Buffers {
+  put(pile: Int, at: Size, piece: [u8], edit spare: List<u8>) -> Put
+  flush(pile: Int, file: io.File) fails io.Error
 }
 
-locked type LockedPile { writer: PileWriter, is_awaited: Bool = false }
+locked type LockedBuffer { buffer: PileBuffer, is_awaited: Bool = false }
 
-const pile_grown = tasks.Notify.new()
+const buffer_moved = tasks.Notify.new()
 
-LockedPile is Piles {
-  fn put(edit self, _pile: Int, at: Size, bytes: [u8]) -> Size fails io.Error {
-    taken = @writer.put(at, bytes)
-    if taken > 0 and replace(edit @is_awaited, false) { pile_grown.wake_all() }
-    if taken < bytes.size { @is_awaited = true }
-    taken
+LockedBuffer is Buffers {
+  fn put(edit self, _pile: Int, at: Size, piece: [u8], edit spare: List<u8>) -> Put {
+    outcome = @buffer.put(at, piece, edit spare)
+    match outcome {
+      :too_early => @is_awaited = true
+      :held(_) => {}
+      else => if replace(edit @is_awaited, false) { buffer_moved.wake_all() }
+    }
+
+    outcome
   }
 
-  fn flush(edit self, _pile: Int) fails io.Error { @writer.flush() }
+  fn flush(edit self, _pile: Int, file: io.File) fails io.Error { @buffer.flush(file) }
 }
 
 // Returns the piles that got any records. `ahead` begins with what `source` has read ahead.
@@ -73,19 +77,18 @@ pub fn into_piles(
   sorters = min(plan.cores, cores.count())
   with Input = shelf.new<Source>(tasks.Notify.new()),
       Turns = shelf.new<Tally>(tasks.Notify.new()),
-      Piles =
-        piles.map(pile => LockedPile { writer: PileWriter.new(pile.file, plan.pile_buffer) }) {
+      Buffers = piles.map(_ => LockedBuffer { buffer: PileBuffer.new(plan.pile_buffer) }) {
     Input.put(0, source)
     Turns.put(0, Tally { rng, partial: Partial.new(plan.window) })
     if sorters == 1 {
-      sort_chunks(ahead, count, keys, settings)
+      sort_chunks(ahead, piles, keys, settings)
     } else {
-      cores.each(sorters, _ => sort_chunks(ahead, count, keys, settings))
+      cores.each(sorters, _ => sort_chunks(ahead, piles, keys, settings))
     }
 
     tally = shelf.wait_for(Turns, shelf.wait_for(Input, 0).chunks)
     for at, edit pile in piles {
-      Piles.flush(at)
+      Buffers.flush(at, pile.file)
       pile.size = tally.sizes[at]
       pile.records = tally.records[at]
     }
@@ -103,8 +106,9 @@ inline fn pile_of_hash(hash: u64, count: PileCount) -> u8 {
 }
 
 // One core's work, until the input ends.
-fn sort_chunks(ahead: [u8], count: PileCount, keys: Keys?, settings: Settings) {
-  plan = settings.plan
+fn sort_chunks(ahead: [u8], piles: [Pile], keys: Keys?, settings: Settings) {
+  (plan, count) = (settings.plan, PileCount(piles.size))
+  var writer = PileWriter { piles, spare: new_block(plan.pile_buffer) }
   var input = List.filled(plan.chunk, u8(0)), sorter = Sorter.new(plan.chunk, count)
   var head = Partial.new(plan.window)
   loop {
@@ -132,8 +136,8 @@ fn sort_chunks(ahead: [u8], count: PileCount, keys: Keys?, settings: Settings) {
     Turns.put(chunk.number + 1, tally)
 
     sorter.sort(pieces.whole)
-    if head_place is some((pile, offset)) { put_record(pile, offset, head.record()) }
-    sorter.put_runs(offsets)
+    if head_place is some((pile, offset)) { writer.put_record(pile, offset, head.record()) }
+    sorter.put_runs(offsets, edit writer)
     if chunk.size == 0 { return }
   }
 }
@@ -161,23 +165,38 @@ fn Tally.add(edit self, sorter: Sorter) {
   }
 }
 
-fn put_record(pile: Int, offset: Size, record: Record) {
-  var at = offset
-  record.each_piece(piece => {
-    put_all(pile, at, piece)
-    at += piece.size
-  })
+// One core's way to add to the piles.
+data PileWriter { piles: [Pile], spare: List<u8> }
+
+// Puts as many of the bytes as it can without waiting, and returns how many.
+fn PileWriter.put(edit self, pile: Int, offset: Size, bytes: [u8]) -> Size {
+  var taken: Size = 0
+  while taken < bytes.size {
+    outcome = Buffers.put(pile, offset + taken, bytes[taken..], edit @spare)
+    if outcome is :too_early { break }
+    taken += outcome.finish(@piles[pile].file, offset + taken, bytes[taken..], @spare)
+  }
+
+  taken
 }
 
 // This waits only for earlier chunks, whose cores never wait for a later one.
-fn put_all(pile: Int, at: Size, bytes: [u8]) {
+fn PileWriter.put_all(edit self, pile: Int, offset: Size, bytes: [u8]) {
   var taken: Size = 0
-  if not pile_grown.wait_until(forever, () => {
-    taken += Piles.put(pile, at + taken, bytes[taken..])
+  is_done = buffer_moved.wait_until(forever, () => {
+    taken += @put(pile, offset + taken, bytes[taken..])
     taken == bytes.size
-  }) {
-    fail shelf.Stopped {}
-  }
+  })
+
+  if not is_done { fail shelf.Stopped {} }
+}
+
+fn PileWriter.put_record(edit self, pile: Int, offset: Size, record: Record) {
+  var at = offset
+  record.each_piece(piece => {
+    @put_all(pile, at, piece)
+    at += piece.size
+  })
 }
 
 // Sorts a chunk's whole records into a *run* for each pile. Its tables have room for a chunk of
@@ -255,7 +274,7 @@ simd fn Sorter.sort(edit self, bytes: [u8]) {
 }
 
 // Adds each run to its pile, at that pile's offset. Any that has to wait is left until last.
-fn Sorter.put_runs(self, offsets: ByPile) {
+fn Sorter.put_runs(self, offsets: ByPile, edit writer: PileWriter) {
   var taken: ByPile = [0; 256]
   for may_wait in [false, true] {
     var start: Size = 0
@@ -265,9 +284,9 @@ fn Sorter.put_runs(self, offsets: ByPile) {
       if rest.is_empty() { continue }
 
       if may_wait {
-        put_all(pile, offsets[pile] + taken[pile], rest)
+        writer.put_all(pile, offsets[pile] + taken[pile], rest)
       } else {
-        taken[pile] = Piles.put(pile, offsets[pile], rest)
+        taken[pile] = writer.put(pile, offsets[pile], rest)
       }
     }
   }
