@@ -54,6 +54,8 @@ pub fn Batch.new<E>(
   space.grow_to(starts_end + if group_by is none { 0 } else { groups.min_space(records) }, 0)
   tables.set_word(edit space[size..], 0, 0)
 
+  // Nobody knows it in advance, so it's hard to choose keys that are slow to tell apart.
+  salt: u64 = if group_by is none { 0 } else { Random.bytes(8).load_le64(0) }
   var found: Size = 0, known = Groups.new(records)
   for at in 0..size by read_step {
     end = min(at + read_step, size)
@@ -64,7 +66,7 @@ pub fn Batch.new<E>(
 
     by = group_by else continue
     while not space.edit_split(starts_end, (indexed, scratch) => {
-      known.number(indexed[..size], indexed[size..], found, by, seed, edit scratch)
+      known.number(indexed[..size], indexed[size..], found, by, salt, edit scratch)
     }) {
       space.grow_to(starts_end + groups.max_space(records), 0)
     }

@@ -61,7 +61,16 @@ pub simd fn Groups.number(
 
         for k in 0..size {
           slot = word(slots, homes[k])
-          if slot != 0 { bytes.prefetch(span(known, slot - 1).start) }
+          known.prefetch(span_size * (Int(slot) - 1))
+        }
+
+        for k in 0..size {
+          slot = word(slots, homes[k])
+          if slot != 0 {
+            likely = Int(span(known, slot - 1).start)
+            bytes.prefetch(likely)
+            bytes.prefetch(likely + 15)
+          }
         }
 
         for k in 0..size {
@@ -110,19 +119,18 @@ inline fn after(at: Size, slots: [u8]) -> Size {
 
 // The slot at which the search for a key begins.
 inline fn home(bytes: [u8], key: Span, salt: u64, slots: [u8]) -> u32 {
-  var hash = mix(salt ^ u64(key.size())), at = Size(key.start)
+  var hash = salt.rotate_left(32) +% u64(key.size()), at = Size(key.start)
   while at + 16 < key.end {
-    hash = mix(mix(hash ^ bytes.load_le64(at)) ^ bytes.load_le64(at + 8))
+    hash = mix(salt ^ bytes.load_le64(at), hash ^ bytes.load_le64(at + 8))
     at += 16
   }
 
   (low, high) = field.short_key(bytes, at, key.end - at)
-  u32(mix(mix(hash ^ low) ^ high).mul_high(u64(slots.size / word_size)))
+  spread = mix(salt ^ low, hash ^ high) *% 0x9e37_79b9_7f4a_7c15
+  u32(spread.mul_high(u64(slots.size / word_size)))
 }
 
-inline fn mix(bits: u64) -> u64 {
-  (bits *% 0x9e37_79b9_7f4a_7c15) ^ bits.mul_high(0x9e37_79b9_7f4a_7c15)
-}
+inline fn mix(a: u64, b: u64) -> u64 { (a *% b) ^ a.mul_high(b) }
 
 inline fn are_equal(bytes: [u8], a: Span, b: Span) -> Bool {
   size = a.size()

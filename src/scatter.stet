@@ -8,6 +8,7 @@ import random
 import tasks
 import ./choices { Settings }
 import ./field { Field, MissingField }
+import ./keys { Keys }
 import ./lines { Span, block_size }
 import ./pile { Pile, PileBuffer, Put, new_block }
 import ./plan { PileCount, Plan }
@@ -71,9 +72,7 @@ pub fn into_piles(
     Pile { file, size: 0, records: 0, seed: rng.next() }
   })
 
-  // There may be too many keys to remember their piles, so each key seeds its own choice. The salt
-  // is new for each scatter, or keys that had shared a pile would share one again.
-  keys = settings.group_by.map(by => Keys { by, salt: field.new_salt(edit rng) })
+  keys = settings.group_by.map(by => Keys { by, salt: field.new_salt(edit rng), piles: count })
   sorters = min(plan.cores, cores.count())
   with Input = shelf.new<Source>(tasks.Notify.new()),
       Turns = shelf.new<Tally>(tasks.Notify.new()),
@@ -96,13 +95,6 @@ pub fn into_piles(
 
   piles.retain(pile => pile.records > 0)
   piles
-}
-
-data Keys { by: Field, salt: [u8; 16] }
-
-inline fn pile_of_hash(hash: u64, count: PileCount) -> u8 {
-  var rng = random.new(hash)
-  u8(rng.below(count))
 }
 
 // One core's work, until the input ends.
@@ -145,9 +137,9 @@ fn sort_chunks(ahead: [u8], piles: [Pile], keys: Keys?, settings: Settings) {
 // Counts one record, and returns its pile and its offset there.
 fn Tally.place(edit self, whole: Partial, count: PileCount, keys: Keys?) -> (Int, Size) {
   @lines += 1
-  pile = if keys is some(Keys { by, salt }) {
-    key = by.find_in(whole.record()) else fail MissingField { line: @lines, field: by.number }
-    Int(pile_of_hash(field.hash(whole.record(), key, salt), count))
+  pile = if keys is some(chooser) {
+    Int(chooser.pile_of(whole.record())
+      else fail MissingField { line: @lines, field: chooser.by.number })
   } else {
     @rng.below(count)
   }
@@ -241,13 +233,9 @@ fn Sorter.choose_at_random(edit self, edit rng: random.Rng) {
 }
 
 // Returns the position of the first record that lacks the field, if any does.
-simd fn Sorter.choose_by_key(edit self, bytes: [u8], keys: Keys) -> Size? {
-  for at in 0..@count {
-    key = keys.by.find_among(bytes, @record(at)) else return at
-    hash = field.hash(:held(bytes), field.Place { start: key.start, end: key.end }, keys.salt)
-    @assign(at, pile_of_hash(hash, @piles))
-  }
-
+fn Sorter.choose_by_key(edit self, bytes: [u8], chooser: Keys) -> Size? {
+  if chooser.choose_piles(bytes, @starts, edit @pile_of[..@count]) is some(at) { return at }
+  for at in 0..@count { @assign(at, @pile_of[at]) }
   none
 }
 

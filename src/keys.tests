@@ -1,0 +1,33 @@
+import random
+import system { FakeDisk }
+
+with Fs, Disk, FileInfo, FileControl = FakeDisk.new()
+
+fn check(sizes: [Int], seed: u64, piles: PileCount) {
+  var rng = random.new(seed), bytes = List<u8>(), starts = List.filled(tables.word_size, u8(0))
+  keys = Keys { by: Field { number: 2, separator: ',' }, salt: field.new_salt(edit rng), piles }
+  for size in sizes {
+    key = rng.bytes(size).map(byte => if byte is ',' | '\n' { 0 } else { byte })
+    bytes.extend(concat(["x,", key, ["\n", "\r\n", ",y\n"][rng.below(3)]]))
+    starts.put_le32(u32(bytes.size))
+  }
+
+  var chosen = List.filled(sizes.size, u8(255))
+  expect keys.choose_piles(bytes, starts, edit chosen) is none
+  for at, pile in chosen {
+    expect keys.pile_of(:held(tables.record(starts, at).of(bytes))) == pile
+  }
+}
+
+test "keys get the same piles side by side as one at a time" (
+  sizes: List<u8>,
+  seed: u64,
+  piles: PileCount,
+) {
+  check(sizes.map(size => Int(size % 80)), seed, piles)
+}
+
+test "so do keys of every length, over several strides" {
+  longest = each(7, 8, 16, 80)
+  check(List.filled_by(300, at => at % (longest + 1)), 1, 128)
+}
