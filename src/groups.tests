@@ -17,7 +17,9 @@ fn groups_of(keys: [Text]) -> Numbering {
   var groups = Groups.new(keys.size), scratch = stale_bytes(max_space(keys.size))
   by = Field { number: 1, separator: ',' }
   expect groups.number(text, starts, keys.size, by, salt, edit scratch)
-  Numbering { of_record: List.filled_by(keys.size, at => word(scratch, at)), count: groups.count }
+  var seen = Map<u32, u32>()
+  of_record = List.filled_by(keys.size, at => seen.get_or_insert(word(scratch, at), u32(seen.size)))
+  Numbering { of_record, count: groups.count }
 }
 
 expect groups_of([]) == Numbering { of_record: [], count: 0 }
@@ -33,12 +35,11 @@ test "groups are numbered as a Map would number them" (numbers: List<u8>, paddin
 }
 
 test "two keys with the same hash are still two groups" {
-  prefix = "k".repeat(each(0, 6, 14, 15, 30))
-  slots = stale_bytes(2 * word_size * 4)
-  var seen = Map<u32, Text>()
+  prefix = "k".repeat(each(0, 6, 13, 14, 15, 30))
+  var seen = Map<Int, Text>()
   for number in 10..100 {
     key = "{prefix}{number}"
-    hash = home(key, Span { start: 0, end: u32(key.size) }, salt, slots)
+    hash = Entry.of(key, Span { start: 0, end: u32(key.size) }, salt).home(salt, max_slots(4))
     if seen.get(hash) is some(twin) {
       expect groups_of([twin, key, twin, key]).of_record == [0, 1, 0, 1]
       return
@@ -49,3 +50,16 @@ test "two keys with the same hash are still two groups" {
 
   panic("no two keys had the same hash")
 }
+
+test "long keys are compared by their bytes, even if all of their hashes' bits agree" {
+  bytes = "aaaaaaaaaaaaaaaaab"
+  entries = List.filled_by(3, at => {
+    Entry { low: Span { start: u32(at), end: u32(at + 16) }.bits(), high: long_key }
+  })
+
+  expect entries[0].has_same_key(entries[1], bytes)
+  expect not entries[0].has_same_key(entries[2], bytes)
+}
+
+// Padding with zeros doesn't make two keys one.
+expect groups_of(["", "\0", "a", "a\0"]).count == 4

@@ -12,6 +12,12 @@ pub inline fn Span.of(self, bytes: [u8]) -> [u8] { bytes[@start..@end] }
 
 pub inline fn Span.size(self) -> Size { @end - @start }
 
+pub inline fn Span.bits(self) -> u64 { u64(@start) | (u64(@end) << 32) }
+
+pub inline fn Span.from_bits(bits: u64) -> Span {
+  Span { start: u32.wrap(bits), end: u32(bits >> 32) }
+}
+
 // Adds the end of each record that ends after `from` to a table that has `known` words, and returns
 // how many it then has. Later words may be overwritten.
 pub simd fn find_ends(bytes: [u8], from: Size, edit ends: [u8], known: Size) -> Size {

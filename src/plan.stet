@@ -58,7 +58,7 @@ pub fn Plan.new(budget: Budget) -> Plan {
   Plan {
     room: min(budget - buffers - (cores - 1) * bytes_per_extra_core, batch.max_bytes),
     chunk: min(budget / 64, max_chunk),
-    window: min(budget / 20, max_window),
+    window: min(budget / 32, max_window),
     max_piles,
     pile_buffer: buffers / max_piles,
     cores,
@@ -70,13 +70,9 @@ pub fn Plan.loaders(self) -> Int { (@cores - 1).clamp(1, max_loaders) }
 
 // The most that a loader's space may take. The first's holds any batch whose cost fits in the room.
 pub fn Plan.max_space(self, loader: Int) -> Size {
-  first = @room * 3 / 5 + 4
+  first = @room * 7 / 10 + 20
   spare = max(@room - first - @scatter_cost(), 0)
-  match loader {
-    0 => first
-    1 => spare * 2 / 3
-    else => spare / 3
-  }
+  if loader == 0 { first } else { spare / 2 }
 }
 
 // Chooses a loader for each of some batches, given the space that they need. The loaders take
@@ -116,7 +112,7 @@ pub fn Plan.piles_for(self, cost: Int) -> PileCount {
 expect Plan.new(64 << 10) == Plan {
   room: 48 << 10,
   chunk: 1 << 10,
-  window: 3276,
+  window: 2 << 10,
   max_piles: 16,
   pile_buffer: 1 << 10,
   cores: 1,

@@ -1,10 +1,9 @@
 // Tables that are kept in plain bytes, so that one block of memory can hold records at one time and
-// their index at another. A table has either words or spans.
+// their index at another. Their items are words.
 import random
 import ./lines { Span }
 
 pub const word_size = 4
-pub const span_size = 8
 
 pub inline fn word(table: [u8], at: Size) -> u32 { table.load_le32(word_size * at) }
 
@@ -12,16 +11,9 @@ pub inline fn set_word(edit table: [u8], at: Size, value: u32) {
   table.store_le32(word_size * at, value)
 }
 
-pub inline fn span(table: [u8], at: Size) -> Span {
-  both = table.load_le64(span_size * at)
-  Span { start: u32.wrap(both), end: u32(both >> 32) }
-}
-
 // A record's span, from a table of words that has each one's start, and then the last one's end.
-pub inline fn record(starts: [u8], at: Size) -> Span { span(starts[word_size * at..], 0) }
-
-pub inline fn set_span(edit table: [u8], at: Size, value: Span) {
-  table.store_le64(span_size * at, u64(value.start) | (u64(value.end) << 32))
+pub inline fn record(starts: [u8], at: Size) -> Span {
+  Span.from_bits(starts.load_le64(word_size * at))
 }
 
 // It gives the order that `rng.shuffle` would give a list, which saved seeds depend on.
