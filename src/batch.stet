@@ -34,7 +34,7 @@ pub type Batch {
   group_by: Field?,
   pub readonly records: Size,
   order: Size,  // Where in `space` the shuffled table of starts is.
-  chosen: Size = 0,
+  pub readonly chosen: Size = 0,
   gathered: Progress = Progress {},
 }
 
@@ -112,12 +112,31 @@ pub fn Batch.gather(edit self, edit into: [u8]) -> Size {
   copy_records(@space[..@size], order, edit @gathered, edit into)
 }
 
+// Where the first record with this key comes in the shuffled order.
+pub fn Batch.position_of(self, key: [u8]) -> Size? {
+  by = try @group_by
+  var start: Size = 0
+  while start < @size and @key_from(start, by) != key {
+    start += @space[start..@size].find_or_end('\n') + 1
+  }
+
+  for position in 0..@records {
+    if word(@space[@order..], position) == start { return position }
+  }
+
+  none
+}
+
 fn Batch.is_in_same_group_as_last(self, position: Size) -> Bool {
   @group_by is some(by) and @key_at(position, by) == @key_at(position - 1, by)
 }
 
 fn Batch.key_at(self, position: Size, by: Field) -> [u8] {
-  from = @space[word(@space[@order..], position)..@size]
+  @key_from(word(@space[@order..], position), by)
+}
+
+fn Batch.key_from(self, start: Size, by: Field) -> [u8] {
+  from = @space[start..@size]
   key = by.find(from[..from.find_or_end('\n') + 1])
     else panic("every record's key was found when the batch was shuffled")
   from[key.start..key.end]

@@ -6,7 +6,9 @@ import ./plan { Plan }
 
 pub data Settings { plan: Plan, group_by: Field?, temp_folder: Path }
 
-pub fn Settings.cost_of(self, pile: Pile) -> Int { batch.cost(pile.size, pile.records, @group_by) }
+pub fn Settings.cost_of(self, pile: Pile) -> Int {
+  batch.cost(pile.whole_size(), pile.whole_records(), @group_by)
+}
 
 pub fn Settings.fits(self, bytes: Size, records: Size) -> Bool {
   batch.cost(bytes, records, @group_by) <= @plan.room

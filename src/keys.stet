@@ -2,7 +2,7 @@
 // hash seeds its own choice.
 import hint
 import random
-import ./field { Field }
+import ./field { Field, Place }
 import ./plan { PileCount }
 import ./record { Record }
 import ./tables
@@ -13,7 +13,11 @@ pub data Keys { by: Field, salt: [u8; 16], piles: PileCount }
 // Returns none if the record lacks the field.
 pub fn Keys.pile_of(self, record: Record) -> u8? {
   hint.no_inline()
-  var rng = random.new(field.hash(record, try @by.find_in(record), @salt))
+  @pile_of_key(record, try @by.find_in(record))
+}
+
+pub fn Keys.pile_of_key(self, record: Record, key: Place) -> u8 {
+  var rng = random.new(field.hash(record, key, @salt))
   u8(rng.below(@piles))
 }
 

@@ -1,5 +1,6 @@
 // The command line of fairshuffle, and where its output goes.
 import cli
+import cores
 import file_trees
 import io
 import settings
@@ -115,6 +116,7 @@ fn run(options: Options) -> u8 {
 
 fn main() -> u8 {
   options = cli.read<Options>("fairshuffle") catch e { return cli.report(e) }
+  cores.at_most(Plan.new(options.memory.bytes).cores)
   if options.out is none { return run(options) }
 
   // An unfinished output may be huge and has a hidden name, so it's removed before a signal ends

@@ -1,8 +1,9 @@
 // Carries the shuffled records from the cores that gather them to the task that writes them.
+import io
 import tasks
 import ./batch { Batch }
 import ./lines { block_size }
-import ./pile { Pile }
+import ./pile { Aside, Pile, read_exactly }
 import ./plan { Plan }
 import ./shelf { Shelf }
 
@@ -56,7 +57,7 @@ pub type Shuffled {
 pub data Position { bytes: Size = 0, records: Size = 0 }
 
 pub fn Position.after(self, pile: Pile) -> Position {
-  Position { bytes: @bytes + pile.size, records: @records + pile.records }
+  Position { bytes: @bytes + pile.whole_size(), records: @records + pile.whole_records() }
 }
 
 // Waits until the input has been read. `plan_ends` is given its number of records, and returns
@@ -97,31 +98,66 @@ pub fn Outlet.new(records: Size, plan: Plan) -> Outlet {
   Outlet { ends, step: plan.parcel }
 }
 
-// Sends all of a batch, which belongs at `start`.
-pub fn Outlet.send(self, edit batch: Batch, start: Position, loader: Int) {
+// Sends all of a batch, which belongs at `start`, and what was set aside from it.
+pub fn Outlet.send(self, edit batch: Batch, aside: Aside?, start: Position, loader: Int) {
+  // How many of the batch's records come before those.
+  before_aside = aside.map(group => {
+    1 + (batch.position_of(group.key) else panic("an aside stays with its first record"))
+  })
+
   var at = start
-  while at.records < start.records + batch.records {
-    records = batch.choose(@ends[@ends.partition_point(end => end <= at.records)] - at.records)
-    at.records += records
+  while batch.chosen < batch.records {
+    var wanted = @ends[@ends.partition_point(end => end <= at.records)] - at.records
+    if before_aside is some(stop) and batch.chosen < stop {
+      wanted = min(wanted, stop - batch.chosen)
+    }
+
+    records = batch.choose(wanted)
+    is_mid_group = before_aside == batch.chosen
     while batch.has_chosen() {
       var buffer = @wait_for_buffer(loader)
       size = batch.gather(edit buffer[..@size_at(at.bytes) + block_size])
-      ended = if batch.has_chosen() { 0 } else { records }
+      ended = if batch.has_chosen() or is_mid_group { 0 } else { records }
       Parcels.put(at.bytes, Parcel { buffer, size, records: ended, loader })
       at.bytes += size
+    }
+
+    at.records += records
+    if is_mid_group and aside is some(group) {
+      @send_file(group.file, group.size, records + group.records, at.bytes, loader)
+      at = Position { bytes: at.bytes + group.size, records: at.records + group.records }
     }
   }
 }
 
 // Sends a pile as it is, with no end of a part inside it.
 pub fn Outlet.send_group(self, pile: Pile, start: Position) {
+  if pile.aside is some(group) {
+    @send_file(pile.file, pile.size, 0, start.bytes, 0)
+    @send_file(group.file, group.size, pile.whole_records(), start.bytes + pile.size, 0)
+  } else {
+    @send_file(pile.file, pile.size, pile.records, start.bytes, 0)
+  }
+}
+
+// Its last parcel counts `records`.
+fn Outlet.send_file(
+  self,
+  file: io.File,
+  file_size: Size,
+  records: Size,
+  offset: Size,
+  loader: Int,
+) {
+  require file_size > 0
+
   var sent: Size = 0
-  while sent < pile.size {
-    var buffer = @wait_for_buffer(0)
-    size = min(@size_at(start.bytes + sent), pile.size - sent)
-    pile.read_at(sent, edit buffer[..size])
-    ended = if sent + size < pile.size { 0 } else { pile.records }
-    Parcels.put(start.bytes + sent, Parcel { buffer, size, records: ended, loader: 0 })
+  while sent < file_size {
+    var buffer = @wait_for_buffer(loader)
+    size = min(@size_at(offset + sent), file_size - sent)
+    read_exactly(file, sent, edit buffer[..size])
+    ended = if sent + size < file_size { 0 } else { records }
+    Parcels.put(offset + sent, Parcel { buffer, size, records: ended, loader })
     sent += size
   }
 }

@@ -77,12 +77,23 @@ pub fn PileBuffer.flush(self, file: io.File) {
 
 // The file has no name, so its space is freed when the pile is dropped or the program is killed.
 // Each pile has its own seed, so its order doesn't depend on when it's shuffled.
-pub data Pile { file: io.File, size: Size, records: Size, seed: u64 }
+pub data Pile { file: io.File, size: Size, records: Size, seed: u64, aside: Aside? = none }
+
+// The rest of a group whose first record is in a pile. The pile's own numbers leave these out.
+pub data Aside { key: List<u8>, file: io.File, size: Size, records: Size }
+
+pub fn Pile.whole_size(self) -> Size { @size + (@aside?.size else 0) }
+
+pub fn Pile.whole_records(self) -> Size { @records + (@aside?.records else 0) }
 
 pub fn Pile.read_at(self, at: Size, edit into: [u8]) {
   require at + into.size <= @size
 
-  if @file.read_at(at, edit into) < into.size { fail @file.error(:changed) }
+  read_exactly(@file, at, edit into)
+}
+
+pub fn read_exactly(file: io.File, at: Size, edit into: [u8]) {
+  if file.read_at(at, edit into) < into.size { fail file.error(:changed) }
 }
 
 // Frees its place on the disk and in the system's cache now, before the system has spent time on

@@ -10,7 +10,7 @@ import ./choices { Settings }
 import ./field { Field, MissingField }
 import ./keys { Keys }
 import ./lines { Span, block_size }
-import ./pile { Pile, PileBuffer, Put, new_block }
+import ./pile { Aside, Pile, PileBuffer, Put, new_block }
 import ./plan { PileCount, Plan }
 import ./record { Partial, Record }
 import ./shelf { Shelf }
@@ -57,13 +57,15 @@ LockedBuffer is Buffers {
   fn flush(edit self, _pile: Int, file: io.File) fails io.Error { @buffer.flush(file) }
 }
 
-// Returns the piles that got any records. `ahead` begins with what `source` has read ahead.
+// Returns the piles that got any records. `ahead` begins with what `source` has read ahead. `aside`
+// goes with its first record.
 pub fn into_piles(
   take source: Source,
   ahead: [u8],
   count: PileCount,
   seed: u64,
   settings: Settings,
+  take aside: Aside? = none,
 ) -> List<Pile> {
   plan = settings.plan
   var rng = random.new(seed)
@@ -91,6 +93,11 @@ pub fn into_piles(
       pile.size = tally.sizes[at]
       pile.records = tally.records[at]
     }
+  }
+
+  if keys is some(chooser) and aside is some(group) {
+    at = chooser.pile_of_key(:held(group.key), field.Place { start: 0, end: group.key.size })
+    piles[at].aside = aside
   }
 
   piles.retain(pile => pile.records > 0)

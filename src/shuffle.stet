@@ -11,6 +11,7 @@ import cores
 import io
 import tasks
 import ./batch { Batch }
+import ./busy
 import ./field { MissingField }
 import ./lines
 import ./outlet { Outlet, Position }
@@ -43,12 +44,13 @@ pub fn send(take source: Source, seed: u64, settings: Settings) {
   if source.holds_all(edit space, limit, (bytes, records) => settings.fits(bytes, records)) {
     (size, records) = (space.size, lines.count(space))
     var all = Batch.new(space, size, records, settings.group_by, seed, (_, _) => {})
-    Outlet.new(records, plan).send(edit all, Position {}, 0)
+    Outlet.new(records, plan).send(edit all, none, Position {}, 0)
   } else {
     // A file's size doesn't choose the number of piles, since a pipe has to get the same order.
-    piles = scatter.into_piles(source, space, plan.max_piles, seed, settings)
+    var piles = scatter.into_piles(source, space, plan.max_piles, seed, settings)
     Spaces.put(0, space)
     out = Outlet.new(piles.sum(pile => pile.records), plan)
+    busy.set_aside(edit piles, settings)
     send_piles(piles, out, settings)
   }
 }
@@ -57,18 +59,19 @@ pub fn send(take source: Source, seed: u64, settings: Settings) {
 fn send_piles(take waiting: List<Pile>, out: Outlet, settings: Settings) {
   var position = Position {}
   loop {
-    too_large = waiting.find_last_where(pile => not settings.fits(pile.size, pile.records))
+    too_large = waiting.find_last_where(pile => settings.cost_of(pile) > settings.plan.room)
     var fitting = waiting.split_off((too_large else -1) + 1)
     fitting.reverse()
     position = load_all(fitting, position, out, settings)
 
-    next = waiting.pop() else return
+    var next = waiting.pop() else return
     if settings.is_one_group(next) {
       out.send_group(next, position)
       position = position.after(next)
     } else {
       count = settings.plan.piles_for(settings.cost_of(next))
-      waiting.append(scatter.into_piles(next.source(), [], count, next.seed, settings))
+      aside = next.aside.take()
+      waiting.append(scatter.into_piles(next.source(), [], count, next.seed, settings, aside))
     }
   }
 }
@@ -109,7 +112,7 @@ fn load(pile: Pile, start: Position, loader: Int, out: Outlet, settings: Setting
     (at, edit into) => pile.read_at(at, edit into),
   )
   pile.discard()
-  out.send(edit loaded, start, loader)
+  out.send(edit loaded, pile.aside, start, loader)
   Spaces.put(loader, loaded.into_space())
 }
 

@@ -187,6 +187,46 @@ test "parts join into the whole order, and each group is in the part where it be
   expect parts_of(records, seed, small.plan(), is_grouped, ends) == expected
 }
 
+test "busy groups are where the model puts them, and in one part, at any depth" (
+  seed: u64,
+  small: SmallPlan,
+  roominess: u8,
+  cut: u8,
+) {
+  var rng = random.new(seed)
+  records = List.filled_by(150, i => "{i},{rng.below(1 + rng.below(4).pow(3))}\n")
+  plan = Plan { ..small.plan(), room: small.room * (1 + Int(roominess % 8)) }
+  parts = parts_of(records, seed, plan, is_grouped: true, ends: [Int(cut % 151), 150])
+  expect parts.flatten() == model(records.group_by(key_of).values(), seed, plan, true, 0)
+
+  var first_size = 0
+  for group in parts.flatten().chunks_by(key_of) {
+    if first_size < cut % 151 { first_size += group.size }
+  }
+
+  expect parts[0].size == first_size
+}
+
+test "the order doesn't depend on how the cores' steps fall among one another" {
+  set_time_limit(120s)
+  is_grouped = each(false, true)
+  plan = Plan {
+    room: 500,
+    chunk: 16,
+    window: 16,
+    parcel: 16,
+    max_piles: 4,
+    pile_buffer: 8,
+    cores: 4,
+  }
+
+  records = List.filled_by(40, i => "{i},{i * i % 17}\n")
+  groups = records.group_by(record => if is_grouped { key_of(record) } else { record }).values()
+  simulate(only: [], () => {
+    expect shuffled(records, 5, plan, is_grouped) == model(groups, 5, plan, is_grouped, 0)
+  })
+}
+
 test "a record that lacks the field is refused by its line number" (small: SmallPlan) {
   records: List<Text> = ["a,1\n", "b,2\n", "a long record with one field\n", "\n"]
   expect shuffled(records, 1, small.plan(), is_grouped: true) fails MissingField {
