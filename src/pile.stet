@@ -6,20 +6,21 @@ import ./record { Record }
 import ./source { Source }
 
 // Collects a file's bytes into aligned *blocks*. The system caches such writes in larger pages,
-// which are far quicker to fill, to read and to free. It has room for an even block and an odd one,
-// so a piece that comes out of order seldom has to wait.
-pub type PileBuffer { blocks: [Block; 2] }
+// which are far quicker to fill, to read and to free. With room for a second block, a piece that
+// comes out of order seldom has to wait.
+pub type PileBuffer { blocks: List<Block> }
 
 // There may be gaps between the `filled` bytes.
 data Block { bytes: List<u8>, offset: Size, filled: Size = 0 }
 
-// Returns a list as large as each block of a buffer of this size.
-pub fn new_block(buffer_size: Size) -> List<u8> { List.filled(max(buffer_size / 2, 1), u8(0)) }
+pub fn PileBuffer.new(blocks: Size, block_bytes: Size) -> PileBuffer {
+  require blocks.is_power_of_two(), block_bytes > 0
 
-pub fn PileBuffer.new(size: Size) -> PileBuffer {
-  (even, odd) = (new_block(size), new_block(size))
-  offset = even.size
-  PileBuffer { blocks: [Block { bytes: even, offset: 0 }, Block { bytes: odd, offset }] }
+  PileBuffer {
+    blocks: List.filled_by(blocks, at => {
+      Block { bytes: List.filled(block_bytes, u8(0)), offset: at * block_bytes }
+    }),
+  }
 }
 
 // What became of the first `size` bytes of a piece. The caller does any writing, so that a buffer
@@ -30,15 +31,17 @@ pub type Put =
   | filled(size: Size, offset: Size)  // The full block was swapped with the spare one.
   | passed(size: Size)                // They make a whole block by themselves.
 
-// Takes the first of the bytes that belong at offset `at`. No byte may be given twice.
+// Takes the first of the bytes that belong at offset `at`. No byte may be given twice, and `spare`
+// has to be as large as a block.
 pub fn PileBuffer.put(edit self, at: Size, piece: [u8], edit spare: List<u8>) -> Put {
-  edit block = @blocks[at / spare.size % 2]
+  lap = @blocks.size * spare.size
+  edit block = @blocks[(at / spare.size) & (@blocks.size - 1)]
   start = at - block.offset
   if start >= spare.size { return :too_early }
 
   size = min(piece.size, spare.size - start)
   if size == spare.size {
-    block.offset += 2 * size
+    block.offset += lap
     return :passed(size)
   }
 
@@ -48,7 +51,7 @@ pub fn PileBuffer.put(edit self, at: Size, piece: [u8], edit spare: List<u8>) ->
 
   swap(edit block.bytes, edit spare)
   block.filled = 0
-  block.offset += 2 * spare.size
+  block.offset += lap
   :filled(size, at - start)
 }
 

@@ -19,13 +19,13 @@ test "a pile gives back what was put, whatever its buffer and the order of the p
 
   text = records.join("")
   file = file_changes.create_unnamed(".")
-  var buffer = PileBuffer.new(limit), spare = new_block(limit)
+  var spare = List.filled(max(limit, 1), u8(0)), buffer = PileBuffer.new(each(1, 2), spare.size)
   while not left.is_empty() {
     pick = rng.below(min(left.size, 4))
     (start, end) = left[pick]
     piece = text.bytes[start..end]
     taken = buffer.put(start, piece, edit spare).finish(file, start, piece, spare)
-    expect buffer.blocks.sum(block => block.filled) <= limit
+    expect buffer.blocks.all(block => block.filled < spare.size)
     if pick == 0 {
       expect taken == min(end - start, spare.size - start % spare.size)
     }
@@ -41,7 +41,7 @@ test "a pile gives back what was put, whatever its buffer and the order of the p
 test "a pile that takes several reads comes back whole" {
   text = List.filled_by(3, i => "{"{i}".repeat((1 << 20) - 7)}\n").join("")
   pile = Pile { file: file_changes.create_unnamed("."), size: text.size, records: 3, seed: 0 }
-  var buffer = PileBuffer.new(1000), spare = new_block(1000), done = 0
+  var buffer = PileBuffer.new(2, 500), spare = List.filled(500, u8(0)), done = 0
   var bytes = List.filled(pile.size, u8(0))
   while done < text.size {
     left = text.bytes[done..]

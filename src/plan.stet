@@ -26,6 +26,10 @@ const max_window = 256 * 1024
 // A chunk and its sorted copy should fit in one core's cache.
 const max_chunk = 256 * 1024
 
+// Smaller reads are slow. So under a budget of 1M, a scatter borrows from the program's own 6 MB.
+const min_chunk = 16 * 1024
+const max_borrowed = 256 * 1024
+
 pub data Plan {
   room: Size,  // The highest cost of a batch. The loaders' spaces and one core's scatter share it.
   chunk: Size,  // How much a scatter reads at a time.
@@ -49,7 +53,7 @@ pub fn Plan.new(budget: Budget) -> Plan {
   claim result.room >= min(budget / 2, batch.max_bytes)
 
   claim result.max_space(0) + result.max_space(1) + result.max_space(2) + result.scatter_cost()
-    <= result.room
+    <= result.room + if budget < 1 << 20 { max_borrowed } else { 0 }
   claim result.scatter_cost() <= bytes_per_extra_core
 
   buffers = min(budget / 4, 128 * max_pile_buffer)
@@ -57,8 +61,8 @@ pub fn Plan.new(budget: Budget) -> Plan {
   cores = min(1 + budget / 8 / bytes_per_extra_core, 8)
   Plan {
     room: min(budget - buffers - (cores - 1) * bytes_per_extra_core, batch.max_bytes),
-    chunk: min(budget / 64, max_chunk),
-    window: min(budget / 32, max_window),
+    chunk: (budget / 64).clamp(min_chunk, max_chunk),
+    window: (budget / 32).clamp(2 * min_chunk, max_window),
     max_piles,
     pile_buffer: buffers / max_piles,
     cores,
@@ -111,8 +115,8 @@ pub fn Plan.piles_for(self, cost: Int) -> PileCount {
 
 expect Plan.new(64 << 10) == Plan {
   room: 48 << 10,
-  chunk: 1 << 10,
-  window: 2 << 10,
+  chunk: 16 << 10,
+  window: 32 << 10,
   max_piles: 16,
   pile_buffer: 1 << 10,
   cores: 1,

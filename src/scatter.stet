@@ -10,7 +10,7 @@ import ./choices { Settings }
 import ./field { Field, MissingField }
 import ./keys { Keys }
 import ./lines { Span, block_size }
-import ./pile { Aside, Pile, PileBuffer, Put, new_block }
+import ./pile { Aside, Pile, PileBuffer, Put }
 import ./plan { PileCount, Plan }
 import ./record { Partial, Record }
 import ./shelf { Shelf }
@@ -76,15 +76,17 @@ pub fn into_piles(
 
   keys = settings.group_by.map(by => Keys { by, salt: field.new_salt(edit rng), piles: count })
   sorters = min(plan.cores, cores.count())
+  blocks = min(sorters, 2)
+  block_bytes = max(plan.pile_buffer / blocks, 1)
   with Input = shelf.new<Source>(tasks.Notify.new()),
       Turns = shelf.new<Tally>(tasks.Notify.new()),
-      Buffers = piles.map(_ => LockedBuffer { buffer: PileBuffer.new(plan.pile_buffer) }) {
+      Buffers = piles.map(_ => LockedBuffer { buffer: PileBuffer.new(blocks, block_bytes) }) {
     Input.put(0, source)
     Turns.put(0, Tally { rng, partial: Partial.new(plan.window) })
     if sorters == 1 {
-      sort_chunks(ahead, piles, keys, settings)
+      sort_chunks(ahead, piles, block_bytes, keys, settings)
     } else {
-      cores.each(sorters, _ => sort_chunks(ahead, piles, keys, settings))
+      cores.each(sorters, _ => sort_chunks(ahead, piles, block_bytes, keys, settings))
     }
 
     tally = shelf.wait_for(Turns, shelf.wait_for(Input, 0).chunks)
@@ -105,9 +107,9 @@ pub fn into_piles(
 }
 
 // One core's work, until the input ends.
-fn sort_chunks(ahead: [u8], piles: [Pile], keys: Keys?, settings: Settings) {
+fn sort_chunks(ahead: [u8], piles: [Pile], block_bytes: Size, keys: Keys?, settings: Settings) {
   (plan, count) = (settings.plan, PileCount(piles.size))
-  var writer = PileWriter { piles, spare: new_block(plan.pile_buffer) }
+  var writer = PileWriter { piles, spare: List.filled(block_bytes, u8(0)) }
   var input = List.filled(plan.chunk, u8(0)), sorter = Sorter.new(plan.chunk, count)
   var head = Partial.new(plan.window)
   loop {
