@@ -49,6 +49,9 @@ pub fn Batch.new<E>(
   read: fn(Size, edit [u8]) fails E | field.MissingField,
 ) -> Batch {
   require cost(size, records, group_by) <= max_bytes
+  claim if succeeds {
+    result.space.size <= max(old space.size, max_space(size, records, group_by))
+  }
 
   starts_end = size + word_size * (records + 1)
   space.grow_to(starts_end + if group_by is none { 0 } else { groups.min_space(records) }, 0)

@@ -1,6 +1,7 @@
 // Divides the memory budget. The order depends on `room` and `max_piles`, so a change to either
 // changes what every saved seed gives.
 import ./batch
+import ./field { Field }
 import ./lines
 
 pub type Budget = Int where it >= 64 * 1024
@@ -79,14 +80,29 @@ pub fn Plan.max_space(self, loader: Int) -> Size {
   if loader == 0 { first } else { spare / 2 }
 }
 
+claim every plan: Plan, bytes: Size, records: Size, group_by: Field? {
+  if records <= bytes and batch.cost(bytes, records, group_by) <= plan.room {
+    batch.max_space(bytes, records, group_by) <= plan.max_space(0)
+  }
+}
+
 // Chooses a loader for each of some batches, given the space that they need. The loaders take
 // turns, but the first gets all that are unusually large, so that only one space grows for those.
 pub fn Plan.share_out(self, needs: [Int], loaders: Int) -> List<Int> {
   require not needs.is_empty(), loaders >= 1
+  claim result.size == needs.size
+  claim every i in 0..needs.size {
+    0 <= result[i] < loaders and (result[i] == 0 or needs[i] <= @max_space(result[i]))
+  }
 
   usual = needs.sorted()[needs.size * 7 / 8]
   var chosen = List<Int>(), next = 0
-  for need in needs {
+  for at, need in needs {
+    invariant chosen.size == at and 0 <= next < loaders
+    invariant every i in 0..at {
+      0 <= chosen[i] < loaders and (chosen[i] == 0 or needs[i] <= @max_space(chosen[i]))
+    }
+
     loader = if need <= min(usual + usual / 8, @max_space(next)) { next } else { 0 }
     chosen.push(loader)
     next = (loader + 1) % loaders
@@ -96,7 +112,11 @@ pub fn Plan.share_out(self, needs: [Int], loaders: Int) -> List<Int> {
 }
 
 // An input of this many bytes is too large for one batch, which costs twice its bytes.
-pub fn Plan.max_read_ahead(self) -> Size { @room / 2 + 1 }
+pub fn Plan.max_read_ahead(self) -> Size {
+  claim result <= @max_space(0)
+
+  @room / 2 + 1
+}
 
 // The most that one core takes to scatter: a chunk, its sorted copy, five bytes for each of its
 // records, and two windows. Comparing keys needs a third.

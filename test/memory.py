@@ -56,6 +56,11 @@ check_groups(
     ],
     budget_mb=64,
 )
+check_groups(
+    "busy groups among many small ones, on several cores",
+    [b"%d\t%d\n" % (n, n % 5 if n % 4 else n) for n in range(2_500_000)],
+    budget_mb=100,
+)
 huge = b"k" * 25_000_000
 check_groups(
     "keys larger than the budget",
