@@ -15,7 +15,7 @@ import tempfile
 def write_input(file, rng, budget_kb):
     room = budget_kb * 768  # This holds under 32M, where the budget has nothing to spare.
 
-    # Groups that fill the workspace.
+    # Groups that fill the room.
     for key in range(8):
         file.write(b"f%d\n" % key * (room // 46))
 
@@ -39,6 +39,7 @@ for seed, budget_kb in enumerate([1024, 4000, 18000, 29641, 32767]):
         with open(f"{work}/in", "wb") as file:
             write_input(file, random.Random(seed), budget_kb)
         options = f"in -s {seed} -g 1 -m {budget_kb}K -T . -o out".split()
+        options += ["--parts", "1," * 19_999 + "rest"]  # The most that any budget has to allow for.
         subprocess.run(["/usr/bin/time", "-f%M", "-opeak", program, *options], cwd=work, check=True)
         with open(f"{work}/peak") as file:
             extra_kb = int(file.read()) - budget_kb

@@ -1,5 +1,4 @@
 // The field that says which group a record is in. Its bytes are the record's key.
-import hint
 import io
 import masks
 import random
@@ -56,7 +55,6 @@ pub inline fn Field.find_among(self, bytes: [u8], record: Span) -> Span? {
 }
 
 fn Field.find_far(self, bytes: [u8], record: Span) -> Span? {
-  hint.no_inline()
   key = try @find(record.of(bytes))
   Span { start: record.start + u32(key.start), end: record.start + u32(key.end) }
 }
@@ -77,7 +75,6 @@ pub inline fn short_key(bytes: [u8], start: Size, size: Size) -> (u64, u64) {
 }
 
 fn padded(key: [u8]) -> (u64, u64) {
-  hint.no_inline()
   var bytes = [u8(0); 16]
   bytes[..key.size].copy_from(key)
   (bytes.load_le64(0), bytes.load_le64(8))

@@ -1,7 +1,6 @@
 // Finds the groups among records that are in memory, and shuffles whole groups. Apart from `bytes`,
 // each `[u8]` here is a table, or room for some. `starts` says where each record starts, and then
 // where the last one ends.
-import hint
 import random
 import ./field { Field, MissingField }
 import ./lines { Span }
@@ -93,7 +92,6 @@ fn look_up(
   edit table: [u8],
   edit slot_of: [u8],
 ) -> Size {
-  hint.no_inline()
   var added: Size = 0
   for k, entry in entries {
     var at = entry_size * homes[k]
@@ -123,7 +121,6 @@ inline fn Entry.of(bytes: [u8], key: Span, salt: u64) -> Entry {
 }
 
 fn Entry.of_long(bytes: [u8], key: Span, salt: u64) -> Entry {
-  hint.no_inline()
   var hash = salt.rotate_left(32) +% u64(key.size())
   for start in Int(key.start)..Int(key.end) by 16 {
     at = min(start, Int(key.end) - 16)

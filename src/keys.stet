@@ -1,6 +1,5 @@
 // Chooses the pile for a key. There may be too many keys to remember their piles, so each key's
 // hash seeds its own choice.
-import hint
 import random
 import ./field { Field, Place }
 import ./plan { PileCount }
@@ -11,10 +10,7 @@ import ./tables
 pub data Keys { by: Field, salt: [u8; 16], piles: PileCount }
 
 // Returns none if the record lacks the field.
-pub fn Keys.pile_of(self, record: Record) -> u8? {
-  hint.no_inline()
-  @pile_of_key(record, try @by.find_in(record))
-}
+pub fn Keys.pile_of(self, record: Record) -> u8? { @pile_of_key(record, try @by.find_in(record)) }
 
 pub fn Keys.pile_of_key(self, record: Record, key: Place) -> u8 {
   var rng = random.new(field.hash(record, key, @salt))

@@ -35,15 +35,21 @@ pub Parts is FromText {
   misfit = "must be counts or percentages that cover the input, such as 80%,20% or 1000,5%,rest"
 
   fn read(text: Str) -> Parts? {
-    var words = text.split(',').list(), shares = List<Share>()
-    has_rest = words.last() == "rest"
-    if has_rest { words.pop() }
-    for word in words { shares.push(try read_share(word)) }
+    // There may be thousands, and a list that grew would leave its old copies resident.
+    has_rest = text.split(',').last() == "rest"
+    count = text.split(',').count() - Int(has_rest)
+    var shares = List<Share>()
+    shares.reserve_exact(count)
+    for word in text.split(',') {
+      if shares.size < count { shares.push(try read_share(word)) }
+    }
 
     // Percentages that are wrong for any input are refused now, and not after it has all been read.
     fractions = shares.sum(share => share.fraction)
     if fractions > whole { return none }
-    if fractions < whole and not has_rest and words.all(word => word.ends_with("%")) { return none }
+    if fractions < whole and not has_rest and text.split(',').all(word => word.ends_with("%")) {
+      return none
+    }
 
     Parts { shares, has_rest }
   }
@@ -76,6 +82,7 @@ pub fn Parts.ends(self, total: Size) -> List<Size> {
   claim if succeeds { (result.last() else 0) == total and result.is_sorted() }
 
   var ends = List<i128>(), records: i128 = 0, fractions: i128 = 0
+  ends.reserve_exact(@shares.size + 1)
   for at, share in @shares {
     invariant records == @shares[..at].sum(done => done.records)
     invariant fractions == @shares[..at].sum(done => done.fraction)

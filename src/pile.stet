@@ -2,7 +2,7 @@
 import io
 import ./field { Field, Place }
 import ./plan { Plan }
-import ./record { Record }
+import ./record { Record, max_piece }
 import ./source { Source }
 
 // Collects a file's bytes into aligned *blocks*. The system caches such writes in larger pages,
@@ -109,25 +109,22 @@ type SecondKey {}
 
 // Compares the keys themselves, and not their hashes. It stops at the first that differs.
 pub fn Pile.has_one_key(self, by: Field, plan: Plan, temp_folder: Path) -> Bool {
-  var first_key: Place? = none, first_size: Size = 0, first_bytes = List<u8>()
+  var first_key: Place? = none, held_key: List<u8>? = none
   var source = @source()
   source.each_record([], plan.chunk, plan.window, temp_folder, record => {
     key = by.find_in(record) else panic("a record's field is found before it's put in a pile")
     if first_key is some(place) {
-      // A first record that was too long to hold is read again, from the start of this pile.
-      first: Record = if first_bytes.is_empty() {
-        :stored(@file, first_size)
+      // A key that was too long to hold is read again, from this pile's first record.
+      is_same = if held_key is some(bytes) {
+        field.are_equal(:held(bytes), Place { start: 0, end: bytes.size }, record, key)
       } else {
-        :held(first_bytes)
+        field.are_equal(:stored(@file, @size), place, record, key)
       }
 
-      if not field.are_equal(first, place, record, key) { fail SecondKey {} }
+      if not is_same { fail SecondKey {} }
     } else {
       first_key = key
-      match record {
-        :held(bytes) => first_bytes.extend(bytes)
-        :stored(_, size) => first_size = size
-      }
+      if key.end - key.start <= max_piece { held_key = record.read(key.start, key.end) }
     }
   }) catch SecondKey(_) {
     return false

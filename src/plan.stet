@@ -23,6 +23,7 @@ pub const max_loaders = 3
 const min_pile_buffer = 1024
 const max_pile_buffer = 64 * 1024
 const max_window = 256 * 1024
+const max_parcel = 256 * 1024
 
 // A chunk and its sorted copy should fit in one core's cache.
 const max_chunk = 256 * 1024
@@ -35,7 +36,7 @@ pub data Plan {
   room: Size,  // The highest cost of a batch. The loaders' spaces and one core's scatter share it.
   chunk: Size,  // How much a scatter reads at a time.
   window: Size,  // The most that it holds of a record that's in several chunks.
-  parcel: Size = 256 * 1024,  // How much is written at a time.
+  parcel: Size = max_parcel,  // How much is written at a time.
   max_piles: PileCount,
   pile_buffer: Size,
   cores: CoreCount = 1,  // It's the same on every machine, since `room` depends on it.
@@ -62,8 +63,9 @@ pub fn Plan.new(budget: Budget) -> Plan {
   cores = min(1 + budget / 8 / bytes_per_extra_core, 8)
   Plan {
     room: min(budget - buffers - (cores - 1) * bytes_per_extra_core, batch.max_bytes),
-    chunk: (budget / 64).clamp(min_chunk, max_chunk),
-    window: (budget / 32).clamp(2 * min_chunk, max_window),
+    chunk: (budget / 128).clamp(min_chunk, max_chunk),
+    window: (budget / 64).clamp(2 * min_chunk, max_window),
+    parcel: if cores == 1 { max_parcel / 4 } else { max_parcel },
     max_piles,
     pile_buffer: buffers / max_piles,
     cores,
@@ -124,6 +126,14 @@ pub fn Plan.scatter_cost(self) -> Int {
   7 * @chunk + 4 + @max_piles * lines.block_size + 3 * @window
 }
 
+// The size of each block in a pile's buffer. A single one takes only half of a large buffer, and
+// the rest covers the system's rounding of a loader's space up to large pages.
+pub fn Plan.pile_block(self, blocks: Int) -> Size {
+  require 1 <= blocks <= 2
+
+  max(@pile_buffer / 2, (@pile_buffer / blocks).clamp(1, 4096))
+}
+
 // How many piles to scatter a pile among, if it would take `cost` bytes as a batch. They're meant
 // to be well under `room`, so that chance seldom makes one too large.
 pub fn Plan.piles_for(self, cost: Int) -> PileCount {
@@ -137,6 +147,7 @@ expect Plan.new(64 << 10) == Plan {
   room: 48 << 10,
   chunk: 16 << 10,
   window: 32 << 10,
+  parcel: 64 << 10,
   max_piles: 16,
   pile_buffer: 1 << 10,
   cores: 1,

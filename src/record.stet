@@ -5,22 +5,33 @@ import io
 // Either way it ends with its newline. A stored record is at the start of a temporary file.
 pub type Record = held([u8]) | stored(file: read io.File, size: Size)
 
+// The most of a stored record that's read at a time.
+pub const max_piece = 64 * 1024
+
 // Passes the record's bytes to `f`, in one piece or several.
 pub inline fn Record.each_piece<E>(self, f: fn([u8]) fails E | io.Error) {
   match self {
     :held(bytes) => f(bytes)
-    :stored(file, size) => file.read_with(max_bytes: size, f: f)
+    :stored(_, size) => for at in 0..size by max_piece { f(@read(at, min(at + max_piece, size))) }
   }
 }
 
 // Returns a copy of some of the record's bytes.
 pub fn Record.read(self, start: Size, end: Size) -> List<u8> {
-  require start <= end
+  require start <= end <= start + max_piece
 
+  // The allocator keeps some memory for each size that it's asked for, so this asks for only one.
+  var piece = List<u8>()
+  piece.reserve_exact(max_piece)
   match self {
-    :held(bytes) => copy bytes[start..end]
-    :stored(file, _) => file.read_exact(start, end - start) else fail file.error(:changed)
+    :held(bytes) => piece.extend(bytes[start..end])
+    :stored(file, _) => {
+      piece.grow_to(end - start, 0)
+      if file.read_at(start, edit piece) < piece.size { fail file.error(:changed) }
+    }
   }
+
+  piece
 }
 
 // A file that has held no more than this is kept for the next long record.

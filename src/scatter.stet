@@ -77,7 +77,7 @@ pub fn into_piles(
   keys = settings.group_by.map(by => Keys { by, salt: field.new_salt(edit rng), piles: count })
   sorters = min(plan.cores, cores.count())
   blocks = min(sorters, 2)
-  block_bytes = max(plan.pile_buffer / blocks, 1)
+  block_bytes = plan.pile_block(blocks)
   with Input = shelf.new<Source>(tasks.Notify.new()),
       Turns = shelf.new<Tally>(tasks.Notify.new()),
       Buffers = piles.map(_ => LockedBuffer { buffer: PileBuffer.new(blocks, block_bytes) }) {
