@@ -3,7 +3,7 @@
 ## Open questions about the spec
 1. **Does the budget cover the list of parts?** Today it doesn't. Each part takes about 100 bytes of
    the program's 6 MB, much of it in the library that writes the folder. So more than about 20,000
-   parts can go over a budget of less than 8M, by up to 2.5 MB for the 65,000 that a command line
+   parts can go over a budget of less than 8M, by up to 4.5 MB for the 65,000 that a command line
    holds. The room can't shrink for them without changing the order, and such a run isn't refused.
 
 ## Rules that must always hold
@@ -37,8 +37,8 @@
   input has been read.
 - An input is shuffled without piles if it takes well under half of the budget, and under 2 GB. Only
   an input that needs piles finds out that `--temp-dir` is wrong.
-- Each level of scattering keeps up to 128 files open. If the system's hard limit is too low for
-  that, the run fails and says so.
+- Each level of scattering keeps up to 128 files open, and busy groups and long records take up to
+  about 50 more. If the system's hard limit is too low for that, the run fails and says so.
 - A seed has 64 bits, so seeds can't reach every order of more than 20 records, and the order is no
   secret from someone who studies the output.
 - SIGINT, SIGTERM and SIGHUP remove an unfinished output. After SIGKILL it stays under a hidden name,

@@ -32,29 +32,41 @@ seq 5 | out/fairshuffle --seed 1
 
 It exits with 2 for a wrong command line, and with 1 for any other failure.
 
-On four cores with the default budget, 2 GB in 40 million records took 6 s from file to file, or 8 s
-in groups, and at most 230 MB of memory.
+On four cores with the default budget, these files of 2 GB went from disk to disk, with the input in
+the system's cache and the output synced. The disk alone needs over a second for that.
+
+| Input | Time | Peak memory |
+|-|-|-|
+| 40 million events | 1.9 s | 58 MB |
+| The same, grouped by 2 million users, into three parts | 2.4 s | 77 MB |
+| 1 million JSON lines | 1.8 s | 58 MB |
 
 ## How sure it is
 **Proved:**
 - Given the sizes and the number of records, each part is planned to end where its size says, the
   plan covers every record once, and it's refused exactly when the sizes don't add up. Reading the
   sizes, and cutting the output by that plan, are only tested.
-- The shares that the budget is divided into add up to no more than it. The workspace, where
-  records are read, scattered and shuffled, is within its share after the input is read and after
-  each part is written, and shuffling a batch in it allocates nothing. What long keys, the threads
-  and the libraries take beside it, and so the peak resident memory, is only measured.
+- The shares that the budget is divided into add up to no more than it, except that a budget under
+  1M may borrow 256K of the program's 6 MB. Shuffling a batch grows its space no further than a
+  bound that comes from its size. That bound is within the first loader's share for any batch that
+  isn't to be scattered again, and within another loader's share whenever that one is chosen. The
+  loops that index, shuffle and gather a batch's records allocate nothing. That a scatter keeps to
+  its share, what long keys, the output's buffers, the threads and the libraries take, and so the
+  peak resident memory, are only measured.
 
-Every random choice is made by the `random` library's `below`. It rejects the draws that would
-favor a remainder, and the library proves that the rest are split evenly. That shuffling in memory
-gives the same order as the library's `shuffle` is only tested.
+Random choices are made by the `random` library's `below`. It rejects the draws that would favor a
+remainder, and the library proves that the rest are split evenly. Most keys get their piles from a
+vector version of the hash and of that choice, which leaves any draw that might be rejected to the
+library. That it agrees with the library is only tested, and so is that shuffling in memory gives
+the same order as the library's `shuffle`.
 
 **Tested:**
 - The output has exactly the input's records, and groups are whole and in order. Generated inputs
   are compared with a plain model under tiny budgets, and 30 million records go through the built
   program.
-- A seed's order is the same from a file or a pipe, and on one core or several. Some orders are
-  pinned, so that a later version can't change them unnoticed.
+- A seed's order is the same from a file or a pipe, and on one core or several, however their steps
+  fall among one another. Some orders are pinned, so that a later version can't change them
+  unnoticed.
 - The 24 orders of four records, or four unequal groups, come up equally often, in memory and in
   piles of piles.
 - Peak memory is within the budget, even if a group, a record or a key is larger than it, and for
@@ -63,5 +75,5 @@ gives the same order as the library's `shuffle` is only tested.
 - A kill, a power cut or a failing disk leaves the old output or the whole new one, and SIGTERM
   leaves no temporary files.
 
-**Checked at run time:** the indexes and sums that the compiler couldn't prove safe, and that the
-piles don't run out before every record is written.
+**Checked at run time:** the indexes and sums that the compiler couldn't prove safe, and that
+each pile that's loaded has the number of records that were put in it.

@@ -37,7 +37,7 @@ check("many records", short)
 check("records that only just fit", short[:70_000])
 check("the smallest budgets", short[:200_000], budget_mb=1)
 check("piles on several cores", [b"%d%s\n" % (n, b"x" * 7_000_000) for n in range(30)], budget_mb=64)
-check("a workspace that outgrows its reservation", [b"x" * 9999 + b"\n"] * 19_000, budget_mb=400)
+check("a space that outgrows its reservation", [b"x" * 9999 + b"\n"] * 19_000, budget_mb=400)
 check("empty records, whose index is larger than they are", [b"\n"] * 5_000_000)
 check("records larger than the budget", [b"a" * 40_000_000 + b"\n", *short[:999], b"b" * 40_000_000 + b"\n"])
 
