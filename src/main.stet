@@ -62,7 +62,7 @@ Memory is FromText {
 fn Options.settings(self) -> Settings {
   separator = (@separator else "\t")[0]
   Settings {
-    plan: Plan.new(@memory.bytes),
+    plan: Plan.new(@memory.bytes).for_parts(@parts?.count() else 1),
     group_by: @group_by.map(number => Field { number, separator }),
     temp_folder: @temp_dir?.path() else io.temp_folder(),
   }

@@ -81,7 +81,10 @@ pub fn Parts.ends(self, total: Size) -> List<Size> {
   // No record is left without a part, and none is in two.
   claim if succeeds { (result.last() else 0) == total and result.is_sorted() }
 
-  var ends = List<i128>(), records: i128 = 0, fractions: i128 = 0
+  asked = @asked_of(total)
+  if asked > total or (asked < total and not @has_rest) { fail WrongTotal { asked, total } }
+
+  var ends = List<Size>(), records: i128 = 0, fractions: i128 = 0
   ends.reserve_exact(@shares.size + 1)
   for at, share in @shares {
     invariant records == @shares[..at].sum(done => done.records)
@@ -91,11 +94,26 @@ pub fn Parts.ends(self, total: Size) -> List<Size> {
 
     records += share.records
     fractions += share.fraction
-    ends.push(records + total * fractions / whole)
+    ends.push(Size(records + total * fractions / whole))
   }
 
-  asked = ends.last() else 0
-  if asked > total or (asked < total and not @has_rest) { fail WrongTotal { asked, total } }
   if @has_rest { ends.push(total) }
-  ends.map(end => Size(end))
+  ends
 }
+
+fn Parts.asked_of(self, total: Size) -> i128 {
+  claim result == asked_by(@shares, total)
+
+  var records: i128 = 0, fractions: i128 = 0
+  for at, share in @shares {
+    invariant records == @shares[..at].sum(done => done.records)
+    invariant fractions == @shares[..at].sum(done => done.fraction)
+
+    records += share.records
+    fractions += share.fraction
+  }
+
+  records + total * fractions / whole
+}
+
+pub fn Parts.count(self) -> Int { @shares.size + Int(@has_rest) }

@@ -72,6 +72,13 @@ pub fn Plan.new(budget: Budget) -> Plan {
   }
 }
 
+// Very many parts take much of the program's 6 MB, and a small budget makes up for that with the
+// smallest buffers. Those have no effect on the order.
+pub fn Plan.for_parts(self, parts: Int) -> Plan {
+  if parts <= 10_000 or @cores > 1 { return self }
+  Plan { ..self, chunk: min_chunk, window: 2 * min_chunk, pile_buffer: min_pile_buffer }
+}
+
 // One core is the writer's, and it loads too if there aren't two others.
 pub fn Plan.loaders(self) -> Int { (@cores - 1).clamp(1, max_loaders) }
 

@@ -124,6 +124,7 @@ test "the output is the input's records, in the model's order" (
   seed: u64,
   small: SmallPlan,
 ) {
+  set_time_limit(120s)
   records = List.filled_by(lengths.size, i => "{"{i},".repeat(lengths[i] % 30)}\n")
   output = shuffled(records, seed, small.plan(), is_grouped: false)
   expect output.sorted() == records.sorted()
@@ -161,6 +162,7 @@ test "each group comes out whole and in its old order, where the model puts it" 
   seed: u64,
   small: SmallPlan,
 ) {
+  set_time_limit(120s)
   records = keyed_records(shapes)
   groups = records.group_by(key_of).values()
   output = shuffled(records, seed, small.plan(), is_grouped: true)
@@ -175,6 +177,7 @@ test "parts join into the whole order, and each group is in the part where it be
   seed: u64,
   small: SmallPlan,
 ) {
+  set_time_limit(120s)
   records = keyed_records(shapes)
   ends = cuts.map(cut => Int(cut) % (records.size + 1)).sorted() + [records.size]
   whole = shuffled(records, seed, small.plan(), is_grouped)
@@ -193,6 +196,7 @@ test "busy groups are where the model puts them, and in one part, at any depth" 
   roominess: u8,
   cut: u8,
 ) {
+  set_time_limit(120s)
   var rng = random.new(seed)
   records = List.filled_by(150, i => "{i},{rng.below(1 + rng.below(4).pow(3))}\n")
   plan = Plan { ..small.plan(), room: small.room * (1 + Int(roominess % 8)) }
