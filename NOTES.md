@@ -3,7 +3,7 @@
 ## Open questions about the spec
 1. **Does the budget cover the list of parts?** Today it doesn't. Each part takes about 100 bytes of
    the program's 6 MB, much of it in the library that writes the folder. So more than about 20,000
-   parts can go over a budget of less than 8M, by up to 4.5 MB for the 65,000 that a command line
+   parts can go over a budget of less than 8M, by about 3.5 MB for the 65,000 that a command line
    holds. The room can't shrink for them without changing the order, and such a run isn't refused.
 
 ## Rules that must always hold

@@ -34,6 +34,7 @@ It exits with 2 for a wrong command line, and with 1 for any other failure.
 
 On four cores with the default budget, these files of 2 GB went from disk to disk, with the input in
 the system's cache and the output synced. The disk alone needs over a second for that.
+When the machine was busy, they took up to half as long again.
 
 | Input | Time | Peak memory |
 |-|-|-|

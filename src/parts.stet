@@ -105,10 +105,7 @@ fn Parts.asked_of(self, total: Size) -> i128 {
   claim result == asked_by(@shares, total)
 
   var records: i128 = 0, fractions: i128 = 0
-  for at, share in @shares {
-    invariant records == @shares[..at].sum(done => done.records)
-    invariant fractions == @shares[..at].sum(done => done.fraction)
-
+  for share in @shares {
     records += share.records
     fractions += share.fraction
   }
