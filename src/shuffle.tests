@@ -170,6 +170,17 @@ test "each group comes out whole and in its old order, where the model puts it" 
   expect output == model(groups, seed, small.plan(), true, 0)
 }
 
+// Puts each group in the part where it begins.
+fn divided(whole: [Text], ends: [Int], is_grouped: Bool) -> List<List<Text>> {
+  var parts = List.filled(ends.size, List<Text>()), position = 0
+  for group in whole.chunks_by(record => if is_grouped { key_of(record) } else { record }) {
+    parts[ends.count(end => end <= position)].extend(group)
+    position += group.size
+  }
+
+  parts
+}
+
 test "parts join into the whole order, and each group is in the part where it begins" (
   shapes: Shapes,
   cuts: List<u8>,
@@ -181,13 +192,7 @@ test "parts join into the whole order, and each group is in the part where it be
   records = keyed_records(shapes)
   ends = cuts.map(cut => Int(cut) % (records.size + 1)).sorted() + [records.size]
   whole = shuffled(records, seed, small.plan(), is_grouped)
-  var expected = List.filled(ends.size, List<Text>()), position = 0
-  for group in whole.chunks_by(record => if is_grouped { key_of(record) } else { record }) {
-    expected[ends.count(end => end <= position)].extend(group)
-    position += group.size
-  }
-
-  expect parts_of(records, seed, small.plan(), is_grouped, ends) == expected
+  expect parts_of(records, seed, small.plan(), is_grouped, ends) == divided(whole, ends, is_grouped)
 }
 
 test "busy groups are where the model puts them, and in one part, at any depth" (
@@ -209,6 +214,49 @@ test "busy groups are where the model puts them, and in one part, at any depth" 
   }
 
   expect parts[0].size == first_size
+}
+
+// Plans for thousands of records. A chunk or a batch then has many strides of keys and many blocks,
+// a table of groups fills up, and loaders take turns.
+type Scale = Int where 0 <= it <= 5
+
+data MediumPlan { room: Scale, chunk: Scale, parcel: Scale, piles: Scale, cores: Cores }
+
+fn MediumPlan.plan(self) -> Plan {
+  Plan {
+    room: 15_000 << @room,
+    chunk: 1000 << @chunk,
+    window: 200,
+    parcel: 300 << @parcel,
+    max_piles: min(3 << @piles, 128),
+    pile_buffer: 1024,
+    cores: @cores,
+  }
+}
+
+// The lower keys are much busier, and a few keys and records are long.
+fn skewed_records(count: Size, keys: Int, edit rng: random.Rng) -> List<Text> {
+  List.filled_by(count, i => {
+    key = rng.below(keys).pow(3) / keys.pow(2)
+    padding = "x".repeat(rng.below(if rng.below(50) == 0 { 600 } else { 8 }))
+    "{i}{padding},{"k".repeat(key * 13 % 70 * (key % 2))}{key}{["\n", "\r\n", ",z\n"][i % 3]}"
+  })
+}
+
+test "thousands of records come out in the model's order, and in the right parts" (
+  seed: u64,
+  medium: MediumPlan,
+  variety: Scale,
+  is_grouped: Bool,
+) {
+  set_time_limit(120s)
+  var rng = random.new(seed)
+  records = skewed_records(500 + rng.below(4500), 6.pow(variety + 1), edit rng)
+  ends = List.filled_by(4, _ => rng.below(records.size + 1)).sorted() + [records.size]
+  groups = records.group_by(record => if is_grouped { key_of(record) } else { record }).values()
+  whole = model(groups, seed, medium.plan(), is_grouped, 0)
+  expect parts_of(records, seed, medium.plan(), is_grouped, ends)
+    == divided(whole, ends, is_grouped)
 }
 
 test "the order doesn't depend on how the cores' steps fall among one another" {
