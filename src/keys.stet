@@ -1,5 +1,6 @@
 // Chooses the pile for a key. There may be too many keys to remember their piles, so each key's
 // hash seeds its own choice.
+import masks
 import random
 import ./field { Field, Place }
 import ./plan { PileCount }
@@ -13,8 +14,13 @@ pub data Keys { by: Field, salt: [u8; 16], piles: PileCount }
 pub fn Keys.pile_of(self, record: Record) -> u8? { @pile_of_key(record, try @by.find_in(record)) }
 
 pub fn Keys.pile_of_key(self, record: Record, key: Place) -> u8 {
-  var rng = random.new(field.hash(record, key, @salt))
-  u8(rng.below(@piles))
+  pile_for(field.hash(record, key, @salt), @piles)
+}
+
+// The library's choice rejects the draws that would favor some piles.
+fn pile_for(hash: u64, count: PileCount) -> u8 {
+  var rng = random.new(hash)
+  u8(rng.below(count))
 }
 
 // Keys are hashed this many at a time, in vectors of `lanes`.
@@ -29,9 +35,8 @@ const max_short_key = 63
 // position of the first that lacks the field, if any does.
 pub simd fn Keys.choose_piles(self, bytes: [u8], starts: [u8], edit piles: [u8]) -> Size? {
   var places = [u32(0); stride], sizes: Row = [0; stride], hashes: Row = [0; stride]
-  var draws: Row = [0; stride], words = [[u64(0); stride]; max_short_key / 8 + 1]
+  var words = [[u64(0); stride]; max_short_key / 8 + 1]
   by = @by
-  count = u64(@piles)
   for first in 0..piles.size by stride {
     size = min(piles.size - first, stride)
     var longest: Size = 0, unusual: u64 = 0
@@ -53,22 +58,37 @@ pub simd fn Keys.choose_piles(self, bytes: [u8], starts: [u8], edit piles: [u8])
       hash_all(words[..longest / 8 + 1], sizes, @salt, edit hashes)
     }
 
-    for k in 0..stride {
-      var rng = random.new(hashes[k])
-      draws[k] = rng.next()
-    }
-
-    // `below` scales its first draw in this way, and rejects it only if the remainder is small.
-    for k in 0..size {
-      piles[first + k] = if (unusual >> k) & 1 == 0 and draws[k] *% count >= count {
-        u8(draws[k].mul_high(count))
-      } else {
-        @pile_of(:held(tables.record(starts, first + k).of(bytes))) else return first + k
-      }
+    choose_by_hashes(hashes, @piles, edit piles[first..first + size])
+    while unusual != 0 {
+      at = first + masks.first_set_bit(unusual)
+      piles[at] = @pile_of(:held(tables.record(starts, at).of(bytes))) else return at
+      unusual = masks.clear_first_set_bit(unusual)
     }
   }
 
   none
+}
+
+simd fn choose_by_hashes(hashes: Row, count: PileCount, edit piles: [u8]) {
+  require piles.size <= stride
+
+  // Each pile is the library's choice, even where that rejects a draw.
+  claim every k in 0..piles.size { piles[k] == pile_for(hashes[k], count) }
+
+  var draws: Row = [0; stride]
+  for k in 0..stride {
+    var rng = random.new(hashes[k])
+    draws[k] = rng.next()
+  }
+
+  // `below` scales its first draw in this way, and rejects it only if the remainder is small.
+  for k in 0..piles.size {
+    piles[k] = if draws[k] *% u64(count) >= u64(count) {
+      u8(draws[k].mul_high(u64(count)))
+    } else {
+      pile_for(hashes[k], count)
+    }
+  }
 }
 
 // Does what `siphash.siphash13(salt, 0, key)` does, for many keys side by side. `words[at][k]` has

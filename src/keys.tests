@@ -31,3 +31,17 @@ test "so do keys of every length, over several strides" {
   longest = each(7, 8, 16, 80)
   check(List.filled_by(300, at => at % (longest + 1)), 1, 128)
 }
+
+// About one hash in 2^57 has a draw that's rejected, so no generated key ever does. This one's
+// first draw is 0, since it makes the generator's second word 0.
+const hash_that_draws_0 = u64(0) -% (u64(0x9e37_79b9_7f4a_7c15) *% 2)
+
+test "a draw that would favor a pile is rejected" {
+  var rng = random.new(hash_that_draws_0), piles = [u8(255); stride]
+  expect rng.next() == 0
+
+  count = each(3, 24, 100, 127)
+  choose_by_hashes([hash_that_draws_0; stride], count, edit piles)
+  from_second_draw = rng.below(count)
+  expect from_second_draw != 0 and piles.all(pile => pile == from_second_draw)
+}
