@@ -1,9 +1,8 @@
 // Shuffles records that fit in memory. They stay where they were read, and only a table of their
 // starts is shuffled. Each is then copied once, as it's written.
 import masks
-import random
 import ./field { Field }
-import ./groups { Groups }
+import ./index { Index }
 import ./lines { block_size }
 import ./tables { word, word_size }
 
@@ -24,7 +23,7 @@ pub fn cost(bytes: Size, records: Size, group_by: Field?) -> Int {
 
 // The most memory that a batch takes: its records and their index.
 pub fn max_space(bytes: Size, records: Size, group_by: Field?) -> Int {
-  bytes + word_size * (records + 1) + if group_by is none { 0 } else { groups.max_space(records) }
+  bytes + index.max_space(records, group_by)
 }
 
 // `space` has `size` bytes of whole records, and then their index.
@@ -53,40 +52,23 @@ pub fn Batch.new<E>(
     result.space.size <= max(old space.size, max_space(size, records, group_by))
   }
 
-  starts_end = size + word_size * (records + 1)
-  space.grow_to(starts_end + if group_by is none { 0 } else { groups.min_space(records) }, 0)
-  tables.set_word(edit space[size..], 0, 0)
-
   // Nobody knows it in advance, so it's hard to choose keys that are slow to tell apart.
   salt: u64 = if group_by is none { 0 } else { Random.bytes(8).load_le64(0) }
-  var found: Size = 0, known = Groups.new(records)
+  space.grow_to(size + index.min_space(records, group_by), 0)
+  var known = Index.new(records, group_by, salt, edit space[size..])
   for at in 0..size by read_step {
+    invariant known.describes(space[..at], space[size..])
+
     end = min(at + read_step, size)
     read(at, edit space[at..end])
-    found = space[..starts_end].edit_split(size, (bytes, starts) => {
-      lines.find_ends(bytes[..end], at, edit starts[word_size..], found)
-    })
+    while not space.edit_split(size, (bytes, rest) => known.extend(bytes[..end], edit rest)) {
+      invariant known.describes(space[..end], space[size..])
 
-    by = group_by else continue
-    while not space.edit_split(starts_end, (indexed, scratch) => {
-      known.number(indexed[..size], indexed[size..], found, by, salt, edit scratch)
-    }) {
-      space.grow_to(starts_end + groups.max_space(records), 0)
+      space.grow_to(max_space(size, records, group_by), 0)
     }
   }
 
-  // The table may hold an earlier batch's starts, and none of those can be left.
-  if found != records { panic("a batch has the records that were counted") }
-
-  var rng = random.new(seed), order = size
-  if group_by is none {
-    tables.shuffle_words(edit space[size..size + word_size * records], edit rng)
-  } else {
-    order = starts_end + space.edit_split(starts_end, (indexed, scratch) => {
-      known.shuffle(indexed[size..], edit rng, edit scratch)
-    })
-  }
-
+  order = size + space.edit_split(size, (bytes, rest) => known.shuffle(bytes, seed, edit rest))
   Batch { space, size, group_by, order, records }
 }
 

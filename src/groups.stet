@@ -42,7 +42,6 @@ pub simd fn Groups.number(
   salt: u64,
   edit scratch: [u8],
 ) -> Bool {
-  // The allocator keeps some of what's freed, and no budget could allow for that.
   claim never allocates
 
   var entries = [Entry { low: 0, high: 0 }; stride], homes = [0; stride]

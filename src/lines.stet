@@ -1,6 +1,8 @@
 // Finds the records among some bytes. A record is a line, with its newline.
+part proofs/lines
+
 import masks
-import ./tables { set_word, word_size }
+import ./tables { set_word, word_size, words }
 
 // How many bytes are tested or copied at once.
 pub const block_size = 64
@@ -18,32 +20,78 @@ pub inline fn Span.from_bits(bits: u64) -> Span {
   Span { start: u32.wrap(bits), end: u32(bits >> 32) }
 }
 
-// Adds the end of each record that ends after `from` to a table that has `known` words, and returns
-// how many it then has. Later words may be overwritten.
-pub simd fn find_ends(bytes: [u8], from: Size, edit ends: [u8], known: Size) -> Size {
+pub spec fn is_record(bytes: [u8], start: Int, end: Int) -> Bool {
+  0 <= start < end <= bytes.size
+    and bytes[end - 1] == '\n'
+    and every at in start..end - 1 { bytes[at] != '\n' }
+}
+
+// 0, and then where each whole record ends, which is where the next starts.
+pub spec fn bounds(bytes: [u8]) -> [Int] {
+  claim result.size >= 1 and result[0] == 0
+  claim every bound in result { 0 <= bound <= bytes.size }
+
+  last = bytes.last() else return [0]
+  bounds(bytes[..bytes.size - 1]) + if last == '\n' { [bytes.size] } else { [] }
+}
+
+pub spec fn starts_of(bytes: [u8]) -> [Int] { bounds(bytes)[..bounds(bytes).size - 1] }
+
+// Adds the end of each record that ends after `from` to a table of starts, which has the `known`
+// records before those. Returns how many it then has. Later words may be overwritten.
+pub simd fn find_ends(bytes: [u8], from: Size, edit starts: [u8], known: Size) -> Size {
   require bytes.size + block_size < 1 << 32
+  proved require from <= bytes.size, lists_bounds(words(starts), known, bytes[..from])
+  claim lists_bounds(words(starts), result, bytes)
   claim never allocates
 
   var count = known
   for block in from..bytes.size by block_size {
+    invariant lists_bounds(words(starts), count, bytes[..block])
+
     var newlines = newlines_at(bytes, block)
-    if word_size * (count + 2) <= ends.size {
+    spec var done = block
+    if word_size * (count + 3) <= starts.size {
       // Few blocks have more than two, and it's quicker to write two than to ask.
-      second = newlines & (newlines -% 1)
-      set_word(edit ends, count, u32(block + newlines.trailing_zeros() + 1))
-      set_word(edit ends, count + 1, u32(block + second.trailing_zeros() + 1))
+      second = masks.clear_first_set_bit(newlines)
+      proof next_newline(newlines, bytes, block, done)
+      spec done = past_first(newlines, block, done)
+      proof next_newline(second, bytes, block, done)
+      spec done = past_first(second, block, done)
+      set_word(edit starts, count + 1, u32(block + masks.first_set_bit(newlines) + 1))
+      set_word(edit starts, count + 2, u32(block + masks.first_set_bit(second) + 1))
       count += Int(newlines != 0) + Int(second != 0)
-      newlines = second & (second -% 1)
+      newlines = masks.clear_first_set_bit(second)
     }
 
     while newlines != 0 {
-      set_word(edit ends, count, u32(block + masks.first_set_bit(newlines) + 1))
+      invariant block <= done <= min(block + block_size, bytes.size)
+      invariant marks_newlines(newlines, bytes, block, done)
+      invariant lists_bounds(words(starts), count, bytes[..done])
+
+      proof next_newline(newlines, bytes, block, done)
+      spec done = past_first(newlines, block, done)
       count += 1
+      set_word(edit starts, count, u32(block + masks.first_set_bit(newlines) + 1))
       newlines = masks.clear_first_set_bit(newlines)
     }
+
+    proof next_newline(0, bytes, block, done)
   }
 
   count
+}
+
+// The table begins with the bounds of all `count` whole records.
+pub spec fn lists_bounds(table: [Int], count: Int, bytes: [u8]) -> Bool {
+  0 <= count < table.size and table[..count + 1] == bounds(bytes)
+}
+
+// The mask has a bit for each newline in the block at `block`, leaving out those before `from`.
+pub spec fn marks_newlines(mask: u64, bytes: [u8], block: Int, from: Int) -> Bool {
+  block >= 0 and every k in 0..64 {
+    has_bit(mask, k) == (from <= block + k < bytes.size and bytes[block + k] == '\n')
+  }
 }
 
 // Copies the block at `from`, or as much as there is of it, and returns a bit for each newline.
@@ -80,10 +128,14 @@ pub simd fn count(bytes: [u8]) -> Size { bytes.count(byte => byte == '\n') }
 
 // Returns a bit for each newline among the 64 bytes from `at`, or as many as there are.
 inline fn newlines_at(bytes: [u8], at: Size) -> u64 {
+  claim marks_newlines(result, bytes, at, at)
+
   if at + 64 <= bytes.size { return masks.bitmask_x64(k => bytes[at + k] == '\n') }
 
   var newlines: u64 = 0
   for k, byte in bytes[at..] {
+    invariant every j in 0..64 { has_bit(newlines, j) == (j < k and bytes[at + j] == '\n') }
+
     if byte == '\n' { newlines |= u64(1) << k }
   }
 

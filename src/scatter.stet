@@ -223,7 +223,8 @@ fn Sorter.new(chunk: Size, piles: PileCount) -> Sorter {
 fn Sorter.size_of(self, pile: Int) -> Size { u32.wrap(@totals[pile]) }
 
 fn Sorter.find_records(edit self, bytes: [u8]) {
-  @count = lines.find_ends(bytes, 0, edit @starts[word_size..], 0)
+  tables.set_word(edit @starts, 0, 0)
+  @count = lines.find_ends(bytes, 0, edit @starts, 0)
   @totals[..@piles].fill(0)
 }
 

@@ -1,0 +1,94 @@
+// Finds a batch's records and groups as its bytes arrive, and then shuffles a table of their
+// starts. It works in a `space` that's only lent to it, which begins with the table of starts.
+import random
+import ./field { Field }
+import ./groups { Groups }
+import ./lines { lists_bounds, starts_of }
+import ./tables { word, word_size, words }
+
+// The space that it needs at first.
+pub fn min_space(records: Size, group_by: Field?) -> Int {
+  word_size * (records + 1) + if group_by is none { 0 } else { groups.min_space(records) }
+}
+
+// The space that's enough for any records.
+pub fn max_space(records: Size, group_by: Field?) -> Int {
+  word_size * (records + 1) + if group_by is none { 0 } else { groups.max_space(records) }
+}
+
+// It has `found` records in the first `scanned` bytes, of the `records` that there will be.
+pub type Index {
+  pub readonly records: Size,
+  pub readonly group_by: Field?,
+  salt: u64,
+  groups: Groups,
+  scanned: Size = 0,
+  found: Size = 0,
+}
+
+// This and `space` say where the records are in `bytes`.
+pub spec fn Index.describes(self, bytes: [u8], space: [u8]) -> Bool {
+  starts_size = word_size * (@records + 1)
+  @scanned <= bytes.size
+    and starts_size <= space.size
+    and lists_bounds(words(space[..starts_size]), @found, bytes[..@scanned])
+}
+
+// `salt` only decides where keys fall in a hash table.
+pub fn Index.new(records: Size, group_by: Field?, salt: u64, edit space: [u8]) -> Index {
+  require space.size >= min_space(records, group_by)
+  claim result.describes([], space) and result.records == records and result.group_by == group_by
+  claim never allocates
+
+  tables.set_word(edit space, 0, 0)
+  Index { records, group_by, salt, groups: Groups.new(records) }
+}
+
+// Goes on to the end of `bytes`, or returns false if that takes `max_space`.
+pub fn Index.extend(edit self, bytes: [u8], edit space: [u8]) -> Bool {
+  proved require @describes(bytes, space)
+  claim if succeeds { @describes(bytes, space) }
+  claim @records == old @records and @group_by == old @group_by
+
+  // The allocator keeps some of what's freed, and no budget could allow for that.
+  claim never allocates
+
+  space.edit_split(word_size * (@records + 1), (starts, scratch) => {
+    @found = lines.find_ends(bytes, @scanned, edit starts, @found)
+    @scanned = bytes.size
+    by = @group_by else return true
+    @groups.number(bytes, starts, @found, by, @salt, edit scratch)
+  })
+}
+
+// Makes a table of the records' starts in a random order, and returns where that is in `space`.
+pub fn Index.shuffle(self, bytes: [u8], seed: u64, edit space: [u8]) -> Size {
+  proved require @describes(bytes, space)
+  claim if @group_by is none {
+    result + word_size * @records <= space.size
+      and is_permutation(words(space[result..result + word_size * @records]), starts_of(bytes))
+  }
+
+  claim never allocates
+
+  // The table may hold an earlier batch's starts, and none of those can be left.
+  if @found != @records or word(space, @found) != bytes.size {
+    panic("a batch is the records that were counted")
+  }
+
+  starts_size = word_size * (@records + 1)
+  prove words(space[..starts_size]) == lines.bounds(bytes[..@scanned])
+  prove @scanned == bytes.size
+
+  var rng = random.new(seed)
+  if @group_by is none {
+    prove words(space[..word_size * @records]) == starts_of(bytes)
+    tables.shuffle_words(edit space[..word_size * @records], edit rng)
+    return 0
+  }
+
+  starts_size + space.edit_split(
+    starts_size,
+    (starts, scratch) => @groups.shuffle(starts, edit rng, edit scratch),
+  )
+}

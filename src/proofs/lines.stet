@@ -1,0 +1,29 @@
+part of lines
+
+proof fn no_bounds_between(bytes: [u8], from: Int, to: Int) {
+  require 0 <= from <= to <= bytes.size, every at in from..to { bytes[at] != '\n' }
+  decreases to - from
+  claim bounds(bytes[..to]) == bounds(bytes[..from])
+
+  if from < to { no_bounds_between(bytes, from, to - 1) }
+}
+
+// Where a search that had got to `done` is, once it has passed the mask's first newline.
+spec fn past_first(mask: u64, block: Int, done: Int) -> Int {
+  if mask == 0 { done } else { block + masks.first_set_bit(mask) + 1 }
+}
+
+proof fn next_newline(mask: u64, bytes: [u8], block: Int, done: Int) {
+  require marks_newlines(mask, bytes, block, done), block <= done <= min(block + 64, bytes.size)
+
+  next = past_first(mask, block, done)
+  block_end = min(block + 64, bytes.size)
+  claim done <= next <= block_end
+  claim marks_newlines(masks.clear_first_set_bit(mask), bytes, block, next)
+  claim if mask != 0 { bounds(bytes[..next]) == bounds(bytes[..done]) + [next] }
+  claim if mask == 0 { bounds(bytes[..block_end]) == bounds(bytes[..done]) }
+
+  stop = if mask == 0 { block_end } else { next - 1 }
+  prove every at in done..stop { not has_bit(mask, at - block) and bytes[at] != '\n' }
+  no_bounds_between(bytes, done, stop)
+}
