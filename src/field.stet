@@ -1,4 +1,6 @@
 // The field that says which group a record is in. Its bytes are the record's key.
+part proofs/field
+
 import io
 import masks
 import random
@@ -22,31 +24,104 @@ pub data Place { start: Size, end: Size } where start <= end
 // A stored key is read this much at a time. The order depends on it, through `hash`.
 const block_size = 64 * 1024
 
+// A record's key, which is none if it has too few fields.
+pub spec fn Field.key_in(self, record: [u8]) -> [u8]? {
+  opaque
+  line = without_ending(record)
+  start = @start_in(line, @number)
+  if start > line.size { none } else { line[start..@end_in(line, start)] }
+}
+
+// That's the field that splitting the line would give.
+pub proof fn keys_are_fields(by: Field, record: [u8]) {
+  claim by.key_in(record) == without_ending(record).parts(by.separator).get(by.number - 1)
+
+  later_parts(by, without_ending(record), by.number)
+  unfold by.key_in(record)
+}
+
+spec fn without_ending(record: [u8]) -> [u8] {
+  has_cr = record.size >= 2 and record[record.size - 2] == '\r'
+  record[..max(record.size - 1 - Int(has_cr), 0)]
+}
+
+// Where the field with this number starts, which is past the line's end if there's none.
+spec fn Field.start_in(self, line: [u8], number: Int) -> Int {
+  claim result >= 0
+
+  if number <= 1 { 0 } else { @end_in(line, @start_in(line, number - 1)) + 1 }
+}
+
+spec fn Field.end_in(self, line: [u8], start: Int) -> Int {
+  claim result >= start
+
+  if 0 <= start <= line.size { start + line[start..].find_or_end(@separator) } else { start }
+}
+
 // Returns none if the record has too few fields.
 pub inline fn Field.find(self, record: [u8]) -> Place? {
-  @locate(
-    record.size,
-    at => record[at],
-    (from, to) => from + record[from..to].find_or_end(@separator),
-  )
+  claim (result is none) == (@key_in(record) is none)
+  claim if result is some(key) {
+    key.end <= record.size and @key_in(record) == record[key.start..key.end]
+  }
+
+  end = line_end(record.size, at => record[at])
+  spec line = without_ending(record)
+  proof unfold @key_in(record)
+
+  var start: Size = 0
+  for _field in 1..@number {
+    invariant start == @start_in(line, _field) and start <= end
+
+    separator = start + record[start..end].find_or_end(@separator)
+    proof starts_rise(self, line, _field + 1, @number)
+    if separator == end { return none }
+    start = separator + 1
+  }
+
+  Place { start, end: start + record[start..end].find_or_end(@separator) }
+}
+
+// The CR of a CR LF isn't part of the last field, or that would differ from the same field in a
+// longer record, or in a last record that had no line ending.
+inline fn line_end<E>(size: Size, byte_at: fn(Size) -> u8 fails E) -> Size {
+  require size >= 1
+
+  if size >= 2 and byte_at(size - 2) == '\r' { size - 2 } else { size - 1 }
 }
 
 // Does what `find` does, for one of many records. It tests a block at once, even past the record's
 // end, and most keys end within that.
 pub inline fn Field.find_among(self, bytes: [u8], record: Span) -> Span? {
+  require record.end <= bytes.size
+  claim record.start <= record.end
+  claim (result is none) == (@key_in(bytes[record.start..record.end]) is none)
+  claim if result is some(key) {
+    key.start <= key.end <= record.end
+      and @key_in(bytes[record.start..record.end]) == bytes[key.start..key.end]
+  }
+
   start = Size(record.start)
   size = record.size()
+  spec line = without_ending(bytes[record.start..record.end])
   if start + lines.block_size <= bytes.size and size >= 2 and @number <= lines.block_size {
     block = bytes[start..start + lines.block_size]
     var ends = masks.bitmask_x64(k => block[k] == @separator), key_start = 0
     last = size - 1 - Int(bytes[start + size - 2] == '\r')
     if last < lines.block_size { ends = (ends & ((u64(1) << last) - 1)) | (u64(1) << last) }
-    for _ in 1..@number {
-      key_start = ends.trailing_zeros() + 1
-      ends &= ends -% 1
+    prove last == line.size and marks_ends(ends, self, line, 0)
+    for _field in 1..@number {
+      invariant ends == 0 or key_start == @start_in(line, _field)
+      invariant ends == 0 or marks_ends(ends, self, line, key_start)
+
+      proof if ends != 0 { next_end(ends, self, line, key_start) }
+      key_start = masks.first_set_bit(ends) + 1
+      ends = masks.clear_first_set_bit(ends)
     }
 
     if ends != 0 {
+      proof next_end(ends, self, line, key_start)
+      proof unfold @key_in(bytes[record.start..record.end])
       return Span { start: u32(start + key_start), end: u32(start + masks.first_set_bit(ends)) }
     }
   }
@@ -83,40 +158,29 @@ fn padded(key: [u8]) -> (u64, u64) {
 pub inline fn Field.find_in(self, record: Record) -> Place? {
   match record {
     :held(bytes) => @find(bytes)
-    :stored(_, size) => @locate(
-      size,
-      at => record.read(at, at + 1)[0],
-      (from, to) => {
-        for at in from..to by block_size {
-          if record.read(at, min(at + block_size, to)).find(@separator) is some(i) { return at + i }
-        }
-
-        to
-      },
-    )
+    :stored(_, size) => @find_stored(record, size)
   }
 }
 
-// `next_separator(from, to)` returns the position of the first in that range, or else `to`.
-inline fn Field.locate<E>(
-  self,
-  size: Size,
-  byte_at: fn(Size) -> u8 fails E,
-  next_separator: fn(Size, Size) -> Size fails E,
-) -> Place? {
-  require size >= 1
-
-  // The CR of a CR LF isn't part of the last field, or that would differ from the same field in a
-  // longer record, or in a last record that had no line ending.
-  end = if size >= 2 and byte_at(size - 2) == '\r' { size - 2 } else { size - 1 }
+fn Field.find_stored(self, record: Record, size: Size) -> Place? {
+  end = line_end(size, at => record.read(at, at + 1)[0])
   var start: Size = 0
   for _ in 1..@number {
-    separator = next_separator(start, end)
+    separator = @next_separator(record, start, end)
     if separator == end { return none }
     start = separator + 1
   }
 
-  Place { start, end: next_separator(start, end) }
+  Place { start, end: @next_separator(record, start, end) }
+}
+
+// Returns the position of the first in this range, or else `to`.
+fn Field.next_separator(self, record: Record, from: Size, to: Size) -> Size {
+  for at in from..to by block_size {
+    if record.read(at, min(at + block_size, to)).find(@separator) is some(i) { return at + i }
+  }
+
+  to
 }
 
 pub fn new_salt(edit rng: random.Rng) -> [u8; 16] {

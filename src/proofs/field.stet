@@ -1,0 +1,38 @@
+part of field
+
+proof fn later_parts(by: Field, line: [u8], number: Int) {
+  require number >= 1
+  decreases number
+
+  start = by.start_in(line, number)
+  parts = line.parts(by.separator)
+  claim (start <= line.size) == (number <= parts.size)
+  claim if start <= line.size { line[start..].parts(by.separator) == parts[number - 1..] }
+
+  if number > 1 { later_parts(by, line, number - 1) }
+}
+
+proof fn starts_rise(by: Field, line: [u8], earlier: Int, later: Int) {
+  require earlier <= later
+  decreases later - earlier
+  claim by.start_in(line, earlier) <= by.start_in(line, later)
+
+  if earlier < later { starts_rise(by, line, earlier, later - 1) }
+}
+
+// The mask has a bit for each place in the line's first block, from `from`, where a field ends.
+spec fn marks_ends(mask: u64, by: Field, line: [u8], from: Int) -> Bool {
+  from >= 0 and every k in 0..64 {
+    has_bit(mask, k) == (from <= k <= line.size and (k == line.size or line[k] == by.separator))
+  }
+}
+
+proof fn next_end(mask: u64, by: Field, line: [u8], from: Int) {
+  require mask != 0, marks_ends(mask, by, line, from)
+
+  end = masks.first_set_bit(mask)
+  claim from <= end <= line.size and by.end_in(line, from) == end
+  claim marks_ends(masks.clear_first_set_bit(mask), by, line, end + 1)
+
+  prove every k in from..end { not has_bit(mask, k) and line[k] != by.separator }
+}
