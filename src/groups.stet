@@ -1,10 +1,12 @@
 // Finds the groups among records that are in memory, and shuffles whole groups. Apart from `bytes`,
 // each `[u8]` here is a table, or room for some. `starts` says where each record starts, and then
 // where the last one ends.
+part proofs/arranging
+
 import random
 import ./field { Field, MissingField }
 import ./lines { Span }
-import ./tables { set_word, word, word_size }
+import ./tables { set_word, word, word_size, words }
 
 // Keys are looked up this many at a time, so that their waits for memory overlap.
 const stride = 64
@@ -144,6 +146,23 @@ inline fn Entry.home(self, salt: u64, slots: Size) -> Int {
 
 inline fn mix(a: u64, b: u64) -> u64 { (a *% b) ^ a.mul_high(b) }
 
+// The records that start at these places have each key's side by side, and in their old order.
+pub spec fn keeps_groups(bytes: [u8], order: [Int], by: Field) -> Bool {
+  every later in 0..order.size {
+    every earlier in 0..later {
+      if key_at(bytes, order[earlier], by) == key_at(bytes, order[later], by) {
+        order[earlier] < order[later]
+          and key_at(bytes, order[later - 1], by) == key_at(bytes, order[later], by)
+      }
+    }
+  }
+}
+
+pub spec fn key_at(bytes: [u8], start: Int, by: Field) -> [u8]? {
+  opaque
+  by.key_in(lines.record_at(bytes, start))
+}
+
 // Makes a table of the records' starts, with their groups in a random order, and each group's
 // records in their old order. Returns where that is in `scratch`.
 pub fn Groups.shuffle(self, starts: [u8], edit rng: random.Rng, edit scratch: [u8]) -> Size {
@@ -156,40 +175,109 @@ pub fn Groups.shuffle(self, starts: [u8], edit rng: random.Rng, edit scratch: [u
   table_size = word_size * @records
   scratch.edit_split(table_size, (slot_of, rest) => rest.edit_split(table_size, (order, spare) => {
     spare[..word_size * (@count + @slots)].edit_split(word_size * @count, (group_order, next) => {
-      measure(slot_of, edit group_order, edit next)
-      tables.shuffle_words(edit group_order, edit rng)
-      arrange(starts, slot_of, group_order, edit next, edit order)
+      _ = shuffle_by_slot(starts, slot_of, edit rng, edit group_order, edit next, edit order)
     })
   }))
 
   table_size
 }
 
-// Counts each slot's records, and lists the slots in the order that they first appear.
-fn measure(slot_of: [u8], edit group_order: [u8], edit sizes: [u8]) {
+// Puts the records' starts in `order`, and for proofs, returns their numbers in that order.
+fn shuffle_by_slot(
+  starts: [u8],
+  slot_of: [u8],
+  edit rng: random.Rng,
+  edit room: [u8],
+  edit next: [u8],
+  edit order: [u8],
+) -> ProofOnly<List<Int>> {
+  require order.size == slot_of.size, slot_of.size <= starts.size
+  claim is_permutation(result, range_list(0, words(slot_of).size))
+  claim keeps_slots(result, words(slot_of))
+  claim picks(words(order), words(starts), result)
+
+  count = measure(slot_of, edit room, edit next)
+  edit group_order = room[..word_size * count]
+  spec listed = words(group_order)
+  tables.shuffle_words(edit group_order, edit rng)
+  proof still_listed(listed, words(group_order), words(slot_of))
+  proof arranged_is_a_shuffle(words(slot_of), words(group_order))
+  proof arranged_keeps_slots(words(slot_of), words(group_order))
+  arrange(starts, slot_of, group_order, edit next, edit order)
+  proof_only(arranged(words(slot_of), words(group_order)))
+}
+
+// Counts each slot's records, lists the slots in the order that they first appear, and returns how
+// many those are.
+fn measure(slot_of: [u8], edit group_order: [u8], edit sizes: [u8]) -> Size {
+  claim word_size * result <= group_order.size
+  claim lists_slots(words(group_order[..word_size * result]), words(slot_of))
+  claim has_sizes(words(sizes), words(slot_of))
+
   sizes.fill(0)
   var count: Size = 0
+  spec slots = words(slot_of)
   for at in 0..slot_of.size / word_size {
+    invariant word_size * count <= group_order.size
+    invariant lists_slots(words(group_order)[..count], slots[..at])
+    invariant has_sizes(words(sizes), slots[..at])
+
     slot = word(slot_of, at)
+    prove slots[..at + 1] == slots[..at] + [Int(slot)]
+    spec listed = words(group_order)[..count]
+    proof one_more_slot(listed, slots[..at], slot)
     if advance(edit sizes, slot) == 0 {
       set_word(edit group_order, count, slot)
       count += 1
+      prove words(group_order)[..count] == listed + [Int(slot)]
     }
   }
+
+  prove words(group_order[..word_size * count]) == words(group_order)[..count]
+  count
 }
 
 // This is a counting sort. In `next`, each group's size is replaced with where its next record
 // goes.
 fn arrange(starts: [u8], slot_of: [u8], group_order: [u8], edit next: [u8], edit order: [u8]) {
+  spec slots = words(slot_of)
+  spec listed = words(group_order)
+  proved require order.size == slot_of.size and slot_of.size <= starts.size
+  proved require lists_slots(listed, slots) and has_sizes(words(next), slots)
+  claim picks(words(order), words(starts), arranged(slots, listed))
+
   var start: u32 = 0
   for at in 0..group_order.size / word_size {
+    invariant start == arranged(slots, listed[..at]).size
+    invariant every g in 0..listed.size {
+      listed[g] < words(next).size
+        and words(next)[listed[g]]
+          == if g < at { arranged(slots, listed[..g]).size } else { slots.count_of(listed[g]) }
+    }
+
     slot = word(group_order, at)
     size = word(next, slot)
     set_word(edit next, slot, start)
     start += size
   }
 
+  spec numbers = arranged(slots, listed)
+  proof arranged_is_a_shuffle(slots, listed)
   for at in 0..order.size / word_size {
+    invariant every g in 0..listed.size {
+      listed[g] < words(next).size
+        and words(next)[listed[g]]
+          == arranged(slots, listed[..g]).size + slots[..at].count_of(listed[g])
+    }
+
+    invariant every place in 0..numbers.size {
+      if numbers[place] < at { words(order)[place] == words(starts)[numbers[place]] }
+    }
+
+    spec group = listed.find(slots[at]) else 0
+    prove group < listed.size and listed[group] == slots[at]
+    prove slots[..at + 1] == slots[..at] + [slots[at]]
+    proof place_in_arranged(slots, listed, group, at)
     set_word(edit order, advance(edit next, word(slot_of, at)), word(starts, at))
   }
 }

@@ -26,6 +26,13 @@ pub spec fn is_record(bytes: [u8], start: Int, end: Int) -> Bool {
     and every at in start..end - 1 { bytes[at] != '\n' }
 }
 
+// The bytes from `start` through the next newline.
+pub spec fn record_at(bytes: [u8], start: Int) -> [u8] {
+  opaque
+  rest = bytes[start.clamp(0, bytes.size)..]
+  rest[..min(rest.find_or_end('\n') + 1, rest.size)]
+}
+
 // 0, and then where each whole record ends, which is where the next starts.
 pub spec fn bounds(bytes: [u8]) -> [Int] {
   claim result.size >= 1 and result[0] == 0

@@ -5,7 +5,11 @@ import ./lines { Span }
 
 pub const word_size = 4
 
-pub inline fn word(table: [u8], at: Size) -> u32 { table.load_le32(word_size * at) }
+pub inline fn word(table: [u8], at: Size) -> u32 {
+  claim at < words(table).size and result == words(table)[at]
+
+  table.load_le32(word_size * at)
+}
 
 pub spec fn words(table: [u8]) -> [Int] {
   opaque
