@@ -60,11 +60,15 @@ pub fn Batch.new<E>(
     invariant known.describes(space[..at], space[size..])
 
     end = min(at + read_step, size)
+    spec unread = space
     read(at, edit space[at..end])
+    proof index.still_describes(known, unread[..at], space[..end], unread[size..], space[size..])
     while not space.edit_split(size, (bytes, rest) => known.extend(bytes[..end], edit rest)) {
       invariant known.describes(space[..end], space[size..])
 
+      spec small = space
       space.grow_to(max_space(size, records, group_by), 0)
+      proof index.still_describes(known, small[..end], space[..end], small[size..], space[size..])
     }
   }
 

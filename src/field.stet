@@ -143,13 +143,23 @@ const key_masks: List<(u64, u64)> = List.filled_by(17, size => {
 // Returns up to 16 bytes as two little-endian words, padded with zeros.
 pub inline fn short_key(bytes: [u8], start: Size, size: Size) -> (u64, u64) {
   require size <= 16
+  claim start + size <= bytes.size and result == as_words(bytes[start..start + size])
 
   if start + 16 > bytes.size { return padded(bytes[start..start + size]) }
   (low, high) = key_masks[size]
+  proof masked_words(bytes[start..start + 16], size)
   (bytes.load_le64(start) & low, bytes.load_le64(start + 8) & high)
 }
 
+pub spec fn as_words(key: [u8]) -> (u64, u64) {
+  opaque
+  bytes = key + repeated_byte(0, 16)
+  (bytes.load_le64(0), bytes.load_le64(8))
+}
+
 fn padded(key: [u8]) -> (u64, u64) {
+  claim result == as_words(key)
+
   var bytes = [u8(0); 16]
   bytes[..key.size].copy_from(key)
   (bytes.load_le64(0), bytes.load_le64(8))

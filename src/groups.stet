@@ -1,11 +1,11 @@
 // Finds the groups among records that are in memory, and shuffles whole groups. Apart from `bytes`,
 // each `[u8]` here is a table, or room for some. `starts` says where each record starts, and then
 // where the last one ends.
-part proofs/arranging
+part proofs/arranging, proofs/numbering
 
 import random
 import ./field { Field, MissingField }
-import ./lines { Span }
+import ./lines { Span, bounds, lists_bounds, starts_of }
 import ./tables { set_word, word, word_size, words }
 
 // Keys are looked up this many at a time, so that their waits for memory overlap.
@@ -29,29 +29,79 @@ fn max_slots(records: Size) -> Int { records + records / 4 + 1 }
 
 // The groups of the first `numbered` records. Its scratch space is only lent to it. That has a word
 // for each record, which is the slot of its key, and then a hash table of `slots` entries.
-pub type Groups { records: Size, numbered: Size = 0, count: Size = 0, slots: Size }
+pub type Groups {
+  pub readonly records: Size,
+  pub readonly by: Field,
+  salt: u64,
+  numbered: Size = 0,
+  count: Size = 0,
+  slots: Size,
+}
 
-pub fn Groups.new(records: Size) -> Groups { Groups { records, slots: records / 4 } }
+// `salt` only decides where keys fall among the slots, and doesn't affect the order.
+pub fn Groups.new(records: Size, by: Field, salt: u64) -> Groups {
+  Groups { records, by, salt, slots: records / 4 }
+}
 
-// Goes on until `end` records are numbered, or returns false if that takes `max_space`. `salt` only
-// decides where keys fall among the slots, and doesn't affect the order.
+// `scratch` has a slot for each numbered record, where a search for its key ends.
+pub spec fn Groups.describes(self, bytes: [u8], scratch: [u8]) -> Bool {
+  table_start = word_size * @records
+  table_start <= scratch.size and @has_slots(bytes, scratch[..table_start], scratch[table_start..])
+}
+
+spec fn Groups.has_slots(self, bytes: [u8], slot_of: [u8], table: [u8]) -> Bool {
+  if @numbered == 0 { return true }
+  if @numbered > words(slot_of).size or entry_size * @slots > table.size { return false }
+  entries = entries_of(table[..entry_size * @slots])
+  is_numbering(entries, words(slot_of)[..@numbered], bytes, @by, @salt)
+}
+
+// It still does, once more bytes have been read and more space has been added.
+pub proof fn still_describes(
+  groups: Groups,
+  bytes: [u8],
+  more_bytes: [u8],
+  scratch: [u8],
+  more_scratch: [u8],
+) {
+  require bytes.is_prefix_of(more_bytes), scratch.is_prefix_of(more_scratch)
+  require groups.describes(bytes, scratch)
+  claim groups.describes(more_bytes, more_scratch)
+
+  if groups.numbered > 0 {
+    table_start = word_size * groups.records
+    table = scratch[table_start..][..entry_size * groups.slots]
+    prove more_scratch[table_start..][..table.size] == table
+    prove more_scratch[..table_start] == scratch[..table_start]
+    prove more_bytes[..bytes.size] == bytes
+    slots = words(scratch[..table_start])[..groups.numbered]
+    numbering_stays(entries_of(table), slots, more_bytes, bytes.size, groups.by, groups.salt)
+  }
+}
+
+// Goes on until `end` records are numbered, or returns false if that takes `max_space`.
 pub simd fn Groups.number(
   edit self,
   bytes: [u8],
   starts: [u8],
   end: Size,
-  by: Field,
-  salt: u64,
   edit scratch: [u8],
 ) -> Bool {
+  proved require lists_bounds(words(starts), end, bytes) and @describes(bytes, scratch)
+  claim if succeeds { @describes(bytes, scratch) }
+  claim @records == old @records and @by == old @by
   claim never allocates
 
+  (by, salt) = (@by, @salt)
   var entries = [Entry { low: 0, high: 0 }; stride], homes = [0; stride]
   scratch.edit_split(word_size * @records, (slot_of, table) => {
     while @numbered < end {
+      invariant @records == old @records and @by == by and @salt == salt
+      invariant @has_slots(bytes, slot_of, table)
+
       if @count + stride > @slots / 2 and @slots < max_slots(@records) {
         if table.size < entry_size * max_slots(@records) { return false }
-        self = Groups { records: @records, slots: max_slots(@records) }
+        self = Groups { records: @records, by, salt, slots: max_slots(@records) }
       }
 
       (first, slots) = (@numbered, @slots)
@@ -59,23 +109,30 @@ pub simd fn Groups.number(
 
       size = min(end - first, stride)
       for k in 0..size {
+        invariant every j in 0..k {
+          key_of(bytes, first + j, by) is some(key) and entries[j].holds(key, bytes, salt) == true
+        }
+
+        proof unfold key_of(bytes, first + k, by)
         key = by.find_among(bytes, tables.record(starts, first + k))
           else fail MissingField { line: first + k + 1, field: by.number }
         entries[k] = Entry.of(bytes, key, salt)
       }
 
       for k in 0..size {
+        invariant every j in 0..k { homes[j] == entries[j].home(salt, slots) }
+
         homes[k] = entries[k].home(salt, slots)
         table.prefetch(entry_size * homes[k])
         table.prefetch(entry_size * homes[k] + entry_size - 1)
       }
 
-      @count += look_up(
+      @count += @look_up(
         bytes,
         entries[..size],
         homes,
         edit table[..entry_size * slots],
-        edit slot_of[word_size * first..],
+        edit slot_of,
       )
       @numbered += size
     }
@@ -84,54 +141,107 @@ pub simd fn Groups.number(
   })
 }
 
-// Sets `slot_of` to each entry's slot, and returns how many were new. Some slot is always free, so
-// each search ends.
-fn look_up(
+// Sets `slot_of` for the next records, which have these entries, and returns how many were new.
+fn Groups.look_up(
+  self,
   bytes: [u8],
   entries: [Entry],
   homes: [Int],
   edit table: [u8],
   edit slot_of: [u8],
 ) -> Size {
+  spec first = @numbered
+  spec by = @by
+  spec salt = @salt
+  proved require entries.size <= homes.size and table.size % entry_size == 0
+  proved require first <= words(slot_of).size and first + entries.size < bounds(bytes).size
+  proved require is_numbering(entries_of(table), words(slot_of)[..first], bytes, by, salt)
+  proved require every k in 0..entries.size {
+    key_of(bytes, first + k, by) is some(key)
+      and entries[k].holds(key, bytes, salt) == true
+      and homes[k] == entries[k].home(salt, table.size / entry_size)
+  }
+
+  claim first + entries.size <= words(slot_of).size
+  claim is_numbering(entries_of(table), words(slot_of)[..first + entries.size], bytes, by, salt)
+
   var added: Size = 0
   for k, entry in entries {
-    var at = entry_size * homes[k]
+    invariant first + k <= words(slot_of).size
+    invariant is_numbering(entries_of(table), words(slot_of)[..first + k], bytes, by, salt)
+
+    spec key = key_of(bytes, first + k, by) else []
+    spec before = entries_of(table)
+    spec slots = words(slot_of)[..first + k]
+    proof same_home(entry, key, bytes, salt, before.size)
+
+    // Some slot is always free, so each search ends.
+    var slot = homes[k]
     loop {
-      found = Entry { low: table.load_le64(at), high: table.load_le64(at + 8) }
+      invariant entries_of(table) == before and has_passed(before, homes[k], slot, key, bytes, salt)
+
+      found = entry_at(table, slot)
+      proof same_key(found, entry, key, bytes, salt)
       if found.has_same_key(entry, bytes) { break }
       if found.high == 0 {
-        table.store_le64(at, entry.low)
-        table.store_le64(at + 8, entry.high)
+        set_entry(edit table, slot, entry)
         added += 1
         break
       }
 
-      at = if at + entry_size == table.size { 0 } else { at + entry_size }
+      slot = if entry_size * (slot + 1) == table.size { 0 } else { slot + 1 }
     }
 
-    set_word(edit slot_of, k, u32(at / entry_size))
+    proof one_more_record(before, entries_of(table), slots, slot, key, bytes, by, salt)
+    set_word(edit slot_of, @numbered + k, u32(slot))
+    prove words(slot_of)[..first + k + 1] == slots + [slot]
   }
 
   added
 }
 
+inline fn entry_at(table: [u8], slot: Int) -> Entry {
+  claim 0 <= slot < entries_of(table).size and result == entries_of(table)[slot]
+
+  Entry { low: table.load_le64(entry_size * slot), high: table.load_le64(entry_size * slot + 8) }
+}
+
+inline fn set_entry(edit table: [u8], slot: Int, entry: Entry) {
+  claim entries_of(table) == entries_of(old table).with_item_at(slot, entry)
+
+  table.store_le64(entry_size * slot, entry.low)
+  table.store_le64(entry_size * slot + 8, entry.high)
+}
+
 inline fn Entry.of(bytes: [u8], key: Span, salt: u64) -> Entry {
-  if key.size() >= entry_size { return Entry.of_long(bytes, key, salt) }
+  claim key.start <= key.end <= bytes.size
+  claim result.holds(bytes[key.start..key.end], bytes, salt) == true
+
+  proof unfold signature(bytes[key.start..key.end], salt)
+  if key.size() >= entry_size {
+    return Entry { low: key.bits(), high: long_key | long_hash(key.of(bytes), salt) }
+  }
+
   (low, high) = field.short_key(bytes, key.start, key.size())
   Entry { low, high: high | (u64(key.size() + 1) << 56) }
 }
 
-fn Entry.of_long(bytes: [u8], key: Span, salt: u64) -> Entry {
-  var hash = salt.rotate_left(32) +% u64(key.size())
-  for start in Int(key.start)..Int(key.end) by 16 {
-    at = min(start, Int(key.end) - 16)
-    hash = mix(salt ^ bytes.load_le64(at), hash ^ bytes.load_le64(at + 8))
+fn long_hash(key: [u8], salt: u64) -> u64 {
+  require key.size >= 16
+  claim never panics
+
+  var hash = salt.rotate_left(32) +% u64(key.size)
+  for start in 0..key.size by 16 {
+    at = min(start, key.size - 16)
+    hash = mix(salt ^ key.load_le64(at), hash ^ key.load_le64(at + 8))
   }
 
-  Entry { low: key.bits(), high: long_key | hash }
+  hash
 }
 
 inline fn Entry.has_same_key(self, other: Entry, bytes: [u8]) -> Bool {
+  claim result == @agrees_with(other, bytes)
+
   if @high != other.high { return false }
   if @high < long_key { return @low == other.low }
   Span.from_bits(@low).of(bytes) == Span.from_bits(other.low).of(bytes)
@@ -165,17 +275,40 @@ pub spec fn key_at(bytes: [u8], start: Int, by: Field) -> [u8]? {
 
 // Makes a table of the records' starts, with their groups in a random order, and each group's
 // records in their old order. Returns where that is in `scratch`.
-pub fn Groups.shuffle(self, starts: [u8], edit rng: random.Rng, edit scratch: [u8]) -> Size {
+pub fn Groups.shuffle(
+  self,
+  _bytes: [u8],
+  starts: [u8],
+  edit rng: random.Rng,
+  edit scratch: [u8],
+) -> Size {
   require @numbered == @records
+  proved require lists_bounds(words(starts), @records, _bytes) and @describes(_bytes, scratch)
+  claim result + word_size * @records <= scratch.size
+  claim is_permutation(words(scratch[result..result + word_size * @records]), starts_of(_bytes))
+  claim keeps_groups(_bytes, words(scratch[result..result + word_size * @records]), @by)
   claim never allocates
 
   // Nothing needs these draws, but saved seeds depend on their being made.
   _ = field.new_salt(edit rng)
 
   table_size = word_size * @records
+  spec slots = words(scratch[..table_size])
+  prove slots[..@records] == slots
+  proof if @records > 0 {
+    slots_are_keys(
+      entries_of(scratch[table_size..][..entry_size * @slots]),
+      slots,
+      _bytes,
+      @by,
+      @salt,
+    )
+  }
+
   scratch.edit_split(table_size, (slot_of, rest) => rest.edit_split(table_size, (order, spare) => {
     spare[..word_size * (@count + @slots)].edit_split(word_size * @count, (group_order, next) => {
-      _ = shuffle_by_slot(starts, slot_of, edit rng, edit group_order, edit next, edit order)
+      _numbers = shuffle_by_slot(starts, slot_of, edit rng, edit group_order, edit next, edit order)
+      proof starts_keep_groups(words(order), _numbers, slots, _bytes, @by)
     })
   }))
 

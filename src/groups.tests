@@ -14,9 +14,9 @@ fn groups_of(keys: [Text]) -> Numbering {
     starts.put_le32(u32(text.size))
   }
 
-  var groups = Groups.new(keys.size), scratch = stale_bytes(max_space(keys.size))
   by = Field { number: 1, separator: ',' }
-  expect groups.number(text, starts, keys.size, by, salt, edit scratch)
+  var groups = Groups.new(keys.size, by, salt), scratch = stale_bytes(max_space(keys.size))
+  expect groups.number(text, starts, keys.size, edit scratch)
   var seen = Map<u32, u32>()
   of_record = List.filled_by(keys.size, at => seen.get_or_insert(word(scratch, at), u32(seen.size)))
   Numbering { of_record, count: groups.count }

@@ -17,14 +17,9 @@ pub fn max_space(records: Size, group_by: Field?) -> Int {
 }
 
 // It has `found` records in the first `scanned` bytes, of the `records` that there will be.
-pub type Index {
-  pub readonly records: Size,
-  pub readonly group_by: Field?,
-  salt: u64,
-  groups: Groups,
-  scanned: Size = 0,
-  found: Size = 0,
-}
+pub type Index { pub readonly records: Size, groups: Groups?, scanned: Size = 0, found: Size = 0 }
+
+pub spec fn Index.group_by(self) -> Field? { @groups?.by }
 
 // This and `space` say where the records are in `bytes`.
 pub spec fn Index.describes(self, bytes: [u8], space: [u8]) -> Bool {
@@ -32,43 +27,75 @@ pub spec fn Index.describes(self, bytes: [u8], space: [u8]) -> Bool {
   @scanned <= bytes.size
     and starts_size <= space.size
     and lists_bounds(words(space[..starts_size]), @found, bytes[..@scanned])
+    and if @groups is some(known) {
+      known.records == @records and known.describes(bytes[..@scanned], space[starts_size..])
+    }
+}
+
+// It still does, once more bytes have been read and more space has been added.
+pub proof fn still_describes(
+  index: Index,
+  bytes: [u8],
+  more_bytes: [u8],
+  space: [u8],
+  more_space: [u8],
+) {
+  require bytes.is_prefix_of(more_bytes), space.is_prefix_of(more_space)
+  require index.describes(bytes, space)
+  claim index.describes(more_bytes, more_space)
+
+  starts_size = word_size * (index.records + 1)
+  known = bytes[..index.scanned]
+  prove more_bytes[..index.scanned] == known and more_space[..starts_size] == space[..starts_size]
+  if index.groups is some(numbered) {
+    (scratch, more_scratch) = (space[starts_size..], more_space[starts_size..])
+    groups.still_describes(numbered, known, known, scratch, more_scratch)
+  }
+}
+
+// This order of starts has each of the records once, and any groups whole and in their old order.
+pub spec fn is_shuffle(order: [Int], bytes: [u8], group_by: Field?) -> Bool {
+  is_permutation(order, starts_of(bytes))
+    and lines.bounds(bytes).last() == bytes.size
+    and if group_by is some(by) { groups.keeps_groups(bytes, order, by) }
 }
 
 // `salt` only decides where keys fall in a hash table.
 pub fn Index.new(records: Size, group_by: Field?, salt: u64, edit space: [u8]) -> Index {
   require space.size >= min_space(records, group_by)
-  claim result.describes([], space) and result.records == records and result.group_by == group_by
+  claim result.describes([], space) and result.records == records and result.group_by() == group_by
   claim never allocates
 
   tables.set_word(edit space, 0, 0)
-  Index { records, group_by, salt, groups: Groups.new(records) }
+  Index { records, groups: group_by.map(by => Groups.new(records, by, salt)) }
 }
 
 // Goes on to the end of `bytes`, or returns false if that takes `max_space`.
 pub fn Index.extend(edit self, bytes: [u8], edit space: [u8]) -> Bool {
   proved require @describes(bytes, space)
   claim if succeeds { @describes(bytes, space) }
-  claim @records == old @records and @group_by == old @group_by
+  claim @records == old @records and @group_by() == old @group_by()
 
   // The allocator keeps some of what's freed, and no budget could allow for that.
   claim never allocates
 
   space.edit_split(word_size * (@records + 1), (starts, scratch) => {
+    proof if @groups is some(numbered) {
+      groups.still_describes(numbered, bytes[..@scanned], bytes, scratch, scratch)
+    }
+
     @found = lines.find_ends(bytes, @scanned, edit starts, @found)
     @scanned = bytes.size
-    by = @group_by else return true
-    @groups.number(bytes, starts, @found, by, @salt, edit scratch)
+    edit known = @groups else return true
+    known.number(bytes, starts, @found, edit scratch)
   })
 }
 
 // Makes a table of the records' starts in a random order, and returns where that is in `space`.
 pub fn Index.shuffle(self, bytes: [u8], seed: u64, edit space: [u8]) -> Size {
   proved require @describes(bytes, space)
-  claim if @group_by is none {
-    result + word_size * @records <= space.size
-      and is_permutation(words(space[result..result + word_size * @records]), starts_of(bytes))
-  }
-
+  claim result + word_size * @records <= space.size
+  claim is_shuffle(words(space[result..result + word_size * @records]), bytes, @group_by())
   claim never allocates
 
   // The table may hold an earlier batch's starts, and none of those can be left.
@@ -81,7 +108,7 @@ pub fn Index.shuffle(self, bytes: [u8], seed: u64, edit space: [u8]) -> Size {
   prove @scanned == bytes.size
 
   var rng = random.new(seed)
-  if @group_by is none {
+  known = @groups else {
     prove words(space[..word_size * @records]) == starts_of(bytes)
     tables.shuffle_words(edit space[..word_size * @records], edit rng)
     return 0
@@ -89,6 +116,6 @@ pub fn Index.shuffle(self, bytes: [u8], seed: u64, edit space: [u8]) -> Size {
 
   starts_size + space.edit_split(
     starts_size,
-    (starts, scratch) => @groups.shuffle(starts, edit rng, edit scratch),
+    (starts, scratch) => known.shuffle(bytes, starts, edit rng, edit scratch),
   )
 }

@@ -37,12 +37,39 @@ pub spec fn record_at(bytes: [u8], start: Int) -> [u8] {
 pub spec fn bounds(bytes: [u8]) -> [Int] {
   claim result.size >= 1 and result[0] == 0
   claim every bound in result { 0 <= bound <= bytes.size }
+  claim every at in 1..result.size { result[at - 1] < result[at] }
 
   last = bytes.last() else return [0]
   bounds(bytes[..bytes.size - 1]) + if last == '\n' { [bytes.size] } else { [] }
 }
 
 pub spec fn starts_of(bytes: [u8]) -> [Int] { bounds(bytes)[..bounds(bytes).size - 1] }
+
+pub proof fn bounds_stay(bytes: [u8], size: Int) {
+  require 0 <= size <= bytes.size
+  claim bounds(bytes[..size]).is_prefix_of(bounds(bytes))
+
+  if size < bytes.size { bounds_stay(bytes[..bytes.size - 1], size) }
+}
+
+pub proof fn bounds_are_records(bytes: [u8]) {
+  all = bounds(bytes)
+  claim every at in 1..all.size { is_record(bytes, all[at - 1], all[at]) }
+  claim every at in all[all.size - 1]..bytes.size { bytes[at] != '\n' }
+  claim every later in 0..all.size {
+    every earlier in 0..later { all[earlier] < all[later] }
+  }
+
+  if bytes.size > 0 { bounds_are_records(bytes[..bytes.size - 1]) }
+}
+
+pub proof fn record_is_at_its_start(bytes: [u8], start: Int, end: Int) {
+  require is_record(bytes, start, end)
+  claim record_at(bytes, start) == bytes[start..end]
+
+  unfold record_at(bytes, start)
+  prove bytes[start..].find_or_end('\n') == end - 1 - start
+}
 
 // Adds the end of each record that ends after `from` to a table of starts, which has the `known`
 // records before those. Returns how many it then has. Later words may be overwritten.

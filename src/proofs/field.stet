@@ -36,3 +36,13 @@ proof fn next_end(mask: u64, by: Field, line: [u8], from: Int) {
 
   prove every k in from..end { not has_bit(mask, k) and line[k] != by.separator }
 }
+
+proof fn masked_words(bytes: [u8], size: Int) {
+  require bytes.size == 16, 0 <= size <= 16
+
+  (low, high) = (key_masks[size].0, key_masks[size].1)
+  claim as_words(bytes[..size]) == (bytes.load_le64(0) & low, bytes.load_le64(8) & high)
+
+  unfold as_words(bytes[..size])
+  cases size
+}
