@@ -1,10 +1,13 @@
 // Shuffles records that fit in memory. They stay where they were read, and only a table of their
 // starts is shuffled. Each is then copied once, as it's written.
+part proofs/batch
+
 import masks
 import ./field { Field }
 import ./index { Index }
-import ./lines { block_size }
-import ./tables { word, word_size }
+import ./groups { key_at }
+import ./lines { block_size, joined, record_at }
+import ./tables { word, word_size, words }
 
 // Offsets are 32 bits, which halves the index. It's no limit on the input, since a larger pile is
 // scattered again.
@@ -30,11 +33,67 @@ pub fn max_space(bytes: Size, records: Size, group_by: Field?) -> Int {
 pub type Batch {
   space: List<u8>,
   size: Size,
-  group_by: Field?,
+  pub readonly group_by: Field?,
   pub readonly records: Size,
   order: Size,  // Where in `space` the shuffled table of starts is.
   pub readonly chosen: Size = 0,
   gathered: Progress = Progress {},
+}
+  claim @size <= @space.size and @order + word_size * @records <= @space.size
+  // Its order has each record once, with any groups whole and in their old order.
+  claim index.is_shuffle(
+    words(@space[@order..@order + word_size * @records]),
+    @space[..@size],
+    @group_by,
+  )
+  claim @chosen <= @records
+  claim @gathered.is_within(
+    @space[..@size],
+    words(@space[@order..@order + word_size * @records])[..@chosen],
+  )
+
+// The bytes that it read.
+pub spec fn Batch.input(self) -> [u8] { @space[..@size] }
+
+// Its records' starts, in their shuffled order.
+pub spec fn Batch.starts(self) -> [Int] { words(@space[@order..@order + word_size * @records]) }
+
+// All that it has gathered so far.
+pub spec fn Batch.output(self) -> [u8] { @gathered.output(@input(), @starts()) }
+
+pub spec fn Batch.is_same_shuffle(self, other: Batch) -> Bool {
+  @space == other.space
+    and (@size, @group_by, @records, @order)
+      == (other.size, other.group_by, other.records, other.order)
+}
+
+// The record at this place in the order is in the same group as the one before it.
+pub spec fn Batch.is_mid_group(self, place: Int) -> Bool {
+  0 < place < @records
+    and @group_by is some(by)
+    and key_at(@input(), @starts()[place], by) == key_at(@input(), @starts()[place - 1], by)
+}
+
+// Once it's all been gathered, no line has been lost, repeated or changed.
+pub proof fn gives_every_record(batch: Batch) {
+  require batch.chosen == batch.records, not batch.has_chosen()
+  claim is_permutation(batch.output().parts('\n'), batch.input().parts('\n'))
+  claim batch.output().size == batch.input().size
+
+  prove batch.output() == joined(batch.input(), batch.starts())
+
+  lines.same_lines(batch.input(), batch.starts())
+}
+
+// No key is on both sides of a place that isn't in the middle of a group.
+pub proof fn cut_splits_no_group(batch: Batch, cut: Int, before: Int, after: Int, by: Field) {
+  require batch.group_by == by, not batch.is_mid_group(cut)
+  require 0 <= before < cut <= after < batch.records
+  decreases after
+  claim key_at(batch.input(), batch.starts()[before], by)
+    != key_at(batch.input(), batch.starts()[after], by)
+
+  if after > cut { cut_splits_no_group(batch, cut, before, after - 1, by) }
 }
 
 // Shuffles the records that `read(at, edit into)` gives, in a list that may hold anything, and that
@@ -52,12 +111,18 @@ pub fn Batch.new<E>(
     result.space.size <= max(old space.size, max_space(size, records, group_by))
   }
 
+  claim if succeeds { result.input().size == size and result.records == records }
+  claim if succeeds {
+    result.group_by == group_by and result.chosen == 0 and result.output() == []
+  }
+
   // Nobody knows it in advance, so it's hard to choose keys that are slow to tell apart.
   salt: u64 = if group_by is none { 0 } else { Random.bytes(8).load_le64(0) }
   space.grow_to(size + index.min_space(records, group_by), 0)
   var known = Index.new(records, group_by, salt, edit space[size..])
   for at in 0..size by read_step {
     invariant known.describes(space[..at], space[size..])
+    invariant known.records == records and known.group_by() == group_by
 
     end = min(at + read_step, size)
     spec unread = space
@@ -65,6 +130,7 @@ pub fn Batch.new<E>(
     proof index.still_describes(known, unread[..at], space[..end], unread[size..], space[size..])
     while not space.edit_split(size, (bytes, rest) => known.extend(bytes[..end], edit rest)) {
       invariant known.describes(space[..end], space[size..])
+      invariant known.records == records and known.group_by() == group_by
 
       spec small = space
       space.grow_to(max_space(size, records, group_by), 0)
@@ -82,9 +148,21 @@ pub fn Batch.into_space(take self) -> List<u8> { take @space }
 // last one's group. Returns how many it chose.
 pub fn Batch.choose(edit self, wanted: Size) -> Size {
   require wanted > 0, not @has_chosen()
+  claim @chosen == old @chosen + result and @chosen >= min(old @chosen + wanted, @records)
+  claim not @is_mid_group(@chosen)
+  claim every place in old @chosen + wanted..@chosen { @is_mid_group(place) }
+  claim @is_same_shuffle(old self) and @output() == (old self).output()
+  claim @has_chosen() == (result > 0)
+  claim never allocates
 
   var end = min(@chosen + wanted, @records)
-  while end < @records and @is_in_same_group_as_last(end) { end += 1 }
+  while end < @records and @is_in_same_group_as_last(end) {
+    invariant min(@chosen + wanted, @records) <= end <= @records
+    invariant every place in @chosen + wanted..end { @is_mid_group(place) }
+
+    end += 1
+  }
+
   end - replace(edit @chosen, end)
 }
 
@@ -95,14 +173,22 @@ pub fn Batch.has_chosen(self) -> Bool { @gathered.records < @chosen }
 // in the middle of one. Returns how many bytes that is.
 pub fn Batch.gather(edit self, edit into: [u8]) -> Size {
   require into.size > block_size
+  claim result <= into.size - block_size and @output() == (old self).output() + into[..result]
+  claim result == into.size - block_size or not @has_chosen()
+  claim result > 0 or not (old self).has_chosen()
+  claim @is_same_shuffle(old self) and @chosen == old @chosen
   claim never allocates
 
   order = @space[@order..@order + word_size * @chosen]
+  prove words(order) == @starts()[..@chosen]
+  proof lines.starts_are_whole(@input(), @starts())
   copy_records(@space[..@size], order, edit @gathered, edit into)
 }
 
 // Where the first record with this key comes in the shuffled order.
 pub fn Batch.position_of(self, key: [u8]) -> Size? {
+  claim never allocates
+
   by = try @group_by
   var start: Size = 0
   while start < @size and @key_from(start, by) != key {
@@ -117,14 +203,24 @@ pub fn Batch.position_of(self, key: [u8]) -> Size? {
 }
 
 fn Batch.is_in_same_group_as_last(self, position: Size) -> Bool {
-  @group_by is some(by) and @key_at(position, by) == @key_at(position - 1, by)
+  require 0 < position < @records
+  claim result == @is_mid_group(position)
+
+  @group_by is some(by) and @key_in_place(position, by) == @key_in_place(position - 1, by)
 }
 
-fn Batch.key_at(self, position: Size, by: Field) -> [u8] {
+fn Batch.key_in_place(self, position: Size, by: Field) -> [u8] {
+  require position < @records
+  claim key_at(@input(), @starts()[position], by) == result
+
   @key_from(word(@space[@order..], position), by)
 }
 
 fn Batch.key_from(self, start: Size, by: Field) -> [u8] {
+  claim key_at(@input(), start, by) == result
+
+  proof unfold key_at(@input(), start, by)
+  proof unfold record_at(@input(), start)
   from = @space[start..@size]
   key = by.find(from[..from.find_or_end('\n') + 1])
     else panic("every record's key was found when the batch was shuffled")
@@ -134,11 +230,35 @@ fn Batch.key_from(self, start: Size, by: Field) -> [u8] {
 // How many whole records have been gathered, and how many bytes of the next.
 data Progress { records: Size = 0, bytes: Size = 0 }
 
+spec fn Progress.is_within(self, bytes: [u8], order: [Int]) -> Bool {
+  if @records < order.size {
+    @bytes == 0 or @bytes < record_at(bytes, order[@records]).size
+  } else {
+    @records == order.size and @bytes == 0
+  }
+}
+
+spec fn Progress.output(self, bytes: [u8], order: [Int]) -> [u8] {
+  so_far(bytes, order, @records, @bytes)
+}
+
 // It finds each record's end as it copies it, a block at a time.
 simd fn copy_records(bytes: [u8], order: [u8], edit progress: Progress, edit into: [u8]) -> Size {
+  spec starts = words(order)
+  spec before = (old progress).output(bytes, starts)
+  proved require into.size > block_size and progress.is_within(bytes, starts)
+  proved require every start in starts { lines.starts_whole(bytes, start) }
+  claim result <= into.size - block_size and progress.is_within(bytes, starts)
+  claim progress.output(bytes, starts) == before + into[..result]
+  claim result == into.size - block_size or progress.records == starts.size
+  claim result > 0 or old progress.records == starts.size
+
   (records, limit) = (order.size / word_size, into.size - block_size)
   var size: Size = 0, at = progress.records, done = progress.bytes
   while at < records and size < limit {
+    invariant is_copied(bytes, starts, at, done, before, into, size)
+    invariant size > 0 or at == progress.records
+
     if at + lookahead < records {
       soon = Int(word(order, at + lookahead))
       bytes.prefetch(soon)
@@ -146,10 +266,23 @@ simd fn copy_records(bytes: [u8], order: [u8], edit progress: Progress, edit int
     }
 
     start = Size(word(order, at))
+    spec record = record_at(bytes, start)
     var newlines: u64 = 0
     while newlines == 0 and size < limit {
+      invariant is_copied(bytes, starts, at, done, before, into, size)
+      invariant newlines != 0 or size > 0 or size < limit
+      invariant if newlines != 0 {
+        size < limit
+          and done + masks.first_set_bit(newlines) + 1 == record.size
+          and into[size..size + masks.first_set_bit(newlines) + 1] == record[done..]
+      }
+
+      spec earlier = into[..size]
       newlines = lines.copy_block(bytes, start + done, edit into[size..size + block_size])
+      prove into[..size] == earlier
+      proof block_of_record(bytes, start, done, newlines, into[size..size + block_size])
       if newlines == 0 {
+        proof copy_more(bytes, starts, at, done, before, into, size, block_size)
         bytes.prefetch(start + done + 8 * block_size)
         done += block_size
         size += block_size
@@ -157,6 +290,7 @@ simd fn copy_records(bytes: [u8], order: [u8], edit progress: Progress, edit int
     }
 
     if newlines != 0 {
+      proof copy_more(bytes, starts, at, done, before, into, size, record.size - done)
       done += masks.first_set_bit(newlines) + 1
       size += masks.first_set_bit(newlines) + 1
       if size <= limit { (at, done) = (at + 1, 0) }
@@ -164,6 +298,7 @@ simd fn copy_records(bytes: [u8], order: [u8], edit progress: Progress, edit int
   }
 
   // What went past the limit will be copied again.
+  proof take_back(bytes, starts, at, done, before, into, size)
   progress = Progress { records: at, bytes: done - max(size - limit, 0) }
   min(size, limit)
 }

@@ -71,6 +71,50 @@ pub proof fn record_is_at_its_start(bytes: [u8], start: Int, end: Int) {
   prove bytes[start..].find_or_end('\n') == end - 1 - start
 }
 
+// The records that start at these places, one after another.
+pub spec fn joined(bytes: [u8], starts: [Int]) -> [u8] {
+  last = starts.last() else return []
+  joined(bytes, starts[..starts.size - 1]) + record_at(bytes, last)
+}
+
+// A newline comes at `start` or after it.
+pub spec fn starts_whole(bytes: [u8], start: Int) -> Bool {
+  is_record(bytes, start, start + record_at(bytes, start).size)
+    and record_at(bytes, start) == bytes[start..start + record_at(bytes, start).size]
+}
+
+pub proof fn starts_are_whole(bytes: [u8], order: [Int]) {
+  require is_permutation(order, starts_of(bytes))
+  claim every start in order { starts_whole(bytes, start) }
+
+  all = bounds(bytes)
+  bounds_are_records(bytes)
+  prove every at in 0..all.size - 1 { starts_whole(bytes, all[at]) } by {
+    record_is_at_its_start(bytes, all[at], all[at + 1])
+  }
+
+  permutation_all(order, starts_of(bytes), start => starts_whole(bytes, start))
+}
+
+// Joining the records in any order gives the same lines.
+pub proof fn same_lines(bytes: [u8], order: [Int]) {
+  require is_permutation(order, starts_of(bytes)), bounds(bytes).last() == bytes.size
+  claim is_permutation(joined(bytes, order).parts('\n'), bytes.parts('\n'))
+  claim joined(bytes, order).size == bytes.size
+
+  starts = starts_of(bytes)
+  starts_are_whole(bytes, order)
+  starts_are_whole(bytes, starts)
+  joined_in_order(bytes, starts.size)
+  prove joined(bytes, starts) == bytes
+  lines_of_joined(bytes, order, [])
+  lines_of_joined(bytes, starts, [])
+  permutation_map(order, starts, start => line_at(bytes, start))
+  size_of_joined(bytes, order)
+  size_of_joined(bytes, starts)
+  permutation_sum(order, starts, start => record_at(bytes, start).size)
+}
+
 // Adds the end of each record that ends after `from` to a table of starts, which has the `known`
 // records before those. Returns how many it then has. Later words may be overwritten.
 pub simd fn find_ends(bytes: [u8], from: Size, edit starts: [u8], known: Size) -> Size {
@@ -131,6 +175,8 @@ pub spec fn marks_newlines(mask: u64, bytes: [u8], block: Int, from: Int) -> Boo
 // Copies the block at `from`, or as much as there is of it, and returns a bit for each newline.
 pub inline fn copy_block(bytes: [u8], from: Size, edit into: [u8]) -> u64 {
   require into.size == block_size
+  claim marks_newlines(result, bytes, from, from)
+  claim every at in 0..min(block_size, bytes.size - from) { into[at] == bytes[from + at] }
 
   if from + block_size <= bytes.size {
     into.copy_from(bytes[from..from + block_size])

@@ -27,3 +27,39 @@ proof fn next_newline(mask: u64, bytes: [u8], block: Int, done: Int) {
   prove every at in done..stop { not has_bit(mask, at - block) and bytes[at] != '\n' }
   no_bounds_between(bytes, done, stop)
 }
+
+proof fn joined_in_order(bytes: [u8], count: Int) {
+  require 0 <= count < bounds(bytes).size
+  decreases count
+
+  all = bounds(bytes)
+  claim joined(bytes, all[..count]) == bytes[..all[count]]
+
+  if count > 0 {
+    joined_in_order(bytes, count - 1)
+    bounds_are_records(bytes)
+    record_is_at_its_start(bytes, all[count - 1], all[count])
+  }
+}
+
+proof fn size_of_joined(bytes: [u8], starts: [Int]) {
+  claim joined(bytes, starts).size == starts.sum(start => record_at(bytes, start).size)
+}
+
+spec fn line_at(bytes: [u8], start: Int) -> [u8] {
+  record_at(bytes, start)[..max(record_at(bytes, start).size - 1, 0)]
+}
+
+proof fn lines_of_joined(bytes: [u8], starts: [Int], rest: [u8]) {
+  require every start in starts { starts_whole(bytes, start) }
+  claim (joined(bytes, starts) + rest).parts('\n')
+    == starts.map(start => line_at(bytes, start)) + rest.parts('\n')
+
+  if starts.last() is some(last) {
+    record = record_at(bytes, last)
+    lines_of_joined(bytes, starts[..starts.size - 1], record + rest)
+    prove (record + rest).find_or_end('\n') == record.size - 1
+    prove (record + rest).parts('\n') == [line_at(bytes, last)] + rest.parts('\n')
+    prove joined(bytes, starts) + rest == joined(bytes, starts[..starts.size - 1]) + (record + rest)
+  }
+}

@@ -1,0 +1,92 @@
+// Why gathering a block at a time copies just the records.
+part of batch
+
+// The first `records` of those at `starts`, and then `done` bytes of the next.
+spec fn so_far(bytes: [u8], starts: [Int], records: Int, done: Int) -> [u8] {
+  if not (0 <= records < starts.size) { return joined(bytes, starts) }
+  next = record_at(bytes, starts[records])
+  joined(bytes, starts[..records]) + next[..done.clamp(0, next.size)]
+}
+
+// `into` has what follows `before`. Any of it that's past its limit is of the record at `at`.
+spec fn is_copied(
+  bytes: [u8],
+  starts: [Int],
+  at: Int,
+  done: Int,
+  before: [u8],
+  into: [u8],
+  size: Int,
+) -> Bool {
+  excess = max(size - (into.size - block_size), 0)
+  0 <= at <= starts.size
+    and 0 <= size <= into.size
+    and excess <= done
+    and (if at < starts.size {
+      done < record_at(bytes, starts[at]).size + Int(excess > 0)
+    } else {
+      done == 0
+    })
+    and so_far(bytes, starts, at, done) == before + into[..size]
+}
+
+proof fn block_of_record(bytes: [u8], start: Int, done: Int, newlines: u64, block: [u8]) {
+  record = record_at(bytes, start)
+
+  require lines.starts_whole(bytes, start), 0 <= done < record.size, block.size == block_size
+  require lines.marks_newlines(newlines, bytes, start + done, start + done)
+  require every at in 0..min(block_size, bytes.size - start - done) {
+    block[at] == bytes[start + done + at]
+  }
+
+  left = record.size - done
+  claim if newlines == 0 { left > block_size } else { left == masks.first_set_bit(newlines) + 1 }
+  claim block[..min(left, block_size)] == record[done..done + min(left, block_size)]
+
+  prove left > block_size or has_bit(newlines, left - 1)
+}
+
+proof fn copy_more(
+  bytes: [u8],
+  starts: [Int],
+  at: Int,
+  done: Int,
+  before: [u8],
+  into: [u8],
+  size: Int,
+  more: Int,
+) {
+  require 0 <= at < starts.size, 0 <= size <= size + more <= into.size
+
+  record = record_at(bytes, starts[at])
+
+  require 0 <= done, done + more <= record.size
+  require so_far(bytes, starts, at, done) == before + into[..size]
+  require into[size..size + more] == record[done..done + more]
+
+  claim so_far(bytes, starts, at, done + more) == before + into[..size + more]
+  claim if done + more == record.size {
+    so_far(bytes, starts, at + 1, 0) == before + into[..size + more]
+  }
+
+  prove into[..size + more] == into[..size] + into[size..size + more]
+  prove record[..done + more] == record[..done] + record[done..done + more]
+}
+
+proof fn take_back(
+  bytes: [u8],
+  starts: [Int],
+  at: Int,
+  done: Int,
+  before: [u8],
+  into: [u8],
+  size: Int,
+) {
+  require into.size > block_size, is_copied(bytes, starts, at, done, before, into, size)
+
+  kept = min(size, into.size - block_size)
+  claim so_far(bytes, starts, at, done - (size - kept)) == before + into[..kept]
+
+  whole = so_far(bytes, starts, at, done)
+  prove so_far(bytes, starts, at, done - (size - kept)) == whole[..whole.size - (size - kept)]
+}
