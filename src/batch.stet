@@ -74,6 +74,13 @@ pub spec fn Batch.is_mid_group(self, place: Int) -> Bool {
     and key_at(@input(), @starts()[place], by) == key_at(@input(), @starts()[place - 1], by)
 }
 
+pub spec fn Batch.is_first_with_key(self, place: Int, key: [u8]) -> Bool {
+  0 <= place < @records
+    and @group_by is some(by)
+    and key_at(@input(), @starts()[place], by) == key
+    and every earlier in 0..place { key_at(@input(), @starts()[earlier], by) != key }
+}
+
 // Once it's all been gathered, no line has been lost, repeated or changed.
 pub proof fn gives_every_record(batch: Batch) {
   require batch.chosen == batch.records, not batch.has_chosen()
@@ -187,16 +194,32 @@ pub fn Batch.gather(edit self, edit into: [u8]) -> Size {
 
 // Where the first record with this key comes in the shuffled order.
 pub fn Batch.position_of(self, key: [u8]) -> Size? {
+  claim if result is some(found) {
+    found < @records
+      and every place in 0..@records { @is_first_with_key(place, key) == (place == found) }
+  }
+
   claim never allocates
 
   by = try @group_by
   var start: Size = 0
+  spec all = lines.bounds(@input())
+  spec var passed = 0
+  proof lines.bounds_are_records(@input())
   while start < @size and @key_from(start, by) != key {
+    invariant 0 <= passed < all.size and start == all[passed]
+    invariant every number in 0..passed { key_at(@input(), all[number], by) != key }
+
+    prove lines.is_record(@input(), all[passed], all[passed + 1])
     start += @space[start..@size].find_or_end('\n') + 1
+    spec passed += 1
   }
 
   for position in 0..@records {
-    if word(@space[@order..], position) == start { return position }
+    if word(@space[@order..], position) == start {
+      proof first_in_both(self, by, key, passed, position)
+      return position
+    }
   }
 
   none

@@ -12,7 +12,7 @@ const buffers_per_loader = 4
 
 // The first `size` bytes of `buffer` are output. A part can end only after a parcel whose `records`
 // isn't 0, and that counts all those since the last such parcel.
-data Parcel { buffer: List<u8>, size: Size, records: Size, loader: Int }
+data Parcel { buffer: List<u8>, size: Size, records: Size, loader: Int } where size <= buffer.size
 
 // The parcels, by their offsets in the output.
 locked port Parcels = Shelf<Parcel>
@@ -86,7 +86,7 @@ pub fn Shuffled.write_until<E>(edit self, end: Size, add: fn([u8]) fails E | she
 }
 
 // The loaders' end.
-pub type Outlet { ends: Frozen<List<Size>>, step: Size }
+pub type Outlet { ends: Frozen<List<Size>>, step: Size } where ends.is_sorted(), step >= 1
 
 pub fn Outlet.new(records: Size, plan: Plan) -> Outlet {
   Greetings.put(1, :total(records))
@@ -98,8 +98,48 @@ pub fn Outlet.new(records: Size, plan: Plan) -> Outlet {
   Outlet { ends, step: plan.parcel }
 }
 
+// The bytes of the parcels that a function has sent, and the records that those count.
+spec fn bytes_sent() -> [u8] {
+  Parcels.put.calls.flat_map(call => call.args.item.buffer[..call.args.item.size])
+}
+
+spec fn records_sent() -> Int { Parcels.put.calls.sum(call => call.args.item.records) }
+
+// The last record that was chosen is the first of the group that was set aside.
+spec fn is_before_aside(batch: Batch, aside: Aside?) -> Bool {
+  aside is some(group) and batch.is_first_with_key(batch.chosen - 1, group.key)
+}
+
 // Sends all of a batch, which belongs at `start`, and what was set aside from it.
 pub fn Outlet.send(self, edit batch: Batch, aside: Aside?, start: Position, loader: Int) {
+  proved require batch.chosen == 0 and batch.output() == []
+  claim batch.is_same_shuffle(old batch)
+  claim if succeeds { batch.chosen == batch.records and not batch.has_chosen() }
+  claim if succeeds and aside is none { bytes_sent() == batch.output() }
+  claim if succeeds {
+    bytes_sent().size == batch.output().size + (aside?.size else 0)
+  }
+
+  claim if succeeds { records_sent() == batch.records + (aside?.records else 0) }
+
+  // The parcels follow one another, with no gap or overlap.
+  claim before Parcels.put(offset, _) { offset == start.bytes + bytes_sent().size }
+
+  // It stops at each end of a part, or else at the end of the group that's in the way.
+  claim before Batch.choose(_, wanted) {
+    written = start.records + records_sent()
+    every end in @ends { end <= written or end >= written + wanted }
+  }
+
+  // No part can end inside a group, or between what was set aside and its first record.
+  claim before Outlet.send_chosen(_, chosen, records, _, _) {
+    records == 0 or not (chosen.is_mid_group(chosen.chosen) or is_before_aside(chosen, aside))
+  }
+
+  claim before Outlet.send_file(_, _, _, _, _, _) {
+    last Outlet.send_chosen(_, chosen, _, _, _) returned _ and is_before_aside(chosen, aside)
+  }
+
   // How many of the batch's records come before those.
   before_aside = aside.map(group => {
     1 + (batch.position_of(group.key) else panic("an aside stays with its first record"))
@@ -107,21 +147,22 @@ pub fn Outlet.send(self, edit batch: Batch, aside: Aside?, start: Position, load
 
   var at = start
   while batch.chosen < batch.records {
-    var wanted = @ends[@ends.partition_point(end => end <= at.records)] - at.records
-    if before_aside is some(stop) and batch.chosen < stop {
-      wanted = min(wanted, stop - batch.chosen)
-    }
+    spec is_past_aside = before_aside is some(count) and batch.chosen >= count
 
-    records = batch.choose(wanted)
+    invariant batch.is_same_shuffle(old batch) and not batch.has_chosen()
+    invariant at.bytes == start.bytes + bytes_sent().size
+    invariant at.records == start.records + records_sent()
+    invariant aside is not none or bytes_sent() == batch.output()
+    invariant bytes_sent().size
+      == batch.output().size + if is_past_aside { aside?.size else 0 } else { 0 }
+    invariant records_sent() == batch.chosen + if is_past_aside { aside?.records else 0 } else { 0 }
+
+    stop = if before_aside is some(count) and batch.chosen < count { count } else { batch.records }
+    records = batch.choose(min(@records_to_next_end(at.records), stop - batch.chosen))
+    if batch.chosen > stop { panic("an aside's group has just one record in its pile") }
+
     is_mid_group = before_aside == batch.chosen
-    while batch.has_chosen() {
-      var buffer = @wait_for_buffer(loader)
-      size = batch.gather(edit buffer[..@size_at(at.bytes) + block_size])
-      ended = if batch.has_chosen() or is_mid_group { 0 } else { records }
-      Parcels.put(at.bytes, Parcel { buffer, size, records: ended, loader })
-      at.bytes += size
-    }
-
+    at.bytes += @send_chosen(edit batch, if is_mid_group { 0 } else { records }, at.bytes, loader)
     at.records += records
     if is_mid_group and aside is some(group) {
       @send_file(group.file, group.size, records + group.records, at.bytes, loader)
@@ -130,8 +171,50 @@ pub fn Outlet.send(self, edit batch: Batch, aside: Aside?, start: Position, load
   }
 }
 
+fn Outlet.records_to_next_end(self, written: Size) -> Size {
+  claim result > 0 and @ends.has(written + result)
+  claim every end in @ends { end <= written or end >= written + result }
+
+  @ends[@ends.partition_point(end => end <= written)] - written
+}
+
+// Its last parcel counts `records`. Returns how many bytes it sent.
+fn Outlet.send_chosen(self, edit batch: Batch, records: Size, offset: Size, loader: Int) -> Size {
+  require batch.has_chosen()
+  claim batch.is_same_shuffle(old batch) and batch.chosen == old batch.chosen
+  claim if succeeds {
+    not batch.has_chosen() and batch.output() == (old batch).output() + bytes_sent()
+  }
+
+  claim if succeeds { result == bytes_sent().size and records_sent() == records }
+  claim before Parcels.put(at, _) { at == offset + bytes_sent().size and records_sent() == 0 }
+
+  var sent: Size = 0
+  while batch.has_chosen() {
+    invariant batch.is_same_shuffle(old batch) and batch.chosen == old batch.chosen
+    invariant batch.output() == (old batch).output() + bytes_sent() and sent == bytes_sent().size
+    invariant records_sent() == if batch.has_chosen() { 0 } else { records }
+
+    var buffer = @wait_for_buffer(loader)
+    size = batch.gather(edit buffer[..@size_at(offset + sent) + block_size])
+    ended = if batch.has_chosen() { 0 } else { records }
+    Parcels.put(offset + sent, Parcel { buffer, size, records: ended, loader })
+    sent += size
+  }
+
+  sent
+}
+
 // Sends a pile as it is, with no end of a part inside it.
 pub fn Outlet.send_group(self, pile: Pile, start: Position) {
+  claim if succeeds {
+    bytes_sent().size == pile.whole_size() and records_sent() == pile.whole_records()
+  }
+
+  claim before Parcels.put(offset, _) {
+    offset == start.bytes + bytes_sent().size and records_sent() == 0
+  }
+
   if pile.aside is some(group) {
     @send_file(pile.file, pile.size, 0, start.bytes, 0)
     @send_file(group.file, group.size, pile.whole_records(), start.bytes + pile.size, 0)
@@ -150,9 +233,14 @@ fn Outlet.send_file(
   loader: Int,
 ) {
   require file_size > 0
+  claim if succeeds { bytes_sent().size == file_size and records_sent() == records }
+  claim before Parcels.put(at, _) { at == offset + bytes_sent().size and records_sent() == 0 }
 
   var sent: Size = 0
   while sent < file_size {
+    invariant sent == bytes_sent().size and sent <= file_size
+    invariant records_sent() == if sent < file_size { 0 } else { records }
+
     var buffer = @wait_for_buffer(loader)
     size = min(@size_at(offset + sent), file_size - sent)
     read_exactly(file, sent, edit buffer[..size])

@@ -90,3 +90,22 @@ proof fn take_back(
   whole = so_far(bytes, starts, at, done)
   prove so_far(bytes, starts, at, done - (size - kept)) == whole[..whole.size - (size - kept)]
 }
+
+// A group's first record in the input is its first in the shuffled order too.
+proof fn first_in_both(batch: Batch, by: Field, key: [u8], number: Int, found: Int) {
+  input = batch.input()
+  all = lines.bounds(input)
+
+  require batch.group_by == by, 0 <= number < all.size, 0 <= found < batch.records
+  require batch.starts()[found] == all[number]
+  require all[number] >= input.size or key_at(input, all[number], by) == key
+  require every earlier in 0..number { key_at(input, all[earlier], by) != key }
+
+  claim every place in 0..batch.records { batch.is_first_with_key(place, key) == (place == found) }
+
+  lines.bounds_are_records(input)
+  prove every start in batch.starts() { lines.starts_of(input).has(start) }
+  prove key_at(input, all[number], by) == key
+  prove every start in batch.starts() { start >= all[number] or key_at(input, start, by) != key }
+  prove batch.is_first_with_key(found, key)
+}
