@@ -11,7 +11,11 @@ import ./tables
 pub data Keys { by: Field, salt: [u8; 16], piles: PileCount }
 
 // Returns none if the record lacks the field.
-pub fn Keys.pile_of(self, record: Record) -> u8? { @pile_of_key(record, try @by.find_in(record)) }
+pub fn Keys.pile_of(self, record: Record) -> u8? {
+  claim if succeeds and result is some(pile) { pile < @piles }
+
+  @pile_of_key(record, try @by.find_in(record))
+}
 
 pub fn Keys.pile_of_key(self, record: Record, key: Place) -> u8 {
   pile_for(field.hash(record, key, @salt), @piles)
@@ -19,6 +23,8 @@ pub fn Keys.pile_of_key(self, record: Record, key: Place) -> u8 {
 
 // The library's choice rejects the draws that would favor some piles.
 fn pile_for(hash: u64, count: PileCount) -> u8 {
+  claim result < count
+
   var rng = random.new(hash)
   u8(rng.below(count))
 }
@@ -34,10 +40,16 @@ const max_short_key = 63
 // Sets `piles` to what `pile_of` gives for each of the records that `starts` lists. Returns the
 // position of the first that lacks the field, if any does.
 pub simd fn Keys.choose_piles(self, bytes: [u8], starts: [u8], edit piles: [u8]) -> Size? {
+  claim if succeeds and result is none {
+    every pile in piles { pile < @piles }
+  }
+
   var places = [u32(0); stride], sizes: Row = [0; stride], hashes: Row = [0; stride]
   var words = [[u64(0); stride]; max_short_key / 8 + 1]
   by = @by
   for first in 0..piles.size by stride {
+    invariant every at in 0..first { piles[at] < @piles }
+
     size = min(piles.size - first, stride)
     var longest: Size = 0, unusual: u64 = 0
     for k in 0..size {
@@ -60,6 +72,8 @@ pub simd fn Keys.choose_piles(self, bytes: [u8], starts: [u8], edit piles: [u8])
 
     choose_by_hashes(hashes, @piles, edit piles[first..first + size])
     while unusual != 0 {
+      invariant every at in 0..first + size { piles[at] < @piles }
+
       at = first + masks.first_set_bit(unusual)
       piles[at] = @pile_of(:held(tables.record(starts, at).of(bytes))) else return at
       unusual = masks.clear_first_set_bit(unusual)

@@ -71,6 +71,11 @@ pub proof fn record_is_at_its_start(bytes: [u8], start: Int, end: Int) {
   prove bytes[start..].find_or_end('\n') == end - 1 - start
 }
 
+pub spec fn nth_record(bytes: [u8], number: Int) -> [u8] {
+  all = bounds(bytes)
+  if 0 <= number < all.size - 1 { bytes[all[number]..all[number + 1]] } else { [] }
+}
+
 // The records that start at these places, one after another.
 pub spec fn joined(bytes: [u8], starts: [Int]) -> [u8] {
   last = starts.last() else return []

@@ -1,6 +1,8 @@
 // Scatters records at random among piles, on several cores. Each core takes a chunk of the input,
 // and sorts its records by pile. Whatever depends on the earlier chunks is done in a short turn, so
 // the piles are those that one core would make, a record at a time.
+part proofs/sorting
+
 import cores
 import file_changes
 import io
@@ -9,13 +11,13 @@ import tasks
 import ./choices { Settings }
 import ./field { Field, MissingField }
 import ./keys { Keys }
-import ./lines { Span, block_size }
+import ./lines { block_size, bounds, lists_bounds }
 import ./pile { Aside, Pile, PileBuffer, Put }
 import ./plan { PileCount, Plan }
 import ./record { Partial, Record }
 import ./shelf { Shelf }
 import ./source { Pieces, Source }
-import ./tables { word, word_size }
+import ./tables { word, word_size, words }
 
 // A number for each pile, with room for any byte as the pile's number.
 type ByPile = [Int; 256]
@@ -127,18 +129,18 @@ fn sort_chunks(ahead: [u8], piles: [Pile], block_bytes: Size, keys: Keys?, setti
       head_place = tally.place(head, count, keys)
     }
 
-    if keys is none { sorter.choose_at_random(edit tally.rng) }
+    if keys is none { sorter.choose_at_random(pieces.whole, edit tally.rng) }
     if keyless is some(at) and keys is some(chooser) {
       fail MissingField { line: tally.lines + at + 1, field: chooser.by.number }
     }
 
     offsets = tally.sizes
-    tally.add(sorter)
+    tally.add(sorter, pieces.whole)
     Turns.put(chunk.number + 1, tally)
 
     sorter.sort(pieces.whole)
     if head_place is some((pile, offset)) { writer.put_record(pile, offset, head.record()) }
-    sorter.put_runs(offsets, edit writer)
+    sorter.put_runs(pieces.whole, offsets, edit writer)
     if chunk.size == 0 { return }
   }
 }
@@ -158,9 +160,24 @@ fn Tally.place(edit self, whole: Partial, count: PileCount, keys: Keys?) -> (Int
   (pile, @sizes[pile] - whole.size)
 }
 
-fn Tally.add(edit self, sorter: Sorter) {
+// Counts a chunk's runs, so that the next chunk's go just after them.
+fn Tally.add(edit self, sorter: Sorter, _bytes: [u8]) {
+  spec pile_of = sorter.pile_of[..sorter.count]
+  proved require sorter.has_assigned(_bytes, sorter.count)
+  claim every pile in 0..sorter.piles {
+    @sizes[pile] == (old @sizes)[pile] + run_of(_bytes, pile_of, pile).size
+      and @records[pile] == (old @records)[pile] + pile_of.count(each => each == pile)
+  }
+
+  proof sizes_of_runs(_bytes, pile_of, sorter.totals, sorter.piles)
   @lines += sorter.count
   for pile in 0..sorter.piles {
+    invariant every i in 0..sorter.piles {
+      @sizes[i] == (old @sizes)[i] + (if i < pile { sorter.totals[i] % (1 << 32) } else { 0 })
+        and @records[i]
+          == (old @records)[i] + (if i < pile { sorter.totals[i] / (1 << 32) } else { 0 })
+    }
+
     @sizes[pile] += sorter.size_of(pile)
     @records[pile] += Int(sorter.totals[pile] >> 32)
   }
@@ -171,6 +188,8 @@ data PileWriter { piles: [Pile], spare: List<u8> }
 
 // Puts as many of the bytes as it can without waiting, and returns how many.
 fn PileWriter.put(edit self, pile: Int, offset: Size, bytes: [u8]) -> Size {
+  claim before Buffers.put(to, at, piece, _) { to == pile and is_rest(piece, bytes, at - offset) }
+
   var taken: Size = 0
   while taken < bytes.size {
     outcome = Buffers.put(pile, offset + taken, bytes[taken..], edit @spare)
@@ -220,46 +239,108 @@ fn Sorter.new(chunk: Size, piles: PileCount) -> Sorter {
   }
 }
 
+// The records that have this pile in `pile_of`, in their old order.
+spec fn run_of(bytes: [u8], pile_of: [u8], pile: Int) -> [u8] {
+  last = pile_of.last() else return []
+  run_of(bytes, pile_of[..pile_of.size - 1], pile)
+    + if last == pile { lines.nth_record(bytes, pile_of.size - 1) } else { [] }
+}
+
+// It has found the records in `bytes`, and has given piles to the first `assigned`.
+spec fn Sorter.has_assigned(self, bytes: [u8], assigned: Int) -> Bool {
+  bytes.size < 1 << 32
+    and lists_bounds(words(@starts), @count, bytes)
+    and 0 <= assigned <= min(@count, @pile_of.size)
+    and (every at in 0..assigned { @pile_of[at] < @piles })
+    and every pile in 0..@piles { @totals[pile] == total_of(bytes, @pile_of[..assigned], pile) }
+}
+
+// Each pile's run is in `runs`, and has all of that pile's records.
+spec fn Sorter.has_sorted(self, bytes: [u8]) -> Bool {
+  @has_assigned(bytes, @count) and every pile in 0..@piles {
+    run = run_of(bytes, @pile_of[..@count], pile)
+    run.is_empty() or appears_at(@runs, run, run_start(@totals, pile))
+  }
+}
+
 fn Sorter.size_of(self, pile: Int) -> Size { u32.wrap(@totals[pile]) }
 
 fn Sorter.find_records(edit self, bytes: [u8]) {
+  claim @has_assigned(bytes, 0) and @piles == old @piles
+
   tables.set_word(edit @starts, 0, 0)
   @count = lines.find_ends(bytes, 0, edit @starts, 0)
   @totals[..@piles].fill(0)
 }
 
-inline fn Sorter.record(self, at: Size) -> Span { tables.record(@starts, at) }
+inline fn Sorter.assign(edit self, _bytes: [u8], at: Size, pile: u8) {
+  proved require @has_assigned(_bytes, at) and at < @count and pile < @piles
+  claim @has_assigned(_bytes, at + 1) and @pile_of == (old @pile_of).with_item_at(at, pile)
+  claim @piles == old @piles and @count == old @count
 
-inline fn Sorter.assign(edit self, at: Size, pile: u8) {
+  spec earlier = @pile_of[..at]
   @pile_of[at] = pile
-  @totals[pile] += (1 << 32) + u64(@record(at).size())
+  prove @pile_of[..at + 1] == earlier + [pile]
+  proof one_more_total(_bytes, earlier, pile)
+  @totals[pile] += (1 << 32) + u64(tables.record(@starts, at).size())
 }
 
-fn Sorter.choose_at_random(edit self, edit rng: random.Rng) {
+fn Sorter.choose_at_random(edit self, bytes: [u8], edit rng: random.Rng) {
+  proved require @has_assigned(bytes, 0)
+  claim @has_assigned(bytes, @count) and @piles == old @piles
+
   // A local one stays in registers.
   var local = rng
-  for at in 0..@count { @assign(at, u8(local.below(@piles))) }
+  for at in 0..@count {
+    invariant @has_assigned(bytes, at) and @piles == old @piles and @count == old @count
+
+    @assign(bytes, at, u8(local.below(@piles)))
+  }
+
   rng = local
 }
 
 // Returns the position of the first record that lacks the field, if any does.
 fn Sorter.choose_by_key(edit self, bytes: [u8], chooser: Keys) -> Size? {
+  require chooser.piles == @piles
+  proved require @has_assigned(bytes, 0)
+  claim if succeeds and result is none { @has_assigned(bytes, @count) }
+  claim @piles == old @piles
+
   if chooser.choose_piles(bytes, @starts, edit @pile_of[..@count]) is some(at) { return at }
-  for at in 0..@count { @assign(at, @pile_of[at]) }
+  for at in 0..@count {
+    invariant @has_assigned(bytes, at) and @piles == old @piles and @count == old @count
+    invariant every i in 0..@count { @pile_of[i] < @piles }
+
+    @assign(bytes, at, @pile_of[at])
+  }
+
   none
 }
 
 simd fn Sorter.sort(edit self, bytes: [u8]) {
+  proved require @has_assigned(bytes, @count)
+  claim @has_sorted(bytes) and @piles == old @piles
+
   var next = [u32(0); 256]
   for pile in 1..@piles {
+    invariant every earlier in 0..pile { next[earlier] == run_start(@totals, earlier) }
+
     next[pile] = next[pile - 1] + u32(@size_of(pile - 1) + block_size)
   }
 
+  spec pile_of = @pile_of[..@count]
+  spec totals = @totals
+  spec piles = @piles
+  proof sizes_of_runs(bytes, pile_of, totals, piles)
   edit runs = @runs[..]
   starts = @starts[..]
   for at, pile in @pile_of[..@count] {
+    invariant has_filled(runs, next, bytes, pile_of[..at], totals, piles)
+
     record = tables.record(starts, at)
     (from, to, size) = (Size(record.start), Size(next[pile]), record.size())
+    spec (before, next_before) = (runs, next)
     if size <= block_size and from + block_size <= bytes.size {
       // Copying too much is quicker, and the run's next record overwrites the excess.
       runs[to..to + block_size].copy_from(bytes[from..from + block_size])
@@ -268,24 +349,72 @@ simd fn Sorter.sort(edit self, bytes: [u8]) {
     }
 
     next[pile] = u32(to + size)
+    proof fill_one(before, runs, next_before, next, bytes, pile_of, at, totals, piles)
   }
 }
 
 // Adds each run to its pile, at that pile's offset. Any that has to wait is left until last.
-fn Sorter.put_runs(self, offsets: ByPile, edit writer: PileWriter) {
-  var taken: ByPile = [0; 256]
-  for may_wait in [false, true] {
-    var start: Size = 0
-    for pile in 0..@piles {
-      rest = @runs[start + taken[pile]..start + @size_of(pile)]
-      start += @size_of(pile) + block_size
-      if rest.is_empty() { continue }
+fn Sorter.put_runs(self, _bytes: [u8], offsets: ByPile, edit writer: PileWriter) {
+  spec pile_of = @pile_of[..@count]
+  proved require @has_sorted(_bytes)
 
-      if may_wait {
-        writer.put_all(pile, offsets[pile] + taken[pile], rest)
-      } else {
-        taken[pile] = writer.put(pile, offsets[pile], rest)
-      }
-    }
+  // A pile is only offered the rest of its own run, at the place where that belongs.
+  claim before PileWriter.put(_, pile, offset, piece) {
+    0 <= pile < @piles and is_rest(piece, run_of(_bytes, pile_of, pile), offset - offsets[pile])
   }
+
+  // It takes all of that, at once or after a wait.
+  claim if succeeds {
+    every pile in 0..@piles { has_put(pile, offsets[pile], run_of(_bytes, pile_of, pile)) }
+  }
+
+  proof sizes_of_runs(_bytes, pile_of, @totals, @piles)
+  var taken: ByPile = [0; 256], start: Size = 0
+  for pile in 0..@piles {
+    invariant start == run_start(@totals, pile)
+    invariant every done in 0..pile {
+      has_begun(done, offsets[done], run_of(_bytes, pile_of, done), taken[done])
+    }
+
+    invariant every later in pile..@piles { taken[later] == 0 }
+
+    run = @runs[start..start + @size_of(pile)]
+    prove run == run_of(_bytes, pile_of, pile)
+    start += run.size + block_size
+    if not run.is_empty() { taken[pile] = writer.put(pile, offsets[pile], run) }
+  }
+
+  start = 0
+  for pile in 0..@piles {
+    invariant start == run_start(@totals, pile)
+    invariant every any_pile in 0..@piles {
+      has_begun(any_pile, offsets[any_pile], run_of(_bytes, pile_of, any_pile), taken[any_pile])
+    }
+
+    invariant every done in 0..pile { has_put(done, offsets[done], run_of(_bytes, pile_of, done)) }
+
+    rest = @runs[start + taken[pile]..start + @size_of(pile)]
+    prove rest == run_of(_bytes, pile_of, pile)[taken[pile]..]
+    start += @size_of(pile) + block_size
+    if not rest.is_empty() { writer.put_all(pile, offsets[pile] + taken[pile], rest) }
+  }
+}
+
+spec fn is_rest(piece: [u8], run: [u8], from: Int) -> Bool {
+  0 <= from <= run.size and piece == run[from..]
+}
+
+// The first `taken` bytes of the run were put without waiting.
+spec fn has_begun(pile: Int, offset: Int, run: [u8], taken: Int) -> Bool {
+  taken == 0
+    or any PileWriter.put(_, to, at, piece) returned size {
+      (to, at, size) == (pile, offset, taken) and piece == run
+    }
+}
+
+spec fn has_put(pile: Int, offset: Int, run: [u8]) -> Bool {
+  has_begun(pile, offset, run, run.size)
+    or any PileWriter.put_all(_, to, at, rest) returned _ {
+      to == pile and is_rest(rest, run, at - offset) and has_begun(pile, offset, run, at - offset)
+    }
 }

@@ -133,6 +133,12 @@ pub fn Source.holds_all(
 pub data Pieces { head: [u8], whole: [u8], tail: [u8] }
 
 pub fn Pieces.of(chunk: [u8]) -> Pieces {
+  claim result.head + result.whole + result.tail == chunk
+  claim result.head == lines.record_at(chunk, 0)
+  claim result.whole.is_empty() or result.whole.last() == '\n'
+  claim not result.tail.has('\n')
+
+  proof unfold lines.record_at(chunk, 0)
   start = min(chunk.find_or_end('\n') + 1, chunk.size)
   end = start + (chunk[start..].find_last('\n') else -1) + 1
   Pieces { head: chunk[..start], whole: chunk[start..end], tail: chunk[end..] }
