@@ -1,4 +1,6 @@
 // A temporary file that records are added to, and that's later read back.
+part proofs/pile
+
 import io
 import ./field { Field, Place }
 import ./plan { Plan }
@@ -13,8 +15,35 @@ pub type PileBuffer { blocks: List<Block> }
 // There may be gaps between the `filled` bytes.
 data Block { bytes: List<u8>, offset: Size, filled: Size = 0 }
 
+// For a file that should get these `contents`, it has handed out each byte that was `given` to be
+// written, or else still has it. `size` is that of a block.
+pub spec fn PileBuffer.holds(self, size: Int, contents: [u8], given: [Bool]) -> Bool {
+  1 <= @blocks.size <= 2
+    and size > 0
+    and given.size == contents.size
+    and (every lane, block in @blocks {
+      block.is_in_lane(lane, @blocks.size, size) and block.holds(size, contents, given)
+    })
+    and every at in 0..given.size {
+      offset = @blocks[lane_of(at, size, @blocks.size)].offset
+      if given[at] { at < offset + size } else { at >= offset }
+    }
+}
+
+pub spec fn PileBuffer.has_written(self, at: Int, size: Int) -> Bool {
+  @blocks.get(lane_of(at, size, @blocks.size)) is some(block) and at < block.offset
+}
+
 pub fn PileBuffer.new(blocks: Size, block_bytes: Size) -> PileBuffer {
-  require blocks.is_power_of_two(), block_bytes > 0
+  require 1 <= blocks <= 2, block_bytes > 0
+  claim every contents: List<u8> {
+    result.holds(block_bytes, contents, contents.map(_ => false))
+  } by {
+    count_limits(contents.map(_ => false), 0, block_bytes)
+    count_limits(contents.map(_ => false), block_bytes, 2 * block_bytes)
+  }
+
+  claim every at: Size { not result.has_written(at, block_bytes) }
 
   PileBuffer {
     blocks: List.filled_by(blocks, at => {
@@ -31,9 +60,62 @@ pub type Put =
   | filled(size: Size, offset: Size)  // The full block was swapped with the spare one.
   | passed(size: Size)                // They make a whole block by themselves.
 
+pub spec fn Put.taken(self) -> Int {
+  match self {
+    :too_early => 0
+    :held(size) | :filled(size, _) | :passed(size) => size
+  }
+}
+
+// What has to be written after a `put` with these arguments, and where.
+pub spec fn Put.write(self, at: Int, piece: [u8], spare: [u8]) -> (Int, [u8]) {
+  match self {
+    :filled(_, offset) => (offset, spare)
+    :passed(size) => (at, piece[..min(size, piece.size)])
+    :too_early | :held(_) => (0, [])
+  }
+}
+
+// The piece belongs at `at`, and none of it has been given yet.
+pub spec fn is_new(piece: [u8], at: Int, contents: [u8], given: [Bool]) -> Bool {
+  piece.size > 0
+    and appears_at(contents, piece, at)
+    and every i in at..at + piece.size { given.get(i) == false }
+}
+
+pub spec fn with_given(given: [Bool], at: Int, size: Int) -> [Bool] {
+  opaque
+
+  claim result.size == given.size
+  claim every i in 0..given.size { result[i] == (given[i] or at <= i < at + size) }
+
+  range_list(0, given.size).map(i => given.get(i) == true or at <= i < at + size)
+}
+
 // Takes the first of the bytes that belong at offset `at`. No byte may be given twice, and `spare`
 // has to be as large as a block.
 pub fn PileBuffer.put(edit self, at: Size, piece: [u8], edit spare: List<u8>) -> Put {
+  spec block_bytes = old spare.size
+
+  // In whatever order the pieces come, it keeps each byte until it hands it out to be written, and
+  // that write puts the right bytes at the right place.
+  claim every contents: List<u8>, given: List<Bool> {
+    if (old self).holds(block_bytes, contents, given) and is_new(piece, at, contents, given) {
+      (offset, written) = result.write(at, piece, spare)
+      @holds(block_bytes, contents, with_given(given, at, result.taken()))
+        and spare.size == block_bytes
+        and appears_at(contents, written, offset)
+        and every i in 0..contents.size {
+          @has_written(i, block_bytes)
+            == ((old self).has_written(i, block_bytes) or offset <= i < offset + written.size)
+        }
+    }
+  } by {
+    if (old self).holds(block_bytes, contents, given) and is_new(piece, at, contents, given) {
+      put_holds(old self, self, block_bytes, contents, given, at, piece, spare, result)
+    }
+  }
+
   lap = @blocks.size * spare.size
   edit block = @blocks[(at / spare.size) & (@blocks.size - 1)]
   start = at - block.offset
@@ -57,6 +139,10 @@ pub fn PileBuffer.put(edit self, at: Size, piece: [u8], edit spare: List<u8>) ->
 
 // Does the write that a `put` with these arguments left, and returns how many bytes it took.
 pub fn Put.finish(self, file: io.File, at: Size, piece: [u8], spare: [u8]) -> Size {
+  claim if succeeds { result == @taken() }
+  claim before io.File.write_at(_, offset, bytes) { (offset, bytes) == @write(at, piece, spare) }
+  claim if succeeds and self is :filled(_, _) | :passed(_) { io.File.write_at returned _ }
+
   match self {
     :too_early => 0
     :held(size) => size
@@ -71,9 +157,46 @@ pub fn Put.finish(self, file: io.File, at: Size, piece: [u8], spare: [u8]) -> Si
   }
 }
 
+spec fn Block.left(self) -> [u8] { @bytes[..min(@filled, @bytes.size)] }
+
+spec fn has_flushed(block: Block) -> Bool {
+  any io.File.write_at(_, offset, bytes) returned _ {
+    offset == block.offset and bytes == block.left()
+  }
+}
+
+// Once every byte has been given, what's left in the blocks is all that hasn't been written.
+pub proof fn flush_completes(buffer: PileBuffer, size: Int, contents: [u8], given: [Bool]) {
+  require buffer.holds(size, contents, given), every is_given in given { is_given }
+  claim every block in buffer.blocks {
+    block.filled == 0 or appears_at(contents, block.left(), block.offset)
+  }
+
+  claim every at in 0..contents.size {
+    block = buffer.blocks[lane_of(at, size, buffer.blocks.size)]
+    buffer.has_written(at, size) or block.offset <= at < block.offset + block.left().size
+  }
+
+  prove every block in buffer.blocks {
+    block.filled == (given.size - block.offset).clamp(0, size)
+  } by {
+    count_of_all(given, block.offset, block.offset + size)
+  }
+}
+
 // Writes what's left, once all the bytes have been put.
 pub fn PileBuffer.flush(self, file: io.File) {
-  for block in @blocks {
+  claim before io.File.write_at(_, offset, bytes) {
+    any block in @blocks { offset == block.offset and bytes == block.left() }
+  }
+
+  claim if succeeds {
+    every block in @blocks { block.filled == 0 or has_flushed(block) }
+  }
+
+  for _done, block in @blocks {
+    invariant every i in 0.._done { @blocks[i].filled == 0 or has_flushed(@blocks[i]) }
+
     if block.filled > 0 { file.write_at(block.offset, block.bytes[..block.filled]) }
   }
 }
