@@ -20,6 +20,9 @@ const sample_size = 16 * 1024
 const max_key = 256
 
 pub fn set_aside(edit piles: [Pile], settings: Settings) {
+  // What leaves a pile is counted in its aside.
+  claim if succeeds { has_same_totals(piles, old piles) }
+
   by = settings.group_by else return
   by_size = List.filled_by(piles.size, at => at).sorted_by(at => -piles[at].size)
   var jobs = List<Job>()
@@ -37,12 +40,27 @@ pub fn set_aside(edit piles: [Pile], settings: Settings) {
   }
 
   for (size, records) in reverse counts {
+    invariant has_same_totals(piles, old piles)
+
     Job { pile: at, key, others } = jobs.pop() else panic("each job has a count")
     edit pile = piles[at]
+    if pile.aside is not none or (size == 0) != (records == 0) {
+      panic("a pile is sifted once, and only records are left in its file")
+    }
+
     file = replace(edit pile.file, others)
     if records > 0 { pile.aside = Aside { key, file, size, records } }
     pile.size -= size
     pile.records -= records
+  }
+}
+
+spec fn has_same_totals(piles: [Pile], before: [Pile]) -> Bool {
+  piles.size == before.size and every at, pile in piles {
+    was = before[at]
+    pile.size + (pile.aside?.size else 0) == was.size + (was.aside?.size else 0)
+      and pile.records + (pile.aside?.records else 0) == was.records + (was.aside?.records else 0)
+      and pile.seed == was.seed
   }
 }
 
@@ -71,53 +89,97 @@ data Job { pile: Int, key: List<u8>, others: io.File }
 // the pile's own file. Returns the bytes and the records that are left there.
 fn Job.sift(self, pile: Pile, by: Field, settings: Settings) -> (Size, Size) {
   plan = settings.plan
-  var kept = Sink.new(pile.file, plan.chunk), moved = Sink.new(@others, plan.chunk)
-  var source = pile.source(), is_after_first = false
-  whole_key = Place { start: 0, end: @key.size }
+  var source = pile.source()
+  var sieve = Sieve { kept: Sink.new(pile.file, plan.chunk), moved: Sink.new(@others, plan.chunk) }
 
   // A record is written only once it's been read, and never further on than it was.
   source.each_record([], plan.chunk, plan.window, settings.temp_folder, record => {
-    key = by.find_in(record) else panic("a record's field is found before it's put in a pile")
-    if field.are_equal(:held(@key), whole_key, record, key) and replace(edit is_after_first, true) {
-      kept.add(record)
-    } else {
-      moved.add(record)
-    }
+    sieve.add(record, by, @key)
   })
 
-  kept.flush()
-  moved.flush()
-  pile.file.resize(kept.written)
-  (kept.written, kept.records)
+  sieve.kept.flush()
+  sieve.moved.flush()
+  pile.file.resize(sieve.kept.end.size)
+  (sieve.kept.end.size, sieve.kept.records)
+}
+
+type Sieve { kept: Sink, moved: Sink, is_after_first: Bool = false }
+
+inline fn Sieve.add(edit self, record: Record, by: Field, busy_key: [u8]) {
+  // A record goes to the end of just one file, and is kept only if it's a later one of the group.
+  claim if succeeds and record is :held(bytes) {
+    is_busy = by.key_in(bytes) == busy_key
+    @is_after_first == (old @is_after_first or is_busy)
+      and if is_busy and old @is_after_first {
+        @kept.has_added(old @kept, bytes, 1) and @moved.has_added(old @moved, [], 0)
+      } else {
+        @moved.has_added(old @moved, bytes, 1) and @kept.has_added(old @kept, [], 0)
+      }
+  }
+
+  key = by.find_in(record) else panic("a record's field is found before it's put in a pile")
+  is_busy = field.are_equal(:held(busy_key), Place { start: 0, end: busy_key.size }, record, key)
+  if is_busy and replace(edit @is_after_first, true) {
+    @kept.add(record)
+  } else {
+    @moved.add(record)
+  }
 }
 
 // Writes records to a file, from its start.
-type Sink {
-  file: read io.File,
-  buffer: List<u8>,
-  buffered: Size = 0,
-  written: Size = 0,
-  records: Size = 0,
+type Sink { end: FileEnd, buffer: List<u8>, buffered: Size = 0, records: Size = 0 }
+  claim @buffered <= @buffer.size
+
+fn Sink.new(file: io.File, size: Size) -> Sink {
+  Sink { end: FileEnd { file }, buffer: List.filled(size, u8(0)) }
 }
 
-fn Sink.new(file: io.File, size: Size) -> Sink { Sink { file, buffer: List.filled(size, u8(0)) } }
+// What the file will have after a flush.
+spec fn Sink.contents(self) -> [u8] { @end.written + @buffer[..@buffered] }
+
+spec fn Sink.has_added(self, before: Sink, bytes: [u8], records: Int) -> Bool {
+  @contents() == before.contents() + bytes and @records == before.records + records
+}
 
 inline fn Sink.add(edit self, record: Record) {
-  record.each_piece(piece => {
-    if @buffered + piece.size > @buffer.size { @flush() }
-    if piece.size > @buffer.size {
-      @file.write_at(@written, piece)
-      @written += piece.size
-    } else {
-      @buffer[@buffered..@buffered + piece.size].copy_from(piece)
-      @buffered += piece.size
-    }
-  })
+  claim if succeeds and record is :held(bytes) { @has_added(old self, bytes, 1) }
 
+  record.each_piece(piece => @add_piece(piece))
   @records += 1
 }
 
+inline fn Sink.add_piece(edit self, piece: [u8]) {
+  claim if succeeds { @contents() == (old self).contents() + piece }
+  claim @records == old @records
+
+  if @buffered + piece.size > @buffer.size { @flush() }
+  if piece.size > @buffer.size {
+    @end.write(piece)
+  } else {
+    @buffer[@buffered..@buffered + piece.size].copy_from(piece)
+    @buffered += piece.size
+  }
+}
+
 fn Sink.flush(edit self) {
-  @file.write_at(@written, @buffer[..@buffered])
-  @written += replace(edit @buffered, 0)
+  claim if succeeds { @end.written == (old self).contents() and @buffered == 0 }
+  claim @records == old @records and @buffer.size == old @buffer.size
+
+  @end.write(@buffer[..@buffered])
+  @buffered = 0
+}
+
+type FileEnd { file: read io.File, size: Size = 0, written: ProofOnly<List<u8>> = proof_only([]) }
+  claim @written.size == @size
+
+fn FileEnd.write(edit self, bytes: [u8]) {
+  claim if succeeds {
+    @written == old @written + bytes and io.File.write_at returned _
+  }
+
+  claim before io.File.write_at(_, at, data) { at == old @size and data == bytes }
+
+  @file.write_at(@size, bytes)
+  @size += bytes.size
+  @written = proof_only(@written + bytes)
 }

@@ -39,10 +39,21 @@ const max_kept_file = 1 << 20
 
 // A record that arrives in pieces. It's stored once it has more than `window` bytes.
 pub type Partial {
-  window: Size,
+  pub readonly window: Size,
   held: List<u8>,
   file: io.File? = none,
   pub readonly size: Size = 0,
+}
+  claim @held.size <= @window and (@size > @window or @held.size == @size)
+
+// Its bytes, unless it's stored.
+pub spec fn Partial.bytes(self) -> [u8]? {
+  if @size <= @window { @held } else { none }
+}
+
+pub spec fn Partial.has_added(self, before: Partial, piece: [u8]) -> Bool {
+  @size == before.size + piece.size
+    and if @bytes() is some(now) { before.bytes() is some(was) and now == was + piece }
 }
 
 pub fn Partial.new(window: Size) -> Partial {
@@ -52,6 +63,18 @@ pub fn Partial.new(window: Size) -> Partial {
 }
 
 pub fn Partial.add(edit self, piece: [u8], temp_folder: Path) {
+  claim @window == old @window
+  claim if succeeds { @has_added(old self, piece) }
+
+  // A stored record's file gets what was held, and then each piece at its place.
+  claim before io.File.write_at(_, at, bytes) {
+    (at == 0 and (old self).bytes() == bytes) or (at == old @size and bytes == piece)
+  }
+
+  claim if succeeds and @bytes() is none {
+    io.File.write_at.calls.size == if (old self).bytes() is none { 1 } else { 2 }
+  }
+
   if @size + piece.size <= @window {
     @held.extend(piece)
   } else {

@@ -137,6 +137,7 @@ pub fn Pieces.of(chunk: [u8]) -> Pieces {
   claim result.head == lines.record_at(chunk, 0)
   claim result.whole.is_empty() or result.whole.last() == '\n'
   claim not result.tail.has('\n')
+  claim result.head.last() == '\n' or result.head == chunk
 
   proof unfold lines.record_at(chunk, 0)
   start = min(chunk.find_or_end('\n') + 1, chunk.size)
@@ -153,6 +154,16 @@ pub fn Pieces.carry(
   edit finished: Partial,
   temp_folder: Path,
 ) -> Bool {
+  // No byte of the head or the tail is lost. An empty head is the end of the input.
+  spec ending = if @head.is_empty() and old partial.size > 0 { "\n".bytes } else { @head }
+  claim if succeeds { result == (ending.last() == '\n') }
+  claim if succeeds and not result { partial.has_added(old partial, ending) }
+  claim if succeeds and result {
+    finished.has_added(old partial, ending)
+      and partial.size == @tail.size
+      and (partial.bytes() is none or partial.bytes() == @tail)
+  }
+
   is_cut_off = @head.is_empty() and partial.size > 0
   partial.add(if is_cut_off { "\n".bytes } else { @head }, temp_folder)
   if not is_cut_off and not @head.ends_with("\n") { return false }
