@@ -52,6 +52,8 @@ pub type Batch {
     words(@space[@order..@order + word_size * @records])[..@chosen],
   )
 
+pub spec fn Batch.space_size(self) -> Int { @space.size }
+
 // The bytes that it read.
 pub spec fn Batch.input(self) -> [u8] { @space[..@size] }
 

@@ -7,9 +7,6 @@ import ./pile { Aside, Pile, read_exactly }
 import ./plan { Plan }
 import ./shelf { Shelf }
 
-// With several loaders, each can get this many parcels ahead of the writer.
-const buffers_per_loader = 4
-
 // The first `size` bytes of `buffer` are output. A part can end only after a parcel whose `records`
 // isn't 0, and that counts all those since the last such parcel.
 data Parcel { buffer: List<u8>, size: Size, records: Size, loader: Int } where size <= buffer.size
@@ -89,10 +86,19 @@ pub fn Shuffled.write_until<E>(edit self, end: Size, add: fn([u8]) fails E | she
 pub type Outlet { ends: Frozen<List<Size>>, step: Size } where ends.is_sorted(), step >= 1
 
 pub fn Outlet.new(records: Size, plan: Plan) -> Outlet {
+  // These are all the buffers that there will be, and the plan allows for them.
+  claim if succeeds {
+    Buffers.put.calls.size == plan.loaders() * plan.parcels_ahead()
+  }
+
+  claim if succeeds { result.step + block_size == plan.parcel_buffer() }
+
   Greetings.put(1, :total(records))
   :ends(ends) = shelf.wait_for(Greetings, 2) else panic("the third greeting is the ends")
   for loader in 0..plan.loaders() {
-    for _ in 0..if plan.loaders() == 1 { 1 } else { buffers_per_loader } { Buffers.put(loader, []) }
+    invariant Buffers.put.calls.size == loader * plan.parcels_ahead()
+
+    for _ in 0..plan.parcels_ahead() { Buffers.put(loader, []) }
   }
 
   Outlet { ends, step: plan.parcel }
@@ -254,6 +260,8 @@ fn Outlet.send_file(
 fn Outlet.size_at(self, offset: Size) -> Size { @step - offset % @step }
 
 fn Outlet.wait_for_buffer(self, loader: Int) -> List<u8> {
+  claim if succeeds { result.size == @step + block_size }
+
   buffer = shelf.wait_for(Buffers, loader)
-  if buffer.is_empty() { List.filled(@step + block_size, u8(0)) } else { buffer }
+  if buffer.size == @step + block_size { buffer } else { List.filled(@step + block_size, u8(0)) }
 }

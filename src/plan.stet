@@ -20,6 +20,9 @@ const bytes_per_extra_core = 4 << 20
 // That many keep the writer busy.
 pub const max_loaders = 3
 
+// With several loaders, each can get this many parcels ahead of the writer.
+const max_parcels_ahead = 4
+
 const min_pile_buffer = 1024
 const max_pile_buffer = 64 * 1024
 const max_window = 256 * 1024
@@ -82,6 +85,38 @@ pub fn Plan.for_parts(self, parts: Int) -> Plan {
 // One core is the writer's, and it loads too if there aren't two others.
 pub fn Plan.loaders(self) -> Int { (@cores - 1).clamp(1, max_loaders) }
 
+// How many buffers each loader has for its parcels.
+pub fn Plan.parcels_ahead(self) -> Int {
+  if @loaders() == 1 { 1 } else { max_parcels_ahead }
+}
+
+// The size of each, which lets a whole block be copied at a parcel's end.
+pub fn Plan.parcel_buffer(self) -> Int { @parcel + lines.block_size }
+
+// All that a plan allows for, as if it were all in use at once.
+spec fn Plan.total_cost(self) -> Int {
+  @max_space(0)
+    + (@loaders() - 1) * @max_space(1)
+    + @cores * @scatter_cost()
+    + @max_piles * @pile_buffer
+    + @loaders() * @parcels_ahead() * @parcel_buffer()
+}
+
+// The loaders' spaces, each core's scatter, the piles' buffers and the output's fit in the budget
+// together. Only a small one borrows from the program's own 6 MB.
+claim every budget: Budget, parts: Int {
+  Plan.new(budget).for_parts(parts).total_cost()
+    <= budget + if budget < 1280 << 10 { 260 << 10 } else { 0 }
+}
+
+// Any such plan has room for a scatter's spare block, and for the blocks in a pile's buffer.
+claim every budget: Budget, parts: Int {
+  plan = Plan.new(budget).for_parts(parts)
+  every blocks in 1..=2 {
+    plan.pile_block(blocks) <= plan.window and blocks * plan.pile_block(blocks) <= plan.pile_buffer
+  }
+}
+
 // The most that a loader's space may take. The first's holds any batch whose cost fits in the room.
 pub fn Plan.max_space(self, loader: Int) -> Size {
   first = @room * 7 / 10 + 20
@@ -128,7 +163,7 @@ pub fn Plan.max_read_ahead(self) -> Size {
 }
 
 // The most that one core takes to scatter: a chunk, its sorted copy, five bytes for each of its
-// records, and two windows. Comparing keys needs a third.
+// records, and two windows. A third is for its spare block, or for comparing keys.
 pub fn Plan.scatter_cost(self) -> Int {
   7 * @chunk + 4 + @max_piles * lines.block_size + 3 * @window
 }
@@ -145,6 +180,7 @@ pub fn Plan.pile_block(self, blocks: Int) -> Size {
 // to be well under `room`, so that chance seldom makes one too large.
 pub fn Plan.piles_for(self, cost: Int) -> PileCount {
   require cost > @room
+  claim result <= @max_piles
 
   rooms = cost / @room
   if rooms > @max_piles / 8 { @max_piles } else { 8 * rooms }

@@ -4,6 +4,7 @@
 part proofs/sorting
 
 import cores
+import cost
 import file_changes
 import io
 import random
@@ -111,9 +112,8 @@ pub fn into_piles(
 // One core's work, until the input ends.
 fn sort_chunks(ahead: [u8], piles: [Pile], block_bytes: Size, keys: Keys?, settings: Settings) {
   (plan, count) = (settings.plan, PileCount(piles.size))
-  var writer = PileWriter { piles, spare: List.filled(block_bytes, u8(0)) }
-  var input = List.filled(plan.chunk, u8(0)), sorter = Sorter.new(plan.chunk, count)
-  var head = Partial.new(plan.window)
+  var (input, sorter, head, spare) = new_buffers(plan, count, block_bytes)
+  var writer = PileWriter { piles, spare }
   loop {
     var source = shelf.wait_for(Input, 0)
     chunk = source.next(ahead, edit input)
@@ -143,6 +143,30 @@ fn sort_chunks(ahead: [u8], piles: [Pile], block_bytes: Size, keys: Keys?, setti
     sorter.put_runs(pieces.whole, offsets, edit writer)
     if chunk.size == 0 { return }
   }
+}
+
+// All that one core keeps while it scatters: a chunk, its sorter, a record and a spare block.
+fn new_buffers(
+  plan: Plan,
+  piles: PileCount,
+  block_bytes: Size,
+) -> (List<u8>, Sorter, Partial, List<u8>) {
+  spec size = result.0.size + result.1.space() + result.2.window + result.3.size
+
+  // They leave a window for the record that passes from turn to turn.
+  claim if piles <= plan.max_piles and block_bytes <= plan.window {
+    size + plan.window <= plan.scatter_cost()
+  }
+
+  // That sum leaves no list out. `cost` charges each twice its size, in case of rounding.
+  claim cost.memory() <= 2 * size + 256
+
+  (
+    List.filled(plan.chunk, u8(0)),
+    Sorter.new(plan.chunk, piles),
+    Partial.new(plan.window),
+    List.filled(block_bytes, u8(0)),
+  )
 }
 
 // Counts one record, and returns its pile and its offset there.
@@ -239,6 +263,8 @@ fn Sorter.new(chunk: Size, piles: PileCount) -> Sorter {
   }
 }
 
+spec fn Sorter.space(self) -> Int { @starts.size + @pile_of.size + @runs.size }
+
 // The records that have this pile in `pile_of`, in their old order.
 spec fn run_of(bytes: [u8], pile_of: [u8], pile: Int) -> [u8] {
   last = pile_of.last() else return []
@@ -267,6 +293,7 @@ fn Sorter.size_of(self, pile: Int) -> Size { u32.wrap(@totals[pile]) }
 
 fn Sorter.find_records(edit self, bytes: [u8]) {
   claim @has_assigned(bytes, 0) and @piles == old @piles
+  claim never allocates
 
   tables.set_word(edit @starts, 0, 0)
   @count = lines.find_ends(bytes, 0, edit @starts, 0)
@@ -288,6 +315,7 @@ inline fn Sorter.assign(edit self, _bytes: [u8], at: Size, pile: u8) {
 fn Sorter.choose_at_random(edit self, bytes: [u8], edit rng: random.Rng) {
   proved require @has_assigned(bytes, 0)
   claim @has_assigned(bytes, @count) and @piles == old @piles
+  claim never allocates
 
   // A local one stays in registers.
   var local = rng
@@ -321,6 +349,7 @@ fn Sorter.choose_by_key(edit self, bytes: [u8], chooser: Keys) -> Size? {
 simd fn Sorter.sort(edit self, bytes: [u8]) {
   proved require @has_assigned(bytes, @count)
   claim @has_sorted(bytes) and @piles == old @piles
+  claim never allocates
 
   var next = [u32(0); 256]
   for pile in 1..@piles {

@@ -42,9 +42,7 @@ pub fn send(take source: Source, seed: u64, settings: Settings) {
   var space = wait_for_space(0, plan)
   limit = plan.max_read_ahead()
   if source.holds_all(edit space, limit, (bytes, records) => settings.fits(bytes, records)) {
-    (size, records) = (space.size, lines.count(space))
-    var all = Batch.new(space, size, records, settings.group_by, seed, (_, _) => {})
-    Outlet.new(records, plan).send(edit all, none, Position {}, 0)
+    send_whole(space, seed, settings)
   } else {
     // A file's size doesn't choose the number of piles, since a pipe has to get the same order.
     var piles = scatter.into_piles(source, space, plan.max_piles, seed, settings)
@@ -53,6 +51,16 @@ pub fn send(take source: Source, seed: u64, settings: Settings) {
     busy.set_aside(edit piles, settings)
     send_piles(piles, out, settings)
   }
+}
+
+// Sends an input that's all in the first loader's space.
+fn send_whole(take space: List<u8>, seed: u64, settings: Settings) {
+  proved require settings.fits(space.size, space.count(byte => byte == '\n'))
+  claim before Outlet.send(_, batch, _, _, _) { batch.space_size() <= settings.plan.max_space(0) }
+
+  (size, records) = (space.size, lines.count(space))
+  var all = Batch.new(space, size, records, settings.group_by, seed, (_, _) => {})
+  Outlet.new(records, settings.plan).send(edit all, none, Position {}, 0)
 }
 
 // Sends piles from the last to the first.
@@ -79,6 +87,8 @@ fn send_piles(take waiting: List<Pile>, out: Outlet, settings: Settings) {
 // Sends each pile as a batch, and returns where they end. How many are loaded at a time has no
 // effect on the order.
 fn load_all(piles: [Pile], start: Position, out: Outlet, settings: Settings) -> Position {
+  proved require every pile in piles { fits_space(pile, 0, settings) }
+
   var starts: List<Position> = [start]
   for at, pile in piles { starts.push(starts[at].after(pile)) }
 
@@ -101,7 +111,28 @@ fn load_all(piles: [Pile], start: Position, out: Outlet, settings: Settings) -> 
   starts[piles.size]
 }
 
+spec fn fits_space(pile: Pile, loader: Int, settings: Settings) -> Bool {
+  pile.records > pile.size
+    or batch.max_space(pile.size, pile.records, settings.group_by)
+      <= settings.plan.max_space(loader)
+}
+
 fn load(pile: Pile, start: Position, loader: Int, out: Outlet, settings: Settings) {
+  require pile.records <= pile.size
+  proved require fits_space(pile, loader, settings)
+
+  // A loader's space never outgrows its share.
+  claim before Spaces.put(to, space) {
+    to == loader and space.size <= settings.plan.max_space(loader)
+  }
+
+  // The whole pile is sent, with what was set aside from it.
+  claim before Outlet.send(_, batch, aside, at, _) {
+    (batch.input().size, batch.records, batch.group_by)
+        == (pile.size, pile.records, settings.group_by)
+      and (aside?.size, at) == (pile.aside?.size, start)
+  }
+
   space = wait_for_space(loader, settings.plan)
   var loaded = Batch.new(
     space,
@@ -117,7 +148,10 @@ fn load(pile: Pile, start: Position, loader: Int, out: Outlet, settings: Setting
 }
 
 fn wait_for_space(loader: Int, plan: Plan) -> List<u8> {
+  claim if succeeds { result.size <= plan.max_space(loader) }
+
   var space = shelf.wait_for(Spaces, loader)
+  if space.size > plan.max_space(loader) { panic("a space is put back within its share") }
   if space.is_empty() {
     space.reserve_exact(min(plan.max_space(loader), max_reserved))
   }

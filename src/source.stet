@@ -106,11 +106,14 @@ pub fn Source.holds_all(
 ) -> Bool {
   require buffer.is_empty()
   claim buffer.size <= limit
+  claim if succeeds and result { fits(buffer.size, buffer.count(byte => byte == '\n')) }
 
   if @origin is :file(all) and all.end >= limit { return false }
 
   var records: Size = 0
   while buffer.size < limit {
+    invariant records == buffer.count(byte => byte == '\n')
+
     start = buffer.size
     buffer.grow_to(min(start + read_ahead_step, limit), 0)
     chunk = @begin_read(0, edit buffer[start..])
