@@ -1,15 +1,17 @@
 #!/usr/bin/env python3
 """Checks that memory doesn't creep up when piles are scattered again and again.
 
-It takes a few minutes and 4 GB of the current folder's disk, so the gate doesn't run it. It needs
-GNU time.
-
-    PROGRAM=out/fairshuffle slow/many_scatters.py
+The gate tries the small budgets, where the margin is thinnest. With --all it tries larger ones too.
 """
 import os
 import random
 import subprocess
+import sys
 import tempfile
+
+# Each is a seed and a budget in KB.
+SMALL = [(0, 1024), (1, 4000), (5, 64)]
+LARGE = [(2, 18000), (3, 29641), (4, 32767)]
 
 
 def write_input(file, rng, budget_kb):
@@ -32,9 +34,14 @@ def write_input(file, rng, budget_kb):
         file.write(b"s%d\t%s\n" % (key, b"x" * rng.choice([1000, 3000])))
 
 
+if not os.path.exists("/usr/bin/time"):
+    with open(os.environ["SKIP_FILE"], "w") as skip:
+        skip.write("there's no GNU time to measure memory by")
+    raise SystemExit
+
 program = os.path.abspath(os.environ["PROGRAM"])
 over = []
-for seed, budget_kb in enumerate([1024, 4000, 18000, 29641, 32767]):
+for seed, budget_kb in SMALL + (LARGE if "--all" in sys.argv else []):
     with tempfile.TemporaryDirectory(dir=".") as work:
         with open(f"{work}/in", "wb") as file:
             write_input(file, random.Random(seed), budget_kb)
