@@ -78,6 +78,8 @@ pub fn Plan.new(budget: Budget) -> Plan {
 // Very many parts take much of the program's 6 MB, and a small budget makes up for that with the
 // smallest buffers. Those have no effect on the order.
 pub fn Plan.for_parts(self, parts: Int) -> Plan {
+  claim result.room == @room and result.max_piles == @max_piles
+
   if parts <= 10_000 or @cores > 1 { return self }
   Plan { ..self, chunk: min_chunk, window: 2 * min_chunk, pile_buffer: min_pile_buffer }
 }

@@ -72,11 +72,7 @@ pub fn into_piles(
 ) -> List<Pile> {
   plan = settings.plan
   var rng = random.new(seed)
-  var piles = List.filled_by(count, _ => {
-    file = file_changes.create_unnamed(settings.temp_folder)
-    Pile { file, size: 0, records: 0, seed: rng.next() }
-  })
-
+  var piles = List.filled_by(count, _ => new_pile(settings.temp_folder, edit rng))
   keys = settings.group_by.map(by => Keys { by, salt: field.new_salt(edit rng), piles: count })
   sorters = min(plan.cores, cores.count())
   blocks = min(sorters, 2)
@@ -107,6 +103,10 @@ pub fn into_piles(
 
   piles.retain(pile => pile.records > 0)
   piles
+}
+
+fn new_pile(temp_folder: Path, edit rng: random.Rng) -> Pile {
+  Pile { file: file_changes.create_unnamed(temp_folder), size: 0, records: 0, seed: rng.next() }
 }
 
 // One core's work, until the input ends.

@@ -9,10 +9,12 @@
 // into batches and gather their records. The other writes what they send.
 import cores
 import io
+import random
 import tasks
 import ./batch { Batch }
 import ./busy
 import ./field { MissingField }
+import ./keys
 import ./lines
 import ./outlet { Outlet, Position }
 import ./pile { Pile }
@@ -35,6 +37,15 @@ default Spaces = shelf.new<List<u8>>(space_freed)
 
 // Shuffles the input, and sends it to the outlet. Call it inside `outlet.connect`.
 pub fn send(take source: Source, seed: u64, settings: Settings) {
+  // Every choice is made with rejection. Raw draws are only for seeds and salts, and for keys'
+  // piles, which have a claim of their own.
+  claim never uses random.Rng.next except [
+    random.Rng.below,
+    scatter.new_pile,
+    field.new_salt,
+    keys.choose_by_hashes,
+  ]
+
   plan = settings.plan
   Spaces.clear()
   for loader in 0..plan.loaders() { Spaces.put(loader, []) }
