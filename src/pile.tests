@@ -66,3 +66,14 @@ test "a pile has one key only if they agree to the last byte, however long they 
   expect pile.has_one_key(Field { number: 2, separator: ',' }, Plan.new(1 << 20), ".")
     == (ending == "a")
 }
+
+// What was in the buffer before would otherwise be taken for records.
+test "a pile or a stored record that has become shorter is reported" {
+  pile = Pile { file: file_changes.create_unnamed("."), size: 4, records: 2, seed: 0 }
+  pile.file.write_at(0, "a\nb")
+  var bytes = [u8('\n'); 4]
+  expect pile.read_at(0, edit bytes) fails io.Error { reason: :changed, .. }
+
+  stored: Record = :stored(pile.file, 4)
+  expect stored.read(0, 4) fails io.Error { reason: :changed, .. }
+}

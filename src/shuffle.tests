@@ -287,6 +287,19 @@ test "a record that lacks the field is refused by its line number" (small: Small
   }
 }
 
+test "so is the first such record among thousands" (seed: u64, medium: MediumPlan) {
+  set_time_limit(120s)
+  var rng = random.new(seed), records = skewed_records(3000, 100, edit rng)
+  bad = [rng.below(3000), rng.below(3000)]
+  for at in bad { records[at] = "no key\n" }
+  _ = shuffled(records, seed, medium.plan(), is_grouped: true) catch MissingField(missing) {
+    expect missing.line == min(bad[0], bad[1]) + 1
+    return
+  }
+
+  panic("nothing was refused")
+}
+
 // Pearson's statistic for how evenly 1,200 seeds fall among the 24 orders of four things.
 fn unevenness(records: [Text], plan: Plan, is_grouped: Bool) -> F64 {
   var counts = Map<Text, Int>()

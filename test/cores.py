@@ -72,3 +72,15 @@ for budget in ["64M", "96M"]:
             with open(f"{folder}/{name}", "rb") as file:
                 assert file.read() == part, f"{folder}: {name} is wrong"
             os.remove(file.name)
+
+# When one core fails the others stop, and the first bad line is the one that's reported.
+with open("in", "wb") as file:
+    file.writelines([*records[:400_000], b"no key\n", *records[400_000:401_000], b"nor this\n"])
+failure = subprocess.run(
+    [os.environ["PROGRAM"], "in", "-s", "3", "-g", "2", "-m", "96M", "-T", ".", "-o", "out"],
+    env={**os.environ, "STET_CORES": "4"},
+    capture_output=True,
+    timeout=120,
+)
+assert failure.stderr == b"fairshuffle: line 400001 has no field 2 (see --separator)\n", failure
+assert failure.returncode == 1 and not os.path.exists("out")

@@ -27,3 +27,18 @@ cat split/* | cmp - out
 # People keep seeds to repeat their experiments, so these orders must never change.
 [ "$(cksum < out)" = "3773865798 1988895" ]
 [ "$("$PROGRAM" in --seed 7 --memory 64K --group-by 1 --separator 5 | cksum)" = "309390921 1988895" ]
+
+# So must that of keys which are too long to hash in one piece.
+for n in $(seq 60); do printf "%0$((65530 + n % 12 + n % 2 * 65536))d\t%d\n" 0 "$n"; done > keys
+[ "$("$PROGRAM" keys --seed 7 --memory 64K --group-by 1 | cksum)" = "3939911020 5898441" ]
+
+# A large file is read by several cores at once, even as standard input. That doesn't take back
+# what another program has read of it, and a last record is still given its newline.
+{ echo header; cat in; } > headed
+{ read -r _; "$PROGRAM" --seed 7 --memory 64K; } < headed | cmp - out
+printf %s "$(cat in)" > unfinished
+"$PROGRAM" --seed 7 --memory 64K < unfinished | cmp - out
+
+# Very many parts get smaller buffers, but the same order.
+"$PROGRAM" in --seed 7 --memory 1M --parts "$(yes 7, | head -n 10001 | tr -d '\n')rest" --out many
+[ "$(cat many/* | cksum)" = "$("$PROGRAM" in --seed 7 --memory 1M | cksum)" ]
