@@ -259,6 +259,19 @@ test "thousands of records come out in the model's order, and in the right parts
     == divided(whole, ends, is_grouped)
 }
 
+test "records that are stored and read back in several pieces come out unchanged" {
+  set_time_limit(120s)
+  is_grouped = each(false, true)
+  var records = List.filled_by(400, i => "{i},{if i % 4 == 0 { i } else { 1 }}\n")
+  for at in [0, 1, 2, 399] {
+    records[at] = "{List.filled_by(25_000 + at, i => "{i + at}").join(" ")},{min(at, 1)}\n"
+  }
+
+  plan = MediumPlan { room: 0, chunk: 3, parcel: 5, piles: 1, cores: 2 }.plan()
+  groups = records.group_by(record => if is_grouped { key_of(record) } else { record }).values()
+  expect shuffled(records, 1, plan, is_grouped) == model(groups, 1, plan, is_grouped, 0)
+}
+
 test "the order doesn't depend on how the cores' steps fall among one another" {
   set_time_limit(120s)
   is_grouped = each(false, true)
