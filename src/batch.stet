@@ -89,8 +89,6 @@ pub proof fn gives_every_record(batch: Batch) {
   claim is_permutation(batch.output().parts('\n'), batch.input().parts('\n'))
   claim batch.output().size == batch.input().size
 
-  prove batch.output() == joined(batch.input(), batch.starts())
-
   lines.same_lines(batch.input(), batch.starts())
 }
 
@@ -134,16 +132,9 @@ pub fn Batch.new<E>(
     invariant known.records == records and known.group_by() == group_by
 
     end = min(at + read_step, size)
-    spec unread = space
     read(at, edit space[at..end])
-    proof index.still_describes(known, unread[..at], space[..end], unread[size..], space[size..])
     while not space.edit_split(size, (bytes, rest) => known.extend(bytes[..end], edit rest)) {
-      invariant known.describes(space[..end], space[size..])
-      invariant known.records == records and known.group_by() == group_by
-
-      spec small = space
       space.grow_to(max_space(size, records, group_by), 0)
-      proof index.still_describes(known, small[..end], space[..end], small[size..], space[size..])
     }
   }
 
@@ -165,12 +156,7 @@ pub fn Batch.choose(edit self, wanted: Size) -> Size {
   claim never allocates
 
   var end = min(@chosen + wanted, @records)
-  while end < @records and @is_in_same_group_as_last(end) {
-    invariant min(@chosen + wanted, @records) <= end <= @records
-    invariant every place in @chosen + wanted..end { @is_mid_group(place) }
-
-    end += 1
-  }
+  while end < @records and @is_in_same_group_as_last(end) { end += 1 }
 
   end - replace(edit @chosen, end)
 }
@@ -210,7 +196,6 @@ pub fn Batch.position_of(self, key: [u8]) -> Size? {
   proof lines.bounds_are_records(@input())
   while start < @size and @key_from(start, by) != key {
     invariant 0 <= passed < all.size and start == all[passed]
-    invariant every number in 0..passed { key_at(@input(), all[number], by) != key }
 
     prove lines.is_record(@input(), all[passed], all[passed + 1])
     start += @space[start..@size].find_or_end('\n') + 1
@@ -244,8 +229,6 @@ fn Batch.key_in_place(self, position: Size, by: Field) -> [u8] {
 fn Batch.key_from(self, start: Size, by: Field) -> [u8] {
   claim key_at(@input(), start, by) == result
 
-  proof unfold key_at(@input(), start, by)
-  proof unfold record_at(@input(), start)
   from = @space[start..@size]
   key = by.find(from[..from.find_or_end('\n') + 1])
     else panic("every record's key was found when the batch was shuffled")
@@ -295,19 +278,14 @@ simd fn copy_records(bytes: [u8], order: [u8], edit progress: Progress, edit int
     var newlines: u64 = 0
     while newlines == 0 and size < limit {
       invariant is_copied(bytes, starts, at, done, before, into, size)
-      invariant newlines != 0 or size > 0 or size < limit
       invariant if newlines != 0 {
         size < limit
           and done + masks.first_set_bit(newlines) + 1 == record.size
           and into[size..size + masks.first_set_bit(newlines) + 1] == record[done..]
       }
 
-      spec earlier = into[..size]
       newlines = lines.copy_block(bytes, start + done, edit into[size..size + block_size])
-      prove into[..size] == earlier
-      proof block_of_record(bytes, start, done, newlines, into[size..size + block_size])
       if newlines == 0 {
-        proof copy_more(bytes, starts, at, done, before, into, size, block_size)
         bytes.prefetch(start + done + 8 * block_size)
         done += block_size
         size += block_size

@@ -40,8 +40,6 @@ pub fn set_aside(edit piles: [Pile], settings: Settings) {
   }
 
   for (size, records) in reverse counts {
-    invariant has_same_totals(piles, old piles)
-
     Job { pile: at, key, others } = jobs.pop() else panic("each job has a count")
     edit pile = piles[at]
     if pile.aside is not none or (size == 0) != (records == 0) {

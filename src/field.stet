@@ -37,7 +37,6 @@ pub proof fn keys_are_fields(by: Field, record: [u8]) {
   claim by.key_in(record) == without_ending(record).parts(by.separator).get(by.number - 1)
 
   later_parts(by, without_ending(record), by.number)
-  unfold by.key_in(record)
 }
 
 spec fn without_ending(record: [u8]) -> [u8] {
@@ -67,7 +66,6 @@ pub inline fn Field.find(self, record: [u8]) -> Place? {
 
   end = line_end(record.size, at => record[at])
   spec line = without_ending(record)
-  proof unfold @key_in(record)
 
   var start: Size = 0
   for _field in 1..@number {
@@ -109,10 +107,10 @@ pub inline fn Field.find_among(self, bytes: [u8], record: Span) -> Span? {
     var ends = masks.bitmask_x64(k => block[k] == @separator), key_start = 0
     last = size - 1 - Int(bytes[start + size - 2] == '\r')
     if last < lines.block_size { ends = (ends & ((u64(1) << last) - 1)) | (u64(1) << last) }
-    prove last == line.size and marks_ends(ends, self, line, 0)
     for _field in 1..@number {
-      invariant ends == 0 or key_start == @start_in(line, _field)
+      // The mask has the ends of this field and the later ones, unless they're past the block.
       invariant ends == 0 or marks_ends(ends, self, line, key_start)
+      invariant ends == 0 or key_start == @start_in(line, _field)
 
       proof if ends != 0 { next_end(ends, self, line, key_start) }
       key_start = masks.first_set_bit(ends) + 1
@@ -121,7 +119,6 @@ pub inline fn Field.find_among(self, bytes: [u8], record: Span) -> Span? {
 
     if ends != 0 {
       proof next_end(ends, self, line, key_start)
-      proof unfold @key_in(bytes[record.start..record.end])
       return Span { start: u32(start + key_start), end: u32(start + masks.first_set_bit(ends)) }
     }
   }

@@ -71,9 +71,6 @@ pub proof fn still_describes(
   if groups.numbered > 0 {
     table_start = word_size * groups.records
     table = scratch[table_start..][..entry_size * groups.slots]
-    prove more_scratch[table_start..][..table.size] == table
-    prove more_scratch[..table_start] == scratch[..table_start]
-    prove more_bytes[..bytes.size] == bytes
     slots = words(scratch[..table_start])[..groups.numbered]
     numbering_stays(entries_of(table), slots, more_bytes, bytes.size, groups.by, groups.salt)
   }
@@ -113,15 +110,12 @@ pub simd fn Groups.number(
           key_of(bytes, first + j, by) is some(key) and entries[j].holds(key, bytes, salt) == true
         }
 
-        proof unfold key_of(bytes, first + k, by)
         key = by.find_among(bytes, tables.record(starts, first + k))
           else fail MissingField { line: first + k + 1, field: by.number }
         entries[k] = Entry.of(bytes, key, salt)
       }
 
       for k in 0..size {
-        invariant every j in 0..k { homes[j] == entries[j].home(salt, slots) }
-
         homes[k] = entries[k].home(salt, slots)
         table.prefetch(entry_size * homes[k])
         table.prefetch(entry_size * homes[k] + entry_size - 1)
@@ -168,6 +162,9 @@ fn Groups.look_up(
   var added: Size = 0
   for k, entry in entries {
     invariant first + k <= words(slot_of).size
+
+    // A slot is never changed once it's filled, so each earlier search would still end where it
+    // did.
     invariant is_numbering(entries_of(table), words(slot_of)[..first + k], bytes, by, salt)
 
     spec key = key_of(bytes, first + k, by) else []
@@ -181,7 +178,6 @@ fn Groups.look_up(
       invariant entries_of(table) == before and has_passed(before, homes[k], slot, key, bytes, salt)
 
       found = entry_at(table, slot)
-      proof same_key(found, entry, key, bytes, salt)
       if found.has_same_key(entry, bytes) { break }
       if found.high == 0 {
         set_entry(edit table, slot, entry)
@@ -217,7 +213,6 @@ inline fn Entry.of(bytes: [u8], key: Span, salt: u64) -> Entry {
   claim key.start <= key.end <= bytes.size
   claim result.holds(bytes[key.start..key.end], bytes, salt) == true
 
-  proof unfold signature(bytes[key.start..key.end], salt)
   if key.size() >= entry_size {
     return Entry { low: key.bits(), high: long_key | long_hash(key.of(bytes), salt) }
   }
@@ -294,7 +289,6 @@ pub fn Groups.shuffle(
 
   table_size = word_size * @records
   spec slots = words(scratch[..table_size])
-  prove slots[..@records] == slots
   proof if @records > 0 {
     slots_are_keys(
       entries_of(scratch[table_size..][..entry_size * @slots]),
@@ -331,9 +325,7 @@ fn shuffle_by_slot(
 
   count = measure(slot_of, edit room, edit next)
   edit group_order = room[..word_size * count]
-  spec listed = words(group_order)
   tables.shuffle_words(edit group_order, edit rng)
-  proof still_listed(listed, words(group_order), words(slot_of))
   proof arranged_is_a_shuffle(words(slot_of), words(group_order))
   proof arranged_keeps_slots(words(slot_of), words(group_order))
   arrange(starts, slot_of, group_order, edit next, edit order)
@@ -351,14 +343,11 @@ fn measure(slot_of: [u8], edit group_order: [u8], edit sizes: [u8]) -> Size {
   var count: Size = 0
   spec slots = words(slot_of)
   for at in 0..slot_of.size / word_size {
-    invariant word_size * count <= group_order.size
     invariant lists_slots(words(group_order)[..count], slots[..at])
     invariant has_sizes(words(sizes), slots[..at])
 
     slot = word(slot_of, at)
-    prove slots[..at + 1] == slots[..at] + [Int(slot)]
     spec listed = words(group_order)[..count]
-    proof one_more_slot(listed, slots[..at], slot)
     if advance(edit sizes, slot) == 0 {
       set_word(edit group_order, count, slot)
       count += 1
@@ -366,7 +355,6 @@ fn measure(slot_of: [u8], edit group_order: [u8], edit sizes: [u8]) -> Size {
     }
   }
 
-  prove words(group_order[..word_size * count]) == words(group_order)[..count]
   count
 }
 
@@ -408,8 +396,6 @@ fn arrange(starts: [u8], slot_of: [u8], group_order: [u8], edit next: [u8], edit
     }
 
     spec group = listed.find(slots[at]) else 0
-    prove group < listed.size and listed[group] == slots[at]
-    prove slots[..at + 1] == slots[..at] + [slots[at]]
     proof place_in_arranged(slots, listed, group, at)
     set_word(edit order, advance(edit next, word(slot_of, at)), word(starts, at))
   }

@@ -32,27 +32,6 @@ pub spec fn Index.describes(self, bytes: [u8], space: [u8]) -> Bool {
     }
 }
 
-// It still does, once more bytes have been read and more space has been added.
-pub proof fn still_describes(
-  index: Index,
-  bytes: [u8],
-  more_bytes: [u8],
-  space: [u8],
-  more_space: [u8],
-) {
-  require bytes.is_prefix_of(more_bytes), space.is_prefix_of(more_space)
-  require index.describes(bytes, space)
-  claim index.describes(more_bytes, more_space)
-
-  starts_size = word_size * (index.records + 1)
-  known = bytes[..index.scanned]
-  prove more_bytes[..index.scanned] == known and more_space[..starts_size] == space[..starts_size]
-  if index.groups is some(numbered) {
-    (scratch, more_scratch) = (space[starts_size..], more_space[starts_size..])
-    groups.still_describes(numbered, known, known, scratch, more_scratch)
-  }
-}
-
 // This order of starts has each of the records once, and any groups whole and in their old order.
 pub spec fn is_shuffle(order: [Int], bytes: [u8], group_by: Field?) -> Bool {
   is_permutation(order, starts_of(bytes))

@@ -72,8 +72,6 @@ pub simd fn Keys.choose_piles(self, bytes: [u8], starts: [u8], edit piles: [u8])
 
     choose_by_hashes(hashes, @piles, edit piles[first..first + size])
     while unusual != 0 {
-      invariant every at in 0..first + size { piles[at] < @piles }
-
       at = first + masks.first_set_bit(unusual)
       piles[at] = @pile_of(:held(tables.record(starts, at).of(bytes))) else return at
       unusual = masks.clear_first_set_bit(unusual)

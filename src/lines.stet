@@ -66,9 +66,6 @@ pub proof fn bounds_are_records(bytes: [u8]) {
 pub proof fn record_is_at_its_start(bytes: [u8], start: Int, end: Int) {
   require is_record(bytes, start, end)
   claim record_at(bytes, start) == bytes[start..end]
-
-  unfold record_at(bytes, start)
-  prove bytes[start..].find_or_end('\n') == end - 1 - start
 }
 
 pub spec fn nth_record(bytes: [u8], number: Int) -> [u8] {
@@ -92,13 +89,7 @@ pub proof fn starts_are_whole(bytes: [u8], order: [Int]) {
   require is_permutation(order, starts_of(bytes))
   claim every start in order { starts_whole(bytes, start) }
 
-  all = bounds(bytes)
   bounds_are_records(bytes)
-  prove every at in 0..all.size - 1 { starts_whole(bytes, all[at]) } by {
-    record_is_at_its_start(bytes, all[at], all[at + 1])
-  }
-
-  permutation_all(order, starts_of(bytes), start => starts_whole(bytes, start))
 }
 
 // Joining the records in any order gives the same lines.
@@ -108,16 +99,12 @@ pub proof fn same_lines(bytes: [u8], order: [Int]) {
   claim joined(bytes, order).size == bytes.size
 
   starts = starts_of(bytes)
-  starts_are_whole(bytes, order)
-  starts_are_whole(bytes, starts)
   joined_in_order(bytes, starts.size)
   prove joined(bytes, starts) == bytes
   lines_of_joined(bytes, order, [])
   lines_of_joined(bytes, starts, [])
   permutation_map(order, starts, start => line_at(bytes, start))
   size_of_joined(bytes, order)
-  size_of_joined(bytes, starts)
-  permutation_sum(order, starts, start => record_at(bytes, start).size)
 }
 
 // Adds the end of each record that ends after `from` to a table of starts, which has the `known`
@@ -130,8 +117,6 @@ pub simd fn find_ends(bytes: [u8], from: Size, edit starts: [u8], known: Size) -
 
   var count = known
   for block in from..bytes.size by block_size {
-    invariant lists_bounds(words(starts), count, bytes[..block])
-
     var newlines = newlines_at(bytes, block)
     spec var done = block
     if word_size * (count + 3) <= starts.size {
@@ -148,7 +133,7 @@ pub simd fn find_ends(bytes: [u8], from: Size, edit starts: [u8], known: Size) -
     }
 
     while newlines != 0 {
-      invariant block <= done <= min(block + block_size, bytes.size)
+      // The table has the records up to `done`, and the mask has the newlines after that.
       invariant marks_newlines(newlines, bytes, block, done)
       invariant lists_bounds(words(starts), count, bytes[..done])
 
@@ -219,8 +204,6 @@ inline fn newlines_at(bytes: [u8], at: Size) -> u64 {
 
   var newlines: u64 = 0
   for k, byte in bytes[at..] {
-    invariant every j in 0..64 { has_bit(newlines, j) == (j < k and bytes[at + j] == '\n') }
-
     if byte == '\n' { newlines |= u64(1) << k }
   }
 

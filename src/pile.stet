@@ -38,9 +38,6 @@ pub fn PileBuffer.new(blocks: Size, block_bytes: Size) -> PileBuffer {
   require 1 <= blocks <= 2, block_bytes > 0
   claim every contents: List<u8> {
     result.holds(block_bytes, contents, contents.map(_ => false))
-  } by {
-    count_limits(contents.map(_ => false), 0, block_bytes)
-    count_limits(contents.map(_ => false), block_bytes, 2 * block_bytes)
   }
 
   claim every at: Size { not result.has_written(at, block_bytes) }
@@ -194,9 +191,7 @@ pub fn PileBuffer.flush(self, file: io.File) {
     every block in @blocks { block.filled == 0 or has_flushed(block) }
   }
 
-  for _done, block in @blocks {
-    invariant every i in 0.._done { @blocks[i].filled == 0 or has_flushed(@blocks[i]) }
-
+  for block in @blocks {
     if block.filled > 0 { file.write_at(block.offset, block.bytes[..block.filled]) }
   }
 }

@@ -196,12 +196,6 @@ fn Tally.add(edit self, sorter: Sorter, _bytes: [u8]) {
   proof sizes_of_runs(_bytes, pile_of, sorter.totals, sorter.piles)
   @lines += sorter.count
   for pile in 0..sorter.piles {
-    invariant every i in 0..sorter.piles {
-      @sizes[i] == (old @sizes)[i] + (if i < pile { sorter.totals[i] % (1 << 32) } else { 0 })
-        and @records[i]
-          == (old @records)[i] + (if i < pile { sorter.totals[i] / (1 << 32) } else { 0 })
-    }
-
     @sizes[pile] += sorter.size_of(pile)
     @records[pile] += Int(sorter.totals[pile] >> 32)
   }
@@ -305,10 +299,7 @@ inline fn Sorter.assign(edit self, _bytes: [u8], at: Size, pile: u8) {
   claim @has_assigned(_bytes, at + 1) and @pile_of == (old @pile_of).with_item_at(at, pile)
   claim @piles == old @piles and @count == old @count
 
-  spec earlier = @pile_of[..at]
   @pile_of[at] = pile
-  prove @pile_of[..at + 1] == earlier + [pile]
-  proof one_more_total(_bytes, earlier, pile)
   @totals[pile] += (1 << 32) + u64(tables.record(@starts, at).size())
 }
 
@@ -319,11 +310,7 @@ fn Sorter.choose_at_random(edit self, bytes: [u8], edit rng: random.Rng) {
 
   // A local one stays in registers.
   var local = rng
-  for at in 0..@count {
-    invariant @has_assigned(bytes, at) and @piles == old @piles and @count == old @count
-
-    @assign(bytes, at, u8(local.below(@piles)))
-  }
+  for at in 0..@count { @assign(bytes, at, u8(local.below(@piles))) }
 
   rng = local
 }
@@ -337,7 +324,6 @@ fn Sorter.choose_by_key(edit self, bytes: [u8], chooser: Keys) -> Size? {
 
   if chooser.choose_piles(bytes, @starts, edit @pile_of[..@count]) is some(at) { return at }
   for at in 0..@count {
-    invariant @has_assigned(bytes, at) and @piles == old @piles and @count == old @count
     invariant every i in 0..@count { @pile_of[i] < @piles }
 
     @assign(bytes, at, @pile_of[at])
@@ -365,6 +351,7 @@ simd fn Sorter.sort(edit self, bytes: [u8]) {
   edit runs = @runs[..]
   starts = @starts[..]
   for at, pile in @pile_of[..@count] {
+    // Each run has its records so far. What's copied past its end stays within its spare block.
     invariant has_filled(runs, next, bytes, pile_of[..at], totals, piles)
 
     record = tables.record(starts, at)
@@ -405,10 +392,7 @@ fn Sorter.put_runs(self, _bytes: [u8], offsets: ByPile, edit writer: PileWriter)
       has_begun(done, offsets[done], run_of(_bytes, pile_of, done), taken[done])
     }
 
-    invariant every later in pile..@piles { taken[later] == 0 }
-
     run = @runs[start..start + @size_of(pile)]
-    prove run == run_of(_bytes, pile_of, pile)
     start += run.size + block_size
     if not run.is_empty() { taken[pile] = writer.put(pile, offsets[pile], run) }
   }
@@ -416,11 +400,6 @@ fn Sorter.put_runs(self, _bytes: [u8], offsets: ByPile, edit writer: PileWriter)
   start = 0
   for pile in 0..@piles {
     invariant start == run_start(@totals, pile)
-    invariant every any_pile in 0..@piles {
-      has_begun(any_pile, offsets[any_pile], run_of(_bytes, pile_of, any_pile), taken[any_pile])
-    }
-
-    invariant every done in 0..pile { has_put(done, offsets[done], run_of(_bytes, pile_of, done)) }
 
     rest = @runs[start + taken[pile]..start + @size_of(pile)]
     prove rest == run_of(_bytes, pile_of, pile)[taken[pile]..]

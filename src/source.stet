@@ -142,7 +142,6 @@ pub fn Pieces.of(chunk: [u8]) -> Pieces {
   claim not result.tail.has('\n')
   claim result.head.last() == '\n' or result.head == chunk
 
-  proof unfold lines.record_at(chunk, 0)
   start = min(chunk.find_or_end('\n') + 1, chunk.size)
   end = start + (chunk[start..].find_last('\n') else -1) + 1
   Pieces { head: chunk[..start], whole: chunk[start..end], tail: chunk[end..] }

@@ -40,8 +40,6 @@ pub fn shuffle_words(edit table: [u8], edit rng: random.Rng) {
   claim is_permutation(words(table), words(old table))
 
   for at in reverse 1..table.size / word_size {
-    invariant is_permutation(words(table), words(old table))
-
     other = rng.below(at + 1)
     (last, picked) = (word(table, at), word(table, other))
     set_word(edit table, at, picked)

@@ -53,21 +53,6 @@ spec fn arranged(slots: [Int], listed: [Int]) -> [Int] {
   arranged(slots, listed[..listed.size - 1]) + members(slots, last)
 }
 
-proof fn one_more_slot(listed: [Int], slots: [Int], slot: Int) {
-  require lists_slots(listed, slots)
-  claim lists_slots(
-    if slots.count_of(slot) == 0 { listed + [slot] } else { listed },
-    slots + [slot],
-  )
-
-  count_of_positive(slots, slot)
-}
-
-proof fn still_listed(listed: [Int], shuffled: [Int], slots: [Int]) {
-  require lists_slots(listed, slots), is_permutation(shuffled, listed)
-  claim lists_slots(shuffled, slots)
-}
-
 proof fn members_rise(slots: [Int], slot: Int) {
   numbers = members(slots, slot)
   claim every j in 0..numbers.size {
@@ -120,8 +105,6 @@ proof fn arranged_is_a_shuffle(slots: [Int], listed: [Int]) {
     count_in_arranged(slots, listed, number)
     count_in_range(slots.size, number)
   }
-
-  prove is_permutation(numbers, all)
 }
 
 proof fn arranged_keeps_slots(slots: [Int], listed: [Int]) {
@@ -132,19 +115,7 @@ proof fn arranged_keeps_slots(slots: [Int], listed: [Int]) {
     before = listed[..listed.size - 1]
     arranged_keeps_slots(slots, before)
     members_rise(slots, last)
-    prove every number in arranged(slots, before) { slots[number] != last }
-    append_group(arranged(slots, before), members(slots, last), slots, last)
   }
-}
-
-proof fn append_group(before: [Int], group: [Int], slots: [Int], slot: Int) {
-  require keeps_slots(before, slots), every number in before { slots[number] != slot }
-  require every number in group { 0 <= number < slots.size and slots[number] == slot }
-  require every j in 0..group.size {
-    every i in 0..j { group[i] < group[j] }
-  }
-
-  claim keeps_slots(before + group, slots)
 }
 
 // A record comes after the earlier groups, and the earlier records of its own.

@@ -30,22 +30,6 @@ spec fn is_copied(
     and so_far(bytes, starts, at, done) == before + into[..size]
 }
 
-proof fn block_of_record(bytes: [u8], start: Int, done: Int, newlines: u64, block: [u8]) {
-  record = record_at(bytes, start)
-
-  require lines.starts_whole(bytes, start), 0 <= done < record.size, block.size == block_size
-  require lines.marks_newlines(newlines, bytes, start + done, start + done)
-  require every at in 0..min(block_size, bytes.size - start - done) {
-    block[at] == bytes[start + done + at]
-  }
-
-  left = record.size - done
-  claim if newlines == 0 { left > block_size } else { left == masks.first_set_bit(newlines) + 1 }
-  claim block[..min(left, block_size)] == record[done..done + min(left, block_size)]
-
-  prove left > block_size or has_bit(newlines, left - 1)
-}
-
 proof fn copy_more(
   bytes: [u8],
   starts: [Int],
@@ -68,9 +52,6 @@ proof fn copy_more(
   claim if done + more == record.size {
     so_far(bytes, starts, at + 1, 0) == before + into[..size + more]
   }
-
-  prove into[..size + more] == into[..size] + into[size..size + more]
-  prove record[..done + more] == record[..done] + record[done..done + more]
 }
 
 proof fn take_back(
@@ -86,9 +67,6 @@ proof fn take_back(
 
   kept = min(size, into.size - block_size)
   claim so_far(bytes, starts, at, done - (size - kept)) == before + into[..kept]
-
-  whole = so_far(bytes, starts, at, done)
-  prove so_far(bytes, starts, at, done - (size - kept)) == whole[..whole.size - (size - kept)]
 }
 
 // A group's first record in the input is its first in the shuffled order too.
@@ -106,6 +84,4 @@ proof fn first_in_both(batch: Batch, by: Field, key: [u8], number: Int, found: I
   lines.bounds_are_records(input)
   prove every start in batch.starts() { lines.starts_of(input).has(start) }
   prove key_at(input, all[number], by) == key
-  prove every start in batch.starts() { start >= all[number] or key_at(input, start, by) != key }
-  prove batch.is_first_with_key(found, key)
 }

@@ -33,8 +33,6 @@ proof fn next_end(mask: u64, by: Field, line: [u8], from: Int) {
   end = masks.first_set_bit(mask)
   claim from <= end <= line.size and by.end_in(line, from) == end
   claim marks_ends(masks.clear_first_set_bit(mask), by, line, end + 1)
-
-  prove every k in from..end { not has_bit(mask, k) and line[k] != by.separator }
 }
 
 proof fn masked_words(bytes: [u8], size: Int) {
@@ -42,7 +40,4 @@ proof fn masked_words(bytes: [u8], size: Int) {
 
   (low, high) = (key_masks[size].0, key_masks[size].1)
   claim as_words(bytes[..size]) == (bytes.load_le64(0) & low, bytes.load_le64(8) & high)
-
-  unfold as_words(bytes[..size])
-  cases size
 }

@@ -24,7 +24,6 @@ proof fn next_newline(mask: u64, bytes: [u8], block: Int, done: Int) {
   claim if mask == 0 { bounds(bytes[..block_end]) == bounds(bytes[..done]) }
 
   stop = if mask == 0 { block_end } else { next - 1 }
-  prove every at in done..stop { not has_bit(mask, at - block) and bytes[at] != '\n' }
   no_bounds_between(bytes, done, stop)
 }
 
@@ -38,7 +37,6 @@ proof fn joined_in_order(bytes: [u8], count: Int) {
   if count > 0 {
     joined_in_order(bytes, count - 1)
     bounds_are_records(bytes)
-    record_is_at_its_start(bytes, all[count - 1], all[count])
   }
 }
 
@@ -58,8 +56,5 @@ proof fn lines_of_joined(bytes: [u8], starts: [Int], rest: [u8]) {
   if starts.last() is some(last) {
     record = record_at(bytes, last)
     lines_of_joined(bytes, starts[..starts.size - 1], record + rest)
-    prove (record + rest).find_or_end('\n') == record.size - 1
-    prove (record + rest).parts('\n') == [line_at(bytes, last)] + rest.parts('\n')
-    prove joined(bytes, starts) + rest == joined(bytes, starts[..starts.size - 1]) + (record + rest)
   }
 }

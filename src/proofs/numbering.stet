@@ -92,16 +92,9 @@ spec fn is_numbering(table: [Entry], slots: [Int], bytes: [u8], by: Field, salt:
   }
 }
 
-proof fn same_key(found: Entry, entry: Entry, key: [u8], bytes: [u8], salt: u64) {
-  require entry.holds(key, bytes, salt) == true
-  claim found.agrees_with(entry, bytes) == found.holds(key, bytes, salt)
-}
-
 proof fn same_home(entry: Entry, key: [u8], bytes: [u8], salt: u64, slots: Size) {
   require entry.holds(key, bytes, salt) == true
   claim entry.home(salt, slots) == home_of(key, salt, slots)
-
-  unfold home_of(key, salt, slots)
 }
 
 proof fn short_keys_differ(first: [u8], second: [u8], salt: u64) {
@@ -109,17 +102,10 @@ proof fn short_keys_differ(first: [u8], second: [u8], salt: u64) {
   require signature(first, salt) == signature(second, salt)
   claim first == second
 
-  unfold signature(first, salt)
-  unfold signature(second, salt)
-  unfold field.as_words(first)
-  unfold field.as_words(second)
   a = first + repeated_byte(0, 16)
   b = second + repeated_byte(0, 16)
   prove a.load_le64(8) < 1 << 56 and b.load_le64(8) < 1 << 56
   prove first.size == second.size and a.load_le64(8) == b.load_le64(8)
-  loads_same(a, 0, b, 0)
-  loads_same(a, 8, b, 8)
-  prove every at in 0..first.size { a[at] == b[at] }
 }
 
 proof fn same_slot_same_key(
@@ -135,8 +121,6 @@ proof fn same_slot_same_key(
   require is_found(table, other_slot, other_key, bytes, salt)
   claim (slot == other_slot) == (key == other_key)
 
-  unfold is_found(table, slot, key, bytes, salt)
-  unfold is_found(table, other_slot, other_key, bytes, salt)
   if slot == other_slot and key.size < entry_size { short_keys_differ(key, other_key, salt) }
 }
 
@@ -179,16 +163,6 @@ proof fn one_more_record(
   require has_passed(before, home_of(key, salt, table.size), slot, key, bytes, salt)
   require table[slot].holds(key, bytes, salt) == true
   claim is_numbering(table, slots + [slot], bytes, by, salt)
-
-  unfold is_found(table, slot, key, bytes, salt)
-  prove is_found(table, slot, key, bytes, salt)
-  prove every number in 0..slots.size {
-    is_found(table, slots[number], key_of(bytes, number, by) else [], bytes, salt)
-  } by {
-    earlier = key_of(bytes, number, by) else []
-    unfold is_found(before, slots[number], earlier, bytes, salt)
-    unfold is_found(table, slots[number], earlier, bytes, salt)
-  }
 }
 
 proof fn numbering_stays(
@@ -206,9 +180,6 @@ proof fn numbering_stays(
   prove every number in 0..slots.size {
     key_of(bytes, number, by) is some(key) and is_found(table, slots[number], key, bytes, salt)
   } by {
-    unfold key_of(bytes, number, by)
-    unfold key_of(bytes[..size], number, by)
-    prove key_of(bytes, number, by) == key_of(bytes[..size], number, by)
     found_stays(table, slots[number], key_of(bytes, number, by) else [], bytes, size, salt)
   }
 }
@@ -217,12 +188,7 @@ proof fn found_stays(table: [Entry], slot: Int, key: [u8], bytes: [u8], size: In
   require 0 <= size <= bytes.size, is_found(table, slot, key, bytes[..size], salt)
   claim is_found(table, slot, key, bytes, salt)
 
-  unfold is_found(table, slot, key, bytes, salt)
   unfold is_found(table, slot, key, bytes[..size], salt)
-  prove every entry in table {
-    entry.holds(key, bytes[..size], salt) is none
-      or entry.holds(key, bytes, salt) == entry.holds(key, bytes[..size], salt)
-  }
 }
 
 proof fn starts_keep_groups(order: [Int], numbers: [Int], slots: [Int], bytes: [u8], by: Field) {
@@ -233,7 +199,6 @@ proof fn starts_keep_groups(order: [Int], numbers: [Int], slots: [Int], bytes: [
   claim keeps_groups(bytes, order, by)
 
   all = bounds(bytes)
-  permutation_map(numbers, range_list(0, slots.size), number => all.get(number) else 0)
   prove order == numbers.map(number => all.get(number) else 0)
   prove starts_of(bytes) == range_list(0, slots.size).map(number => all.get(number) else 0)
   lines.bounds_are_records(bytes)
@@ -241,7 +206,5 @@ proof fn starts_keep_groups(order: [Int], numbers: [Int], slots: [Int], bytes: [
     key_at(bytes, order[at], by) == key_of(bytes, numbers[at], by)
   } by {
     lines.record_is_at_its_start(bytes, all[numbers[at]], all[numbers[at] + 1])
-    unfold key_at(bytes, order[at], by)
-    unfold key_of(bytes, numbers[at], by)
   }
 }

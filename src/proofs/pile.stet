@@ -70,23 +70,6 @@ proof fn lane_laps(offset: Int, size: Int, lanes: Int) {
   claim every at in offset..next + size {
     (lane_of(at, size, lanes) == lane) == (at < offset + size or at >= next)
   }
-
-  number = offset / size
-  quotient(offset + size, size, number + 1)
-  quotient(offset + 2 * size, size, number + 2)
-  prove every at in offset..offset + size { at / size == number } by { quotient(at, size, number) }
-  prove every at in offset + size..offset + 2 * size { at / size == number + 1 } by {
-    quotient(at, size, number + 1)
-  }
-
-  prove every at in offset + 2 * size..offset + 3 * size { at / size == number + 2 } by {
-    quotient(at, size, number + 2)
-  }
-}
-
-proof fn quotient(at: Int, size: Int, number: Int) {
-  require size > 0, number >= 0, number * size <= at < number * size + size
-  claim at / size == number and at % size == at - number * size
 }
 
 // What `put` does to the block that a piece belongs in.
@@ -154,17 +137,13 @@ proof fn put_holds(
   }
 
   (block, now) = (before.blocks[lane], after.blocks[lane])
-  if outcome is :too_early {
-    prove now_given == given
-    return
-  }
+  if outcome is :too_early { return }
 
   (start, end, taken) = (block.offset, block.offset + size, outcome.taken())
   lane_laps(start, size, lanes)
   count_more(given, at, taken, start, end)
   count_limits(given, start, end)
   count_limits(now_given, start, end)
-  prove every i in at..at + taken { contents[i] == piece[i - at] }
   if outcome is :held(_) {
     prove now.holds(size, contents, now_given)
   } else {
@@ -180,8 +159,5 @@ proof fn put_holds(
   if lanes == 2 {
     other = before.blocks[1 - lane]
     lane_laps(other.offset, size, lanes)
-    prove other.offset >= end or other.offset + size <= start
-    count_more(given, at, taken, other.offset, other.offset + size)
-    prove other.holds(size, contents, now_given)
   }
 }

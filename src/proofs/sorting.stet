@@ -12,16 +12,6 @@ spec fn run_start(totals: [u64], pile: Int) -> Int {
   run_start(totals, pile - 1) + (totals.get(pile - 1) else 0) % (1 << 32) + block_size
 }
 
-proof fn one_more_total(bytes: [u8], pile_of: [u8], pile: u8) {
-  added = (1 << 32) + lines.nth_record(bytes, pile_of.size).size
-  claim every other in 0..256 {
-    total_of(bytes, pile_of + [pile], other)
-      == total_of(bytes, pile_of, other) + if other == pile { added } else { 0 }
-  }
-
-  prove (pile_of + [pile])[..pile_of.size] == pile_of
-}
-
 proof fn run_is_short(bytes: [u8], pile_of: [u8], pile: Int) {
   require pile_of.size < bounds(bytes).size
   claim run_of(bytes, pile_of, pile).size <= bounds(bytes)[pile_of.size]
@@ -107,15 +97,10 @@ proof fn fill_one(
 
   claim has_filled(runs, next, bytes, pile_of[..at + 1], totals, piles)
 
-  prove pile_of[..at + 1][..at] == pile_of[..at]
   run_grows(bytes, pile_of, at + 1, pile)
-  prove run_of(bytes, pile_of[..at + 1], pile) == run_of(bytes, pile_of[..at], pile) + record
-  prove to + record.size + block_size <= run_start(totals, pile + 1)
   prove every other in 0..piles {
     is_filled(runs, next[other], run_of(bytes, pile_of[..at + 1], other), run_start(totals, other))
   } by {
-    run_grows(bytes, pile_of, at, other)
     if other < pile { runs_are_apart(totals, other + 1, pile) }
-    if other > pile { runs_are_apart(totals, pile + 1, other) }
   }
 }
