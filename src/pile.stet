@@ -95,12 +95,13 @@ pub fn PileBuffer.put(edit self, at: Size, piece: [u8], edit spare: List<u8>) ->
   spec block_bytes = old spare.size
 
   // In whatever order the pieces come, it keeps each byte until it hands it out to be written, and
-  // that write puts the right bytes at the right place.
+  // that write puts the right bytes at the right place. A piece waits only for earlier bytes.
   claim every contents: List<u8>, given: List<Bool> {
     if (old self).holds(block_bytes, contents, given) and is_new(piece, at, contents, given) {
       (offset, written) = result.write(at, piece, spare)
       @holds(block_bytes, contents, with_given(given, at, result.taken()))
         and spare.size == block_bytes
+        and (result.taken() > 0 or any i in 0..at { not given[i] })
         and appears_at(contents, written, offset)
         and every i in 0..contents.size {
           @has_written(i, block_bytes)

@@ -14,6 +14,7 @@ spec fn Block.is_in_lane(self, lane: Int, lanes: Int, size: Int) -> Bool {
 
 spec fn Block.holds(self, size: Int, contents: [u8], given: [Bool]) -> Bool {
   @bytes.size == size
+    and @filled < size
     and @filled == count_given(given, @offset, @offset + size)
     and every at in @offset..min(@offset + size, given.size) {
       not given[at] or contents.get(at) == @bytes[at - @offset]
@@ -94,6 +95,7 @@ spec fn is_put(
       after.bytes == merged
         and after.offset == before.offset
         and after.filled == before.filled + taken
+        and after.filled < size
     }
     :passed(_) =>
       taken == size and after.offset == before.offset + lap and after.filled == before.filled
@@ -131,13 +133,17 @@ proof fn put_holds(
   (offset, written) = (outcome.write(at, piece, spare).0, outcome.write(at, piece, spare).1)
   claim after.holds(size, contents, now_given)
   claim appears_at(contents, written, offset)
+  claim outcome.taken() > 0 or any i in 0..at { not given[i] }
   claim every i in 0..contents.size {
     after.has_written(i, size)
       == (before.has_written(i, size) or offset <= i < offset + written.size)
   }
 
   (block, now) = (before.blocks[lane], after.blocks[lane])
-  if outcome is :too_early { return }
+  if outcome is :too_early {
+    count_limits(given, block.offset, block.offset + size)
+    return
+  }
 
   (start, end, taken) = (block.offset, block.offset + size, outcome.taken())
   lane_laps(start, size, lanes)
