@@ -43,38 +43,69 @@ When the machine was busy, they took up to half as long again.
 | 1 million JSON lines | 1.8 s | 58 MB |
 
 ## How sure it is
-**Proved:**
-- Given the sizes and the number of records, each part is planned to end where its size says, the
-  plan covers every record once, and it's refused exactly when the sizes don't add up. Reading the
-  sizes, and cutting the output by that plan, are only tested.
-- The shares that the budget is divided into add up to no more than it, except that a budget under
-  1M may borrow 256K of the program's 6 MB. Shuffling a batch grows its space no further than a
-  bound that comes from its size. That bound is within the first loader's share for any batch that
-  isn't to be scattered again, and within another loader's share whenever that one is chosen. The
-  loops that index, shuffle and gather a batch's records allocate nothing. That a scatter keeps to
-  its share, what long keys, the output's buffers, the threads and the libraries take, and so the
-  peak resident memory, are only measured.
+The steps that move records in memory are proved one by one. No proof follows a record from the
+input to the output: reading files back, and the hand-overs between cores, are only tested.
 
-Random choices are made by the `random` library's `below`. It rejects the draws that would favor a
-remainder, and the library proves that the rest are split evenly. Most keys get their piles from a
-vector version of the hash and of that choice, which leaves any draw that might be rejected to the
-library. That it agrees with the library is only tested, and so is that shuffling in memory gives
-the same order as the library's `shuffle`.
+**Proved,** for calls that return:
+- **A batch,** which is a pile or a small input in memory. What's gathered from it has exactly the
+  lines that are in its memory, each once. With `--group-by`, the records that share a key are side
+  by side and in their old order, whatever their hashes. The key is the field that splitting the
+  line would give. Reading the bytes in is only tested, and so is all handling of a key in a record
+  that's too long to hold.
+- **A chunk of a scatter.** It's divided into the end of one record, whole records, and the start of
+  another, with no byte lost. Each whole record is given one pile, and each pile's run has just its
+  own records, in their old order. The pile's totals grow by just that run, and all of the run is
+  passed on, for the offset that it was given. It's only tested that cores take their offsets in
+  turn, that a record which spans chunks gets to its pile, and that equal keys get the same pile.
+- **A pile's buffer.** If no byte is given twice, then in whatever order the pieces come, it asks
+  for the right bytes to be written at the right place, and its last flush has all the rest. A piece
+  waits only for earlier bytes. That no byte is given twice, and that waiting cores are woken, are
+  only tested.
+- **Setting a busy group aside.** Each record goes to the end of exactly one of two files. The
+  group's later records go to one, and all others to the other. A pile and its aside add up to the
+  bytes and the records that the pile had. It's only tested that every record is read and the last
+  are flushed, that a record too long to hold is copied, and that an aside follows its first record
+  through a later scatter.
+- **The parts.** Given the sizes and the number of records, each part is planned to end where its
+  size says, the plan covers every record once, and it's refused exactly when the sizes don't add
+  up. A batch is sent whole, in parcels with no gap or overlap, and an aside goes just after its
+  first record. A part can end at each planned end, or else at the end of the group that's in the
+  way, and never inside a group. Reading the sizes, the bytes that are copied straight from a file,
+  where each pile starts in the output, and the writer's side are only tested.
+- **Rejection.** Every random choice is made by the `random` library's `below`, which rejects the
+  draws that would favor a remainder, or by a vector version for keys that's proved to agree with it
+  on every hash. The library proves that the other draws are split evenly. That the vector hash
+  agrees with the library's is only tested, and so is that shuffling in memory gives the same order
+  as the library's `shuffle`.
+- **The budget.** The plan's shares add up to no more than it, counting the loaders' spaces, each
+  core's scatter, the piles' buffers and the output's buffers. Only a budget under 1280K borrows
+  from the program's 6 MB, and by at most 260K. A batch grows its loader's space no further than
+  that loader's share. The buffers that a core makes for a scatter fit in its share, and the output
+  has the number and size of buffers that were planned. Indexing, shuffling, choosing and gathering
+  a batch allocate nothing, apart from growing that space and drawing one salt. These count the
+  sizes of lists. What sifting a busy group, long keys, the threads, the allocator and the libraries
+  take, and so the peak resident memory, are only measured.
 
 **Tested:**
-- The output has exactly the input's records, and groups are whole and in order. Generated inputs
-  are compared with a plain model under tiny budgets, and 30 million records go through the built
-  program.
+- The output has exactly the input's records, groups are whole and in order, and each is in the
+  part where it begins. Generated inputs of up to 5,000 records are compared with a plain model
+  under small budgets. The built program gets 30 million plain records, and 600,000 grouped ones
+  that are cut into parts on one real core and on several.
 - A seed's order is the same from a file or a pipe, and on one core or several, however their steps
   fall among one another. Some orders are pinned, so that a later version can't change them
-  unnoticed.
+  unnoticed. Those include groups on real cores, and very long keys.
 - The 24 orders of four records, or four unequal groups, come up equally often, in memory and in
   piles of piles.
 - Peak memory is within the budget, even if a group, a record or a key is larger than it, and for
-  drawn budgets, numbers of cores and uneven inputs. slow/event_log.sh checks it on logs of 2 and
-  4 GB, and slow/many_scatters.py on piles that are scattered again and again. Both are run by hand.
+  drawn budgets, numbers of cores and uneven inputs. The margin is thinnest with a budget of 1M or
+  less, long keys and 20,000 parts, where test/many_scatters.py leaves 250 to 750 KB.
+  slow/many_scatters.sh tries larger budgets, and slow/event_log.sh logs of 2 and 4 GB. Those two
+  are run by hand.
 - A kill, a power cut or a failing disk leaves the old output or the whole new one, and SIGTERM
   leaves no temporary files.
 
-**Checked at run time:** the indexes and sums that the compiler couldn't prove safe, and that
-each pile that's loaded has the number of records that were put in it.
+**Checked at run time,** where a failure ends the run:
+- Each batch is whole records, as many as were put in its pile.
+- A group that's set aside has just one record left in its pile, and no pile is sifted twice.
+- A loader's space comes back within its share, and the parts' ends are in order.
+- The indexes and sums that the compiler couldn't prove safe.
