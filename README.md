@@ -80,11 +80,11 @@ input to the output: reading files back, and the hand-overs between cores, are o
 - **The budget.** The plan's shares add up to no more than it, counting the loaders' spaces, each
   core's scatter, the piles' buffers and the output's buffers. Only a budget under 1280K borrows
   from the program's 6 MB, and by at most 260K. A batch grows its loader's space no further than
-  that loader's share. The buffers that a core makes for a scatter fit in its share, and the output
-  has the number and size of buffers that were planned. Indexing, shuffling, choosing and gathering
-  a batch allocate nothing, apart from growing that space and drawing one salt. These count the
-  sizes of lists. What sifting a busy group, long keys, the threads, the allocator and the libraries
-  take, and so the peak resident memory, are only measured.
+  that loader's share. The buffers that `new_buffers` makes for a core's scatter fit in its share,
+  and the output has the number and size of buffers that were planned. Indexing, shuffling, choosing
+  and gathering a batch allocate nothing, apart from growing that space and drawing one salt. These
+  count the sizes of lists. What sifting a busy group, long keys, the threads, the allocator and the
+  libraries take, and so the peak resident memory, are only measured.
 
 **Tested:**
 - The output has exactly the input's records, groups are whole and in order, and each is in the

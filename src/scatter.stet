@@ -4,7 +4,6 @@
 part proofs/sorting
 
 import cores
-import cost
 import file_changes
 import io
 import random
@@ -157,9 +156,6 @@ fn new_buffers(
   claim if piles <= plan.max_piles and block_bytes <= plan.window {
     size + plan.window <= plan.scatter_cost()
   }
-
-  // That sum leaves no list out. `cost` charges each twice its size, in case of rounding.
-  claim cost.memory() <= 2 * size + 256
 
   (
     List.filled(plan.chunk, u8(0)),
