@@ -357,3 +357,47 @@ test "so is every order of groups, whatever their sizes" {
   records: List<Text> = ["1,a\n", "2,b\n", "3,a\n", "4,\n", "5,d\n", "6,a\n", "7,b\n"]
   expect unevenness(records, plan, is_grouped: true) < fair_limit
 }
+
+// Records of a few KB, in two fields or a thousand, of which any may be the key.
+type Doublings = Int where 0 <= it <= 10
+type Percentile = Int where 0 <= it <= 100
+
+data Table { columns: Doublings, key_at: Percentile, key_size: Doublings, groups: Piles }
+
+fn Table.key_field(self) -> Int { 1 + (1 << @columns) * @key_at / 100 }
+
+fn Table.record(self, number: Int) -> Text {
+  cell = "{"x".repeat((1024 >> @columns) * (1 + number % 2))},"
+  before = @key_field() - 1
+  key = "{"k".repeat(1 << @key_size)}{number % @groups}"
+  "{cell.repeat(before)}{key},{cell.repeat((1 << @columns) - before)}{number}\n"
+}
+
+fn bytes_read() -> Int {
+  Disk.read_at.calls.sum(call => if call.result is :ok(size) { size } else { 0 })
+    + Disk.read_at_yielding.calls.sum(call => if call.result is :ok(size) { size } else { 0 })
+}
+
+test "what's read from the disk is in proportion to the input, whatever its records' shape" (
+  table: Table,
+  seed: u64,
+  is_grouped: Bool,
+) {
+  set_time_limit(120s)
+  input = List.filled_by(12, n => table.record(n)).join("")
+  Fs.files["in"] = copy input.bytes
+  field = Field { number: table.key_field(), separator: ',' }
+  plan = Plan { room: 3000, chunk: 500, window: 200, max_piles: 16, pile_buffer: 1024 }
+  settings = Settings { plan, group_by: if is_grouped { field } else { none }, temp_folder: "." }
+  outlet.connect(
+    () => send(Source.new(io.reader("in")), seed, settings),
+    () => {
+      var shuffle = outlet.Shuffled.new(total => [total])
+      expect next_part(edit shuffle, 12).size == 12
+    },
+  )
+
+  // Each level of piles reads a long record a few times. Looking for busy groups takes 64 samples,
+  // which overlap in piles as small as these.
+  expect 2 * input.size <= bytes_read() <= 100 * input.size
+}
