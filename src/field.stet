@@ -169,25 +169,21 @@ pub inline fn Field.find_in(self, record: Record) -> Place? {
   }
 }
 
+// It reads each block once, however many fields that has.
 fn Field.find_stored(self, record: Record, size: Size) -> Place? {
   end = line_end(size, at => record.read(at, at + 1)[0])
-  var start: Size = 0
-  for _ in 1..@number {
-    separator = @next_separator(record, start, end)
-    if separator == end { return none }
-    start = separator + 1
+  var number = 1, start: Size = 0
+  for at in 0..end by block_size {
+    block = record.read(at, min(at + block_size, end))
+    var from: Size = 0
+    while block[from..].find(@separator) is some(skipped) {
+      if number == @number { return Place { start, end: at + from + skipped } }
+      from += skipped + 1
+      (number, start) = (number + 1, at + from)
+    }
   }
 
-  Place { start, end: @next_separator(record, start, end) }
-}
-
-// Returns the position of the first in this range, or else `to`.
-fn Field.next_separator(self, record: Record, from: Size, to: Size) -> Size {
-  for at in from..to by block_size {
-    if record.read(at, min(at + block_size, to)).find(@separator) is some(i) { return at + i }
-  }
-
-  to
+  if number == @number { Place { start, end } } else { none }
 }
 
 pub fn new_salt(edit rng: random.Rng) -> [u8; 16] {

@@ -50,6 +50,26 @@ test "a key is what splitting gives, whether its record is held or stored" (
   }
 }
 
+type Symbols = List<Symbol> where it.size <= 8
+
+test "so is each field of a stored record, wherever its blocks end" (
+  first: Symbols,
+  second: Symbols,
+  filler: Symbol,
+  shift: SmallNumber,
+) {
+  (early, late) = (first.map(symbol => symbol.text), second.map(symbol => symbol.text))
+  opening = filler.text.repeat(block_size - shift)
+  line = "{opening}{early.join("")}{"x".repeat(block_size - early.size)}{late.join("")}"
+  record = "{line}\n"
+  file = file_of("record", record)
+  fields = line.count(",") + 1
+  for number in max(fields - 20, 1)..=fields + 1 {
+    field = Field { number, separator: ',' }
+    expect field.find_in(:stored(file, record.size)) == field.find(record)
+  }
+}
+
 test "a key is found among other records just as it is alone" (
   symbols: List<Symbol>,
   padding: u8,
