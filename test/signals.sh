@@ -15,3 +15,10 @@ for options in "" "--parts 50%,50%"; do
   [ "$code" -eq 143 ] || { echo "expected the exit code 143, but got $code: $(cat err)"; exit 1; }
   [ -z "$(ls -A work)" ] || { echo "it left $(ls -A work)"; exit 1; }
 done
+
+# It ends at once, even while it's waiting for a named pipe to be read.
+seq 1000000 > in
+mkfifo unread
+code=0
+timeout --preserve-status --kill-after 10 1 "$PROGRAM" in --seed 1 --out unread 2> err || code=$?
+[ "$code" -eq 143 ] || { echo "expected the exit code 143, but got $code: $(cat err)"; exit 1; }
