@@ -1,0 +1,63 @@
+#!/usr/bin/env python3
+"""Checks that a signal ends a run at once and leaves nothing, whatever the run is waiting for."""
+import itertools
+import os
+import pty
+import signal
+import socket
+import subprocess
+import time
+
+SIGNALS = [signal.SIGINT, signal.SIGTERM, signal.SIGHUP]
+
+with open("in", "wb") as file:
+    file.write(b"a record\n" * 1_000_000)
+for name in ["unopened", "unread", "unwritten"]:
+    os.mkfifo(name)
+os.symlink("unread", "link")
+os.mkdir("work")
+
+# Their other ends stay open, but nobody uses those.
+os.open("unread", os.O_RDONLY | os.O_NONBLOCK)
+silent, _ = os.pipe()
+_, clogged = os.pipe()
+_, terminal = pty.openpty()
+_, keyboard = pty.openpty()
+connection, peer = socket.socketpair()
+
+# Each is some arguments, and the streams that the run is given.
+stalled_inputs = [([], {"stdin": silent}), ([], {"stdin": keyboard}), (["unwritten"], {})]
+saved_outputs = [["-o", "work/out"], ["-o", "work/out", "-p", "50%,50%"]]
+stalls = [
+    *((source + out, streams) for source, streams in stalled_inputs for out in [[], *saved_outputs]),
+    *((["in", "-o", name], {}) for name in ["unopened", "unread", "link"]),
+    *(
+        (["in", *out], {"stdout": stream})
+        for stream in [clogged, terminal, connection]
+        for out in [[], ["-o", "/dev/stdout"]]
+    ),
+    (["in", "-o", f"/dev/fd/{clogged}"], {"pass_fds": [clogged]}),
+]
+
+
+def heed_signals():
+    for number in SIGNALS:
+        signal.signal(number, signal.SIG_DFL)
+
+
+failures = []
+for (arguments, streams), number in zip(stalls, itertools.cycle([*SIGNALS, signal.SIGTERM])):
+    command = [os.environ["PROGRAM"], "-s", "1", "-T", "work", *arguments]
+    run = subprocess.Popen(command, stderr=subprocess.DEVNULL, preexec_fn=heed_signals, **streams)
+    time.sleep(0.5)
+    run.send_signal(number)
+    try:
+        outcome = (run.wait(10), os.listdir("work"))
+    except subprocess.TimeoutExpired:
+        run.kill()
+        run.wait()
+        outcome = "still running after 10 seconds"
+    if outcome != (-number, []):
+        failures.append(f"{' '.join(arguments)} {streams}, {number.name}: {outcome}")
+
+assert not failures, "\n".join(failures)
