@@ -114,6 +114,12 @@ fn run(options: Options) -> u8 {
   0
 }
 
+// How long a run may take to clean up after a signal. Removing a huge output takes a while. A
+// stream leaves nothing to remove, and a write to one that has stalled can't be canceled.
+fn grace_period(out: Path?) -> Duration {
+  if out is some(path) and not output.is_stream(path) { 30s } else { 500ms }
+}
+
 fn main() -> u8 {
   options = cli.read<Options>("fairshuffle") catch e { return cli.report(e) }
   cores.at_most(Plan.new(options.memory.bytes).cores)
@@ -121,7 +127,8 @@ fn main() -> u8 {
 
   // An unfinished output may be huge and has a hidden name, so it's removed before a signal ends
   // us.
-  (exit_code, received) = sockets.until_signal([:int, :term, :hup], 30s, () => run(options))
+  grace = grace_period(options.out?.path())
+  (exit_code, received) = sockets.until_signal([:int, :term, :hup], grace, () => run(options))
   if received is some(signal) { Signals.exit_with_signal(signal) }
   exit_code
 }

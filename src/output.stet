@@ -81,6 +81,13 @@ fn is_ordinary(path: Path) -> Bool {
   (details?.kind else :file) is :file
 }
 
+// Whether it leads to something that's written directly, such as a pipe or a terminal.
+pub fn is_stream(path: Path) -> Bool {
+  // Opening it will report the failure.
+  found = io.stat(path) catch _ { return false }
+  found?.kind is some(:pipe | :socket | :char_device)
+}
+
 fn save_draft<E>(
   draft: OpenFile,
   path: Path,
