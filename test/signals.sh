@@ -22,3 +22,10 @@ mkfifo unread
 code=0
 timeout --preserve-status --kill-after 10 1 "$PROGRAM" in --seed 1 --out unread 2> err || code=$?
 [ "$code" -eq 143 ] || { echo "expected the exit code 143, but got $code: $(cat err)"; exit 1; }
+
+# A run that prints its output leaves no piles either. This budget makes thousands, and each has a
+# name for a moment, so some of these signals come just then.
+for _ in $(seq 40); do
+  timeout 0.1 "$PROGRAM" in --seed 1 --memory 64K --temp-dir work > /dev/null 2> err || true
+  [ -z "$(ls -A work)" ] || { echo "it left $(ls -A work)"; exit 1; }
+done
