@@ -1,6 +1,7 @@
 // The command line of fairshuffle, and where its output goes.
 import cli
 import cores
+import file_changes
 import file_trees
 import io
 import settings
@@ -119,6 +120,9 @@ fn run(options: Options) -> u8 {
 fn grace_period(out: Path?) -> Duration {
   if out is some(path) and not output.is_stream(path) { 30s } else { 500ms }
 }
+
+// A temporary file has a name for a moment, so none is made while a signal could end us at once.
+claim before file_changes.create_unnamed(_) inside sockets.until_signal { true }
 
 fn main() -> u8 {
   options = cli.read<Options>("fairshuffle") catch e { return cli.report(e) }
