@@ -98,7 +98,7 @@ fn write_parts(parts: Parts, folder: Path) {
   })
 }
 
-fn run(options: Options) -> u8 {
+fn run(options: Options) {
   outlet.connect(
     () => shuffle.send(Source.open(options.file?.path()), options.seed, options.settings()),
     () => {
@@ -108,11 +108,7 @@ fn run(options: Options) -> u8 {
         write_whole(options.out?.path())
       }
     },
-  ) catch e {
-    return io.report(1, "fairshuffle: {e}")
-  }
-
-  0
+  )
 }
 
 // How long a run may take to clean up after a signal. Removing a huge output takes a while. A
@@ -127,12 +123,24 @@ claim before file_changes.create_unnamed(_) inside sockets.until_signal { true }
 fn main() -> u8 {
   options = cli.read<Options>("fairshuffle") catch e { return cli.report(e) }
   cores.at_most(Plan.new(options.memory.bytes).cores)
-  if options.out is none { return run(options) }
 
   // An unfinished output may be huge and has a hidden name, so it's removed before a signal ends
   // us.
   grace = grace_period(options.out?.path())
-  (exit_code, received) = sockets.until_signal([:int, :term, :hup], grace, () => run(options))
+  (failure, received) = sockets.until_signal([:int, :term, :hup], grace, () => {
+    run(options) catch e { return some(e) }
+    none
+  })
+
   if received is some(signal) { Signals.exit_with_signal(signal) }
-  exit_code
+
+  e = failure else return 0
+
+  // A reader that has had enough, as `head` does, needs no message.
+  if received is some(:pipe) or (options.out is none and e is io.Error { reason: :closed, .. }) {
+    Signals.exit_with_signal(:pipe)
+    return 141
+  }
+
+  io.report(1, "fairshuffle: {e}")
 }

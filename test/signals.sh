@@ -29,3 +29,12 @@ for _ in $(seq 40); do
   timeout 0.1 "$PROGRAM" in --seed 1 --memory 64K --temp-dir work > /dev/null 2> err || true
   [ -z "$(ls -A work)" ] || { echo "it left $(ls -A work)"; exit 1; }
 done
+
+# A reader that has gone ends it quietly with 141, at its only write or after many.
+shuffle() { "$PROGRAM" --seed 1 2> err || echo "$?" >> err; }
+is_quiet() { [ "$(cat err)" = 141 ] || { echo "expected just 141, but got: $(cat err)"; exit 1; }; }
+mkfifo gone
+{ read -r _ < gone; seq 3; } | shuffle | { exec <&-; echo > gone; }
+is_quiet
+shuffle < in | head -n 100000 > /dev/null
+is_quiet
