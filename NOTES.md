@@ -5,6 +5,10 @@
    the program's 6 MB, much of it in the library that writes the folder. So more than about 20,000
    parts can go over a budget of less than 8M, by about 3.5 MB for the 65,000 that a command line
    holds. The room can't shrink for them without changing the order, and such a run isn't refused.
+2. **Is a byte-order mark part of the first key?** Today it is, since keys are compared byte for
+   byte. So if a spreadsheet's export has no header and is grouped by field 1, its first record is
+   parted from its group without a warning, and the mark moves with it. Leaving the mark out of the
+   key would change such files' saved orders. Refusing them is the other choice.
 
 ## Rules that must always hold
 1. No record is lost, repeated or changed: the output holds exactly the input's records.
@@ -42,4 +46,7 @@
 - A seed has 64 bits, so seeds can't reach every order of more than 20 records, and the order is no
   secret from someone who studies the output.
 - SIGINT, SIGTERM and SIGHUP remove an unfinished output. After SIGKILL it stays under a hidden name,
-  until the next run with the same `--out`.
+  until the next run with the same `--out`, and an empty file may be left in `--temp-dir`.
+- Those three signals end a run within half a second if it's writing to a pipe or a terminal, even
+  one that has stalled. Removing an unfinished file or folder gets up to 30 seconds.
+- If the reader of standard output goes away, as `head` does, the run ends quietly with 141.

@@ -55,28 +55,30 @@ input to the output: reading files back, and the hand-overs between cores, are o
 - **A chunk of a scatter.** It's divided into the end of one record, whole records, and the start of
   another, with no byte lost. Each whole record is given one pile, and each pile's run has just its
   own records, in their old order. The pile's totals grow by just that run, and all of the run is
-  passed on, for the offset that it was given. It's only tested that cores take their offsets in
-  turn, that a record which spans chunks gets to its pile, and that equal keys get the same pile.
+  offered to that pile, at the offset that it was given. It's only tested that the pile's buffer
+  then gets all of it, that cores take their offsets in turn, that a record which spans chunks gets
+  to its pile, and that equal keys get the same pile.
 - **A pile's buffer.** If no byte is given twice, then in whatever order the pieces come, it asks
   for the right bytes to be written at the right place, and its last flush has all the rest. A piece
   waits only for earlier bytes. That no byte is given twice, and that waiting cores are woken, are
   only tested.
 - **Setting a busy group aside.** Each record goes to the end of exactly one of two files. The
-  group's later records go to one, and all others to the other. A pile and its aside add up to the
-  bytes and the records that the pile had. It's only tested that every record is read and the last
-  are flushed, that a record too long to hold is copied, and that an aside follows its first record
-  through a later scatter.
+  group's later records go to one, and all others to the other. The counts of bytes and records
+  that are kept for the two add up to the pile's. It's only tested that those counts match the
+  files, that every record is read and the last are flushed, that a record too long to hold is
+  copied, and that an aside follows its first record through a later scatter.
 - **The parts.** Given the sizes and the number of records, each part is planned to end where its
   size says, the plan covers every record once, and it's refused exactly when the sizes don't add
   up. A batch is sent whole, in parcels with no gap or overlap, and an aside goes just after its
   first record. A part can end at each planned end, or else at the end of the group that's in the
   way, and never inside a group. Reading the sizes, the bytes that are copied straight from a file,
   where each pile starts in the output, and the writer's side are only tested.
-- **Rejection.** Every random choice is made by the `random` library's `below`, which rejects the
-  draws that would favor a remainder, or by a vector version for keys that's proved to agree with it
-  on every hash. The library proves that the other draws are split evenly. That the vector hash
-  agrees with the library's is only tested, and so is that shuffling in memory gives the same order
-  as the library's `shuffle`.
+- **Rejection.** Apart from seeds and salts, random numbers are drawn only by the `random` library's
+  `below`, which rejects the draws that would favor a remainder, or by a vector version for keys
+  that agrees with it on every hash. The library proves that the other draws are split evenly.
+  **That every order is equally likely isn't proved,** since no claim says how the draws are used.
+  It's only tested that each record or key gets a fair choice of pile, that the vector hash agrees
+  with the library's, and that shuffling in memory gives the order of the library's `shuffle`.
 - **The budget.** The plan's shares add up to no more than it, counting the loaders' spaces, each
   core's scatter, the piles' buffers and the output's buffers. Only a budget under 1280K borrows
   from the program's 6 MB, and by at most 260K. A batch grows its loader's space no further than
@@ -101,8 +103,9 @@ input to the output: reading files back, and the hand-overs between cores, are o
   less, long keys and 20,000 parts, where test/many_scatters.py leaves 250 to 750 KB.
   slow/many_scatters.sh tries larger budgets, and slow/event_log.sh logs of 2 and 4 GB. Those two
   are run by hand.
-- A kill, a power cut or a failing disk leaves the old output or the whole new one, and SIGTERM
-  leaves no temporary files.
+- What's read from the disk stays in proportion to the input, however many fields a record has.
+- A kill, a power cut or a failing disk leaves the old output or the whole new one. SIGTERM leaves
+  no temporary files, and ends a run even if its input or its output has stalled.
 
 **Checked at run time,** where a failure ends the run:
 - Each batch is whole records, as many as were put in its pile.
