@@ -124,6 +124,39 @@ test "a field that's missing or badly described is refused" with scenarios {
   })
 }
 
+const mark = "\u{feff}"
+const export = "ann,1\nbob,2\nann,3\ncy,4\nbob,5\nann,6\n"
+
+fn mark_refusal() -> CommandResult {
+  refusal(
+    1,
+    "the input begins with a byte-order mark, which would part the first record from its group"
+      + " (to remove it, pass the input through `tail -c +4`)",
+  )
+}
+
+test "a byte-order mark is refused where it would be part of the first key" with scenarios {
+  with_tool(() => {
+    write_file("export.csv", mark + export)
+    expect run_command("export.csv -s 1 -g 1 -t , -p 50%,50% -o out") == mark_refusal()
+    expect names_in(".") == ["data", "export.csv", "in"]
+
+    long = mark + List.filled_by(1200, n => "u{n % 50},{n}\n").join("")
+    expect run_command("-s 2 -g 1 -t , -m 64K -T .", input: long) == mark_refusal()
+  })
+}
+
+test "anywhere else, a byte-order mark is ordinary and keeps its saved order" with scenarios {
+  with_tool(() => {
+    expect run_command("-s 3 -g 2 -t ,", input: "{mark}1,ann\n2,bob\n3,ann\n4,cy\n5,bob\n6,ann\n")
+      == CommandResult { stdout: "4,cy\n2,bob\n5,bob\n{mark}1,ann\n3,ann\n6,ann\n" }
+    expect run_command("-s 4 -g 1 -t ,", input: "ann,1\n{mark}bob,2\nann,3\n{mark}bob,4\ncy,5\n")
+      == CommandResult { stdout: "ann,1\nann,3\ncy,5\n{mark}bob,2\n{mark}bob,4\n" }
+    expect run_command("-s 5", input: mark + export)
+      == CommandResult { stdout: "{mark}ann,1\nann,6\nbob,5\nann,3\ncy,4\nbob,2\n" }
+  })
+}
+
 fn names_in(folder: Path) -> List<Text> { main_host().run_function(() => io.list_names(folder)) }
 
 test "parts go in a new folder, in the order that one file would have" with scenarios {
