@@ -2,6 +2,7 @@
 import codec
 import io
 import sha256
+import tasks
 import server/scenarios {
   main_host, write_file, CommandResult, check_all_or_nothing, set_disk_fault, read_file,
   read_file_bytes, run_command, start_command,
@@ -156,6 +157,67 @@ test "anywhere else, a byte-order mark is ordinary and keeps its saved order" wi
       == CommandResult { stdout: "{mark}ann,1\nann,6\nbob,5\nann,3\ncy,4\nbob,2\n" }
   })
 }
+
+// A table of users' events, and the ways that a program may export it and hand it over.
+type Users = List<u8> where 1 <= it.size <= 40
+type Delivery = file | pipe | byte_by_byte
+
+data Export { users: Users, is_user_first: Bool, has_mark: Bool, has_crs: Bool, is_ended: Bool }
+
+fn Export.row(self, event: Int) -> Text {
+  user = "u{@users[event] % 4}"
+  if @is_user_first { "{user},{event}" } else { "{event},{user}" }
+}
+
+fn Export.contents(self) -> Text {
+  ending = if @has_crs { "\r\n" } else { "\n" }
+  rows = List.filled_by(@users.size, event => @row(event)).join(ending)
+  "{if @has_mark { mark } else { "" }}{rows}{if @is_ended { ending } else { "" }}"
+}
+
+fn run_on(input: Str, command: Str, delivery: Delivery) -> CommandResult {
+  match delivery {
+    :file => {
+      write_file("table", input)
+      run_command("table {command}")
+    }
+    :pipe => run_command(command, input: input)
+    :byte_by_byte => {
+      process = start_command(command)
+      for byte in input.bytes {
+        process.type_bytes([byte])
+        _ = tasks.sleep(1ms)
+      }
+
+      process.close_input()
+      exit_code = process.wait_for_exit(1m) else panic("it's still running")
+      CommandResult { exit_code, stdout: process.stdout(), stderr: process.stderr() }
+    }
+  }
+}
+
+test "however a table is exported, each user's rows stay together or it's refused" (
+  table: Export,
+  delivery: Delivery,
+  seed: u64,
+) with scenarios {
+  with_tool(() => {
+    column = if table.is_user_first { 0 } else { 1 }
+    result = run_on(table.contents(), "-s {seed} -g {column + 1} -t ,", delivery)
+    if result.exit_code != 0 {
+      expect result == mark_refusal() and table.has_mark and table.is_user_first
+      return
+    }
+
+    // The rows are judged as a spreadsheet shows them, and not by their bytes.
+    shown = result.stdout.replace(mark, "").lines().map(row => Text(row))
+    rows = List.filled_by(table.users.size, event => table.row(event))
+    expect shown.chunks_by(row => cell(row, column)).map(run => copy run).sorted()
+      == rows.group_by(row => cell(row, column)).values().sorted()
+  })
+}
+
+fn cell(row: Str, column: Int) -> Text { row.split(',').get(column) else panic("no such cell") }
 
 fn names_in(folder: Path) -> List<Text> { main_host().run_function(() => io.list_names(folder)) }
 

@@ -39,6 +39,19 @@ for n in $(seq 60); do printf "%0$((65530 + n % 12 + n % 2 * 65536))d\t%d\n" 0 "
 printf %s "$(cat in)" > unfinished
 "$PROGRAM" --seed 7 --memory 64K < unfinished | cmp - out
 
+# Such a file is refused too if a byte-order mark would be part of its first key. The remedy that
+# the message gives works.
+{ printf '\357\273\277'; cat in; } > marked
+is_refused() {
+  code=0
+  "$PROGRAM" "$@" --seed 7 --group-by 1 --out refused 2> err || code=$?
+  [ "$code" -eq 1 ] && grep -q "byte-order mark" err && [ ! -e refused ]
+}
+is_refused marked
+is_refused < marked
+cat marked | is_refused
+[ "$(tail -c +4 marked | "$PROGRAM" --seed 7 --group-by 1 | cksum)" = "$("$PROGRAM" --seed 7 --group-by 1 < in | cksum)" ]
+
 # Very many parts get smaller buffers, but the same order.
 "$PROGRAM" in --seed 7 --memory 1M --parts "$(yes 7, | head -n 10001 | tr -d '\n')rest" --out many
 [ "$(cat many/* | cksum)" = "$("$PROGRAM" in --seed 7 --memory 1M | cksum)" ]
