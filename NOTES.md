@@ -5,10 +5,6 @@
    the program's 6 MB, much of it in the library that writes the folder. So more than about 20,000
    parts can go over a budget of less than 8M, by about 3.5 MB for the 65,000 that a command line
    holds. The room can't shrink for them without changing the order, and such a run isn't refused.
-2. **Is a byte-order mark part of the first key?** Today it is, since keys are compared byte for
-   byte. So if a spreadsheet's export has no header and is grouped by field 1, its first record is
-   parted from its group without a warning, and the mark moves with it. Leaving the mark out of the
-   key would change such files' saved orders. Refusing them is the other choice.
 
 ## Rules that must always hold
 1. No record is lost, repeated or changed: the output holds exactly the input's records.
@@ -33,6 +29,8 @@
   cuts stay where they were asked for, so the next part is smaller, and may be empty.
 - A last record that lacks its newline is given one. No other byte is changed.
 - Keys are compared byte for byte. The CR of a CR LF isn't part of one, and an empty field is a key.
+- A byte-order mark is refused only as the input's first three bytes, with `--group-by 1`. Anywhere
+  else it's part of its record and of its key, as it is where two exports were joined.
 - A blank line is a record with one empty field, so grouping by a later field refuses it.
 - Percentages may have six decimal places. Their running total is rounded down to whole records.
 - Parts' names are padded to sort in order, as in part-01, and joining them gives the order that one

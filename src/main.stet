@@ -69,6 +69,23 @@ fn Options.settings(self) -> Settings {
   }
 }
 
+data MarkInKey {}
+
+MarkInKey is Shown {
+  fn text(self) -> LogLine {
+    harm: Literal = "would part the first record from its group"
+    remedy: Literal = "to remove it, pass the input through `tail -c +4`"
+    "the input begins with a byte-order mark, which {harm} ({remedy})"
+  }
+}
+
+// Leaving a byte-order mark out of the first key would change the orders that seeds have given.
+fn Options.open_input(self) -> Source {
+  var input = Source.open(@file?.path())
+  if @group_by == 1 and input.has_byte_order_mark() { fail MarkInKey {} }
+  input
+}
+
 // Both kinds of output are opened before the input is read, so that a wrong path is reported at
 // once.
 fn write_whole(out: Path?) {
@@ -100,7 +117,7 @@ fn write_parts(parts: Parts, folder: Path) {
 
 fn run(options: Options) {
   outlet.connect(
-    () => shuffle.send(Source.open(options.file?.path()), options.seed, options.settings()),
+    () => shuffle.send(options.open_input(), options.seed, options.settings()),
     () => {
       if options.parts is some(parts) and options.out is some(folder) {
         write_parts(parts, folder.path())

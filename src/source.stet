@@ -44,6 +44,19 @@ pub fn Source.open(path: Path?) -> Source {
   source
 }
 
+// Whether it begins with UTF-8's byte-order mark. Ask before any of it is read.
+pub fn Source.has_byte_order_mark(edit self) -> Bool {
+  mark = "\u{feff}"
+  match edit @origin {
+    :file(all) => {
+      var first = List.filled(min(mark.size, all.end), u8(0))
+      Chunk { number: 0, size: first.size, unread: all }.finish(edit first)
+      first.starts_with(mark)
+    }
+    :stream(reader) => reader.fill(mark.size) >= mark.size and reader.buffered().starts_with(mark)
+  }
+}
+
 // The chunks are numbered from 0, and all those after the end are empty.
 pub type Chunk { pub readonly number: Size, pub readonly size: Size, unread: Extent? = none }
 
