@@ -1,7 +1,9 @@
 """Measures the built program's peak memory, for the scripts beside this."""
+import contextlib
 import filecmp
 import os
 import subprocess
+import time
 
 OVERHEAD_MB = 6  # The program itself, and its buffers for input and output.
 
@@ -34,6 +36,17 @@ def measure(name, budget_kb, *options):
         print(f"{name}, from a {source}: {peak:.1f} MB")
 
     assert filecmp.cmp("file", "pipe", shallow=False), f"{name}: a pipe changed the order"
+
+
+def run_for_peak(command):
+    """Returns a command's exit code, its standard error, and the highest peak that was seen."""
+    run, peak = subprocess.Popen(command, stderr=subprocess.PIPE), 0
+    while run.poll() is None:
+        # A process that has just ended has no figure.
+        with contextlib.suppress(StopIteration, ProcessLookupError):
+            peak = max(peak, peak_mb(run.pid))
+        time.sleep(0.002)
+    return run.returncode, run.stderr.read(), peak
 
 
 def skip_without_proc():

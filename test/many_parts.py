@@ -1,0 +1,50 @@
+#!/usr/bin/env python3
+"""Checks that a run with very many parts stays within its budget, or else is refused."""
+import os
+import shutil
+import subprocess
+
+from peak import OVERHEAD_MB, run_for_peak, skip_without_proc
+
+REFUSAL = b"fairshuffle: more than 20,000 parts need a --memory of 8M or more (see --help)\n"
+
+
+def check(budget_kb, sizes, *options):
+    """Divides `in` into parts of these sizes, and a last one for the rest."""
+    name = f"{len(sizes) + 1} parts in {budget_kb}K"
+    command = [os.environ["PROGRAM"], "in", "-s", "1", "-m", f"{budget_kb}K", "-T", ".", *options]
+    code, errors, peak = run_for_peak([*command, "-o", "out", "-p", ",".join([*sizes, "rest"])])
+    extra_kb = int(peak * 1024) - budget_kb
+    print(f"{name}: exit code {code}, the budget and {extra_kb} KB", flush=True)
+    assert extra_kb <= OVERHEAD_MB << 10, f"{name}: over the budget"
+    if len(sizes) >= 20_000 and budget_kb < 8 << 10:
+        assert (code, errors, os.listdir()) == (2, REFUSAL, ["in"]), f"{name}: {errors}"
+        return
+
+    assert (code, errors) == (0, b""), f"{name}: {errors}"
+    parts = sorted(os.listdir("out"))
+    assert len(parts) == len(sizes) + 1, name
+    with subprocess.Popen(command, stdout=subprocess.PIPE) as whole:
+        for part in parts:
+            with open(f"out/{part}", "rb") as file:
+                contents = file.read()
+            assert contents == whole.stdout.read(len(contents)), f"{name}: {part} is wrong"
+        assert whole.stdout.read() == b"", f"{name}: the parts are short"
+    shutil.rmtree("out")
+
+
+def write_numbers(count):
+    with open("in", "wb") as file:
+        file.writelines(b"%d\n" % n for n in range(1, count + 1))
+
+
+skip_without_proc()
+
+write_numbers(1_000_000)
+check(1024, ["1"] * 64_999)
+
+# Each side of the limits.
+write_numbers(5)
+check(8191, ["0"] * 19_999 + ["2"])
+check(8192, ["0"] * 19_999 + ["2"])
+check(64, ["0"] * 19_998 + ["2"])
