@@ -1,8 +1,13 @@
 #!/usr/bin/env python3
-"""Checks that a run with very many parts stays within its budget, or else is refused."""
+"""Checks that a run with very many parts stays within its budget, or else is refused.
+
+For more drawn cases than the gate tries, give the first seed and the last.
+"""
 import os
+import random
 import shutil
 import subprocess
+import sys
 
 from peak import OVERHEAD_MB, run_for_peak, skip_without_proc
 
@@ -48,3 +53,13 @@ write_numbers(5)
 check(8191, ["0"] * 19_999 + ["2"])
 check(8192, ["0"] * 19_999 + ["2"])
 check(64, ["0"] * 19_998 + ["2"])
+
+# Any budget, and any list that fits in an argument, which Linux limits to 128 KB.
+write_numbers(1_000_000)
+first, last = map(int, sys.argv[1:] or [1, 6])
+for seed in range(first, last + 1):
+    rng = random.Random(seed)
+    count = rng.choice([rng.randint(2, 20_000), 10_000, 20_000, rng.randint(20_001, 65_000)])
+    sizes = [size for size in ["1", "15", "00010", "0.001%"] if (len(size) + 1) * count < 131_000]
+    budget_kb = rng.randint(64, rng.choice([1, 8, 16, 64]) << 10)
+    check(budget_kb, [rng.choice(sizes)] * (count - 1), *rng.choice([[], ["-g", "1"]]))

@@ -10,7 +10,7 @@ import sys
 import tempfile
 
 # Each is a seed and a budget in KB.
-SMALL = [(0, 1024), (1, 4000), (5, 64)]
+SMALL = [(0, 1024), (1, 4000), (5, 64), (7, 512), (6, 8192)]
 LARGE = [(2, 18000), (3, 29641), (4, 32767)]
 
 
@@ -46,7 +46,9 @@ for seed, budget_kb in SMALL + (LARGE if "--all" in sys.argv else []):
         with open(f"{work}/in", "wb") as file:
             write_input(file, random.Random(seed), budget_kb)
         options = f"in -s {seed} -g 1 -m {budget_kb}K -T . -o out".split()
-        options += ["--parts", "1," * 19_999 + "rest"]  # The most that any budget has to allow for.
+        # The most parts that the budget allows, in the longest list that an argument holds.
+        sizes = "00001," * 19_999 if budget_kb < 8192 else "1," * 65_500
+        options += ["--parts", f"{sizes}rest"]
         subprocess.run(["/usr/bin/time", "-f%M", "-opeak", program, *options], cwd=work, check=True)
         with open(f"{work}/peak") as file:
             extra_kb = int(file.read()) - budget_kb
