@@ -1,10 +1,7 @@
 # Notes
 
 ## Open questions about the spec
-1. **Does the budget cover the list of parts?** Today it doesn't. Each part takes about 100 bytes of
-   the program's 6 MB, much of it in the library that writes the folder. So more than about 20,000
-   parts can go over a budget of less than 8M, by about 3.5 MB for the 65,000 that a command line
-   holds. The room can't shrink for them without changing the order, and such a run isn't refused.
+None.
 
 ## Rules that must always hold
 1. No record is lost, repeated or changed: the output holds exactly the input's records.
@@ -14,7 +11,8 @@
 4. Every order is equally likely, whether or not the input fits in memory.
 5. It stays within my memory budget, however large the file, a group or a record is, and however
    uneven the groups are. That is, its peak resident memory is at most the budget plus 6 MB, for
-   every budget and seed, on any number of cores.
+   every budget and seed, on any number of cores. The budget covers the list of parts too. Where a
+   run can't keep to that, it's refused and says why.
 6. The parts have the sizes that I asked for, as nearly as whole groups allow.
 7. A run that fails says so, and never leaves a file or a folder that looks finished and isn't.
 

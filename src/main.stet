@@ -28,7 +28,9 @@ data Options {
   temp_dir: cli.File?,  // where the piles go, or else $TMPDIR or /tmp
 }
   where separator is none or group_by is not none, "--separator needs --group-by",
-    parts is none or out is not none, "--parts needs --out"
+    parts is none or out is not none, "--parts needs --out",
+    (parts?.count() else 1) <= 20_000 or memory.bytes >= 8 << 20,
+    "more than 20,000 parts need a --memory of 8M or more"
 
 Options is cli.Cli {
   file as "FILE",

@@ -249,6 +249,14 @@ test "parts are refused if they don't add up, or their folder is in use" with sc
   })
 }
 
+test "more than 20,000 parts are refused under 8M, before the input is opened" with scenarios {
+  with_tool(() => {
+    expect run_command("x -s 1 -m {each("64K", "8388607")} -o out -p {"0,".repeat(20_000)}rest")
+      == refusal(2, "more than 20,000 parts need a --memory of 8M or more (see --help)")
+    expect names_in(".") == ["data", "in"]
+  })
+}
+
 test "a budget has to be a size of 64K or more" with scenarios {
   with_tool(() => {
     expect run_command("in -s 1 -m {each("512", "65535", "lots")}")
