@@ -2,11 +2,9 @@
 import cli
 import cores
 import file_changes
-import file_trees
 import io
 import settings
 import sockets
-import system
 import ./choices { Settings }
 import ./field { Field, FieldNumber }
 import ./outlet { Shuffled }
@@ -100,18 +98,11 @@ fn write_whole(out: Path?) {
 // The folder appears with all of its parts or not at all. Parts from two runs would share records,
 // so they must never be mixed.
 fn write_parts(parts: Parts, folder: Path) {
-  tree = system.TreeOptions {
-    max_total_bytes: Size.largest(),
-    mode: 0o666,
-    allow_empty_target: true,
-  }
-
-  file_trees.save_tree_with(folder, tree, (edit writer) => {
+  output.save_folder(folder, parts.count(), (edit writer) => {
     var shuffled = Shuffled.new(total => parts.ends(total))
     ends = shuffled.ends
-    digits = "{ends.size}".size
     for index, end in ends {
-      name = "part-{(index + 1).zero_pad(digits)}"
+      name = output.part_name(index, ends.size)
       output.add_file(edit writer, folder, name, add => shuffled.write_until(end, add))
     }
   })

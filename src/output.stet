@@ -6,13 +6,16 @@ import file_trees
 import io
 import system { Disk, FileId, OpenFile }
 import tasks
-import unix { FileInfo }
+import unix { FileControl, FileInfo }
 
 // An output is synced whenever it has grown by this much.
 const sync_step = 4 << 20
 
 // With two, the disk has work while one of them is ending.
 const syncers = 2
+
+// Small files spend their syncs waiting, so this many are synced at a time.
+const part_syncers = 16
 
 const grown = tasks.Notify.new()
 
@@ -121,6 +124,64 @@ fn sync_file(file: OpenFile, path: Path) {
   }
 }
 
+pub fn part_name(index: Int, count: Int) -> Text { "part-{(index + 1).zero_pad("{count}".size)}" }
+
+const tree_options = system.TreeOptions {
+  max_total_bytes: Size.largest(),
+  mode: 0o666,
+  allow_empty_target: true,
+}
+
+// Saves a folder of `count` parts, which `fill` adds under their `part_name`s. To sync a folder the
+// library lists it, at 70 bytes a name, so one that has more than `max_listed` is synced here.
+pub fn save_folder<E>(
+  folder: Path,
+  count: Int,
+  max_listed: Int = 10_000,
+  fill: fn(edit file_trees.TreeWriter) fails E | error.Error | io.Error,
+) {
+  if count <= max_listed { return file_trees.save_tree_with(folder, tree_options, fill) }
+
+  file_trees.save_tree_with(
+    folder,
+    system.TreeOptions { ..tree_options, durable: false },
+    (edit tree) => {
+      // Ours is still empty, and one that a killed run left isn't.
+      unfinished = find_unfinished(folder) else fail OutOfReach {}
+      :ok([]) = FileInfo.read_folder(unfinished) else fail OutOfReach {}
+      fill(edit tree)
+      sync_parts(unfinished, count, folder)
+    },
+  ) catch OutOfReach(_) {
+    return file_trees.save_tree_with(folder, tree_options, fill)
+  }
+
+  as_cleanup(() => io.sync_parent(folder))
+}
+
+// The library keeps the unfinished folder somewhere else, as it does if its name is very long.
+data OutOfReach {}
+
+fn sync_parts(unfinished: OpenFile, count: Int, folder: Path) {
+  match FileControl.sync_filesystem(unfinished) {
+    :done => return
+    :failed(:invalid | :busy) => {}  // Some disks, such as a container's, can't be synced whole.
+    :failed(reason) => fail io.error(folder, reason)
+    :canceled => fail io.error(folder, :canceled)
+    else => fail io.error(folder, :other)
+  }
+
+  tasks.each_index(
+    part_syncers,
+    first => for index in first..count by part_syncers {
+      file = open_in(unfinished, part_name(index, count)) else fail io.error(folder, :other)
+      sync_file(file, folder)
+    },
+  )
+
+  sync_file(unfinished, folder)
+}
+
 // Does what `tree.add_file` does, for a tree that's being saved as `folder`.
 pub fn add_file<E>(
   edit tree: file_trees.TreeWriter,
@@ -135,22 +196,24 @@ pub fn add_file<E>(
         add(bytes)
         wrote(bytes.size)
       }),
-      () => if find_unfinished(folder, name) is some(file) { sync_file(file, folder) },
+      // If it isn't found, that only costs time, since all of them are synced at the end.
+      () => if find_unfinished(folder) is some(found) and open_in(found, name) is some(file) {
+        sync_file(file, folder)
+      },
     ),
   )
 }
 
-// The library doesn't lend out a tree's files, but it says where they're kept. If this finds none,
-// that only costs time, since the library syncs them all at the end.
-fn find_unfinished(folder: Path, name: Str) -> OpenFile? {
+// The library doesn't lend out a tree's files, but it says where they're kept.
+fn find_unfinished(folder: Path) -> OpenFile? {
   :ok(parent) = Disk.open_to_change(:path(folder)) else return none
   hidden = try open_in(parent, concat([".partial-tree-of-", (try folder.name()).bytes]))
   :ok(entries) = FileInfo.read_folder(hidden) else return none
   tree = try entries.first_where(entry => entry.kind is :folder)
-  open_in(try open_in(hidden, tree.name), name)
+  open_in(hidden, tree.name)
 }
 
 fn open_in(folder: OpenFile, name: [u8]) -> OpenFile? {
-  :ok(file) = Disk.open(folder.entry(name), :read, :private) else return none
+  :ok(file) = Disk.open(folder.entry(name), :manage, :private) else return none
   file
 }

@@ -41,6 +41,60 @@ test "so is a file in a tree" {
   expect io.exists("out/part") == not does_fail
 }
 
+// More than are synced at a time.
+const count = 20
+
+// Returns whether it succeeded. The library syncs nothing, unless it keeps the folder out of reach.
+fn save_unlisted(folder: Path) -> Bool {
+  save_folder(
+    folder,
+    count,
+    max_listed: 0,
+    (edit tree) => for index in 0..count {
+      add_file(edit tree, folder, part_name(index, count), add => add("{index}\n"))
+    },
+  ) catch _ {
+    return false
+  }
+
+  true
+}
+
+fn has_every_part(folder: Path) -> Bool {
+  io.list_names(folder).map(name => io.read_text("{folder}/{name}"))
+    == List.filled_by(count, index => "{index}\n")
+}
+
+// Linux's numbers for a disk that can be synced as a whole, and for one that can't.
+const ext4 = 0xef53
+const overlay = 0x794c7630
+
+test "a folder that's too large to list is whole or missing after any fault and a power cut" {
+  set_time_limit(120s)
+  Fs.file_system = each(ext4, overlay)
+  changes = each(0..100)
+  if each(false, true) { Fs.power_loss_after = changes } else { Fs.failing_changes = [changes] }
+  is_saved = save_unlisted("out")
+  expect is_saved or changes < 99  // So every change has had its fault.
+
+  Fs.failing_changes = []
+  Disk.restart(each(0..3))
+  expect if io.exists("out") { has_every_part("out") } else { not is_saved }
+}
+
+test "such a folder isn't listed while it has parts" {
+  Fs.file_system = each(ext4, overlay)
+  expect save_unlisted(each("out", "out/"))
+  expect FileInfo.read_folder.calls.all(call => call.result is :ok(found) and found.size < count)
+}
+
+test "one whose name is too long to find it by is still saved" {
+  name = "x".repeat(250)
+  expect save_unlisted("./{name}")
+  Disk.restart(0)
+  expect has_every_part("./{name}")
+}
+
 test "a link is followed" {
   io.save("real", "old")
   file_details.make_symlink("real", "link")
