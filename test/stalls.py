@@ -1,8 +1,9 @@
 #!/usr/bin/env python3
-"""Checks that a signal ends a run at once and leaves nothing, whatever the run is waiting for."""
+"""Checks that a signal ends a run at once and cleanly, whatever the run is waiting for."""
 import itertools
 import os
 import pty
+import re
 import signal
 import socket
 import subprocess
@@ -48,7 +49,7 @@ def heed_signals():
 failures = []
 for (arguments, streams), number in zip(stalls, itertools.cycle([*SIGNALS, signal.SIGTERM])):
     command = [os.environ["PROGRAM"], "-s", "1", "-T", "work", *arguments]
-    run = subprocess.Popen(command, stderr=subprocess.DEVNULL, preexec_fn=heed_signals, **streams)
+    run = subprocess.Popen(command, stderr=subprocess.PIPE, preexec_fn=heed_signals, **streams)
     time.sleep(0.5)
     run.send_signal(number)
     try:
@@ -57,7 +58,8 @@ for (arguments, streams), number in zip(stalls, itertools.cycle([*SIGNALS, signa
         run.kill()
         run.wait()
         outcome = "still running after 10 seconds"
-    if outcome != (-number, []):
-        failures.append(f"{' '.join(arguments)} {streams}, {number.name}: {outcome}")
+    said = run.stderr.read().decode()
+    if outcome != (-number, []) or not re.fullmatch("(fairshuffle:.*\n)?", said):
+        failures.append(f"{' '.join(arguments)} {streams}, {number.name}: {outcome}, {said!r}")
 
 assert not failures, "\n".join(failures)
