@@ -15,6 +15,8 @@ None.
    run can't keep to that, it's refused and says why.
 6. The parts have the sizes that I asked for, as nearly as whole groups allow.
 7. A run that fails says so, and never leaves a file or a folder that looks finished and isn't.
+8. A run that I stop leaves nothing behind, and doesn't look like a crash. It ends by my signal, and
+   prints nothing or one line that begins `fairshuffle:`.
 
 ## Other rules that a user would notice
 - A record is a line of any bytes. Fields are divided by one byte, as for `cut`. CSV's quotes mean
@@ -43,6 +45,8 @@ None.
   secret from someone who studies the output.
 - SIGINT, SIGTERM and SIGHUP remove an unfinished output. After SIGKILL it stays under a hidden name,
   until the next run with the same `--out`, and an empty file may be left in `--temp-dir`.
-- Those three signals end a run within half a second if it's writing to a pipe or a terminal, even
-  one that has stalled. Removing an unfinished file or folder gets up to 30 seconds.
+- Those three signals end a run at once, with no message, if it's writing to standard output, a pipe
+  or a terminal, even one that has stalled. Freeing many GB of piles may take the system a moment.
+- Removing an unfinished file or folder gets up to 30 seconds. A second Ctrl-C cuts that short, and
+  leaves what SIGKILL would.
 - If the reader of standard output goes away, as `head` does, the run ends quietly with 141.

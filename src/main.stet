@@ -5,6 +5,7 @@ import file_changes
 import io
 import settings
 import sockets
+import tasks
 import ./choices { Settings }
 import ./field { Field, FieldNumber }
 import ./outlet { Shuffled }
@@ -108,9 +109,18 @@ fn write_parts(parts: Parts, folder: Path) {
   })
 }
 
-fn run(options: Options) {
+// Whether the output is written directly, so that a run which is stopped has none to remove.
+fn Options.is_streamed(self) -> Bool {
+  if @out is some(out) { output.is_stream(out.path()) } else { true }
+}
+
+fn run(options: Options, is_streamed: Bool) {
   outlet.connect(
-    () => shuffle.send(options.open_input(), options.seed, options.settings()),
+    () => shuffle.send(options.open_input(), options.seed, options.settings(), step => {
+      // Buffered output mustn't be written during the step either. A later write reports a failure.
+      _ = Stdout.flush()
+      catch_signals(is_streamed, step)
+    }),
     () => {
       if options.parts is some(parts) and options.out is some(folder) {
         write_parts(parts, folder.path())
@@ -121,10 +131,25 @@ fn run(options: Options) {
   )
 }
 
-// How long a run may take to clean up after a signal. Removing a huge output takes a while. A
-// stream leaves nothing to remove, and a write to one that has stalled can't be canceled.
-fn grace_period(out: Path?) -> Duration {
-  if out is some(path) and not output.is_stream(path) { 30s } else { 500ms }
+// How long a run may take to clean up after a signal. Removing a huge output takes a while.
+const grace_period = 30s
+
+// Runs `work`. A signal cancels it, and ends the program once it has cleaned up. It mustn't write
+// to a stream, since a write that has stalled can't be canceled.
+fn catch_signals<E>(is_streamed: Bool, work: fn() fails E) {
+  (failure, received) = sockets.until_signal([:int, :term, :hup], grace_period, () => {
+    work() catch e { return some(e) }
+    none
+  })
+
+  if received is some(signal) {
+    Signals.exit_with_signal(signal)
+
+    // There's nothing left to remove, and more output or a message could stall.
+    if is_streamed { tasks.quit(signal.exit_code()) }
+  }
+
+  if take failure is some(e) { fail e }
 }
 
 // A temporary file has a name for a moment, so none is made while a signal could end us at once.
@@ -135,22 +160,19 @@ fn main() -> u8 {
   cores.at_most(Plan.new(options.memory.bytes).cores)
 
   // An unfinished output may be huge and has a hidden name, so it's removed before a signal ends
-  // us.
-  grace = grace_period(options.out?.path())
-  (failure, received) = sockets.until_signal([:int, :term, :hup], grace, () => {
-    run(options) catch e { return some(e) }
-    none
-  })
+  // us. With a stream, signals are caught only while temporary files are being made.
+  is_streamed = options.is_streamed()
+  {
+    if is_streamed { run(options, true) } else { catch_signals(false, () => run(options, false)) }
+  } catch e {
+    // A reader that has had enough, as `head` does, needs no message.
+    if options.out is none and e is io.Error { reason: :closed, .. } {
+      Signals.exit_with_signal(:pipe)
+      return 141
+    }
 
-  if received is some(signal) { Signals.exit_with_signal(signal) }
-
-  e = failure else return 0
-
-  // A reader that has had enough, as `head` does, needs no message.
-  if received is some(:pipe) or (options.out is none and e is io.Error { reason: :closed, .. }) {
-    Signals.exit_with_signal(:pipe)
-    return 141
+    return io.report(1, "fairshuffle: {e}")
   }
 
-  io.report(1, "fairshuffle: {e}")
+  0
 }

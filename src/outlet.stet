@@ -104,6 +104,14 @@ pub fn Outlet.new(records: Size, plan: Plan) -> Outlet {
   Outlet { ends, step: plan.parcel }
 }
 
+// Waits until every parcel has been written, which is when all the buffers are free.
+pub fn wait_until_written(plan: Plan) {
+  for loader in 0..plan.loaders() {
+    buffers = List.filled_by(plan.parcels_ahead(), _ => shelf.wait_for(Buffers, loader))
+    for buffer in take buffers { Buffers.put(loader, buffer) }
+  }
+}
+
 // The bytes of the parcels that a function has sent, and the records that those count.
 spec fn bytes_sent() -> [u8] {
   Parcels.put.calls.flat_map(call => call.args.item.buffer[..call.args.item.size])

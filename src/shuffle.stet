@@ -21,7 +21,7 @@ import ./pile { Pile }
 import ./plan { Plan }
 import ./scatter
 import ./choices { Settings }
-import ./shelf { Shelf }
+import ./shelf { Shelf, Stopped }
 import ./source { Source }
 
 // The most that's reserved for a space at the start. The system may refuse a reservation that's
@@ -35,8 +35,14 @@ locked port Spaces = Shelf<List<u8>>
 const space_freed = tasks.Notify.new()
 default Spaces = shelf.new<List<u8>>(space_freed)
 
-// Shuffles the input, and sends it to the outlet. Call it inside `outlet.connect`.
-pub fn send(take source: Source, seed: u64, settings: Settings) {
+// Shuffles the input, and sends it to the outlet. Call it inside `outlet.connect`. Each step that
+// makes temporary files is run by `shield`, and no output is written meanwhile.
+pub fn send(
+  take source: Source,
+  seed: u64,
+  settings: Settings,
+  shield: fn(fn() fails io.Error | MissingField | Stopped) fails io.Error | MissingField | Stopped,
+) {
   // Every choice is made with rejection. Raw draws are only for seeds and salts, and for keys'
   // piles, which have a claim of their own.
   claim never uses random.Rng.next except [
@@ -56,11 +62,16 @@ pub fn send(take source: Source, seed: u64, settings: Settings) {
     send_whole(space, seed, settings)
   } else {
     // A file's size doesn't choose the number of piles, since a pipe has to get the same order.
-    var piles = scatter.into_piles(source, space, plan.max_piles, seed, settings)
+    var unread: Source? = source, piles = List<Pile>()
+    shield(() => {
+      input = unread.take() else panic("a step is run once")
+      piles = scatter.into_piles(input, space, plan.max_piles, seed, settings)
+    })
+
     Spaces.put(0, space)
     out = Outlet.new(piles.sum(pile => pile.records), plan)
-    busy.set_aside(edit piles, settings)
-    send_piles(piles, out, settings)
+    shield(() => busy.set_aside(edit piles, settings))
+    send_piles(piles, out, settings, shield)
   }
 }
 
@@ -75,7 +86,12 @@ fn send_whole(take space: List<u8>, seed: u64, settings: Settings) {
 }
 
 // Sends piles from the last to the first.
-fn send_piles(take waiting: List<Pile>, out: Outlet, settings: Settings) {
+fn send_piles(
+  take waiting: List<Pile>,
+  out: Outlet,
+  settings: Settings,
+  shield: fn(fn() fails io.Error | MissingField | Stopped) fails io.Error | MissingField | Stopped,
+) {
   var position = Position {}
   loop {
     too_large = waiting.find_last_where(pile => settings.cost_of(pile) > settings.plan.room)
@@ -84,13 +100,20 @@ fn send_piles(take waiting: List<Pile>, out: Outlet, settings: Settings) {
     position = load_all(fitting, position, out, settings)
 
     var next = waiting.pop() else return
-    if settings.is_one_group(next) {
+    var is_one_group = false
+    outlet.wait_until_written(settings.plan)
+    shield(() => {
+      is_one_group = settings.is_one_group(next)
+      if not is_one_group {
+        count = settings.plan.piles_for(settings.cost_of(next))
+        aside = next.aside.take()
+        waiting.append(scatter.into_piles(next.source(), [], count, next.seed, settings, aside))
+      }
+    })
+
+    if is_one_group {
       out.send_group(next, position)
       position = position.after(next)
-    } else {
-      count = settings.plan.piles_for(settings.cost_of(next))
-      aside = next.aside.take()
-      waiting.append(scatter.into_piles(next.source(), [], count, next.seed, settings, aside))
     }
   }
 }

@@ -44,6 +44,22 @@ fn SmallPlan.plan(self) -> Plan {
 
 shared port Written = Shelf<List<List<Text>>>
 
+// Signals are caught during a shielded step, so a write that stalled then couldn't be ended. Every
+// test here checks that none is made.
+shared port Shield = ShieldState { set, is_up }
+with Shield = ShieldState {}
+
+type ShieldState { is_raised: Bool = false }
+
+fn ShieldState.set(edit self, is_raised: Bool) { @is_raised = is_raised }
+fn ShieldState.is_up(self) -> Bool { @is_raised }
+
+fn shield<E>(step: fn() fails E) {
+  Shield.set(true)
+  step()
+  Shield.set(false)
+}
+
 // Returns the parts that end at `ends`. If `is_grouped`, the key is the second of the fields that
 // commas divide.
 fn parts_of(
@@ -58,7 +74,7 @@ fn parts_of(
   settings = Settings { plan, group_by, temp_folder: "." }
   with Written = shelf.new<List<List<Text>>>(tasks.Notify.new()) {
     outlet.connect(
-      () => send(Source.new(io.reader("in")), seed, settings),
+      () => send(Source.new(io.reader("in")), seed, settings, step => shield(step)),
       () => {
         var shuffle = outlet.Shuffled.new(_ => ends.map(end => Size(end)))
         expect shuffle.records == records.size
@@ -72,7 +88,11 @@ fn parts_of(
 
 fn next_part(edit shuffle: outlet.Shuffled, end: Size) -> List<Text> {
   var output = List<u8>()
-  shuffle.write_until(end, bytes => output.extend(bytes))
+  shuffle.write_until(end, bytes => {
+    expect not Shield.is_up()
+    output.extend(bytes)
+  })
+
   output.split_inclusive('\n').map(record => record.utf8_lossy())
 }
 
@@ -390,7 +410,7 @@ test "what's read from the disk is in proportion to the input, whatever its reco
   plan = Plan { room: 3000, chunk: 500, window: 200, max_piles: 16, pile_buffer: 1024 }
   settings = Settings { plan, group_by: if is_grouped { field } else { none }, temp_folder: "." }
   outlet.connect(
-    () => send(Source.new(io.reader("in")), seed, settings),
+    () => send(Source.new(io.reader("in")), seed, settings, step => shield(step)),
     () => {
       var shuffle = outlet.Shuffled.new(total => [total])
       expect next_part(edit shuffle, 12).size == 12

@@ -1,8 +1,10 @@
 // Divides the input or a pile into chunks, which needn't end where records do.
 import io
 import system { FileId }
+import tasks
 import ./lines
 import ./record { Partial, Record }
+import ./shelf { Stopped }
 
 // How much a list grows at a time as it's read into, so that a short input takes little memory.
 const read_ahead_step = 64 * 1024
@@ -202,6 +204,9 @@ pub fn Source.each_record<E>(
   var buffer = List.filled(chunk_size, u8(0))
   var partial = Partial.new(window), finished = Partial.new(window)
   loop {
+    // A pile may take minutes to read, and nothing else here would notice a signal.
+    if not tasks.yield_now() { fail Stopped {} }
+
     chunk = @next(ahead, edit buffer)
     chunk.finish(edit buffer)
     pieces = Pieces.of(buffer[..chunk.size])

@@ -69,6 +69,16 @@ test "only a record that's longer than the window is stored" {
   expect is_stored == [false, false, true, false]
 }
 
+test "reading stops when it's canceled" {
+  var records = 0, source = source_of("a\n".repeat(100))
+  tasks.limit_waits(1s, () => source.each_record([], 2, 2, ".", _ => {
+    records += 1
+    _ = tasks.sleep(2s)
+  })) catch _ {}
+
+  expect records == 1
+}
+
 test "a file that has become shorter is reported" {
   io.save("in", "a\n")
   file = io.open("in")
