@@ -1,7 +1,10 @@
 # Notes
 
 ## Open questions about the spec
-None.
+1. **Should more than 10,000 parts be refused if the folder's own name has over 238 bytes?** Today
+   they aren't. The library then hides the unfinished folder where we can't find it, so it does the
+   syncing, at about 70 bytes a part. With a small budget and a hard input, that can go over the
+   promise by up to about 1.2 MB.
 
 ## Rules that must always hold
 1. No record is lost, repeated or changed: the output holds exactly the input's records.

@@ -87,6 +87,8 @@ input to the output: reading files back, and the hand-overs between cores, are o
   and gathering a batch allocate nothing, apart from growing that space and drawing one salt. These
   count the sizes of lists. What sifting a busy group, long keys, the threads, the allocator and the
   libraries take, and so the peak resident memory, are only measured.
+- **Temporary files.** Each pile or stored record is made inside the code that catches signals. That
+  a stopped run then leaves nothing is only tested.
 
 **Tested:**
 - The output has exactly the input's records, groups are whole and in order, and each is in the
@@ -99,13 +101,17 @@ input to the output: reading files back, and the hand-overs between cores, are o
 - The 24 orders of four records, or four unequal groups, come up equally often, in memory and in
   piles of piles.
 - Peak memory is within the budget, even if a group, a record or a key is larger than it, and for
-  drawn budgets, numbers of cores and uneven inputs. The margin is thinnest with a budget of 1M or
-  less, long keys and 20,000 parts, where test/many_scatters.py leaves 250 to 750 KB.
+  drawn budgets, numbers of cores, lists of parts and uneven inputs. The margin is thinnest with a
+  budget of 512K, long keys and 20,000 parts, where test/many_scatters.py leaves about 900 KB.
   slow/many_scatters.sh tries larger budgets, and slow/event_log.sh logs of 2 and 4 GB. Those two
   are run by hand.
 - What's read from the disk stays in proportion to the input, however many fields a record has.
-- A kill, a power cut or a failing disk leaves the old output or the whole new one. SIGTERM leaves
-  no temporary files, and ends a run even if its input or its output has stalled.
+- An export's rows stay with their users, or it's refused, with or without a byte-order mark and
+  however its bytes arrive.
+- A kill, a power cut or a failing disk leaves the old output or the whole new one.
+- SIGINT, SIGTERM and SIGHUP end a run with one line at most, and leave no temporary files. If the
+  output is a stream, that takes under a second, wherever it has stalled. An unfinished folder is
+  removed even if that takes ten seconds.
 
 **Checked at run time,** where a failure ends the run:
 - Each batch is whole records, as many as were put in its pile.
