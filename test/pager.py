@@ -27,7 +27,9 @@ def start(arguments, **streams):
 
 
 def wait_until_full(run, output):
-    while run.poll() is None and select.select([], [output], [], 0)[1]:
+    # A terminal may find a little more room without waking its writer, and then never looks full.
+    end = time.monotonic() + (5 if os.isatty(output) else 600)
+    while run.poll() is None and select.select([], [output], [], 0)[1] and time.monotonic() < end:
         time.sleep(0.01)
 
 
