@@ -1,10 +1,10 @@
 # Notes
 
 ## Open questions about the spec
-1. **Should more than 10,000 parts be refused if the folder's own name has over 238 bytes?** Today
-   they aren't. The library then hides the unfinished folder where we can't find it, so it does the
-   syncing, at about 70 bytes a part. With a small budget and a hard input, that can go over the
-   promise by up to about 1.2 MB.
+1. **Should an empty input be refused if `--group-by` names a column?** Today it is. It has no
+   header, so the name isn't in one. With a field's number, it succeeds and has no records.
+2. **Should `--separator` need `--group-by` with `--header` alone?** Today it does, since only
+   `--csv` gives the separator another job.
 
 ## Rules that must always hold
 1. No record is lost, repeated or changed: the output holds exactly the input's records.
@@ -14,16 +14,28 @@
 4. Every order is equally likely, whether or not the input fits in memory.
 5. It stays within my memory budget, however large the file, a group or a record is, and however
    uneven the groups are. That is, its peak resident memory is at most the budget plus 6 MB, for
-   every budget and seed, on any number of cores. The budget covers the list of parts too. Where a
-   run can't keep to that, it's refused and says why.
+   every budget and seed, on any number of cores. The budget covers the list of parts too, and a
+   header, a quoted key or an unclosed quote of any size. Where a run can't keep to that, it's
+   refused and says why.
 6. The parts have the sizes that I asked for, as nearly as whole groups allow.
 7. A run that fails says so, and never leaves a file or a folder that looks finished and isn't.
 8. A run that I stop leaves nothing behind, and doesn't look like a crash. It ends by my signal, and
    prints nothing or one line that begins `fairshuffle:`.
+9. With `--csv` or `--header`, each file that I get is a table in its own right: my byte-order mark
+   and my header once, on top, and then only whole rows. Together they hold exactly my rows, byte
+   for byte. A refused input writes nothing, not even the header.
+10. With `--csv`, rows whose keys have the same value are one group, however they're quoted.
+11. A table's rows get the order that plain lines with the same lengths and keys get, leaving out
+    the header and the mark.
 
 ## Other rules that a user would notice
-- A record is a line of any bytes. Fields are divided by one byte, as for `cut`. CSV's quotes mean
-  nothing, and a header is shuffled like any other line.
+- Without `--csv`, a record is a line of any bytes, and fields are divided by one byte, as for `cut`.
+- With `--csv`, a closing quote, a CR and then the input's end are refused, since that's no CR LF.
+- If a table has several faults, the first record that has one is reported. Only a newline ends a
+  line, so a CR by itself isn't counted in `line N`.
+- A header needn't have as many fields as the rows. It's given a newline if it lacks one, and one of
+  more than 64 KB is kept in `--temp-dir`.
+- A column's name is matched byte for byte, and may be empty. With `--header`, `+1` is a name.
 - Records with the same field are one group wherever they stand, and come out side by side.
 - If a record lacks the field, the run is refused. That's usually a wrong separator, and guessing
   would make the whole file one group, which would come out unshuffled.
@@ -32,16 +44,17 @@
   cuts stay where they were asked for, so the next part is smaller, and may be empty.
 - A last record that lacks its newline is given one. No other byte is changed.
 - Keys are compared byte for byte. The CR of a CR LF isn't part of one, and an empty field is a key.
-- A byte-order mark is refused only as the input's first three bytes, with `--group-by 1`. Anywhere
-  else it's part of its record and of its key, as it is where two exports were joined.
+- A byte-order mark is special only as the input's first three bytes. Anywhere else it's part of its
+  record and of its key, as it is where two exports were joined.
 - A blank line is a record with one empty field, so grouping by a later field refuses it.
 - Percentages may have six decimal places. Their running total is rounded down to whole records.
 - Parts' names are padded to sort in order, as in part-01, and joining them gives the order that one
   file would have had.
+- More than 10,000 parts are refused if their folder's own name has over 238 bytes.
 - Parts that don't add up are refused before any is written, but counts can only be checked once the
   input has been read.
 - An input is shuffled without piles if it takes well under half of the budget, and under 2 GB. Only
-  an input that needs piles finds out that `--temp-dir` is wrong.
+  an input that needs piles, or has a long header, finds out that `--temp-dir` is wrong.
 - Each level of scattering keeps up to 128 files open, and busy groups and long records take up to
   about 50 more. If the system's hard limit is too low for that, the run fails and says so.
 - A seed has 64 bits, so seeds can't reach every order of more than 20 records, and the order is no
