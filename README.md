@@ -26,7 +26,7 @@ seq 5 | out/fairshuffle --seed 1
 | `-m`, `--memory SIZE` | The budget, which is 64K or more, and 256M by default. The program itself adds up to 6 MB. **A different budget may give a different order.** |
 | `-g`, `--group-by FIELD` | Records that share this field, counted from 1, come out together and in their old order. With field 1, an input that begins with a byte-order mark (EF BB BF) is refused, since the mark would part the first record from its group. `tail -c +4` removes it. |
 | `-t`, `--separator CHAR` | What divides fields, which is a tab by default. Quotes mean nothing, as for `cut`. |
-| `-p`, `--parts SIZES` | Counts of records or percentages. They have to add up to the input, or end with `rest`. A group stays in the part where it begins. More than 20,000 parts, counting `rest`, are refused unless the budget is 8M or more. |
+| `-p`, `--parts SIZES` | Counts of records or percentages. They have to add up to the input, or end with `rest`. A group stays in the part where it begins. More than 20,000 parts, counting `rest`, are refused unless the budget is 8M or more. More than 10,000 are refused if the folder's own name has over 238 bytes. |
 | `-o`, `--out PATH` | The file to write, which may be the input. With `--parts`, a folder that's new or empty. Either appears whole or not at all. |
 | `-T`, `--temp-dir DIR` | Where the piles go, which is `$TMPDIR` or /tmp by default. They take about the input's size, or up to three times that if most of it is one group or record. Choose a real disk if /tmp is in memory. |
 

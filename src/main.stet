@@ -29,7 +29,9 @@ data Options {
   where separator is none or group_by is not none, "--separator needs --group-by",
     parts is none or out is not none, "--parts needs --out",
     (parts?.count() else 1) <= 20_000 or memory.bytes >= 8 << 20,
-    "more than 20,000 parts need a --memory of 8M or more"
+    "more than 20,000 parts need a --memory of 8M or more",
+    output.can_save_folder(out?.text() else "", parts?.count() else 1),
+    "more than 10,000 parts need a folder whose own name has 238 bytes or fewer"
 
 Options is cli.Cli {
   file as "FILE",

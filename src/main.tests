@@ -257,6 +257,15 @@ test "more than 20,000 parts are refused under 8M, before the input is opened" w
   })
 }
 
+test "more than 10,000 parts are refused if their folder's name is very long" with scenarios {
+  with_tool(() => {
+    limit = "more than 10,000 parts need a folder whose own name has 238 bytes or fewer"
+    expect run_command("x -s 1 -o {"x".repeat(239)} -p {"0,".repeat(10_000)}rest")
+      == refusal(2, "{limit} (see --help)")
+    expect names_in(".") == ["data", "in"]
+  })
+}
+
 test "a budget has to be a size of 64K or more" with scenarios {
   with_tool(() => {
     expect run_command("in -s 1 -m {each("512", "65535", "lots")}")

@@ -132,12 +132,24 @@ const tree_options = system.TreeOptions {
   allow_empty_target: true,
 }
 
-// Saves a folder of `count` parts, which `fill` adds under their `part_name`s. To sync a folder the
-// library lists it, at 70 bytes a name, so one that has more than `max_listed` is synced here.
+// To sync a folder the library lists it, at 70 bytes a name, so one that has more is synced here.
+const max_listed_parts = 10_000
+
+// The library keeps an unfinished folder under this and its own name, if those fit in one name.
+const hidden_prefix = ".partial-tree-of-"
+const max_name = 255
+
+// Whether that many parts can be saved within the budget, which takes finding the unfinished ones.
+pub fn can_save_folder(folder: Str, count: Int) -> Bool {
+  name = folder.split('/').filter(part => not part.is_empty()).last() else ""
+  count <= max_listed_parts or hidden_prefix.size + system.raw_name_bytes(name).size <= max_name
+}
+
+// Saves a folder of `count` parts, which `fill` adds under their `part_name`s.
 pub fn save_folder<E>(
   folder: Path,
   count: Int,
-  max_listed: Int = 10_000,
+  max_listed: Int = max_listed_parts,
   fill: fn(edit file_trees.TreeWriter) fails E | error.Error | io.Error,
 ) {
   if count <= max_listed { return file_trees.save_tree_with(folder, tree_options, fill) }
@@ -207,7 +219,7 @@ pub fn add_file<E>(
 // The library doesn't lend out a tree's files, but it says where they're kept.
 fn find_unfinished(folder: Path) -> OpenFile? {
   :ok(parent) = Disk.open_to_change(:path(folder)) else return none
-  hidden = try open_in(parent, concat([".partial-tree-of-", (try folder.name()).bytes]))
+  hidden = try open_in(parent, concat([hidden_prefix, (try folder.name()).bytes]))
   :ok(entries) = FileInfo.read_folder(hidden) else return none
   tree = try entries.first_where(entry => entry.kind is :folder)
   open_in(hidden, tree.name)

@@ -95,6 +95,17 @@ test "one whose name is too long to find it by is still saved" {
   expect has_every_part("./{name}")
 }
 
+test "the longest name that very many parts are accepted for is one that it can be found by" {
+  name = "x".repeat(each(238, 239))
+  save_folder("./{name}", 0, (edit _tree) => {
+    expect can_save_folder(name, 10_001) == (find_unfinished("./{name}") is not none)
+  })
+}
+
+expect can_save_folder("x".repeat(239), 10_000)
+expect can_save_folder("{"x".repeat(239)}/{"é".repeat(119)}//", 10_001)
+expect not can_save_folder("a/{"é".repeat(120)}/", 10_001)
+
 test "a link is followed" {
   io.save("real", "old")
   file_details.make_symlink("real", "link")
