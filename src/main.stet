@@ -45,7 +45,8 @@ Options is cli.Cli {
 }
 
 type Separator = Text
-  where it.size == 1 and it != "\n", "must be one ASCII character, and not a newline"
+  where (it.size == 1 and it != "\n") or it == `\t`,
+    "must be one ASCII character, and not a newline"
 
 data Memory { bytes: Budget }
 
@@ -63,8 +64,12 @@ Memory is FromText {
   }
 }
 
+fn Options.separator_byte(self) -> u8 {
+  if @separator is some(typed) and typed != `\t` { typed[0] } else { '\t' }
+}
+
 fn Options.settings(self) -> Settings {
-  separator = (@separator else "\t")[0]
+  separator = @separator_byte()
   Settings {
     plan: Plan.new(@memory.bytes).for_parts(@parts?.count() else 1),
     group_by: @group_by.map(number => Field { number, separator }),

@@ -74,6 +74,16 @@ test "records that share a field come out together" with scenarios {
   })
 }
 
+test "a backslash and a t stand for a tab, and a backslash for itself" with scenarios {
+  with_tool(() => {
+    expect run_command(`-s 1 -g 2 -t '\t'`, input: "1\ta\n2\tb\n3\ta\n").stdout
+      == "1\ta\n3\ta\n2\tb\n"
+    expect run_command(`-s 1 -g 2 -t '\'`, input: "1\\a\n2\\b\n3\\a\n").stdout
+      == "1\\a\n3\\a\n2\\b\n"
+    expect run_command(`in -s 1 -g 1 -t '\n'`).exit_code == 2
+  })
+}
+
 test "uneven groups keep their saved orders in memory" with scenarios {
   with_tool(() => {
     events =
