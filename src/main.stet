@@ -7,7 +7,8 @@ import settings
 import sockets
 import tasks
 import ./choices { Settings }
-import ./field { Field, FieldNumber }
+import ./field { Field, FieldNumber, MissingField }
+import ./header { Header }
 import ./outlet { Shuffled }
 import ./output
 import ./parts { Parts }
@@ -20,6 +21,7 @@ data Options {
   file: cli.FileOrDash?,  // what to shuffle, or else standard input
   seed: u64,  // the same seed and settings give the same order
   memory: Memory = Memory { bytes: 256 << 20 },  // the budget, such as 64M or 2G
+  header: Bool,  // keep the first record on top of the output, and of every part
   group_by: FieldNumber?,  // keep together the records that share this field, counted from 1
   separator: Separator?,  // the character between fields, or else a tab
   parts: Parts?,  // divide the output, as in 80%,20% or 1000,5%,rest
@@ -73,9 +75,11 @@ fn Options.settings(self) -> Settings {
   Settings {
     plan: Plan.new(@memory.bytes).for_parts(@parts?.count() else 1),
     group_by: @group_by.map(number => Field { number, separator }),
-    temp_folder: @temp_dir?.path() else io.temp_folder(),
+    temp_folder: @temp_folder(),
   }
 }
+
+fn Options.temp_folder(self) -> Path { @temp_dir?.path() else io.temp_folder() }
 
 data MarkInKey {}
 
@@ -87,11 +91,33 @@ MarkInKey is Shown {
   }
 }
 
-// Leaving a byte-order mark out of the first key would change the orders that seeds have given.
-fn Options.open_input(self) -> Source {
-  var input = Source.open(@file?.path())
-  if @group_by == 1 and input.has_byte_order_mark() { fail MarkInKey {} }
-  input
+fn Options.read_header(self, edit input: Source, is_streamed: Bool) -> Header {
+  var header = Header.empty()
+  if @header {
+    shield(is_streamed, () => { header = Header.read(edit input, @header, @temp_folder()) })
+  } else if @group_by == 1 and input.has_byte_order_mark() {
+    // Leaving it out of the first key would change the orders that seeds have given.
+    fail MarkInKey {}
+  }
+
+  header
+}
+
+fn send_input(options: Options, is_streamed: Bool) {
+  var input = Source.open(options.file?.path())
+  header = options.read_header(edit input, is_streamed)
+
+  // The shuffle counts lines from the end of the header.
+  skipped = header.lines
+  shuffle.send(
+    header,
+    input,
+    options.seed,
+    options.settings(),
+    step => shield(is_streamed, step),
+  ) catch MissingField(missing) {
+    fail MissingField { ..missing, line: skipped + missing.line }
+  }
 }
 
 // Both kinds of output are opened before the input is read, so that a wrong path is reported at
@@ -123,11 +149,7 @@ fn Options.is_streamed(self) -> Bool {
 
 fn run(options: Options, is_streamed: Bool) {
   outlet.connect(
-    () => shuffle.send(options.open_input(), options.seed, options.settings(), step => {
-      // Buffered output mustn't be written during the step either. A later write reports a failure.
-      _ = Stdout.flush()
-      catch_signals(is_streamed, step)
-    }),
+    () => send_input(options, is_streamed),
     () => {
       if options.parts is some(parts) and options.out is some(folder) {
         write_parts(parts, folder.path())
@@ -136,6 +158,13 @@ fn run(options: Options, is_streamed: Bool) {
       }
     },
   )
+}
+
+// Runs a step that makes temporary files.
+fn shield<E>(is_streamed: Bool, step: fn() fails E) {
+  // Buffered output mustn't be written during the step either. A later write reports a failure.
+  _ = Stdout.flush()
+  catch_signals(is_streamed, step)
 }
 
 // How long a run may take to clean up after a signal. Removing a huge output takes a while.

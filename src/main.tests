@@ -245,6 +245,39 @@ test "parts go in a new folder, in the order that one file would have" with scen
   })
 }
 
+test "a header and a mark begin every part, and aren't shuffled or counted" with scenarios {
+  with_tool(() => {
+    top = "{each("", mark)}letter\r\n"
+    expect run_on(top + five, "-s 1 --header -p 0,1,40%,0,rest -o out", each(Delivery.all))
+      == CommandResult {}
+    expect names_in("out").filter_map(name => read_file("out/{name}"))
+      == ["", "e\n", "a\nb\n", "", "c\nd\n"].map(records => top + records)
+  })
+}
+
+test "records get the order that they would have with no header, in piles too" with scenarios {
+  with_tool(() => {
+    options = "-s 1 -m 64K -T . {each("", "-g 1")}"
+    expect run_command("{options} --header", input: "{mark}n\n{numbers()}").stdout
+      == "{mark}n\n{run_command(options, input: numbers()).stdout}"
+  })
+}
+
+test "a header may be all that there is, and an empty input has none" with scenarios {
+  with_tool(() => {
+    expect run_command("-s 1 --header -g 2", input: "id") == CommandResult { stdout: "id\n" }
+    expect run_command("-s 1 --header -g 1", input: mark) == CommandResult { stdout: mark }
+    expect run_command("-s 1 --header", input: "") == CommandResult {}
+  })
+}
+
+test "a refused table's header is counted in its lines, and isn't written" with scenarios {
+  with_tool(() => {
+    expect run_command("-s 1 --header -g 2", input: "id\na\t1\nb\n")
+      == refusal(1, "line 3 has no field 2 (see --separator)")
+  })
+}
+
 test "parts are refused if they don't add up, or their folder is in use" with scenarios {
   with_tool(() => {
     expect run_command("in -s 1 -p 3,1 -o out")

@@ -2,6 +2,7 @@
 import io
 import tasks
 import ./batch { Batch }
+import ./header { Header }
 import ./lines { block_size }
 import ./pile { Aside, Pile, read_exactly }
 import ./plan { Plan }
@@ -22,7 +23,7 @@ const buffer_freed = tasks.Notify.new()
 default Buffers = shelf.new<List<u8>>(buffer_freed)
 
 // The two ends begin by exchanging these, in this order.
-type Greeting = ready | total(Size) | ends(Frozen<List<Size>>)
+type Greeting = ready | total(Size, Header) | ends(Frozen<List<Size>>)
 
 shared port Greetings = Shelf<Greeting>
 const greeted = tasks.Notify.new()
@@ -47,6 +48,7 @@ pub fn connect<E>(
 pub type Shuffled {
   pub readonly ends: Frozen<List<Size>>,
   pub readonly records: Size,
+  header: Header,
   written: Position = Position {},
 }
 
@@ -61,31 +63,42 @@ pub fn Position.after(self, pile: Pile) -> Position {
 // where the parts should end, in order.
 pub fn Shuffled.new<E>(plan_ends: fn(Size) -> List<Size> fails E | shelf.Stopped) -> Shuffled {
   Greetings.put(0, :ready)
-  :total(records) = shelf.wait_for(Greetings, 1) else panic("the second greeting is the total")
+  :total(records, header) =
+    shelf.wait_for(Greetings, 1) else panic("the second greeting is the total")
   ends = Frozen.of(plan_ends(records))
   Greetings.put(2, :ends(ends))
-  Shuffled { ends, records }
+  Shuffled { ends, records, header }
 }
 
-// Passes whole groups to `add`, in their shuffled order, until at least `end` records have been
-// written by this call and the earlier ones. It has to be one of `ends`.
-pub fn Shuffled.write_until<E>(edit self, end: Size, add: fn([u8]) fails E | shelf.Stopped) {
+// Passes the header to `add`, and then whole groups in their shuffled order, until at least `end`
+// records have been written by this call and the earlier ones. It has to be one of `ends`.
+pub fn Shuffled.write_until<E>(
+  edit self,
+  end: Size,
+  add: fn([u8]) fails E | shelf.Stopped | io.Error,
+) {
   require end <= @records
   claim if succeeds { @written.records >= end }
 
+  var has_begun = false
   while @written.records < end {
     parcel = shelf.wait_for(Parcels, @written.bytes)
+
+    // The header waits for a parcel, since temporary files may be made whenever none is out.
+    if not replace(edit has_begun, true) { @header.write(add) }
     add(parcel.buffer[..parcel.size])
     @written.bytes += parcel.size
     @written.records += parcel.records
     Buffers.put(parcel.loader, take parcel.buffer)
   }
+
+  if not has_begun { @header.write(add) }
 }
 
 // The loaders' end.
 pub type Outlet { ends: Frozen<List<Size>>, step: Size } where ends.is_sorted(), step >= 1
 
-pub fn Outlet.new(records: Size, plan: Plan) -> Outlet {
+pub fn Outlet.new(take header: Header, records: Size, plan: Plan) -> Outlet {
   // These are all the buffers that there will be, and the plan allows for them.
   claim if succeeds {
     Buffers.put.calls.size == plan.loaders() * plan.parcels_ahead()
@@ -93,7 +106,7 @@ pub fn Outlet.new(records: Size, plan: Plan) -> Outlet {
 
   claim if succeeds { result.step + block_size == plan.parcel_buffer() }
 
-  Greetings.put(1, :total(records))
+  Greetings.put(1, :total(records, header))
   :ends(ends) = shelf.wait_for(Greetings, 2) else panic("the third greeting is the ends")
   for loader in 0..plan.loaders() {
     invariant Buffers.put.calls.size == loader * plan.parcels_ahead()

@@ -14,6 +14,7 @@ import tasks
 import ./batch { Batch }
 import ./busy
 import ./field { MissingField }
+import ./header { Header }
 import ./keys
 import ./lines
 import ./outlet { Outlet, Position }
@@ -35,9 +36,11 @@ locked port Spaces = Shelf<List<u8>>
 const space_freed = tasks.Notify.new()
 default Spaces = shelf.new<List<u8>>(space_freed)
 
-// Shuffles the input, and sends it to the outlet. Call it inside `outlet.connect`. Each step that
-// makes temporary files is run by `shield`, and no output is written meanwhile.
+// Shuffles the records that follow `header`, and sends both to the outlet. Call it inside
+// `outlet.connect`. Each step that makes temporary files is run by `shield`, and no output is
+// written meanwhile.
 pub fn send(
+  take header: Header,
   take source: Source,
   seed: u64,
   settings: Settings,
@@ -59,7 +62,7 @@ pub fn send(
   var space = wait_for_space(0, plan)
   limit = plan.max_read_ahead()
   if source.holds_all(edit space, limit, (bytes, records) => settings.fits(bytes, records)) {
-    send_whole(space, seed, settings)
+    send_whole(header, space, seed, settings)
   } else {
     // A file's size doesn't choose the number of piles, since a pipe has to get the same order.
     var unread: Source? = source, piles = List<Pile>()
@@ -69,20 +72,20 @@ pub fn send(
     })
 
     Spaces.put(0, space)
-    out = Outlet.new(piles.sum(pile => pile.records), plan)
+    out = Outlet.new(header, piles.sum(pile => pile.records), plan)
     shield(() => busy.set_aside(edit piles, settings))
     send_piles(piles, out, settings, shield)
   }
 }
 
 // Sends an input that's all in the first loader's space.
-fn send_whole(take space: List<u8>, seed: u64, settings: Settings) {
+fn send_whole(take header: Header, take space: List<u8>, seed: u64, settings: Settings) {
   proved require settings.fits(space.size, space.count(byte => byte == '\n'))
   claim before Outlet.send(_, batch, _, _, _) { batch.space_size() <= settings.plan.max_space(0) }
 
   (size, records) = (space.size, lines.count(space))
   var all = Batch.new(space, size, records, settings.group_by, seed, (_, _) => {})
-  Outlet.new(records, settings.plan).send(edit all, none, Position {}, 0)
+  Outlet.new(header, records, settings.plan).send(edit all, none, Position {}, 0)
 }
 
 // Sends piles from the last to the first.

@@ -56,8 +56,18 @@ fn ShieldState.is_up(self) -> Bool { @is_raised }
 
 fn shield<E>(step: fn() fails E) {
   Shield.set(true)
+  _ = tasks.yield_now()
   step()
   Shield.set(false)
+}
+
+// Every input here has this header, and every part is checked for it.
+const names = "id,key\n"
+
+fn send_input(seed: u64, settings: Settings) {
+  var source = Source.new(io.reader("in"))
+  header = Header.read(edit source, true, ".")
+  send(header, source, seed, settings, step => shield(step))
 }
 
 // Returns the parts that end at `ends`. If `is_grouped`, the key is the second of the fields that
@@ -69,12 +79,12 @@ fn parts_of(
   is_grouped: Bool,
   ends: [Int],
 ) -> List<List<Text>> {
-  Fs.files["in"] = copy records.join("").bytes
+  Fs.files["in"] = concat([names, records.join("")])
   group_by: Field? = if is_grouped { Field { number: 2, separator: ',' } } else { none }
   settings = Settings { plan, group_by, temp_folder: "." }
   with Written = shelf.new<List<List<Text>>>(tasks.Notify.new()) {
     outlet.connect(
-      () => send(Source.new(io.reader("in")), seed, settings, step => shield(step)),
+      () => send_input(seed, settings),
       () => {
         var shuffle = outlet.Shuffled.new(_ => ends.map(end => Size(end)))
         expect shuffle.records == records.size
@@ -93,7 +103,8 @@ fn next_part(edit shuffle: outlet.Shuffled, end: Size) -> List<Text> {
     output.extend(bytes)
   })
 
-  output.split_inclusive('\n').map(record => record.utf8_lossy())
+  expect output.starts_with(names)
+  output[names.size..].split_inclusive('\n').map(record => record.utf8_lossy())
 }
 
 fn shuffled(records: [Text], seed: u64, plan: Plan, is_grouped: Bool) -> List<Text> {
@@ -405,12 +416,12 @@ test "what's read from the disk is in proportion to the input, whatever its reco
 ) {
   set_time_limit(120s)
   input = List.filled_by(12, n => table.record(n)).join("")
-  Fs.files["in"] = copy input.bytes
+  Fs.files["in"] = concat([names, input])
   field = Field { number: table.key_field(), separator: ',' }
   plan = Plan { room: 3000, chunk: 500, window: 200, max_piles: 16, pile_buffer: 1024 }
   settings = Settings { plan, group_by: if is_grouped { field } else { none }, temp_folder: "." }
   outlet.connect(
-    () => send(Source.new(io.reader("in")), seed, settings, step => shield(step)),
+    () => send_input(seed, settings),
     () => {
       var shuffle = outlet.Shuffled.new(total => [total])
       expect next_part(edit shuffle, 12).size == 12

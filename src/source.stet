@@ -46,16 +46,38 @@ pub fn Source.open(path: Path?) -> Source {
   source
 }
 
+pub const byte_order_mark = "\u{feff}"
+
 // Whether it begins with UTF-8's byte-order mark. Ask before any of it is read.
 pub fn Source.has_byte_order_mark(edit self) -> Bool {
-  mark = "\u{feff}"
+  var first = List.filled(byte_order_mark.size, u8(0))
+  size = @peek(edit first)
+  first[..size] == byte_order_mark.bytes
+}
+
+// Fills `into` with the next bytes, or as many as there are, and returns how many. They're left to
+// be read again. Ask before any chunk is read.
+pub fn Source.peek(edit self, edit into: [u8]) -> Size {
   match edit @origin {
-    :file(all) => {
-      var first = List.filled(min(mark.size, all.end), u8(0))
-      Chunk { number: 0, size: first.size, unread: all }.finish(edit first)
-      first.starts_with(mark)
+    :file(left) => {
+      size = min(left.end - left.start, into.size)
+      Chunk { number: 0, size, unread: left }.finish(edit into)
+      size
     }
-    :stream(reader) => reader.fill(mark.size) >= mark.size and reader.buffered().starts_with(mark)
+    :stream(reader) => {
+      if not @has_ended { @has_ended = reader.fill(into.size) < into.size }
+      piece = reader.buffered().first_items(into.size)
+      into[..piece.size].copy_from(piece)
+      piece.size
+    }
+  }
+}
+
+// Leaves out some of the bytes that `peek` gave.
+pub fn Source.skip(edit self, size: Size) {
+  match edit @origin {
+    :file(left) => left.start += size
+    :stream(reader) => reader.skip(size)
   }
 }
 
@@ -87,9 +109,10 @@ fn Source.begin_read(edit self, number: Size, edit into: [u8]) -> Chunk {
     }
     :stream(reader) => {
       var size: Size = 0
-      while size < into.size and not @has_ended {
-        @has_ended = reader.fill(1) == 0
+      while size < into.size {
+        if not @has_ended { @has_ended = reader.fill(1) == 0 }
         piece = reader.buffered().first_items(into.size - size)
+        if piece.is_empty() { break }
         into[size..size + piece.size].copy_from(piece)
         size += piece.size
         reader.skip(piece.size)
@@ -123,7 +146,7 @@ pub fn Source.holds_all(
   claim buffer.size <= limit
   claim if succeeds and result { fits(buffer.size, buffer.count(byte => byte == '\n')) }
 
-  if @origin is :file(all) and all.end >= limit { return false }
+  if @origin is :file(all) and all.end - all.start >= limit { return false }
 
   var records: Size = 0
   while buffer.size < limit {

@@ -1,0 +1,47 @@
+// What comes before a table's records, and begins each file of its output: a byte-order mark, and a
+// record that names the columns. It may lack either or both.
+import io
+import tasks
+import ./record { Partial, max_piece }
+import ./shelf { Stopped }
+import ./source { Source, byte_order_mark }
+
+// How much of it is read at a time.
+const read_step = 16 * 1024
+
+pub type Header { has_mark: Bool = false, names: Partial, pub readonly lines: Size = 0 }
+
+pub fn Header.empty() -> Header { Header { names: Partial.new(0) } }
+
+// Takes any mark from the start of `source`, and then its first record if it `has_names`. A long
+// one is stored in `temp_folder`.
+pub fn Header.read(edit source: Source, has_names: Bool, temp_folder: Path) -> Header {
+  has_mark = source.has_byte_order_mark()
+  if has_mark { source.skip(byte_order_mark.size) }
+  if not has_names { return Header { ..Header.empty(), has_mark } }
+
+  var names = Partial.new(max_piece), buffer = List.filled(read_step, u8(0))
+  loop {
+    // It may be as long as any file, and nothing else here would notice a signal.
+    if not tasks.yield_now() { fail Stopped {} }
+
+    size = source.peek(edit buffer)
+    if size == 0 {
+      if names.size > 0 { names.add("\n", temp_folder) }
+      break
+    }
+
+    end = buffer[..size].find_or_end('\n')
+    piece = buffer[..min(end + 1, size)]
+    names.add(piece, temp_folder)
+    source.skip(piece.size)
+    if end < size { break }
+  }
+
+  Header { has_mark, names, lines: Int(names.size > 0) }
+}
+
+pub fn Header.write<E>(self, add: fn([u8]) fails E | io.Error) {
+  if @has_mark { add(byte_order_mark) }
+  if @names.size > 0 { @names.record().each_piece(add) }
+}
