@@ -1,7 +1,9 @@
 // What comes before a table's records, and begins each file of its output: a byte-order mark, and a
 // record that names the columns. It may lack either or both.
 import io
+import system
 import tasks
+import ./field { FieldNumber }
 import ./record { Partial, max_piece }
 import ./shelf { Stopped }
 import ./source { Source, byte_order_mark }
@@ -44,4 +46,52 @@ pub fn Header.read(edit source: Source, has_names: Bool, temp_folder: Path) -> H
 pub fn Header.write<E>(self, add: fn([u8]) fails E | io.Error) {
   if @has_mark { add(byte_order_mark) }
   if @names.size > 0 { @names.record().each_piece(add) }
+}
+
+// The header doesn't have just one column with this name.
+pub type BadName = missing(Text) | repeated(Text)
+
+pub BadName is Shown {
+  fn text(self) -> LogLine {
+    match self {
+      :missing(name) => "the header has no column named {name} (see --separator)"
+      :repeated(name) => "the header has more than one column named {name}"
+    }
+  }
+}
+
+// Returns the number of the column with this name, which is as the command line gave it.
+pub fn Header.find_column(self, name: Str, separator: u8) -> FieldNumber {
+  wanted = system.raw_name_bytes(name)
+  var found: FieldNumber? = none, number = 1
+
+  // Even without a CR, a value that's cut to this size is too long to match.
+  @each_value(separator, wanted.size + 2, value => {
+    if value == wanted and replace(edit found, number) is not none { fail BadName.repeated(name) }
+    number += 1
+  })
+
+  found else fail BadName.missing(name)
+}
+
+// Calls `f` with each field's value, of which it keeps at most `limit` bytes.
+fn Header.each_value<E>(
+  self,
+  separator: u8,
+  limit: Size,
+  f: fn([u8]) fails E | io.Error | Stopped,
+) {
+  var value = List<u8>()
+  @names.record().each_piece(piece => {
+    if not tasks.yield_now() { fail Stopped {} }
+
+    for byte in piece {
+      if byte == separator or byte == '\n' {
+        f(if byte == '\n' { value.strip_suffix("\r") else value } else { value })
+        value.clear()
+      } else if value.size < limit {
+        value.push(byte)
+      }
+    }
+  })
 }

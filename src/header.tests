@@ -33,3 +33,22 @@ test "a header may end anywhere in a read, and be too long to hold" {
   expect divided("{names}\n1\n") == ("{names}\n", "1\n")
   expect divided(names) == ("{names}\n", "")
 }
+
+fn column_in(text: [u8], name: Str) -> FieldNumber {
+  Fs.files["in"] = copy text
+  var source = Source.new(io.reader("in"))
+  Header.read(edit source, true, ".").find_column(name, ',')
+}
+
+test "a column is found by its exact name" {
+  expect column_in("{byte_order_mark}id,user\r\n", "id") == 1
+  expect column_in("User,users,use, user,user\r,\"user\",user\r\n", "user") == 7
+  expect column_in("a,,b", "") == 2
+  expect column_in([0xe8, ',', 0xe9], system.decode_file_name([0xe9])) == 2
+  expect column_in("{"x,".repeat(max_piece / 2 - 1)}user,x", "user") == max_piece / 2
+
+  expect column_in("id,user\rx\n", "user") fails BadName.missing("user")
+  expect column_in("id\nuser\n", "user") fails BadName.missing("user")
+  expect column_in("", "") fails BadName.missing("")
+  expect column_in("user,id,user\n", "user") fails BadName.repeated("user")
+}

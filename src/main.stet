@@ -22,13 +22,15 @@ data Options {
   seed: u64,  // the same seed and settings give the same order
   memory: Memory = Memory { bytes: 256 << 20 },  // the budget, such as 64M or 2G
   header: Bool,  // keep the first record on top of the output, and of every part
-  group_by: FieldNumber?,  // keep together the records that share this field, counted from 1
+  group_by: Column?,  // keep together the records that share this field, counted from 1 or named
   separator: Separator?,  // the character between fields, or else a tab
   parts: Parts?,  // divide the output, as in 80%,20% or 1000,5%,rest
   out: cli.File?,  // the file to write, or a new folder for the parts
   temp_dir: cli.File?,  // where the piles go, or else $TMPDIR or /tmp
 }
   where separator is none or group_by is not none, "--separator needs --group-by",
+    header or group_by is none or field_number(group_by else "") is not none,
+    "--group-by has to be a number from 1 up, unless there's a --header",
     parts is none or out is not none, "--parts needs --out",
     (parts?.count() else 1) <= 20_000 or memory.bytes >= 8 << 20,
     "more than 20,000 parts need a --memory of 8M or more",
@@ -45,6 +47,17 @@ Options is cli.Cli {
   out as "-o --out PATH",
   temp_dir as "-T --temp-dir DIR"
 }
+
+// A field's number, or with `--header`, a column's name.
+type Column = Text
+  where not is_digits(it) or it.to_int() is not none, "is out of range",
+    not is_digits(it) or field_number(it) is not none, "must be 1 or more"
+
+fn is_digits(text: Str) -> Bool {
+  not text.is_empty() and text.bytes.all(byte => byte.is_digit())
+}
+
+fn field_number(text: Str) -> FieldNumber? { FieldNumber.of(try text.to_int()) }
 
 type Separator = Text
   where (it.size == 1 and it != "\n") or it == `\t`,
@@ -70,11 +83,22 @@ fn Options.separator_byte(self) -> u8 {
   if @separator is some(typed) and typed != `\t` { typed[0] } else { '\t' }
 }
 
-fn Options.settings(self) -> Settings {
+fn Options.key_field(self, header: Header) -> Field? {
+  column = try @group_by
   separator = @separator_byte()
+  number = if @header and not is_digits(column) {
+    header.find_column(column, separator)
+  } else {
+    field_number(column) else panic("the command line's numbers were checked")
+  }
+
+  Field { number, separator }
+}
+
+fn Options.settings(self, header: Header) -> Settings {
   Settings {
     plan: Plan.new(@memory.bytes).for_parts(@parts?.count() else 1),
-    group_by: @group_by.map(number => Field { number, separator }),
+    group_by: @key_field(header),
     temp_folder: @temp_folder(),
   }
 }
@@ -95,7 +119,7 @@ fn Options.read_header(self, edit input: Source, is_streamed: Bool) -> Header {
   var header = Header.empty()
   if @header {
     shield(is_streamed, () => { header = Header.read(edit input, @header, @temp_folder()) })
-  } else if @group_by == 1 and input.has_byte_order_mark() {
+  } else if @key_field(header)?.number == 1 and input.has_byte_order_mark() {
     // Leaving it out of the first key would change the orders that seeds have given.
     fail MarkInKey {}
   }
@@ -106,6 +130,7 @@ fn Options.read_header(self, edit input: Source, is_streamed: Bool) -> Header {
 fn send_input(options: Options, is_streamed: Bool) {
   var input = Source.open(options.file?.path())
   header = options.read_header(edit input, is_streamed)
+  settings = options.settings(header)
 
   // The shuffle counts lines from the end of the header.
   skipped = header.lines
@@ -113,7 +138,7 @@ fn send_input(options: Options, is_streamed: Bool) {
     header,
     input,
     options.seed,
-    options.settings(),
+    settings,
     step => shield(is_streamed, step),
   ) catch MissingField(missing) {
     fail MissingField { ..missing, line: skipped + missing.line }

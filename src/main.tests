@@ -271,6 +271,41 @@ test "a header may be all that there is, and an empty input has none" with scena
   })
 }
 
+test "a column may be named, and a later line that looks like the header is a row" with scenarios {
+  with_tool(() => {
+    top = "{mark}user\tevent\n"
+    rows = "ann\t\"open\n\"ann\"\tview\nbob\topen\nann\tclose\nbob\tclose\nuser\tevent\n"
+    expect run_on(
+      top + rows,
+      "-s 3 --header -g {each("user", "1")} -t '\\t'",
+      each(Delivery.all),
+    ).stdout == "{top}bob\topen\nbob\tclose\nuser\tevent\n\"ann\"\tview\nann\t\"open\nann\tclose\n"
+  })
+}
+
+test "digits are always a number, and with a header nothing else is" with scenarios {
+  with_tool(() => {
+    (top, rows) = ("2\t+1\n", "1\ta\n2\tb\n3\ta\n")
+    expect run_command("-s 1 --header -g {each("2", "02", "+1")}", input: top + rows).stdout
+      == "{top}1\ta\n3\ta\n2\tb\n"
+    expect run_command("-s 1 -g +2", input: rows).stdout == "1\ta\n3\ta\n2\tb\n"
+    expect run_command("in -s 1 --header -g {each("0", "99999999999999999999")}").exit_code == 2
+  })
+}
+
+test "a name is refused unless a header has it just once" with scenarios {
+  with_tool(() => {
+    expect run_command("-s 1 --header -g user", input: each("users\nann\n", ""))
+      == refusal(1, "the header has no column named user (see --separator)")
+    expect run_command("-s 1 --header -g 'user id'", input: "user id\tuser id\n")
+      == refusal(1, "the header has more than one column named \"user id\"")
+    expect run_command("in -s 1 -g {each("a", "''", "-1")}") == refusal(
+      2,
+      "--group-by has to be a number from 1 up, unless there's a --header (see --help)",
+    )
+  })
+}
+
 test "a refused table's header is counted in its lines, and isn't written" with scenarios {
   with_tool(() => {
     expect run_command("-s 1 --header -g 2", input: "id\na\t1\nb\n")
