@@ -56,7 +56,7 @@ fn ShieldState.is_up(self) -> Bool { @is_raised }
 
 fn shield<E>(step: fn() fails E) {
   Shield.set(true)
-  _ = tasks.yield_now()
+  _ = tasks.sleep(2ms)
   step()
   Shield.set(false)
 }
@@ -98,8 +98,12 @@ fn parts_of(
 
 fn next_part(edit shuffle: outlet.Shuffled, end: Size) -> List<Text> {
   var output = List<u8>()
+  is_whole = shuffle.ends.size == 1
   shuffle.write_until(end, bytes => {
-    expect not Shield.is_up()
+    // The header's write is slow, so that a step could begin meanwhile. An empty part's has no
+    // parcel to wait for, but parts are never written to a stream.
+    if output.is_empty() { _ = tasks.sleep(1ms) }
+    if is_whole or not output.is_empty() { expect not Shield.is_up() }
     output.extend(bytes)
   })
 
