@@ -8,6 +8,7 @@ import ./choices { Settings }
 import ./field { Field, Place }
 import ./pile { Aside, Pile }
 import ./record { Record }
+import ./value { value_of }
 
 // Each takes another open file.
 const max_asides = 32
@@ -106,7 +107,7 @@ type Sieve { kept: Sink, moved: Sink, is_after_first: Bool = false }
 inline fn Sieve.add(edit self, record: Record, by: Field, busy_key: [u8]) {
   // A record goes to the end of just one file, and is kept only if it's a later one of the group.
   claim if succeeds and record is :held(bytes) {
-    is_busy = by.key_in(bytes) == busy_key
+    is_busy = by.key_in(bytes) == value_of(busy_key, by.format())
     @is_after_first == (old @is_after_first or is_busy)
       and if is_busy and old @is_after_first {
         @kept.has_added(old @kept, bytes, 1) and @moved.has_added(old @moved, [], 0)
@@ -116,7 +117,7 @@ inline fn Sieve.add(edit self, record: Record, by: Field, busy_key: [u8]) {
   }
 
   key = by.find_in(record) else panic("a record's field is found before it's put in a pile")
-  is_busy = field.are_equal(:held(busy_key), Place { start: 0, end: busy_key.size }, record, key)
+  is_busy = by.are_equal(:held(busy_key), Place { start: 0, end: busy_key.size }, record, key)
   if is_busy and replace(edit @is_after_first, true) {
     @kept.add(record)
   } else {

@@ -1,4 +1,4 @@
-// The field that says which group a record is in. Its bytes are the record's key.
+// The field that says which group a record is in. Its value is the record's key.
 part proofs/field
 
 import io
@@ -6,10 +6,18 @@ import masks
 import random
 import siphash
 import ./lines { Span }
+import ./quotes { Format, Quoting }
 import ./record { Record }
+import ./value { Value, value_of }
 
 pub type FieldNumber = Int where it >= 1, "must be 1 or more"
-pub data Field { number: FieldNumber, separator: u8 }
+
+pub data Field { number: FieldNumber, separator: u8, is_csv: Bool = false }
+  where not is_csv or separator is not '"' | '\r' | '\n'
+
+pub inline fn Field.format(self) -> Format {
+  if @is_csv { :csv(@separator) } else { :lines }
+}
 
 // A record has too few fields. `line` counts from 1.
 pub data MissingField { line: Int, field: FieldNumber }
@@ -18,7 +26,7 @@ pub MissingField is Shown {
   fn text(self) -> LogLine { "line {@line} has no field {@field} (see --separator)" }
 }
 
-// Where a key is in its record.
+// Where a field is in its record, with any quotes.
 pub data Place { start: Size, end: Size } where start <= end
 
 // A stored key is read this much at a time. The order depends on it, through `hash`.
@@ -26,14 +34,20 @@ const block_size = 64 * 1024
 
 // A record's key, which is none if it has too few fields.
 pub spec fn Field.key_in(self, record: [u8]) -> [u8]? {
-  opaque
-  line = without_ending(record)
-  start = @start_in(line, @number)
-  if start > line.size { none } else { line[start..@end_in(line, start)] }
+  if @field_in(record) is some(field) { value_of(field, @format()) } else { none }
 }
 
-// That's the field that splitting the line would give.
+pub spec fn Field.field_in(self, record: [u8]) -> [u8]? {
+  opaque
+  line = without_ending(record)
+  blanked = @format().blanked(line)
+  start = @start_in(blanked, @number)
+  if start > line.size { none } else { line[start..@end_in(blanked, start)] }
+}
+
+// In a plain line, that's the field that splitting it would give.
 pub proof fn keys_are_fields(by: Field, record: [u8]) {
+  require not by.is_csv
   claim by.key_in(record) == without_ending(record).parts(by.separator).get(by.number - 1)
 
   later_parts(by, without_ending(record), by.number)
@@ -59,12 +73,14 @@ spec fn Field.end_in(self, line: [u8], start: Int) -> Int {
 
 // Returns none if the record has too few fields.
 pub inline fn Field.find(self, record: [u8]) -> Place? {
-  claim (result is none) == (@key_in(record) is none)
+  claim (result is none) == (@field_in(record) is none)
   claim if result is some(key) {
-    key.end <= record.size and @key_in(record) == record[key.start..key.end]
+    key.end <= record.size and @field_in(record) == record[key.start..key.end]
   }
 
   end = line_end(record.size, at => record[at])
+  if @is_csv { return @find_outside_quotes(record[..end]) }
+
   spec line = without_ending(record)
 
   var start: Size = 0
@@ -80,6 +96,21 @@ pub inline fn Field.find(self, record: [u8]) -> Place? {
   Place { start, end: start + record[start..end].find_or_end(@separator) }
 }
 
+simd fn Field.find_outside_quotes(self, line: [u8]) -> Place? {
+  var number = 1, start: Size = 0, quoting = Quoting.ready
+  for block in 0..line.size by lines.block_size {
+    var ends = @format().matches_at(line, block, @separator, edit quoting)
+    while ends != 0 {
+      end = block + masks.first_set_bit(ends)
+      if number == @number { return Place { start, end } }
+      (number, start) = (number + 1, end + 1)
+      ends = masks.clear_first_set_bit(ends)
+    }
+  }
+
+  if number == @number { Place { start, end: line.size } } else { none }
+}
+
 // The CR of a CR LF isn't part of the last field, or that would differ from the same field in a
 // longer record, or in a last record that had no line ending.
 inline fn line_end<E>(size: Size, byte_at: fn(Size) -> u8 fails E) -> Size {
@@ -93,18 +124,19 @@ inline fn line_end<E>(size: Size, byte_at: fn(Size) -> u8 fails E) -> Size {
 pub inline fn Field.find_among(self, bytes: [u8], record: Span) -> Span? {
   require record.end <= bytes.size
   claim record.start <= record.end
-  claim (result is none) == (@key_in(bytes[record.start..record.end]) is none)
+  claim (result is none) == (@field_in(bytes[record.start..record.end]) is none)
   claim if result is some(key) {
     key.start <= key.end <= record.end
-      and @key_in(bytes[record.start..record.end]) == bytes[key.start..key.end]
+      and @field_in(bytes[record.start..record.end]) == bytes[key.start..key.end]
   }
 
   start = Size(record.start)
   size = record.size()
-  spec line = without_ending(bytes[record.start..record.end])
+  spec line = @format().blanked(without_ending(bytes[record.start..record.end]))
   if start + lines.block_size <= bytes.size and size >= 2 and @number <= lines.block_size {
     block = bytes[start..start + lines.block_size]
-    var ends = masks.bitmask_x64(k => block[k] == @separator), key_start = 0
+    var quoting = Quoting.ready, key_start = 0
+    var ends = @format().matches_at(block, 0, @separator, edit quoting)
     last = size - 1 - Int(bytes[start + size - 2] == '\r')
     if last < lines.block_size { ends = (ends & ((u64(1) << last) - 1)) | (u64(1) << last) }
     for _field in 1..@number {
@@ -172,9 +204,10 @@ pub inline fn Field.find_in(self, record: Record) -> Place? {
 // It reads each block once, however many fields that has.
 fn Field.find_stored(self, record: Record, size: Size) -> Place? {
   end = line_end(size, at => record.read(at, at + 1)[0])
-  var number = 1, start: Size = 0
+  var number = 1, start: Size = 0, quoting = Quoting.ready
   for at in 0..end by block_size {
-    block = record.read(at, min(at + block_size, end))
+    var block = record.read(at, min(at + block_size, end))
+    @format().blank(edit block, edit quoting)
     var from: Size = 0
     while block[from..].find(@separator) is some(skipped) {
       if number == @number { return Place { start, end: at + from + skipped } }
@@ -193,38 +226,80 @@ pub fn new_salt(edit rng: random.Rng) -> [u8; 16] {
   salt
 }
 
-// Equal keys get equal hashes, whether they're held or stored. With a random `salt`, different keys
-// get hashes that are as good as independent.
-pub inline fn hash(record: Record, key: Place, salt: [u8; 16]) -> u64 {
+// Equal keys get equal hashes, whether they're held or stored, and however they're quoted. With a
+// random `salt`, different keys get hashes that are as good as independent.
+pub inline fn Field.hash(self, record: Record, key: Place, salt: [u8; 16]) -> u64 {
   if record is :held(bytes) and key.end - key.start <= block_size {
-    siphash.siphash13(salt, 0, bytes[key.start..key.end])
-  } else {
-    hash_by_blocks(record, key, salt)
+    held = Value.of(bytes[key.start..key.end], @format())
+    if not held.is_escaped() { return siphash.siphash13(salt, 0, held.text) }
   }
+
+  @hash_by_blocks(record, key, salt)
 }
 
-fn hash_by_blocks(record: Record, key: Place, salt: [u8; 16]) -> u64 {
-  var so_far: u64 = 0, at = key.start
+fn Field.hash_by_blocks(self, record: Record, key: Place, salt: [u8; 16]) -> u64 {
+  var so_far: u64 = 0, unread = @open(record, key)
   loop {
-    end = min(at + block_size, key.end)
-    so_far = siphash.siphash13(salt, so_far, record.read(at, end))
-    if end == key.end { return so_far }
-    at = end
+    so_far = siphash.siphash13(salt, so_far, unread.next_block(record))
+    if unread.start == unread.end { return so_far }
   }
 }
 
-pub fn are_equal(first: Record, first_key: Place, second: Record, second_key: Place) -> Bool {
-  size = first_key.end - first_key.start
-  if second_key.end - second_key.start != size { return false }
+pub fn Field.are_equal(
+  self,
+  first: Record,
+  first_key: Place,
+  second: Record,
+  second_key: Place,
+) -> Bool {
+  is_same_size = first_key.end - first_key.start == second_key.end - second_key.start
+  if not is_same_size and not @is_csv { return false }
   if first is :held(a) and second is :held(b) {
-    return a[first_key.start..first_key.end] == b[second_key.start..second_key.end]
+    return value.are_equal(
+      a[first_key.start..first_key.end],
+      b[second_key.start..second_key.end],
+      @format(),
+    )
   }
 
-  for at in 0..size by block_size {
-    end = min(at + block_size, size)
-    block = first.read(first_key.start + at, first_key.start + end)
-    if block != second.read(second_key.start + at, second_key.start + end) { return false }
+  var one = @open(first, first_key), other = @open(second, second_key)
+  while one.start < one.end or other.start < other.end {
+    if one.next_block(first) != other.next_block(second) { return false }
   }
 
   true
+}
+
+// What a `Value` is, for a record that may be stored.
+data Unread { start: Size, end: Size, is_quoted: Bool }
+
+fn Field.open(self, record: Record, key: Place) -> Unread {
+  is_quoted =
+    @is_csv and key.end - key.start >= 2 and record.read(key.start, key.start + 1)[0] == '"'
+  Unread { start: key.start + Int(is_quoted), end: key.end - Int(is_quoted), is_quoted }
+}
+
+// Removes the value's next block, which is full unless it's the last.
+fn Unread.next_block(edit self, record: Record) -> List<u8> {
+  if not @is_quoted {
+    end = min(@start + block_size, @end)
+    return record.read(replace(edit @start, end), end)
+  }
+
+  var block = List<u8>()
+  block.reserve_exact(block_size)
+  while block.size < block_size and @start < @end {
+    text = record.read(@start, min(@start + block_size - block.size, @end))
+
+    // The text may end between two quotes, and then one more byte is passed than was read.
+    var passed: Size = 0
+    while passed < text.size {
+      block.push(text[passed])
+      passed += if text[passed] == '"' and @start + passed + 1 < @end { 2 } else { 1 }
+    }
+
+    @start += passed
+  }
+
+  block
 }

@@ -1,5 +1,7 @@
 import io
+import random
 import system { FakeDisk }
+import ./plain_csv
 
 with Fs, Disk, FileInfo, FileControl = FakeDisk.new()
 
@@ -46,7 +48,7 @@ test "a key is what splitting gives, whether its record is held or stored" (
   file = file_of("record", record)
   expect field.find_in(:stored(file, record.size)) == field.find(record)
   if field.find(record) is some(key) {
-    expect hash(:stored(file, record.size), key, salt) == hash(:held(record), key, salt)
+    expect field.hash(:stored(file, record.size), key, salt) == field.hash(:held(record), key, salt)
   }
 }
 
@@ -97,7 +99,50 @@ test "a long key is found, hashed and compared to its last byte" {
   for (other_key, is_same) in [(key, true), ("{key[1..]}j", false), ("{key}k", false)] {
     other = ",{other_key}\n"
     other_place = Place { start: 1, end: 1 + other_key.size }
-    expect are_equal(stored, place, :held(other), other_place) == is_same
-    expect (hash(stored, place, salt) == hash(:held(other), other_place, salt)) == is_same
+    expect field.are_equal(stored, place, :held(other), other_place) == is_same
+    expect (field.hash(stored, place, salt) == field.hash(:held(other), other_place, salt))
+      == is_same
   }
+}
+
+const plain = Field { number: 1, separator: ',' }
+
+fn plain_hash(key: Str) -> u64 {
+  plain.hash(:held(key), Place { start: 0, end: key.size }, salt)
+}
+
+// Checks that a row has this key, in each way that it may be read.
+fn check_key(row: Str, number: FieldNumber, key: Str, edit rng: random.Rng) {
+  field = Field { number, separator: ',', is_csv: true }
+  file = file_of("row", row)
+  place = field.find(row) else panic("the field wasn't found")
+  expect field.find_among("\"{row}{"\",".repeat(32)}", Span { start: 1, end: u32(1 + row.size) })
+    == Span { start: u32(1 + place.start), end: u32(1 + place.end) }
+
+  for record in [Record.held(row), :stored(file, row.size)] {
+    expect field.find_in(record) == place
+    expect field.hash(record, place, salt) == plain_hash(key)
+    for other in [Text(key), "{key}\"", "{key.first_bytes(max(key.size - 1, 0))}b"] {
+      spelled = plain_csv.spelled(other, edit rng)
+      expect field.are_equal(record, place, :held(spelled), Place { start: 0, end: spelled.size })
+        == (other == key)
+    }
+  }
+}
+
+test "a CSV key is its field's value, and is hashed as that would be in a plain line" (seed: u64) {
+  var rng = random.new(seed)
+  values = List.filled_by(1 + rng.below(5), _ => plain_csv.any_value(1 << rng.below(7), edit rng))
+  row = plain_csv.row_of(values, edit rng)
+  for at, key in values { check_key(row, at + 1, key, edit rng) }
+
+  expect Field { number: values.size + 1, separator: ',', is_csv: true }.find(row) is none
+}
+
+test "so is a long one, wherever its quotes fall among its blocks" {
+  set_time_limit(120s)
+  var rng = random.new(1)
+  key = "k{each("k", "\"").repeat(block_size + each(-4..=0))}{each("", "\"", "\"\"k")}"
+  check_key(plain_csv.row_of([",".repeat(block_size), key], edit rng), 2, key, edit rng)
+  check_key("{key}\n", 1, key, edit rng)
 }

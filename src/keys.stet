@@ -6,6 +6,7 @@ import ./field { Field, Place }
 import ./plan { PileCount }
 import ./record { Record }
 import ./tables
+import ./value { Value }
 
 // The salt is new for each scatter, or keys that had shared a pile would share one again.
 pub data Keys { by: Field, salt: [u8; 16], piles: PileCount }
@@ -18,7 +19,7 @@ pub fn Keys.pile_of(self, record: Record) -> u8? {
 }
 
 pub fn Keys.pile_of_key(self, record: Record, key: Place) -> u8 {
-  pile_for(field.hash(record, key, @salt), @piles)
+  pile_for(@by.hash(record, key, @salt), @piles)
 }
 
 // The library's choice rejects the draws that would favor some piles.
@@ -53,10 +54,13 @@ pub simd fn Keys.choose_piles(self, bytes: [u8], starts: [u8], edit piles: [u8])
     size = min(piles.size - first, stride)
     var longest: Size = 0, unusual: u64 = 0
     for k in 0..size {
-      key = by.find_among(bytes, tables.record(starts, first + k)) else return first + k
-      if key.size() <= max_short_key and Int(key.start) + max_short_key < bytes.size {
-        (places[k], sizes[k]) = (key.start, u64(key.size()))
-        longest = max(longest, key.size())
+      found = by.find_among(bytes, tables.record(starts, first + k)) else return first + k
+      key = Value.of(found.of(bytes), by.format())
+      start = found.start + u32(key.is_quoted)
+      is_short = key.text.size <= max_short_key and Int(start) + max_short_key < bytes.size
+      if is_short and not key.is_escaped() {
+        (places[k], sizes[k]) = (start, u64(key.text.size))
+        longest = max(longest, key.text.size)
       } else {
         unusual |= u64(1) << k
       }

@@ -1,5 +1,7 @@
 import random
+import siphash
 import system { FakeDisk }
+import ./plain_csv
 
 with Fs, Disk, FileInfo, FileControl = FakeDisk.new()
 
@@ -30,6 +32,21 @@ test "keys get the same piles side by side as one at a time" (
 test "so do keys of every length, over several strides" {
   longest = each(7, 8, 16, 80)
   check(List.filled_by(300, at => at % (longest + 1)), 1, 128)
+}
+
+test "CSV keys get the piles that their values would get in plain lines" (seed: u64) {
+  var rng = random.new(seed), bytes = List<u8>(), starts = List.filled(tables.word_size, u8(0))
+  by = Field { number: 1, separator: ',', is_csv: true }
+  keys = Keys { by, salt: field.new_salt(edit rng), piles: 128 }
+  values = List.filled_by(100, _ => plain_csv.any_value(1 << rng.below(8), edit rng))
+  for key in values {
+    bytes.extend(plain_csv.row_of([key], edit rng))
+    starts.put_le32(u32(bytes.size))
+  }
+
+  var chosen = List.filled(values.size, u8(255))
+  expect keys.choose_piles(bytes, starts, edit chosen) is none
+  expect chosen == values.map(key => pile_for(siphash.siphash13(keys.salt, 0, key), 128))
 }
 
 // About one hash in 2^57 has a draw that's rejected, so no generated key ever does. This one's

@@ -202,6 +202,7 @@ pub fn PileBuffer.flush(self, file: io.File) {
 pub data Pile { file: io.File, size: Size, records: Size, seed: u64, aside: Aside? = none }
 
 // The rest of a group whose first record is in a pile. The pile's own numbers leave these out.
+// `key` is a field that has the group's value.
 pub data Aside { key: List<u8>, file: io.File, size: Size, records: Size }
 
 pub fn Pile.whole_size(self) -> Size { @size + (@aside?.size else 0) }
@@ -235,9 +236,9 @@ pub fn Pile.has_one_key(self, by: Field, plan: Plan, temp_folder: Path) -> Bool 
     if first_key is some(place) {
       // A key that was too long to hold is read again, from this pile's first record.
       is_same = if held_key is some(bytes) {
-        field.are_equal(:held(bytes), Place { start: 0, end: bytes.size }, record, key)
+        by.are_equal(:held(bytes), Place { start: 0, end: bytes.size }, record, key)
       } else {
-        field.are_equal(:stored(@file, @size), place, record, key)
+        by.are_equal(:stored(@file, @size), place, record, key)
       }
 
       if not is_same { fail SecondKey {} }

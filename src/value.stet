@@ -1,0 +1,59 @@
+// A field's value, which in CSV leaves out its outer quotes and has one quote for each `""`.
+import ./quotes { Format }
+
+// `text` is what's between the outer quotes, if the field has them. Nothing is copied, since a
+// field may take most of the budget.
+pub data Value { text: [u8], is_quoted: Bool }
+
+pub inline fn Value.of(field: [u8], format: Format) -> Value {
+  claim result.bytes() == value_of(field, format)
+
+  is_quoted = format is :csv(_) and field.size >= 2 and field[0] == '"'
+  Value { text: if is_quoted { field[1..field.size - 1] } else { field }, is_quoted }
+}
+
+pub spec fn value_of(field: [u8], format: Format) -> [u8] {
+  is_quoted = format is :csv(_) and field.size >= 2 and field[0] == '"'
+  if is_quoted { undoubled(field[1..field.size - 1]) } else { field }
+}
+
+pub spec fn Value.bytes(self) -> [u8] {
+  if @is_quoted { undoubled(@text) } else { @text }
+}
+
+spec fn undoubled(text: [u8]) -> [u8] {
+  first = text.first() else return []
+  [first] + undoubled(text[if first == '"' and text.size >= 2 { 2 } else { 1 }..])
+}
+
+// Unless it is, its bytes are its text.
+pub inline fn Value.is_escaped(self) -> Bool { @is_quoted and @text.has('"') }
+
+// Removes its first byte.
+pub inline fn Value.next(edit self) -> u8? {
+  first = try @text.first()
+  @text = @text[if @is_quoted and first == '"' and @text.size >= 2 { 2 } else { 1 }..]
+  first
+}
+
+pub inline fn are_equal(first: [u8], second: [u8], format: Format) -> Bool {
+  claim result == (value_of(first, format) == value_of(second, format))
+
+  first == second
+    or (format is :csv(_) and have_same_bytes(Value.of(first, format), Value.of(second, format)))
+}
+
+fn have_same_bytes(take first: Value, take second: Value) -> Bool {
+  loop {
+    byte = first.next()
+    if byte != second.next() { return false }
+    if byte is none { return true }
+  }
+}
+
+expect are_equal(`"ann"`, `ann`, :csv(','))
+expect are_equal(`5" nail`, `"5"" nail"`, :csv(','))
+expect are_equal("", `""`, :csv(','))
+expect not are_equal(`5"" nail`, `"5"" nail"`, :csv(','))
+expect not are_equal(`"ann"`, `anna`, :csv(','))
+expect not are_equal(`"ann"`, `ann`, :lines)
