@@ -7,7 +7,9 @@ import ./field { Field }
 import ./index { Index }
 import ./groups { key_at }
 import ./lines { block_size, joined, record_at }
+import ./quotes { Format }
 import ./tables { word, word_size, words }
+import ./value { value_of }
 
 // Offsets are 32 bits, which halves the index. It's no limit on the input, since a larger pile is
 // scattered again.
@@ -33,6 +35,7 @@ pub fn max_space(bytes: Size, records: Size, group_by: Field?) -> Int {
 pub type Batch {
   space: List<u8>,
   size: Size,
+  pub readonly format: Format,
   pub readonly group_by: Field?,
   pub readonly records: Size,
   order: Size,  // Where in `space` the shuffled table of starts is.
@@ -44,12 +47,14 @@ pub type Batch {
   claim index.is_shuffle(
     words(@space[@order..@order + word_size * @records]),
     @space[..@size],
+    @format,
     @group_by,
   )
   claim @chosen <= @records
   claim @gathered.is_within(
     @space[..@size],
     words(@space[@order..@order + word_size * @records])[..@chosen],
+    @format,
   )
 
 pub spec fn Batch.space_size(self) -> Int { @space.size }
@@ -61,12 +66,12 @@ pub spec fn Batch.input(self) -> [u8] { @space[..@size] }
 pub spec fn Batch.starts(self) -> [Int] { words(@space[@order..@order + word_size * @records]) }
 
 // All that it has gathered so far.
-pub spec fn Batch.output(self) -> [u8] { @gathered.output(@input(), @starts()) }
+pub spec fn Batch.output(self) -> [u8] { @gathered.output(@input(), @starts(), @format) }
 
 pub spec fn Batch.is_same_shuffle(self, other: Batch) -> Bool {
   @space == other.space
-    and (@size, @group_by, @records, @order)
-      == (other.size, other.group_by, other.records, other.order)
+    and (@size, @format, @group_by, @records, @order)
+      == (other.size, other.format, other.group_by, other.records, other.order)
 }
 
 // The record at this place in the order is in the same group as the one before it.
@@ -76,7 +81,9 @@ pub spec fn Batch.is_mid_group(self, place: Int) -> Bool {
     and key_at(@input(), @starts()[place], by) == key_at(@input(), @starts()[place - 1], by)
 }
 
-pub spec fn Batch.is_first_with_key(self, place: Int, key: [u8]) -> Bool {
+// `field` has the key as its value.
+pub spec fn Batch.is_first_with_key(self, place: Int, field: [u8]) -> Bool {
+  key = value_of(field, @format)
   0 <= place < @records
     and @group_by is some(by)
     and key_at(@input(), @starts()[place], by) == key
@@ -85,7 +92,7 @@ pub spec fn Batch.is_first_with_key(self, place: Int, key: [u8]) -> Bool {
 
 // Once it's all been gathered, no line has been lost, repeated or changed.
 pub proof fn gives_every_record(batch: Batch) {
-  require batch.chosen == batch.records, not batch.has_chosen()
+  require batch.chosen == batch.records, not batch.has_chosen(), batch.format is :lines
   claim is_permutation(batch.output().parts('\n'), batch.input().parts('\n'))
   claim batch.output().size == batch.input().size
 
@@ -109,6 +116,7 @@ pub fn Batch.new<E>(
   take space: List<u8>,
   size: Size,
   records: Size,
+  format: Format,
   group_by: Field?,
   seed: u64,
   read: fn(Size, edit [u8]) fails E | field.MissingField,
@@ -120,16 +128,18 @@ pub fn Batch.new<E>(
 
   claim if succeeds { result.input().size == size and result.records == records }
   claim if succeeds {
-    result.group_by == group_by and result.chosen == 0 and result.output() == []
+    (result.format, result.group_by) == (format, group_by)
+      and result.chosen == 0
+      and result.output() == []
   }
 
   // Nobody knows it in advance, so it's hard to choose keys that are slow to tell apart.
   salt: u64 = if group_by is none { 0 } else { Random.bytes(8).load_le64(0) }
   space.grow_to(size + index.min_space(records, group_by), 0)
-  var known = Index.new(records, group_by, salt, edit space[size..])
+  var known = Index.new(records, format, group_by, salt, edit space[size..])
   for at in 0..size by read_step {
     invariant known.describes(space[..at], space[size..])
-    invariant known.records == records and known.group_by() == group_by
+    invariant known.records == records and known.format == format and known.group_by() == group_by
 
     end = min(at + read_step, size)
     read(at, edit space[at..end])
@@ -139,7 +149,7 @@ pub fn Batch.new<E>(
   }
 
   order = size + space.edit_split(size, (bytes, rest) => known.shuffle(bytes, seed, edit rest))
-  Batch { space, size, group_by, order, records }
+  Batch { space, size, format, group_by, order, records }
 }
 
 pub fn Batch.into_space(take self) -> List<u8> { take @space }
@@ -176,11 +186,15 @@ pub fn Batch.gather(edit self, edit into: [u8]) -> Size {
 
   order = @space[@order..@order + word_size * @chosen]
   prove words(order) == @starts()[..@chosen]
-  proof lines.starts_are_whole(@input(), @starts())
-  copy_records(@space[..@size], order, edit @gathered, edit into)
+  proof lines.starts_are_whole(@input(), @starts(), @format)
+  if @format is :lines {
+    copy_lines(@space[..@size], order, edit @gathered, edit into)
+  } else {
+    copy_rows(@space[..@size], order, @format, edit @gathered, edit into)
+  }
 }
 
-// Where the first record with this key comes in the shuffled order.
+// Where the first record with this field's key comes in the shuffled order.
 pub fn Batch.position_of(self, key: [u8]) -> Size? {
   claim if result is some(found) {
     found < @records
@@ -191,14 +205,15 @@ pub fn Batch.position_of(self, key: [u8]) -> Size? {
 
   by = try @group_by
   var start: Size = 0
-  spec all = lines.bounds(@input())
+  spec blanked = @format.blanked(@input())
+  spec all = lines.bounds(blanked)
   spec var passed = 0
-  proof lines.bounds_are_records(@input())
-  while start < @size and @key_from(start, by) != key {
+  proof lines.bounds_are_records(blanked)
+  while start < @size and not value.are_equal(@field_from(start, by), key, @format) {
     invariant 0 <= passed < all.size and start == all[passed]
 
-    prove lines.is_record(@input(), all[passed], all[passed + 1])
-    start += @space[start..@size].find_or_end('\n') + 1
+    prove lines.is_record(blanked, all[passed], all[passed + 1])
+    start += lines.find_end(@space[start..@size], @format) + 1
     spec passed += 1
   }
 
@@ -216,48 +231,98 @@ fn Batch.is_in_same_group_as_last(self, position: Size) -> Bool {
   require 0 < position < @records
   claim result == @is_mid_group(position)
 
-  @group_by is some(by) and @key_in_place(position, by) == @key_in_place(position - 1, by)
+  @group_by is some(by)
+    and value.are_equal(@field_in_place(position, by), @field_in_place(position - 1, by), @format)
 }
 
-fn Batch.key_in_place(self, position: Size, by: Field) -> [u8] {
+fn Batch.field_in_place(self, position: Size, by: Field) -> [u8] {
   require position < @records
-  claim key_at(@input(), @starts()[position], by) == result
+  claim key_at(@input(), @starts()[position], by) == value_of(result, by.format())
 
-  @key_from(word(@space[@order..], position), by)
+  @field_from(word(@space[@order..], position), by)
 }
 
-fn Batch.key_from(self, start: Size, by: Field) -> [u8] {
-  claim key_at(@input(), start, by) == result
+fn Batch.field_from(self, start: Size, by: Field) -> [u8] {
+  claim key_at(@input(), start, by) == value_of(result, by.format())
 
   from = @space[start..@size]
-  key = by.find(from[..from.find_or_end('\n') + 1])
+  key = by.find(from[..lines.find_end(from, by.format()) + 1])
     else panic("every record's key was found when the batch was shuffled")
   from[key.start..key.end]
 }
 
-// How many whole records have been gathered, and how many bytes of the next.
-data Progress { records: Size = 0, bytes: Size = 0 }
+// How many whole records have been gathered, and how many bytes of the next. In CSV, that one's
+// size is kept once it's begun.
+data Progress { records: Size = 0, bytes: Size = 0, row_size: Size = 0 }
 
-spec fn Progress.is_within(self, bytes: [u8], order: [Int]) -> Bool {
+spec fn Progress.is_within(self, bytes: [u8], order: [Int], format: Format) -> Bool {
   if @records < order.size {
-    @bytes == 0 or @bytes < record_at(bytes, order[@records]).size
+    size = record_at(bytes, order[@records], format).size
+    @bytes == 0 or (@bytes < size and (format is :lines or @row_size == size))
   } else {
     @records == order.size and @bytes == 0
   }
 }
 
-spec fn Progress.output(self, bytes: [u8], order: [Int]) -> [u8] {
-  so_far(bytes, order, @records, @bytes)
+spec fn Progress.output(self, bytes: [u8], order: [Int], format: Format) -> [u8] {
+  so_far(bytes, order, @records, @bytes, format)
+}
+
+// Asks for the start of a record that will soon be copied.
+inline fn prefetch_after(bytes: [u8], order: [u8], at: Size) {
+  if at + lookahead < order.size / word_size {
+    soon = Int(word(order, at + lookahead))
+    bytes.prefetch(soon)
+    bytes.prefetch(soon + block_size - 1)
+  }
+}
+
+// It finds each record's end before it copies any of it, since that depends on its quotes.
+simd fn copy_rows(
+  bytes: [u8],
+  order: [u8],
+  format: Format,
+  edit progress: Progress,
+  edit into: [u8],
+) -> Size {
+  spec starts = words(order)
+  spec before = (old progress).output(bytes, starts, format)
+  proved require format is :csv(_)
+  proved require into.size > block_size and progress.is_within(bytes, starts, format)
+  proved require every start in starts { lines.starts_whole(bytes, start, format) }
+  claim result <= into.size - block_size and progress.is_within(bytes, starts, format)
+  claim progress.output(bytes, starts, format) == before + into[..result]
+  claim result == into.size - block_size or progress.records == starts.size
+  claim result > 0 or old progress.records == starts.size
+
+  (records, limit) = (order.size / word_size, into.size - block_size)
+  var size: Size = 0
+  while progress.records < records and size < limit {
+    Progress { records: at, bytes: done, .. } = progress
+    prefetch_after(bytes, order, at)
+    row = bytes[word(order, at)..]
+    row_size = if done == 0 { lines.find_end(row, format) + 1 } else { progress.row_size }
+    more = min(row_size - done, limit - size)
+    into[size..size + more].copy_from(row[done..done + more])
+    size += more
+    progress = if done + more == row_size {
+      Progress { records: at + 1 }
+    } else {
+      Progress { records: at, bytes: done + more, row_size }
+    }
+  }
+
+  size
 }
 
 // It finds each record's end as it copies it, a block at a time.
-simd fn copy_records(bytes: [u8], order: [u8], edit progress: Progress, edit into: [u8]) -> Size {
+simd fn copy_lines(bytes: [u8], order: [u8], edit progress: Progress, edit into: [u8]) -> Size {
   spec starts = words(order)
-  spec before = (old progress).output(bytes, starts)
-  proved require into.size > block_size and progress.is_within(bytes, starts)
-  proved require every start in starts { lines.starts_whole(bytes, start) }
-  claim result <= into.size - block_size and progress.is_within(bytes, starts)
-  claim progress.output(bytes, starts) == before + into[..result]
+  spec before = (old progress).output(bytes, starts, :lines)
+  proved require into.size > block_size and progress.is_within(bytes, starts, :lines)
+  proved require every start in starts { lines.starts_whole(bytes, start, :lines) }
+  claim result <= into.size - block_size and progress.is_within(bytes, starts, :lines)
+  claim progress.output(bytes, starts, :lines) == before + into[..result]
   claim result == into.size - block_size or progress.records == starts.size
   claim result > 0 or old progress.records == starts.size
 
@@ -267,14 +332,9 @@ simd fn copy_records(bytes: [u8], order: [u8], edit progress: Progress, edit int
     invariant is_copied(bytes, starts, at, done, before, into, size)
     invariant size > 0 or at == progress.records
 
-    if at + lookahead < records {
-      soon = Int(word(order, at + lookahead))
-      bytes.prefetch(soon)
-      bytes.prefetch(soon + block_size - 1)
-    }
-
+    prefetch_after(bytes, order, at)
     start = Size(word(order, at))
-    spec record = record_at(bytes, start)
+    spec record = record_at(bytes, start, :lines)
     var newlines: u64 = 0
     while newlines == 0 and size < limit {
       invariant is_copied(bytes, starts, at, done, before, into, size)
@@ -293,7 +353,7 @@ simd fn copy_records(bytes: [u8], order: [u8], edit progress: Progress, edit int
     }
 
     if newlines != 0 {
-      proof copy_more(bytes, starts, at, done, before, into, size, record.size - done)
+      proof copy_more(bytes, starts, at, done, before, into, size, record.size - done, :lines)
       done += masks.first_set_bit(newlines) + 1
       size += masks.first_set_bit(newlines) + 1
       if size <= limit { (at, done) = (at + 1, 0) }

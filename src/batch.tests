@@ -1,5 +1,6 @@
 import random
 import ./field { Field }
+import ./plain_csv
 
 fn shuffled(
   lines: [Text],
@@ -7,9 +8,10 @@ fn shuffled(
   seed: u64,
   take space: List<u8>,
   step: Size,
+  format: Format = :lines,
 ) -> List<u8> {
   text = lines.join("")
-  var batch = Batch.new(space, text.size, lines.size, group_by, seed, (at, edit into) => {
+  var batch = Batch.new(space, text.size, lines.size, format, group_by, seed, (at, edit into) => {
     into.copy_from(text.bytes[at..at + into.size])
   })
 
@@ -61,4 +63,38 @@ test "so it is with several reads, a record longer than one, and groups that out
   })
 
   expect shuffled(lines, first_field, 1, [], 4096) == plain_group_shuffle(lines, 1).bytes
+}
+
+// Some rows are longer than a read. Their keys are few, and are spelled in any way.
+fn any_rows(count: Size, longest: Int, edit rng: random.Rng) -> List<Text> {
+  keys = List.filled_by(8, _ => plain_csv.any_value(1 << rng.below(6), edit rng))
+  List.filled_by(count, _ => {
+    plain_csv.row_of([plain_csv.any_value(longest, edit rng), keys[rng.below(keys.size)]], edit rng)
+  })
+}
+
+fn check_table(rows: [Text], seed: u64, step: Size) {
+  var rng = random.new(seed), plain = copy rows
+  rng.shuffle(edit plain)
+  expect shuffled(rows, none, seed, [], step, :csv(',')) == plain.join("").bytes
+
+  var lists = rows.group_by(row => plain_csv.parse(row).rows[0].values[1]).values()
+  rng = random.new(seed)
+  _ = field.new_salt(edit rng)
+  rng.shuffle(edit lists)
+  by = Field { number: 2, separator: ',', is_csv: true }
+  expect shuffled(rows, by, seed, [], step, :csv(',')) == lists.flatten().join("").bytes
+}
+
+test "a CSV batch is the plain shuffle of its rows, or of their groups by value" (
+  seed: u64,
+  step: u8,
+) {
+  var rng = random.new(seed)
+  check_table(any_rows(rng.below(60), 1 << rng.below(8), edit rng), seed, Int(step) + 1)
+}
+
+test "so it is when its reads end inside quotes" {
+  var rng = random.new(1)
+  check_table(any_rows(12, read_step, edit rng), 1, 4096)
 }

@@ -3,8 +3,10 @@ import ./batch
 import ./field { Field }
 import ./pile { Pile }
 import ./plan { Plan }
+import ./quotes { Format }
 
-pub data Settings { plan: Plan, group_by: Field?, temp_folder: Path }
+pub data Settings { plan: Plan, format: Format = :lines, group_by: Field?, temp_folder: Path }
+  where (group_by?.format() else format) == format
 
 pub fn Settings.cost_of(self, pile: Pile) -> Int {
   batch.cost(pile.whole_size(), pile.whole_records(), @group_by)

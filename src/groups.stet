@@ -7,17 +7,22 @@ import random
 import ./field { Field, MissingField }
 import ./lines { Span, bounds, lists_bounds, starts_of }
 import ./tables { set_word, word, word_size, words }
+import ./value { Value, value_of }
 
 // Keys are looked up this many at a time, so that their waits for memory overlap.
 const stride = 64
 
 // A key as the table holds it. One of up to 15 bytes is there whole, under a top byte that's 1 more
-// than its size. A longer one has its span, and then its hash under the top byte `long_key`. A free
+// than its size. A longer one has its field's span, and then its hash under the top byte
+// `long_key`. So does a CSV key that has a quote, since its bytes may not be side by side. A free
 // slot is all zeros.
 data Entry { low: u64, high: u64 }
 
 const entry_size = 16
 const long_key: u64 = 0xff << 56
+
+// Multiplying by it spreads a hash's bits.
+const spreader: u64 = 0x9e37_79b9_7f4a_7c15
 
 // The scratch space for many records that come more than eight to a group, on average.
 pub fn min_space(records: Size) -> Int { 10 * records }
@@ -84,7 +89,8 @@ pub simd fn Groups.number(
   end: Size,
   edit scratch: [u8],
 ) -> Bool {
-  proved require lists_bounds(words(starts), end, bytes) and @describes(bytes, scratch)
+  proved require lists_bounds(words(starts), end, @by.format().blanked(bytes))
+    and @describes(bytes, scratch)
   claim if succeeds { @describes(bytes, scratch) }
   claim @records == old @records and @by == old @by
   claim never allocates
@@ -107,12 +113,13 @@ pub simd fn Groups.number(
       size = min(end - first, stride)
       for k in 0..size {
         invariant every j in 0..k {
-          key_of(bytes, first + j, by) is some(key) and entries[j].holds(key, bytes, salt) == true
+          key_of(bytes, first + j, by) is some(key)
+            and entries[j].holds(key, bytes, by, salt) == true
         }
 
         key = by.find_among(bytes, tables.record(starts, first + k))
           else fail MissingField { line: first + k + 1, field: by.number }
-        entries[k] = Entry.of(bytes, key, salt)
+        entries[k] = Entry.of(bytes, key, by, salt)
       }
 
       for k in 0..size {
@@ -148,11 +155,12 @@ fn Groups.look_up(
   spec by = @by
   spec salt = @salt
   proved require entries.size <= homes.size and table.size % entry_size == 0
-  proved require first <= words(slot_of).size and first + entries.size < bounds(bytes).size
+  proved require first <= words(slot_of).size
+    and first + entries.size < bounds(by.format().blanked(bytes)).size
   proved require is_numbering(entries_of(table), words(slot_of)[..first], bytes, by, salt)
   proved require every k in 0..entries.size {
     key_of(bytes, first + k, by) is some(key)
-      and entries[k].holds(key, bytes, salt) == true
+      and entries[k].holds(key, bytes, by, salt) == true
       and homes[k] == entries[k].home(salt, table.size / entry_size)
   }
 
@@ -170,15 +178,16 @@ fn Groups.look_up(
     spec key = key_of(bytes, first + k, by) else []
     spec before = entries_of(table)
     spec slots = words(slot_of)[..first + k]
-    proof same_home(entry, key, bytes, salt, before.size)
+    proof same_home(entry, key, bytes, by, salt, before.size)
 
     // Some slot is always free, so each search ends.
     var slot = homes[k]
     loop {
-      invariant entries_of(table) == before and has_passed(before, homes[k], slot, key, bytes, salt)
+      invariant entries_of(table) == before
+        and has_passed(before, homes[k], slot, key, bytes, by, salt)
 
       found = entry_at(table, slot)
-      if found.has_same_key(entry, bytes) { break }
+      if found.has_same_key(entry, bytes, @by) { break }
       if found.high == 0 {
         set_entry(edit table, slot, entry)
         added += 1
@@ -209,16 +218,27 @@ inline fn set_entry(edit table: [u8], slot: Int, entry: Entry) {
   table.store_le64(entry_size * slot + 8, entry.high)
 }
 
-inline fn Entry.of(bytes: [u8], key: Span, salt: u64) -> Entry {
-  claim key.start <= key.end <= bytes.size
-  claim result.holds(bytes[key.start..key.end], bytes, salt) == true
+inline fn Entry.of(bytes: [u8], span: Span, by: Field, salt: u64) -> Entry {
+  claim span.start <= span.end <= bytes.size
+  claim result.holds(value_of(bytes[span.start..span.end], by.format()), bytes, by, salt) == true
 
-  if key.size() >= entry_size {
-    return Entry { low: key.bits(), high: long_key | long_hash(key.of(bytes), salt) }
+  key = Value.of(span.of(bytes), by.format())
+  if by.is_csv and key.text.has('"') {
+    return Entry { low: span.bits(), high: long_key | bytewise_hash(key, salt) }
   }
 
-  (low, high) = field.short_key(bytes, key.start, key.size())
-  Entry { low, high: high | (u64(key.size() + 1) << 56) }
+  if key.text.size >= entry_size {
+    return Entry { low: span.bits(), high: long_key | long_hash(key.text, salt) }
+  }
+
+  (low, high) = field.short_key(bytes, Int(span.start) + Int(key.is_quoted), key.text.size)
+  Entry { low, high: high | (u64(key.text.size + 1) << 56) }
+}
+
+fn bytewise_hash(take key: Value, salt: u64) -> u64 {
+  var hash = salt
+  while key.next() is some(byte) { hash = mix(hash ^ u64(byte), spreader) }
+  hash
 }
 
 fn long_hash(key: [u8], salt: u64) -> u64 {
@@ -234,18 +254,18 @@ fn long_hash(key: [u8], salt: u64) -> u64 {
   hash
 }
 
-inline fn Entry.has_same_key(self, other: Entry, bytes: [u8]) -> Bool {
-  claim result == @agrees_with(other, bytes)
+inline fn Entry.has_same_key(self, other: Entry, bytes: [u8], by: Field) -> Bool {
+  claim result == @agrees_with(other, bytes, by)
 
   if @high != other.high { return false }
   if @high < long_key { return @low == other.low }
-  Span.from_bits(@low).of(bytes) == Span.from_bits(other.low).of(bytes)
+  value.are_equal(Span.from_bits(@low).of(bytes), Span.from_bits(other.low).of(bytes), by.format())
 }
 
 // The slot at which the search for it begins.
 inline fn Entry.home(self, salt: u64, slots: Size) -> Int {
   key_start = if @high < long_key { @low } else { 0 }
-  hash = mix(salt ^ key_start, salt.rotate_left(32) ^ @high) *% 0x9e37_79b9_7f4a_7c15
+  hash = mix(salt ^ key_start, salt.rotate_left(32) ^ @high) *% spreader
   Int(hash.mul_high(u64(slots)))
 }
 
@@ -265,7 +285,7 @@ pub spec fn keeps_groups(bytes: [u8], order: [Int], by: Field) -> Bool {
 
 pub spec fn key_at(bytes: [u8], start: Int, by: Field) -> [u8]? {
   opaque
-  by.key_in(lines.record_at(bytes, start))
+  by.key_in(lines.record_at(bytes, start, by.format()))
 }
 
 // Makes a table of the records' starts, with their groups in a random order, and each group's
@@ -277,10 +297,11 @@ pub fn Groups.shuffle(
   edit rng: random.Rng,
   edit scratch: [u8],
 ) -> Size {
+  spec blanked = @by.format().blanked(_bytes)
   require @numbered == @records
-  proved require lists_bounds(words(starts), @records, _bytes) and @describes(_bytes, scratch)
+  proved require lists_bounds(words(starts), @records, blanked) and @describes(_bytes, scratch)
   claim result + word_size * @records <= scratch.size
-  claim is_permutation(words(scratch[result..result + word_size * @records]), starts_of(_bytes))
+  claim is_permutation(words(scratch[result..result + word_size * @records]), starts_of(blanked))
   claim keeps_groups(_bytes, words(scratch[result..result + word_size * @records]), @by)
   claim never allocates
 

@@ -1,5 +1,6 @@
 import ./lines { Span }
 
+const by = Field { number: 1, separator: ',' }
 const salt: u64 = 0x243f_6a88_85a3_08d3
 
 data Numbering { of_record: List<u32>, count: Size }
@@ -14,7 +15,6 @@ fn groups_of(keys: [Text]) -> Numbering {
     starts.put_le32(u32(text.size))
   }
 
-  by = Field { number: 1, separator: ',' }
   var groups = Groups.new(keys.size, by, salt), scratch = stale_bytes(max_space(keys.size))
   expect groups.number(text, starts, keys.size, edit scratch)
   var seen = Map<u32, u32>()
@@ -39,7 +39,7 @@ test "two keys with the same hash are still two groups" {
   var seen = Map<Int, Text>()
   for number in 10..100 {
     key = "{prefix}{number}"
-    hash = Entry.of(key, Span { start: 0, end: u32(key.size) }, salt).home(salt, max_slots(4))
+    hash = Entry.of(key, Span { start: 0, end: u32(key.size) }, by, salt).home(salt, max_slots(4))
     if seen.get(hash) is some(twin) {
       expect groups_of([twin, key, twin, key]).of_record == [0, 1, 0, 1]
       return
@@ -57,8 +57,8 @@ test "long keys are compared by their bytes, even if all of their hashes' bits a
     Entry { low: Span { start: u32(at), end: u32(at + 16) }.bits(), high: long_key }
   })
 
-  expect entries[0].has_same_key(entries[1], bytes)
-  expect not entries[0].has_same_key(entries[2], bytes)
+  expect entries[0].has_same_key(entries[1], bytes, by)
+  expect not entries[0].has_same_key(entries[2], bytes, by)
 }
 
 // Padding with zeros doesn't make two keys one.

@@ -4,6 +4,7 @@ import random
 import ./field { Field }
 import ./groups { Groups }
 import ./lines { lists_bounds, starts_of }
+import ./quotes { Format, Quoting }
 import ./tables { word, word_size, words }
 
 // The space that it needs at first.
@@ -17,7 +18,14 @@ pub fn max_space(records: Size, group_by: Field?) -> Int {
 }
 
 // It has `found` records in the first `scanned` bytes, of the `records` that there will be.
-pub type Index { pub readonly records: Size, groups: Groups?, scanned: Size = 0, found: Size = 0 }
+pub type Index {
+  pub readonly records: Size,
+  pub readonly format: Format,
+  groups: Groups?,
+  scanned: Size = 0,
+  quoting: Quoting = :ready,
+  found: Size = 0,
+}
 
 pub spec fn Index.group_by(self) -> Field? { @groups?.by }
 
@@ -26,34 +34,46 @@ pub spec fn Index.describes(self, bytes: [u8], space: [u8]) -> Bool {
   starts_size = word_size * (@records + 1)
   @scanned <= bytes.size
     and starts_size <= space.size
-    and lists_bounds(words(space[..starts_size]), @found, bytes[..@scanned])
+    and lists_bounds(words(space[..starts_size]), @found, @format.blanked(bytes[..@scanned]))
+    and @quoting == @format.after(:ready, bytes[..@scanned])
     and if @groups is some(known) {
-      known.records == @records and known.describes(bytes[..@scanned], space[starts_size..])
+      known.records == @records
+        and known.by.format() == @format
+        and known.describes(bytes[..@scanned], space[starts_size..])
     }
 }
 
 // This order of starts has each of the records once, and any groups whole and in their old order.
-pub spec fn is_shuffle(order: [Int], bytes: [u8], group_by: Field?) -> Bool {
-  is_permutation(order, starts_of(bytes))
-    and lines.bounds(bytes).last() == bytes.size
-    and if group_by is some(by) { groups.keeps_groups(bytes, order, by) }
+pub spec fn is_shuffle(order: [Int], bytes: [u8], format: Format, group_by: Field?) -> Bool {
+  is_permutation(order, starts_of(format.blanked(bytes)))
+    and lines.bounds(format.blanked(bytes)).last() == bytes.size
+    and if group_by is some(by) {
+      by.format() == format and groups.keeps_groups(bytes, order, by)
+    }
 }
 
 // `salt` only decides where keys fall in a hash table.
-pub fn Index.new(records: Size, group_by: Field?, salt: u64, edit space: [u8]) -> Index {
-  require space.size >= min_space(records, group_by)
+pub fn Index.new(
+  records: Size,
+  format: Format,
+  group_by: Field?,
+  salt: u64,
+  edit space: [u8],
+) -> Index {
+  require space.size >= min_space(records, group_by), (group_by?.format() else format) == format
+  claim result.format == format
   claim result.describes([], space) and result.records == records and result.group_by() == group_by
   claim never allocates
 
   tables.set_word(edit space, 0, 0)
-  Index { records, groups: group_by.map(by => Groups.new(records, by, salt)) }
+  Index { records, format, groups: group_by.map(by => Groups.new(records, by, salt)) }
 }
 
 // Goes on to the end of `bytes`, or returns false if that takes `max_space`.
 pub fn Index.extend(edit self, bytes: [u8], edit space: [u8]) -> Bool {
   proved require @describes(bytes, space)
   claim if succeeds { @describes(bytes, space) }
-  claim @records == old @records and @group_by() == old @group_by()
+  claim @records == old @records and @format == old @format and @group_by() == old @group_by()
 
   // The allocator keeps some of what's freed, and no budget could allow for that.
   claim never allocates
@@ -63,7 +83,7 @@ pub fn Index.extend(edit self, bytes: [u8], edit space: [u8]) -> Bool {
       groups.still_describes(numbered, bytes[..@scanned], bytes, scratch, scratch)
     }
 
-    @found = lines.find_ends(bytes, @scanned, edit starts, @found)
+    @found = lines.find_ends(bytes, @scanned, @format, edit @quoting, edit starts, @found)
     @scanned = bytes.size
     edit known = @groups else return true
     known.number(bytes, starts, @found, edit scratch)
@@ -74,7 +94,7 @@ pub fn Index.extend(edit self, bytes: [u8], edit space: [u8]) -> Bool {
 pub fn Index.shuffle(self, bytes: [u8], seed: u64, edit space: [u8]) -> Size {
   proved require @describes(bytes, space)
   claim result + word_size * @records <= space.size
-  claim is_shuffle(words(space[result..result + word_size * @records]), bytes, @group_by())
+  claim is_shuffle(words(space[result..result + word_size * @records]), bytes, @format, @group_by())
   claim never allocates
 
   // The table may hold an earlier batch's starts, and none of those can be left.
@@ -83,12 +103,12 @@ pub fn Index.shuffle(self, bytes: [u8], seed: u64, edit space: [u8]) -> Size {
   }
 
   starts_size = word_size * (@records + 1)
-  prove words(space[..starts_size]) == lines.bounds(bytes[..@scanned])
+  prove words(space[..starts_size]) == lines.bounds(@format.blanked(bytes[..@scanned]))
   prove @scanned == bytes.size
 
   var rng = random.new(seed)
   known = @groups else {
-    prove words(space[..word_size * @records]) == starts_of(bytes)
+    prove words(space[..word_size * @records]) == starts_of(@format.blanked(bytes))
     tables.shuffle_words(edit space[..word_size * @records], edit rng)
     return 0
   }

@@ -1,7 +1,9 @@
-// Finds the records among some bytes. A record is a line, with its newline.
+// Finds the records among some bytes. A record is a line, with its newline. In CSV, it's a line of
+// the blanked bytes, so those are what a spec that takes no format is given.
 part proofs/lines
 
 import masks
+import ./quotes { Format, Quoting }
 import ./tables { set_word, word_size, words }
 
 // How many bytes are tested or copied at once.
@@ -26,11 +28,11 @@ pub spec fn is_record(bytes: [u8], start: Int, end: Int) -> Bool {
     and every at in start..end - 1 { bytes[at] != '\n' }
 }
 
-// The bytes from `start` through the next newline.
-pub spec fn record_at(bytes: [u8], start: Int) -> [u8] {
+// The bytes from `start` through the next newline that's outside quotes.
+pub spec fn record_at(bytes: [u8], start: Int, format: Format) -> [u8] {
   opaque
   rest = bytes[start.clamp(0, bytes.size)..]
-  rest[..min(rest.find_or_end('\n') + 1, rest.size)]
+  rest[..min(format.blanked(rest).find_or_end('\n') + 1, rest.size)]
 }
 
 // 0, and then where each whole record ends, which is where the next starts.
@@ -63,9 +65,9 @@ pub proof fn bounds_are_records(bytes: [u8]) {
   if bytes.size > 0 { bounds_are_records(bytes[..bytes.size - 1]) }
 }
 
-pub proof fn record_is_at_its_start(bytes: [u8], start: Int, end: Int) {
-  require is_record(bytes, start, end)
-  claim record_at(bytes, start) == bytes[start..end]
+pub proof fn record_is_at_its_start(bytes: [u8], start: Int, end: Int, format: Format) {
+  require is_record(format.blanked(bytes), start, end)
+  claim record_at(bytes, start, format) == bytes[start..end]
 }
 
 pub spec fn nth_record(bytes: [u8], number: Int) -> [u8] {
@@ -74,33 +76,34 @@ pub spec fn nth_record(bytes: [u8], number: Int) -> [u8] {
 }
 
 // The records that start at these places, one after another.
-pub spec fn joined(bytes: [u8], starts: [Int]) -> [u8] {
+pub spec fn joined(bytes: [u8], starts: [Int], format: Format) -> [u8] {
   last = starts.last() else return []
-  joined(bytes, starts[..starts.size - 1]) + record_at(bytes, last)
+  joined(bytes, starts[..starts.size - 1], format) + record_at(bytes, last, format)
 }
 
 // A newline comes at `start` or after it.
-pub spec fn starts_whole(bytes: [u8], start: Int) -> Bool {
-  is_record(bytes, start, start + record_at(bytes, start).size)
-    and record_at(bytes, start) == bytes[start..start + record_at(bytes, start).size]
+pub spec fn starts_whole(bytes: [u8], start: Int, format: Format) -> Bool {
+  record = record_at(bytes, start, format)
+  is_record(format.blanked(bytes), start, start + record.size)
+    and record == bytes[start..start + record.size]
 }
 
-pub proof fn starts_are_whole(bytes: [u8], order: [Int]) {
-  require is_permutation(order, starts_of(bytes))
-  claim every start in order { starts_whole(bytes, start) }
+pub proof fn starts_are_whole(bytes: [u8], order: [Int], format: Format) {
+  require is_permutation(order, starts_of(format.blanked(bytes)))
+  claim every start in order { starts_whole(bytes, start, format) }
 
-  bounds_are_records(bytes)
+  bounds_are_records(format.blanked(bytes))
 }
 
 // Joining the records in any order gives the same lines.
 pub proof fn same_lines(bytes: [u8], order: [Int]) {
   require is_permutation(order, starts_of(bytes)), bounds(bytes).last() == bytes.size
-  claim is_permutation(joined(bytes, order).parts('\n'), bytes.parts('\n'))
-  claim joined(bytes, order).size == bytes.size
+  claim is_permutation(joined(bytes, order, :lines).parts('\n'), bytes.parts('\n'))
+  claim joined(bytes, order, :lines).size == bytes.size
 
   starts = starts_of(bytes)
   joined_in_order(bytes, starts.size)
-  prove joined(bytes, starts) == bytes
+  prove joined(bytes, starts, :lines) == bytes
   lines_of_joined(bytes, order, [])
   lines_of_joined(bytes, starts, [])
   permutation_map(order, starts, start => line_at(bytes, start))
@@ -109,22 +112,31 @@ pub proof fn same_lines(bytes: [u8], order: [Int]) {
 
 // Adds the end of each record that ends after `from` to a table of starts, which has the `known`
 // records before those. Returns how many it then has. Later words may be overwritten.
-pub simd fn find_ends(bytes: [u8], from: Size, edit starts: [u8], known: Size) -> Size {
+pub simd fn find_ends(
+  bytes: [u8],
+  from: Size,
+  format: Format,
+  edit quoting: Quoting,
+  edit starts: [u8],
+  known: Size,
+) -> Size {
+  spec blanked = format.blanked(bytes)
   require bytes.size + block_size < 1 << 32
-  proved require from <= bytes.size, lists_bounds(words(starts), known, bytes[..from])
-  claim lists_bounds(words(starts), result, bytes)
+  proved require from <= bytes.size, lists_bounds(words(starts), known, blanked[..from])
+  proved require quoting == format.after(:ready, bytes[..from])
+  claim lists_bounds(words(starts), result, blanked) and quoting == format.after(:ready, bytes)
   claim never allocates
 
   var count = known
   for block in from..bytes.size by block_size {
-    var newlines = newlines_at(bytes, block)
+    var newlines = format.matches_at(bytes, block, '\n', edit quoting)
     spec var done = block
     if word_size * (count + 3) <= starts.size {
       // Few blocks have more than two, and it's quicker to write two than to ask.
       second = masks.clear_first_set_bit(newlines)
-      proof next_newline(newlines, bytes, block, done)
+      proof next_newline(newlines, blanked, block, done)
       spec done = past_first(newlines, block, done)
-      proof next_newline(second, bytes, block, done)
+      proof next_newline(second, blanked, block, done)
       spec done = past_first(second, block, done)
       set_word(edit starts, count + 1, u32(block + masks.first_set_bit(newlines) + 1))
       set_word(edit starts, count + 2, u32(block + masks.first_set_bit(second) + 1))
@@ -134,17 +146,17 @@ pub simd fn find_ends(bytes: [u8], from: Size, edit starts: [u8], known: Size) -
 
     while newlines != 0 {
       // The table has the records up to `done`, and the mask has the newlines after that.
-      invariant marks_newlines(newlines, bytes, block, done)
-      invariant lists_bounds(words(starts), count, bytes[..done])
+      invariant marks_newlines(newlines, blanked, block, done)
+      invariant lists_bounds(words(starts), count, blanked[..done])
 
-      proof next_newline(newlines, bytes, block, done)
+      proof next_newline(newlines, blanked, block, done)
       spec done = past_first(newlines, block, done)
       count += 1
       set_word(edit starts, count, u32(block + masks.first_set_bit(newlines) + 1))
       newlines = masks.clear_first_set_bit(newlines)
     }
 
-    proof next_newline(0, bytes, block, done)
+    proof next_newline(0, blanked, block, done)
   }
 
   count
@@ -174,7 +186,22 @@ pub inline fn copy_block(bytes: [u8], from: Size, edit into: [u8]) -> u64 {
     into[..bytes.size - from].copy_from(bytes[from..])
   }
 
-  newlines_at(bytes, from)
+  quotes.matches_at(bytes, from, '\n')
+}
+
+// Where the first newline outside quotes is, or else the end of the bytes.
+pub inline fn find_end(bytes: [u8], format: Format, first: Quoting = :ready) -> Size {
+  claim result == format.blanked_from(first, bytes).find_or_end('\n')
+
+  if format is :lines { return bytes.find_or_end('\n') }
+
+  var quoting = first
+  for block in 0..bytes.size by block_size {
+    newlines = format.matches_at(bytes, block, '\n', edit quoting)
+    if newlines != 0 { return block + masks.first_set_bit(newlines) }
+  }
+
+  bytes.size
 }
 
 // Calls `f` with the start and the end of each whole record, and returns where the last one ends.
@@ -182,7 +209,7 @@ pub inline fn copy_block(bytes: [u8], from: Size, edit into: [u8]) -> u64 {
 pub simd fn each_span<E>(bytes: [u8], f: fn(Size, Size) fails E) -> Size {
   var start: Size = 0
   for block in 0..bytes.size by 64 {
-    var newlines = newlines_at(bytes, block)
+    var newlines = quotes.matches_at(bytes, block, '\n')
     while newlines != 0 {
       end = block + masks.first_set_bit(newlines) + 1
       f(start, end)
@@ -195,20 +222,6 @@ pub simd fn each_span<E>(bytes: [u8], f: fn(Size, Size) fails E) -> Size {
 }
 
 pub simd fn count(bytes: [u8]) -> Size { bytes.count(byte => byte == '\n') }
-
-// Returns a bit for each newline among the 64 bytes from `at`, or as many as there are.
-inline fn newlines_at(bytes: [u8], at: Size) -> u64 {
-  claim marks_newlines(result, bytes, at, at)
-
-  if at + 64 <= bytes.size { return masks.bitmask_x64(k => bytes[at + k] == '\n') }
-
-  var newlines: u64 = 0
-  for k, byte in bytes[at..] {
-    if byte == '\n' { newlines |= u64(1) << k }
-  }
-
-  newlines
-}
 
 test "a newline is found at each place in a block, and an unfinished record is left" {
   for length in 0..200 {

@@ -14,6 +14,7 @@ import ./keys { Keys }
 import ./lines { block_size, bounds, lists_bounds }
 import ./pile { Aside, Pile, PileBuffer, Put }
 import ./plan { PileCount, Plan }
+import ./quotes { Quoting }
 import ./record { Partial, Record }
 import ./shelf { Shelf }
 import ./source { Pieces, Source }
@@ -286,7 +287,8 @@ fn Sorter.find_records(edit self, bytes: [u8]) {
   claim never allocates
 
   tables.set_word(edit @starts, 0, 0)
-  @count = lines.find_ends(bytes, 0, edit @starts, 0)
+  var quoting = Quoting.ready
+  @count = lines.find_ends(bytes, 0, :lines, edit quoting, edit @starts, 0)
   @totals[..@piles].fill(0)
 }
 

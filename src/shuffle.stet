@@ -84,7 +84,7 @@ fn send_whole(take header: Header, take space: List<u8>, seed: u64, settings: Se
   claim before Outlet.send(_, batch, _, _, _) { batch.space_size() <= settings.plan.max_space(0) }
 
   (size, records) = (space.size, lines.count(space))
-  var all = Batch.new(space, size, records, settings.group_by, seed, (_, _) => {})
+  var all = Batch.new(space, size, records, settings.format, settings.group_by, seed, (_, _) => {})
   Outlet.new(header, records, settings.plan).send(edit all, none, Position {}, 0)
 }
 
@@ -165,8 +165,8 @@ fn load(pile: Pile, start: Position, loader: Int, out: Outlet, settings: Setting
 
   // The whole pile is sent, with what was set aside from it.
   claim before Outlet.send(_, batch, aside, at, _) {
-    (batch.input().size, batch.records, batch.group_by)
-        == (pile.size, pile.records, settings.group_by)
+    (batch.input().size, batch.records, batch.format, batch.group_by)
+        == (pile.size, pile.records, settings.format, settings.group_by)
       and (aside?.size, at) == (pile.aside?.size, start)
   }
 
@@ -175,6 +175,7 @@ fn load(pile: Pile, start: Position, loader: Int, out: Outlet, settings: Setting
     space,
     pile.size,
     pile.records,
+    settings.format,
     settings.group_by,
     pile.seed,
     (at, edit into) => pile.read_at(at, edit into),

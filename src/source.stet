@@ -175,7 +175,7 @@ pub data Pieces { head: [u8], whole: [u8], tail: [u8] }
 
 pub fn Pieces.of(chunk: [u8]) -> Pieces {
   claim result.head + result.whole + result.tail == chunk
-  claim result.head == lines.record_at(chunk, 0)
+  claim result.head == lines.record_at(chunk, 0, :lines)
   claim result.whole.is_empty() or result.whole.last() == '\n'
   claim not result.tail.has('\n')
   claim result.head.last() == '\n' or result.head == chunk

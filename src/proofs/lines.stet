@@ -32,7 +32,7 @@ proof fn joined_in_order(bytes: [u8], count: Int) {
   decreases count
 
   all = bounds(bytes)
-  claim joined(bytes, all[..count]) == bytes[..all[count]]
+  claim joined(bytes, all[..count], :lines) == bytes[..all[count]]
 
   if count > 0 {
     joined_in_order(bytes, count - 1)
@@ -41,20 +41,21 @@ proof fn joined_in_order(bytes: [u8], count: Int) {
 }
 
 proof fn size_of_joined(bytes: [u8], starts: [Int]) {
-  claim joined(bytes, starts).size == starts.sum(start => record_at(bytes, start).size)
+  claim joined(bytes, starts, :lines).size
+    == starts.sum(start => record_at(bytes, start, :lines).size)
 }
 
 spec fn line_at(bytes: [u8], start: Int) -> [u8] {
-  record_at(bytes, start)[..max(record_at(bytes, start).size - 1, 0)]
+  record_at(bytes, start, :lines)[..max(record_at(bytes, start, :lines).size - 1, 0)]
 }
 
 proof fn lines_of_joined(bytes: [u8], starts: [Int], rest: [u8]) {
-  require every start in starts { starts_whole(bytes, start) }
-  claim (joined(bytes, starts) + rest).parts('\n')
+  require every start in starts { starts_whole(bytes, start, :lines) }
+  claim (joined(bytes, starts, :lines) + rest).parts('\n')
     == starts.map(start => line_at(bytes, start)) + rest.parts('\n')
 
   if starts.last() is some(last) {
-    record = record_at(bytes, last)
+    record = record_at(bytes, last, :lines)
     lines_of_joined(bytes, starts[..starts.size - 1], record + rest)
   }
 }
