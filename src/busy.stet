@@ -6,7 +6,9 @@ import file_changes
 import io
 import ./choices { Settings }
 import ./field { Field, Place }
+import ./lines
 import ./pile { Aside, Pile }
+import ./quotes { Format }
 import ./record { Record }
 import ./value { value_of }
 
@@ -69,9 +71,15 @@ fn busiest_key(pile: Pile, by: Field) -> List<u8>? {
     start = Int(i128(pile.size) * sample / samples)
     edit bytes = buffer[..min(buffer.size, pile.size - start)]
     pile.read_at(start, edit bytes)
-    (_, some(rest)) = bytes.cut('\n') else continue
-    end = rest.find('\n') else continue
-    key = by.find(rest[..end + 1]) else panic("a record's field is found before it's put in a pile")
+    (_, some(later)) = bytes.cut('\n') else continue
+    rest = later[guess_start(later, by.format())..]
+    end = lines.find_end(rest, by.format())
+    if end == rest.size { continue }
+    key = by.find(rest[..end + 1]) else {
+      if by.is_csv { continue }  // The guess was wrong.
+      panic("a record's field is found before it's put in a pile")
+    }
+
     if key.end - key.start <= max_key { votes.increment(rest[key.start..key.end]) }
   }
 
@@ -82,13 +90,28 @@ fn busiest_key(pile: Pile, by: Field) -> List<u8>? {
   none
 }
 
+// Where a record starts, in bytes that follow a newline. In CSV that may have been inside quotes,
+// so this reads on both ways until they agree. If they never do, it supposes that it wasn't.
+fn guess_start(bytes: [u8], format: Format) -> Size {
+  if format is :lines { return 0 }
+
+  var behind: Size = 0, ahead = lines.find_end(bytes, format, :quoted) + 1
+  while behind != ahead {
+    if ahead > bytes.size { return 0 }
+    next = behind + lines.find_end(bytes[behind..], format) + 1
+    (behind, ahead) = (min(next, ahead), max(next, ahead))
+  }
+
+  if ahead > bytes.size { 0 } else { ahead }
+}
+
 data Job { pile: Int, key: List<u8>, others: io.File }
 
 // Moves the group's first record and those of other groups to `others`, and closes up the rest in
 // the pile's own file. Returns the bytes and the records that are left there.
 fn Job.sift(self, pile: Pile, by: Field, settings: Settings) -> (Size, Size) {
   plan = settings.plan
-  var source = pile.source()
+  var source = pile.source(by.format())
   var sieve = Sieve { kept: Sink.new(pile.file, plan.chunk), moved: Sink.new(@others, plan.chunk) }
 
   // A record is written only once it's been read, and never further on than it was.

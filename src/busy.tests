@@ -36,3 +36,14 @@ test "all but the first of a busy group's records are set aside, and even groups
     expect piles[at].file.read_all() == others.join("").bytes and piles[at].records == others.size
   }
 }
+
+test "a busy group is found among CSV rows whose text looks like other rows" {
+  plan = Plan { room: 1, chunk: 100, window: 9, max_piles: 8, pile_buffer: 0 }
+  rows = List.filled_by(60, n => "{["ann", `"ann"`][n % 2]},\"{"bob,\n".repeat(20)}{n}\"\n")
+  var piles: List<Pile> = [pile_of(rows), pile_of(["small,\n"]), pile_of(["small,\n"])]
+  group_by = Field { number: 1, separator: ',', is_csv: true }
+  set_aside(edit piles, Settings { plan, format: :csv(','), group_by, temp_folder: "." })
+
+  aside = piles[0].aside else panic("nothing was set aside")
+  expect aside.file.read_all() == rows[1..].join("").bytes and aside.records == 59
+}

@@ -87,3 +87,8 @@ pub fn Checker.check_end(self) {
 
   if @record.has_begun { @check_fields() }
 }
+
+// An empty chunk is the input's end.
+pub fn Checker.check_chunk(edit self, chunk: [u8]) {
+  if chunk.is_empty() { @check_end() } else { @check(chunk) }
+}

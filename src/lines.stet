@@ -70,8 +70,8 @@ pub proof fn record_is_at_its_start(bytes: [u8], start: Int, end: Int, format: F
   claim record_at(bytes, start, format) == bytes[start..end]
 }
 
-pub spec fn nth_record(bytes: [u8], number: Int) -> [u8] {
-  all = bounds(bytes)
+pub spec fn nth_record(bytes: [u8], number: Int, format: Format) -> [u8] {
+  all = bounds(format.blanked(bytes))
   if 0 <= number < all.size - 1 { bytes[all[number]..all[number + 1]] } else { [] }
 }
 
@@ -204,12 +204,27 @@ pub inline fn find_end(bytes: [u8], format: Format, first: Quoting = :ready) -> 
   bytes.size
 }
 
+// How many of the bytes are whole records.
+pub simd fn whole_size(bytes: [u8], format: Format) -> Size {
+  claim result == (format.blanked(bytes).find_last('\n') else -1) + 1
+
+  if format is :lines { return (bytes.find_last('\n') else -1) + 1 }
+
+  var size: Size = 0, quoting = Quoting.ready
+  for block in 0..bytes.size by block_size {
+    newlines = format.matches_at(bytes, block, '\n', edit quoting)
+    if newlines != 0 { size = block + block_size - newlines.leading_zeros() }
+  }
+
+  size
+}
+
 // Calls `f` with the start and the end of each whole record, and returns where the last one ends.
 // It tests 64 bytes at a time, since records are often too short for a search each to pay.
-pub simd fn each_span<E>(bytes: [u8], f: fn(Size, Size) fails E) -> Size {
-  var start: Size = 0
+pub simd fn each_span<E>(bytes: [u8], format: Format, f: fn(Size, Size) fails E) -> Size {
+  var start: Size = 0, quoting = Quoting.ready
   for block in 0..bytes.size by 64 {
-    var newlines = quotes.matches_at(bytes, block, '\n')
+    var newlines = format.matches_at(bytes, block, '\n', edit quoting)
     while newlines != 0 {
       end = block + masks.first_set_bit(newlines) + 1
       f(start, end)
@@ -221,13 +236,31 @@ pub simd fn each_span<E>(bytes: [u8], f: fn(Size, Size) fails E) -> Size {
   start
 }
 
-pub simd fn count(bytes: [u8]) -> Size { bytes.count(byte => byte == '\n') }
+// How many records end among these bytes.
+pub simd fn count(bytes: [u8], format: Format, edit quoting: Quoting) -> Size {
+  claim result == format.blanked_from(old quoting, bytes).count(byte => byte == '\n')
+  claim quoting == format.after(old quoting, bytes)
+
+  if format is :lines { return bytes.count(byte => byte == '\n') }
+
+  var found: Size = 0
+  for block in 0..bytes.size by block_size {
+    found += format.matches_at(bytes, block, '\n', edit quoting).count_ones()
+  }
+
+  found
+}
+
+pub spec fn whole_records(bytes: [u8], format: Format) -> Int {
+  format.blanked(bytes).count(byte => byte == '\n')
+}
 
 test "a newline is found at each place in a block, and an unfinished record is left" {
   for length in 0..200 {
     var found = List<(Size, Size)>()
     end = each_span(
       "{"x".repeat(length)}\n\n{"y".repeat(70)}\nz",
+      :lines,
       (from, to) => found.push((from, to)),
     )
     expect found == [(0, length + 1), (length + 1, length + 2), (length + 2, length + 73)]

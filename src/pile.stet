@@ -4,6 +4,7 @@ part proofs/pile
 import io
 import ./field { Field, Place }
 import ./plan { Plan }
+import ./quotes { Format }
 import ./record { Record, max_piece }
 import ./source { Source }
 
@@ -223,14 +224,18 @@ pub fn read_exactly(file: io.File, at: Size, edit into: [u8]) {
 // writing it out. Closing would do that too, but holds up the other cores' calls on files.
 pub fn Pile.discard(self) { @file.resize(0) }
 
-pub fn Pile.source(self) -> Source { Source.of_file(@file, @size) }
+pub fn Pile.source(self, format: Format) -> Source {
+  var source = Source.of_file(@file, @size)
+  source.read_as(format)
+  source
+}
 
 type SecondKey {}
 
 // Compares the keys themselves, and not their hashes. It stops at the first that differs.
 pub fn Pile.has_one_key(self, by: Field, plan: Plan, temp_folder: Path) -> Bool {
   var first_key: Place? = none, held_key: List<u8>? = none
-  var source = @source()
+  var source = @source(by.format())
   source.each_record([], plan.chunk, plan.window, temp_folder, record => {
     key = by.find_in(record) else panic("a record's field is found before it's put in a pile")
     if first_key is some(place) {

@@ -14,7 +14,7 @@ import ./keys { Keys }
 import ./lines { block_size, bounds, lists_bounds }
 import ./pile { Aside, Pile, PileBuffer, Put }
 import ./plan { PileCount, Plan }
-import ./quotes { Quoting }
+import ./quotes { Format, Quoting }
 import ./record { Partial, Record }
 import ./shelf { Shelf }
 import ./source { Pieces, Source }
@@ -112,7 +112,7 @@ fn new_pile(temp_folder: Path, edit rng: random.Rng) -> Pile {
 // One core's work, until the input ends.
 fn sort_chunks(ahead: [u8], piles: [Pile], block_bytes: Size, keys: Keys?, settings: Settings) {
   (plan, count) = (settings.plan, PileCount(piles.size))
-  var (input, sorter, head, spare) = new_buffers(plan, count, block_bytes)
+  var (input, sorter, head, spare) = new_buffers(plan, settings.format, count, block_bytes)
   var writer = PileWriter { piles, spare }
   loop {
     var source = shelf.wait_for(Input, 0)
@@ -120,7 +120,7 @@ fn sort_chunks(ahead: [u8], piles: [Pile], block_bytes: Size, keys: Keys?, setti
     Input.put(0, source)
     chunk.finish(edit input)
 
-    pieces = Pieces.of(input[..chunk.size])
+    pieces = Pieces.of(input[..chunk.size], settings.format, chunk.quoting)
     sorter.find_records(pieces.whole)
     keyless = if keys is some(chooser) { sorter.choose_by_key(pieces.whole, chooser) } else { none }
 
@@ -148,6 +148,7 @@ fn sort_chunks(ahead: [u8], piles: [Pile], block_bytes: Size, keys: Keys?, setti
 // All that one core keeps while it scatters: a chunk, its sorter, a record and a spare block.
 fn new_buffers(
   plan: Plan,
+  format: Format,
   piles: PileCount,
   block_bytes: Size,
 ) -> (List<u8>, Sorter, Partial, List<u8>) {
@@ -160,7 +161,7 @@ fn new_buffers(
 
   (
     List.filled(plan.chunk, u8(0)),
-    Sorter.new(plan.chunk, piles),
+    Sorter.new(plan.chunk, format, piles),
     Partial.new(plan.window),
     List.filled(block_bytes, u8(0)),
   )
@@ -186,11 +187,11 @@ fn Tally.add(edit self, sorter: Sorter, _bytes: [u8]) {
   spec pile_of = sorter.pile_of[..sorter.count]
   proved require sorter.has_assigned(_bytes, sorter.count)
   claim every pile in 0..sorter.piles {
-    @sizes[pile] == (old @sizes)[pile] + run_of(_bytes, pile_of, pile).size
+    @sizes[pile] == (old @sizes)[pile] + run_of(_bytes, sorter.format, pile_of, pile).size
       and @records[pile] == (old @records)[pile] + pile_of.count(each => each == pile)
   }
 
-  proof sizes_of_runs(_bytes, pile_of, sorter.totals, sorter.piles)
+  proof sizes_of_runs(_bytes, sorter.format, pile_of, sorter.totals, sorter.piles)
   @lines += sorter.count
   for pile in 0..sorter.piles {
     @sizes[pile] += sorter.size_of(pile)
@@ -237,6 +238,7 @@ fn PileWriter.put_record(edit self, pile: Int, offset: Size, record: Record) {
 // Sorts a chunk's whole records into a *run* for each pile. Its tables have room for a chunk of
 // empty records, but take memory only as far as they're used.
 type Sorter {
+  format: Format,
   piles: PileCount,
   count: Size = 0,
   starts: List<u8>,  // A word for where each record starts, and one for where the last ends.
@@ -245,8 +247,9 @@ type Sorter {
   runs: List<u8>,                 // Each is followed by a spare block.
 }
 
-fn Sorter.new(chunk: Size, piles: PileCount) -> Sorter {
+fn Sorter.new(chunk: Size, format: Format, piles: PileCount) -> Sorter {
   Sorter {
+    format,
     piles,
     starts: List.filled(word_size * (chunk + 1), u8(0)),
     pile_of: List.filled(chunk, u8(0)),
@@ -257,25 +260,27 @@ fn Sorter.new(chunk: Size, piles: PileCount) -> Sorter {
 spec fn Sorter.space(self) -> Int { @starts.size + @pile_of.size + @runs.size }
 
 // The records that have this pile in `pile_of`, in their old order.
-spec fn run_of(bytes: [u8], pile_of: [u8], pile: Int) -> [u8] {
+spec fn run_of(bytes: [u8], format: Format, pile_of: [u8], pile: Int) -> [u8] {
   last = pile_of.last() else return []
-  run_of(bytes, pile_of[..pile_of.size - 1], pile)
-    + if last == pile { lines.nth_record(bytes, pile_of.size - 1) } else { [] }
+  run_of(bytes, format, pile_of[..pile_of.size - 1], pile)
+    + if last == pile { lines.nth_record(bytes, pile_of.size - 1, format) } else { [] }
 }
 
 // It has found the records in `bytes`, and has given piles to the first `assigned`.
 spec fn Sorter.has_assigned(self, bytes: [u8], assigned: Int) -> Bool {
   bytes.size < 1 << 32
-    and lists_bounds(words(@starts), @count, bytes)
+    and lists_bounds(words(@starts), @count, @format.blanked(bytes))
     and 0 <= assigned <= min(@count, @pile_of.size)
     and (every at in 0..assigned { @pile_of[at] < @piles })
-    and every pile in 0..@piles { @totals[pile] == total_of(bytes, @pile_of[..assigned], pile) }
+    and every pile in 0..@piles {
+      @totals[pile] == total_of(bytes, @format, @pile_of[..assigned], pile)
+    }
 }
 
 // Each pile's run is in `runs`, and has all of that pile's records.
 spec fn Sorter.has_sorted(self, bytes: [u8]) -> Bool {
   @has_assigned(bytes, @count) and every pile in 0..@piles {
-    run = run_of(bytes, @pile_of[..@count], pile)
+    run = run_of(bytes, @format, @pile_of[..@count], pile)
     run.is_empty() or appears_at(@runs, run, run_start(@totals, pile))
   }
 }
@@ -283,19 +288,19 @@ spec fn Sorter.has_sorted(self, bytes: [u8]) -> Bool {
 fn Sorter.size_of(self, pile: Int) -> Size { u32.wrap(@totals[pile]) }
 
 fn Sorter.find_records(edit self, bytes: [u8]) {
-  claim @has_assigned(bytes, 0) and @piles == old @piles
+  claim @has_assigned(bytes, 0) and (@format, @piles) == (old @format, old @piles)
   claim never allocates
 
   tables.set_word(edit @starts, 0, 0)
   var quoting = Quoting.ready
-  @count = lines.find_ends(bytes, 0, :lines, edit quoting, edit @starts, 0)
+  @count = lines.find_ends(bytes, 0, @format, edit quoting, edit @starts, 0)
   @totals[..@piles].fill(0)
 }
 
 inline fn Sorter.assign(edit self, _bytes: [u8], at: Size, pile: u8) {
   proved require @has_assigned(_bytes, at) and at < @count and pile < @piles
   claim @has_assigned(_bytes, at + 1) and @pile_of == (old @pile_of).with_item_at(at, pile)
-  claim @piles == old @piles and @count == old @count
+  claim (@format, @piles) == (old @format, old @piles) and @count == old @count
 
   @pile_of[at] = pile
   @totals[pile] += (1 << 32) + u64(tables.record(@starts, at).size())
@@ -303,7 +308,7 @@ inline fn Sorter.assign(edit self, _bytes: [u8], at: Size, pile: u8) {
 
 fn Sorter.choose_at_random(edit self, bytes: [u8], edit rng: random.Rng) {
   proved require @has_assigned(bytes, 0)
-  claim @has_assigned(bytes, @count) and @piles == old @piles
+  claim @has_assigned(bytes, @count) and (@format, @piles) == (old @format, old @piles)
   claim never allocates
 
   // A local one stays in registers.
@@ -318,7 +323,7 @@ fn Sorter.choose_by_key(edit self, bytes: [u8], chooser: Keys) -> Size? {
   require chooser.piles == @piles
   proved require @has_assigned(bytes, 0)
   claim if succeeds and result is none { @has_assigned(bytes, @count) }
-  claim @piles == old @piles
+  claim (@format, @piles) == (old @format, old @piles)
 
   if chooser.choose_piles(bytes, @starts, edit @pile_of[..@count]) is some(at) { return at }
   for at in 0..@count {
@@ -332,7 +337,7 @@ fn Sorter.choose_by_key(edit self, bytes: [u8], chooser: Keys) -> Size? {
 
 simd fn Sorter.sort(edit self, bytes: [u8]) {
   proved require @has_assigned(bytes, @count)
-  claim @has_sorted(bytes) and @piles == old @piles
+  claim @has_sorted(bytes) and (@format, @piles) == (old @format, old @piles)
   claim never allocates
 
   var next = [u32(0); 256]
@@ -345,12 +350,13 @@ simd fn Sorter.sort(edit self, bytes: [u8]) {
   spec pile_of = @pile_of[..@count]
   spec totals = @totals
   spec piles = @piles
-  proof sizes_of_runs(bytes, pile_of, totals, piles)
+  spec format = @format
+  proof sizes_of_runs(bytes, format, pile_of, totals, piles)
   edit runs = @runs[..]
   starts = @starts[..]
   for at, pile in @pile_of[..@count] {
     // Each run has its records so far. What's copied past its end stays within its spare block.
-    invariant has_filled(runs, next, bytes, pile_of[..at], totals, piles)
+    invariant has_filled(runs, next, bytes, format, pile_of[..at], totals, piles)
 
     record = tables.record(starts, at)
     (from, to, size) = (Size(record.start), Size(next[pile]), record.size())
@@ -363,7 +369,7 @@ simd fn Sorter.sort(edit self, bytes: [u8]) {
     }
 
     next[pile] = u32(to + size)
-    proof fill_one(before, runs, next_before, next, bytes, pile_of, at, totals, piles)
+    proof fill_one(before, runs, next_before, next, bytes, format, pile_of, at, totals, piles)
   }
 }
 
@@ -374,20 +380,23 @@ fn Sorter.put_runs(self, _bytes: [u8], offsets: ByPile, edit writer: PileWriter)
 
   // A pile is only offered the rest of its own run, at the place where that belongs.
   claim before PileWriter.put(_, pile, offset, piece) {
-    0 <= pile < @piles and is_rest(piece, run_of(_bytes, pile_of, pile), offset - offsets[pile])
+    0 <= pile < @piles
+      and is_rest(piece, run_of(_bytes, @format, pile_of, pile), offset - offsets[pile])
   }
 
   // It takes all of that, at once or after a wait.
   claim if succeeds {
-    every pile in 0..@piles { has_put(pile, offsets[pile], run_of(_bytes, pile_of, pile)) }
+    every pile in 0..@piles {
+      has_put(pile, offsets[pile], run_of(_bytes, @format, pile_of, pile))
+    }
   }
 
-  proof sizes_of_runs(_bytes, pile_of, @totals, @piles)
+  proof sizes_of_runs(_bytes, @format, pile_of, @totals, @piles)
   var taken: ByPile = [0; 256], start: Size = 0
   for pile in 0..@piles {
     invariant start == run_start(@totals, pile)
     invariant every done in 0..pile {
-      has_begun(done, offsets[done], run_of(_bytes, pile_of, done), taken[done])
+      has_begun(done, offsets[done], run_of(_bytes, @format, pile_of, done), taken[done])
     }
 
     run = @runs[start..start + @size_of(pile)]
@@ -400,7 +409,7 @@ fn Sorter.put_runs(self, _bytes: [u8], offsets: ByPile, edit writer: PileWriter)
     invariant start == run_start(@totals, pile)
 
     rest = @runs[start + taken[pile]..start + @size_of(pile)]
-    prove rest == run_of(_bytes, pile_of, pile)[taken[pile]..]
+    prove rest == run_of(_bytes, @format, pile_of, pile)[taken[pile]..]
     start += @size_of(pile) + block_size
     if not rest.is_empty() { writer.put_all(pile, offsets[pile] + taken[pile], rest) }
   }

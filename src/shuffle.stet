@@ -13,6 +13,7 @@ import random
 import tasks
 import ./batch { Batch }
 import ./busy
+import ./checker { BadQuote }
 import ./field { MissingField }
 import ./header { Header }
 import ./keys
@@ -20,6 +21,7 @@ import ./lines
 import ./outlet { Outlet, Position }
 import ./pile { Pile }
 import ./plan { Plan }
+import ./quotes { Quoting }
 import ./scatter
 import ./choices { Settings }
 import ./shelf { Shelf, Stopped }
@@ -44,7 +46,9 @@ pub fn send(
   take source: Source,
   seed: u64,
   settings: Settings,
-  shield: fn(fn() fails io.Error | MissingField | Stopped) fails io.Error | MissingField | Stopped,
+  shield: fn(
+    fn() fails io.Error | BadQuote | MissingField | Stopped,
+  ) fails io.Error | BadQuote | MissingField | Stopped,
 ) {
   // Every choice is made with rejection. Raw draws are only for seeds and salts, and for keys'
   // piles, which have a claim of their own.
@@ -59,6 +63,7 @@ pub fn send(
   Spaces.clear()
   for loader in 0..plan.loaders() { Spaces.put(loader, []) }
 
+  source.read_as(settings.format, settings.group_by?.number else 1)
   var space = wait_for_space(0, plan)
   limit = plan.max_read_ahead()
   if source.holds_all(edit space, limit, (bytes, records) => settings.fits(bytes, records)) {
@@ -80,10 +85,11 @@ pub fn send(
 
 // Sends an input that's all in the first loader's space.
 fn send_whole(take header: Header, take space: List<u8>, seed: u64, settings: Settings) {
-  proved require settings.fits(space.size, space.count(byte => byte == '\n'))
+  proved require settings.fits(space.size, lines.whole_records(space, settings.format))
   claim before Outlet.send(_, batch, _, _, _) { batch.space_size() <= settings.plan.max_space(0) }
 
-  (size, records) = (space.size, lines.count(space))
+  var quoting = Quoting.ready
+  (size, records) = (space.size, lines.count(space, settings.format, edit quoting))
   var all = Batch.new(space, size, records, settings.format, settings.group_by, seed, (_, _) => {})
   Outlet.new(header, records, settings.plan).send(edit all, none, Position {}, 0)
 }
@@ -93,7 +99,9 @@ fn send_piles(
   take waiting: List<Pile>,
   out: Outlet,
   settings: Settings,
-  shield: fn(fn() fails io.Error | MissingField | Stopped) fails io.Error | MissingField | Stopped,
+  shield: fn(
+    fn() fails io.Error | BadQuote | MissingField | Stopped,
+  ) fails io.Error | BadQuote | MissingField | Stopped,
 ) {
   var position = Position {}
   loop {
@@ -110,7 +118,8 @@ fn send_piles(
       if not is_one_group {
         count = settings.plan.piles_for(settings.cost_of(next))
         aside = next.aside.take()
-        waiting.append(scatter.into_piles(next.source(), [], count, next.seed, settings, aside))
+        source = next.source(settings.format)
+        waiting.append(scatter.into_piles(source, [], count, next.seed, settings, aside))
       }
     })
 

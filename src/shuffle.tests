@@ -3,6 +3,7 @@ import random
 import siphash
 import system { FakeDisk }
 import ./field { Field, MissingField }
+import ./plain_csv
 import ./plan { Plan }
 import ./source { Source }
 
@@ -78,17 +79,19 @@ fn parts_of(
   plan: Plan,
   is_grouped: Bool,
   ends: [Int],
+  is_csv: Bool = false,
 ) -> List<List<Text>> {
   Fs.files["in"] = concat([names, records.join("")])
-  group_by: Field? = if is_grouped { Field { number: 2, separator: ',' } } else { none }
-  settings = Settings { plan, group_by, temp_folder: "." }
+  by = Field { number: 2, separator: ',', is_csv }
+  group_by: Field? = if is_grouped { by } else { none }
+  settings = Settings { plan, format: by.format(), group_by, temp_folder: "." }
   with Written = shelf.new<List<List<Text>>>(tasks.Notify.new()) {
     outlet.connect(
       () => send_input(seed, settings),
       () => {
         var shuffle = outlet.Shuffled.new(_ => ends.map(end => Size(end)))
         expect shuffle.records == records.size
-        Written.put(0, ends.map(end => next_part(edit shuffle, end)))
+        Written.put(0, ends.map(end => next_part(edit shuffle, end, is_csv)))
       },
     )
 
@@ -96,7 +99,7 @@ fn parts_of(
   }
 }
 
-fn next_part(edit shuffle: outlet.Shuffled, end: Size) -> List<Text> {
+fn next_part(edit shuffle: outlet.Shuffled, end: Size, is_csv: Bool = false) -> List<Text> {
   var output = List<u8>()
   is_whole = shuffle.ends.size == 1
   shuffle.write_until(end, bytes => {
@@ -108,7 +111,15 @@ fn next_part(edit shuffle: outlet.Shuffled, end: Size) -> List<Text> {
   })
 
   expect output.starts_with(names)
-  output[names.size..].split_inclusive('\n').map(record => record.utf8_lossy())
+  records = output[names.size..]
+  if not is_csv {
+    return records.split_inclusive('\n').map(record => record.utf8_lossy())
+  }
+
+  // Each part is a table in its own right.
+  rows = plain_csv.parse(records.utf8_lossy()).rows.map(row => row.text)
+  expect rows.join("").bytes == records
+  rows
 }
 
 fn shuffled(records: [Text], seed: u64, plan: Plan, is_grouped: Bool) -> List<Text> {
@@ -118,7 +129,14 @@ fn shuffled(records: [Text], seed: u64, plan: Plan, is_grouped: Bool) -> List<Te
 fn key_of(record: Str) -> Text { record.trim_end().split(',').get(1) else panic("no key") }
 
 // The spec's method, on lists in memory. It makes the same random choices as the program.
-fn model(groups: [List<Text>], seed: u64, plan: Plan, is_grouped: Bool, depth: Int) -> List<Text> {
+fn model(
+  groups: [List<Text>],
+  seed: u64,
+  plan: Plan,
+  is_grouped: Bool,
+  depth: Int,
+  key_in: fn(Str) -> Text,
+) -> List<Text> {
   var rng = random.new(seed)
   cost = groups.flatten().sum(record => 2 * record.size + if is_grouped { 40 } else { 8 })
   if cost <= plan.room or groups.size == 1 {
@@ -134,7 +152,7 @@ fn model(groups: [List<Text>], seed: u64, plan: Plan, is_grouped: Bool, depth: I
   if is_grouped {
     salt = model_salt(edit rng)
     for group in groups {
-      var key_rng = random.new(siphash.siphash13(salt, 0, key_of(group[0])))
+      var key_rng = random.new(siphash.siphash13(salt, 0, key_in(group[0])))
       piles[key_rng.below(count)].push(group)
     }
   } else {
@@ -142,7 +160,7 @@ fn model(groups: [List<Text>], seed: u64, plan: Plan, is_grouped: Bool, depth: I
   }
 
   for i, pile in reverse piles {
-    joined.append(model(pile, seeds[i], plan, is_grouped, depth + 1))
+    joined.append(model(pile, seeds[i], plan, is_grouped, depth + 1, key_in))
   }
 
   joined
@@ -163,7 +181,7 @@ test "the output is the input's records, in the model's order" (
   records = List.filled_by(lengths.size, i => "{"{i},".repeat(lengths[i] % 30)}\n")
   output = shuffled(records, seed, small.plan(), is_grouped: false)
   expect output.sorted() == records.sorted()
-  expect output == model(records.map(record => [record]), seed, small.plan(), false, 0)
+  expect output == model(records.map(record => [record]), seed, small.plan(), false, 0, key_of)
 }
 
 test "thousands of records get through a dozen levels of piles" {
@@ -181,7 +199,7 @@ test "thousands of records get through a dozen levels of piles" {
   records = List.filled_by(2079, i => "{i}\n")
   output = shuffled(records, 2, plan, is_grouped: false)
   expect output.sorted() == records.sorted()
-  expect output == model(records.map(record => [record]), 2, plan, false, 0)
+  expect output == model(records.map(record => [record]), 2, plan, false, 0, key_of)
 }
 
 // Records that all differ, with a few keys of several lengths, in the last field or not.
@@ -202,13 +220,18 @@ test "each group comes out whole and in its old order, where the model puts it" 
   groups = records.group_by(key_of).values()
   output = shuffled(records, seed, small.plan(), is_grouped: true)
   expect output.chunks_by(key_of).map(run => copy run).sorted() == groups.sorted()
-  expect output == model(groups, seed, small.plan(), true, 0)
+  expect output == model(groups, seed, small.plan(), true, 0, key_of)
 }
 
 // Puts each group in the part where it begins.
-fn divided(whole: [Text], ends: [Int], is_grouped: Bool) -> List<List<Text>> {
+fn divided(
+  whole: [Text],
+  ends: [Int],
+  is_grouped: Bool,
+  key_in: fn(Str) -> Text,
+) -> List<List<Text>> {
   var parts = List.filled(ends.size, List<Text>()), position = 0
-  for group in whole.chunks_by(record => if is_grouped { key_of(record) } else { record }) {
+  for group in whole.chunks_by(record => if is_grouped { key_in(record) } else { record }) {
     parts[ends.count(end => end <= position)].extend(group)
     position += group.size
   }
@@ -227,7 +250,8 @@ test "parts join into the whole order, and each group is in the part where it be
   records = keyed_records(shapes)
   ends = cuts.map(cut => Int(cut) % (records.size + 1)).sorted() + [records.size]
   whole = shuffled(records, seed, small.plan(), is_grouped)
-  expect parts_of(records, seed, small.plan(), is_grouped, ends) == divided(whole, ends, is_grouped)
+  expect parts_of(records, seed, small.plan(), is_grouped, ends)
+    == divided(whole, ends, is_grouped, key_of)
 }
 
 test "busy groups are where the model puts them, and in one part, at any depth" (
@@ -241,7 +265,7 @@ test "busy groups are where the model puts them, and in one part, at any depth" 
   records = List.filled_by(150, i => "{i},{rng.below(1 + rng.below(4).pow(3))}\n")
   plan = Plan { ..small.plan(), room: small.room * (1 + Int(roominess % 8)) }
   parts = parts_of(records, seed, plan, is_grouped: true, ends: [Int(cut % 151), 150])
-  expect parts.flatten() == model(records.group_by(key_of).values(), seed, plan, true, 0)
+  expect parts.flatten() == model(records.group_by(key_of).values(), seed, plan, true, 0, key_of)
 
   var first_size = 0
   for group in parts.flatten().chunks_by(key_of) {
@@ -289,9 +313,9 @@ test "thousands of records come out in the model's order, and in the right parts
   records = skewed_records(500 + rng.below(4500), 6.pow(variety + 1), edit rng)
   ends = List.filled_by(4, _ => rng.below(records.size + 1)).sorted() + [records.size]
   groups = records.group_by(record => if is_grouped { key_of(record) } else { record }).values()
-  whole = model(groups, seed, medium.plan(), is_grouped, 0)
+  whole = model(groups, seed, medium.plan(), is_grouped, 0, key_of)
   expect parts_of(records, seed, medium.plan(), is_grouped, ends)
-    == divided(whole, ends, is_grouped)
+    == divided(whole, ends, is_grouped, key_of)
 }
 
 test "records that are stored and read back in several pieces come out unchanged" {
@@ -304,7 +328,7 @@ test "records that are stored and read back in several pieces come out unchanged
 
   plan = MediumPlan { room: 0, chunk: 3, parcel: 5, piles: 1, cores: 2 }.plan()
   groups = records.group_by(record => if is_grouped { key_of(record) } else { record }).values()
-  expect shuffled(records, 1, plan, is_grouped) == model(groups, 1, plan, is_grouped, 0)
+  expect shuffled(records, 1, plan, is_grouped) == model(groups, 1, plan, is_grouped, 0, key_of)
 }
 
 test "the order doesn't depend on how the cores' steps fall among one another" {
@@ -323,7 +347,7 @@ test "the order doesn't depend on how the cores' steps fall among one another" {
   records = List.filled_by(40, i => "{i},{i * i % 17}\n")
   groups = records.group_by(record => if is_grouped { key_of(record) } else { record }).values()
   simulate(only: [], () => {
-    expect shuffled(records, 5, plan, is_grouped) == model(groups, 5, plan, is_grouped, 0)
+    expect shuffled(records, 5, plan, is_grouped) == model(groups, 5, plan, is_grouped, 0, key_of)
   })
 }
 
@@ -342,6 +366,93 @@ test "so is the first such record among thousands" (seed: u64, medium: MediumPla
   for at in bad { records[at] = "no key\n" }
   _ = shuffled(records, seed, medium.plan(), is_grouped: true) catch MissingField(missing) {
     expect missing.line == min(bad[0], bad[1]) + 1
+    return
+  }
+
+  panic("nothing was refused")
+}
+
+// The keys are uneven and spelled in any way, and a few rows are long.
+fn any_table(count: Size, keys: Int, edit rng: random.Rng) -> List<Text> {
+  values = List.filled_by(keys, _ => plain_csv.any_value(1 << rng.below(7), edit rng))
+  List.filled_by(count, i => {
+    note = plain_csv.any_value(if rng.below(50) == 0 { 600 } else { 12 }, edit rng)
+    fields: List<Text> = ["{note}{i}", values[rng.below(keys).pow(3) / keys.pow(2)], note]
+    plain_csv.row_of(fields[..2 + i % 2], edit rng)
+  })
+}
+
+// It compares the parts with the model's, which goes by the rows' sizes and their keys' values.
+fn check_table(rows: [Text], seed: u64, plan: Plan, is_grouped: Bool, edit rng: random.Rng) {
+  ends = List.filled_by(3, _ => rng.below(rows.size + 1)).sorted() + [rows.size]
+  groups = rows.group_by(row => if is_grouped { csv_key_of(row) } else { row }).values()
+  whole = model(groups, seed, plan, is_grouped, 0, csv_key_of)
+  expect parts_of(rows, seed, plan, is_grouped, ends, is_csv: true)
+    == divided(whole, ends, is_grouped, csv_key_of)
+}
+
+fn csv_key_of(row: Str) -> Text { plain_csv.parse(row).rows[0].values[1] }
+
+test "CSV rows come out whole, where the model puts lines with their sizes and keys" (
+  seed: u64,
+  small: SmallPlan,
+  roominess: u8,
+  is_grouped: Bool,
+) {
+  set_time_limit(120s)
+  var rng = random.new(seed)
+  plan = Plan { ..small.plan(), room: small.room * (1 + Int(roominess % 8)) }
+  check_table(
+    any_table(rng.below(80), 1 + rng.below(12), edit rng),
+    seed,
+    plan,
+    is_grouped,
+    edit rng,
+  )
+}
+
+test "so do thousands of them" (seed: u64, medium: MediumPlan, variety: Scale, is_grouped: Bool) {
+  set_time_limit(120s)
+  var rng = random.new(seed)
+  rows = any_table(500 + rng.below(2000), 3.pow(variety + 1), edit rng)
+  check_table(rows, seed, medium.plan(), is_grouped, edit rng)
+}
+
+test "so do they however the cores' steps fall among one another" {
+  set_time_limit(120s)
+  is_grouped = each(false, true)
+  plan = Plan {
+    room: 900,
+    chunk: 32,
+    window: 16,
+    parcel: 32,
+    max_piles: 4,
+    pile_buffer: 8,
+    cores: 4,
+  }
+
+  simulate(only: [], () => {
+    var rng = random.new(1)
+    check_table(any_table(20, 8, edit rng), 5, plan, is_grouped, edit rng)
+  })
+}
+
+test "a CSV table's first fault is the one that's refused, in any plan" (
+  seed: u64,
+  medium: MediumPlan,
+) {
+  set_time_limit(120s)
+  var rng = random.new(seed), rows = any_table(1000, 10, edit rng)
+  (short, bad) = (rng.below(500) * 2, rng.below(500) * 2 + 1)
+  (rows[short], rows[bad]) = ("\"no,\nkey\"\n", "a,\"b\n\"c\n")
+  line = 1 + rows[..min(short, bad)].join("").count("\n")
+  _ = parts_of(rows, seed, medium.plan(), true, [1000], is_csv: true) catch e {
+    if short < bad {
+      expect e is MissingField(missing) and missing.line == line
+    } else {
+      expect e is BadQuote(quote) and quote.line == line
+    }
+
     return
   }
 

@@ -2,7 +2,10 @@
 import io
 import system { FileId }
 import tasks
+import ./checker { BadQuote, Checker }
+import ./field { FieldNumber, MissingField }
 import ./lines
+import ./quotes { Format, Quoting }
 import ./record { Partial, Record }
 import ./shelf { Stopped }
 
@@ -25,6 +28,7 @@ pub type Source {
   ahead_used: Size = 0,
   pub readonly chunks: Size = 0,
   has_ended: Bool = false,
+  checker: Checker = Checker.new(:lines),
 }
 
 pub fn Source.new(take reader: io.Reader) -> Source { Source { origin: :stream(reader) } }
@@ -45,6 +49,13 @@ pub fn Source.open(path: Path?) -> Source {
   source.opened = file
   source
 }
+
+// If the rest is CSV, reading it will refuse a bad quote, or a record with too few fields.
+pub fn Source.read_as(edit self, format: Format, fields: FieldNumber = 1) {
+  @checker = Checker.new(format, fields)
+}
+
+pub fn Source.format(self) -> Format { @checker.format }
 
 pub const byte_order_mark = "\u{feff}"
 
@@ -82,13 +93,29 @@ pub fn Source.skip(edit self, size: Size) {
 }
 
 // The chunks are numbered from 0, and all those after the end are empty.
-pub type Chunk { pub readonly number: Size, pub readonly size: Size, unread: Extent? = none }
+pub type Chunk {
+  pub readonly number: Size,
+  pub readonly size: Size,
+  pub readonly quoting: Quoting = :ready,  // As the earlier chunks left it.
+  unread: Extent? = none,
+}
 
 // Returns the next chunk, which is in `into` once its `finish` has been called. `ahead` has to
 // begin with what `holds_all` read.
 pub fn Source.next(edit self, ahead: [u8], edit into: [u8]) -> Chunk {
   require into.size > 0
 
+  chunk = @begin_next(ahead, edit into)
+  if @format() is :lines { return chunk }
+
+  // The next chunk's quoting depends on this one's bytes, so CSV is read in turn, even from a file.
+  quoting = @checker.quoting
+  chunk.finish(edit into)
+  @checker.check_chunk(into[..chunk.size])
+  Chunk { number: chunk.number, size: chunk.size, quoting }
+}
+
+fn Source.begin_next(edit self, ahead: [u8], edit into: [u8]) -> Chunk {
   number = @chunks
   @chunks += 1
   if @ahead_used == @ahead { return @begin_read(number, edit into) }
@@ -144,25 +171,29 @@ pub fn Source.holds_all(
 ) -> Bool {
   require buffer.is_empty()
   claim buffer.size <= limit
-  claim if succeeds and result { fits(buffer.size, buffer.count(byte => byte == '\n')) }
+  claim if succeeds and result { fits(buffer.size, lines.whole_records(buffer, @format())) }
+  claim @format() == old @format()
 
   if @origin is :file(all) and all.end - all.start >= limit { return false }
 
-  var records: Size = 0
+  // The source's own checker stays at the start, since `next` gives these bytes again.
+  format = @format()
+  var records: Size = 0, quoting = Quoting.ready, checker = copy @checker
   while buffer.size < limit {
-    invariant records == buffer.count(byte => byte == '\n')
+    invariant records == lines.whole_records(buffer, format)
 
     start = buffer.size
     buffer.grow_to(min(start + read_ahead_step, limit), 0)
     chunk = @begin_read(0, edit buffer[start..])
     chunk.finish(edit buffer[start..])
     buffer.truncate(start + chunk.size)
+    checker.check_chunk(buffer[start..])
     if chunk.size == 0 {
       if (buffer.last() else '\n') == '\n' { break }
       buffer.push('\n')
     }
 
-    records += lines.count(buffer[start..])
+    records += lines.count(buffer[start..], format, edit quoting)
   }
 
   @ahead = buffer.size
@@ -171,18 +202,26 @@ pub fn Source.holds_all(
 
 // A chunk's bytes. `head` belongs to the record that was under way, `whole` is whole records, and
 // `tail` begins another.
-pub data Pieces { head: [u8], whole: [u8], tail: [u8] }
+pub data Pieces { head: [u8], is_head_ended: Bool, whole: [u8], tail: [u8] }
 
-pub fn Pieces.of(chunk: [u8]) -> Pieces {
+pub fn Pieces.of(chunk: [u8], format: Format, quoting: Quoting) -> Pieces {
+  spec blanked = format.blanked_from(quoting, chunk)
   claim result.head + result.whole + result.tail == chunk
-  claim result.head == lines.record_at(chunk, 0, :lines)
-  claim result.whole.is_empty() or result.whole.last() == '\n'
-  claim not result.tail.has('\n')
-  claim result.head.last() == '\n' or result.head == chunk
+  claim result.head.size == lines.record_at(blanked, 0, :lines).size
+  claim result.is_head_ended == (blanked[..result.head.size].last() == '\n')
+  claim result.whole.is_empty() or format.blanked(result.whole).last() == '\n'
+  claim not blanked[chunk.size - result.tail.size..].has('\n')
+  claim result.is_head_ended or result.head == chunk
 
-  start = min(chunk.find_or_end('\n') + 1, chunk.size)
-  end = start + (chunk[start..].find_last('\n') else -1) + 1
-  Pieces { head: chunk[..start], whole: chunk[start..end], tail: chunk[end..] }
+  newline = lines.find_end(chunk, format, quoting)
+  start = min(newline + 1, chunk.size)
+  end = start + lines.whole_size(chunk[start..], format)
+  Pieces {
+    head: chunk[..start],
+    is_head_ended: newline < chunk.size,
+    whole: chunk[start..end],
+    tail: chunk[end..],
+  }
 }
 
 // Carries `partial` over this chunk. If its record ends there, this moves that to `finished`, and
@@ -195,8 +234,9 @@ pub fn Pieces.carry(
   temp_folder: Path,
 ) -> Bool {
   // No byte of the head or the tail is lost. An empty head is the end of the input.
-  spec ending = if @head.is_empty() and old partial.size > 0 { "\n".bytes } else { @head }
-  claim if succeeds { result == (ending.last() == '\n') }
+  spec lacks_newline = @head.is_empty() and old partial.size > 0
+  spec ending = if lacks_newline { "\n".bytes } else { @head }
+  claim if succeeds { result == (lacks_newline or @is_head_ended) }
   claim if succeeds and not result { partial.has_added(old partial, ending) }
   claim if succeeds and result {
     finished.has_added(old partial, ending)
@@ -206,7 +246,7 @@ pub fn Pieces.carry(
 
   is_cut_off = @head.is_empty() and partial.size > 0
   partial.add(if is_cut_off { "\n".bytes } else { @head }, temp_folder)
-  if not is_cut_off and not @head.ends_with("\n") { return false }
+  if not is_cut_off and not @is_head_ended { return false }
 
   swap(edit partial, edit finished)
   partial.clear()
@@ -222,7 +262,7 @@ pub fn Source.each_record<E>(
   chunk_size: Size,
   window: Size,
   temp_folder: Path,
-  f: fn(Record) fails E | io.Error,
+  f: fn(Record) fails E | io.Error | BadQuote | MissingField,
 ) {
   var buffer = List.filled(chunk_size, u8(0))
   var partial = Partial.new(window), finished = Partial.new(window)
@@ -232,9 +272,9 @@ pub fn Source.each_record<E>(
 
     chunk = @next(ahead, edit buffer)
     chunk.finish(edit buffer)
-    pieces = Pieces.of(buffer[..chunk.size])
+    pieces = Pieces.of(buffer[..chunk.size], @format(), chunk.quoting)
     if pieces.carry(edit partial, edit finished, temp_folder) { f(finished.record()) }
-    _ = lines.each_span(pieces.whole, (start, end) => f(:held(pieces.whole[start..end])))
+    _ = lines.each_span(pieces.whole, @format(), (start, end) => f(:held(pieces.whole[start..end])))
     if chunk.size == 0 { return }
   }
 }
