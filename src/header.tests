@@ -1,19 +1,22 @@
+import random
 import system { FakeDisk }
+import ./checker { BadQuote }
+import ./plain_csv
 
 with Fs, Disk, FileInfo, FileControl = FakeDisk.new(), Stdin = system.FakeStdin.new("")
 
 // What a header writes, and then what it left in its source, which a file and a stream agree on.
-fn divided(text: Str, has_names: Bool = true) -> (Text, Text) {
+fn divided(text: Str, has_names: Bool = true, format: Format = :lines) -> (Text, Text) {
   Fs.files["in"] = copy text.bytes
   file = io.open("in")
-  from_file = divide(Source.of_file(file, text.size), has_names)
-  expect divide(Source.new(io.reader("in")), has_names) == from_file
+  from_file = divide(Source.of_file(file, text.size), has_names, format)
+  expect divide(Source.new(io.reader("in")), has_names, format) == from_file
   from_file
 }
 
-fn divide(take source: Source, has_names: Bool) -> (Text, Text) {
+fn divide(take source: Source, has_names: Bool, format: Format) -> (Text, Text) {
   var written = List<u8>(), left = List<u8>()
-  Header.read(edit source, has_names, ".").write(bytes => written.extend(bytes))
+  Header.read(edit source, has_names, format, ".").write(bytes => written.extend(bytes))
   expect source.holds_all(edit left, 100, (_, _) => true)
   (written.utf8_lossy(), left.utf8_lossy())
 }
@@ -34,10 +37,10 @@ test "a header may end anywhere in a read, and be too long to hold" {
   expect divided(names) == ("{names}\n", "")
 }
 
-fn column_in(text: [u8], name: Str) -> FieldNumber {
+fn column_in(text: [u8], name: Str, format: Format = :lines) -> FieldNumber {
   Fs.files["in"] = copy text
   var source = Source.new(io.reader("in"))
-  Header.read(edit source, true, ".").find_column(name, ',')
+  Header.read(edit source, true, format, ".").find_column(name, format, ',')
 }
 
 test "a column is found by its exact name" {
@@ -51,4 +54,25 @@ test "a column is found by its exact name" {
   expect column_in("id\nuser\n", "user") fails BadName.missing("user")
   expect column_in("", "") fails BadName.missing("")
   expect column_in("user,id,user\n", "user") fails BadName.repeated("user")
+}
+
+test "a CSV header runs past quoted line breaks, and its quotes are checked" {
+  names = "a,\"{"\n".repeat(each(1, read_step - 4, read_step - 3, max_piece))}\""
+  expect divided("{names}\r\n1\n", format: :csv(',')) == ("{names}\r\n", "1\n")
+  expect divided(names, format: :csv(',')) == ("{names}\n", "")
+  expect divided("{names}x\n", format: :csv(',')) fails BadQuote { line: 1, is_closed: true }
+  expect divided("{names}\"\n", format: :csv(',')) fails BadQuote { line: 1, is_closed: false }
+}
+
+test "a CSV column is found by its value, however it's quoted" (seed: u64) {
+  var rng = random.new(seed)
+  names = List.filled_by(6, _ => plain_csv.any_value(4, edit rng))
+  row = plain_csv.row_of(names, edit rng)
+  for name in names + [plain_csv.any_value(2, edit rng)] {
+    match names.count(other => other == name) {
+      0 => expect column_in(row, name, :csv(',')) fails BadName.missing(_)
+      1 => expect names[column_in(row, name, :csv(',')) - 1] == name
+      else => expect column_in(row, name, :csv(',')) fails BadName.repeated(_)
+    }
+  }
 }

@@ -6,6 +6,7 @@ import io
 import settings
 import sockets
 import tasks
+import ./checker { BadQuote }
 import ./choices { Settings }
 import ./field { Field, FieldNumber, MissingField }
 import ./header { Header }
@@ -13,6 +14,7 @@ import ./outlet { Shuffled }
 import ./output
 import ./parts { Parts }
 import ./plan { Budget, Plan }
+import ./quotes { Format }
 import ./shuffle
 import ./source { Source }
 
@@ -21,14 +23,17 @@ data Options {
   file: cli.FileOrDash?,  // what to shuffle, or else standard input
   seed: u64,  // the same seed and settings give the same order
   memory: Memory = Memory { bytes: 256 << 20 },  // the budget, such as 64M or 2G
+  csv: Bool,  // read CSV's quotes, which may hold separators and line breaks
   header: Bool,  // keep the first record on top of the output, and of every part
   group_by: Column?,  // keep together the records that share this field, counted from 1 or named
-  separator: Separator?,  // the character between fields, or else a tab
+  separator: Separator?,  // the character between fields, or else a tab, or with --csv a comma
   parts: Parts?,  // divide the output, as in 80%,20% or 1000,5%,rest
   out: cli.File?,  // the file to write, or a new folder for the parts
   temp_dir: cli.File?,  // where the piles go, or else $TMPDIR or /tmp
 }
-  where separator is none or group_by is not none, "--separator needs --group-by",
+  where csv or separator is none or group_by is not none, "--separator needs --group-by",
+    not csv or (separator != "\"" and separator != "\r"),
+    "with --csv, --separator can't be a quote or a CR",
     header or group_by is none or field_number(group_by else "") is not none,
     "--group-by has to be a number from 1 up, unless there's a --header",
     parts is none or out is not none, "--parts needs --out",
@@ -80,24 +85,30 @@ Memory is FromText {
 }
 
 fn Options.separator_byte(self) -> u8 {
-  if @separator is some(typed) and typed != `\t` { typed[0] } else { '\t' }
+  typed = @separator else return if @csv { ',' } else { '\t' }
+  if typed == `\t` { '\t' } else { typed[0] }
+}
+
+fn Options.format(self) -> Format {
+  if @csv { :csv(@separator_byte()) } else { :lines }
 }
 
 fn Options.key_field(self, header: Header) -> Field? {
   column = try @group_by
   separator = @separator_byte()
   number = if @header and not is_digits(column) {
-    header.find_column(column, separator)
+    header.find_column(column, @format(), separator)
   } else {
     field_number(column) else panic("the command line's numbers were checked")
   }
 
-  Field { number, separator }
+  Field { number, separator, is_csv: @csv }
 }
 
 fn Options.settings(self, header: Header) -> Settings {
   Settings {
     plan: Plan.new(@memory.bytes).for_parts(@parts?.count() else 1),
+    format: @format(),
     group_by: @key_field(header),
     temp_folder: @temp_folder(),
   }
@@ -117,8 +128,10 @@ MarkInKey is Shown {
 
 fn Options.read_header(self, edit input: Source, is_streamed: Bool) -> Header {
   var header = Header.empty()
-  if @header {
-    shield(is_streamed, () => { header = Header.read(edit input, @header, @temp_folder()) })
+  if @header or @csv {
+    shield(is_streamed, () => {
+      header = Header.read(edit input, @header, @format(), @temp_folder())
+    })
   } else if @key_field(header)?.number == 1 and input.has_byte_order_mark() {
     // Leaving it out of the first key would change the orders that seeds have given.
     fail MarkInKey {}
@@ -134,14 +147,12 @@ fn send_input(options: Options, is_streamed: Bool) {
 
   // The shuffle counts lines from the end of the header.
   skipped = header.lines
-  shuffle.send(
-    header,
-    input,
-    options.seed,
-    settings,
-    step => shield(is_streamed, step),
-  ) catch MissingField(missing) {
-    fail MissingField { ..missing, line: skipped + missing.line }
+  shuffle.send(header, input, options.seed, settings, step => shield(is_streamed, step)) catch e {
+    match e {
+      MissingField(missing) => fail MissingField { ..missing, line: skipped + missing.line }
+      BadQuote(bad) => fail BadQuote { ..bad, line: skipped + bad.line }
+      else => fail e
+    }
   }
 }
 

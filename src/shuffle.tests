@@ -67,7 +67,7 @@ const names = "id,key\n"
 
 fn send_input(seed: u64, settings: Settings) {
   var source = Source.new(io.reader("in"))
-  header = Header.read(edit source, true, ".")
+  header = Header.read(edit source, true, settings.format, ".")
   send(header, source, seed, settings, step => shield(step))
 }
 
