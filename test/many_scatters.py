@@ -10,11 +10,12 @@ import sys
 import tempfile
 
 # Each is a seed and a budget in KB.
-SMALL = [(0, 1024), (1, 4000), (5, 64), (7, 512), (6, 8192)]
+SMALL = [(0, 1024), (1, 4000), (5, 64), (7, 512), (6, 8192), (8, 512)]
+CSV_SEEDS = [8]
 LARGE = [(2, 18000), (3, 29641), (4, 32767)]
 
 
-def write_input(file, rng, budget_kb):
+def write_input(file, rng, budget_kb, is_csv):
     room = budget_kb * 768  # This holds under 32M, where the budget has nothing to spare.
 
     # Groups that fill the room.
@@ -29,7 +30,8 @@ def write_input(file, rng, budget_kb):
     # Long keys and records of every length, and small groups that fill the piles' buffers.
     for key in range(3000):
         key_size, rest = 65536 + int(2 ** rng.uniform(0, 16)), int(2 ** rng.uniform(0, 19))
-        file.write(b"%d%s\t%s\n" % (key, b"k" * key_size, b"x" * rest))
+        line = b'"%d""%s"\t"%s\n"\n' if is_csv else b"%d%s\t%s\n"
+        file.write(line % (key, b"k" * key_size, b"x" * rest))
     for key in range(budget_kb):
         file.write(b"s%d\t%s\n" % (key, b"x" * rng.choice([1000, 3000])))
 
@@ -44,8 +46,9 @@ over = []
 for seed, budget_kb in SMALL + (LARGE if "--all" in sys.argv else []):
     with tempfile.TemporaryDirectory(dir=".") as work:
         with open(f"{work}/in", "wb") as file:
-            write_input(file, random.Random(seed), budget_kb)
+            write_input(file, random.Random(seed), budget_kb, seed in CSV_SEEDS)
         options = f"in -s {seed} -g 1 -m {budget_kb}K -T . -o out".split()
+        options += ["--csv", "--header", "-t", "\t"] if seed in CSV_SEEDS else []
         # The most parts that the budget allows, in the longest list that an argument holds.
         sizes = "00001," * 19_999 if budget_kb < 8192 else "1," * 65_500
         options += ["--parts", f"{sizes}rest"]

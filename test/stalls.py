@@ -13,6 +13,8 @@ SIGNALS = [signal.SIGINT, signal.SIGTERM, signal.SIGHUP]
 
 with open("in", "wb") as file:
     file.write(b"a record\n" * 1_000_000)
+with open("headed", "wb") as file:
+    file.write(b"more than a pipe holds" * 100_000 + b"\na record" * 1_000_000)
 for name in ["unopened", "unread", "unwritten"]:
     os.mkfifo(name)
 os.symlink("unread", "link")
@@ -37,6 +39,8 @@ stalls = [
         for stream in [clogged, terminal, connection]
         for out in [[], ["-o", "/dev/stdout"]]
     ),
+    *((["--csv", "--header", *source], streams) for source, streams in stalled_inputs),
+    *((["headed", "--header", "-m", budget], {"stdout": os.pipe()[1]}) for budget in ["64K", "1G"]),
     (["in", "-o", f"/dev/fd/{clogged}"], {"pass_fds": [clogged]}),
 ]
 
