@@ -213,6 +213,7 @@ pub fn Batch.position_of(self, key: [u8]) -> Size? {
     invariant 0 <= passed < all.size and start == all[passed]
 
     prove lines.is_record(blanked, all[passed], all[passed + 1])
+    proof quotes.starts_afresh(@format, :ready, @input(), start)
     start += lines.find_end(@space[start..@size], @format) + 1
     spec passed += 1
   }
@@ -298,12 +299,17 @@ simd fn copy_rows(
   (records, limit) = (order.size / word_size, into.size - block_size)
   var size: Size = 0
   while progress.records < records and size < limit {
+    invariant size <= limit and progress.is_within(bytes, starts, format)
+    invariant progress.output(bytes, starts, format) == before + into[..size]
+    invariant size > 0 or progress.records == old progress.records
+
     Progress { records: at, bytes: done, .. } = progress
     prefetch_after(bytes, order, at)
     row = bytes[word(order, at)..]
     row_size = if done == 0 { lines.find_end(row, format) + 1 } else { progress.row_size }
     more = min(row_size - done, limit - size)
     into[size..size + more].copy_from(row[done..done + more])
+    proof copy_more(bytes, starts, at, done, before, into, size, more, format)
     size += more
     progress = if done + more == row_size {
       Progress { records: at + 1 }

@@ -97,17 +97,31 @@ pub inline fn Field.find(self, record: [u8]) -> Place? {
 }
 
 simd fn Field.find_outside_quotes(self, line: [u8]) -> Place? {
+  spec blanked = @format().blanked(line)
+  spec wanted = @start_in(blanked, @number)
+  proved require @is_csv
+  claim (result is none) == (wanted > line.size)
+  claim if result is some(key) { key.start == wanted and key.end == @end_in(blanked, wanted) }
+
   var number = 1, start: Size = 0, quoting = Quoting.ready
   for block in 0..line.size by lines.block_size {
+    invariant quoting == @format().after(:ready, line[..min(block, line.size)])
+    invariant @is_in_field(blanked, number, start, min(block, line.size))
+
     var ends = @format().matches_at(line, block, @separator, edit quoting)
     while ends != 0 {
+      invariant @is_in_field(blanked, number, start, max(block, start))
+      invariant start <= block + 64 and @marks_separators(ends, blanked, block, start)
+
       end = block + masks.first_set_bit(ends)
+      proof next_separator(ends, self, blanked, block, number, start)
       if number == @number { return Place { start, end } }
       (number, start) = (number + 1, end + 1)
       ends = masks.clear_first_set_bit(ends)
     }
   }
 
+  proof if number < @number { starts_rise(self, blanked, number + 1, @number) }
   if number == @number { Place { start, end: line.size } } else { none }
 }
 
@@ -137,6 +151,7 @@ pub inline fn Field.find_among(self, bytes: [u8], record: Span) -> Span? {
     block = bytes[start..start + lines.block_size]
     var quoting = Quoting.ready, key_start = 0
     var ends = @format().matches_at(block, 0, @separator, edit quoting)
+    proof same_start(@format(), block, without_ending(bytes[record.start..record.end]))
     last = size - 1 - Int(bytes[start + size - 2] == '\r')
     if last < lines.block_size { ends = (ends & ((u64(1) << last) - 1)) | (u64(1) << last) }
     for _field in 1..@number {

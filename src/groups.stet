@@ -6,6 +6,7 @@ part proofs/arranging, proofs/numbering
 import random
 import ./field { Field, MissingField }
 import ./lines { Span, bounds, lists_bounds, starts_of }
+import ./quotes
 import ./tables { set_word, word, word_size, words }
 import ./value { Value, value_of }
 
@@ -223,6 +224,7 @@ inline fn Entry.of(bytes: [u8], span: Span, by: Field, salt: u64) -> Entry {
   claim result.holds(value_of(bytes[span.start..span.end], by.format()), bytes, by, salt) == true
 
   key = Value.of(span.of(bytes), by.format())
+  proof value.keeps_quotes(key)
   if by.is_csv and key.text.has('"') {
     return Entry { low: span.bits(), high: long_key | bytewise_hash(key, salt) }
   }
@@ -236,9 +238,15 @@ inline fn Entry.of(bytes: [u8], span: Span, by: Field, salt: u64) -> Entry {
 }
 
 fn bytewise_hash(take key: Value, salt: u64) -> u64 {
+  claim result == folded((old key).bytes(), salt)
+
   var hash = salt
-  while key.next() is some(byte) { hash = mix(hash ^ u64(byte), spreader) }
-  hash
+  loop {
+    invariant folded(key.bytes(), hash) == folded((old key).bytes(), salt)
+
+    byte = key.next() else return hash
+    hash = mix(hash ^ u64(byte), spreader)
+  }
 }
 
 fn long_hash(key: [u8], salt: u64) -> u64 {

@@ -96,6 +96,7 @@ fn Header.each_value<E>(
   f: fn([u8]) fails E | io.Error | Stopped,
 ) {
   var value = List<u8>(), quoting = Quoting.ready, previous = separator
+  value.reserve_exact(limit)
   @names.record().each_piece(piece => {
     if not tasks.yield_now() { fail Stopped {} }
 

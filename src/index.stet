@@ -83,6 +83,7 @@ pub fn Index.extend(edit self, bytes: [u8], edit space: [u8]) -> Bool {
       groups.still_describes(numbered, bytes[..@scanned], bytes, scratch, scratch)
     }
 
+    proof quotes.divides(@format, :ready, bytes, @scanned)
     @found = lines.find_ends(bytes, @scanned, @format, edit @quoting, edit starts, @found)
     @scanned = bytes.size
     edit known = @groups else return true

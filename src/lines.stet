@@ -67,7 +67,10 @@ pub proof fn bounds_are_records(bytes: [u8]) {
 
 pub proof fn record_is_at_its_start(bytes: [u8], start: Int, end: Int, format: Format) {
   require is_record(format.blanked(bytes), start, end)
+  require start == 0 or format.blanked(bytes)[start - 1] == '\n'
   claim record_at(bytes, start, format) == bytes[start..end]
+
+  quotes.starts_afresh(format, :ready, bytes, start)
 }
 
 pub spec fn nth_record(bytes: [u8], number: Int, format: Format) -> [u8] {
@@ -86,13 +89,19 @@ pub spec fn starts_whole(bytes: [u8], start: Int, format: Format) -> Bool {
   record = record_at(bytes, start, format)
   is_record(format.blanked(bytes), start, start + record.size)
     and record == bytes[start..start + record.size]
+    and format.blanked(bytes[start..]).find_or_end('\n') + 1 == record.size
 }
 
 pub proof fn starts_are_whole(bytes: [u8], order: [Int], format: Format) {
   require is_permutation(order, starts_of(format.blanked(bytes)))
   claim every start in order { starts_whole(bytes, start, format) }
 
+  all = bounds(format.blanked(bytes))
   bounds_are_records(format.blanked(bytes))
+  prove every at in 1..all.size { starts_whole(bytes, all[at - 1], format) } by {
+    quotes.starts_afresh(format, :ready, bytes, all[at - 1])
+    record_is_at_its_start(bytes, all[at - 1], all[at], format)
+  }
 }
 
 // Joining the records in any order gives the same lines.
@@ -129,6 +138,9 @@ pub simd fn find_ends(
 
   var count = known
   for block in from..bytes.size by block_size {
+    invariant quoting == format.after(:ready, bytes[..min(block, bytes.size)])
+    invariant lists_bounds(words(starts), count, blanked[..min(block, bytes.size)])
+
     var newlines = format.matches_at(bytes, block, '\n', edit quoting)
     spec var done = block
     if word_size * (count + 3) <= starts.size {
@@ -197,6 +209,11 @@ pub inline fn find_end(bytes: [u8], format: Format, first: Quoting = :ready) -> 
 
   var quoting = first
   for block in 0..bytes.size by block_size {
+    invariant quoting == format.after(first, bytes[..min(block, bytes.size)])
+    invariant every at in 0..min(block, bytes.size) {
+      format.blanked_from(first, bytes)[at] != '\n'
+    }
+
     newlines = format.matches_at(bytes, block, '\n', edit quoting)
     if newlines != 0 { return block + masks.first_set_bit(newlines) }
   }
@@ -212,7 +229,12 @@ pub simd fn whole_size(bytes: [u8], format: Format) -> Size {
 
   var size: Size = 0, quoting = Quoting.ready
   for block in 0..bytes.size by block_size {
+    invariant quoting == format.after(:ready, bytes[..min(block, bytes.size)])
+    invariant size <= bytes.size and (size == 0 or format.blanked(bytes)[size - 1] == '\n')
+    invariant every at in size..min(block, bytes.size) { format.blanked(bytes)[at] != '\n' }
+
     newlines = format.matches_at(bytes, block, '\n', edit quoting)
+    proof last_bit(newlines)
     if newlines != 0 { size = block + block_size - newlines.leading_zeros() }
   }
 
@@ -238,14 +260,20 @@ pub simd fn each_span<E>(bytes: [u8], format: Format, f: fn(Size, Size) fails E)
 
 // How many records end among these bytes.
 pub simd fn count(bytes: [u8], format: Format, edit quoting: Quoting) -> Size {
-  claim result == format.blanked_from(old quoting, bytes).count(byte => byte == '\n')
+  spec blanked = format.blanked_from(old quoting, bytes)
+  claim result == blanked.count(byte => byte == '\n')
   claim quoting == format.after(old quoting, bytes)
 
   if format is :lines { return bytes.count(byte => byte == '\n') }
 
   var found: Size = 0
   for block in 0..bytes.size by block_size {
-    found += format.matches_at(bytes, block, '\n', edit quoting).count_ones()
+    invariant quoting == format.after(old quoting, bytes[..min(block, bytes.size)])
+    invariant found == blanked[..min(block, bytes.size)].count(byte => byte == '\n')
+
+    newlines = format.matches_at(bytes, block, '\n', edit quoting)
+    proof counts_newlines(newlines, blanked, block, 64)
+    found += newlines.count_ones()
   }
 
   found

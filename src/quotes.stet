@@ -1,5 +1,7 @@
 // Tells which bytes are inside CSV's quotes. Once those are blanked out, a table's records and
 // fields are found just as plain ones are.
+part proofs/quotes
+
 import masks
 
 pub type Separator = u8 where it != '"' and it != '\r' and it != '\n'
@@ -41,9 +43,7 @@ pub spec fn Format.blanked_from(self, first: Quoting, bytes: [u8]) -> [u8] {
 
 // Returns a bit for each `wanted` byte among the 64 from `at`, or as many as there are.
 pub inline fn matches_at(bytes: [u8], at: Size, wanted: u8) -> u64 {
-  claim every k in 0..64 {
-    has_bit(result, k) == (at + k < bytes.size and bytes[at + k] == wanted)
-  }
+  claim marks(result, bytes, at, wanted)
 
   if at + 64 <= bytes.size { return masks.bitmask_x64(k => bytes[at + k] == wanted) }
 
@@ -60,8 +60,21 @@ pub inline fn matches_at(bytes: [u8], at: Size, wanted: u8) -> u64 {
 pub inline fn quoted_at(bytes: [u8], at: Size, separator: Separator, edit quoting: Quoting) -> u64 {
   require at < bytes.size
 
+  spec block = bytes[at..min(at + 64, bytes.size)]
+  claim marks_quoted(result, :csv(separator), old quoting, block)
+  claim quoting == Format.csv(separator).after(old quoting, block)
+
+  quotes = matches_at(bytes, at, '"')
   breaks = matches_at(bytes, at, separator) | matches_at(bytes, at, '\n')
-  (quoted, bare) = follow(matches_at(bytes, at, '"'), breaks, quoting)
+  (quoted, bare) = follow(quotes, breaks, quoting)
+  prove every k in 0..block.size {
+    Format.csv(separator).after(quoting, block[..k + 1])
+      == state_after(quoting, quoted, bare, k + 1)
+  } by {
+    all_steps(block, separator, quotes, breaks, quoting, quoted, bare, k + 1)
+  }
+
+  proof all_steps(block, separator, quotes, breaks, quoting, quoted, bare, block.size)
   last = u64(1) << (min(bytes.size - at, 64) - 1)
   quoting = if (quoted & last) != 0 { :quoted } else if (bare & last) != 0 { :bare } else { :ready }
   quoted
@@ -71,20 +84,24 @@ pub inline fn quoted_at(bytes: [u8], at: Size, separator: Separator, edit quotin
 // first supposes that every quote opens or closes, and then leaves out those that would be in bare
 // fields, until nothing changes. Each try is right for longer than the last.
 inline fn follow(quotes: u64, breaks: u64, first: Quoting) -> (u64, u64) {
-  var marks = quotes
+  claim takes_steps(quotes, breaks, first, result.0, result.1)
+
+  var active = quotes
   loop {
-    quoted = running_parity(marks) ^ (u64(0) -% u64(first is :quoted))
+    quoted = running_parity(active) ^ (u64(0) -% u64(first is :quoted))
 
     // A carry runs from each unquoted byte that's not a quote to the end of its field.
     plain = ~(breaks | quotes | quoted)
     after_bare = (~breaks +% plain +% u64(first is :bare)) ^ ~breaks ^ plain
-    if marks == quotes & ~after_bare { return (quoted, plain | (after_bare & ~breaks)) }
-    marks = quotes & ~after_bare
+    if active == quotes & ~after_bare { return (quoted, plain | (after_bare & ~breaks)) }
+    active = quotes & ~after_bare
   }
 }
 
 // Each bit says whether an odd number are set, up to and including that one.
 inline fn running_parity(bits: u64) -> u64 {
+  claim result ^ (result <<% 1) == bits
+
   var parity = bits
   for doublings in 0..6 { parity ^= parity <<% (1 << doublings) }
   parity
@@ -98,12 +115,30 @@ pub inline fn Format.matches_at(
   wanted: u8,
   edit quoting: Quoting,
 ) -> u64 {
-  found = matches_at(bytes, at, wanted)
-  if self is :csv(separator) {
-    found & ~quoted_at(bytes, at, separator, edit quoting)
-  } else {
-    found
+  claim every first: Quoting {
+    if at < bytes.size and wanted != '"' and old quoting == @after(first, bytes[..at]) {
+      marks(result, @blanked_from(first, bytes), at, wanted)
+        and quoting == @after(first, bytes[..min(at + 64, bytes.size)])
+    }
   }
+
+  claim if self is :lines { marks(result, bytes, at, wanted) }
+
+  found = matches_at(bytes, at, wanted)
+  :csv(separator) = self else return found
+  quoted = quoted_at(bytes, at, separator, edit quoting)
+  prove every first: Quoting {
+    if wanted != '"' and old quoting == @after(first, bytes[..at]) {
+      marks(found & ~quoted, @blanked_from(first, bytes), at, wanted)
+        and quoting == @after(first, bytes[..min(at + 64, bytes.size)])
+    }
+  } by {
+    if wanted != '"' and old quoting == @after(first, bytes[..at]) {
+      marks_unquoted(found, quoted, self, first, bytes, at, wanted)
+    }
+  }
+
+  found & ~quoted
 }
 
 // Puts a quote in place of each byte that's inside quotes.

@@ -181,6 +181,7 @@ pub fn Source.holds_all(
   var records: Size = 0, quoting = Quoting.ready, checker = copy @checker
   while buffer.size < limit {
     invariant records == lines.whole_records(buffer, format)
+    invariant quoting == format.after(:ready, buffer) and @format() == format
 
     start = buffer.size
     buffer.grow_to(min(start + read_ahead_step, limit), 0)
@@ -193,6 +194,7 @@ pub fn Source.holds_all(
       buffer.push('\n')
     }
 
+    proof quotes.divides(format, :ready, buffer, start)
     records += lines.count(buffer[start..], format, edit quoting)
   }
 
@@ -216,6 +218,8 @@ pub fn Pieces.of(chunk: [u8], format: Format, quoting: Quoting) -> Pieces {
   newline = lines.find_end(chunk, format, quoting)
   start = min(newline + 1, chunk.size)
   end = start + lines.whole_size(chunk[start..], format)
+  proof if newline < chunk.size { quotes.starts_afresh(format, quoting, chunk, start) }
+  proof quotes.divides(format, :ready, chunk[start..], end - start)
   Pieces {
     head: chunk[..start],
     is_head_ended: newline < chunk.size,

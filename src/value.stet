@@ -26,11 +26,29 @@ spec fn undoubled(text: [u8]) -> [u8] {
   [first] + undoubled(text[if first == '"' and text.size >= 2 { 2 } else { 1 }..])
 }
 
+// Only a quote is ever left out, and never the last of them.
+pub proof fn keeps_quotes(value: Value) {
+  claim value.bytes().has('"') == value.text.has('"')
+  claim value.text.has('"') or value.bytes() == value.text
+
+  undoubled_quotes(value.text)
+}
+
+proof fn undoubled_quotes(text: [u8]) {
+  claim undoubled(text).has('"') == text.has('"')
+  claim text.has('"') or undoubled(text) == text
+
+  if text.size > 0 { undoubled_quotes(text[1..]) }
+}
+
 // Unless it is, its bytes are its text.
 pub inline fn Value.is_escaped(self) -> Bool { @is_quoted and @text.has('"') }
 
 // Removes its first byte.
 pub inline fn Value.next(edit self) -> u8? {
+  claim @is_quoted == old @is_quoted
+  claim (old self).bytes() == if result is some(byte) { [byte] + @bytes() } else { [] }
+
   first = try @text.first()
   @text = @text[if @is_quoted and first == '"' and @text.size >= 2 { 2 } else { 1 }..]
   first
@@ -44,7 +62,11 @@ pub inline fn are_equal(first: [u8], second: [u8], format: Format) -> Bool {
 }
 
 fn have_same_bytes(take first: Value, take second: Value) -> Bool {
+  claim result == ((old first).bytes() == (old second).bytes())
+
   loop {
+    invariant (first.bytes() == second.bytes()) == ((old first).bytes() == (old second).bytes())
+
     byte = first.next()
     if byte != second.next() { return false }
     if byte is none { return true }

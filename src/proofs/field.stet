@@ -41,3 +41,38 @@ proof fn masked_words(bytes: [u8], size: Int) {
   (low, high) = (key_masks[size].0, key_masks[size].1)
   claim as_words(bytes[..size]) == (bytes.load_le64(0) & low, bytes.load_le64(8) & high)
 }
+
+// The field with this number starts at `start`, and hasn't ended before `reached`.
+spec fn Field.is_in_field(self, line: [u8], number: Int, start: Int, reached: Int) -> Bool {
+  1 <= number <= @number
+    and start == @start_in(line, number)
+    and start <= reached <= line.size
+    and every at in start..reached { line[at] != @separator }
+}
+
+spec fn Field.marks_separators(self, mask: u64, line: [u8], block: Int, from: Int) -> Bool {
+  block >= 0 and every k in 0..64 {
+    has_bit(mask, k) == (from <= block + k < line.size and line[block + k] == @separator)
+  }
+}
+
+proof fn next_separator(mask: u64, by: Field, line: [u8], block: Int, number: Int, start: Int) {
+  require mask != 0, by.marks_separators(mask, line, block, start)
+  require by.is_in_field(line, number, start, max(block, start))
+
+  end = block + masks.first_set_bit(mask)
+  claim start <= end < line.size and by.end_in(line, start) == end
+  claim by.marks_separators(masks.clear_first_set_bit(mask), line, block, end + 1)
+}
+
+// A block that runs past a line's end is blanked just as the line is, as far as they both go.
+proof fn same_start(format: Format, block: [u8], line: [u8]) {
+  size = min(block.size, line.size)
+
+  require block[..size] == line[..size]
+
+  claim format.blanked(block)[..size] == format.blanked(line)[..size]
+
+  quotes.divides(format, :ready, block, size)
+  quotes.divides(format, :ready, line, size)
+}

@@ -59,3 +59,21 @@ proof fn lines_of_joined(bytes: [u8], starts: [Int], rest: [u8]) {
     lines_of_joined(bytes, starts[..starts.size - 1], record + rest)
   }
 }
+
+proof fn last_bit(mask: u64) {
+  last = 63 - mask.leading_zeros()
+  claim mask == 0 or has_bit(mask, last)
+  claim every k in 0..64 { k <= last or not has_bit(mask, k) }
+}
+
+proof fn counts_newlines(mask: u64, bytes: [u8], block: Int, size: Int) {
+  require quotes.marks(mask, bytes, block, '\n'), block <= bytes.size, 0 <= size <= 64
+  decreases size
+  claim bytes[..min(block + size, bytes.size)].count(byte => byte == '\n')
+    == bytes[..block].count(byte => byte == '\n') + count_ones(mask, size)
+
+  if size > 0 {
+    counts_newlines(mask, bytes, block, size - 1)
+    prove has_bit(mask, size - 1) == (bytes.get(block + size - 1) == '\n')
+  }
+}

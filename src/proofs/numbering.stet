@@ -192,7 +192,8 @@ proof fn numbering_stays(
   require 0 <= size <= bytes.size, is_numbering(table, slots, bytes[..size], by, salt)
   claim is_numbering(table, slots, bytes, by, salt)
 
-  lines.bounds_stay(bytes, size)
+  quotes.divides(by.format(), :ready, bytes, size)
+  lines.bounds_stay(by.format().blanked(bytes), size)
   prove every number in 0..slots.size {
     key_of(bytes, number, by) is some(key) and is_found(table, slots[number], key, bytes, by, salt)
   } by {
@@ -226,7 +227,7 @@ proof fn starts_keep_groups(order: [Int], numbers: [Int], slots: [Int], bytes: [
   prove order == numbers.map(number => all.get(number) else 0)
   prove starts_of(by.format().blanked(bytes))
     == range_list(0, slots.size).map(number => all.get(number) else 0)
-  lines.bounds_are_records(bytes)
+  lines.bounds_are_records(by.format().blanked(bytes))
   prove every at in 0..order.size {
     key_at(bytes, order[at], by) == key_of(bytes, numbers[at], by)
   } by {
