@@ -90,13 +90,17 @@ pub spec fn Batch.is_first_with_key(self, place: Int, field: [u8]) -> Bool {
     and every earlier in 0..place { key_at(@input(), @starts()[earlier], by) != key }
 }
 
-// Once it's all been gathered, no line has been lost, repeated or changed.
+// Once it's all been gathered, no record has been lost, repeated or changed.
 pub proof fn gives_every_record(batch: Batch) {
-  require batch.chosen == batch.records, not batch.has_chosen(), batch.format is :lines
-  claim is_permutation(batch.output().parts('\n'), batch.input().parts('\n'))
-  claim batch.output().size == batch.input().size
+  require batch.chosen == batch.records, not batch.has_chosen()
 
-  lines.same_lines(batch.input(), batch.starts())
+  (input, output, format) = (batch.input(), batch.output(), batch.format)
+  claim is_permutation(lines.records_of(output, format), lines.records_of(input, format))
+  claim if format is :lines { is_permutation(output.parts('\n'), input.parts('\n')) }
+  claim output.size == input.size
+
+  lines.same_records(input, batch.starts(), format)
+  if format is :lines { lines.same_lines(input, batch.starts()) }
 }
 
 // No key is on both sides of a place that isn't in the middle of a group.

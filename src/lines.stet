@@ -104,19 +104,46 @@ pub proof fn starts_are_whole(bytes: [u8], order: [Int], format: Format) {
   }
 }
 
-// Joining the records in any order gives the same lines.
+// Joining plain records in any order gives the same lines.
 pub proof fn same_lines(bytes: [u8], order: [Int]) {
   require is_permutation(order, starts_of(bytes)), bounds(bytes).last() == bytes.size
   claim is_permutation(joined(bytes, order, :lines).parts('\n'), bytes.parts('\n'))
-  claim joined(bytes, order, :lines).size == bytes.size
 
   starts = starts_of(bytes)
-  joined_in_order(bytes, starts.size)
+  joined_in_order(bytes, starts.size, :lines)
   prove joined(bytes, starts, :lines) == bytes
   lines_of_joined(bytes, order, [])
   lines_of_joined(bytes, starts, [])
   permutation_map(order, starts, start => line_at(bytes, start))
-  size_of_joined(bytes, order)
+}
+
+// What a reader finds, going from the first byte to the last.
+pub spec fn records_of(bytes: [u8], format: Format) -> List<List<u8>> {
+  decreases bytes.size
+
+  size = min(format.blanked(bytes).find_or_end('\n') + 1, bytes.size)
+  if size == 0 { [] } else { [bytes[..size]] + records_of(bytes[size..], format) }
+}
+
+// In any format, the joined records read back as the same ones. No quote runs on into the next.
+pub proof fn same_records(bytes: [u8], order: [Int], format: Format) {
+  blanked = format.blanked(bytes)
+
+  require is_permutation(order, starts_of(blanked)), bounds(blanked).last() == bytes.size
+
+  claim is_permutation(records_of(joined(bytes, order, format), format), records_of(bytes, format))
+  claim joined(bytes, order, format).size == bytes.size
+
+  starts = starts_of(blanked)
+  joined_in_order(bytes, starts.size, format)
+  prove joined(bytes, starts, format) == bytes
+  starts_are_whole(bytes, order, format)
+  starts_are_whole(bytes, starts, format)
+  records_of_joined(bytes, order, [], format)
+  records_of_joined(bytes, starts, [], format)
+  permutation_map(order, starts, start => record_at(bytes, start, format))
+  size_of_joined(bytes, order, format)
+  size_of_joined(bytes, starts, format)
 }
 
 // Adds the end of each record that ends after `from` to a table of starts, which has the `known`

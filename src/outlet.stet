@@ -79,9 +79,12 @@ pub fn Shuffled.write_until<E>(
 ) {
   require end <= @records
   claim if succeeds { @written.records >= end }
+  claim if succeeds { Header.write.calls.size == 1 }
 
   var has_begun = false
   while @written.records < end {
+    invariant Header.write.calls.size == Int(has_begun)
+
     parcel = shelf.wait_for(Parcels, @written.bytes)
 
     // The header waits for a parcel, since temporary files may be made whenever none is out.

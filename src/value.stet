@@ -1,5 +1,5 @@
 // A field's value, which in CSV leaves out its outer quotes and has one quote for each `""`.
-import ./quotes { Format }
+import ./quotes { Format, Separator }
 
 // `text` is what's between the outer quotes, if the field has them. Nothing is copied, since a
 // field may take most of the budget.
@@ -24,6 +24,54 @@ pub spec fn Value.bytes(self) -> [u8] {
 spec fn undoubled(text: [u8]) -> [u8] {
   first = text.first() else return []
   [first] + undoubled(text[if first == '"' and text.size >= 2 { 2 } else { 1 }..])
+}
+
+// What a program that writes CSV puts between a value's quotes.
+spec fn doubled(bytes: [u8]) -> [u8] {
+  first = bytes.first() else return []
+  (if first == '"' { [first, first] } else { [first] }) + doubled(bytes[1..])
+}
+
+// Any value that's written in quotes is read back, and nothing in it ends its field or its record.
+pub proof fn quoting_is_safe(bytes: [u8], separator: Separator) {
+  (field, format) = (['"'] + doubled(bytes) + ['"'], Format.csv(separator))
+  claim value_of(field, format) == bytes
+  claim every byte in format.blanked(field) { byte == '"' }
+  claim format.after(:ready, field) is :ready
+
+  undoubles(bytes)
+  prove field[1..field.size - 1] == doubled(bytes)
+  stays_quoted(bytes, separator)
+  opened = field[..field.size - 1]
+  quotes.divides(format, :ready, opened, 1)
+  prove opened[1..] == doubled(bytes)
+  unfold format.blanked_from(:ready, field)
+  quotes.blanked_byte(format, :ready, opened, 0)
+}
+
+proof fn undoubles(bytes: [u8]) {
+  claim undoubled(doubled(bytes)) == bytes
+
+  if bytes.size > 0 { undoubles(bytes[1..]) }
+}
+
+proof fn stays_quoted(bytes: [u8], separator: Separator) {
+  (text, format) = (doubled(bytes), Format.csv(separator))
+  claim format.after(:quoted, text) is :quoted
+  claim every byte in format.blanked_from(:quoted, text) { byte == '"' }
+
+  if bytes.size > 0 {
+    size = if bytes[0] == '"' { 2 } else { 1 }
+    stays_quoted(bytes[1..], separator)
+    prove text[size..] == doubled(bytes[1..])
+    prove format.after(:quoted, text[..size]) is :quoted by {
+      unfold format.after(:quoted, text[..size]) 3
+    }
+
+    quotes.divides(format, :quoted, text, size)
+    quotes.blanked_byte(format, :quoted, text, 0)
+    quotes.blanked_byte(format, :quoted, text, size - 1)
+  }
 }
 
 // Only a quote is ever left out, and never the last of them.

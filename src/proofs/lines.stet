@@ -27,22 +27,46 @@ proof fn next_newline(mask: u64, bytes: [u8], block: Int, done: Int) {
   no_bounds_between(bytes, done, stop)
 }
 
-proof fn joined_in_order(bytes: [u8], count: Int) {
-  require 0 <= count < bounds(bytes).size
+proof fn joined_in_order(bytes: [u8], count: Int, format: Format) {
+  all = bounds(format.blanked(bytes))
+
+  require 0 <= count < all.size
   decreases count
 
-  all = bounds(bytes)
-  claim joined(bytes, all[..count], :lines) == bytes[..all[count]]
+  claim joined(bytes, all[..count], format) == bytes[..all[count]]
 
   if count > 0 {
-    joined_in_order(bytes, count - 1)
-    bounds_are_records(bytes)
+    joined_in_order(bytes, count - 1, format)
+    bounds_are_records(format.blanked(bytes))
+    record_is_at_its_start(bytes, all[count - 1], all[count], format)
   }
 }
 
-proof fn size_of_joined(bytes: [u8], starts: [Int]) {
-  claim joined(bytes, starts, :lines).size
-    == starts.sum(start => record_at(bytes, start, :lines).size)
+proof fn size_of_joined(bytes: [u8], starts: [Int], format: Format) {
+  claim joined(bytes, starts, format).size
+    == starts.sum(start => record_at(bytes, start, format).size)
+}
+
+proof fn records_of_joined(bytes: [u8], starts: [Int], rest: [u8], format: Format) {
+  require every start in starts { starts_whole(bytes, start, format) }
+  claim records_of(joined(bytes, starts, format) + rest, format)
+    == starts.map(start => record_at(bytes, start, format)) + records_of(rest, format)
+
+  if starts.last() is some(last) {
+    record = record_at(bytes, last, format)
+    records_of_joined(bytes, starts[..starts.size - 1], record + rest, format)
+    first_record(bytes[last..], record, rest, format)
+  }
+}
+
+// A record ends in the same place, whatever follows it.
+proof fn first_record(bytes: [u8], record: [u8], rest: [u8], format: Format) {
+  require record.is_prefix_of(bytes), format.blanked(bytes).find_or_end('\n') + 1 == record.size
+  claim records_of(record + rest, format) == [record] + records_of(rest, format)
+
+  quotes.divides(format, :ready, bytes, record.size)
+  quotes.divides(format, :ready, record + rest, record.size)
+  prove format.blanked(record + rest).find_or_end('\n') + 1 == record.size
 }
 
 spec fn line_at(bytes: [u8], start: Int) -> [u8] {
