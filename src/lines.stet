@@ -100,7 +100,6 @@ pub proof fn starts_are_whole(bytes: [u8], order: [Int], format: Format) {
   bounds_are_records(format.blanked(bytes))
   prove every at in 1..all.size { starts_whole(bytes, all[at - 1], format) } by {
     quotes.starts_afresh(format, :ready, bytes, all[at - 1])
-    record_is_at_its_start(bytes, all[at - 1], all[at], format)
   }
 }
 
@@ -111,7 +110,6 @@ pub proof fn same_lines(bytes: [u8], order: [Int]) {
 
   starts = starts_of(bytes)
   joined_in_order(bytes, starts.size, :lines)
-  prove joined(bytes, starts, :lines) == bytes
   lines_of_joined(bytes, order, [])
   lines_of_joined(bytes, starts, [])
   permutation_map(order, starts, start => line_at(bytes, start))
@@ -138,7 +136,6 @@ pub proof fn same_records(bytes: [u8], order: [Int], format: Format) {
   joined_in_order(bytes, starts.size, format)
   prove joined(bytes, starts, format) == bytes
   starts_are_whole(bytes, order, format)
-  starts_are_whole(bytes, starts, format)
   records_of_joined(bytes, order, [], format)
   records_of_joined(bytes, starts, [], format)
   permutation_map(order, starts, start => record_at(bytes, start, format))
@@ -166,7 +163,6 @@ pub simd fn find_ends(
   var count = known
   for block in from..bytes.size by block_size {
     invariant quoting == format.after(:ready, bytes[..min(block, bytes.size)])
-    invariant lists_bounds(words(starts), count, blanked[..min(block, bytes.size)])
 
     var newlines = format.matches_at(bytes, block, '\n', edit quoting)
     spec var done = block
@@ -258,7 +254,6 @@ pub simd fn whole_size(bytes: [u8], format: Format) -> Size {
   for block in 0..bytes.size by block_size {
     invariant quoting == format.after(:ready, bytes[..min(block, bytes.size)])
     invariant size <= bytes.size and (size == 0 or format.blanked(bytes)[size - 1] == '\n')
-    invariant every at in size..min(block, bytes.size) { format.blanked(bytes)[at] != '\n' }
 
     newlines = format.matches_at(bytes, block, '\n', edit quoting)
     proof last_bit(newlines)

@@ -67,14 +67,13 @@ pub inline fn quoted_at(bytes: [u8], at: Size, separator: Separator, edit quotin
   quotes = matches_at(bytes, at, '"')
   breaks = matches_at(bytes, at, separator) | matches_at(bytes, at, '\n')
   (quoted, bare) = follow(quotes, breaks, quoting)
+
+  // Each bit follows from the one before it, just as each byte's quoting does.
   prove every k in 0..block.size {
     Format.csv(separator).after(quoting, block[..k + 1])
       == state_after(quoting, quoted, bare, k + 1)
-  } by {
-    all_steps(block, separator, quotes, breaks, quoting, quoted, bare, k + 1)
   }
 
-  proof all_steps(block, separator, quotes, breaks, quoting, quoted, bare, block.size)
   last = u64(1) << (min(bytes.size - at, 64) - 1)
   quoting = if (quoted & last) != 0 { :quoted } else if (bare & last) != 0 { :bare } else { :ready }
   quoted

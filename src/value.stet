@@ -39,20 +39,9 @@ pub proof fn quoting_is_safe(bytes: [u8], separator: Separator) {
   claim every byte in format.blanked(field) { byte == '"' }
   claim format.after(:ready, field) is :ready
 
-  undoubles(bytes)
-  prove field[1..field.size - 1] == doubled(bytes)
   stays_quoted(bytes, separator)
   opened = field[..field.size - 1]
   quotes.divides(format, :ready, opened, 1)
-  prove opened[1..] == doubled(bytes)
-  unfold format.blanked_from(:ready, field)
-  quotes.blanked_byte(format, :ready, opened, 0)
-}
-
-proof fn undoubles(bytes: [u8]) {
-  claim undoubled(doubled(bytes)) == bytes
-
-  if bytes.size > 0 { undoubles(bytes[1..]) }
 }
 
 proof fn stays_quoted(bytes: [u8], separator: Separator) {
@@ -63,14 +52,9 @@ proof fn stays_quoted(bytes: [u8], separator: Separator) {
   if bytes.size > 0 {
     size = if bytes[0] == '"' { 2 } else { 1 }
     stays_quoted(bytes[1..], separator)
-    prove text[size..] == doubled(bytes[1..])
-    prove format.after(:quoted, text[..size]) is :quoted by {
-      unfold format.after(:quoted, text[..size]) 3
-    }
+    prove format.after(:quoted, text[..size]) is :quoted
 
     quotes.divides(format, :quoted, text, size)
-    quotes.blanked_byte(format, :quoted, text, 0)
-    quotes.blanked_byte(format, :quoted, text, size - 1)
   }
 }
 

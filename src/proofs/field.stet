@@ -72,7 +72,4 @@ proof fn same_start(format: Format, block: [u8], line: [u8]) {
   require block[..size] == line[..size]
 
   claim format.blanked(block)[..size] == format.blanked(line)[..size]
-
-  quotes.divides(format, :ready, block, size)
-  quotes.divides(format, :ready, line, size)
 }

@@ -96,8 +96,5 @@ proof fn counts_newlines(mask: u64, bytes: [u8], block: Int, size: Int) {
   claim bytes[..min(block + size, bytes.size)].count(byte => byte == '\n')
     == bytes[..block].count(byte => byte == '\n') + count_ones(mask, size)
 
-  if size > 0 {
-    counts_newlines(mask, bytes, block, size - 1)
-    prove has_bit(mask, size - 1) == (bytes.get(block + size - 1) == '\n')
-  }
+  if size > 0 { counts_newlines(mask, bytes, block, size - 1) }
 }

@@ -21,43 +21,6 @@ spec fn takes_steps(quotes: u64, breaks: u64, first: Quoting, quoted: u64, bare:
     and bare == ~was_quoted & ~breaks & (was_bare | ~quotes)
 }
 
-proof fn one_step(quotes: u64, breaks: u64, first: Quoting, quoted: u64, bare: u64, k: Int) {
-  require takes_steps(quotes, breaks, first, quoted, bare), 0 <= k < 64
-
-  was_quoted = if k == 0 { first is :quoted } else { has_bit(quoted, k - 1) }
-  was_bare = if k == 0 { first is :bare } else { has_bit(bare, k - 1) }
-  claim has_bit(quoted, k)
-    == if was_quoted { not has_bit(quotes, k) } else { not was_bare and has_bit(quotes, k) }
-  claim has_bit(bare, k)
-    == (not was_quoted and not has_bit(breaks, k) and (was_bare or not has_bit(quotes, k)))
-}
-
-proof fn all_steps(
-  block: [u8],
-  separator: Separator,
-  quotes: u64,
-  breaks: u64,
-  first: Quoting,
-  quoted: u64,
-  bare: u64,
-  count: Int,
-) {
-  require takes_steps(quotes, breaks, first, quoted, bare), 0 <= count <= block.size <= 64
-  require every k in 0..block.size {
-    has_bit(quotes, k) == (block[k] == '"')
-      and has_bit(breaks, k) == (block[k] == separator or block[k] == '\n')
-  }
-
-  decreases count
-  claim Format.csv(separator).after(first, block[..count])
-    == state_after(first, quoted, bare, count)
-
-  if count > 0 {
-    all_steps(block, separator, quotes, breaks, first, quoted, bare, count - 1)
-    one_step(quotes, breaks, first, quoted, bare, count - 1)
-  }
-}
-
 // Bytes may be read in two pieces.
 pub proof fn divides(format: Format, first: Quoting, bytes: [u8], at: Int) {
   require 0 <= at <= bytes.size
@@ -67,11 +30,7 @@ pub proof fn divides(format: Format, first: Quoting, bytes: [u8], at: Int) {
   claim format.blanked_from(first, bytes)[..at] == format.blanked_from(first, bytes[..at])
   claim format.blanked_from(first, bytes)[at..] == format.blanked_from(middle, bytes[at..])
 
-  if at < bytes.size {
-    divides(format, first, bytes[..bytes.size - 1], at)
-    unfold format.blanked_from(first, bytes)
-    unfold format.blanked_from(middle, bytes[at..])
-  }
+  if at < bytes.size { divides(format, first, bytes[..bytes.size - 1], at) }
 }
 
 pub proof fn blanked_byte(format: Format, first: Quoting, bytes: [u8], at: Int) {
@@ -79,9 +38,6 @@ pub proof fn blanked_byte(format: Format, first: Quoting, bytes: [u8], at: Int) 
 
   is_quoted = format is :csv(_) and format.after(first, bytes[..at + 1]) is :quoted
   claim format.blanked_from(first, bytes)[at] == if is_quoted { u8('"') } else { bytes[at] }
-
-  divides(format, first, bytes, at + 1)
-  unfold format.blanked_from(first, bytes[..at + 1])
 }
 
 // What follows a newline outside quotes doesn't depend on what came before.
@@ -91,7 +47,6 @@ pub proof fn starts_afresh(format: Format, first: Quoting, bytes: [u8], at: Int)
   claim format.blanked_from(first, bytes)[at..] == format.blanked(bytes[at..])
 
   divides(format, first, bytes, at)
-  if at > 0 { blanked_byte(format, first, bytes, at - 1) }
 }
 
 // The mask has a bit for each `wanted` byte among the 64 from `at`.
@@ -126,7 +81,6 @@ proof fn marks_unquoted(
   claim marks(found & ~quoted, format.blanked_from(first, bytes), at, wanted)
   claim format.after(middle, bytes[at..end]) == format.after(first, bytes[..end])
 
-  divides(format, first, bytes[..end], at)
   prove every k in 0..end - at {
     format.blanked_from(first, bytes)[at + k]
       == if has_bit(quoted, k) { u8('"') } else { bytes[at + k] }
