@@ -67,11 +67,14 @@ pub type BadName = missing(Text) | repeated(Text)
 pub BadName is Shown {
   fn text(self) -> LogLine {
     match self {
-      :missing(name) => "the header has no column named {name} (see --separator)"
-      :repeated(name) => "the header has more than one column named {name}"
+      :missing(name) => "the header has no column named {as_typed(name)} (see --separator)"
+      :repeated(name) => "the header has more than one column named {as_typed(name)}"
     }
   }
 }
+
+// A log would escape the name's quotes, and cut a long one short.
+fn as_typed(name: Str) -> LogLine { "`{system.unquoted_line(name)}`" }
 
 // Returns the number of the column with this name, which is as the command line gave it.
 pub fn Header.find_column(self, name: Str, format: Format, separator: u8) -> FieldNumber {

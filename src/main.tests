@@ -296,9 +296,9 @@ test "digits are always a number, and with a header nothing else is" with scenar
 test "a name is refused unless a header has it just once" with scenarios {
   with_tool(() => {
     expect run_command("-s 1 --header -g user", input: each("users\nann\n", ""))
-      == refusal(1, "the header has no column named user (see --separator)")
-    expect run_command("-s 1 --header -g 'user id'", input: "user id\tuser id\n")
-      == refusal(1, "the header has more than one column named \"user id\"")
+      == refusal(1, "the header has no column named `user` (see --separator)")
+    expect run_command("-s 1 --header -g '5\" nail'", input: "5\" nail\t5\" nail\n")
+      == refusal(1, "the header has more than one column named `5\" nail`")
     expect run_command("in -s 1 -g {each("a", "''", "-1")}") == refusal(
       2,
       "--group-by has to be a number from 1 up, unless there's a --header (see --help)",
@@ -387,7 +387,7 @@ test "a name that's in a CSV header twice is refused, however it's quoted" with 
   with_tool(() => {
     input = "customer,total,\"customer\"\nann,1,bob\n"
     expect run_command("-s 8 --csv --header -g customer", input: input)
-      == refusal(1, "the header has more than one column named customer")
+      == refusal(1, "the header has more than one column named `customer`")
   })
 }
 
