@@ -92,7 +92,7 @@ fn busiest_key(pile: Pile, by: Field) -> List<u8>? {
 
 // Where a record starts, in bytes that follow a newline. In CSV that may have been inside quotes,
 // so this reads on both ways until they agree. If they never do, it supposes that it wasn't.
-fn guess_start(bytes: [u8], format: Format) -> Size {
+simd fn guess_start(bytes: [u8], format: Format) -> Size {
   if format is :lines { return 0 }
 
   var behind: Size = 0, ahead = lines.find_end(bytes, format, :quoted) + 1

@@ -110,13 +110,8 @@ fn Header.each_value<E>(
       // A quote that opens or closes is left out, but the second of `""` is kept.
       is_left_out = was_quoted != (quoting is :quoted) and (was_quoted or previous != '"')
       if not was_quoted and (byte == separator or byte == '\n') {
-        f(
-          if byte == '\n' and previous == '\r' {
-            value.strip_suffix("\r") else value
-          } else {
-            value
-          }
-        )
+        if byte == '\n' and previous == '\r' { _ = value.pop() }
+        f(value)
         value.clear()
       } else if not is_left_out and value.size < limit {
         value.push(byte)
