@@ -50,7 +50,6 @@
 - Percentages may have six decimal places. Their running total is rounded down to whole records.
 - Parts' names are padded to sort in order, as in part-01, and joining them gives the order that one
   file would have had.
-- More than 10,000 parts are refused if their folder's own name has over 238 bytes.
 - Parts that don't add up are refused before any is written, but counts can only be checked once the
   input has been read.
 - An input is shuffled without piles if it takes well under half of the budget, and under 2 GB. Only

@@ -1,8 +1,8 @@
 # fairshuffle
 
-Shuffles the lines of a file that may be far larger than memory. It scatters them at random among
-temporary piles, shuffles each pile in memory and joins them. A pile that's too large is scattered
-again. The same seed and settings always give the same order.
+Shuffles the lines of a file, or the rows of a CSV table, that may be far larger than memory. It
+scatters them at random among temporary piles, shuffles each pile in memory and joins them. A pile
+that's too large is scattered again. The same seed and settings always give the same order.
 
 ## Using it
 Build it with `stet release -o out/fairshuffle`. Then:
@@ -16,6 +16,10 @@ out/fairshuffle events.csv --seed 42 --memory 4M --out shuffled.csv
 # Keep each user's events together and in order, and write split/part-1 to split/part-3.
 out/fairshuffle events.csv --seed 42 --group-by 1 --separator , --parts 80%,1000,rest --out split
 
+# Split a CSV table by its column named user. Each part begins with the header.
+printf 'user,review\nann,"Good,\nand cheap"\nbob,Fine\n"ann",Late\ncy,Bad\n' > reviews.csv
+out/fairshuffle reviews.csv --seed 42 --csv --header --group-by user --parts 50%,50% --out halves
+
 # It reads and writes pipes too.
 seq 5 | out/fairshuffle --seed 1
 ```
@@ -24,14 +28,34 @@ seq 5 | out/fairshuffle --seed 1
 |-|-|
 | `-s`, `--seed N` | Any number from 0 to 2^64 - 1. It's required. |
 | `-m`, `--memory SIZE` | The budget, which is 64K or more, and 256M by default. The program itself adds up to 6 MB. **A different budget may give a different order.** |
-| `-g`, `--group-by FIELD` | Records that share this field, counted from 1, come out together and in their old order. With field 1, an input that begins with a byte-order mark (EF BB BF) is refused, since the mark would part the first record from its group. `tail -c +4` removes it. |
-| `-t`, `--separator CHAR` | What divides fields, which is a tab by default. Quotes mean nothing, as for `cut`. |
+| `--csv` | Reads CSV's quotes, as described below. Without it, quotes mean nothing, as for `cut`. |
+| `--header` | The first record isn't shuffled, grouped or counted in `--parts`. It begins the output and every part, even an empty one. An empty input has no header. |
+| `-g`, `--group-by FIELD` | Records that share this field, counted from 1, come out together and in their old order. With `--header` it may be a column's exact name, unless that's all digits. A name that isn't in the header just once is refused. With field 1, and neither `--csv` nor `--header`, an input that begins with a byte-order mark (EF BB BF) is refused, since the mark would part the first record from its group. `tail -c +4` removes it. |
+| `-t`, `--separator CHAR` | What divides fields, which is a tab by default, or a comma with `--csv`. `'\t'` stands for a tab. It can't be a newline, or with `--csv` a quote or a CR. It needs `--group-by` or `--csv`. |
 | `-p`, `--parts SIZES` | Counts of records or percentages. They have to add up to the input, or end with `rest`. A group stays in the part where it begins. More than 20,000 parts, counting `rest`, are refused unless the budget is 8M or more. More than 10,000 are refused if the folder's own name has over 238 bytes. |
 | `-o`, `--out PATH` | The file to write, which may be the input. With `--parts`, a folder that's new or empty. Either appears whole or not at all. |
 | `-T`, `--temp-dir DIR` | Where the piles go, which is `$TMPDIR` or /tmp by default. They take about the input's size, or up to three times that if most of it is one group or record. Choose a real disk if /tmp is in memory. |
 
 It exits with 2 for a wrong command line, and with 1 for any other failure.
 
+### Tables
+With `--csv`:
+- A field that begins with `"` runs to its closing quote. Inside it, `""` stands for one quote, and
+  separators and line breaks are ordinary. In any other field a quote is ordinary, as in `5" nail`.
+- A record ends at the first newline outside quotes. Its bytes are never rewritten, though a last
+  record gets its missing newline.
+- A key is the field's value, so `"ann"` and `ann` are one group.
+- A quote that's never closed is refused. So is a closing quote that's followed by anything but the
+  separator, a newline, CR LF or the input's end.
+
+With `--csv` or `--header`:
+- A byte-order mark at the input's start belongs to no record. It begins the output and every part.
+- A refused input writes nothing. The message for a bad quote or a missing field gives the line where
+  that record begins, counting the header and quoted line breaks.
+- Records get the order that plain lines with the same lengths and keys would get. So a split that
+  was made after `tail -n +2` comes out the same with `--header`.
+
+### Speed
 On four cores with the default budget, these files of 2 GB went from disk to disk, with the input in
 the system's cache and the output synced. The disk alone needs over a second for that.
 When the machine was busy, they took up to half as long again.
@@ -41,17 +65,27 @@ When the machine was busy, they took up to half as long again.
 | 40 million events | 1.9 s | 58 MB |
 | The same, grouped by 2 million users, into three parts | 2.4 s | 77 MB |
 | 1 million JSON lines | 1.8 s | 58 MB |
+| 40 million CSV rows, grouped by a named column, into three parts | 3.8 s | 71 MB |
+
+CSV takes two to five times as long as that if nearly every key has a quote in its value, or nearly
+every unquoted field has one.
 
 ## How sure it is
 The steps that move records in memory are proved one by one. No proof follows a record from the
 input to the output: reading files back, and the hand-overs between cores, are only tested.
 
 **Proved,** for calls that return:
-- **A batch,** which is a pile or a small input in memory. What's gathered from it has exactly the
-  lines that are in its memory, each once. With `--group-by`, the records that share a key are side
-  by side and in their old order, whatever their hashes. The key is the field that splitting the
-  line would give. Reading the bytes in is only tested, and so is all handling of a key in a record
-  that's too long to hold.
+- **A batch,** which is a pile or a small input in memory. What's gathered from it reads back as
+  exactly the lines or CSV rows that are in its memory, each once. With `--group-by`, the records
+  that share a key are side by side and in their old order, whatever their hashes. The key is the
+  field that splitting the line would give, or in CSV, the value of the field between separators
+  that are outside quotes. Reading the bytes in is only tested, and so is all handling of a key in a
+  record that's too long to hold.
+- **CSV's quotes.** Finding them 64 bytes at a time agrees with reading a byte at a time. Any value
+  that's written in quotes is read back, and nothing in it ends its field or its record. It's only
+  tested that a bad quote or a missing field is refused at the right line, that each chunk is told
+  whether it begins inside quotes, and that the header and its names are read rightly. So is that
+  each file begins with the header.
 - **A chunk of a scatter.** It's divided into the end of one record, whole records, and the start of
   another, with no byte lost. Each whole record is given one pile, and each pile's run has just its
   own records, in their old order. The pile's totals grow by just that run, and all of the run is
@@ -85,9 +119,9 @@ input to the output: reading files back, and the hand-overs between cores, are o
   that loader's share. The buffers that `new_buffers` makes for a core's scatter fit in its share,
   and the output has the number and size of buffers that were planned. Indexing, shuffling, choosing
   and gathering a batch allocate nothing, apart from growing that space and drawing one salt. These
-  count the sizes of lists. What sifting a busy group, long keys, the threads, the allocator and the
-  libraries take, and so the peak resident memory, are only measured.
-- **Temporary files.** Each pile or stored record is made inside the code that catches signals. That
+  count the sizes of lists. What sifting a busy group, long keys, a header, the threads, the
+  allocator and the libraries take, and so the peak resident memory, are only measured.
+- **Temporary files.** Each pile, stored record or stored header is made inside the code that catches signals. That
   a stopped run then leaves nothing is only tested.
 
 **Tested:**
@@ -98,13 +132,17 @@ input to the output: reading files back, and the hand-overs between cores, are o
 - A seed's order is the same from a file or a pipe, and on one core or several, however their steps
   fall among one another. Some orders are pinned, so that a later version can't change them
   unnoticed. Those include groups on real cores, and very long keys.
+- CSV rows are compared with that model too, by a plain reader's idea of their keys. On real cores,
+  a table of 200,000 rows gets the order of plain lines with its lengths and keys, and Python's
+  reader finds the header and whole rows in each part, with no user in two.
 - The 24 orders of four records, or four unequal groups, come up equally often, in memory and in
   piles of piles.
-- Peak memory is within the budget, even if a group, a record or a key is larger than it, and for
-  drawn budgets, numbers of cores, lists of parts and uneven inputs. The margin is thinnest with a
-  budget of 512K, long keys and 20,000 parts, where test/many_scatters.py leaves about 900 KB.
-  slow/many_scatters.sh tries larger budgets, and slow/event_log.sh logs of 2 and 4 GB. Those two
-  are run by hand.
+- Peak memory is within the budget, even if a group, a record, a key, a header or an unclosed quote
+  is larger than it, and for drawn budgets, numbers of cores, lists of parts and uneven inputs. The
+  margin is thinnest with a budget of 512K, long quoted keys and 20,000 parts, where
+  test/many_scatters.py leaves about 700 KB. slow/many_scatters.sh tries larger budgets,
+  slow/event_log.sh logs of 2 and 4 GB, and slow/large_table.sh a table of 2 GB. Those three are run
+  by hand.
 - What's read from the disk stays in proportion to the input, however many fields a record has.
 - An export's rows stay with their users, or it's refused, with or without a byte-order mark and
   however its bytes arrive.
