@@ -19,6 +19,12 @@ pub inline fn Field.format(self) -> Format {
   if @is_csv { :csv(@separator) } else { :lines }
 }
 
+// Calls `f` with this field. A hot loop in there is compiled once for each format, so plain lines
+// pay nothing for CSV.
+pub inline fn Field.specialize<E>(self, f: fn(Field) fails E) {
+  if @is_csv { f(Field { ..self, is_csv: true }) } else { f(Field { ..self, is_csv: false }) }
+}
+
 // A record has too few fields. `line` counts from 1.
 pub data MissingField { line: Int, field: FieldNumber }
 
@@ -176,6 +182,12 @@ pub inline fn Field.find_among(self, bytes: [u8], record: Span) -> Span? {
 fn Field.find_far(self, bytes: [u8], record: Span) -> Span? {
   key = try @find(record.of(bytes))
   Span { start: record.start + u32(key.start), end: record.start + u32(key.end) }
+}
+
+// Where a field's text is, which leaves out any outer quotes.
+pub inline fn Field.text_among(self, bytes: [u8], field: Span) -> Span {
+  if not (@is_csv and Value.of(field.of(bytes), @format()).is_quoted) { return field }
+  Span { start: field.start + 1, end: field.end - 1 }
 }
 
 // For each size up to 16, the bits of two words that so many bytes fill.

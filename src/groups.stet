@@ -112,16 +112,18 @@ pub simd fn Groups.number(
       if first == 0 { table[..entry_size * slots].fill(0) }
 
       size = min(end - first, stride)
-      for k in 0..size {
-        invariant every j in 0..k {
-          key_of(bytes, first + j, by) is some(key)
-            and entries[j].holds(key, bytes, by, salt) == true
-        }
+      by.specialize(known => {
+        for k in 0..size {
+          invariant every j in 0..k {
+            key_of(bytes, first + j, by) is some(key)
+              and entries[j].holds(key, bytes, by, salt) == true
+          }
 
-        key = by.find_among(bytes, tables.record(starts, first + k))
-          else fail MissingField { line: first + k + 1, field: by.number }
-        entries[k] = Entry.of(bytes, key, by, salt)
-      }
+          key = known.find_among(bytes, tables.record(starts, first + k))
+            else fail MissingField { line: first + k + 1, field: by.number }
+          entries[k] = Entry.of(bytes, key, known, salt)
+        }
+      })
 
       for k in 0..size {
         homes[k] = entries[k].home(salt, slots)
@@ -223,18 +225,22 @@ inline fn Entry.of(bytes: [u8], span: Span, by: Field, salt: u64) -> Entry {
   claim span.start <= span.end <= bytes.size
   claim result.holds(value_of(bytes[span.start..span.end], by.format()), bytes, by, salt) == true
 
-  key = Value.of(span.of(bytes), by.format())
-  proof value.keeps_quotes(key)
-  if by.is_csv and key.text.has('"') {
-    return Entry { low: span.bits(), high: long_key | bytewise_hash(key, salt) }
+  key = by.text_among(bytes, span)
+  proof if span.start <= span.end <= bytes.size {
+    value.keeps_quotes(Value { text: bytes[key.start..key.end], is_quoted: key != span })
   }
 
-  if key.text.size >= entry_size {
-    return Entry { low: span.bits(), high: long_key | long_hash(key.text, salt) }
+  if by.is_csv and key.of(bytes).has('"') {
+    hash = bytewise_hash(Value.of(span.of(bytes), by.format()), salt)
+    return Entry { low: span.bits(), high: long_key | hash }
   }
 
-  (low, high) = field.short_key(bytes, Int(span.start) + Int(key.is_quoted), key.text.size)
-  Entry { low, high: high | (u64(key.text.size + 1) << 56) }
+  if key.size() >= entry_size {
+    return Entry { low: span.bits(), high: long_key | long_hash(key.of(bytes), salt) }
+  }
+
+  (low, high) = field.short_key(bytes, key.start, key.size())
+  Entry { low, high: high | (u64(key.size() + 1) << 56) }
 }
 
 fn bytewise_hash(take key: Value, salt: u64) -> u64 {

@@ -45,9 +45,21 @@ pub simd fn Keys.choose_piles(self, bytes: [u8], starts: [u8], edit piles: [u8])
     every pile in piles { pile < @piles }
   }
 
+  // Each call is compiled by itself, so plain lines pay nothing for CSV.
+  if @by.is_csv {
+    @choose_by(Field { ..@by, is_csv: true }, bytes, starts, edit piles)
+  } else {
+    @choose_by(Field { ..@by, is_csv: false }, bytes, starts, edit piles)
+  }
+}
+
+inline fn Keys.choose_by(self, by: Field, bytes: [u8], starts: [u8], edit piles: [u8]) -> Size? {
+  claim if succeeds and result is none {
+    every pile in piles { pile < @piles }
+  }
+
   var places = [u32(0); stride], sizes: Row = [0; stride], hashes: Row = [0; stride]
   var words = [[u64(0); stride]; max_short_key / 8 + 1]
-  by = @by
   for first in 0..piles.size by stride {
     invariant every at in 0..first { piles[at] < @piles }
 
@@ -55,12 +67,11 @@ pub simd fn Keys.choose_piles(self, bytes: [u8], starts: [u8], edit piles: [u8])
     var longest: Size = 0, unusual: u64 = 0
     for k in 0..size {
       found = by.find_among(bytes, tables.record(starts, first + k)) else return first + k
-      key = Value.of(found.of(bytes), by.format())
-      start = found.start + u32(key.is_quoted)
-      is_short = key.text.size <= max_short_key and Int(start) + max_short_key < bytes.size
-      if is_short and not key.is_escaped() {
-        (places[k], sizes[k]) = (start, u64(key.text.size))
-        longest = max(longest, key.text.size)
+      key = by.text_among(bytes, found)
+      is_short = key.size() <= max_short_key and Int(key.start) + max_short_key < bytes.size
+      if is_short and not (by.is_csv and Value.of(found.of(bytes), by.format()).is_escaped()) {
+        (places[k], sizes[k]) = (key.start, u64(key.size()))
+        longest = max(longest, key.size())
       } else {
         unusual |= u64(1) << k
       }
