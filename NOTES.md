@@ -1,10 +1,9 @@
 # Notes
 
 ## Open questions about the spec
-1. **Should an empty input be refused if `--group-by` names a column?** Today it is. It has no
-   header, so the name isn't in one. With a field's number, it succeeds and has no records.
-2. **Should `--separator` need `--group-by` with `--header` alone?** Today it does, since only
-   `--csv` gives the separator another job.
+1. **With `--header`, does each of several inputs have a header?** Today it does, as daily exports
+   would, and the output gets the first. An input whose header names other columns, or the same in
+   another order, is refused. Going on would mix up columns, or lose a row if it had no header.
 
 ## Rules that must always hold
 1. No record is lost, repeated or changed: the output holds exactly the input's records.
@@ -27,12 +26,21 @@
 10. With `--csv`, rows whose keys have the same value are one group, however they're quoted.
 11. A table's rows get the order that plain lines with the same lengths and keys get, leaving out
     the header and the mark.
+12. However the same records are divided among files, the same seed and settings give the same order.
 
 ## Other rules that a user would notice
 - Without `--csv`, a record is a line of any bytes, and fields are divided by one byte, as for `cut`.
 - With `--csv`, a closing quote, a CR and then the input's end are refused, since that's no CR LF.
-- If a table has several faults, the first record that has one is reported. Only a newline ends a
-  line, so a CR by itself isn't counted in `line N`.
+- If a table has several faults, the first record that has one is reported, though a later input
+  that's refused as a whole may be reported first. Only a newline ends a line, so a CR by itself
+  isn't counted in `line N`.
+- With several inputs, a message about one begins with its name, and `line N` is the line within it.
+- Each input ends its own last record, so no record or quote runs on into the next.
+- Inputs are read in turn, with one open at a time. One that's missing or can't be opened is refused
+  before any is read.
+- Headers are the same if their columns' names are, whatever their quotes, marks and line endings.
+  The output has the first header, and has a mark if one came before that, or before the first row.
+- An empty input has no header. If all are empty, a `--group-by` that names a column is refused.
 - A header needn't have as many fields as the rows. It's given a newline if it lacks one, and one of
   more than 64 KB is kept in `--temp-dir`.
 - A column's name is matched byte for byte, and may be empty. With `--header`, `+1` is a name.
@@ -42,10 +50,10 @@
 - A part's size is a number of records, or a percentage of them, and not bytes.
 - If a part should end inside a group, the group stays whole, in the part where it began. The later
   cuts stay where they were asked for, so the next part is smaller, and may be empty.
-- A last record that lacks its newline is given one. No other byte is changed.
+- An input's last record is given a newline if it lacks one. No other byte is changed.
 - Keys are compared byte for byte. The CR of a CR LF isn't part of one, and an empty field is a key.
-- A byte-order mark is special only as the input's first three bytes. Anywhere else it's part of its
-  record and of its key, as it is where two exports were joined.
+- A byte-order mark is special only as the first three bytes of each input. Anywhere else it's part
+  of its record and of its key, as it is where two exports were joined into one file.
 - A blank line is a record with one empty field, so grouping by a later field refuses it.
 - Percentages may have six decimal places. Their running total is rounded down to whole records.
 - Parts' names are padded to sort in order, as in part-01, and joining them gives the order that one
