@@ -18,9 +18,9 @@ import ./quotes { Format }
 import ./shuffle
 import ./source { Source }
 
-// Shuffles the lines of a file, which may be far larger than memory.
+// Shuffles the lines of some files together, which may be far larger than memory.
 data Options {
-  file: cli.FileOrDash?,  // what to shuffle, or else standard input
+  files: List<cli.FileOrDash>,  // what to shuffle, or else standard input, which is also -
   seed: u64,  // the same seed and settings give the same order
   memory: Memory = Memory { bytes: 256 << 20 },  // the budget, such as 64M or 2G
   csv: Bool,  // read CSV's quotes, which may hold separators and line breaks
@@ -31,7 +31,8 @@ data Options {
   out: cli.File?,  // the file to write, or a new folder for the parts
   temp_dir: cli.File?,  // where the piles go, or else $TMPDIR or /tmp
 }
-  where csv or separator is none or group_by is not none, "--separator needs --group-by",
+  where files.count(file => file.path() is none) <= 1, "standard input (-) can be given only once",
+    csv or separator is none or group_by is not none, "--separator needs --group-by",
     not csv or (separator != "\"" and separator != "\r"),
     "with --csv, --separator can't be a quote or a CR",
     header or group_by is none or field_number(group_by else "") is not none,
@@ -43,7 +44,7 @@ data Options {
     "more than 10,000 parts need a folder whose own name has 238 bytes or fewer"
 
 Options is cli.Cli {
-  file as "FILE",
+  files as "FILE",
   seed as "-s --seed N",
   memory as "-m --memory SIZE",
   group_by as "-g --group-by FIELD",
@@ -140,8 +141,19 @@ fn Options.read_header(self, edit input: Source, is_streamed: Bool) -> Header {
   header
 }
 
+fn Options.open_inputs(self) -> Source {
+  if @files.size <= 1 { return Source.open(@files.first()?.path()) }
+
+  // A wrong name is reported at once. A named pipe isn't tried, since its writer would notice.
+  for file in @files {
+    if file.path() is some(path) and not output.is_stream(path) { _ = io.reader(path) }
+  }
+
+  Source.join(@files)
+}
+
 fn send_input(options: Options, is_streamed: Bool) {
-  var input = Source.open(options.file?.path())
+  var input = options.open_inputs()
   header = options.read_header(edit input, is_streamed)
   settings = options.settings(header)
 

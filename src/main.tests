@@ -447,6 +447,83 @@ test "a missing input or seed is refused" with scenarios {
   })
 }
 
+// Runs a test's commands on a machine where mon.txt and tue.txt have the five records between them.
+fn with_days(scene: fn()) {
+  with_tool(() => {
+    write_file("mon.txt", "a\nb\nc\n")
+    write_file("tue.txt", "d\ne\n")
+    write_file("empty.txt", "")
+    scene()
+  })
+}
+
+test "several inputs are shuffled together, in the order that they're named" with scenarios {
+  with_days(() => {
+    expect run_command("mon.txt tue.txt --seed 1") == CommandResult { stdout: "e\na\nb\nc\nd\n" }
+    expect run_command("--seed 2 tue.txt empty.txt - mon.txt tue.txt", input: "x\ny\n")
+      == CommandResult { stdout: "x\nd\nc\ne\ny\na\ne\nb\nd\n" }
+    expect run_command("empty.txt empty.txt -s 1") == CommandResult {}
+
+    expect run_command("mon.txt tue.txt -s 1 -o tue.txt") == CommandResult {}
+    expect read_file("tue.txt") == "e\na\nb\nc\nd\n"
+  })
+}
+
+test "parts count the records of all the inputs, and can be read back together" with scenarios {
+  with_days(() => {
+    expect run_command("mon.txt tue.txt --seed 4 --parts 3,2 --out split") == CommandResult {}
+    expect ["part-1", "part-2"].map(name => read_file("split/{name}")?.count("\n")) == [3, 2]
+    expect run_command("split/part-2 split/part-1 --seed 5")
+      == CommandResult { stdout: "d\nc\ne\na\nb\n" }
+  })
+}
+
+test "a group may have rows from several inputs" with scenarios {
+  with_tool(() => {
+    write_file("mon.csv", "ann,\"Good,\nand cheap\"\nbob,Fine\ncy,Bad\n")
+    write_file("tue.csv", "dee,New\n\"bob\",Worse\nann,Late\n")
+    expect run_command("mon.csv tue.csv --csv --group-by 1 --seed 3").stdout
+      == "cy,Bad\ndee,New\nbob,Fine\n\"bob\",Worse\nann,\"Good,\nand cheap\"\nann,Late\n"
+  })
+}
+
+test "no record or quote runs on into the next input" with scenarios {
+  with_days(() => {
+    expect run_command("- empty.txt tue.txt -s 1", input: "a\nb\nc").stdout == "e\na\nb\nc\nd\n"
+
+    write_file("closing", "\"\n")
+    good = "a\n".repeat(each(0, 20_000))
+    result =
+      run_command("- closing -s 1 --csv -m 64K -T .", input: good + each("\"", "\"\n", "\"\"\r"))
+    expect result.exit_code == 1 and result.stdout == "" and result.stderr.contains("quote")
+  })
+}
+
+test "an input that's missing or can't be read is named, and nothing is written" with scenarios {
+  with_days(() => {
+    out = each("", "-o in", "-o wed.txt", "-o out -p 1,rest")
+    expect run_command("mon.txt wed.txt tue.txt --seed 1 {out}")
+      == refusal(1, "\"wed.txt\": no such file or folder")
+    expect run_command("mon.txt data tue.txt --seed 1 {out}")
+      == refusal(1, "\"data\": it's a folder")
+    expect names_in(".") == ["data", "empty.txt", "in", "mon.txt", "tue.txt"]
+    expect read_file("in") == five
+  })
+}
+
+test "a missing input is refused without waiting for an earlier one" with scenarios {
+  with_tool(() => {
+    expect start_command("- wed.txt -s 1").wait_for_exit(1m) == 1
+  })
+}
+
+test "standard input can be given only once" with scenarios {
+  with_days(() => {
+    expect run_command("- mon.txt - --seed 1", input: "x\n")
+      == refusal(2, "standard input (-) can be given only once (see --help)")
+  })
+}
+
 // Long records, so that a few of them need piles and there are few operations to fail.
 fn long_records() -> Text {
   List.filled_by(5, n => "{n % 3}\t{"x".repeat(4000 * n)}\n").join("")

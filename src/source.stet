@@ -1,4 +1,5 @@
 // Divides the input or a pile into chunks, which needn't end where records do.
+import cli
 import io
 import system { FileId }
 import tasks
@@ -21,10 +22,17 @@ data Extent { file: FileId, name: Text, start: Size, end: Size }
 // Several cores can read a file at once, but they have to take turns at a stream.
 type Origin = stream(io.Reader) | file(Extent)
 
+// Several inputs, which are read as one. Only one is open at a time, since there may be thousands.
+data Joined {
+  unopened: List<cli.FileOrDash>,  // The next is last.
+  lacks_newline: Bool = false,
+}
+
 pub type Source {
   origin: Origin,
-  opened: io.File? = none,  // The input, which stays open for as long as this.
-  ahead: Size = 0,          // How many bytes `holds_all` read.
+  opened: io.File? = none,  // The input, which stays open for as long as it's the origin.
+  joined: Joined? = none,
+  ahead: Size = 0,  // How many bytes `holds_all` read.
   ahead_used: Size = 0,
   pub readonly chunks: Size = 0,
   has_ended: Bool = false,
@@ -48,6 +56,23 @@ pub fn Source.open(path: Path?) -> Source {
   var source = Source.of_file(file, file.size())
   source.opened = file
   source
+}
+
+// Reads each of these in turn, as `open` would. A last record that lacks its newline is given one.
+pub fn Source.join(take files: List<cli.FileOrDash>) -> Source {
+  files.reverse()
+  var source = Source.open(files.pop()?.path())
+  source.joined = Joined { unopened: files }
+  source
+}
+
+// Moves on to the next input, and returns whether there was one.
+fn Source.open_next(edit self) -> Bool {
+  edit joined = @joined else return false
+  file = joined.unopened.pop() else return false
+  Source { origin, opened, .. } = Source.open(file.path())
+  (@origin, @opened, @has_ended) = (origin, opened, false)
+  true
 }
 
 // If the rest is CSV, reading it will refuse a bad quote, or a record with too few fields.
@@ -127,6 +152,38 @@ fn Source.begin_next(edit self, ahead: [u8], edit into: [u8]) -> Chunk {
 }
 
 fn Source.begin_read(edit self, number: Size, edit into: [u8]) -> Chunk {
+  if @joined is none { return @begin_from_origin(number, edit into) }
+  Chunk { number, size: @read_joined(edit into) }
+}
+
+// Reads some of one input, and returns how many bytes that is. It leaves nothing for later, when
+// the file might have been closed. The checker has to have been given all the earlier bytes.
+fn Source.read_joined(edit self, edit into: [u8]) -> Size {
+  loop {
+    chunk = @begin_from_origin(0, edit into)
+    chunk.finish(edit into)
+    if chunk.size == 0 { @checker.check_end() }
+
+    edit joined = @joined else panic("it has several inputs")
+    size = joined.pass(chunk.size, edit into)
+    if size > 0 or not @open_next() { return size }
+  }
+}
+
+// Takes note of the `size` bytes that were read, and returns how many there now are. At an input's
+// end, it adds any newline that's lacking.
+fn Joined.pass(edit self, size: Size, edit bytes: [u8]) -> Size {
+  if size > 0 {
+    @lacks_newline = bytes[size - 1] != '\n'
+    return size
+  }
+
+  if not replace(edit @lacks_newline, false) { return 0 }
+  bytes[0] = '\n'
+  1
+}
+
+fn Source.begin_from_origin(edit self, number: Size, edit into: [u8]) -> Chunk {
   match edit @origin {
     :file(left) => {
       size = min(left.end - left.start, into.size)
@@ -176,9 +233,9 @@ pub fn Source.holds_all(
 
   if @origin is :file(all) and all.end - all.start >= limit { return false }
 
-  // The source's own checker stays at the start, since `next` gives these bytes again.
-  format = @format()
-  var records: Size = 0, quoting = Quoting.ready, checker = copy @checker
+  // The checker goes back to the start afterward, since `next` gives these bytes again.
+  (format, at_start) = (@format(), copy @checker)
+  var records: Size = 0, quoting = Quoting.ready
   while buffer.size < limit {
     invariant records == lines.whole_records(buffer, format)
     invariant quoting == format.after(:ready, buffer) and @format() == format
@@ -188,7 +245,7 @@ pub fn Source.holds_all(
     chunk = @begin_read(0, edit buffer[start..])
     chunk.finish(edit buffer[start..])
     buffer.truncate(start + chunk.size)
-    checker.check_chunk(buffer[start..])
+    @checker.check_chunk(buffer[start..])
     if chunk.size == 0 {
       if (buffer.last() else '\n') == '\n' { break }
       buffer.push('\n')
@@ -198,7 +255,7 @@ pub fn Source.holds_all(
     records += lines.count(buffer[start..], format, edit quoting)
   }
 
-  @ahead = buffer.size
+  (@ahead, @checker) = (buffer.size, at_start)
   buffer.size < limit and fits(buffer.size, records)
 }
 
