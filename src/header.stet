@@ -1,10 +1,11 @@
 // What comes before a table's records, and begins each file of its output: a byte-order mark, and a
 // record that names the columns. It may lack either or both.
 import io
+import sha256 { Sha256 }
 import system
 import tasks
-import ./checker { Checker }
-import ./field { FieldNumber }
+import ./checker { BadQuote, Checker }
+import ./field { FieldNumber, MissingField }
 import ./lines
 import ./quotes { Format, Quoting }
 import ./record { Partial, max_piece }
@@ -20,19 +21,41 @@ pub type Header { has_mark: Bool = false, names: Partial, pub readonly lines: Si
 pub fn Header.empty() -> Header { Header { names: Partial.new(0) } }
 
 // Takes any mark from the start of `source`, and then its first record if it `has_names`. A long
-// one is stored in `temp_folder`.
+// one is stored in `temp_folder`. Inputs that have no record are passed over.
 pub fn Header.read(
   edit source: Source,
   has_names: Bool,
   format: Format,
   temp_folder: Path,
 ) -> Header {
-  has_mark = source.has_byte_order_mark()
-  if has_mark { source.skip(byte_order_mark.size) }
+  var has_mark = skip_mark(edit source)
+  while source.is_at_end() and source.open_next() {
+    if skip_mark(edit source) { has_mark = true }
+  }
+
   if not has_names { return Header { ..Header.empty(), has_mark } }
 
-  var names = Partial.new(max_piece), buffer = List.filled(read_step, u8(0))
-  var checker = Checker.new(format), line_count: Size = 0
+  var names = Partial.new(max_piece)
+  line_count = take_names(edit source, format, piece => names.add(piece, temp_folder))
+  Header { has_mark, names, lines: line_count }
+}
+
+fn skip_mark(edit source: Source) -> Bool {
+  has_mark = source.has_byte_order_mark()
+  if has_mark { source.skip(byte_order_mark.size) }
+  has_mark
+}
+
+// Passes the next record to `f` in pieces, with a newline even if it lacks one. Returns how many
+// lines it had.
+fn take_names<E>(
+  edit source: Source,
+  format: Format,
+  f: fn([u8]) fails E | io.Error | BadQuote | MissingField | Stopped,
+) -> Size {
+  if source.is_at_end() { return 0 }
+
+  var buffer = List.filled(read_step, u8(0)), checker = Checker.new(format), line_count: Size = 0
   loop {
     // It may be as long as any file, and nothing else here would notice a signal.
     if not tasks.yield_now() { fail Stopped {} }
@@ -40,20 +63,18 @@ pub fn Header.read(
     size = source.peek(edit buffer)
     if size == 0 {
       checker.check_end()
-      if names.size > 0 { names.add("\n", temp_folder) }
-      break
+      f("\n")
+      return line_count
     }
 
     end = lines.find_end(buffer[..size], format, checker.quoting)
     piece = buffer[..min(end + 1, size)]
     checker.check(piece)
     line_count += piece.count(byte => byte == '\n')
-    names.add(piece, temp_folder)
+    f(piece)
     source.skip(piece.size)
-    if end < size { break }
+    if end < size { return line_count }
   }
-
-  Header { has_mark, names, lines: line_count }
 }
 
 pub fn Header.write<E>(self, add: fn([u8]) fails E | io.Error) {
@@ -98,26 +119,117 @@ fn Header.each_value<E>(
   limit: Size,
   f: fn([u8]) fails E | io.Error | Stopped,
 ) {
-  var value = List<u8>(), quoting = Quoting.ready, previous = separator
+  var value = List<u8>(), cursor = Cursor { format, separator }
   value.reserve_exact(limit)
   @names.record().each_piece(piece => {
     if not tasks.yield_now() { fail Stopped {} }
 
     for byte in piece {
-      was_quoted = quoting is :quoted
-      if format is :csv(_) { quoting = quoting.after(byte, separator) }
-
-      // A quote that opens or closes is left out, but the second of `""` is kept.
-      is_left_out = was_quoted != (quoting is :quoted) and (was_quoted or previous != '"')
-      if not was_quoted and (byte == separator or byte == '\n') {
-        if byte == '\n' and previous == '\r' { _ = value.pop() }
+      role = cursor.step(byte)
+      if role is :value and value.size < limit { value.push(byte) }
+      if role is :end_of_cr_lf { _ = value.pop() }
+      if role is :separator | :newline | :end_of_cr_lf {
         f(value)
         value.clear()
-      } else if not is_left_out and value.size < limit {
-        value.push(byte)
       }
-
-      previous = byte
     }
   })
+}
+
+// Goes through a header a byte at a time.
+data Cursor { format: Format, separator: u8, quoting: Quoting = :ready, previous: u8? = none }
+
+// The CR of a CR LF is taken for part of a value, until its LF comes.
+type Role = value | quote | separator | newline | end_of_cr_lf
+
+fn Cursor.step(edit self, byte: u8) -> Role {
+  (was_quoted, previous) = (@quoting is :quoted, replace(edit @previous, byte))
+  if @format is :csv(_) { @quoting = @quoting.after(byte, @separator) }
+  if not was_quoted and byte == '\n' {
+    return if previous == '\r' { :end_of_cr_lf } else { :newline }
+  }
+
+  if not was_quoted and byte == @separator { return :separator }
+
+  // A quote that opens or closes is left out, but the second of `""` is kept.
+  is_left_out = was_quoted != (@quoting is :quoted) and (was_quoted or previous != '"')
+  if is_left_out { :quote } else { :value }
+}
+
+// A digest of a header's names, whatever their quotes and its line ending. Headers are compared by
+// these, so that a later one needn't be stored, however long it is.
+type Digester { cursor: Cursor, hash: Sha256 = Sha256.new(), spelled: List<u8> = [] }
+
+fn Digester.new(format: Format) -> Digester {
+  // A plain header has no quotes, so it needn't be divided.
+  separator: u8 = if format is :csv(byte) { byte } else { '\n' }
+  Digester { cursor: Cursor { format, separator } }
+}
+
+fn Digester.add(edit self, piece: [u8]) {
+  for part in piece.chunks(256) {
+    for byte in part {
+      // The first of each pair says whether the second is in a name. Every ending counts as CR LF.
+      match @cursor.step(byte) {
+        :value => @spelled.extend([1, byte])
+        :separator => @spelled.extend([0, byte])
+        :newline => @spelled.extend([1, '\r'])
+        :quote | :end_of_cr_lf => {}
+      }
+    }
+
+    @hash.add(@spelled)
+    @spelled.clear()
+  }
+}
+
+// What an input may have before its records.
+pub type Top =
+  | nothing  // A mark is part of the first record.
+  | no_mark  // It would be part of the first key too, so it's refused.
+  | mark
+  | names([u8; 32])  // Any mark, and a header with this digest.
+
+// What later inputs have, if they're tables like the one that has this header.
+pub fn Header.top(self, format: Format) -> Top {
+  if @names.size == 0 { return :mark }
+
+  var digester = Digester.new(format)
+  @names.record().each_piece(piece => {
+    if not tasks.yield_now() { fail Stopped {} }
+    digester.add(piece)
+  })
+
+  :names(digester.hash.digest())
+}
+
+// Takes it from the start of the input that `source` has just opened.
+pub fn Top.skip(self, edit source: Source, format: Format) {
+  // Leaving it out of the first key would change the orders that seeds have given.
+  if self is :no_mark and source.has_byte_order_mark() { fail BadTop.mark_in_key }
+  if self is :mark | :names(_) { _ = skip_mark(edit source) }
+  :names(wanted) = self else return
+  if source.is_at_end() { return }
+
+  var digester = Digester.new(format)
+  _ = take_names(edit source, format, piece => digester.add(piece)) catch BadQuote(bad) {
+    fail BadTop.bad_quote(bad)
+  }
+
+  if digester.hash.digest() != wanted { fail BadTop.other_names }
+}
+
+// Why the input that was opened last is refused.
+pub type BadTop = mark_in_key | bad_quote(BadQuote) | other_names
+
+pub BadTop is Shown {
+  fn text(self) -> LogLine {
+    harm: Literal = "would part the first record from its group"
+    remedy: Literal = "to remove it, pass the input through `tail -c +4`"
+    match self {
+      :mark_in_key => "the input begins with a byte-order mark, which {harm} ({remedy})"
+      :bad_quote(bad) => bad.text()
+      :other_names => "its header doesn't name the same columns as the first, in the same order"
+    }
+  }
 }

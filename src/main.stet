@@ -9,7 +9,7 @@ import tasks
 import ./checker { BadQuote }
 import ./choices { Settings }
 import ./field { Field, FieldNumber, MissingField }
-import ./header { Header }
+import ./header { Header, Top }
 import ./outlet { Shuffled }
 import ./output
 import ./parts { Parts }
@@ -117,25 +117,18 @@ fn Options.settings(self, header: Header) -> Settings {
 
 fn Options.temp_folder(self) -> Path { @temp_dir?.path() else io.temp_folder() }
 
-data MarkInKey {}
-
-MarkInKey is Shown {
-  fn text(self) -> LogLine {
-    harm: Literal = "would part the first record from its group"
-    remedy: Literal = "to remove it, pass the input through `tail -c +4`"
-    "the input begins with a byte-order mark, which {harm} ({remedy})"
-  }
-}
-
+// Reads the first header, and tells `input` what its later files begin with.
 fn Options.read_header(self, edit input: Source, is_streamed: Bool) -> Header {
   var header = Header.empty()
   if @header or @csv {
     shield(is_streamed, () => {
       header = Header.read(edit input, @header, @format(), @temp_folder())
     })
-  } else if @key_field(header)?.number == 1 and input.has_byte_order_mark() {
-    // Leaving it out of the first key would change the orders that seeds have given.
-    fail MarkInKey {}
+
+    if @files.size > 1 { input.expect_top(header.top(@format())) }
+  } else if @key_field(header)?.number == 1 {
+    Top.no_mark.skip(edit input, @format())
+    input.expect_top(:no_mark)
   }
 
   header

@@ -499,6 +499,56 @@ test "no record or quote runs on into the next input" with scenarios {
   })
 }
 
+test "each input has its own mark and header, and the output has the first" with scenarios {
+  with_days(() => {
+    top = "{each("", mark)}letter\r\n"
+    write_file("mon", top + "a\nb\nc")
+    write_file("tue", "{each("", mark)}letter{each("\n", "\r\n")}d\ne\n")
+    write_file("no rows", "letter")
+    write_file("marked", mark)
+    options = "-s 1 --header {each("", "--csv")}"
+    expect run_command("empty.txt mon 'no rows' marked empty.txt tue {options}")
+      == CommandResult { stdout: "{top}e\na\nb\nc\nd\n" }
+  })
+}
+
+test "with --csv alone, each input's mark is left out of its first key" with scenarios {
+  with_days(() => {
+    write_file("tue", "{mark}\"a\",2\n")
+    expect run_command("- tue -s 1 --csv -g 1", input: "a,1\n").stdout == "a,1\n\"a\",2\n"
+    expect run_command("empty.txt tue - -s 1 --csv -g 1", input: "a,1\n").stdout
+      == "{mark}\"a\",2\na,1\n"
+  })
+}
+
+test "a column is named by the first input that has a header" with scenarios {
+  with_days(() => {
+    write_file("tue", "\"id\",\"user\"\n3,a\n")
+    options = "-s 1 --csv --header -g user"
+    expect run_command("empty.txt - tue {options}", input: "id,user\n1,a\n2,b\n").stdout
+      == "id,user\n1,a\n3,a\n2,b\n"
+    expect run_command("empty.txt empty.txt {options}")
+      == refusal(1, "the header has no column named `user` (see --separator)")
+  })
+}
+
+test "an input with another header, or none, is refused" with scenarios {
+  with_tool(() => {
+    write_file("tue", each("user,id\n", "id,user,more\n", "") + "3,a\n")
+    first = "id,user\n{"1,a\n".repeat(each(1, 10_000))}"
+    expect run_command("- tue -s 1 --header -m 64K -T . {each("", "--csv")}", input: first)
+      == refusal(1, "its header doesn't name the same columns as the first, in the same order")
+  })
+}
+
+test "a later input's mark is refused only where it would be part of a key" with scenarios {
+  with_days(() => {
+    write_file("tue", "{mark}d\t1\n")
+    expect run_command("{each("mon.txt", "empty.txt")} tue -s 1 -g 1") == mark_refusal()
+    expect run_command("- tue -s 1 -g 2", input: "a\t1\n").stdout == "a\t1\n{mark}d\t1\n"
+  })
+}
+
 test "an input that's missing or can't be read is named, and nothing is written" with scenarios {
   with_days(() => {
     out = each("", "-o in", "-o wed.txt", "-o out -p 1,rest")

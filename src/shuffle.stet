@@ -15,7 +15,7 @@ import ./batch { Batch }
 import ./busy
 import ./checker { BadQuote }
 import ./field { MissingField }
-import ./header { Header }
+import ./header { BadTop, Header }
 import ./keys
 import ./lines
 import ./outlet { Outlet, Position }
@@ -47,8 +47,8 @@ pub fn send(
   seed: u64,
   settings: Settings,
   shield: fn(
-    fn() fails io.Error | BadQuote | MissingField | Stopped,
-  ) fails io.Error | BadQuote | MissingField | Stopped,
+    fn() fails io.Error | BadQuote | BadTop | MissingField | Stopped,
+  ) fails io.Error | BadQuote | BadTop | MissingField | Stopped,
 ) {
   // Every choice is made with rejection. Raw draws are only for seeds and salts, and for keys'
   // piles, which have a claim of their own.
@@ -100,8 +100,8 @@ fn send_piles(
   out: Outlet,
   settings: Settings,
   shield: fn(
-    fn() fails io.Error | BadQuote | MissingField | Stopped,
-  ) fails io.Error | BadQuote | MissingField | Stopped,
+    fn() fails io.Error | BadQuote | BadTop | MissingField | Stopped,
+  ) fails io.Error | BadQuote | BadTop | MissingField | Stopped,
 ) {
   var position = Position {}
   loop {

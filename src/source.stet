@@ -5,6 +5,7 @@ import system { FileId }
 import tasks
 import ./checker { BadQuote, Checker }
 import ./field { FieldNumber, MissingField }
+import ./header { BadTop, Top }
 import ./lines
 import ./quotes { Format, Quoting }
 import ./record { Partial, Record }
@@ -25,6 +26,7 @@ type Origin = stream(io.Reader) | file(Extent)
 // Several inputs, which are read as one. Only one is open at a time, since there may be thousands.
 data Joined {
   unopened: List<cli.FileOrDash>,  // The next is last.
+  top: Top = :nothing,
   lacks_newline: Bool = false,
 }
 
@@ -67,12 +69,17 @@ pub fn Source.join(take files: List<cli.FileOrDash>) -> Source {
 }
 
 // Moves on to the next input, and returns whether there was one.
-fn Source.open_next(edit self) -> Bool {
+pub fn Source.open_next(edit self) -> Bool {
   edit joined = @joined else return false
   file = joined.unopened.pop() else return false
   Source { origin, opened, .. } = Source.open(file.path())
   (@origin, @opened, @has_ended) = (origin, opened, false)
   true
+}
+
+// Each later input will have this taken from its start.
+pub fn Source.expect_top(edit self, top: Top) {
+  if edit @joined is some(joined) { joined.top = top }
 }
 
 // If the rest is CSV, reading it will refuse a bad quote, or a record with too few fields.
@@ -91,8 +98,14 @@ pub fn Source.has_byte_order_mark(edit self) -> Bool {
   first[..size] == byte_order_mark.bytes
 }
 
-// Fills `into` with the next bytes, or as many as there are, and returns how many. They're left to
-// be read again. Ask before any chunk is read.
+// Whether the input that's open has no more bytes.
+pub fn Source.is_at_end(edit self) -> Bool {
+  var next = [u8(0)]
+  @peek(edit next) == 0
+}
+
+// Fills `into` with the open input's next bytes, or as many as there are, and returns how many.
+// They're left to be read again. Ask before any chunk is read from that input.
 pub fn Source.peek(edit self, edit into: [u8]) -> Size {
   match edit @origin {
     :file(left) => {
@@ -165,8 +178,9 @@ fn Source.read_joined(edit self, edit into: [u8]) -> Size {
     if chunk.size == 0 { @checker.check_end() }
 
     edit joined = @joined else panic("it has several inputs")
-    size = joined.pass(chunk.size, edit into)
+    (size, top) = (joined.pass(chunk.size, edit into), joined.top)
     if size > 0 or not @open_next() { return size }
+    top.skip(edit self, @format())
   }
 }
 
@@ -323,7 +337,7 @@ pub fn Source.each_record<E>(
   chunk_size: Size,
   window: Size,
   temp_folder: Path,
-  f: fn(Record) fails E | io.Error | BadQuote | MissingField,
+  f: fn(Record) fails E | io.Error | BadQuote | BadTop | MissingField | Stopped,
 ) {
   var buffer = List.filled(chunk_size, u8(0))
   var partial = Partial.new(window), finished = Partial.new(window)
