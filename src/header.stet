@@ -6,6 +6,7 @@ import system
 import tasks
 import ./checker { BadQuote, Checker }
 import ./field { FieldNumber, MissingField }
+import ./ledger { Lines }
 import ./lines
 import ./quotes { Format, Quoting }
 import ./record { Partial, max_piece }
@@ -15,8 +16,7 @@ import ./source { Source, byte_order_mark }
 // How much of it is read at a time.
 const read_step = 16 * 1024
 
-// `lines` is how many lines of the input come before its records.
-pub type Header { has_mark: Bool = false, names: Partial, pub readonly lines: Size = 0 }
+pub type Header { has_mark: Bool = false, names: Partial }
 
 pub fn Header.empty() -> Header { Header { names: Partial.new(0) } }
 
@@ -36,8 +36,8 @@ pub fn Header.read(
   if not has_names { return Header { ..Header.empty(), has_mark } }
 
   var names = Partial.new(max_piece)
-  line_count = take_names(edit source, format, piece => names.add(piece, temp_folder))
-  Header { has_mark, names, lines: line_count }
+  take_names(edit source, format, piece => names.add(piece, temp_folder))
+  Header { has_mark, names }
 }
 
 fn skip_mark(edit source: Source) -> Bool {
@@ -46,14 +46,13 @@ fn skip_mark(edit source: Source) -> Bool {
   has_mark
 }
 
-// Passes the next record to `f` in pieces, with a newline even if it lacks one. Returns how many
-// lines it had.
+// Passes the next record to `f` in pieces, with a newline even if it lacks one.
 fn take_names<E>(
   edit source: Source,
   format: Format,
   f: fn([u8]) fails E | io.Error | BadQuote | MissingField | Stopped,
-) -> Size {
-  if source.is_at_end() { return 0 }
+) {
+  if source.is_at_end() { return }
 
   var buffer = List.filled(read_step, u8(0)), checker = Checker.new(format), line_count: Size = 0
   loop {
@@ -64,7 +63,7 @@ fn take_names<E>(
     if size == 0 {
       checker.check_end()
       f("\n")
-      return line_count
+      break
     }
 
     end = lines.find_end(buffer[..size], format, checker.quoting)
@@ -73,8 +72,10 @@ fn take_names<E>(
     line_count += piece.count(byte => byte == '\n')
     f(piece)
     source.skip(piece.size)
-    if end < size { return line_count }
+    if end < size { break }
   }
+
+  Lines.add_header(line_count)
 }
 
 pub fn Header.write<E>(self, add: fn([u8]) fails E | io.Error) {
@@ -212,7 +213,7 @@ pub fn Top.skip(self, edit source: Source, format: Format) {
   if source.is_at_end() { return }
 
   var digester = Digester.new(format)
-  _ = take_names(edit source, format, piece => digester.add(piece)) catch BadQuote(bad) {
+  take_names(edit source, format, piece => digester.add(piece)) catch BadQuote(bad) {
     fail BadTop.bad_quote(bad)
   }
 
@@ -229,7 +230,7 @@ pub BadTop is Shown {
     match self {
       :mark_in_key => "the input begins with a byte-order mark, which {harm} ({remedy})"
       :bad_quote(bad) => bad.text()
-      :other_names => "its header doesn't name the same columns as the first, in the same order"
+      :other_names => "its header doesn't name the same columns as the first, in that order"
     }
   }
 }

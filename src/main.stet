@@ -5,11 +5,13 @@ import file_changes
 import io
 import settings
 import sockets
+import system
 import tasks
 import ./checker { BadQuote }
 import ./choices { Settings }
 import ./field { Field, FieldNumber, MissingField }
-import ./header { Header, Top }
+import ./header { BadTop, Header, Top }
+import ./ledger { Lines }
 import ./outlet { Shuffled }
 import ./output
 import ./parts { Parts }
@@ -145,17 +147,39 @@ fn Options.open_inputs(self) -> Source {
   Source.join(@files)
 }
 
+// An input was refused for what's in it.
+data Refused { message: LogLine }
+
+Refused is Shown {
+  fn text(self) -> LogLine { @message }
+}
+
+// If there are several inputs, it begins with this one's name, as a failure to read that would.
+fn Options.refusal(self, input: Size, reason: LogLine) -> Refused {
+  if @files.size <= 1 { return Refused { message: reason } }
+
+  name: Text = @files[input].file()?.text() else "standard input"
+  Refused { message: "{quoted_line(name)}: {reason}" }
+}
+
 fn send_input(options: Options, is_streamed: Bool) {
   var input = options.open_inputs()
-  header = options.read_header(edit input, is_streamed)
-  settings = options.settings(header)
-
-  // The shuffle counts lines from the end of the header.
-  skipped = header.lines
-  shuffle.send(header, input, options.seed, settings, step => shield(is_streamed, step)) catch e {
+  {
+    header = options.read_header(edit input, is_streamed)
+    settings = options.settings(header)
+    shuffle.send(header, input, options.seed, settings, step => shield(is_streamed, step))
+  } catch e {
+    // The shuffle counts the lines of all the inputs together, and leaves out their headers.
     match e {
-      MissingField(missing) => fail MissingField { ..missing, line: skipped + missing.line }
-      BadQuote(bad) => fail BadQuote { ..bad, line: skipped + bad.line }
+      MissingField(missing) => {
+        (at, line) = Lines.find(missing.line)
+        fail options.refusal(at, MissingField { ..missing, line }.text())
+      }
+      BadQuote(bad) => {
+        (at, line) = Lines.find(bad.line)
+        fail options.refusal(at, BadQuote { ..bad, line }.text())
+      }
+      BadTop(bad) => fail options.refusal(Lines.open_input(), bad.text())
       else => fail e
     }
   }

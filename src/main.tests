@@ -138,10 +138,10 @@ test "a field that's missing or badly described is refused" with scenarios {
 const mark = "\u{feff}"
 const export = "ann,1\nbob,2\nann,3\ncy,4\nbob,5\nann,6\n"
 
-fn mark_refusal() -> CommandResult {
+fn mark_refusal(name: Str = "") -> CommandResult {
   refusal(
     1,
-    "the input begins with a byte-order mark, which would part the first record from its group"
+    "{name}the input begins with a byte-order mark, which would part the first record from its group"
       + " (to remove it, pass the input through `tail -c +4`)",
   )
 }
@@ -493,9 +493,14 @@ test "no record or quote runs on into the next input" with scenarios {
 
     write_file("closing", "\"\n")
     good = "a\n".repeat(each(0, 20_000))
-    result =
-      run_command("- closing -s 1 --csv -m 64K -T .", input: good + each("\"", "\"\n", "\"\"\r"))
-    expect result.exit_code == 1 and result.stdout == "" and result.stderr.contains("quote")
+    (last, fault) = each(
+      ("\"", "has a quote that's never closed"),
+      ("\"\n", "has a quote that's never closed"),
+      ("\"\"\r", "has more in a field after its closing quote (see --separator)"),
+    )
+
+    result = run_command("- closing -s 1 --csv -m 64K -T .", input: good + last)
+    expect result == refusal(1, "\"standard input\": line {good.count("\n") + 1} {fault}")
   })
 }
 
@@ -537,15 +542,46 @@ test "an input with another header, or none, is refused" with scenarios {
     write_file("tue", each("user,id\n", "id,user,more\n", "") + "3,a\n")
     first = "id,user\n{"1,a\n".repeat(each(1, 10_000))}"
     expect run_command("- tue -s 1 --header -m 64K -T . {each("", "--csv")}", input: first)
-      == refusal(1, "its header doesn't name the same columns as the first, in the same order")
+      == refusal(1, "\"tue\": its header doesn't name the same columns as the first, in that order")
   })
 }
 
 test "a later input's mark is refused only where it would be part of a key" with scenarios {
   with_days(() => {
     write_file("tue", "{mark}d\t1\n")
-    expect run_command("{each("mon.txt", "empty.txt")} tue -s 1 -g 1") == mark_refusal()
+    expect run_command("{each("mon.txt", "empty.txt")} tue -s 1 -g 1") == mark_refusal("\"tue\": ")
+    expect run_command("tue mon.txt -s 1 -g 1") == mark_refusal("\"tue\": ")
     expect run_command("- tue -s 1 -g 2", input: "a\t1\n").stdout == "a\t1\n{mark}d\t1\n"
+  })
+}
+
+test "a refused line is given with its input's name, and is counted within that" with scenarios {
+  with_tool(() => {
+    write_file("mon.tsv", "1\tann\n2\tbob\n3\tann\n")
+    write_file("tue.tsv", "4\tcy\n5\n6\tbob\n")
+    expect run_command("mon.tsv tue.tsv --group-by 2 --seed 1")
+      == refusal(1, "\"tue.tsv\": line 2 has no field 2 (see --separator)")
+  })
+}
+
+test "so it is after headers and quoted line breaks, wherever it is, in piles too" with scenarios {
+  set_time_limit(120s)
+  with_days(() => {
+    (format, row) = each(("-t ,", "1,a\n"), ("--csv", "1,\"a\nb\"\n"))
+    good = row.repeat(each(1, 3, 7000))
+    write_file("good", good.trim_end())
+    write_file("bad", good + each("short", "short\n{row}"))
+    inputs = each("bad good", "good empty.txt bad empty.txt good", "good good bad")
+    expect run_command("{inputs} -s 1 --header -g 2 {format} -m 64K -T .")
+      == refusal(1, "\"bad\": line {good.count("\n") + 1} has no field 2 (see --separator)")
+  })
+}
+
+test "a header's bad quote is in line 1 of its input" with scenarios {
+  with_days(() => {
+    write_file("bad", "\"a\n\n")
+    expect run_command("{each("mon.txt", "empty.txt", "")} bad tue.txt -s 1 --csv --header")
+      == refusal(1, "\"bad\": line 1 has a quote that's never closed")
   })
 }
 
