@@ -4,6 +4,9 @@
 1. **With `--header`, does each of several inputs have a header?** Today it does, as daily exports
    would, and the output gets the first. An input whose header names other columns, or the same in
    another order, is refused. Going on would mix up columns, or lose a row if it had no header.
+2. **Is it all right that thousands of inputs need a budget of some MB?** Their names take over 1 KB
+   each, so rule 5 refuses them under the smallest budgets. Half of that is the runtime's list for
+   `may read args` in package.stet. `may read anything` would save it, but would end that limit.
 
 ## Rules that must always hold
 1. No record is lost, repeated or changed: the output holds exactly the input's records.
@@ -13,9 +16,9 @@
 4. Every order is equally likely, whether or not the input fits in memory.
 5. It stays within my memory budget, however large the file, a group or a record is, and however
    uneven the groups are. That is, its peak resident memory is at most the budget plus 6 MB, for
-   every budget and seed, on any number of cores. The budget covers the list of parts too, and a
-   header, a quoted key or an unclosed quote of any size. Where a run can't keep to that, it's
-   refused and says why.
+   every budget and seed, on any number of cores. The budget covers the list of parts too, the
+   inputs' names, and a header, a quoted key or an unclosed quote of any size. Where a run can't
+   keep to that, it's refused and says why.
 6. The parts have the sizes that I asked for, as nearly as whole groups allow.
 7. A run that fails says so, and never leaves a file or a folder that looks finished and isn't.
 8. A run that I stop leaves nothing behind, and doesn't look like a crash. It ends by my signal, and
@@ -38,6 +41,8 @@
 - Each input ends its own last record, so no record or quote runs on into the next.
 - Inputs are read in turn, with one open at a time. One that's missing or can't be opened is refused
   before any is read.
+- What more than 64 names take is measured as the run starts, so the number that a budget allows
+  varies by machine and by where the files are. It never affects the order.
 - Headers are the same if their columns' names are, whatever their quotes, marks and line endings.
   The output has the first header, and has a mark if one came before that, or before the first row.
 - An empty input has no header. If all are empty, a `--group-by` that names a column is refused.

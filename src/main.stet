@@ -12,6 +12,7 @@ import ./choices { Settings }
 import ./field { Field, FieldNumber, MissingField }
 import ./header { BadTop, Header, Top }
 import ./ledger { Lines }
+import ./names
 import ./outlet { Shuffled }
 import ./output
 import ./parts { Parts }
@@ -108,13 +109,23 @@ fn Options.key_field(self, header: Header) -> Field? {
   Field { number, separator, is_csv: @csv }
 }
 
-fn Options.settings(self, header: Header) -> Settings {
-  Settings {
-    plan: Plan.new(@memory.bytes).for_parts(@parts?.count() else 1),
-    format: @format(),
-    group_by: @key_field(header),
-    temp_folder: @temp_folder(),
+// The inputs' names come out of the budget, and a run is refused if they leave too little.
+fn Options.plan(self) -> Plan {
+  part_count = @parts?.count() else 1
+  cost = names.cost(@files.size, output.cost_of_parts(part_count))
+  smaller = Plan.new(@memory.bytes).without(cost) else {
+    enough = Memory { bytes: plan.budget_to_give_up(cost) }
+    fail cli.invalid(
+      "fairshuffle",
+      "the names of {@files.size} inputs need more --memory, such as {enough.text()}",
+    )
   }
+
+  smaller.for_parts(part_count)
+}
+
+fn Options.settings(self, header: Header, plan: Plan) -> Settings {
+  Settings { plan, format: @format(), group_by: @key_field(header), temp_folder: @temp_folder() }
 }
 
 fn Options.temp_folder(self) -> Path { @temp_dir?.path() else io.temp_folder() }
@@ -136,15 +147,20 @@ fn Options.read_header(self, edit input: Source, is_streamed: Bool) -> Header {
   header
 }
 
-fn Options.open_inputs(self) -> Source {
-  if @files.size <= 1 { return Source.open(@files.first()?.path()) }
-
-  // A wrong name is reported at once. A named pipe isn't tried, since its writer would notice.
+// A wrong name among several is reported before any input is read.
+fn Options.check_inputs(self) {
+  if @files.size <= 1 { return }
   for file in @files {
+    // A named pipe isn't tried, since its writer would notice.
     if file.path() is some(path) and not output.is_stream(path) { _ = io.reader(path) }
   }
 
-  Source.join(@files)
+  // The names take more memory if this is a link. Only a run that uses it needs it to be there.
+  _ = io.stat(@temp_folder()) catch _ { none }
+}
+
+fn Options.open_inputs(self) -> Source {
+  if @files.size <= 1 { Source.open(@files.first()?.path()) } else { Source.join(@files) }
 }
 
 // An input was refused for what's in it.
@@ -162,11 +178,11 @@ fn Options.refusal(self, input: Size, reason: LogLine) -> Refused {
   Refused { message: "{quoted_line(name)}: {reason}" }
 }
 
-fn send_input(options: Options, is_streamed: Bool) {
+fn send_input(options: Options, plan: Plan, is_streamed: Bool) {
   var input = options.open_inputs()
   {
     header = options.read_header(edit input, is_streamed)
-    settings = options.settings(header)
+    settings = options.settings(header, plan)
     shuffle.send(header, input, options.seed, settings, step => shield(is_streamed, step))
   } catch e {
     // The shuffle counts the lines of all the inputs together, and leaves out their headers.
@@ -213,8 +229,10 @@ fn Options.is_streamed(self) -> Bool {
 }
 
 fn run(options: Options, is_streamed: Bool) {
+  options.check_inputs()
+  plan = options.plan()
   outlet.connect(
-    () => send_input(options, is_streamed),
+    () => send_input(options, plan, is_streamed),
     () => {
       if options.parts is some(parts) and options.out is some(folder) {
         write_parts(parts, folder.path())
@@ -266,6 +284,8 @@ fn main() -> u8 {
   {
     if is_streamed { run(options, true) } else { catch_signals(false, () => run(options, false)) }
   } catch e {
+    if e is cli.Error(invalid) { return cli.report(invalid) }
+
     // A reader that has had enough, as `head` does, needs no message.
     if options.out is none and e is io.Error { reason: :closed, .. } {
       Signals.exit_with_signal(:pipe)

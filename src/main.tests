@@ -603,6 +603,18 @@ test "a missing input is refused without waiting for an earlier one" with scenar
   })
 }
 
+test "thousands of names are refused if they leave too little of the budget" with scenarios {
+  with_tool(() => {
+    inputs = "in ".repeat(2000)
+    expect run_command("{inputs} -s 1 -m 64K -o out")
+      == refusal(2, "the names of 2000 inputs need more --memory, such as 6M (see --help)")
+    expect names_in(".") == ["data", "in"]
+
+    options = "-s 1 -m {each("4M", "6M")}"
+    expect run_command("{inputs} {options}") == run_command(options, input: five.repeat(2000))
+  })
+}
+
 test "standard input can be given only once" with scenarios {
   with_days(() => {
     expect run_command("- mon.txt - --seed 1", input: "x\n")

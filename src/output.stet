@@ -135,6 +135,11 @@ const tree_options = system.TreeOptions {
 // To sync a folder the library lists it, at 70 bytes a name, so one that has more is synced here.
 const max_listed_parts = 10_000
 
+// The memory that so many parts take as they're saved: each one's end, and any listing.
+pub fn cost_of_parts(count: Size) -> Size {
+  count * if count <= max_listed_parts { 8 + 70 } else { 8 }
+}
+
 // The library keeps an unfinished folder under this and its own name, if those fit in one name.
 const hidden_prefix = ".partial-tree-of-"
 const max_name = 255

@@ -43,6 +43,7 @@ pub data Plan {
   max_piles: PileCount,
   pile_buffer: Size,
   cores: CoreCount = 1,  // It's the same on every machine, since `room` depends on it.
+  given_up: Size = 0,    // What the loaders after the first have to do without.
 }
   where 1 <= room <= batch.max_bytes,
     1 <= chunk <= max_chunk,
@@ -84,6 +85,28 @@ pub fn Plan.for_parts(self, parts: Int) -> Plan {
   Plan { ..self, chunk: min_chunk, window: 2 * min_chunk, pile_buffer: min_pile_buffer }
 }
 
+// Gives up `bytes` of the budget, or returns none if that would change the order. They come from
+// what the first loader leaves of the room, and then from the buffers.
+pub fn Plan.without(self, bytes: Size) -> Plan? {
+  claim if result is some(plan) { plan.room == @room and plan.max_piles == @max_piles }
+  claim if bytes == @given_up == 0 { result == self }
+
+  if bytes <= @spare_room() { return Plan { ..self, given_up: bytes } }
+
+  plan = Plan { ..self, given_up: bytes, chunk: min_chunk, window: 2 * min_chunk }
+  pile_buffer = @pile_buffer - max(bytes - plan.spare_room(), 0).ceil_div(@max_piles)
+  if pile_buffer < min_pile_buffer { none } else { Plan { ..plan, pile_buffer } }
+}
+
+// A budget that can give up so many bytes, though a smaller one may too.
+pub fn budget_to_give_up(bytes: Size) -> Budget { (4 * bytes + (1 << 20)).round_up(1 << 20) }
+
+claim every bytes: Size {
+  if bytes <= 1 << 30 {
+    Plan.new(budget_to_give_up(bytes)).without(bytes) is not none
+  }
+}
+
 // One core is the writer's, and it loads too if there aren't two others.
 pub fn Plan.loaders(self) -> Int { (@cores - 1).clamp(1, max_loaders) }
 
@@ -111,20 +134,33 @@ claim every budget: Budget, parts: Int {
     <= budget + if budget < 1280 << 10 { 260 << 10 } else { 0 }
 }
 
+// They still do beside what's been given up.
+claim every budget: Budget, parts: Int, bytes: Size {
+  if Plan.new(budget).without(bytes) is some(plan) {
+    plan.for_parts(parts).total_cost() + bytes
+      <= budget + if budget < 1280 << 10 { 260 << 10 } else { 0 }
+  }
+}
+
 // Any such plan has room for a scatter's spare block, and for the blocks in a pile's buffer.
-claim every budget: Budget, parts: Int {
-  plan = Plan.new(budget).for_parts(parts)
-  every blocks in 1..=2 {
-    plan.pile_block(blocks) <= plan.window and blocks * plan.pile_block(blocks) <= plan.pile_buffer
+claim every budget: Budget, parts: Int, bytes: Size {
+  if Plan.new(budget).without(bytes) is some(smaller) {
+    plan = smaller.for_parts(parts)
+    every blocks in 1..=2 {
+      plan.pile_block(blocks) <= plan.window
+        and blocks * plan.pile_block(blocks) <= plan.pile_buffer
+    }
   }
 }
 
 // The most that a loader's space may take. The first's holds any batch whose cost fits in the room.
 pub fn Plan.max_space(self, loader: Int) -> Size {
-  first = @room * 7 / 10 + 20
-  spare = max(@room - first - @scatter_cost(), 0)
-  if loader == 0 { first } else { spare / 2 }
+  if loader == 0 { @first_space() } else { max(@spare_room() - @given_up, 0) / 2 }
 }
+
+fn Plan.first_space(self) -> Size { @room * 7 / 10 + 20 }
+
+fn Plan.spare_room(self) -> Size { max(@room - @first_space() - @scatter_cost(), 0) }
 
 claim every plan: Plan, bytes: Size, records: Size, group_by: Field? {
   if records <= bytes and batch.cost(bytes, records, group_by) <= plan.room {
