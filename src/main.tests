@@ -1,8 +1,10 @@
 // These tests run the real main on a simulated machine.
 import codec
 import io
+import random
 import sha256
 import tasks
+import ./plain_csv
 import server/scenarios {
   main_host, write_file, CommandResult, check_all_or_nothing, set_disk_fault, read_file,
   read_file_bytes, run_command, start_command,
@@ -487,6 +489,53 @@ test "a group may have rows from several inputs" with scenarios {
   })
 }
 
+data Style { is_csv: Bool, has_header: Bool, is_grouped: Bool, needs_piles: Bool }
+
+fn Style.options(self) -> Text {
+  flags = [(@is_csv, "--csv"), (@has_header, "--header"), (@is_grouped, "-g 1 -t ,")]
+  "-m 64K -T data {flags.filter(flag => flag.0).map(flag => flag.1).join(" ")}"
+}
+
+fn Style.row(self, number: Int, edit rng: random.Rng) -> Text {
+  values: List<Text> = ["u{rng.below(30)}", "{number}{"x".repeat(rng.below(200))}"]
+  if not @is_csv { return "{values.join(",")}\n" }
+  plain_csv.row_of(values + [plain_csv.any_value(8, edit rng)], edit rng)
+}
+
+// A file of these rows, which may lack its last newline. A table's may have a mark.
+fn Style.file_of(self, rows: [Text], edit rng: random.Rng) -> Text {
+  if rows.is_empty() and rng.below(2) == 0 { return "" }
+
+  top = if (@is_csv or @has_header) and rng.below(2) == 0 { mark } else { "" }
+  text = "{top}{if @has_header { "user,n\n" } else { "" }}{rows.join("")}"
+  if rng.below(2) == 0 or text.ends_with("\r\n") { text } else { Text(text.trim_suffix("\n")) }
+}
+
+test "however records are divided among inputs, they get the order of one file" (
+  style: Style,
+  seed: u64,
+) with scenarios {
+  set_time_limit(120s)
+  with_tool(() => {
+    var rng = random.new(seed)
+    count = 1 + rng.below(if style.needs_piles { 600 } else { 10 })
+    rows = List.filled_by(count, number => style.row(number, edit rng))
+    cuts = [0] + List.filled_by(1 + rng.below(5), _ => rng.below(count + 1)).sorted() + [count]
+    files =
+      List.filled_by(cuts.size - 1, at => style.file_of(rows[cuts[at]..cuts[at + 1]], edit rng))
+    for at, file in files { write_file("f{at}", file) }
+
+    piped = rng.below(files.size)
+    inputs = List.filled_by(files.size, at => if at == piped { "-" } else { "f{at}" }).join(" ")
+    options = "-s {seed} {style.options()}"
+    divided = run_command("{inputs} {options}", input: files[piped])
+    whole =
+      run_command(options, input: "{if style.has_header { "user,n\n" } else { "" }}{rows.join("")}")
+    expect (divided.exit_code, whole.exit_code) == (0, 0)
+    expect divided.stdout.trim_prefix(mark) == whole.stdout
+  })
+}
+
 test "no record or quote runs on into the next input" with scenarios {
   with_days(() => {
     expect run_command("- empty.txt tue.txt -s 1", input: "a\nb\nc").stdout == "e\na\nb\nc\nd\n"
@@ -633,6 +682,11 @@ test "whatever fails, the output is the old one or the whole new one" with scena
     write_file("long", long_records())
     check_all_or_nothing("long -s 1 -m 64K -g 1 -T data -o in")
   })
+}
+
+test "whatever fails, an input that's also the output is the old one or the new" with scenarios {
+  set_time_limit(120s)
+  with_days(() => check_all_or_nothing("mon.txt tue.txt -s 1 -o mon.txt"))
 }
 
 test "whatever fails, there are all of the parts or none" with scenarios {

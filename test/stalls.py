@@ -30,6 +30,7 @@ connection, peer = socket.socketpair()
 
 # Each is some arguments, and the streams that the run is given.
 stalled_inputs = [([], {"stdin": silent}), ([], {"stdin": keyboard}), (["unwritten"], {})]
+stalled_inputs += [(["/dev/null", "-"], {"stdin": silent}), (["in", "unwritten", "in"], {})]
 saved_outputs = [["-o", "work/out"], ["-o", "work/out", "-p", "50%,50%"]]
 stalls = [
     *((source + out, streams) for source, streams in stalled_inputs for out in [[], *saved_outputs]),

@@ -21,6 +21,12 @@ header = b'"%s",%suser\n' % (text, b"more," * 2_000_000)
 row = b"," * 2_000_001 + b"ann\n"
 assert shuffle("a CSV header", [header, row], 1, "--csv", "--header", "-g", "user") == header + row
 
+# A later input's header is compared with the first, and isn't held either.
+command = [os.environ["PROGRAM"], "in", "in", "-s", "1", "-m", "1M", "-T", ".", "-o", "twice"]
+code, errors, peak = run_for_peak(command + ["--csv", "--header"])
+assert (code, errors, os.path.getsize("twice")) == (0, b"", len(header + row + row))
+assert peak <= 1 + OVERHEAD_MB, f"two headers: {peak} MB"
+
 header = b"x" * 30_000_000 + b"\n"
 assert shuffle("a plain header", [header, b"a\n"], 1, "--header") == header + b"a\n"
 

@@ -52,6 +52,14 @@ for budget in ["300K", "64M", "1G"]:
         assert run("table", *options).stdout == expected, options
         assert run(*options, cores=1, input=HEADER + b"".join(rows)).stdout == expected, options
 
+# So do exports that each have the header, however it's spelled.
+write("mon", HEADER, *rows[:70_000])
+write("tue", b'"id","the\r\nreview","user"\n', *rows[70_000:70_010])
+write("wed", HEADER, *rows[70_010:])
+for budget in ["300K", "64M"]:
+    options = ["--csv", "--header", "-m", budget, "-g", "user"]
+    assert run("mon", "tue", "wed", *options, check=True).stdout == run("table", *options).stdout
+
 # Each part reads back as a table, together they have every row, and no user is in two.
 run("table", "--csv", "--header", "-g", "user", "-m", "64M", "-p", "50%,0,1000,rest", "-o", "out")
 names, *all_rows = read_rows(HEADER + b"".join(rows))
