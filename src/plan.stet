@@ -91,12 +91,15 @@ pub fn Plan.without(self, bytes: Size) -> Plan? {
   claim if result is some(plan) { plan.room == @room and plan.max_piles == @max_piles }
   claim if bytes == @given_up == 0 { result == self }
 
-  if bytes <= @spare_room() { return Plan { ..self, given_up: bytes } }
+  if bytes <= @unneeded_room() { return Plan { ..self, given_up: bytes } }
 
   plan = Plan { ..self, given_up: bytes, chunk: min_chunk, window: 2 * min_chunk }
-  pile_buffer = @pile_buffer - max(bytes - plan.spare_room(), 0).ceil_div(@max_piles)
+  pile_buffer = @pile_buffer - max(bytes - plan.unneeded_room(), 0).ceil_div(@max_piles)
   if pile_buffer < min_pile_buffer { none } else { Plan { ..plan, pile_buffer } }
 }
+
+// With one core, the output's buffer comes out of the spare room too.
+fn Plan.unneeded_room(self) -> Size { max(@spare_room() - @parcel_buffer(), 0) }
 
 // A budget that can give up so many bytes, though a smaller one may too.
 pub fn budget_to_give_up(bytes: Size) -> Budget { (4 * bytes + (1 << 20)).round_up(1 << 20) }
