@@ -37,14 +37,12 @@
 - If a table has several faults, the first record that has one is reported, though a later input
   that's refused as a whole may be reported first. Only a newline ends a line, so a CR by itself
   isn't counted in `line N`.
-- With several inputs, a message about one begins with its name, and `line N` is the line within it.
-- Each input ends its own last record, so no record or quote runs on into the next.
 - Inputs are read in turn, with one open at a time. One that's missing or can't be opened is refused
   before any is read.
 - What more than 64 names take is measured as the run starts, so the number that a budget allows
   varies by machine and by where the files are. It never affects the order.
-- Headers are the same if their columns' names are, whatever their quotes, marks and line endings.
-  The output has the first header, and has a mark if one came before that, or before the first row.
+- With `--csv` or `--header`, the output has a mark if one came before the first header or row. So an
+  empty first input doesn't decide that.
 - An empty input has no header. If all are empty, a `--group-by` that names a column is refused.
 - A header needn't have as many fields as the rows. It's given a newline if it lacks one, and one of
   more than 64 KB is kept in `--temp-dir`.

@@ -1,8 +1,9 @@
 # fairshuffle
 
-Shuffles the lines of a file, or the rows of a CSV table, that may be far larger than memory. It
-scatters them at random among temporary piles, shuffles each pile in memory and joins them. A pile
-that's too large is scattered again. The same seed and settings always give the same order.
+Shuffles the lines of one file or many, or the rows of CSV tables, that may be far larger than
+memory. It scatters them at random among temporary piles, shuffles each pile in memory and joins
+them. A pile that's too large is scattered again. The same seed and settings always give the same
+order.
 
 ## Using it
 Build it with `stet release -o out/fairshuffle`. Then:
@@ -20,6 +21,10 @@ out/fairshuffle events.csv --seed 42 --group-by 1 --separator , --parts 80%,1000
 printf 'user,review\nann,"Good,\nand cheap"\nbob,Fine\n"ann",Late\ncy,Bad\n' > reviews.csv
 out/fairshuffle reviews.csv --seed 42 --csv --header --group-by user --parts 50%,50% --out halves
 
+# Shuffle several files together. This gives the same order as shuffled.csv.
+split -l 40000 -d --additional-suffix .csv events.csv day-
+out/fairshuffle day-*.csv --seed 42 --memory 4M --out month.csv
+
 # It reads and writes pipes too.
 seq 5 | out/fairshuffle --seed 1
 ```
@@ -33,10 +38,26 @@ seq 5 | out/fairshuffle --seed 1
 | `-g`, `--group-by FIELD` | Records that share this field, counted from 1, come out together and in their old order. With `--header` it may be a column's exact name, unless that's all digits. A name that isn't in the header just once is refused. With field 1, and neither `--csv` nor `--header`, an input that begins with a byte-order mark (EF BB BF) is refused, since the mark would part the first record from its group. `tail -c +4` removes it. |
 | `-t`, `--separator CHAR` | What divides fields, which is a tab by default, or a comma with `--csv`. `'\t'` stands for a tab. It can't be a newline, or with `--csv` a quote or a CR. It needs `--group-by` or `--csv`. |
 | `-p`, `--parts SIZES` | Counts of records or percentages. They have to add up to the input, or end with `rest`. A group stays in the part where it begins. More than 20,000 parts, counting `rest`, are refused unless the budget is 8M or more. More than 10,000 are refused if the folder's own name has over 238 bytes. |
-| `-o`, `--out PATH` | The file to write, which may be the input. With `--parts`, a folder that's new or empty. Either appears whole or not at all. |
+| `-o`, `--out PATH` | The file to write, which may be one of the inputs. With `--parts`, a folder that's new or empty. Either appears whole or not at all. |
 | `-T`, `--temp-dir DIR` | Where the piles go, which is `$TMPDIR` or /tmp by default. They take about the input's size, or up to three times that if most of it is one group or record. Choose a real disk if /tmp is in memory. |
 
 It exits with 2 for a wrong command line, and with 1 for any other failure.
+
+### Several inputs
+Their records get the order that they'd get from one file, taking the inputs as they're named. So a
+group may have records from several, and `--parts` counts them all.
+- `-` is standard input, and may be given once. A file that's named twice is read twice, and an
+  empty one adds nothing.
+- Each input ends its own last record, and a quote that it leaves open is refused.
+- With `--header`, each input has one, and the output gets the first. An input whose header has other
+  names, or has them in another order, is refused. Quotes in CSV and line endings may differ.
+- Each may begin with a byte-order mark. With `--csv` or `--header`, the output gets only one
+  that comes before every record. With neither, grouping by field 1 refuses any input that has one.
+- If an input is missing or can't be read, nothing is written. That message names the input. So does
+  one that says `line N`, which is the line within it.
+- The names come out of the budget, at 1 to 2 KB each, or 3 KB and more through a symbolic link.
+  Some hundreds fit in any budget, 3,000 in about 8M, and tens of thousands in the default. A run
+  whose names don't fit exits with 2, and suggests a budget.
 
 ### Tables
 With `--csv`:
@@ -66,6 +87,9 @@ When the machine was busy, they took up to half as long again.
 | The same, grouped by 2 million users, into three parts | 2.4 s | 77 MB |
 | 1 million JSON lines | 1.8 s | 58 MB |
 | 40 million CSV rows, grouped by a named column, into three parts | 3.8 s | 71 MB |
+
+The same records in 30 files take about as long, and in 3,000 files up to a fifth longer. Like a
+pipe, several files are read ahead, which takes about 100 MB more of the default budget.
 
 CSV takes two to five times as long as that if nearly every key has a quote in its value, or nearly
 every unquoted field has one.
@@ -115,12 +139,14 @@ input to the output: reading files back, and the hand-overs between cores, are o
   with the library's, and that shuffling in memory gives the order of the library's `shuffle`.
 - **The budget.** The plan's shares add up to no more than it, counting the loaders' spaces, each
   core's scatter, the piles' buffers and the output's buffers. Only a budget under 1280K borrows
-  from the program's 6 MB, and by at most 260K. A batch grows its loader's space no further than
-  that loader's share. The buffers that `new_buffers` makes for a core's scatter fit in its share,
-  and the output has the number and size of buffers that were planned. Indexing, shuffling, choosing
-  and gathering a batch allocate nothing, apart from growing that space and drawing one salt. These
-  count the sizes of lists. What sifting a busy group, long keys, a header, the threads, the
-  allocator and the libraries take, and so the peak resident memory, are only measured.
+  from the program's 6 MB, and by at most 260K. That still holds beside what a plan gives up for the
+  inputs' names, though what those take is only measured. A batch grows its loader's space no
+  further than that loader's share. The buffers that `new_buffers` makes for a core's scatter fit in
+  its share, and the output has the number and size of buffers that were planned. Indexing,
+  shuffling, choosing and gathering a batch allocate nothing, apart from growing that space and
+  drawing one salt. These count the sizes of lists. What sifting a busy group, long keys, a header,
+  the threads, the allocator and the libraries take, and so the peak resident memory, are only
+  measured.
 - **Temporary files.** Each pile, stored record or stored header is made inside the code that catches signals. That
   a stopped run then leaves nothing is only tested.
 
@@ -132,6 +158,10 @@ input to the output: reading files back, and the hand-overs between cores, are o
 - A seed's order is the same from a file or a pipe, and on one core or several, however their steps
   fall among one another. Some orders are pinned, so that a later version can't change them
   unnoticed. Those include groups on real cores, and very long keys.
+- However records are divided among inputs, they get one file's order, with or without headers, marks
+  and last newlines. A refused line is given with its own input and number. The built program gets
+  20,000 files under a limit of 1,000 open ones, and nearly the most names that drawn budgets allow,
+  within those budgets. Nothing about joining inputs or comparing their headers is proved.
 - CSV rows are compared with that model too, by a plain reader's idea of their keys. On real cores,
   a table of 200,000 rows gets the order of plain lines with its lengths and keys, and Python's
   reader finds the header and whole rows in each part, with no user in two.
