@@ -56,8 +56,8 @@ group may have records from several, and `--parts` counts them all.
 - If an input is missing or can't be read, nothing is written. That message names the input. So does
   one that says `line N`, which is the line within it.
 - The names come out of the budget, at 1 to 2 KB each, or 3 KB and more through a symbolic link.
-  Some hundreds fit in any budget, 3,000 in about 8M, and tens of thousands in the default. A run
-  whose names don't fit exits with 2, and suggests a budget.
+  Some hundreds fit in any budget, 3,000 in about 8M, and tens of thousands in the default, though
+  fewer beside thousands of parts. A run whose names don't fit exits with 2, and suggests a budget.
 
 ### Tables
 With `--csv`:
