@@ -95,60 +95,59 @@ CSV takes two to five times as long as that if nearly every key has a quote in i
 every unquoted field has one.
 
 ## How sure it is
-The steps that move records in memory are proved one by one. No proof follows a record from the
-input to the output: reading files back, and the hand-overs between cores, are only tested.
+Single steps are proved, but no proof follows a record from the input to the output. So **these are
+only tested:** that the whole output has exactly your records, that every order is equally likely,
+that a seed repeats its order, and that peak memory is within the budget. Nor is it proved that a run
+never crashes or hangs.
 
-**Proved,** for calls that return:
-- **A batch,** which is a pile or a small input in memory. What's gathered from it reads back as
-  exactly the lines or CSV rows that are in its memory, each once. With `--group-by`, the records
-  that share a key are side by side and in their old order, whatever their hashes. The key is the
-  field that splitting the line would give, or in CSV, the value of the field between separators
-  that are outside quotes. Reading the bytes in is only tested, and so is all handling of a key in a
-  record that's too long to hold.
-- **CSV's quotes.** Finding them 64 bytes at a time agrees with reading a byte at a time. Any value
+Every proof below leaves these to the tests:
+- Reading files, including joining several inputs, and copying bytes from a pile to the output.
+- Passing work from one core to another.
+- Copying a record that's too long to hold in memory, and finding or comparing its key.
+
+**Proved:**
+- **Shuffling in memory.** A pile or a small input comes out as exactly the lines or CSV rows that
+  were loaded, each once. With `--group-by`, its records that share a key come out side by side, in
+  their old order. The key is the chosen field without any line ending, or in CSV, that field's value.
+- **CSV's quotes.** The fast way of finding them agrees with reading a byte at a time. Any value
   that's written in quotes is read back, and nothing in it ends its field or its record. It's only
-  tested that a bad quote or a missing field is refused at the right line, that each chunk is told
-  whether it begins inside quotes, and that the header and its names are read rightly. So is that
-  each file begins with the header.
-- **A chunk of a scatter.** It's divided into the end of one record, whole records, and the start of
-  another, with no byte lost. Each whole record is given one pile, and each pile's run has just its
-  own records, in their old order. The pile's totals grow by just that run, and all of the run is
-  offered to that pile, at the offset that it was given. It's only tested that the pile's buffer
-  then gets all of it, that cores take their offsets in turn, that a record which spans chunks gets
-  to its pile, and that equal keys get the same pile.
-- **A pile's buffer.** If no byte is given twice, then in whatever order the pieces come, it asks
-  for the right bytes to be written at the right place, and its last flush has all the rest. A piece
-  waits only for earlier bytes. That no byte is given twice, and that waiting cores are woken, are
-  only tested.
-- **Setting a busy group aside.** Each record goes to the end of exactly one of two files. The
-  group's later records go to one, and all others to the other. The counts of bytes and records
-  that are kept for the two add up to the pile's. It's only tested that those counts match the
-  files, that every record is read and the last are flushed, that a record too long to hold is
-  copied, and that an aside follows its first record through a later scatter.
-- **The parts.** Given the sizes and the number of records, each part is planned to end where its
-  size says, the plan covers every record once, and it's refused exactly when the sizes don't add
-  up. A batch is sent whole, in parcels with no gap or overlap, and an aside goes just after its
-  first record. A part can end at each planned end, or else at the end of the group that's in the
-  way, and never inside a group. Reading the sizes, the bytes that are copied straight from a file,
-  where each pile starts in the output, and the writer's side are only tested.
-- **Rejection.** Apart from seeds and salts, random numbers are drawn only by the `random` library's
-  `below`, which rejects the draws that would favor a remainder, or by a vector version for keys
-  that agrees with it on every hash. The library proves that the other draws are split evenly.
-  **That every order is equally likely isn't proved,** since no claim says how the draws are used.
-  It's only tested that each record or key gets a fair choice of pile, that the vector hash agrees
-  with the library's, and that shuffling in memory gives the order of the library's `shuffle`.
-- **The budget.** The plan's shares add up to no more than it, counting the loaders' spaces, each
-  core's scatter, the piles' buffers and the output's buffers. Only a budget under 1280K borrows
-  from the program's 6 MB, and by at most 260K. That still holds beside what a plan gives up for the
-  inputs' names, though what those take is only measured. A batch grows its loader's space no
-  further than that loader's share. The buffers that `new_buffers` makes for a core's scatter fit in
-  its share, and the output has the number and size of buffers that were planned. Indexing,
-  shuffling, choosing and gathering a batch allocate nothing, apart from growing that space and
-  drawing one salt. These count the sizes of lists. What sifting a busy group, long keys, a header,
-  the threads, the allocator and the libraries take, and so the peak resident memory, are only
-  measured.
-- **Temporary files.** Each pile, stored record or stored header is made inside the code that catches signals. That
-  a stopped run then leaves nothing is only tested.
+  tested that quotes are followed from one piece of a file to the next, and that a bad quote or a
+  missing field is refused at the right line. So is everything about headers: reading and comparing
+  them, finding a named column, and putting one on top of each file.
+- **Scattering.** The input is read in pieces, and dividing a piece into records loses no byte. Each
+  whole record in it is given one pile. Each pile is offered just its own records, in their old
+  order, and its counts grow by just those. It's only tested that the pile then takes them all, that
+  a record which spans pieces gets to its pile, and that equal keys get the same pile. Keeping a
+  group whole depends on that last one.
+- **Writing a pile.** In whatever order its bytes arrive, each is handed out to be written at the
+  right place, and none is left over at the end. Bytes wait only for earlier ones. This supposes that
+  no byte arrives twice, which is only tested.
+- **A very large group.** To save time, its later records are set aside in a file of their own. Each
+  record of the pile goes to the end of that file or of one for all the rest, and never to both. The
+  two files' counts add up to the pile's. It's only tested that every record is read and written,
+  that the counts match the files, and that what was set aside follows its group's first record
+  through a later scatter.
+- **The parts.** Each part is planned to end where its size says, and the plan covers every record
+  once. It's refused exactly when the sizes don't add up. A shuffled pile is passed on whole, with no
+  gap or overlap, and what was set aside goes just after its group's first record. It can be cut at
+  each planned end, or else at the end of the group that's in the way, and never inside a group. It's
+  only tested that the sizes are read rightly, that each pile starts at the right place in the output,
+  and that the files are cut at those ends. A pile that's too large to load is written uncut and
+  unshuffled if it's all one group, and finding that out is only tested too.
+- **No remainder favors a choice.** Apart from making seeds and keys for hashes, random numbers are
+  drawn only by the `random` library's `below`, or by a faster version that always agrees with it.
+  That rejects the draws that would favor a remainder, and the library proves that those it keeps are
+  divided evenly. How the numbers are used is only tested: that each record or key gets a fair choice
+  of pile, and that the fast hash and shuffle agree with the library's.
+- **The budget's plan.** The shares for loading piles, scattering and writing add up to no more than
+  the budget. A budget under 1280K may borrow up to 260K of the program's own 6 MB. That still holds
+  when some is kept back for the inputs' names. A loaded pile, each core's buffers for scattering and
+  the output's buffers fit in their shares. Shuffling a loaded pile allocates nothing else but one key
+  for a hash. These proofs count the sizes of lists. They leave out headers, long keys, setting a
+  group aside, threads, the allocator and the libraries. What to keep back for names is an estimate
+  that's made as the run starts, and nothing is kept back for 64 names or fewer, however long they are.
+- **Temporary files.** Piles, long records and long headers are put in files that are made only while
+  signals are being caught. That a stopped run then leaves nothing is only tested.
 
 **Tested:**
 - The output has exactly the input's records, groups are whole and in order, and each is in the
@@ -161,7 +160,7 @@ input to the output: reading files back, and the hand-overs between cores, are o
 - However records are divided among inputs, they get one file's order, with or without headers, marks
   and last newlines. A refused line is given with its own input and number. The built program gets
   20,000 files under a limit of 1,000 open ones, and nearly the most names that drawn budgets allow,
-  within those budgets. Nothing about joining inputs or comparing their headers is proved.
+  within those budgets.
 - CSV rows are compared with that model too, by a plain reader's idea of their keys. On real cores,
   a table of 200,000 rows gets the order of plain lines with its lengths and keys, and Python's
   reader finds the header and whole rows in each part, with no user in two.
@@ -182,7 +181,7 @@ input to the output: reading files back, and the hand-overs between cores, are o
   removed even if that takes ten seconds.
 
 **Checked at run time,** where a failure ends the run:
-- Each batch is whole records, as many as were put in its pile.
-- A group that's set aside has just one record left in its pile, and no pile is sifted twice.
-- A loader's space comes back within its share, and the parts' ends are in order.
+- A loaded pile is whole records, as many as were put in it.
+- A group that's set aside has just one record left in its pile, and no pile has two set aside.
+- The memory for loading a pile is within its share when it's reused, and the parts' ends are in order.
 - The indexes and sums that the compiler couldn't prove safe.
