@@ -68,3 +68,68 @@ These follow README.md or NOTES.md, or come close, but could hurt a user.
   of four groups come up over 4,800 seeds.
 
 A file that its user may not read wasn't tried, since the review ran as root.
+
+## 2027-01-07, at b139bf1
+A second review of the same code, so the findings above still stand. It found one more bug, which
+doesn't lose or change a record.
+
+### Bugs
+**1. With `--parts`, an empty `--out` folder loses its group and its access list.** So the wrong
+people can read the parts, and the right ones can't.
+
+```sh
+umask 022; mkdir split; chgrp staff split; chmod 2770 split    # any group but your own
+seq 10 | fairshuffle --seed 1 --parts 80%,20% --out split
+stat -c '%A %G %n' split split/*
+```
+
+- *Right answer:* `split` is still `drwxrws--- staff`, or else the run is refused. README.md allows an
+  empty folder, and making one first is how a user says who may see a split. An `--out` file does
+  keep its owner, group, mode and access list.
+- *What it did:* exit 0, with no message. `split` became `drwxr-x---` in the user's own group, with
+  parts that are `-rw-r--r--`. By those modes, `staff` is shut out, and anyone in the user's own group
+  can read the parts. With `umask 002` they can change them too.
+- A folder whose access list (ACL) let in one other user, and not its group, came out with no list
+  and open to its group. Modes 777 and 555 both became 755. `--out split/new` leaves `split` as it was.
+
+### For the owner to decide
+These follow README.md or NOTES.md, or come close. The first five exit with 0 and give no warning.
+1. **A wrong separator with `--group-by 1` puts one user in two parts.** NOTES.md relies on a missing
+   field to catch that slip, but field 1 is never missing. Give the lines `ann,1`, `bob,2`, `ann,3`
+   and `cy,4` to `-s 1 -g 1 -p 50%,50% -o split`, forgetting `--csv`, and ann is in both parts. A table
+   with semicolons does the same under `--csv --header -g 1`.
+2. **A second `--group-by` replaces the first.** `-g user -g day` groups by day alone, so a user's
+   rows are split between parts.
+3. **A compressed or UTF-16 input comes out unreadable,** and is ruined if it's also the `--out`. After
+   `seq 100000 | gzip > n.gz; fairshuffle n.gz -s 1 -o n.gz`, gzip no longer reads it. A UTF-16 file of
+   three lines came out with a blank line added, and half a character at its end.
+4. **Repeating `fairshuffle *.csv -s 1 -o month.csv` doubles every record,** since the pattern then
+   takes in the output. 200 records became 400.
+5. **Shuffling a grouped output again with the same seed hardly moves it, if it needs piles.** Pass
+   `seq 1000000` through `-s 1 -g 1 -m 8M`, and that output through it again. The two last fifths share
+   99% of their records. At 256M they share 20%, as chance would have it. Either order by itself is fair.
+6. **An empty folder that another user owns is refused as the `--out` of `--parts`,** with "it already
+   exists", even if anyone may write to it.
+7. **Ctrl-\ (SIGQUIT) looks like a crash.** It prints the tasks' stacks and leaves a hidden unfinished
+   output, as SIGUSR1, SIGALRM and SIGXCPU leave one too. Rule 8 of NOTES.md says that a stopped run
+   does neither, though the other rules name only three signals.
+
+### Tried without finding a fault
+- 1,500 drawn grouped inputs of up to 25 MB, against an independent check of groups and of cuts at and
+  beside their ends. They had very busy groups, keys at each size where the code changes its method,
+  and quoted text that looks like rows. Each got the order that 47af4ec gives on fewer cores, and the
+  600 plain ones got that of 3afa94a, the first version. One file of 870 MB takes within 5% of
+  47af4ec's time.
+- Fairness among a million records, with and without groups: by place, by neighbor and between seeds.
+  Also where a group that's set aside lands, over 2,000 seeds.
+- Peak memory in 388 drawn runs with groups that just fit or just don't, long keys and up to 60,000
+  parts, which left 1.5 MB or more. Nine awkward inputs of 200 MB under six budgets took 11 s at most.
+  The piles took no more of the disk than README.md says.
+- 1,600 signals to a whole pipeline, so that the input ends as the signal comes. No shortened output
+  was saved. Also `nohup`, and pausing and resuming a run.
+- A full device, limits on file size, open files and address space, closed and non-blocking streams,
+  sockets, 300 inputs from `<(…)`, and a file that may not be read (a write-only one in /proc).
+- The output's folder filled or moved during a run, the unfinished or temporary one removed, and odd
+  spellings of seeds, budgets, fields and parts.
+
+Nothing was run as another user, so who can read what was judged from modes and access lists.
