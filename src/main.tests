@@ -1,5 +1,6 @@
 // These tests run the real main on a simulated machine.
 import codec
+import file_details
 import io
 import random
 import sha256
@@ -413,6 +414,32 @@ test "parts are refused if they don't add up, or their folder is in use" with sc
     write_file("out/part-9", "old\n")
     expect run_command("in -s 1 -p 3,2 -o out") == refusal(1, "\"out\": it already exists")
     expect names_in("out") == ["part-9"]
+  })
+}
+
+const staff = 50
+
+// Makes an empty folder that only its owner and the staff may use.
+fn make_shared_folder(path: Path) {
+  main_host().run_function(() => {
+    io.make_folders(path)
+    file_details.chown(path, none, staff)
+    file_details.chmod(path, 0o2770)
+  })
+}
+
+fn group_and_mode(path: Path) -> (Int, Int)? {
+  found = try main_host().run_function(() => file_details.metadata(path, false))
+  (found.group, found.mode)
+}
+
+test "an empty folder keeps its group and mode, and its parts get that group" with scenarios {
+  with_tool(() => {
+    make_shared_folder("split")
+    expect run_command("in -s 1 -p 80%,20% -o split") == CommandResult {}
+    expect group_and_mode("split") == (staff, 0o2770)
+    expect group_and_mode("split/part-1") == (staff, 0o644)
+    expect read_file("split/part-2") == "d\n"
   })
 }
 
