@@ -1,12 +1,7 @@
 # Notes
 
 ## Open questions about the spec
-1. **With `--header`, does each of several inputs have a header?** Today it does, as daily exports
-   would, and the output gets the first. An input whose header names other columns, or the same in
-   another order, is refused. Going on would mix up columns, or lose a row if it had no header.
-2. **Is it all right that thousands of inputs need a budget of some MB?** Their names take over 1 KB
-   each, so rule 5 refuses them under the smallest budgets. Half of that is the runtime's list for
-   `may read args` in package.stet. `may read anything` would save it, but would end that limit.
+None.
 
 ## Rules that must always hold
 1. No record is lost, repeated or changed: the output holds exactly the input's records.
@@ -20,9 +15,10 @@
    inputs' names, and a header, a quoted key or an unclosed quote of any size. Where a run can't
    keep to that, it's refused and says why.
 6. The parts have the sizes that I asked for, as nearly as whole groups allow.
-7. A run that fails says so, and never leaves a file or a folder that looks finished and isn't.
-8. A run that I stop leaves nothing behind, and doesn't look like a crash. It ends by my signal, and
-   prints nothing or one line that begins `fairshuffle:`.
+7. A run that fails says why, and leaves nothing behind. No file or folder ever looks finished and
+   isn't.
+8. A run that I stop with SIGINT, SIGTERM or SIGHUP leaves nothing behind, and doesn't look like a
+   crash. It ends by my signal, and prints nothing or one line that begins `fairshuffle:`.
 9. With `--csv` or `--header`, each file that I get is a table in its own right: my byte-order mark
    and my header once, on top, and then only whole rows. Together they hold exactly my rows, byte
    for byte. A refused input writes nothing, not even the header.
@@ -30,6 +26,7 @@
 11. A table's rows get the order that plain lines with the same lengths and keys get, leaving out
     the header and the mark.
 12. However the same records are divided among files, the same seed and settings give the same order.
+13. Writing into a folder of mine never changes who may use it.
 
 ## Other rules that a user would notice
 - Without `--csv`, a record is a line of any bytes, and fields are divided by one byte, as for `cut`.
@@ -61,6 +58,9 @@
 - Percentages may have six decimal places. Their running total is rounded down to whole records.
 - Parts' names are padded to sort in order, as in part-01, and joining them gives the order that one
   file would have had.
+- If the `--out` folder is made during a run, or its access is changed before the last part is
+  written, the run is refused.
+- An empty `--out` folder keeps its SELinux label too, but no other extended attributes.
 - Parts that don't add up are refused before any is written, but counts can only be checked once the
   input has been read.
 - An input is shuffled without piles if it takes well under half of the budget, and under 2 GB. Only

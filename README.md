@@ -43,6 +43,14 @@ seq 5 | out/fairshuffle --seed 1
 
 It exits with 2 for a wrong command line, and with 1 for any other failure.
 
+### An empty folder as `--out`
+The parts are written in a hidden folder beside it, which then takes its place. That keeps its owner,
+group, mode and access lists, and the parts get the group and access of any new file made in it.
+
+Where that can't be done, the run exits with 1 and leaves the folder alone. So it does for `.`, a
+link to a folder, a mount point, another user's folder, one whose group you aren't in, and one whose
+parent you can't write to. Name a new folder inside it, as in `--out split/parts`.
+
 ### Several inputs
 Their records get the order that they'd get from one file, taking the inputs as they're named. So a
 group may have records from several, and `--parts` counts them all.

@@ -443,6 +443,42 @@ test "an empty folder keeps its group and mode, and its parts get that group" wi
   })
 }
 
+test "an empty folder that's refused is left alone, with advice that works" with scenarios {
+  with_tool(() => {
+    make_shared_folder("split")
+    (out, why) = each(
+      ("split/.", "the path or the operation is invalid"),
+      ("link", "it already exists"),
+      ("split", "it already exists"),
+    )
+    main_host().run_function(() => {
+      file_details.make_symlink("split", "link")
+      if out == "split" { file_details.chown("split", 1234, none) }
+    })
+
+    expect run_command("in -s 1 -p 2,rest -o {out}")
+      == refusal(1, "\"{out}\": {why} (name a new folder inside it)")
+    expect names_in(".") == ["data", "in", "link", "split"] and names_in("split") == []
+    expect group_and_mode("split") == (staff, 0o2770)
+    expect run_command("in -s 1 -p 2,rest -o {out}/new") == CommandResult {}
+  })
+}
+
+test "a folder that's made or changed during a run is left alone" with scenarios {
+  with_tool(() => {
+    if each(false, true) { main_host().run_function(() => io.make_folders("split")) }
+    process = start_command("-s 1 -p 2,rest -o split")
+    _ = tasks.sleep(1s)
+    make_shared_folder("split")
+    process.type_bytes(five)
+    process.close_input()
+    expect process.wait_for_exit(1m) == 1
+    expect process.stderr().ends_with("(name a new folder inside it)\n")
+    expect names_in(".") == ["data", "in", "split"] and names_in("split") == []
+    expect group_and_mode("split") == (staff, 0o2770)
+  })
+}
+
 test "more than 20,000 parts are refused under 8M, before the input is opened" with scenarios {
   with_tool(() => {
     expect run_command("x -s 1 -m {each("64K", "8388607")} -o out -p {"0,".repeat(20_000)}rest")
@@ -719,6 +755,15 @@ test "whatever fails, an input that's also the output is the old one or the new"
 test "whatever fails, there are all of the parts or none" with scenarios {
   set_time_limit(120s)
   with_tool(() => check_all_or_nothing("in -s 1 -p 2,rest -o out"))
+}
+
+test "whatever fails, an empty folder has all of the parts or is as it was" with scenarios {
+  set_time_limit(120s)
+  with_tool(() => {
+    make_shared_folder("out")
+    check_all_or_nothing("in -s 1 -p 2,rest -o out")
+    expect group_and_mode("out") == (staff, 0o2770)
+  })
 }
 
 test "a full disk is reported, and nothing is written" with scenarios {

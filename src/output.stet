@@ -7,6 +7,7 @@ import io
 import system { Disk, FileId, OpenFile }
 import tasks
 import unix { FileControl, FileInfo }
+import ./access
 
 // An output is synced whenever it has grown by this much.
 const sync_step = 4 << 20
@@ -126,12 +127,6 @@ fn sync_file(file: OpenFile, path: Path) {
 
 pub fn part_name(index: Int, count: Int) -> Text { "part-{(index + 1).zero_pad("{count}".size)}" }
 
-const tree_options = system.TreeOptions {
-  max_total_bytes: Size.largest(),
-  mode: 0o666,
-  allow_empty_target: true,
-}
-
 // To sync a folder the library lists it, at 70 bytes a name, so one that has more is synced here.
 const max_listed_parts = 10_000
 
@@ -150,11 +145,84 @@ pub fn can_save_folder(folder: Str, count: Int) -> Bool {
   count <= max_listed_parts or hidden_prefix.size + system.raw_name_bytes(name).size <= max_name
 }
 
-// Saves a folder of `count` parts, which `fill` adds under their `part_name`s.
+// Saves a folder of `count` parts, which `fill` adds under their `part_name`s. It may take the
+// place of an empty folder, and then has the same access.
 pub fn save_folder<E>(
   folder: Path,
   count: Int,
   max_listed: Int = max_listed_parts,
+  fill: fn(edit file_trees.TreeWriter) fails E | error.Error | io.Error | UnusableFolder,
+) {
+  is_replacing = is_empty_folder(folder)
+  options = system.TreeOptions {
+    max_total_bytes: Size.largest(),
+    mode: 0o666,
+    allow_empty_target: is_replacing,
+  }
+
+  save_tree(folder, options, count, max_listed, (edit tree) => if is_replacing {
+    keep_access(folder, () => fill(edit tree))
+  } else {
+    fill(edit tree)
+  }) catch error.Error(e) {
+    if system.fs_error_of(e) is some(reason)
+        and is_about_place(reason)
+        and is_empty_folder(folder) {
+      fail UnusableFolder { why: "{io.error(folder, reason)}" }
+    }
+
+    fail e
+  }
+}
+
+// An empty folder was refused, and is as it was.
+pub data UnusableFolder { why: LogLine }
+
+pub UnusableFolder is Shown {
+  fn text(self) -> LogLine { "{@why} (name a new folder inside it)" }
+}
+
+// Whether another place might do, as it might for `.`, a link, a mount or another user's folder.
+fn is_about_place(reason: system.FsError) -> Bool {
+  reason is :exists | :invalid | :denied | :busy | :read_only | :cross_device
+}
+
+// One that can't be listed counts as empty, and the library refuses it.
+fn is_empty_folder(path: Path) -> Bool {
+  found = io.stat(path) catch _ { return false }  // Saving it will report the failure.
+  if found?.kind != :folder { return false }
+  :ok(folder) = Disk.open(:path(path), :read, :private) else return true
+  is_empty(folder)
+}
+
+fn is_empty(folder: OpenFile) -> Bool { FileInfo.read_names(folder, true) is not :ok([_, ..]) }
+
+// Gives the unfinished folder the access of the empty one before `fill` is called, so that the
+// parts get what any new file there would.
+fn keep_access<E>(folder: Path, fill: fn() fails E | UnusableFolder) {
+  refusal = UnusableFolder {
+    why: "{quoted_line(folder.display())}: its owner, group, mode and access lists can't be kept",
+  }
+
+  wanted = access_at(folder) else fail refusal
+  unfinished = (find_unfinished(folder) else search_for_unfinished(folder)) else fail refusal
+  if not is_empty(unfinished) or not wanted.give_to(unfinished) { fail refusal }
+  fill()
+
+  // One that's still empty was left by a killed run. And a long run leaves time for a `chmod`.
+  if is_empty(unfinished) or access_at(folder) != wanted { fail refusal }
+}
+
+fn access_at(path: Path) -> access.Access? {
+  :ok(folder) = Disk.open(:path(path), :read, :private) else return none
+  access.of(folder)
+}
+
+fn save_tree<E>(
+  folder: Path,
+  tree_options: system.TreeOptions,
+  count: Int,
+  max_listed: Int,
   fill: fn(edit file_trees.TreeWriter) fails E | error.Error | io.Error,
 ) {
   if count <= max_listed { return file_trees.save_tree_with(folder, tree_options, fill) }
@@ -224,8 +292,32 @@ pub fn add_file<E>(
 // The library doesn't lend out a tree's files, but it says where they're kept.
 fn find_unfinished(folder: Path) -> OpenFile? {
   :ok(parent) = Disk.open_to_change(:path(folder)) else return none
-  hidden = try open_in(parent, concat([hidden_prefix, (try folder.name()).bytes]))
+  tree_in(parent, concat([hidden_prefix, (try folder.name()).bytes]))
+}
+
+// For a long name it makes up another, and no other such name can be opened through `parent`. The
+// folder has to exist.
+fn search_for_unfinished(folder: Path) -> OpenFile? {
+  :ok(parent) = Disk.open_to_change(:path(folder)) else return none
+  :ok(listed) = Disk.open(:path("{folder}/.."), :read, :private) else return none
+  while FileInfo.read_names(listed, false) is :ok(entries) and not entries.is_empty() {
+    for entry in entries {
+      is_made_up =
+        file_trees.is_unfinished(entry.name) and not entry.name.starts_with(hidden_prefix)
+      if is_made_up and entry.kind is :folder and tree_in(parent, entry.name) is some(tree) {
+        return tree
+      }
+    }
+  }
+
+  none
+}
+
+// If the library couldn't remove what a killed run left, it works inside that, under the same name.
+fn tree_in(parent: OpenFile, hidden_name: [u8]) -> OpenFile? {
+  hidden = try open_in(parent, hidden_name)
   :ok(entries) = FileInfo.read_folder(hidden) else return none
+  if entries.any(entry => entry.name == hidden_name) { return tree_in(hidden, hidden_name) }
   tree = try entries.first_where(entry => entry.kind is :folder)
   open_in(hidden, tree.name)
 }

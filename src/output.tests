@@ -106,6 +106,32 @@ expect can_save_folder("x".repeat(239), 10_000)
 expect can_save_folder("{"x".repeat(239)}/{"é".repeat(119)}//", 10_001)
 expect not can_save_folder("a/{"é".repeat(120)}/", 10_001)
 
+test "an empty folder is refused if its group or mode can't be kept, even with no error" {
+  io.make_folders("out")
+  file_details.chown("out", none, 50)
+  file_details.chmod("out", 0o2770)
+  is_quiet = each(false, true)
+  if each(false, true) {
+    FileControl.chown_in.answer_next(if is_quiet { :done } else { :failed(:denied) })
+  } else {
+    FileControl.chmod_in.answer_next(if is_quiet { :done } else { :failed(:denied) })
+  }
+
+  expect save_folder("out", 1, (edit _tree) => panic("no part is written")) fails UnusableFolder {
+    ..,
+  }
+
+  expect io.list_names(".") == ["out"] and file_details.metadata("out", false)?.mode == 0o2770
+}
+
+test "an empty folder is used though a killed run's has been opened up and can't be removed" {
+  io.make_folders(".partial-tree-of-out/.partial-tree-1")
+  io.save(".partial-tree-of-out/.partial-tree-1/part-01", "old")
+  file_details.make_folder("out", 0o700)
+  expect save_unlisted("out") and has_every_part("out")
+  expect file_details.metadata("out", false)?.mode == 0o700
+}
+
 test "a link is followed" {
   io.save("real", "old")
   file_details.make_symlink("real", "link")
