@@ -138,6 +138,42 @@ test "a field that's missing or badly described is refused" with scenarios {
   })
 }
 
+fn one_field_refusal(name: Str = "") -> CommandResult {
+  refusal(
+    1,
+    "{name}the first record is all one field, though it has a comma, semicolon, tab, space or |"
+      + " (to say what divides its fields, give --csv or --separator)",
+  )
+}
+
+test "grouping by field 1 is refused if the separator seems to have been forgotten" with scenarios {
+  with_tool(() => {
+    expect run_command("-s 1 -g 1 -p 50%,50% -o split", input: "ann,1\nbob,2\nann,3\ncy,4\n")
+      == one_field_refusal()
+    expect names_in(".") == ["data", "in"]
+
+    write_file("empty.csv", "")
+    write_file("export.csv", "{mark}user;n\r\nann;1\r\nbob;2\r\nann;3\r\n")
+    expect run_command("empty.csv export.csv -s 2 --csv --header -g 1")
+      == one_field_refusal("\"export.csv\": ")
+  })
+}
+
+test "it isn't with a --separator, or for a later record, and keeps its order" with scenarios {
+  with_tool(() => {
+    greetings = "good morning\nhello, you\ngood morning\nbye\nhello, you\nsee you\n"
+    expect run_command(`-s 3 -g 1 -t '\t'`, input: greetings).stdout
+      == "bye\nsee you\nhello, you\nhello, you\ngood morning\ngood morning\n"
+
+    write_file("mon.txt", "ann\nbob\nann\n")
+    write_file("tue.txt", "Lee, Cy\nbob\nLee, Cy\n")
+    expect run_command("mon.txt tue.txt -s 4 -g 1").stdout
+      == "ann\nann\nLee, Cy\nLee, Cy\nbob\nbob\n"
+    expect run_command("-s 5 -g 1", input: "Lee, Ann\t1\nDay, Bob\t2\nLee, Ann\t3\nCy; Jr\n").stdout
+      == "Lee, Ann\t1\nLee, Ann\t3\nCy; Jr\nDay, Bob\t2\n"
+  })
+}
+
 const mark = "\u{feff}"
 const export = "ann,1\nbob,2\nann,3\ncy,4\nbob,5\nann,6\n"
 
