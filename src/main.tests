@@ -268,6 +268,41 @@ test "however a table is exported, each user's rows stay together or it's refuse
 
 fn cell(row: Str, column: Int) -> Text { row.split(',').get(column) else panic("no such cell") }
 
+table Divider | text: Str {
+  comma       | ","
+  semicolon   | ";"
+  tab         | "\t"
+  space       | " "
+  bar         | "|"
+}
+
+// What the user remembered to say about a table.
+data Recalled { is_csv: Bool, has_header: Bool }
+
+test "whatever divides a table, a run without --separator keeps each user together or is refused" (
+  users: Users,
+  divider: Divider,
+  recalled: Recalled,
+  delivery: Delivery,
+  seed: u64,
+) with scenarios {
+  with_tool(() => {
+    rows = List.filled_by(users.size, event => "u{users[event] % 4}{divider.text}{event}\n")
+    top = if recalled.has_header { "user{divider.text}event\n" } else { "" }
+    flags = "{if recalled.is_csv { "--csv" } else { "" }} {if top == "" { "" } else { "--header" }}"
+    result = run_on(top + rows.join(""), "-s {seed} -g 1 {flags}", delivery)
+    if result.exit_code != 0 {
+      expect result == one_field_refusal()
+      expect divider != if recalled.is_csv { :comma } else { :tab }
+      return
+    }
+
+    shown = result.stdout.trim_prefix(top).lines().map(row => "{row}\n")
+    expect shown.chunks_by(row => Text(row[..2])).map(run => copy run).sorted()
+      == rows.group_by(row => Text(row[..2])).values().sorted()
+  })
+}
+
 fn names_in(folder: Path) -> List<Text> { main_host().run_function(() => io.list_names(folder)) }
 
 test "parts go in a new folder, in the order that one file would have" with scenarios {
