@@ -47,6 +47,8 @@ None.
 - Records with the same field are one group wherever they stand, and come out side by side.
 - If a record lacks the field, the run is refused. That's usually a wrong separator, and guessing
   would make the whole file one group, which would come out unshuffled.
+- With `--group-by 1`, a bad quote in the first record is reported as that, and not as a forgotten
+  separator. A first column that's chosen by its name isn't checked for one.
 - A part's size is a number of records, or a percentage of them, and not bytes.
 - If a part should end inside a group, the group stays whole, in the part where it began. The later
   cuts stay where they were asked for, so the next part is smaller, and may be empty.

@@ -43,6 +43,19 @@ seq 5 | out/fairshuffle --seed 1
 
 It exits with 2 for a wrong command line, and with 1 for any other failure.
 
+### A forgotten separator
+With the wrong separator, field 1 is the whole record, so a user's rows would be split up. So with
+`--group-by 1` and no `--separator`, the run's very first record is checked, which is the header if
+there is one. If it has only one field, and that holds a comma, semicolon, tab, space or `|`, the run
+exits with 1 and writes nothing. Give `--csv` or `--separator`.
+
+Any `--separator` turns this off, even the default one. If your keys really are like `good morning`,
+add `--separator '\t'`, or `--separator ,` with `--csv`, and the command gets the order that it had.
+
+It catches nothing else. Later records aren't checked, in any input, so a first line that's blank or
+is a one-word title lets the mistake through. So do a wrong `--separator`, a divider such as `:`, and
+a first record that happens to have the default separator in it too.
+
 ### An empty folder as `--out`
 The parts are written in a hidden folder beside it, which then takes its place. That keeps its owner,
 group, mode and access lists, and the parts get the group and access of any new file made in it.

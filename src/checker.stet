@@ -35,6 +35,9 @@ pub fn Checker.new(format: Format, needed: FieldNumber = 1) -> Checker {
   Checker { format, needed }
 }
 
+// How many fields of CSV the record that's under way has so far.
+pub fn Checker.fields(self) -> Int { @record.fields }
+
 pub simd fn Checker.check(edit self, bytes: [u8]) {
   :csv(separator) = @format else return
 

@@ -6,6 +6,7 @@ import system
 import tasks
 import ./checker { BadQuote, Checker }
 import ./field { FieldNumber, MissingField }
+import ./first_record { FirstRecord }
 import ./ledger { Lines }
 import ./lines
 import ./quotes { Format, Quoting }
@@ -81,6 +82,15 @@ fn take_names<E>(
 pub fn Header.write<E>(self, add: fn([u8]) fails E | io.Error) {
   if @has_mark { add(byte_order_mark) }
   if @names.size > 0 { @names.record().each_piece(add) }
+}
+
+// Refuses one that seems to have another separator than the default.
+pub fn Header.check_separator(self, format: Format) {
+  var first = FirstRecord.new(format), has_passed = false
+  @names.record().each_piece(piece => {
+    if not tasks.yield_now() { fail Stopped {} }
+    has_passed = has_passed or first.check(piece)
+  })
 }
 
 // The header doesn't have just one column with this name.
@@ -221,16 +231,19 @@ pub fn Top.skip(self, edit source: Source, format: Format) {
 }
 
 // Why the input that was opened last is refused.
-pub type BadTop = mark_in_key | bad_quote(BadQuote) | other_names
+pub type BadTop = mark_in_key | bad_quote(BadQuote) | other_names | one_field
 
 pub BadTop is Shown {
   fn text(self) -> LogLine {
     harm: Literal = "would part the first record from its group"
     remedy: Literal = "to remove it, pass the input through `tail -c +4`"
+    usual: Literal = "a comma, semicolon, tab, space or |"
+    advice: Literal = "to say what divides its fields, give --csv or --separator"
     match self {
       :mark_in_key => "the input begins with a byte-order mark, which {harm} ({remedy})"
       :bad_quote(bad) => bad.text()
       :other_names => "its header doesn't name the same columns as the first, in that order"
+      :one_field => "the first record is all one field, though it has {usual} ({advice})"
     }
   }
 }

@@ -97,15 +97,17 @@ fn Options.format(self) -> Format {
   if @csv { :csv(@separator_byte()) } else { :lines }
 }
 
+// It's none if the column is named, or there are no groups.
+fn Options.key_number(self) -> FieldNumber? {
+  column = try @group_by
+  if @header and not is_digits(column) { return none }
+  field_number(column) else panic("the command line's numbers were checked")
+}
+
 fn Options.key_field(self, header: Header) -> Field? {
   column = try @group_by
   separator = @separator_byte()
-  number = if @header and not is_digits(column) {
-    header.find_column(column, @format(), separator)
-  } else {
-    field_number(column) else panic("the command line's numbers were checked")
-  }
-
+  number = @key_number() else header.find_column(column, @format(), separator)
   Field { number, separator, is_csv: @csv }
 }
 
@@ -139,9 +141,13 @@ fn Options.read_header(self, edit input: Source, is_streamed: Bool) -> Header {
     })
 
     if @files.size > 1 { input.expect_top(header.top(@format())) }
-  } else if @key_field(header)?.number == 1 {
+  } else if @key_number() == 1 {
     Top.no_mark.skip(edit input, @format())
     input.expect_top(:no_mark)
+  }
+
+  if @key_number() == 1 and @separator is none {
+    if @header { header.check_separator(@format()) } else { input.check_separator(@format()) }
   }
 
   header

@@ -174,6 +174,29 @@ test "it isn't with a --separator, or for a later record, and keeps its order" w
   })
 }
 
+test "a first record of any length is judged whole, in any input" with scenarios {
+  set_time_limit(120s)
+  with_tool(() => {
+    (flags, divider) = each(("", "\t"), ("--header", "\t"), ("--csv", ","))
+    (inputs, name) = each(("", ""), ("empty - empty", "\"standard input\": "))
+    write_file("empty", "")
+    (command, long) = ("{inputs} -s 1 -g 1 -m 64K -T data {flags}", "a b{"x".repeat(70_000)}")
+    expect run_command(command, input: long + each("", "\nc{divider}1\n"))
+      == one_field_refusal(name)
+    expect run_command(command, input: "{long}{divider}1\n").stdout == "{long}{divider}1\n"
+  })
+}
+
+test "only field 1 by its number has its first record judged" with scenarios {
+  with_tool(() => {
+    table = "user name\nann\n"
+    expect run_command("-s 1 {each("-g 01", "-g +1", "--header -g 01")}", input: table)
+      == one_field_refusal()
+    expect run_command("-s 1 --header -g 'user name'", input: table).stdout == table
+    expect run_command("-s 1 --header -g 1", input: "user\nLee, Ann\n").stdout == "user\nLee, Ann\n"
+  })
+}
+
 const mark = "\u{feff}"
 const export = "ann,1\nbob,2\nann,3\ncy,4\nbob,5\nann,6\n"
 

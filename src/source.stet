@@ -5,6 +5,7 @@ import system { FileId }
 import tasks
 import ./checker { BadQuote, Checker }
 import ./field { FieldNumber, MissingField }
+import ./first_record { FirstRecord }
 import ./header { BadTop, Top }
 import ./ledger { Lines }
 import ./lines
@@ -40,6 +41,7 @@ pub type Source {
   pub readonly chunks: Size = 0,
   has_ended: Bool = false,
   checker: Checker = Checker.new(:lines),
+  first: FirstRecord? = none,  // Until it has passed its check.
 }
 
 pub fn Source.new(take reader: io.Reader) -> Source { Source { origin: :stream(reader) } }
@@ -88,6 +90,9 @@ pub fn Source.expect_top(edit self, top: Top) {
 pub fn Source.read_as(edit self, format: Format, fields: FieldNumber = 1) {
   @checker = Checker.new(format, fields)
 }
+
+// Reading the first record will refuse it if it seems to have another separator than the default.
+pub fn Source.check_separator(edit self, format: Format) { @first = FirstRecord.new(format) }
 
 pub fn Source.format(self) -> Format { @checker.format }
 
@@ -167,8 +172,16 @@ fn Source.begin_next(edit self, ahead: [u8], edit into: [u8]) -> Chunk {
 }
 
 fn Source.begin_read(edit self, number: Size, edit into: [u8]) -> Chunk {
-  if @joined is none { return @begin_from_origin(number, edit into) }
-  Chunk { number, size: @read_joined(edit into) }
+  chunk = if @joined is none {
+    @begin_from_origin(number, edit into)
+  } else {
+    Chunk { number, size: @read_joined(edit into) }
+  }
+
+  edit first = @first else return chunk
+  chunk.finish(edit into)
+  if first.check(into[..chunk.size]) { @first = none }
+  Chunk { number, size: chunk.size }
 }
 
 // Reads some of one input, and returns how many bytes that is. It leaves nothing for later, when

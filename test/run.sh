@@ -52,6 +52,12 @@ is_refused < marked
 cat marked | is_refused
 [ "$(tail -c +4 marked | "$PROGRAM" --seed 7 --group-by 1 | cksum)" = "$("$PROGRAM" --seed 7 --group-by 1 < in | cksum)" ]
 
+# So is one whose separator was forgotten.
+sed 's/$/,x/' in > commas
+if "$PROGRAM" commas --seed 7 --memory 1M --group-by 1 > out 2> err; then exit 1; fi
+grep -q -e "--csv or --separator" err
+[ ! -s out ]
+
 # Very many parts get smaller buffers, but the same order.
 "$PROGRAM" in --seed 7 --memory 1M --parts "$(yes 7, | head -n 10001 | tr -d '\n')rest" --out many
 [ "$(cat many/* | cksum)" = "$("$PROGRAM" in --seed 7 --memory 1M | cksum)" ]
