@@ -11,8 +11,8 @@ None.
 4. Every order is equally likely, whether or not the input fits in memory.
 5. It stays within my memory budget, however large the file, a group or a record is, and however
    uneven the groups are. That is, its peak resident memory is at most the budget plus 6 MB, for
-   every budget and seed, on any number of cores. The budget covers the list of parts too, the
-   inputs' names, and a header, a quoted key or an unclosed quote of any size. Where a run can't
+   every budget and seed, on any number of cores. The budget covers the list of parts too, all
+   names and paths, and a header, a quoted key or an unclosed quote of any size. Where a run can't
    keep to that, it's refused and says why.
 6. The parts have the sizes that I asked for, as nearly as whole groups allow.
 7. A run that fails says why, and leaves nothing behind. No file or folder ever looks finished and
@@ -36,8 +36,9 @@ None.
   isn't counted in `line N`.
 - Inputs are read in turn, with one open at a time. One that's missing or can't be opened is refused
   before any is read.
-- What more than 64 names take is measured as the run starts, so the number that a budget allows
-  varies by machine and by where the files are. It never affects the order.
+- What the names take is measured as the run starts, so the number that a budget allows varies by
+  machine and by where the files are. It never affects the order. Up to 64 usual ones take nothing.
+- A very long path for the temporary folder counts against the budget even if no piles are needed.
 - With `--csv` or `--header`, the output has a mark if one came before the first header or row. So an
   empty first input doesn't decide that.
 - An empty input has no header. If all are empty, a `--group-by` that names a column is refused.

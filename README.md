@@ -79,6 +79,7 @@ group may have records from several, and `--parts` counts them all.
 - The names come out of the budget, at 1 to 2 KB each, or 3 KB and more through a symbolic link.
   Some hundreds fit in any budget, 3,000 in about 8M, and tens of thousands in the default, though
   fewer beside thousands of parts. A run whose names don't fit exits with 2, and suggests a budget.
+  Very long names take more, and so does a very long or deep path to the output or the piles.
 
 ### Tables
 With `--csv`:
@@ -166,7 +167,7 @@ Every proof below leaves these to the tests:
   the output's buffers fit in their shares. Shuffling a loaded pile allocates nothing else but one key
   for a hash. These proofs count the sizes of lists. They leave out headers, long keys, setting a
   group aside, threads, the allocator and the libraries. What to keep back for names is an estimate
-  that's made as the run starts, and nothing is kept back for 64 names or fewer, however long they are.
+  that's made as the run starts, and nothing is kept back for a few usual ones.
 - **Temporary files.** Piles, long records and long headers are put in files that are made only while
   signals are being caught. That a stopped run then leaves nothing is only tested.
 

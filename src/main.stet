@@ -12,7 +12,7 @@ import ./choices { Settings }
 import ./field { Field, FieldNumber, MissingField }
 import ./header { BadTop, Header, Top }
 import ./ledger { Lines }
-import ./names
+import ./names { Names }
 import ./outlet { Shuffled }
 import ./output
 import ./parts { Parts }
@@ -111,15 +111,28 @@ fn Options.key_field(self, header: Header) -> Field? {
   Field { number, separator, is_csv: @csv }
 }
 
-// The inputs' names come out of the budget, and a run is refused if they leave too little.
-fn Options.plan(self) -> Plan {
+fn Options.names(self, parsing: Size) -> Names {
+  // It takes more memory through a link. Only a run that uses it needs it to be there.
+  temp = @temp_folder()
+  real_size = if system.Disk.real_path(temp) is :ok(real) { real.size } else { 0 }
+  Names {
+    inputs: @files.size,
+    input_bytes: @files.sum(file => file.file()?.text().size else 0),
+    temp_path_bytes: max(temp.display().size, real_size),
+    parsing,
+  }
+}
+
+// The names come out of the budget, and a run is refused if they leave too little.
+fn Options.plan(self, given: Names) -> Plan {
   part_count = @parts?.count() else 1
-  cost = names.cost(@files.size, output.cost_of_parts(part_count))
+  cost = given.cost(output.cost_of_parts(part_count))
   smaller = Plan.new(@memory.bytes).without(cost) else {
     enough = Memory { bytes: plan.budget_to_give_up(cost) }
+    costly = if given.are_many_or_long() { "names of {@files.size} inputs" } else { "long paths" }
     fail cli.invalid(
       "fairshuffle",
-      "the names of {@files.size} inputs need more --memory, such as {enough.text()}",
+      "the {system.unquoted_line(costly)} need more --memory, such as {enough.text()}",
     )
   }
 
@@ -155,14 +168,12 @@ fn Options.read_header(self, edit input: Source, is_streamed: Bool) -> Header {
 
 // A wrong name among several is reported before any input is read.
 fn Options.check_inputs(self) {
-  if @files.size <= 1 { return }
   for file in @files {
     // A named pipe isn't tried, since its writer would notice.
-    if file.path() is some(path) and not output.is_stream(path) { _ = io.reader(path) }
+    if file.path() is some(path) and not output.is_stream(path) and @files.size > 1 {
+      _ = io.reader(path)
+    }
   }
-
-  // The names take more memory if this is a link. Only a run that uses it needs it to be there.
-  _ = io.stat(@temp_folder()) catch _ { none }
 }
 
 fn Options.open_inputs(self) -> Source {
@@ -234,9 +245,9 @@ fn Options.is_streamed(self) -> Bool {
   if @out is some(out) { output.is_stream(out.path()) } else { true }
 }
 
-fn run(options: Options, is_streamed: Bool) {
+fn run(options: Options, parsing: Size, is_streamed: Bool) {
   options.check_inputs()
-  plan = options.plan()
+  plan = options.plan(options.names(parsing))
   outlet.connect(
     () => send_input(options, plan, is_streamed),
     () => {
@@ -281,14 +292,20 @@ fn catch_signals<E>(is_streamed: Bool, work: fn() fails E) {
 claim before file_changes.create_unnamed(_) inside sockets.until_signal { true }
 
 fn main() -> u8 {
+  at_start = names.allocated()
   options = cli.read<Options>("fairshuffle") catch e { return cli.report(e) }
+  parsing = max(names.allocated() - at_start, 0)
   cores.at_most(Plan.new(options.memory.bytes).cores)
 
   // An unfinished output may be huge and has a hidden name, so it's removed before a signal ends
   // us. With a stream, signals are caught only while temporary files are being made.
   is_streamed = options.is_streamed()
   {
-    if is_streamed { run(options, true) } else { catch_signals(false, () => run(options, false)) }
+    if is_streamed {
+      run(options, parsing, true)
+    } else {
+      catch_signals(false, () => run(options, parsing, false))
+    }
   } catch e {
     if e is cli.Error(invalid) { return cli.report(invalid) }
 

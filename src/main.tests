@@ -821,6 +821,17 @@ test "thousands of names are refused if they leave too little of the budget" wit
   })
 }
 
+test "so are a few long names, or a very long --temp-dir" with scenarios {
+  with_tool(() => {
+    long = "./".repeat(1900)
+    expect run_command("{"{long}in ".repeat(64)} -s 1 -m 64K -o out")
+      == refusal(2, "the names of 64 inputs need more --memory, such as 3M (see --help)")
+    expect run_command("in -s 1 -m 64K -T {"x/".repeat(1900)} -o out")
+      == refusal(2, "the long paths need more --memory, such as 49M (see --help)")
+    expect names_in(".") == ["data", "in"]
+  })
+}
+
 test "standard input can be given only once" with scenarios {
   with_days(() => {
     expect run_command("- mon.txt - --seed 1", input: "x\n")
