@@ -68,6 +68,7 @@ None.
   input has been read.
 - An input is shuffled without piles if it takes well under half of the budget, and under 2 GB. Only
   an input that needs piles, or has a long header, finds out that `--temp-dir` is wrong.
+- Piles can't be made in a temporary folder that has a folder named `.fairshuffle-pile` in it.
 - Each level of scattering keeps up to 128 files open, and busy groups and long records take up to
   about 50 more. If the system's hard limit is too low for that, the run fails and says so.
 - A seed has 64 bits, so seeds can't reach every order of more than 20 records, and the order is no

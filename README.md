@@ -41,6 +41,10 @@ seq 5 | out/fairshuffle --seed 1
 | `-o`, `--out PATH` | The file to write, which may be one of the inputs. With `--parts`, a folder that's new or empty. Either appears whole or not at all. |
 | `-T`, `--temp-dir DIR` | Where the piles go, which is `$TMPDIR` or /tmp by default. They take about the input's size, or up to three times that if most of it is one group or record. Choose a real disk if /tmp is in memory. |
 
+Any of these paths may lead through symbolic links. The one exception is an `--out` that is itself
+another user's link in a folder such as /tmp, where someone may have planted it. That exits with 1,
+so give the real path. The program may read any file, but can write only its output and its piles.
+
 It exits with 2 for a wrong command line, and with 1 for any other failure.
 
 ### A forgotten separator
@@ -76,8 +80,8 @@ group may have records from several, and `--parts` counts them all.
   that comes before every record. With neither, grouping by field 1 refuses any input that has one.
 - If an input is missing or can't be read, nothing is written. That message names the input. So does
   one that says `line N`, which is the line within it.
-- The names come out of the budget, at 1 to 2 KB each, or 3 KB and more through a symbolic link.
-  Some hundreds fit in any budget, 3,000 in about 8M, and tens of thousands in the default, though
+- The names come out of the budget, at about 1 KB each.
+  A thousand fit in any budget, 3,000 in about 4M, and tens of thousands in the default, though
   fewer beside thousands of parts. A run whose names don't fit exits with 2, and suggests a budget.
   Very long names take more, and so does a very long or deep path to the output or the piles.
 

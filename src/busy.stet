@@ -2,8 +2,8 @@
 // its first record can stand in for it in every later shuffle or scatter, and the others need never
 // be loaded. That has no effect on the order, so it's enough to guess which group is the busiest.
 import cores
-import file_changes
 import io
+import ./temp
 import ./choices { Settings }
 import ./field { Field, Place }
 import ./lines
@@ -32,7 +32,7 @@ pub fn set_aside(edit piles: [Pile], settings: Settings) {
   for at in by_size.first_items(max_asides) {
     usual = piles[by_size[piles.size / 2]].size
     if piles[at].size > usual + usual / 8 and busiest_key(piles[at], by) is some(key) {
-      jobs.push(Job { pile: at, key, others: file_changes.create_unnamed(settings.temp_folder) })
+      jobs.push(Job { pile: at, key, others: temp.create(settings.temp_folder) })
     }
   }
 

@@ -1,12 +1,12 @@
 // The command line of fairshuffle, and where its output goes.
 import cli
 import cores
-import file_changes
 import io
 import settings
 import sockets
 import system
 import tasks
+import ./temp
 import ./checker { BadQuote }
 import ./choices { Settings }
 import ./field { Field, FieldNumber, MissingField }
@@ -113,12 +113,12 @@ fn Options.key_field(self, header: Header) -> Field? {
 
 fn Options.names(self, parsing: Size) -> Names {
   // It takes more memory through a link. Only a run that uses it needs it to be there.
-  temp = @temp_folder()
-  real_size = if system.Disk.real_path(temp) is :ok(real) { real.size } else { 0 }
+  folder = @temp_folder()
+  real_size = if system.Disk.real_path(folder) is :ok(real) { real.size } else { 0 }
   Names {
     inputs: @files.size,
     input_bytes: @files.sum(file => file.file()?.text().size else 0),
-    temp_path_bytes: max(temp.display().size, real_size),
+    temp_path_bytes: max(folder.display().size, real_size),
     parsing,
   }
 }
@@ -166,7 +166,7 @@ fn Options.read_header(self, edit input: Source, is_streamed: Bool) -> Header {
   header
 }
 
-// A wrong name among several is reported before any input is read.
+// Looks up every input. A wrong name among several is reported before any input is read.
 fn Options.check_inputs(self) {
   for file in @files {
     // A named pipe isn't tried, since its writer would notice.
@@ -289,7 +289,7 @@ fn catch_signals<E>(is_streamed: Bool, work: fn() fails E) {
 }
 
 // A temporary file has a name for a moment, so none is made while a signal could end us at once.
-claim before file_changes.create_unnamed(_) inside sockets.until_signal { true }
+claim before temp.create(_) inside sockets.until_signal { true }
 
 fn main() -> u8 {
   at_start = names.allocated()

@@ -1,6 +1,6 @@
 // One record on its way to a pile, which may be too long to hold in memory.
-import file_changes
 import io
+import ./temp
 
 // Either way it ends with its newline. A stored record is at the start of a temporary file.
 pub type Record = held([u8]) | stored(file: read io.File, size: Size)
@@ -78,7 +78,7 @@ pub fn Partial.add(edit self, piece: [u8], temp_folder: Path) {
   if @size + piece.size <= @window {
     @held.extend(piece)
   } else {
-    file = @file.take() else file_changes.create_unnamed(temp_folder)
+    file = @file.take() else temp.create(temp_folder)
     if @size <= @window { file.write_at(0, @held) }
     file.write_at(@size, piece)
     @file = file

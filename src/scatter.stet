@@ -4,10 +4,10 @@
 part proofs/sorting
 
 import cores
-import file_changes
 import io
 import random
 import tasks
+import ./temp
 import ./choices { Settings }
 import ./field { Field, MissingField }
 import ./keys { Keys }
@@ -106,7 +106,7 @@ pub fn into_piles(
 }
 
 fn new_pile(temp_folder: Path, edit rng: random.Rng) -> Pile {
-  Pile { file: file_changes.create_unnamed(temp_folder), size: 0, records: 0, seed: rng.next() }
+  Pile { file: temp.create(temp_folder), size: 0, records: 0, seed: rng.next() }
 }
 
 // One core's work, until the input ends.

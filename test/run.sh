@@ -16,6 +16,15 @@ mkdir piles
 "$PROGRAM" in --seed 7 --memory 64K --temp-dir piles --out out
 sort -n out | cmp - in
 cat in | TMPDIR=piles "$PROGRAM" --seed 7 --memory 64K | cmp - out
+
+# Runs that share that folder make their piles under one name, and don't disturb each other.
+pids=
+for n in 1 2 3 4 5 6; do
+  "$PROGRAM" in --seed 7 --memory 64K --temp-dir piles --out "out-$n" &
+  pids="$pids $!"
+done
+for pid in $pids; do wait "$pid"; done
+for n in 1 2 3 4 5 6; do cmp "out-$n" out; done
 rmdir piles
 
 # Parts have their sizes, and join into that same order.
