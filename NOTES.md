@@ -70,7 +70,8 @@ None.
   an input that needs piles, or has a long header, finds out that `--temp-dir` is wrong.
 - Piles can't be made in a temporary folder that has a folder named `.fairshuffle-pile` in it.
 - Each level of scattering keeps up to 128 files open, and busy groups and long records take up to
-  about 50 more. If the system's hard limit is too low for that, the run fails and says so.
+  about 50 more. Each core takes two, and eight are kept free. If the system's hard limit is too low
+  for that, the run exits with 1 and says so. Under 6, the runtime may exit with 102 before it starts.
 - A seed has 64 bits, so seeds can't reach every order of more than 20 records, and the order is no
   secret from someone who studies the output.
 - SIGINT, SIGTERM and SIGHUP remove an unfinished output. After SIGKILL it stays under a hidden name,

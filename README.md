@@ -45,7 +45,9 @@ Any of these paths may lead through symbolic links. The one exception is an `--o
 another user's link in a folder such as /tmp, where someone may have planted it. That exits with 1,
 so give the real path. The program may read any file, but can write only its output and its piles.
 
-It exits with 2 for a wrong command line, and with 1 for any other failure.
+It exits with 2 for a wrong command line, and with 1 for any other failure. That includes too low a
+limit on open files (`ulimit -n`). A small input needs about 20, a large one about 160, and 1,024 is
+enough for any.
 
 ### A forgotten separator
 With the wrong separator, field 1 is the whole record, so a user's rows would be split up. So with

@@ -1,6 +1,7 @@
 // The command line of fairshuffle, and where its output goes.
 import cli
 import cores
+import error
 import io
 import settings
 import sockets
@@ -13,6 +14,7 @@ import ./field { Field, FieldNumber, MissingField }
 import ./header { BadTop, Header, Top }
 import ./ledger { Lines }
 import ./names { Names }
+import ./open_files
 import ./outlet { Shuffled }
 import ./output
 import ./parts { Parts }
@@ -245,6 +247,11 @@ fn Options.is_streamed(self) -> Bool {
   if @out is some(out) { output.is_stream(out.path()) } else { true }
 }
 
+// How many files a run may open if it needs no piles.
+fn Options.files_at_start(self) -> Size {
+  if @parts is some(parts) { output.files_for_parts(parts.count()) } else { open_files.spare }
+}
+
 fn run(options: Options, parsing: Size, is_streamed: Bool) {
   options.check_inputs()
   plan = options.plan(options.names(parsing))
@@ -297,11 +304,12 @@ fn main() -> u8 {
   parsing = max(names.allocated() - at_start, 0)
   cores.at_most(Plan.new(options.memory.bytes).cores)
 
-  // An unfinished output may be huge and has a hidden name, so it's removed before a signal ends
-  // us. With a stream, signals are caught only while temporary files are being made.
-  is_streamed = options.is_streamed()
   {
-    if is_streamed {
+    open_files.check_free(options.files_at_start())
+
+    // An unfinished output may be huge and has a hidden name, so it's removed before a signal ends
+    // us. With a stream, signals are caught only while temporary files are being made.
+    if options.is_streamed() {
       run(options, parsing, true)
     } else {
       catch_signals(false, () => run(options, parsing, false))
@@ -313,6 +321,11 @@ fn main() -> u8 {
     if options.out is none and e is io.Error { reason: :closed, .. } {
       Signals.exit_with_signal(:pipe)
       return 141
+    }
+
+    if e is io.Error { reason: :too_many, .. }
+        or (e is error.Error(failure) and system.fs_error_of(failure) == :too_many) {
+      return io.report(1, "fairshuffle: the limit on open files is too low (see ulimit -n)")
     }
 
     return io.report(1, "fairshuffle: {e}")

@@ -135,6 +135,11 @@ pub fn cost_of_parts(count: Size) -> Size {
   count * if count <= max_listed_parts { 8 + 70 } else { 8 }
 }
 
+// The most files that are open to save so many parts, or to remove them.
+pub fn files_for_parts(count: Size) -> Size {
+  14 + if count <= max_listed_parts { 0 } else { part_syncers }
+}
+
 // The library keeps an unfinished folder under this and its own name, if those fit in one name.
 const hidden_prefix = ".partial-tree-of-"
 const max_name = 255

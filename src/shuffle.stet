@@ -18,6 +18,7 @@ import ./field { MissingField }
 import ./header { BadTop, Header }
 import ./keys
 import ./lines
+import ./open_files
 import ./outlet { Outlet, Position }
 import ./pile { Pile }
 import ./plan { Plan }
@@ -69,6 +70,8 @@ pub fn send(
   if source.holds_all(edit space, limit, (bytes, records) => settings.fits(bytes, records)) {
     send_whole(header, space, seed, settings)
   } else {
+    open_files.start_cores(min(plan.cores, cores.count()))
+
     // A file's size doesn't choose the number of piles, since a pipe has to get the same order.
     var unread: Source? = source, piles = List<Pile>()
     shield(() => {

@@ -2,6 +2,7 @@
 // runtime follows no link out of a folder that the program may edit.
 import io
 import system { Disk, OpenFile }
+import ./open_files
 
 // No file ever has this name. Each is a draft of it, and any number of runs can have those at once.
 const name = ".fairshuffle-pile"
@@ -9,6 +10,7 @@ const name = ".fairshuffle-pile"
 // Returns an empty file that only this user can read. It has a name for just a moment, so its space
 // is freed when it's dropped or the program is killed.
 pub fn create(folder: Path) -> io.File {
+  open_files.check_free(1 + open_files.spare)
   parent = open_folder(folder)
   file = match Disk.draft(parent, name, :anything, 0o600) {
     :ok(draft) => io.File.of(draft, folder.display())

@@ -61,11 +61,11 @@ with open("busy", "wb") as file:
     file.writelines(b"%d\t%s\n" % (n % 5, b"x" * 600_000) for n in range(20))
     file.writelines(b"u%d\n" % (n % 20 if n % 2 else n) for n in range(2_000_000))
 
-check_every_limit(1, "tiny", 16)
-check_every_limit(1, "tiny tiny -o w/out", 16)
+check_every_limit(1, "tiny", 20)
+check_every_limit(1, "tiny tiny -o w/out", 20)
 check_every_limit(1, "tiny -p 1,rest -o w/split", 28)
 check_every_limit(1, "small small -m 64K -p 0,1,50%,rest -o w/split", 80)
-check_every_limit(1, "small -m 64K", 64)
+check_every_limit(1, "small -m 64K", 70)
 check_every_limit(2, "large large -m 100M -p 1,50%,rest -o w/split", 160)
-check_every_limit(8, "huge -o w/out", 164)
+check_every_limit(8, "huge -o w/out", 168)
 check_every_limit(4, "busy --header -g 1 -m 100M -p 0,50%,rest -o w/split", 190)
