@@ -537,6 +537,15 @@ test "an empty folder keeps its group and mode, and its parts get that group" wi
   })
 }
 
+test "a new folder inside one that's in use can be written and read back" with scenarios {
+  with_tool(() => {
+    write_file("team/note.txt", "kept\n")
+    expect run_command("-s 6 -p 80%,20% -o team/new", input: numbered_lines(10, n => "{n}"))
+      == CommandResult {}
+    expect run_command("team/new/part-2 team/note.txt -s 7").stdout == "8\n9\nkept\n"
+  })
+}
+
 test "an empty folder that's refused is left alone, with advice that works" with scenarios {
   with_tool(() => {
     make_shared_folder("split")
@@ -829,6 +838,20 @@ test "so are a few long names, or a very long --temp-dir" with scenarios {
     expect run_command("in -s 1 -m 64K -T {"x/".repeat(1900)} -o out")
       == refusal(2, "the long paths need more --memory, such as 49M (see --help)")
     expect names_in(".") == ["data", "in"]
+  })
+}
+
+test "64 usual names fit in the smallest budget" with scenarios {
+  with_tool(() => {
+    days = List.filled_by(64, at => "days/{(at + 1).zero_pad(2)}.txt")
+    for at, day in days { write_file(day, "{at + 1}\n") }
+    order = [
+      44, 7, 3, 50, 42, 49, 26, 8, 51, 22, 59, 46, 4, 9, 31, 30, 20, 54, 19, 33, 5, 1, 12, 17, 57,
+      34, 63, 43, 40, 25, 36, 37, 15, 2, 23, 60, 16, 11, 32, 61, 29, 41, 6, 13, 21, 56, 64, 18, 55,
+      45, 62, 10, 28, 48, 47, 52, 35, 27, 14, 24, 58, 38, 39, 53,
+    ]
+    expect run_command("{days.join(" ")} -s 8 -m 64K -T .")
+      == CommandResult { stdout: order.map(day => "{day}\n").join("") }
   })
 }
 
