@@ -299,7 +299,7 @@ fn catch_signals<E>(is_streamed: Bool, work: fn() fails E) {
 claim before temp.create(_) inside sockets.until_signal { true }
 
 fn main() -> u8 {
-  at_start = names.allocated()
+  at_start = names.allocated_at_start()
   options = cli.read<Options>("fairshuffle") catch e { return cli.report(e) }
   parsing = max(names.allocated() - at_start, 0)
   cores.at_most(Plan.new(options.memory.bytes).cores)

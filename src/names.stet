@@ -33,7 +33,15 @@ pub data Names {
   parsing: Size,  // What was allocated to read the whole command line, with any list of parts.
 }
 
+// The runtime makes about so many copies of the command line before main starts.
+const copies_at_start = 6
+
 pub fn allocated() -> Size { runtime.read(:memory) else 0 }
+
+// What's allocated for other things than the command line. Ask before that's read.
+pub fn allocated_at_start() -> Int {
+  allocated() - copies_at_start * Env.args().sum(argument => argument.size)
+}
 
 // How much of the budget they take. Ask once every path has been looked up, and before any work is
 // done. `to_come` is what the parts will add, since those share the program's 6 MB too.

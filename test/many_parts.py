@@ -54,6 +54,9 @@ check(8191, ["0"] * 19_999 + ["2"])
 check(8192, ["0"] * 19_999 + ["2"])
 check(64, ["0"] * 19_998 + ["2"])
 
+# A long list isn't taken for a long name.
+check(64, ["000000000000"] * 9_998 + ["2"])
+
 # Any budget, and any list that fits in an argument, which Linux limits to 128 KB.
 write_numbers(1_000_000)
 first, last = map(int, sys.argv[1:] or [1, 6])
