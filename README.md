@@ -46,8 +46,8 @@ another user's link in a folder such as /tmp, where someone may have planted it.
 so give the real path. The program may read any file, but can write only its output and its piles.
 
 It exits with 2 for a wrong command line, and with 1 for any other failure. That includes too low a
-limit on open files (`ulimit -n`). A small input needs about 20, a large one about 160, and 1,024 is
-enough for any.
+limit on open files (`ulimit -n`). A small input needs about 20, a large one about 160, and piles
+of piles a few hundred.
 
 ### A forgotten separator
 With the wrong separator, field 1 is the whole record, so a user's rows would be split up. So with
@@ -82,10 +82,10 @@ group may have records from several, and `--parts` counts them all.
   that comes before every record. With neither, grouping by field 1 refuses any input that has one.
 - If an input is missing or can't be read, nothing is written. That message names the input. So does
   one that says `line N`, which is the line within it.
-- The names come out of the budget, at about 1 KB each.
-  A thousand fit in any budget, 3,000 in about 4M, and tens of thousands in the default, though
-  fewer beside thousands of parts. A run whose names don't fit exits with 2, and suggests a budget.
-  Very long names take more, and so does a very long or deep path to the output or the piles.
+- The names come out of the budget, at about 1 KB each. A thousand fit in any budget, 3,000 in about
+  4M, and tens of thousands in the default, though fewer beside thousands of parts. Very long names
+  take more, and so does a very long or deep path to the output or the piles. A run whose names
+  don't fit exits with 2, and suggests a budget.
 
 ### Tables
 With `--csv`:
@@ -103,6 +103,25 @@ With `--csv` or `--header`:
   that record begins, counting the header and quoted line breaks.
 - Records get the order that plain lines with the same lengths and keys would get. So a split that
   was made after `tail -n +2` comes out the same with `--header`.
+
+### Mistakes that give no message
+Each of these exits with 0.
+- **Exports that were joined by `cat`** keep their later byte-order marks as part of a key, so one
+  user can be in two parts. Name the files separately.
+- **A second `--group-by` replaces the first.** `-g user -g day` groups by day alone.
+- **A compressed or UTF-16 input** comes out unreadable, and is ruined if it's also the `--out`.
+- **Repeating `fairshuffle *.csv -s 1 -o month.csv`** doubles every record, since the pattern then
+  takes in the output.
+- **A table whose lines end in CR alone** is one record. With `--header`, every part gets all of it.
+- **An export that was cut short in a row** is accepted, and the short row is shuffled with the rest.
+- **A large group can leave a part empty,** since it stays whole in the part where it begins.
+- **Shuffling a grouped output again with the same seed** hardly moves it, if it needs piles. Use
+  another seed.
+- **`--parts` with `--out "$PWD"`** replaces that folder, so your shell sees no parts until you enter
+  it again.
+
+Only SIGINT, SIGTERM and SIGHUP stop a run cleanly. Any other signal may leave a hidden unfinished
+output, and Ctrl-\ prints stacks too.
 
 ### Speed
 On four cores with the default budget, these files of 2 GB went from disk to disk, with the input in
@@ -169,7 +188,7 @@ Every proof below leaves these to the tests:
   of pile, and that the fast hash and shuffle agree with the library's.
 - **The budget's plan.** The shares for loading piles, scattering and writing add up to no more than
   the budget. A budget under 1280K may borrow up to 260K of the program's own 6 MB. That still holds
-  when some is kept back for the inputs' names. A loaded pile, each core's buffers for scattering and
+  when some is kept back for the names. A loaded pile, each core's buffers for scattering and
   the output's buffers fit in their shares. Shuffling a loaded pile allocates nothing else but one key
   for a hash. These proofs count the sizes of lists. They leave out headers, long keys, setting a
   group aside, threads, the allocator and the libraries. What to keep back for names is an estimate
@@ -197,12 +216,20 @@ Every proof below leaves these to the tests:
 - Peak memory is within the budget, even if a group, a record, a key, a header or an unclosed quote
   is larger than it, and for drawn budgets, numbers of cores, lists of parts and uneven inputs. The
   margin is thinnest with a budget of 512K, long quoted keys and 20,000 parts, where
-  test/many_scatters.py leaves about 700 KB. slow/many_scatters.sh tries larger budgets,
+  test/many_scatters.py leaves 200 to 700 KB. slow/many_scatters.sh tries larger budgets,
   slow/event_log.sh logs of 2 and 4 GB, and slow/large_table.sh a table of 2 GB. Those three are run
   by hand.
 - What's read from the disk stays in proportion to the input, however many fields a record has.
 - An export's rows stay with their users, or it's refused, with or without a byte-order mark and
   however its bytes arrive.
+- Drawn long or deep paths, to the inputs, the output or the piles, keep within the budget or are
+  refused with one that's enough.
+- A forgotten separator is refused just when a plain reader says that it should be.
+- A folder keeps its access, and its parts get that of any new file, for drawn groups, modes, access
+  lists and umasks. Nothing is run as another user.
+- Each kind of path works through a link in `--temp-dir`, `$TMPDIR` or /tmp.
+- For eight kinds of run, every limit on open files from 6 up gives the usual output, or else exit 1
+  with nothing left behind.
 - A kill, a power cut or a failing disk leaves the old output or the whole new one.
 - SIGINT, SIGTERM and SIGHUP end a run with one line at most, and leave no temporary files. If the
   output is a stream, that takes under a second, wherever it has stalled. An unfinished folder is
@@ -212,4 +239,5 @@ Every proof below leaves these to the tests:
 - A loaded pile is whole records, as many as were put in it.
 - A group that's set aside has just one record left in its pile, and no pile has two set aside.
 - The memory for loading a pile is within its share when it's reused, and the parts' ends are in order.
+- The parts' folder has the access of the empty one that it replaces, or else the run is refused.
 - The indexes and sums that the compiler couldn't prove safe.
