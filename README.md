@@ -41,9 +41,10 @@ seq 5 | out/fairshuffle --seed 1
 | `-o`, `--out PATH` | The file to write, which may be one of the inputs. With `--parts`, a folder that's new or empty. Either appears whole or not at all. |
 | `-T`, `--temp-dir DIR` | Where the piles go, which is `$TMPDIR` or /tmp by default. They take about the input's size, or up to three times that if most of it is one group or record. Choose a real disk if /tmp is in memory. |
 
-Any of these paths may lead through symbolic links. The one exception is an `--out` that is itself
-another user's link in a folder such as /tmp, where someone may have planted it. That exits with 1,
-so give the real path. The program may read any file, but can write only its output and its piles.
+Any of these paths may lead through symbolic links. But `--out` can't itself be a link with
+`--parts`, or be another user's link in a folder such as /tmp, where someone may have planted it.
+Those exit with 1, so give the real path. The program may read any file, but can write only its
+output and its piles.
 
 It exits with 2 for a wrong command line, and with 1 for any other failure. That includes too low a
 limit on open files (`ulimit -n`). A small input needs about 20, a large one about 160, and piles

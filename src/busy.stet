@@ -3,13 +3,13 @@
 // be loaded. That has no effect on the order, so it's enough to guess which group is the busiest.
 import cores
 import io
-import ./temp
 import ./choices { Settings }
 import ./field { Field, Place }
 import ./lines
 import ./pile { Aside, Pile }
 import ./quotes { Format }
 import ./record { Record }
+import ./temp
 import ./value { value_of }
 
 // Each takes another open file.

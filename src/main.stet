@@ -7,7 +7,6 @@ import settings
 import sockets
 import system
 import tasks
-import ./temp
 import ./checker { BadQuote }
 import ./choices { Settings }
 import ./field { Field, FieldNumber, MissingField }
@@ -22,6 +21,7 @@ import ./plan { Budget, Plan }
 import ./quotes { Format }
 import ./shuffle
 import ./source { Source }
+import ./temp
 
 // Shuffles the lines of some files together, which may be far larger than memory.
 data Options {
@@ -168,7 +168,8 @@ fn Options.read_header(self, edit input: Source, is_streamed: Bool) -> Header {
   header
 }
 
-// Looks up every input. A wrong name among several is reported before any input is read.
+// Looks up every input, so that what its path takes can be measured. A wrong name among several is
+// reported before any input is read.
 fn Options.check_inputs(self) {
   for file in @files {
     // A named pipe isn't tried, since its writer would notice.

@@ -7,7 +7,6 @@ import cores
 import io
 import random
 import tasks
-import ./temp
 import ./choices { Settings }
 import ./field { Field, MissingField }
 import ./keys { Keys }
@@ -19,6 +18,7 @@ import ./record { Partial, Record }
 import ./shelf { Shelf }
 import ./source { Pieces, Source }
 import ./tables { word, word_size, words }
+import ./temp
 
 // A number for each pile, with room for any byte as the pile's number.
 type ByPile = [Int; 256]
