@@ -44,7 +44,10 @@ seq 5 | out/fairshuffle --seed 1
 Any of these paths may lead through symbolic links. But `--out` can't itself be a link with
 `--parts`, or be another user's link in a folder such as /tmp, where someone may have planted it.
 Those exit with 1, so give the real path. The program may read any file, but can write only its
-output and its piles.
+output and its piles. Piles can't be made in a temporary folder that has a folder named
+`.fairshuffle-pile` in it.
+
+A record that lacks the `--group-by` field is refused, since that usually means a wrong separator.
 
 It exits with 2 for a wrong command line, and with 1 for any other failure. That includes too low a
 limit on open files (`ulimit -n`). A small input needs about 20, a large one about 160, and piles
