@@ -1,206 +1,59 @@
-// These tests run the real main on a simulated machine.
+// Helpers that run the real main on a simulated machine. The tests that use them are in
+// end_to_end/, which has a file for each subject.
 import codec
 import file_details
 import io
 import random
 import sha256
 import tasks
-import ./plain_csv
 import server/scenarios {
-  main_host, write_file, CommandResult, check_all_or_nothing, set_disk_fault, read_file,
-  read_file_bytes, run_command, start_command,
+  CommandResult, check_all_or_nothing, main_host, read_file, run_command, set_disk_fault,
+  start_command, write_file,
 }
+import ./plain_csv
 
-const five = "a\nb\nc\nd\ne\n"
+pub const five = "a\nb\nc\nd\ne\n"
 
 // Runs a test's commands on a machine whose file `in` has five records.
-fn with_tool(scene: fn()) {
+pub fn with_tool(scene: fn()) {
   scenarios.run(main, autostart: false, files: [("in", five)], scene)
 }
 
-fn refusal(exit_code: Int, message: Str) -> CommandResult {
+// Runs a test's commands on a machine where mon.txt and tue.txt have the five records between them.
+pub fn with_days(scene: fn()) {
+  with_tool(() => {
+    write_file("mon.txt", "a\nb\nc\n")
+    write_file("tue.txt", "d\ne\n")
+    write_file("empty.txt", "")
+    scene()
+  })
+}
+
+pub fn refusal(exit_code: Int, message: Str) -> CommandResult {
   CommandResult { exit_code, stderr: "fairshuffle: {message}\n" }
 }
 
-// People keep seeds to repeat their experiments, so these orders must never change.
-test "a seed has one order, wherever the records come from and go" with scenarios {
-  with_tool(() => {
-    shuffled = "e\na\nb\nc\nd\n"
-    expect run_command("in --seed 1") == CommandResult { stdout: shuffled }
-    expect run_command("--seed 1", input: five) == CommandResult { stdout: shuffled }
-    expect run_command("- --seed 1", input: five) == CommandResult { stdout: shuffled }
-    expect run_command("in --seed 2").stdout != shuffled
-
-    expect run_command("in --seed 1 --out in") == CommandResult {}
-    expect read_file("in") == shuffled
-  })
-}
-
-test "a record is any bytes, and the last is given a newline" with scenarios {
-  with_tool(() => {
-    expect run_command("-s 1", input: "") == CommandResult {}
-    expect run_command("-s 1", input: "\n\n") == CommandResult { stdout: "\n\n" }
-    expect run_command("-s 1", input: "a") == CommandResult { stdout: "a\n" }
-
-    odd: List<u8> = [0xef, 0xbb, 0xbf, 0, 0xff, '\r', '\n']
-    expect run_command("-s 1 -o out", input: odd) == CommandResult {}
-    expect read_file_bytes("out") == odd
-  })
-}
-
-// More than the smallest budget holds.
-fn numbers() -> Text { List.filled_by(10_000, n => "{n}\n").join("") }
-
-test "an input that's over the budget has one order too, and leaves no piles" with scenarios {
-  with_tool(() => {
-    write_file("big", numbers())
-    write_file("piles/other", "")
-    result = run_command("big -s 1 -m 64K -T piles")
-    expect result.stdout.lines().first_items(4) == ["7087", "9891", "7696", "7935"]
-    expect result.stdout.lines().sorted() == numbers().lines().sorted()
-    expect run_command("-s 1 -m 64K -T piles", input: numbers()) == result
-    expect names_in("piles") == ["other"]
-
-    expect run_command("big -s 1 -m 64K -T x") == refusal(1, "\"x\": no such file or folder")
-  })
-}
-
-test "records that share a field come out together" with scenarios {
-  with_tool(() => {
-    expect run_command("-s 1 -g 1", input: "a\t1\nb\t2\nc\t3\na\t4\nb\t5").stdout
-      == "c\t3\na\t1\na\t4\nb\t2\nb\t5\n"
-    expect run_command("-s 1 -g 2 -t ,", input: "1,a\r\n2,b\r\n3,a").stdout == "1,a\r\n3,a\n2,b\r\n"
-
-    keyed = List.filled_by(5000, n => "{n}\t{n % 1000}\n").join("")
-    expect run_command("-s 1 -g 2 -m 64K -T .", input: keyed).stdout.lines().first_items(6)
-      == ["208\t208", "1208\t208", "2208\t208", "3208\t208", "4208\t208", "374\t374"]
-  })
-}
-
-test "a backslash and a t stand for a tab, and a backslash for itself" with scenarios {
-  with_tool(() => {
-    expect run_command(`-s 1 -g 2 -t '\t'`, input: "1\ta\n2\tb\n3\ta\n").stdout
-      == "1\ta\n3\ta\n2\tb\n"
-    expect run_command(`-s 1 -g 2 -t '\'`, input: "1\\a\n2\\b\n3\\a\n").stdout
-      == "1\\a\n3\\a\n2\\b\n"
-    expect run_command(`in -s 1 -g 1 -t '\n'`).exit_code == 2
-  })
-}
-
-test "uneven groups keep their saved orders in memory" with scenarios {
-  with_tool(() => {
-    events =
-      "1\tu2\n2\tu0\n3\tu0\n4\tu0\n5\tu4\n6\tu2\n7\tu0\n8\tu0\n9\tu0\n10\tu3\n11\tu1\n12\tu0\n"
-    u0 = "2\tu0\n3\tu0\n4\tu0\n7\tu0\n8\tu0\n9\tu0\n12\tu0\n"
-    write_file("events", events)
-    expect run_command("events -s 1 -g 2 -m 64M")
-      == CommandResult { stdout: "10\tu3\n1\tu2\n6\tu2\n11\tu1\n{u0}5\tu4\n" }
-    expect run_command("-s 7 -g 2 -m 100M", input: events)
-      == CommandResult { stdout: "1\tu2\n6\tu2\n{u0}5\tu4\n10\tu3\n11\tu1\n" }
-  })
-}
-
 // The SHA-256 of what a command prints, which has to succeed.
-fn output_digest(command: Str, input: Str = "") -> Text {
+pub fn output_digest(command: Str, input: Str = "") -> Text {
   result = run_command(command, input: input)
   expect result.exit_code == 0
   codec.hex(sha256.sha256(result.stdout))
 }
 
-fn numbered_lines(count: Size, line: fn(Int) -> Text) -> Text {
+pub fn names_in(folder: Path) -> List<Text> {
+  main_host().run_function(() => io.list_names(folder))
+}
+
+// More than the smallest budget holds.
+pub fn numbers() -> Text { List.filled_by(10_000, n => "{n}\n").join("") }
+
+pub fn numbered_lines(count: Size, line: fn(Int) -> Text) -> Text {
   List.filled_by(count, i => "{line(i + 1)}\n").join("")
 }
 
-test "uneven groups, and plain records, keep their saved orders in piles" with scenarios {
-  with_tool(() => {
-    skewed = numbered_lines(1000, n => "{n}\tu{60 * (n * 7919 % 10007).pow(3) / 10007.pow(3)}")
-    write_file("events", skewed)
-    expect output_digest("events -s 1 -g 2 -m 64K -T .")
-      == "d1d0015078a368b3a32c7b36fd528754ac73a297426fb11fedc9dbfce3f19682"
+pub const mark = "\u{feff}"
 
-    mostly_one = numbered_lines(1100, n => if n % 40 == 0 { "{n}\tu{n / 80}" } else { "{n}\ta" })
-    expect output_digest("-s 2 -g 2 -m 64K -T .", mostly_one)
-      == "58a1fad478eab28cf470def9ecf3bb41c362efc5d8eff2ff57af576752f2ef4b"
-
-    expect output_digest("-s 3 -m 64K -T .", numbered_lines(3000, n => "{n}"))
-      == "8458bf653060236540d1df8266d1263abe00fa8de207fc75c5bb93fb7513adac"
-  })
-}
-
-test "a field that's missing or badly described is refused" with scenarios {
-  with_tool(() => {
-    expect run_command("-s 1 -g 2", input: "a\t1\nb,2\n")
-      == refusal(1, "line 2 has no field 2 (see --separator)")
-    expect run_command("in -s 1 -g 0") == refusal(2, "--group-by: must be 1 or more (see --help)")
-    expect run_command("in -s 1 -t ,") == refusal(2, "--separator needs --group-by (see --help)")
-    expect run_command("in -s 1 -g 1 -t ab")
-      == refusal(2, "--separator: must be one ASCII character, and not a newline (see --help)")
-  })
-}
-
-fn one_field_refusal(name: Str = "") -> CommandResult {
-  refusal(
-    1,
-    "{name}the first record is all one field, though it has a comma, semicolon, tab, space or |"
-      + " (to say what divides its fields, give --csv or --separator)",
-  )
-}
-
-test "grouping by field 1 is refused if the separator seems to have been forgotten" with scenarios {
-  with_tool(() => {
-    expect run_command("-s 1 -g 1 -p 50%,50% -o split", input: "ann,1\nbob,2\nann,3\ncy,4\n")
-      == one_field_refusal()
-    expect names_in(".") == ["data", "in"]
-
-    write_file("empty.csv", "")
-    write_file("export.csv", "{mark}user;n\r\nann;1\r\nbob;2\r\nann;3\r\n")
-    expect run_command("empty.csv export.csv -s 2 --csv --header -g 1")
-      == one_field_refusal("\"export.csv\": ")
-  })
-}
-
-test "it isn't with a --separator, or for a later record, and keeps its order" with scenarios {
-  with_tool(() => {
-    greetings = "good morning\nhello, you\ngood morning\nbye\nhello, you\nsee you\n"
-    expect run_command(`-s 3 -g 1 -t '\t'`, input: greetings).stdout
-      == "bye\nsee you\nhello, you\nhello, you\ngood morning\ngood morning\n"
-
-    write_file("mon.txt", "ann\nbob\nann\n")
-    write_file("tue.txt", "Lee, Cy\nbob\nLee, Cy\n")
-    expect run_command("mon.txt tue.txt -s 4 -g 1").stdout
-      == "ann\nann\nLee, Cy\nLee, Cy\nbob\nbob\n"
-    expect run_command("-s 5 -g 1", input: "Lee, Ann\t1\nDay, Bob\t2\nLee, Ann\t3\nCy; Jr\n").stdout
-      == "Lee, Ann\t1\nLee, Ann\t3\nCy; Jr\nDay, Bob\t2\n"
-  })
-}
-
-test "a first record of any length is judged whole, in any input" with scenarios {
-  set_time_limit(120s)
-  with_tool(() => {
-    (flags, divider) = each(("", "\t"), ("--header", "\t"), ("--csv", ","))
-    (inputs, name) = each(("", ""), ("empty - empty", "\"standard input\": "))
-    write_file("empty", "")
-    (command, long) = ("{inputs} -s 1 -g 1 -m 64K -T data {flags}", "a b{"x".repeat(70_000)}")
-    expect run_command(command, input: long + each("", "\nc{divider}1\n"))
-      == one_field_refusal(name)
-    expect run_command(command, input: "{long}{divider}1\n").stdout == "{long}{divider}1\n"
-  })
-}
-
-test "only field 1 by its number has its first record judged" with scenarios {
-  with_tool(() => {
-    table = "user name\nann\n"
-    expect run_command("-s 1 {each("-g 01", "-g +1", "--header -g 01")}", input: table)
-      == one_field_refusal()
-    expect run_command("-s 1 --header -g 'user name'", input: table).stdout == table
-    expect run_command("-s 1 --header -g 1", input: "user\nLee, Ann\n").stdout == "user\nLee, Ann\n"
-  })
-}
-
-const mark = "\u{feff}"
-const export = "ann,1\nbob,2\nann,3\ncy,4\nbob,5\nann,6\n"
-
-fn mark_refusal(name: Str = "") -> CommandResult {
+pub fn mark_refusal(name: Str = "") -> CommandResult {
   refusal(
     1,
     "{name}the input begins with a byte-order mark, which would part the first record from its group"
@@ -208,46 +61,13 @@ fn mark_refusal(name: Str = "") -> CommandResult {
   )
 }
 
-test "a byte-order mark is refused where it would be part of the first key" with scenarios {
-  with_tool(() => {
-    write_file("export.csv", mark + export)
-    expect run_command("export.csv -s 1 -g 1 -t , -p 50%,50% -o out") == mark_refusal()
-    expect names_in(".") == ["data", "export.csv", "in"]
+// The user of each event in a table.
+pub type Users = List<u8> where 1 <= it.size <= 40
 
-    long = mark + List.filled_by(1200, n => "u{n % 50},{n}\n").join("")
-    expect run_command("-s 2 -g 1 -t , -m 64K -T .", input: long) == mark_refusal()
-  })
-}
+// How a run gets its input.
+pub type Delivery = file | pipe | byte_by_byte
 
-test "anywhere else, a byte-order mark is ordinary and keeps its saved order" with scenarios {
-  with_tool(() => {
-    expect run_command("-s 3 -g 2 -t ,", input: "{mark}1,ann\n2,bob\n3,ann\n4,cy\n5,bob\n6,ann\n")
-      == CommandResult { stdout: "4,cy\n2,bob\n5,bob\n{mark}1,ann\n3,ann\n6,ann\n" }
-    expect run_command("-s 4 -g 1 -t ,", input: "ann,1\n{mark}bob,2\nann,3\n{mark}bob,4\ncy,5\n")
-      == CommandResult { stdout: "ann,1\nann,3\ncy,5\n{mark}bob,2\n{mark}bob,4\n" }
-    expect run_command("-s 5", input: mark + export)
-      == CommandResult { stdout: "{mark}ann,1\nann,6\nbob,5\nann,3\ncy,4\nbob,2\n" }
-  })
-}
-
-// A table of users' events, and the ways that a program may export it and hand it over.
-type Users = List<u8> where 1 <= it.size <= 40
-type Delivery = file | pipe | byte_by_byte
-
-data Export { users: Users, is_user_first: Bool, has_mark: Bool, has_crs: Bool, is_ended: Bool }
-
-fn Export.row(self, event: Int) -> Text {
-  user = "u{@users[event] % 4}"
-  if @is_user_first { "{user},{event}" } else { "{event},{user}" }
-}
-
-fn Export.contents(self) -> Text {
-  ending = if @has_crs { "\r\n" } else { "\n" }
-  rows = List.filled_by(@users.size, event => @row(event)).join(ending)
-  "{if @has_mark { mark } else { "" }}{rows}{if @is_ended { ending } else { "" }}"
-}
-
-fn run_on(input: Str, command: Str, delivery: Delivery) -> CommandResult {
+pub fn run_on(input: Str, command: Str, delivery: Delivery) -> CommandResult {
   match delivery {
     :file => {
       write_file("table", input)
@@ -268,65 +88,21 @@ fn run_on(input: Str, command: Str, delivery: Delivery) -> CommandResult {
   }
 }
 
-test "however a table is exported, each user's rows stay together or it's refused" (
-  table: Export,
-  delivery: Delivery,
-  seed: u64,
-) with scenarios {
-  with_tool(() => {
-    column = if table.is_user_first { 0 } else { 1 }
-    result = run_on(table.contents(), "-s {seed} -g {column + 1} -t ,", delivery)
-    if result.exit_code != 0 {
-      expect result == mark_refusal() and table.has_mark and table.is_user_first
-      return
-    }
+pub const staff = 50
 
-    // The rows are judged as a spreadsheet shows them, and not by their bytes.
-    shown = result.stdout.replace(mark, "").lines().map(row => Text(row))
-    rows = List.filled_by(table.users.size, event => table.row(event))
-    expect shown.chunks_by(row => cell(row, column)).map(run => copy run).sorted()
-      == rows.group_by(row => cell(row, column)).values().sorted()
+// Makes an empty folder that only its owner and the staff may use.
+pub fn make_shared_folder(path: Path) {
+  main_host().run_function(() => {
+    io.make_folders(path)
+    file_details.chown(path, none, staff)
+    file_details.chmod(path, 0o2770)
   })
 }
 
-fn cell(row: Str, column: Int) -> Text { row.split(',').get(column) else panic("no such cell") }
-
-table Divider | text: Str {
-  comma       | ","
-  semicolon   | ";"
-  tab         | "\t"
-  space       | " "
-  bar         | "|"
+pub fn group_and_mode(path: Path) -> (Int, Int)? {
+  found = try main_host().run_function(() => file_details.metadata(path, false))
+  (found.group, found.mode)
 }
-
-// What the user remembered to say about a table.
-data Recalled { is_csv: Bool, has_header: Bool }
-
-test "whatever divides a table, a run without --separator keeps each user together or is refused" (
-  users: Users,
-  divider: Divider,
-  recalled: Recalled,
-  delivery: Delivery,
-  seed: u64,
-) with scenarios {
-  with_tool(() => {
-    rows = List.filled_by(users.size, event => "u{users[event] % 4}{divider.text}{event}\n")
-    top = if recalled.has_header { "user{divider.text}event\n" } else { "" }
-    flags = "{if recalled.is_csv { "--csv" } else { "" }} {if top == "" { "" } else { "--header" }}"
-    result = run_on(top + rows.join(""), "-s {seed} -g 1 {flags}", delivery)
-    if result.exit_code != 0 {
-      expect result == one_field_refusal()
-      expect divider != if recalled.is_csv { :comma } else { :tab }
-      return
-    }
-
-    shown = result.stdout.trim_prefix(top).lines().map(row => "{row}\n")
-    expect shown.chunks_by(row => Text(row[..2])).map(run => copy run).sorted()
-      == rows.group_by(row => Text(row[..2])).values().sorted()
-  })
-}
-
-fn names_in(folder: Path) -> List<Text> { main_host().run_function(() => io.list_names(folder)) }
 
 test "parts go in a new folder, in the order that one file would have" with scenarios {
   with_tool(() => {
@@ -380,7 +156,7 @@ test "a column may be named, and a later line that looks like the header is a ro
   })
 }
 
-test "digits are always a number, and with a header nothing else is" with scenarios {
+test "a --group-by of digits is a number, and with a header any other is a name" with scenarios {
   with_tool(() => {
     (top, rows) = ("2\t+1\n", "1\ta\n2\tb\n3\ta\n")
     expect run_command("-s 1 --header -g {each("2", "02", "+1")}", input: top + rows).stdout
@@ -390,7 +166,7 @@ test "digits are always a number, and with a header nothing else is" with scenar
   })
 }
 
-test "a name is refused unless a header has it just once" with scenarios {
+test "a column's name is refused unless the header has it just once" with scenarios {
   with_tool(() => {
     expect run_command("-s 1 --header -g user", input: each("users\nann\n", ""))
       == refusal(1, "the header has no column named `user` (see --separator)")
@@ -457,7 +233,7 @@ test "CSV rows are grouped by their keys' values" with scenarios {
 // It has a byte-order mark, and 800 rows of 150 users.
 const quoted_keys: [u8] = embed "samples/quoted_keys.csv"
 
-test "so are they in piles, with a mark before the first key" with scenarios {
+test "CSV groups keep their saved order in piles, with a mark before the first key" with scenarios {
   with_tool(() => {
     expect output_digest("-s 4 --csv -t ';' -g 1 -m 64K -T .", quoted_keys.utf8_lossy())
       == "6c73d20f1d40f0eb251c13b6ecc88f0a9c9894c01674ee7a3eb32b8874db68c9"
@@ -509,22 +285,6 @@ test "parts are refused if they don't add up, or their folder is in use" with sc
     expect run_command("in -s 1 -p 3,2 -o out") == refusal(1, "\"out\": it already exists")
     expect names_in("out") == ["part-9"]
   })
-}
-
-const staff = 50
-
-// Makes an empty folder that only its owner and the staff may use.
-fn make_shared_folder(path: Path) {
-  main_host().run_function(() => {
-    io.make_folders(path)
-    file_details.chown(path, none, staff)
-    file_details.chmod(path, 0o2770)
-  })
-}
-
-fn group_and_mode(path: Path) -> (Int, Int)? {
-  found = try main_host().run_function(() => file_details.metadata(path, false))
-  (found.group, found.mode)
 }
 
 test "an empty folder keeps its group and mode, and its parts get that group" with scenarios {
@@ -612,16 +372,6 @@ test "a missing input or seed is refused" with scenarios {
     expect read_file("out") is none
     expect run_command("in").exit_code == 2
     expect run_command("in --seed=-1").exit_code == 2
-  })
-}
-
-// Runs a test's commands on a machine where mon.txt and tue.txt have the five records between them.
-fn with_days(scene: fn()) {
-  with_tool(() => {
-    write_file("mon.txt", "a\nb\nc\n")
-    write_file("tue.txt", "d\ne\n")
-    write_file("empty.txt", "")
-    scene()
   })
 }
 
@@ -761,15 +511,6 @@ test "an input with another header, or none, is refused" with scenarios {
   })
 }
 
-test "a later input's mark is refused only where it would be part of a key" with scenarios {
-  with_days(() => {
-    write_file("tue", "{mark}d\t1\n")
-    expect run_command("{each("mon.txt", "empty.txt")} tue -s 1 -g 1") == mark_refusal("\"tue\": ")
-    expect run_command("tue mon.txt -s 1 -g 1") == mark_refusal("\"tue\": ")
-    expect run_command("- tue -s 1 -g 2", input: "a\t1\n").stdout == "a\t1\n{mark}d\t1\n"
-  })
-}
-
 test "a refused line is given with its input's name, and is counted within that" with scenarios {
   with_tool(() => {
     write_file("mon.tsv", "1\tann\n2\tbob\n3\tann\n")
@@ -779,7 +520,7 @@ test "a refused line is given with its input's name, and is counted within that"
   })
 }
 
-test "so it is after headers and quoted line breaks, wherever it is, in piles too" with scenarios {
+test "a refused line's number counts headers and quoted line breaks, in any input" with scenarios {
   set_time_limit(120s)
   with_days(() => {
     (format, row) = each(("-t ,", "1,a\n"), ("--csv", "1,\"a\nb\"\n"))
@@ -830,7 +571,8 @@ test "thousands of names are refused if they leave too little of the budget" wit
   })
 }
 
-test "so are a few long names, or a very long --temp-dir" with scenarios {
+test "a few long names, or a very long --temp-dir, are refused under a small budget"
+    with scenarios {
   with_tool(() => {
     long = "./".repeat(1900)
     expect run_command("{"{long}in ".repeat(64)} -s 1 -m 64K -o out")
