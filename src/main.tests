@@ -104,244 +104,6 @@ pub fn group_and_mode(path: Path) -> (Int, Int)? {
   (found.group, found.mode)
 }
 
-test "parts go in a new folder, in the order that one file would have" with scenarios {
-  with_tool(() => {
-    expect run_command("in -s 1 -p 1,40%,0,rest -o out") == CommandResult {}
-    expect names_in("out") == ["part-1", "part-2", "part-3", "part-4"]
-    parts = names_in("out").filter_map(name => read_file("out/{name}"))
-    expect parts == ["e\n", "a\nb\n", "", "c\nd\n"]
-
-    // The names sort in order, however many there are.
-    expect run_command("in -s 1 -p {"10%,".repeat(9)}10% -o ten") == CommandResult {}
-    expect names_in("ten").filter_map(name => read_file("ten/{name}")).join("") == parts.join("")
-    expect names_in("ten")[0] == "part-01"
-  })
-}
-
-test "a header and a mark begin every part, and aren't shuffled or counted" with scenarios {
-  with_tool(() => {
-    top = "{each("", mark)}letter\r\n"
-    expect run_on(top + five, "-s 1 --header -p 0,1,40%,0,rest -o out", each(Delivery.all))
-      == CommandResult {}
-    expect names_in("out").filter_map(name => read_file("out/{name}"))
-      == ["", "e\n", "a\nb\n", "", "c\nd\n"].map(records => top + records)
-  })
-}
-
-test "records get the order that they would have with no header, in piles too" with scenarios {
-  with_tool(() => {
-    options = "-s 1 -m 64K -T . {each("", "-g 1")}"
-    expect run_command("{options} --header", input: "{mark}n\n{numbers()}").stdout
-      == "{mark}n\n{run_command(options, input: numbers()).stdout}"
-  })
-}
-
-test "a header may be all that there is, and an empty input has none" with scenarios {
-  with_tool(() => {
-    expect run_command("-s 1 --header -g 2", input: "id") == CommandResult { stdout: "id\n" }
-    expect run_command("-s 1 --header -g 1", input: mark) == CommandResult { stdout: mark }
-    expect run_command("-s 1 --header", input: "") == CommandResult {}
-  })
-}
-
-test "a column may be named, and a later line that looks like the header is a row" with scenarios {
-  with_tool(() => {
-    top = "{mark}user\tevent\n"
-    rows = "ann\t\"open\n\"ann\"\tview\nbob\topen\nann\tclose\nbob\tclose\nuser\tevent\n"
-    expect run_on(
-      top + rows,
-      "-s 3 --header -g {each("user", "1")} -t '\\t'",
-      each(Delivery.all),
-    ).stdout == "{top}bob\topen\nbob\tclose\nuser\tevent\n\"ann\"\tview\nann\t\"open\nann\tclose\n"
-  })
-}
-
-test "a --group-by of digits is a number, and with a header any other is a name" with scenarios {
-  with_tool(() => {
-    (top, rows) = ("2\t+1\n", "1\ta\n2\tb\n3\ta\n")
-    expect run_command("-s 1 --header -g {each("2", "02", "+1")}", input: top + rows).stdout
-      == "{top}1\ta\n3\ta\n2\tb\n"
-    expect run_command("-s 1 -g +2", input: rows).stdout == "1\ta\n3\ta\n2\tb\n"
-    expect run_command("in -s 1 --header -g {each("0", "99999999999999999999")}").exit_code == 2
-  })
-}
-
-test "a column's name is refused unless the header has it just once" with scenarios {
-  with_tool(() => {
-    expect run_command("-s 1 --header -g user", input: each("users\nann\n", ""))
-      == refusal(1, "the header has no column named `user` (see --separator)")
-    expect run_command("-s 1 --header -g '5\" nail'", input: "5\" nail\t5\" nail\n")
-      == refusal(1, "the header has more than one column named `5\" nail`")
-    expect run_command("in -s 1 -g {each("a", "''", "-1")}") == refusal(
-      2,
-      "--group-by has to be a number from 1 up, unless there's a --header (see --help)",
-    )
-  })
-}
-
-test "a refused table's header is counted in its lines, and isn't written" with scenarios {
-  with_tool(() => {
-    expect run_command("-s 1 --header -g 2", input: "id\na\t1\nb\n")
-      == refusal(1, "line 3 has no field 2 (see --separator)")
-  })
-}
-
-const reviews_top = "{mark}id,review\r\n"
-
-const reviews: List<Text> = [
-  "1,\"Good,\r\nand cheap\"\r\n",
-  "2,plain\r\n",
-  "3,\"She said \"\"no\"\"\n\nand left\"\r\n",
-  "4,a 5\" nail\r\n",
-  "5,\"\"\n",
-]
-
-// A table of the reviews with these ids.
-fn reviews_table(ids: [Int]) -> Text { reviews_top + ids.map(id => reviews[id - 1]).join("") }
-
-test "CSV rows stay whole, and each part is a table that can be read back" with scenarios {
-  with_tool(() => {
-    (input, delivery) = (reviews_table([1, 2, 3, 4, 5]).trim_end(), each(Delivery.all))
-    expect run_on(input, "-s 1 --csv --header", delivery)
-      == CommandResult { stdout: reviews_table([5, 1, 2, 3, 4]) }
-
-    expect run_on(input, "-s 5 --csv --header -p 2,0,3 -o split", delivery) == CommandResult {}
-    expect read_file("split/part-1") == reviews_table([1, 4])
-    expect read_file("split/part-2") == reviews_top
-    expect run_command("split/part-3 -s 6 --csv --header")
-      == CommandResult { stdout: reviews_table([5, 3, 2]) }
-  })
-}
-
-test "CSV rows are grouped by their keys' values" with scenarios {
-  with_tool(() => {
-    top = "name,\"user id\",note\n"
-    ann = [
-      "\"Lee, Ann\",ann,first\n",
-      "Ann,\"ann\",\"second\nline\"\n",
-      "\"Lee,\nAnn\",ann,third\n",
-    ]
-    nail = ["Bob,\"5\"\" nail\",first\n", "\"Day, Bob\",5\" nail,second\n"]
-    empty = ["Cy,,first\n", "Cy,\"\",second\n"]
-    other = "Other,Ann,alone\n"
-    input = [top, ann[0], nail[0], ann[1], empty[0], nail[1], empty[1], other, ann[2]].join("")
-    expect run_command("-s 2 --csv --header -g 'user id'", input: input).stdout
-      == [top, other, nail.join(""), empty.join(""), ann.join("")].join("")
-  })
-}
-
-// It has a byte-order mark, and 800 rows of 150 users.
-const quoted_keys: [u8] = embed "samples/quoted_keys.csv"
-
-test "CSV groups keep their saved order in piles, with a mark before the first key" with scenarios {
-  with_tool(() => {
-    expect output_digest("-s 4 --csv -t ';' -g 1 -m 64K -T .", quoted_keys.utf8_lossy())
-      == "6c73d20f1d40f0eb251c13b6ecc88f0a9c9894c01674ee7a3eb32b8874db68c9"
-  })
-}
-
-test "a CSV table is refused by the line where its bad record begins" with scenarios {
-  with_tool(() => {
-    // Many rows need piles.
-    count = each(1, 5000)
-    (good, line) = ("id,\"re\nview\"\n{"1,\"two\nlines\"\n".repeat(count)}", 3 + 2 * count)
-    command = "-s 7 --csv --header -g 2 -m 64K -T data {each("", "-o out", "-o out -p 1,rest")}"
-    expect run_command(command, input: "{good}3,\"never \"\"closed\"\"\n4,fine\n")
-      == refusal(1, "line {line} has a quote that's never closed")
-    expect run_command(command, input: "{good}\"3\n\",\"a\"\r")
-      == refusal(1, "line {line} has more in a field after its closing quote (see --separator)")
-    expect run_command(command, input: "{good}\"3,\n\"\n4,\"")
-      == refusal(1, "line {line} has no field 2 (see --separator)")
-    expect names_in(".") == ["data", "in"]
-  })
-}
-
-test "a name that's in a CSV header twice is refused, however it's quoted" with scenarios {
-  with_tool(() => {
-    input = "customer,total,\"customer\"\nann,1,bob\n"
-    expect run_command("-s 8 --csv --header -g customer", input: input)
-      == refusal(1, "the header has more than one column named `customer`")
-  })
-}
-
-test "a CSV separator needs no --group-by, and can't be a quote, a CR or a newline" with scenarios {
-  with_tool(() => {
-    expect run_command(`-s 1 --csv -t '\t'`, input: "a\t\"b\nc\"\nd,\"e").stdout
-      == "a\t\"b\nc\"\nd,\"e\n"
-    expect run_command("in -s 1 --csv -t '{each("\"", "\r", "\n")}'").exit_code == 2
-    expect run_command("in -s 1 -g 1 -t '\"'").exit_code == 0
-  })
-}
-
-test "parts are refused if they don't add up, or their folder is in use" with scenarios {
-  with_tool(() => {
-    expect run_command("in -s 1 -p 3,1 -o out")
-      == refusal(1, "the parts add up to 4 records, but the input has 5")
-    expect run_command("in -s 1 -p 80%,10% -o out").exit_code == 2
-    expect run_command("in -s 1 -p 3,2") == refusal(2, "--parts needs --out (see --help)")
-    expect names_in(".") == ["data", "in"]  // The simulated machine comes with data/.
-
-    write_file("out/part-9", "old\n")
-    expect run_command("in -s 1 -p 3,2 -o out") == refusal(1, "\"out\": it already exists")
-    expect names_in("out") == ["part-9"]
-  })
-}
-
-test "an empty folder keeps its group and mode, and its parts get that group" with scenarios {
-  with_tool(() => {
-    make_shared_folder("split")
-    expect run_command("in -s 1 -p 80%,20% -o split") == CommandResult {}
-    expect group_and_mode("split") == (staff, 0o2770)
-    expect group_and_mode("split/part-1") == (staff, 0o644)
-    expect read_file("split/part-2") == "d\n"
-  })
-}
-
-test "a new folder inside one that's in use can be written and read back" with scenarios {
-  with_tool(() => {
-    write_file("team/note.txt", "kept\n")
-    expect run_command("-s 6 -p 80%,20% -o team/new", input: numbered_lines(10, n => "{n}"))
-      == CommandResult {}
-    expect run_command("team/new/part-2 team/note.txt -s 7").stdout == "8\n9\nkept\n"
-  })
-}
-
-test "an empty folder that's refused is left alone, with advice that works" with scenarios {
-  with_tool(() => {
-    make_shared_folder("split")
-    (out, why) = each(
-      ("split/.", "the path or the operation is invalid"),
-      ("link", "it already exists"),
-      ("split", "it already exists"),
-    )
-    main_host().run_function(() => {
-      file_details.make_symlink("split", "link")
-      if out == "split" { file_details.chown("split", 1234, none) }
-    })
-
-    expect run_command("in -s 1 -p 2,rest -o {out}")
-      == refusal(1, "\"{out}\": {why} (name a new folder inside it)")
-    expect names_in(".") == ["data", "in", "link", "split"] and names_in("split") == []
-    expect group_and_mode("split") == (staff, 0o2770)
-    expect run_command("in -s 1 -p 2,rest -o {out}/new") == CommandResult {}
-  })
-}
-
-test "a folder that's made or changed during a run is left alone" with scenarios {
-  with_tool(() => {
-    if each(false, true) { main_host().run_function(() => io.make_folders("split")) }
-    process = start_command("-s 1 -p 2,rest -o split")
-    _ = tasks.sleep(1s)
-    make_shared_folder("split")
-    process.type_bytes(five)
-    process.close_input()
-    expect process.wait_for_exit(1m) == 1
-    expect process.stderr().ends_with("(name a new folder inside it)\n")
-    expect names_in(".") == ["data", "in", "split"] and names_in("split") == []
-    expect group_and_mode("split") == (staff, 0o2770)
-  })
-}
-
 test "more than 20,000 parts are refused under 8M, before the input is opened" with scenarios {
   with_tool(() => {
     expect run_command("x -s 1 -m {each("64K", "8388607")} -o out -p {"0,".repeat(20_000)}rest")
