@@ -56,7 +56,7 @@ test "shuffling groups is shuffling a list of lists" (numbers: List<u8>, seed: u
     == plain_group_shuffle(lines, seed).bytes
 }
 
-test "so it is with several reads, a record longer than one, and groups that outgrow their table" {
+test "groups are shuffled as lists are, across several reads and as their hash table grows" {
   keys = each(50, 2000)
   lines = List.filled_by(3000, at => {
     "{at % keys},{"x".repeat(if at == 1500 { 2 * read_step } else { at % 300 })}\n"
@@ -94,7 +94,7 @@ test "a CSV batch is the plain shuffle of its rows, or of their groups by value"
   check_table(any_rows(rng.below(60), 1 << rng.below(8), edit rng), seed, Int(step) + 1)
 }
 
-test "so it is when its reads end inside quotes" {
+test "a CSV batch is the plain shuffle of its rows when its reads end inside quotes" {
   var rng = random.new(1)
   check_table(any_rows(12, read_step, edit rng), 1, 4096)
 }

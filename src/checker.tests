@@ -48,7 +48,10 @@ test "every short text gets the plain reader's verdict, at each place around a b
   }
 }
 
-test "so does a table that's been damaged or cut off, however it's divided" (seed: u64, step: u8) {
+test "a damaged or cut table gets the plain reader's verdict, however it's divided" (
+  seed: u64,
+  step: u8,
+) {
   var rng = random.new(seed)
   rows = List.filled_by(20, _ => List.filled_by(3, _ => plain_csv.any_value(12, edit rng)))
   table = rows.map(values => plain_csv.row_of(values, edit rng)).join("")

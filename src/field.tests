@@ -54,7 +54,7 @@ test "a key is what splitting gives, whether its record is held or stored" (
 
 type Symbols = List<Symbol> where it.size <= 8
 
-test "so is each field of a stored record, wherever its blocks end" (
+test "a stored record's fields are found as a held one's are, wherever its blocks end" (
   first: Symbols,
   second: Symbols,
   filler: Symbol,
@@ -139,7 +139,7 @@ test "a CSV key is its field's value, and is hashed as that would be in a plain 
   expect Field { number: values.size + 1, separator: ',', is_csv: true }.find(row) is none
 }
 
-test "so is a long one, wherever its quotes fall among its blocks" {
+test "a long CSV key is its field's value, wherever its quotes fall among its blocks" {
   set_time_limit(120s)
   var rng = random.new(1)
   key = "k{each("k", "\"").repeat(block_size + each(-4..=0))}{each("", "\"", "\"\"k")}"

@@ -36,7 +36,7 @@ test "every short text is judged by its first record's fields, however it's divi
   }
 }
 
-test "so is one with any other character" {
+test "only the usual separators make a first record seem divided" {
   text = "a{Char(u8(each(0..128)))}b\n"
   expect is_refused(text, :lines, 100) == should_be_refused(text, :lines)
 }

@@ -29,7 +29,7 @@ test "keys get the same piles side by side as one at a time" (
   check(sizes.map(size => Int(size % 80)), seed, piles)
 }
 
-test "so do keys of every length, over several strides" {
+test "keys of every length get the same piles over several strides as one at a time" {
   longest = each(7, 8, 16, 80)
   check(List.filled_by(300, at => at % (longest + 1)), 1, 128)
 }

@@ -24,7 +24,7 @@ test "a file is synced as it's written, and isn't saved if such a sync fails" {
   expect io.list_names(".") == ["out"]
 }
 
-test "so is a file in a tree" {
+test "a part is synced as it's written, and isn't saved if such a sync fails" {
   does_fail = each(false, true)
   options = system.TreeOptions { max_total_bytes: Size.largest() }
   file_trees.save_tree_with("out", options, (edit tree) => {
@@ -82,20 +82,20 @@ test "a folder that's too large to list is whole or missing after any fault and 
   expect if io.exists("out") { has_every_part("out") } else { not is_saved }
 }
 
-test "such a folder isn't listed while it has parts" {
+test "a folder that's too large to list isn't listed while it has parts" {
   Fs.file_system = each(ext4, overlay)
   expect save_unlisted(each("out", "out/"))
   expect FileInfo.read_folder.calls.all(call => call.result is :ok(found) and found.size < count)
 }
 
-test "one whose name is too long to find it by is still saved" {
+test "a folder of very many parts is saved even if its name is too long to find it by" {
   name = "x".repeat(250)
   expect save_unlisted("./{name}")
   Disk.restart(0)
   expect has_every_part("./{name}")
 }
 
-test "the longest name that very many parts are accepted for is one that it can be found by" {
+test "very many parts are accepted just when their unfinished folder can be found by name" {
   name = "x".repeat(each(238, 239))
   save_folder("./{name}", 0, (edit _tree) => {
     expect can_save_folder(name, 10_001) == (find_unfinished("./{name}") is not none)
@@ -132,7 +132,7 @@ test "an empty folder is used though a killed run's has been opened up and can't
   expect file_details.metadata("out", false)?.mode == 0o700
 }
 
-test "a link is followed" {
+test "a file is saved through a link" {
   io.save("real", "old")
   file_details.make_symlink("real", "link")
   save_or_print("link", add => add("new"))

@@ -16,7 +16,7 @@ expect ends_of("3,1", 5) fails WrongTotal { asked: 4, total: 5 }
 expect ends_of("3,3", 5) fails WrongTotal { asked: 6, total: 5 }
 expect ends_of("1,100%,rest", 5) fails WrongTotal { asked: 6, total: 5 }
 
-test "sizes that make no sense are refused" {
+test "parts' sizes that make no sense are refused" {
   text = each(
     "",
     ",",
@@ -36,7 +36,7 @@ test "sizes that make no sense are refused" {
   expect Parts.read(text) is none
 }
 
-test "sizes read back from how they print" {
+test "parts' sizes read back from how they print" {
   parts = Parts.read(each("12.5%,7,rest", "100%", "rest")) else panic("refused")
   expect Parts.read("{parts}") == parts
 }

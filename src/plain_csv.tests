@@ -69,7 +69,7 @@ pub fn row_of(values: [Text], edit rng: random.Rng) -> Text {
   values.map(value => spelled(value, edit rng)).join(",") + ["\n", "\r\n"][rng.below(2)]
 }
 
-test "what's written is read back" (seed: u64) {
+test "the plain reader reads back the rows that were written" (seed: u64) {
   var rng = random.new(seed)
   table = List.filled_by(5, _ => List.filled_by(1 + rng.below(3), _ => any_value(6, edit rng)))
   text = table.map(values => row_of(values, edit rng)).join("")

@@ -359,7 +359,10 @@ test "a record that lacks the field is refused by its line number" (small: Small
   }
 }
 
-test "so is the first such record among thousands" (seed: u64, medium: MediumPlan) {
+test "the first record among thousands that lacks the field is the one that's refused" (
+  seed: u64,
+  medium: MediumPlan,
+) {
   set_time_limit(120s)
   var rng = random.new(seed), records = skewed_records(3000, 100, edit rng)
   bad = [rng.below(3000), rng.below(3000)]
@@ -411,14 +414,19 @@ test "CSV rows come out whole, where the model puts lines with their sizes and k
   )
 }
 
-test "so do thousands of them" (seed: u64, medium: MediumPlan, variety: Scale, is_grouped: Bool) {
+test "thousands of CSV rows come out whole, where the model puts them" (
+  seed: u64,
+  medium: MediumPlan,
+  variety: Scale,
+  is_grouped: Bool,
+) {
   set_time_limit(120s)
   var rng = random.new(seed)
   rows = any_table(500 + rng.below(2000), 3.pow(variety + 1), edit rng)
   check_table(rows, seed, medium.plan(), is_grouped, edit rng)
 }
 
-test "so do they however the cores' steps fall among one another" {
+test "CSV rows keep the model's order, however the cores' steps fall among one another" {
   set_time_limit(120s)
   is_grouped = each(false, true)
   plan = Plan {
@@ -489,7 +497,7 @@ test "every order is as likely as any other, in memory, in piles and in piles of
   expect unevenness(records, plan, is_grouped: false) < fair_limit
 }
 
-test "so is every order of groups, whatever their sizes" {
+test "every order of groups is as likely as any other, whatever their sizes" {
   set_time_limit(120s)
   plan = Plan {
     room: each(1000, 200, 100),
