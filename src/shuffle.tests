@@ -43,6 +43,22 @@ fn SmallPlan.plan(self) -> Plan {
   }
 }
 
+// It has up to eight times the room.
+fn SmallPlan.roomier_plan(self, roominess: u8) -> Plan {
+  Plan { ..@plan(), room: @room * (1 + Int(roominess % 8)) }
+}
+
+// A few dozen records keep all four of its cores busy.
+const tiny_plan = Plan {
+  room: 500,
+  chunk: 16,
+  window: 16,
+  parcel: 16,
+  max_piles: 4,
+  pile_buffer: 8,
+  cores: 4,
+}
+
 shared port Written = Shelf<List<List<Text>>>
 
 // Signals are caught during a shielded step, so a write that stalled then couldn't be ended. Every
@@ -128,6 +144,8 @@ fn shuffled(records: [Text], seed: u64, plan: Plan, is_grouped: Bool) -> List<Te
 
 fn key_of(record: Str) -> Text { record.trim_end().split(',').get(1) else panic("no key") }
 
+fn csv_key_of(row: Str) -> Text { plain_csv.parse(row).rows[0].values[1] }
+
 // The spec's method, on lists in memory. It makes the same random choices as the program.
 fn model(
   groups: [List<Text>],
@@ -172,6 +190,55 @@ fn model_salt(edit rng: random.Rng) -> [u8; 16] {
   salt
 }
 
+// Puts each group in the part where it begins.
+fn divided(
+  whole: [Text],
+  ends: [Int],
+  is_grouped: Bool,
+  key_in: fn(Str) -> Text,
+) -> List<List<Text>> {
+  var parts = List.filled(ends.size, List<Text>()), position = 0
+  for group in whole.chunks_by(record => if is_grouped { key_in(record) } else { record }) {
+    parts[ends.count(end => end <= position)].extend(group)
+    position += group.size
+  }
+
+  parts
+}
+
+// Checks that the parts are the model's, and returns them. For CSV, the model goes by the rows'
+// sizes and their keys' values.
+fn check_parts(
+  records: [Text],
+  seed: u64,
+  plan: Plan,
+  is_grouped: Bool,
+  ends: [Int],
+  is_csv: Bool = false,
+) -> List<List<Text>> {
+  key_in: fn(Str) -> Text = if is_csv { csv_key_of } else { key_of }
+  groups: List<List<Text>> = if is_grouped {
+    records.group_by(record => key_in(record)).values()
+  } else {
+    records.map(record => [record])
+  }
+
+  whole = model(groups, seed, plan, is_grouped, 0, key_in)
+  parts = parts_of(records, seed, plan, is_grouped, ends, is_csv)
+  expect parts == divided(whole, ends, is_grouped, key_in)
+  parts
+}
+
+// Checks that an output in one piece is the model's, and returns it.
+fn check_order(records: [Text], seed: u64, plan: Plan, is_grouped: Bool) -> List<Text> {
+  check_parts(records, seed, plan, is_grouped, [records.size]).flatten()
+}
+
+// The ends of parts that are made by so many cuts at random.
+fn any_ends(records: Size, cuts: Size, edit rng: random.Rng) -> List<Int> {
+  List.filled_by(cuts, _ => rng.below(records + 1)).sorted() + [records]
+}
+
 test "the output is the input's records, in the model's order" (
   lengths: Lengths,
   seed: u64,
@@ -179,27 +246,14 @@ test "the output is the input's records, in the model's order" (
 ) {
   set_time_limit(120s)
   records = List.filled_by(lengths.size, i => "{"{i},".repeat(lengths[i] % 30)}\n")
-  output = shuffled(records, seed, small.plan(), is_grouped: false)
-  expect output.sorted() == records.sorted()
-  expect output == model(records.map(record => [record]), seed, small.plan(), false, 0, key_of)
+  expect check_order(records, seed, small.plan(), is_grouped: false).sorted() == records.sorted()
 }
 
 test "thousands of records get through a dozen levels of piles" {
   set_time_limit(120s)
-  plan = Plan {
-    room: 2,
-    chunk: 16,
-    window: 16,
-    parcel: 16,
-    max_piles: 2,
-    pile_buffer: 64,
-    cores: 2,
-  }
-
+  plan = Plan { ..tiny_plan, room: 2, max_piles: 2, pile_buffer: 64, cores: 2 }
   records = List.filled_by(2079, i => "{i}\n")
-  output = shuffled(records, 2, plan, is_grouped: false)
-  expect output.sorted() == records.sorted()
-  expect output == model(records.map(record => [record]), 2, plan, false, 0, key_of)
+  expect check_order(records, 2, plan, is_grouped: false).sorted() == records.sorted()
 }
 
 // Records that all differ, with a few keys of several lengths, in the last field or not.
@@ -217,26 +271,9 @@ test "each group comes out whole and in its old order, where the model puts it" 
 ) {
   set_time_limit(120s)
   records = keyed_records(shapes)
-  groups = records.group_by(key_of).values()
-  output = shuffled(records, seed, small.plan(), is_grouped: true)
-  expect output.chunks_by(key_of).map(run => copy run).sorted() == groups.sorted()
-  expect output == model(groups, seed, small.plan(), true, 0, key_of)
-}
-
-// Puts each group in the part where it begins.
-fn divided(
-  whole: [Text],
-  ends: [Int],
-  is_grouped: Bool,
-  key_in: fn(Str) -> Text,
-) -> List<List<Text>> {
-  var parts = List.filled(ends.size, List<Text>()), position = 0
-  for group in whole.chunks_by(record => if is_grouped { key_in(record) } else { record }) {
-    parts[ends.count(end => end <= position)].extend(group)
-    position += group.size
-  }
-
-  parts
+  output = check_order(records, seed, small.plan(), is_grouped: true)
+  expect output.chunks_by(key_of).map(run => copy run).sorted()
+    == records.group_by(key_of).values().sorted()
 }
 
 test "parts join into the whole order, and each group is in the part where it begins" (
@@ -263,16 +300,8 @@ test "busy groups are where the model puts them, and in one part, at any depth" 
   set_time_limit(120s)
   var rng = random.new(seed)
   records = List.filled_by(150, i => "{i},{rng.below(1 + rng.below(4).pow(3))}\n")
-  plan = Plan { ..small.plan(), room: small.room * (1 + Int(roominess % 8)) }
-  parts = parts_of(records, seed, plan, is_grouped: true, ends: [Int(cut % 151), 150])
-  expect parts.flatten() == model(records.group_by(key_of).values(), seed, plan, true, 0, key_of)
-
-  var first_size = 0
-  for group in parts.flatten().chunks_by(key_of) {
-    if first_size < cut % 151 { first_size += group.size }
-  }
-
-  expect parts[0].size == first_size
+  ends = [Int(cut % 151), 150]
+  _ = check_parts(records, seed, small.roomier_plan(roominess), is_grouped: true, ends: ends)
 }
 
 // Plans for thousands of records. A chunk or a batch then has many strides of keys and many blocks,
@@ -311,11 +340,7 @@ test "thousands of records come out in the model's order, and in the right parts
   set_time_limit(120s)
   var rng = random.new(seed)
   records = skewed_records(500 + rng.below(4500), 6.pow(variety + 1), edit rng)
-  ends = List.filled_by(4, _ => rng.below(records.size + 1)).sorted() + [records.size]
-  groups = records.group_by(record => if is_grouped { key_of(record) } else { record }).values()
-  whole = model(groups, seed, medium.plan(), is_grouped, 0, key_of)
-  expect parts_of(records, seed, medium.plan(), is_grouped, ends)
-    == divided(whole, ends, is_grouped, key_of)
+  _ = check_parts(records, seed, medium.plan(), is_grouped, any_ends(records.size, 4, edit rng))
 }
 
 test "records that are stored and read back in several pieces come out unchanged" {
@@ -327,28 +352,14 @@ test "records that are stored and read back in several pieces come out unchanged
   }
 
   plan = MediumPlan { room: 0, chunk: 3, parcel: 5, piles: 1, cores: 2 }.plan()
-  groups = records.group_by(record => if is_grouped { key_of(record) } else { record }).values()
-  expect shuffled(records, 1, plan, is_grouped) == model(groups, 1, plan, is_grouped, 0, key_of)
+  _ = check_order(records, 1, plan, is_grouped)
 }
 
 test "the order doesn't depend on how the cores' steps fall among one another" {
   set_time_limit(120s)
   is_grouped = each(false, true)
-  plan = Plan {
-    room: 500,
-    chunk: 16,
-    window: 16,
-    parcel: 16,
-    max_piles: 4,
-    pile_buffer: 8,
-    cores: 4,
-  }
-
   records = List.filled_by(40, i => "{i},{i * i % 17}\n")
-  groups = records.group_by(record => if is_grouped { key_of(record) } else { record }).values()
-  simulate(only: [], () => {
-    expect shuffled(records, 5, plan, is_grouped) == model(groups, 5, plan, is_grouped, 0, key_of)
-  })
+  simulate(only: [], () => { _ = check_order(records, 5, tiny_plan, is_grouped) })
 }
 
 test "a record that lacks the field is refused by its line number" (small: SmallPlan) {
@@ -385,16 +396,9 @@ fn any_table(count: Size, keys: Int, edit rng: random.Rng) -> List<Text> {
   })
 }
 
-// It compares the parts with the model's, which goes by the rows' sizes and their keys' values.
 fn check_table(rows: [Text], seed: u64, plan: Plan, is_grouped: Bool, edit rng: random.Rng) {
-  ends = List.filled_by(3, _ => rng.below(rows.size + 1)).sorted() + [rows.size]
-  groups = rows.group_by(row => if is_grouped { csv_key_of(row) } else { row }).values()
-  whole = model(groups, seed, plan, is_grouped, 0, csv_key_of)
-  expect parts_of(rows, seed, plan, is_grouped, ends, is_csv: true)
-    == divided(whole, ends, is_grouped, csv_key_of)
+  _ = check_parts(rows, seed, plan, is_grouped, any_ends(rows.size, 3, edit rng), is_csv: true)
 }
-
-fn csv_key_of(row: Str) -> Text { plain_csv.parse(row).rows[0].values[1] }
 
 test "CSV rows come out whole, where the model puts lines with their sizes and keys" (
   seed: u64,
@@ -404,14 +408,8 @@ test "CSV rows come out whole, where the model puts lines with their sizes and k
 ) {
   set_time_limit(120s)
   var rng = random.new(seed)
-  plan = Plan { ..small.plan(), room: small.room * (1 + Int(roominess % 8)) }
-  check_table(
-    any_table(rng.below(80), 1 + rng.below(12), edit rng),
-    seed,
-    plan,
-    is_grouped,
-    edit rng,
-  )
+  rows = any_table(rng.below(80), 1 + rng.below(12), edit rng)
+  check_table(rows, seed, small.roomier_plan(roominess), is_grouped, edit rng)
 }
 
 test "thousands of CSV rows come out whole, where the model puts them" (
@@ -429,16 +427,7 @@ test "thousands of CSV rows come out whole, where the model puts them" (
 test "CSV rows keep the model's order, however the cores' steps fall among one another" {
   set_time_limit(120s)
   is_grouped = each(false, true)
-  plan = Plan {
-    room: 900,
-    chunk: 32,
-    window: 16,
-    parcel: 32,
-    max_piles: 4,
-    pile_buffer: 8,
-    cores: 4,
-  }
-
+  plan = Plan { ..tiny_plan, room: 900, chunk: 32, parcel: 32 }
   simulate(only: [], () => {
     var rng = random.new(1)
     check_table(any_table(20, 8, edit rng), 5, plan, is_grouped, edit rng)
@@ -468,7 +457,8 @@ test "a CSV table's first fault is the one that's refused, in any plan" (
 }
 
 // Pearson's statistic for how evenly 1,200 seeds fall among the 24 orders of four things.
-fn unevenness(records: [Text], plan: Plan, is_grouped: Bool) -> F64 {
+fn unevenness(records: [Text], room: Size, is_grouped: Bool) -> F64 {
+  plan = Plan { room, chunk: 8, window: 8, parcel: 16, max_piles: 3, pile_buffer: 64 }
   var counts = Map<Text, Int>()
   for seed in 0..1200 {
     counts.increment(shuffled(records, u64(seed), plan, is_grouped).join(""))
@@ -484,32 +474,14 @@ const fair_limit = 49.7
 
 test "every order is as likely as any other, in memory, in piles and in piles of piles" {
   set_time_limit(120s)
-  plan = Plan {
-    room: each(1000, 60, 26),
-    chunk: 8,
-    window: 8,
-    parcel: 16,
-    max_piles: 3,
-    pile_buffer: 64,
-  }
-
   records: List<Text> = ["a\n", "b\n", "c\n", "a much longer one\n"]
-  expect unevenness(records, plan, is_grouped: false) < fair_limit
+  expect unevenness(records, room: each(1000, 60, 26), is_grouped: false) < fair_limit
 }
 
 test "every order of groups is as likely as any other, whatever their sizes" {
   set_time_limit(120s)
-  plan = Plan {
-    room: each(1000, 200, 100),
-    chunk: 8,
-    window: 8,
-    parcel: 16,
-    max_piles: 3,
-    pile_buffer: 64,
-  }
-
   records: List<Text> = ["1,a\n", "2,b\n", "3,a\n", "4,\n", "5,d\n", "6,a\n", "7,b\n"]
-  expect unevenness(records, plan, is_grouped: true) < fair_limit
+  expect unevenness(records, room: each(1000, 200, 100), is_grouped: true) < fair_limit
 }
 
 // Records of a few KB, in two fields or a thousand, of which any may be the key.
