@@ -72,6 +72,13 @@ test "a CSV table is refused by the line where its bad record begins" with scena
   })
 }
 
+test "a bad quote is refused without a header or groups too" with scenarios {
+  with_tool(() => {
+    expect run_command("-s 7 --csv", input: "1,\"two\nlines\"\n2,\"closed\" early\n3,fine\n")
+      == refusal(1, "line 3 has more in a field after its closing quote (see --separator)")
+  })
+}
+
 test "a name that's in a CSV header twice is refused, however it's quoted" with scenarios {
   with_tool(() => {
     input = "customer,total,\"customer\"\nann,1,bob\n"

@@ -14,6 +14,23 @@ test "records that share a field come out together" with scenarios {
   })
 }
 
+test "a key keeps its case, may be empty, and leaves out the CR of a CR LF" with scenarios {
+  with_tool(() => {
+    input = "1\tann\r\n2\t\n3\tbob\tx\n4\tann\n5\t\r\n6\tAnn\n7\tbob"
+    expect run_command("-s 18446744073709551615 -g 2", input: input).stdout
+      == "1\tann\r\n4\tann\n2\t\n5\t\r\n6\tAnn\n3\tbob\tx\n7\tbob\n"
+  })
+}
+
+test "a record that's larger than the budget stays with its group" with scenarios {
+  with_tool(() => {
+    long = "3\tann\t{"x".repeat(70_000)}\n"
+    input = "1\tann\n2\tbob\n{long}4\tcy\n5\tbob\n6\tann\n7\tdee\n"
+    expect run_command("-s 8 -g 2 -m 64K -T .", input: input).stdout
+      == "1\tann\n{long}6\tann\n7\tdee\n2\tbob\n5\tbob\n4\tcy\n"
+  })
+}
+
 test "as a --separator, a backslash and a t are a tab, and a backslash is itself" with scenarios {
   with_tool(() => {
     expect run_command(`-s 1 -g 2 -t '\t'`, input: "1\ta\n2\tb\n3\ta\n").stdout

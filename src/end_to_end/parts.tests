@@ -23,9 +23,28 @@ test "parts go in a new folder, in the order that one file would have" with scen
   })
 }
 
+test "a group stays in the part where it begins, even if that leaves the next empty"
+    with scenarios {
+  with_tool(() => {
+    write_file(
+      "events.csv",
+      "1,ann\n2,bob\n3,cy\n4,ann\n5,bob\n6,ann\n7,dee\n8,ann\n9,eve\n10,dee\n",
+    )
+    expect run_command("events.csv -s 71 -g 2 -t , -p 25%,2,rest -o split") == CommandResult {}
+    expect read_file("split/part-1") == "3,cy\n1,ann\n4,ann\n6,ann\n8,ann\n"
+    expect read_file("split/part-2") == ""
+    expect run_command("split/part-3 -s 1").stdout.lines().sorted()
+      == ["10,dee", "2,bob", "5,bob", "7,dee", "9,eve"]
+    expect run_command("split/part-1 split/part-2 -s 2").stdout
+      == "6,ann\n1,ann\n8,ann\n4,ann\n3,cy\n"
+  })
+}
+
 test "parts are refused if they don't add up, or their folder is in use" with scenarios {
   with_tool(() => {
     expect run_command("in -s 1 -p 3,1 -o out")
+      == refusal(1, "the parts add up to 4 records, but the input has 5")
+    expect run_command("-s 3 -p 3,1 -o out", input: five)
       == refusal(1, "the parts add up to 4 records, but the input has 5")
     expect run_command("in -s 1 -p 80%,10% -o out").exit_code == 2
     expect run_command("in -s 1 -p 3,2") == refusal(2, "--parts needs --out (see --help)")

@@ -131,6 +131,15 @@ test "a column is named by the first input that has a header" with scenarios {
   })
 }
 
+test "tables with different marks, quotes and line endings are grouped as one" with scenarios {
+  with_days(() => {
+    write_file("mon.csv", "{mark}id,user\r\n1,ann\r\n2,bob")
+    write_file("tue.csv", "{mark}\"id\",\"user\"\n3,\"ann\"\n4,cy\n5,bob\n")
+    expect run_command("empty.txt mon.csv tue.csv -s 4 --csv --header -g user").stdout
+      == "{mark}id,user\r\n1,ann\r\n3,\"ann\"\n4,cy\n2,bob\n5,bob\n"
+  })
+}
+
 test "an input with another header, or none, is refused" with scenarios {
   with_tool(() => {
     write_file("tue", each("user,id\n", "id,user,more\n", "") + "3,a\n")
