@@ -1,4 +1,4 @@
-// Shuffles records that fit in memory. They stay where they were read, and only a table of their
+// Shuffles records that fit in memory. They stay where they were read, and only an array of their
 // starts is shuffled. Each is then copied once, as it's written.
 part proofs/batch
 
@@ -8,7 +8,7 @@ import ./index { Index }
 import ./groups { key_at }
 import ./lines { block_size, joined, record_at }
 import ./quotes { Format }
-import ./tables { word, word_size, words }
+import ./word_arrays { word, word_size, words }
 import ./value { value_of }
 
 // Offsets are 32 bits, which halves the index. It's no limit on the input, since a larger pile is
@@ -38,7 +38,7 @@ pub type Batch {
   pub readonly format: Format,
   pub readonly group_by: Field?,
   pub readonly records: Size,
-  order: Size,  // Where in `space` the shuffled table of starts is.
+  order: Size,  // Where in `space` the shuffled array of starts is.
   pub readonly chosen: Size = 0,
   gathered: Progress = Progress {},
 }

@@ -2,7 +2,7 @@
 // in order, so only it has to count the lines that quotes hide.
 import masks
 import ./field { FieldNumber, MissingField }
-import ./quotes { Format, Quoting, Separator, matches_at }
+import ./quotes { Format, Quoting, CsvSeparator, matches_at }
 
 // `line` is where the record begins, counted from 1.
 pub data BadQuote { line: Int, is_closed: Bool }
@@ -47,7 +47,7 @@ pub simd fn Checker.check(edit self, bytes: [u8]) {
   self = local
 }
 
-inline fn Checker.check_block(edit self, bytes: [u8], at: Size, separator: Separator) {
+inline fn Checker.check_block(edit self, bytes: [u8], at: Size, separator: CsvSeparator) {
   last = min(bytes.size - at, 64) - 1
   was_quoted = u64(@quoting is :quoted)
   quoted = quotes.quoted_at(bytes, at, separator, edit @quoting)

@@ -36,7 +36,7 @@ pub MissingField is Shown {
 pub data Place { start: Size, end: Size } where start <= end
 
 // A stored key is read this much at a time. The order depends on it, through `hash`.
-const block_size = 64 * 1024
+const key_block_size = 64 * 1024
 
 // A record's key, which is none if it has too few fields.
 pub spec fn Field.key_in(self, record: [u8]) -> [u8]? {
@@ -232,8 +232,8 @@ pub inline fn Field.find_in(self, record: Record) -> Place? {
 fn Field.find_stored(self, record: Record, size: Size) -> Place? {
   end = line_end(size, at => record.read(at, at + 1)[0])
   var number = 1, start: Size = 0, quoting = Quoting.ready
-  for at in 0..end by block_size {
-    var block = record.read(at, min(at + block_size, end))
+  for at in 0..end by key_block_size {
+    var block = record.read(at, min(at + key_block_size, end))
     @format().blank(edit block, edit quoting)
     var from: Size = 0
     while block[from..].find(@separator) is some(skipped) {
@@ -256,7 +256,7 @@ pub fn new_salt(edit rng: random.Rng) -> [u8; 16] {
 // Equal keys get equal hashes, whether they're held or stored, and however they're quoted. With a
 // random `salt`, different keys get hashes that are as good as independent.
 pub inline fn Field.hash(self, record: Record, key: Place, salt: [u8; 16]) -> u64 {
-  if record is :held(bytes) and key.end - key.start <= block_size {
+  if record is :held(bytes) and key.end - key.start <= key_block_size {
     held = Value.of(bytes[key.start..key.end], @format())
     if not held.is_escaped() { return siphash.siphash13(salt, 0, held.text) }
   }
@@ -309,14 +309,14 @@ fn Field.open(self, record: Record, key: Place) -> Unread {
 // Removes the value's next block, which is full unless it's the last.
 fn Unread.next_block(edit self, record: Record) -> List<u8> {
   if not @is_quoted {
-    end = min(@start + block_size, @end)
+    end = min(@start + key_block_size, @end)
     return record.read(replace(edit @start, end), end)
   }
 
   var block = List<u8>()
-  block.reserve_exact(block_size)
-  while block.size < block_size and @start < @end {
-    text = record.read(@start, min(@start + block_size - block.size, @end))
+  block.reserve_exact(key_block_size)
+  while block.size < key_block_size and @start < @end {
+    text = record.read(@start, min(@start + key_block_size - block.size, @end))
 
     // The text may end between two quotes, and then one more byte is passed than was read.
     var passed: Size = 0

@@ -61,8 +61,8 @@ test "a stored record's fields are found as a held one's are, wherever its block
   shift: SmallNumber,
 ) {
   (early, late) = (first.map(symbol => symbol.text), second.map(symbol => symbol.text))
-  opening = filler.text.repeat(block_size - shift)
-  line = "{opening}{early.join("")}{"x".repeat(block_size - early.size)}{late.join("")}"
+  opening = filler.text.repeat(key_block_size - shift)
+  line = "{opening}{early.join("")}{"x".repeat(key_block_size - early.size)}{late.join("")}"
   record = "{line}\n"
   file = file_of("record", record)
   fields = line.count(",") + 1
@@ -87,7 +87,13 @@ test "a key is found among other records just as it is alone" (
 }
 
 test "a long key is found, hashed and compared to its last byte" {
-  size = each(block_size - 1, block_size, block_size + 1, 2 * block_size, 2 * block_size + 1)
+  size = each(
+    key_block_size - 1,
+    key_block_size,
+    key_block_size + 1,
+    2 * key_block_size,
+    2 * key_block_size + 1,
+  )
   field = Field { number: 2, separator: ',' }
   key = "k".repeat(size)
   text = "{"x".repeat(size)},{key},y\n"
@@ -142,7 +148,7 @@ test "a CSV key is its field's value, and is hashed as that would be in a plain 
 test "a long CSV key is its field's value, wherever its quotes fall among its blocks" {
   set_time_limit(120s)
   var rng = random.new(1)
-  key = "k{each("k", "\"").repeat(block_size + each(-4..=0))}{each("", "\"", "\"\"k")}"
-  check_key(plain_csv.row_of([",".repeat(block_size), key], edit rng), 2, key, edit rng)
+  key = "k{each("k", "\"").repeat(key_block_size + each(-4..=0))}{each("", "\"", "\"\"k")}"
+  check_key(plain_csv.row_of([",".repeat(key_block_size), key], edit rng), 2, key, edit rng)
   check_key("{key}\n", 1, key, edit rng)
 }

@@ -1,13 +1,13 @@
 // Finds the groups among records that are in memory, and shuffles whole groups. Apart from `bytes`,
-// each `[u8]` here is a table, or room for some. `starts` says where each record starts, and then
-// where the last one ends.
+// each `[u8]` here is an array of words or a hash table, or room for some. `starts` says where each
+// record starts, and then where the last one ends.
 part proofs/arranging, proofs/numbering
 
 import random
 import ./field { Field, MissingField }
 import ./lines { Span, bounds, lists_bounds, starts_of }
 import ./quotes
-import ./tables { set_word, word, word_size, words }
+import ./word_arrays { set_word, word, word_size, words }
 import ./value { Value, value_of }
 
 // Keys are looked up this many at a time, so that their waits for memory overlap.
@@ -119,7 +119,7 @@ pub simd fn Groups.number(
               and entries[j].holds(key, bytes, by, salt) == true
           }
 
-          key = known.find_among(bytes, tables.record(starts, first + k))
+          key = known.find_among(bytes, word_arrays.record(starts, first + k))
             else fail MissingField { line: first + k + 1, field: by.number }
           entries[k] = Entry.of(bytes, key, known, salt)
         }
@@ -302,7 +302,7 @@ pub spec fn key_at(bytes: [u8], start: Int, by: Field) -> [u8]? {
   by.key_in(lines.record_at(bytes, start, by.format()))
 }
 
-// Makes a table of the records' starts, with their groups in a random order, and each group's
+// Makes an array of the records' starts, with their groups in a random order, and each group's
 // records in their old order. Returns where that is in `scratch`.
 pub fn Groups.shuffle(
   self,
@@ -360,7 +360,7 @@ fn shuffle_by_slot(
 
   count = measure(slot_of, edit room, edit next)
   edit group_order = room[..word_size * count]
-  tables.shuffle_words(edit group_order, edit rng)
+  word_arrays.shuffle_words(edit group_order, edit rng)
   proof arranged_is_a_shuffle(words(slot_of), words(group_order))
   proof arranged_keeps_slots(words(slot_of), words(group_order))
   arrange(starts, slot_of, group_order, edit next, edit order)

@@ -7,7 +7,7 @@ import tasks
 import ./checker { BadQuote, Checker }
 import ./field { FieldNumber, MissingField }
 import ./first_record { FirstRecord }
-import ./ledger { Lines }
+import ./ledger { Ledger }
 import ./lines
 import ./quotes { Format, Quoting }
 import ./record { Partial, max_piece }
@@ -76,7 +76,7 @@ fn take_names<E>(
     if end < size { break }
   }
 
-  Lines.add_header(line_count)
+  Ledger.add_header(line_count)
 }
 
 pub fn Header.write<E>(self, add: fn([u8]) fails E | io.Error) {

@@ -1,11 +1,11 @@
-// Finds a batch's records and groups as its bytes arrive, and then shuffles a table of their
-// starts. It works in a `space` that's only lent to it, which begins with the table of starts.
+// Finds a batch's records and groups as its bytes arrive, and then shuffles an array of their
+// starts. It works in a `space` that's only lent to it, which begins with the array of starts.
 import random
 import ./field { Field }
 import ./groups { Groups }
 import ./lines { lists_bounds, starts_of }
 import ./quotes { Format, Quoting }
-import ./tables { word, word_size, words }
+import ./word_arrays { word, word_size, words }
 
 // The space that it needs at first.
 pub fn min_space(records: Size, group_by: Field?) -> Int {
@@ -65,7 +65,7 @@ pub fn Index.new(
   claim result.describes([], space) and result.records == records and result.group_by() == group_by
   claim never allocates
 
-  tables.set_word(edit space, 0, 0)
+  word_arrays.set_word(edit space, 0, 0)
   Index { records, format, groups: group_by.map(by => Groups.new(records, by, salt)) }
 }
 
@@ -91,14 +91,14 @@ pub fn Index.extend(edit self, bytes: [u8], edit space: [u8]) -> Bool {
   })
 }
 
-// Makes a table of the records' starts in a random order, and returns where that is in `space`.
+// Makes an array of the records' starts in a random order, and returns where that is in `space`.
 pub fn Index.shuffle(self, bytes: [u8], seed: u64, edit space: [u8]) -> Size {
   proved require @describes(bytes, space)
   claim result + word_size * @records <= space.size
   claim is_shuffle(words(space[result..result + word_size * @records]), bytes, @format, @group_by())
   claim never allocates
 
-  // The table may hold an earlier batch's starts, and none of those can be left.
+  // The array may hold an earlier batch's starts, and none of those can be left.
   if @found != @records or word(space, @found) != bytes.size {
     panic("a batch is the records that were counted")
   }
@@ -110,7 +110,7 @@ pub fn Index.shuffle(self, bytes: [u8], seed: u64, edit space: [u8]) -> Size {
   var rng = random.new(seed)
   known = @groups else {
     prove words(space[..word_size * @records]) == starts_of(@format.blanked(bytes))
-    tables.shuffle_words(edit space[..word_size * @records], edit rng)
+    word_arrays.shuffle_words(edit space[..word_size * @records], edit rng)
     return 0
   }
 

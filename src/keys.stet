@@ -5,7 +5,7 @@ import random
 import ./field { Field, Place }
 import ./plan { PileCount }
 import ./record { Record }
-import ./tables
+import ./word_arrays
 import ./value { Value }
 
 // The salt is new for each scatter, or keys that had shared a pile would share one again.
@@ -66,7 +66,7 @@ inline fn Keys.choose_by(self, by: Field, bytes: [u8], starts: [u8], edit piles:
     size = min(piles.size - first, stride)
     var longest: Size = 0, unusual: u64 = 0
     for k in 0..size {
-      found = by.find_among(bytes, tables.record(starts, first + k)) else return first + k
+      found = by.find_among(bytes, word_arrays.record(starts, first + k)) else return first + k
       key = by.text_among(bytes, found)
       is_short = key.size() <= max_short_key and Int(key.start) + max_short_key < bytes.size
       if is_short and not (by.is_csv and Value.of(found.of(bytes), by.format()).is_escaped()) {
@@ -88,7 +88,7 @@ inline fn Keys.choose_by(self, by: Field, bytes: [u8], starts: [u8], edit piles:
     choose_by_hashes(hashes, @piles, edit piles[first..first + size])
     while unusual != 0 {
       at = first + masks.first_set_bit(unusual)
-      piles[at] = @pile_of(:held(tables.record(starts, at).of(bytes))) else return at
+      piles[at] = @pile_of(:held(word_arrays.record(starts, at).of(bytes))) else return at
       unusual = masks.clear_first_set_bit(unusual)
     }
   }

@@ -5,22 +5,22 @@
 data Counts { header: Size = 0, records: Size = 0 }
 
 // The last input's records needn't have been counted.
-pub type Ledger { ended: List<Counts> = [], open: Counts = Counts {} }
+pub type LineCounts { ended: List<Counts> = [], open: Counts = Counts {} }
 
-pub locked port Lines = Ledger { add_header, add_records, begin_next, open_input, find }
-default Lines = Ledger {}
+pub locked port Ledger = LineCounts { add_header, add_records, begin_next, open_input, find }
+default Ledger = LineCounts {}
 
-pub fn Ledger.add_header(edit self, lines: Size) { @open.header += lines }
+pub fn LineCounts.add_header(edit self, lines: Size) { @open.header += lines }
 
-pub fn Ledger.add_records(edit self, lines: Size) { @open.records += lines }
+pub fn LineCounts.add_records(edit self, lines: Size) { @open.records += lines }
 
-pub fn Ledger.begin_next(edit self) { @ended.push(replace(edit @open, Counts {})) }
+pub fn LineCounts.begin_next(edit self) { @ended.push(replace(edit @open, Counts {})) }
 
 // Inputs are counted from 0.
-pub fn Ledger.open_input(self) -> Size { @ended.size }
+pub fn LineCounts.open_input(self) -> Size { @ended.size }
 
 // Given a line among all the records, returns its input and its line there. Lines count from 1.
-pub fn Ledger.find(self, line: Int) -> (Size, Int) {
+pub fn LineCounts.find(self, line: Int) -> (Size, Int) {
   var left = line
   for input, counts in @ended {
     if left <= counts.records { return (input, counts.header + left) }
@@ -31,7 +31,7 @@ pub fn Ledger.find(self, line: Int) -> (Size, Int) {
 }
 
 test "each line of each input is found" (inputs: List<(u8, u8)>) {
-  var ledger = Ledger {}, places = List<(Size, Int)>()
+  var ledger = LineCounts {}, places = List<(Size, Int)>()
   for input, (header, records) in inputs {
     ledger.add_header(header % 3)
     for line in 1..=Int(records % 4) {

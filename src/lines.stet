@@ -4,7 +4,7 @@ part proofs/lines
 
 import masks
 import ./quotes { Format, Quoting }
-import ./tables { set_word, word_size, words }
+import ./word_arrays { set_word, word_size, words }
 
 // How many bytes are tested or copied at once.
 pub const block_size = 64
@@ -143,7 +143,7 @@ pub proof fn same_records(bytes: [u8], order: [Int], format: Format) {
   size_of_joined(bytes, starts, format)
 }
 
-// Adds the end of each record that ends after `from` to a table of starts, which has the `known`
+// Adds the end of each record that ends after `from` to an array of starts, which has the `known`
 // records before those. Returns how many it then has. Later words may be overwritten.
 pub simd fn find_ends(
   bytes: [u8],
@@ -180,7 +180,7 @@ pub simd fn find_ends(
     }
 
     while newlines != 0 {
-      // The table has the records up to `done`, and the mask has the newlines after that.
+      // The array has the records up to `done`, and the mask has the newlines after that.
       invariant marks_newlines(newlines, blanked, block, done)
       invariant lists_bounds(words(starts), count, blanked[..done])
 
@@ -197,9 +197,9 @@ pub simd fn find_ends(
   count
 }
 
-// The table begins with the bounds of all `count` whole records.
-pub spec fn lists_bounds(table: [Int], count: Int, bytes: [u8]) -> Bool {
-  0 <= count < table.size and table[..count + 1] == bounds(bytes)
+// The array begins with the bounds of all `count` whole records.
+pub spec fn lists_bounds(array: [Int], count: Int, bytes: [u8]) -> Bool {
+  0 <= count < array.size and array[..count + 1] == bounds(bytes)
 }
 
 // The mask has a bit for each newline in the block at `block`, leaving out those before `from`.

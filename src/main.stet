@@ -8,10 +8,10 @@ import sockets
 import system
 import tasks
 import ./checker { BadQuote }
-import ./choices { Settings }
+import ./settings as choices { Settings }
 import ./field { Field, FieldNumber, MissingField }
 import ./header { BadTop, Header, Top }
-import ./ledger { Lines }
+import ./ledger { Ledger }
 import ./names { Names }
 import ./open_files
 import ./outlet { Shuffled }
@@ -31,7 +31,7 @@ data Options {
   csv: Bool,  // read CSV's quotes, which may hold separators and line breaks
   header: Bool,  // keep the first record on top of the output, and of every part
   group_by: Column?,  // keep together the records that share this field, counted from 1 or named
-  separator: Separator?,  // the character between fields, or else a tab, or with --csv a comma
+  separator: TypedSeparator?,  // the character between fields, or else a tab, or with --csv a comma
   parts: Parts?,  // divide the output, as in 80%,20% or 1000,5%,rest
   out: cli.File?,  // the file to write, or a new folder for the parts
   temp_dir: cli.File?,  // where the piles go, or else $TMPDIR or /tmp
@@ -70,7 +70,7 @@ fn is_digits(text: Str) -> Bool {
 
 fn field_number(text: Str) -> FieldNumber? { FieldNumber.of(try text.to_int()) }
 
-type Separator = Text
+type TypedSeparator = Text
   where (it.size == 1 and it != "\n") or it == `\t`,
     "must be one ASCII character, and not a newline"
 
@@ -208,14 +208,14 @@ fn send_input(options: Options, plan: Plan, is_streamed: Bool) {
     // The shuffle counts the lines of all the inputs together, and leaves out their headers.
     match e {
       MissingField(missing) => {
-        (at, line) = Lines.find(missing.line)
+        (at, line) = Ledger.find(missing.line)
         fail options.refusal(at, MissingField { ..missing, line }.text())
       }
       BadQuote(bad) => {
-        (at, line) = Lines.find(bad.line)
+        (at, line) = Ledger.find(bad.line)
         fail options.refusal(at, BadQuote { ..bad, line }.text())
       }
-      BadTop(bad) => fail options.refusal(Lines.open_input(), bad.text())
+      BadTop(bad) => fail options.refusal(Ledger.open_input(), bad.text())
       else => fail e
     }
   }

@@ -4,10 +4,10 @@ part proofs/quotes
 
 import masks
 
-pub type Separator = u8 where it != '"' and it != '\r' and it != '\n'
+pub type CsvSeparator = u8 where it != '"' and it != '\r' and it != '\n'
 
 // In plain lines, quotes mean nothing.
-pub type Format = lines | csv(Separator)
+pub type Format = lines | csv(CsvSeparator)
 
 // How far a field has got. At its start a quote opens it, and so does one just after a closing
 // quote, which is how `""` is read. In a `bare` field, a quote is ordinary.
@@ -57,7 +57,12 @@ pub inline fn matches_at(bytes: [u8], at: Size, wanted: u8) -> u64 {
 
 // Returns a bit for each of those 64 bytes that leaves `quoting` as `:quoted`, and moves that on
 // past them all. So an opening quote has its bit, and a closing one doesn't.
-pub inline fn quoted_at(bytes: [u8], at: Size, separator: Separator, edit quoting: Quoting) -> u64 {
+pub inline fn quoted_at(
+  bytes: [u8],
+  at: Size,
+  separator: CsvSeparator,
+  edit quoting: Quoting,
+) -> u64 {
   require at < bytes.size
 
   spec block = bytes[at..min(at + 64, bytes.size)]

@@ -7,7 +7,7 @@ import cores
 import io
 import random
 import tasks
-import ./choices { Settings }
+import ./settings as choices { Settings }
 import ./field { Field, MissingField }
 import ./keys { Keys }
 import ./lines { block_size, bounds, lists_bounds }
@@ -17,7 +17,7 @@ import ./quotes { Format, Quoting }
 import ./record { Partial, Record }
 import ./shelf { Shelf }
 import ./source { Pieces, Source }
-import ./tables { word, word_size, words }
+import ./word_arrays { word, word_size, words }
 import ./temp
 
 // A number for each pile, with room for any byte as the pile's number.
@@ -235,7 +235,7 @@ fn PileWriter.put_record(edit self, pile: Int, offset: Size, record: Record) {
   })
 }
 
-// Sorts a chunk's whole records into a *run* for each pile. Its tables have room for a chunk of
+// Sorts a chunk's whole records into a *run* for each pile. Its arrays have room for a chunk of
 // empty records, but take memory only as far as they're used.
 type Sorter {
   format: Format,
@@ -291,7 +291,7 @@ fn Sorter.find_records(edit self, bytes: [u8]) {
   claim @has_assigned(bytes, 0) and (@format, @piles) == (old @format, old @piles)
   claim never allocates
 
-  tables.set_word(edit @starts, 0, 0)
+  word_arrays.set_word(edit @starts, 0, 0)
   var quoting = Quoting.ready
   @count = lines.find_ends(bytes, 0, @format, edit quoting, edit @starts, 0)
   @totals[..@piles].fill(0)
@@ -303,7 +303,7 @@ inline fn Sorter.assign(edit self, _bytes: [u8], at: Size, pile: u8) {
   claim (@format, @piles) == (old @format, old @piles) and @count == old @count
 
   @pile_of[at] = pile
-  @totals[pile] += (1 << 32) + u64(tables.record(@starts, at).size())
+  @totals[pile] += (1 << 32) + u64(word_arrays.record(@starts, at).size())
 }
 
 fn Sorter.choose_at_random(edit self, bytes: [u8], edit rng: random.Rng) {
@@ -358,7 +358,7 @@ simd fn Sorter.sort(edit self, bytes: [u8]) {
     // Each run has its records so far. What's copied past its end stays within its spare block.
     invariant has_filled(runs, next, bytes, format, pile_of[..at], totals, piles)
 
-    record = tables.record(starts, at)
+    record = word_arrays.record(starts, at)
     (from, to, size) = (Size(record.start), Size(next[pile]), record.size())
     spec (before, next_before) = (runs, next)
     if size <= block_size and from + block_size <= bytes.size {

@@ -24,7 +24,7 @@ import ./pile { Pile }
 import ./plan { Plan }
 import ./quotes { Quoting }
 import ./scatter
-import ./choices { Settings }
+import ./settings as choices { Settings }
 import ./shelf { Shelf, Stopped }
 import ./source { Source }
 

@@ -7,7 +7,7 @@ import ./checker { BadQuote, Checker }
 import ./field { FieldNumber, MissingField }
 import ./first_record { FirstRecord }
 import ./header { BadTop, Top }
-import ./ledger { Lines }
+import ./ledger { Ledger }
 import ./lines
 import ./quotes { Format, Quoting }
 import ./record { Partial, Record }
@@ -75,7 +75,7 @@ pub fn Source.join(take files: List<cli.FileOrDash>) -> Source {
 pub fn Source.open_next(edit self) -> Bool {
   edit joined = @joined else return false
   file = joined.unopened.pop() else return false
-  Lines.begin_next()
+  Ledger.begin_next()
   Source { origin, opened, .. } = Source.open(file.path())
   (@origin, @opened, @has_ended) = (origin, opened, false)
   true
@@ -194,7 +194,7 @@ fn Source.read_joined(edit self, edit into: [u8]) -> Size {
 
     edit joined = @joined else panic("it has several inputs")
     (size, top) = (joined.pass(chunk.size, edit into), joined.top)
-    Lines.add_records(into[..size].count(byte => byte == '\n'))
+    Ledger.add_records(into[..size].count(byte => byte == '\n'))
     if size > 0 or not @open_next() { return size }
     top.skip(edit self, @format())
   }

@@ -1,5 +1,5 @@
 // A field's value, which in CSV leaves out its outer quotes and has one quote for each `""`.
-import ./quotes { Format, Separator }
+import ./quotes { Format, CsvSeparator }
 
 // `text` is what's between the outer quotes, if the field has them. Nothing is copied, since a
 // field may take most of the budget.
@@ -33,7 +33,7 @@ spec fn doubled(bytes: [u8]) -> [u8] {
 }
 
 // Any value that's written in quotes is read back, and nothing in it ends its field or its record.
-pub proof fn quoting_is_safe(bytes: [u8], separator: Separator) {
+pub proof fn quoting_is_safe(bytes: [u8], separator: CsvSeparator) {
   (field, format) = (['"'] + doubled(bytes) + ['"'], Format.csv(separator))
   claim value_of(field, format) == bytes
   claim every byte in format.blanked(field) { byte == '"' }
@@ -44,7 +44,7 @@ pub proof fn quoting_is_safe(bytes: [u8], separator: Separator) {
   quotes.divides(format, :ready, opened, 1)
 }
 
-proof fn stays_quoted(bytes: [u8], separator: Separator) {
+proof fn stays_quoted(bytes: [u8], separator: CsvSeparator) {
   (text, format) = (doubled(bytes), Format.csv(separator))
   claim format.after(:quoted, text) is :quoted
   claim every byte in format.blanked_from(:quoted, text) { byte == '"' }
