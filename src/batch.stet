@@ -96,11 +96,11 @@ pub proof fn gives_every_record(batch: Batch) {
 
   (input, output, format) = (batch.input(), batch.output(), batch.format)
   claim is_permutation(lines.records_of(output, format), lines.records_of(input, format))
-  claim if format is :lines { is_permutation(output.parts('\n'), input.parts('\n')) }
+  claim if format is :lines(_) { is_permutation(output.parts('\n'), input.parts('\n')) }
   claim output.size == input.size
 
   lines.same_records(input, batch.starts(), format)
-  if format is :lines { lines.same_lines(input, batch.starts()) }
+  if format is :lines(_) { lines.same_lines(input, batch.starts(), format) }
 }
 
 // No key is on both sides of a place that isn't in the middle of a group.
@@ -191,8 +191,8 @@ pub fn Batch.gather(edit self, edit into: [u8]) -> Size {
   order = @space[@order..@order + word_size * @chosen]
   prove words(order) == @starts()[..@chosen]
   proof lines.starts_are_whole(@input(), @starts(), @format)
-  if @format is :lines {
-    copy_lines(@space[..@size], order, edit @gathered, edit into)
+  if @format is :lines(_) {
+    copy_lines(@space[..@size], order, @format, edit @gathered, edit into)
   } else {
     copy_rows(@space[..@size], order, @format, edit @gathered, edit into)
   }
@@ -242,16 +242,16 @@ fn Batch.is_in_same_group_as_last(self, position: Size) -> Bool {
 
 fn Batch.field_in_place(self, position: Size, by: Field) -> [u8] {
   require position < @records
-  claim key_at(@input(), @starts()[position], by) == value_of(result, by.format())
+  claim key_at(@input(), @starts()[position], by) == value_of(result, by.format)
 
   @field_from(word(@space[@order..], position), by)
 }
 
 fn Batch.field_from(self, start: Size, by: Field) -> [u8] {
-  claim key_at(@input(), start, by) == value_of(result, by.format())
+  claim key_at(@input(), start, by) == value_of(result, by.format)
 
   from = @space[start..@size]
-  key = by.find(from[..lines.find_end(from, by.format()) + 1])
+  key = by.find(from[..lines.find_end(from, by.format) + 1])
     else panic("every record's key was found when the batch was shuffled")
   from[key.start..key.end]
 }
@@ -263,7 +263,7 @@ data Progress { records: Size = 0, bytes: Size = 0, row_size: Size = 0 }
 spec fn Progress.is_within(self, bytes: [u8], order: [Int], format: Format) -> Bool {
   if @records < order.size {
     size = record_at(bytes, order[@records], format).size
-    @bytes == 0 or (@bytes < size and (format is :lines or @row_size == size))
+    @bytes == 0 or (@bytes < size and (format is :lines(_) or @row_size == size))
   } else {
     @records == order.size and @bytes == 0
   }
@@ -326,28 +326,35 @@ simd fn copy_rows(
 }
 
 // It finds each record's end as it copies it, a block at a time.
-simd fn copy_lines(bytes: [u8], order: [u8], edit progress: Progress, edit into: [u8]) -> Size {
+simd fn copy_lines(
+  bytes: [u8],
+  order: [u8],
+  _format: Format,
+  edit progress: Progress,
+  edit into: [u8],
+) -> Size {
   spec starts = words(order)
-  spec before = (old progress).output(bytes, starts, :lines)
-  proved require into.size > block_size and progress.is_within(bytes, starts, :lines)
-  proved require every start in starts { lines.starts_whole(bytes, start, :lines) }
-  claim result <= into.size - block_size and progress.is_within(bytes, starts, :lines)
-  claim progress.output(bytes, starts, :lines) == before + into[..result]
+  spec before = (old progress).output(bytes, starts, _format)
+  proved require _format is :lines(_)
+  proved require into.size > block_size and progress.is_within(bytes, starts, _format)
+  proved require every start in starts { lines.starts_whole(bytes, start, _format) }
+  claim result <= into.size - block_size and progress.is_within(bytes, starts, _format)
+  claim progress.output(bytes, starts, _format) == before + into[..result]
   claim result == into.size - block_size or progress.records == starts.size
   claim result > 0 or old progress.records == starts.size
 
   (records, limit) = (order.size / word_size, into.size - block_size)
   var size: Size = 0, at = progress.records, done = progress.bytes
   while at < records and size < limit {
-    invariant is_copied(bytes, starts, at, done, before, into, size)
+    invariant is_copied(bytes, starts, at, done, before, into, size, _format)
     invariant size > 0 or at == progress.records
 
     prefetch_after(bytes, order, at)
     start = Size(word(order, at))
-    spec record = record_at(bytes, start, :lines)
+    spec record = record_at(bytes, start, _format)
     var newlines: u64 = 0
     while newlines == 0 and size < limit {
-      invariant is_copied(bytes, starts, at, done, before, into, size)
+      invariant is_copied(bytes, starts, at, done, before, into, size, _format)
       invariant if newlines != 0 {
         size < limit
           and done + masks.first_set_bit(newlines) + 1 == record.size
@@ -363,7 +370,7 @@ simd fn copy_lines(bytes: [u8], order: [u8], edit progress: Progress, edit into:
     }
 
     if newlines != 0 {
-      proof copy_more(bytes, starts, at, done, before, into, size, record.size - done, :lines)
+      proof copy_more(bytes, starts, at, done, before, into, size, record.size - done, _format)
       done += masks.first_set_bit(newlines) + 1
       size += masks.first_set_bit(newlines) + 1
       if size <= limit { (at, done) = (at + 1, 0) }
@@ -371,7 +378,7 @@ simd fn copy_lines(bytes: [u8], order: [u8], edit progress: Progress, edit into:
   }
 
   // What went past the limit will be copied again.
-  proof take_back(bytes, starts, at, done, before, into, size)
+  proof take_back(bytes, starts, at, done, before, into, size, _format)
   progress = Progress { records: at, bytes: done - max(size - limit, 0) }
   min(size, limit)
 }

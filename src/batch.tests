@@ -8,7 +8,7 @@ fn shuffled(
   seed: u64,
   take space: List<u8>,
   step: Size,
-  format: Format = :lines,
+  format: Format = :lines(','),
 ) -> List<u8> {
   text = lines.join("")
   var batch = Batch.new(space, text.size, lines.size, format, group_by, seed, (at, edit into) => {
@@ -41,7 +41,7 @@ test "a batch is the plain shuffle of its lines, whatever its space held before"
   expect output == lines.join("").bytes
 }
 
-const first_field = Field { number: 1, separator: ',' }
+const first_field = Field { number: 1, format: :lines(',') }
 
 fn plain_group_shuffle(lines: [Text], seed: u64) -> Text {
   var lists = lines.group_by(line => "{line.cut(',').0}").values(), rng = random.new(seed)
@@ -82,7 +82,7 @@ fn check_table(rows: [Text], seed: u64, step: Size) {
   rng = random.new(seed)
   _ = field.new_salt(edit rng)
   rng.shuffle(edit lists)
-  by = Field { number: 2, separator: ',', is_csv: true }
+  by = Field { number: 2, format: :csv(',') }
   expect shuffled(rows, by, seed, [], step, :csv(',')) == lists.flatten().join("").bytes
 }
 

@@ -26,7 +26,7 @@ pub fn set_aside(edit piles: [Pile], settings: Settings) {
   // What leaves a pile is counted in its aside.
   claim if succeeds { has_same_totals(piles, old piles) }
 
-  by = settings.group_by else return
+  by = settings.group_by() else return
   by_size = List.filled_by(piles.size, at => at).sorted_by(at => -piles[at].size)
   var jobs = List<Job>()
   for at in by_size.first_items(max_asides) {
@@ -72,11 +72,11 @@ fn busiest_key(pile: Pile, by: Field) -> List<u8>? {
     edit bytes = buffer[..min(buffer.size, pile.size - start)]
     pile.read_at(start, edit bytes)
     (_, some(later)) = bytes.cut('\n') else continue
-    rest = later[guess_start(later, by.format())..]
-    end = lines.find_end(rest, by.format())
+    rest = later[guess_start(later, by.format)..]
+    end = lines.find_end(rest, by.format)
     if end == rest.size { continue }
     key = by.find(rest[..end + 1]) else {
-      if by.is_csv { continue }  // The guess was wrong.
+      if by.format is :csv(_) { continue }  // The guess was wrong.
       panic("a record's field is found before it's put in a pile")
     }
 
@@ -93,7 +93,7 @@ fn busiest_key(pile: Pile, by: Field) -> List<u8>? {
 // Where a record starts, in bytes that follow a newline. In CSV that may have been inside quotes,
 // so this reads on both ways until they agree. If they never do, it supposes that it wasn't.
 simd fn guess_start(bytes: [u8], format: Format) -> Size {
-  if format is :lines { return 0 }
+  if format is :lines(_) { return 0 }
 
   var behind: Size = 0, ahead = lines.find_end(bytes, format, :quoted) + 1
   while behind != ahead {
@@ -111,7 +111,7 @@ data Job { pile: Int, key: List<u8>, others: io.File }
 // the pile's own file. Returns the bytes and the records that are left there.
 fn Job.sift(self, pile: Pile, by: Field, settings: Settings) -> (Size, Size) {
   plan = settings.plan
-  var source = pile.source(by.format())
+  var source = pile.source(by.format)
   var sieve = Sieve { kept: Sink.new(pile.file, plan.chunk), moved: Sink.new(@others, plan.chunk) }
 
   // A record is written only once it's been read, and never further on than it was.
@@ -130,7 +130,7 @@ type Sieve { kept: Sink, moved: Sink, is_after_first: Bool = false }
 inline fn Sieve.add(edit self, record: Record, by: Field, busy_key: [u8]) {
   // A record goes to the end of just one file, and is kept only if it's a later one of the group.
   claim if succeeds and record is :held(bytes) {
-    is_busy = by.key_in(bytes) == value_of(busy_key, by.format())
+    is_busy = by.key_in(bytes) == value_of(busy_key, by.format)
     @is_after_first == (old @is_after_first or is_busy)
       and if is_busy and old @is_after_first {
         @kept.has_added(old @kept, bytes, 1) and @moved.has_added(old @moved, [], 0)

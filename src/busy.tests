@@ -24,8 +24,7 @@ test "all but the first of a busy group's records are set aside, and even groups
   even = List.filled_by(200, n => "{n},\n")
   var piles: List<Pile> = [pile_of(uneven), pile_of(even), pile_of(uneven[..50])]
   for _ in 0..3 { piles.push(pile_of(["small,\n"])) }
-  group_by = Field { number: 1, separator: ',' }
-  set_aside(edit piles, Settings { plan, group_by, temp_folder: "." })
+  set_aside(edit piles, Settings { plan, format: :lines(','), key: 1, temp_folder: "." })
 
   expect piles[1].aside is none
   for (at, size) in [(0, 60), (2, 50)] {
@@ -41,8 +40,7 @@ test "a busy group is found among CSV rows whose text looks like other rows" {
   plan = Plan { room: 1, chunk: 100, window: 9, max_piles: 8, pile_buffer: 0 }
   rows = List.filled_by(60, n => "{["ann", `"ann"`][n % 2]},\"{"bob,\n".repeat(20)}{n}\"\n")
   var piles: List<Pile> = [pile_of(rows), pile_of(["small,\n"]), pile_of(["small,\n"])]
-  group_by = Field { number: 1, separator: ',', is_csv: true }
-  set_aside(edit piles, Settings { plan, format: :csv(','), group_by, temp_folder: "." })
+  set_aside(edit piles, Settings { plan, format: :csv(','), key: 1, temp_folder: "." })
 
   aside = piles[0].aside else panic("nothing was set aside")
   expect aside.file.read_all() == rows[1..].join("").bytes and aside.records == 59

@@ -12,17 +12,17 @@ import ./value { Value, value_of }
 
 pub type FieldNumber = Int where it >= 1, "must be 1 or more"
 
-pub data Field { number: FieldNumber, separator: u8, is_csv: Bool = false }
-  where not is_csv or separator is not '"' | '\r' | '\n'
+pub data Field { number: FieldNumber, format: Format }
 
-pub inline fn Field.format(self) -> Format {
-  if @is_csv { :csv(@separator) } else { :lines }
-}
+inline fn Field.separator(self) -> u8 { @format.separator() }
 
 // Calls `f` with this field. A hot loop in there is compiled once for each format, so plain lines
 // pay nothing for CSV.
-pub inline fn Field.specialize<E>(self, f: fn(Field) fails E) {
-  if @is_csv { f(Field { ..self, is_csv: true }) } else { f(Field { ..self, is_csv: false }) }
+pub inline fn Field.specialize<R, E>(self, f: fn(Field) -> R fails E) -> R {
+  match @format {
+    :lines(separator) => f(Field { ..self, format: :lines(separator) })
+    :csv(separator) => f(Field { ..self, format: :csv(separator) })
+  }
 }
 
 // A record has too few fields. `line` counts from 1.
@@ -40,21 +40,21 @@ const key_block_size = 64 * 1024
 
 // A record's key, which is none if it has too few fields.
 pub spec fn Field.key_in(self, record: [u8]) -> [u8]? {
-  if @field_in(record) is some(field) { value_of(field, @format()) } else { none }
+  if @field_in(record) is some(field) { value_of(field, @format) } else { none }
 }
 
 pub spec fn Field.field_in(self, record: [u8]) -> [u8]? {
   opaque
   line = without_ending(record)
-  blanked = @format().blanked(line)
+  blanked = @format.blanked(line)
   start = @start_in(blanked, @number)
   if start > line.size { none } else { line[start..@end_in(blanked, start)] }
 }
 
 // In a plain line, that's the field that splitting it would give.
 pub proof fn keys_are_fields(by: Field, record: [u8]) {
-  require not by.is_csv
-  claim by.key_in(record) == without_ending(record).parts(by.separator).get(by.number - 1)
+  require by.format is :lines(_)
+  claim by.key_in(record) == without_ending(record).parts(by.separator()).get(by.number - 1)
 
   later_parts(by, without_ending(record), by.number)
 }
@@ -74,7 +74,7 @@ spec fn Field.start_in(self, line: [u8], number: Int) -> Int {
 spec fn Field.end_in(self, line: [u8], start: Int) -> Int {
   claim result >= start
 
-  if 0 <= start <= line.size { start + line[start..].find_or_end(@separator) } else { start }
+  if 0 <= start <= line.size { start + line[start..].find_or_end(@separator()) } else { start }
 }
 
 // Returns none if the record has too few fields.
@@ -85,7 +85,7 @@ pub inline fn Field.find(self, record: [u8]) -> Place? {
   }
 
   end = line_end(record.size, at => record[at])
-  if @is_csv { return @find_outside_quotes(record[..end]) }
+  if @format is :csv(_) { return @find_outside_quotes(record[..end]) }
 
   spec line = without_ending(record)
 
@@ -93,28 +93,28 @@ pub inline fn Field.find(self, record: [u8]) -> Place? {
   for _field in 1..@number {
     invariant start == @start_in(line, _field) and start <= end
 
-    separator = start + record[start..end].find_or_end(@separator)
+    separator = start + record[start..end].find_or_end(@separator())
     proof starts_rise(self, line, _field + 1, @number)
     if separator == end { return none }
     start = separator + 1
   }
 
-  Place { start, end: start + record[start..end].find_or_end(@separator) }
+  Place { start, end: start + record[start..end].find_or_end(@separator()) }
 }
 
 simd fn Field.find_outside_quotes(self, line: [u8]) -> Place? {
-  spec blanked = @format().blanked(line)
+  spec blanked = @format.blanked(line)
   spec wanted = @start_in(blanked, @number)
-  proved require @is_csv
+  proved require @format is :csv(_)
   claim (result is none) == (wanted > line.size)
   claim if result is some(key) { key.start == wanted and key.end == @end_in(blanked, wanted) }
 
   var number = 1, start: Size = 0, quoting = Quoting.ready
   for block in 0..line.size by lines.block_size {
-    invariant quoting == @format().after(:ready, line[..min(block, line.size)])
+    invariant quoting == @format.after(:ready, line[..min(block, line.size)])
     invariant @is_in_field(blanked, number, start, min(block, line.size))
 
-    var ends = @format().matches_at(line, block, @separator, edit quoting)
+    var ends = @format.matches_at(line, block, @separator(), edit quoting)
     while ends != 0 {
       invariant @is_in_field(blanked, number, start, max(block, start))
       invariant start <= block + 64 and @marks_separators(ends, blanked, block, start)
@@ -152,12 +152,12 @@ pub inline fn Field.find_among(self, bytes: [u8], record: Span) -> Span? {
 
   start = Size(record.start)
   size = record.size()
-  spec line = @format().blanked(without_ending(bytes[record.start..record.end]))
+  spec line = @format.blanked(without_ending(bytes[record.start..record.end]))
   if start + lines.block_size <= bytes.size and size >= 2 and @number <= lines.block_size {
     block = bytes[start..start + lines.block_size]
     var quoting = Quoting.ready, key_start = 0
-    var ends = @format().matches_at(block, 0, @separator, edit quoting)
-    proof same_start(@format(), block, without_ending(bytes[record.start..record.end]))
+    var ends = @format.matches_at(block, 0, @separator(), edit quoting)
+    proof same_start(@format, block, without_ending(bytes[record.start..record.end]))
     last = size - 1 - Int(bytes[start + size - 2] == '\r')
     if last < lines.block_size { ends = (ends & ((u64(1) << last) - 1)) | (u64(1) << last) }
     for _field in 1..@number {
@@ -186,7 +186,7 @@ fn Field.find_far(self, bytes: [u8], record: Span) -> Span? {
 
 // Where a field's text is, which leaves out any outer quotes.
 pub inline fn Field.text_among(self, bytes: [u8], field: Span) -> Span {
-  if not (@is_csv and Value.of(field.of(bytes), @format()).is_quoted) { return field }
+  if not (@format is :csv(_) and Value.of(field.of(bytes), @format).is_quoted) { return field }
   Span { start: field.start + 1, end: field.end - 1 }
 }
 
@@ -234,9 +234,9 @@ fn Field.find_stored(self, record: Record, size: Size) -> Place? {
   var number = 1, start: Size = 0, quoting = Quoting.ready
   for at in 0..end by key_block_size {
     var block = record.read(at, min(at + key_block_size, end))
-    @format().blank(edit block, edit quoting)
+    @format.blank(edit block, edit quoting)
     var from: Size = 0
-    while block[from..].find(@separator) is some(skipped) {
+    while block[from..].find(@separator()) is some(skipped) {
       if number == @number { return Place { start, end: at + from + skipped } }
       from += skipped + 1
       (number, start) = (number + 1, at + from)
@@ -257,7 +257,7 @@ pub fn new_salt(edit rng: random.Rng) -> [u8; 16] {
 // random `salt`, different keys get hashes that are as good as independent.
 pub inline fn Field.hash(self, record: Record, key: Place, salt: [u8; 16]) -> u64 {
   if record is :held(bytes) and key.end - key.start <= key_block_size {
-    held = Value.of(bytes[key.start..key.end], @format())
+    held = Value.of(bytes[key.start..key.end], @format)
     if not held.is_escaped() { return siphash.siphash13(salt, 0, held.text) }
   }
 
@@ -280,12 +280,12 @@ pub fn Field.are_equal(
   second_key: Place,
 ) -> Bool {
   is_same_size = first_key.end - first_key.start == second_key.end - second_key.start
-  if not is_same_size and not @is_csv { return false }
+  if not is_same_size and @format is :lines(_) { return false }
   if first is :held(a) and second is :held(b) {
     return value.are_equal(
       a[first_key.start..first_key.end],
       b[second_key.start..second_key.end],
-      @format(),
+      @format,
     )
   }
 
@@ -301,8 +301,9 @@ pub fn Field.are_equal(
 data Unread { start: Size, end: Size, is_quoted: Bool }
 
 fn Field.open(self, record: Record, key: Place) -> Unread {
-  is_quoted =
-    @is_csv and key.end - key.start >= 2 and record.read(key.start, key.start + 1)[0] == '"'
+  is_quoted = @format is :csv(_)
+    and key.end - key.start >= 2
+    and record.read(key.start, key.start + 1)[0] == '"'
   Unread { start: key.start + Int(is_quoted), end: key.end - Int(is_quoted), is_quoted }
 }
 

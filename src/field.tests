@@ -13,7 +13,7 @@ fn file_of(name: Str, text: Str) -> io.File {
 }
 
 fn key_of(record: Str, number: FieldNumber) -> Str? {
-  key = try Field { number, separator: ',' }.find(record)
+  key = try Field { number, format: :lines(',') }.find(record)
   record[key.start..key.end]
 }
 
@@ -44,7 +44,7 @@ test "a key is what splitting gives, whether its record is held or stored" (
   record = "{line}\n"
   expect key_of(record, number) == line.trim_suffix("\r").split(',').get(number - 1)
 
-  field = Field { number, separator: ',' }
+  field = Field { number, format: :lines(',') }
   file = file_of("record", record)
   expect field.find_in(:stored(file, record.size)) == field.find(record)
   if field.find(record) is some(key) {
@@ -67,7 +67,7 @@ test "a stored record's fields are found as a held one's are, wherever its block
   file = file_of("record", record)
   fields = line.count(",") + 1
   for number in max(fields - 20, 1)..=fields + 1 {
-    field = Field { number, separator: ',' }
+    field = Field { number, format: :lines(',') }
     expect field.find_in(:stored(file, record.size)) == field.find(record)
   }
 }
@@ -80,7 +80,7 @@ test "a key is found among other records just as it is alone" (
   following: u8,
 ) {
   record = "{"x".repeat(padding % 70)}{symbols.map(symbol => symbol.text).join("")}\n"
-  field = Field { number, separator: separator.text[0] }
+  field = Field { number, format: :lines(separator.text[0]) }
   bytes = ",\r\n{record}{",a\n".repeat(following % 40)}"
   expect field.find_among(bytes, Span { start: 3, end: u32(3 + record.size) })
     == field.find(record).map(key => Span { start: u32(3 + key.start), end: u32(3 + key.end) })
@@ -94,7 +94,7 @@ test "a long key is found, hashed and compared to its last byte" {
     2 * key_block_size,
     2 * key_block_size + 1,
   )
-  field = Field { number: 2, separator: ',' }
+  field = Field { number: 2, format: :lines(',') }
   key = "k".repeat(size)
   text = "{"x".repeat(size)},{key},y\n"
   file = file_of("record", text)
@@ -111,7 +111,7 @@ test "a long key is found, hashed and compared to its last byte" {
   }
 }
 
-const plain = Field { number: 1, separator: ',' }
+const plain = Field { number: 1, format: :lines(',') }
 
 fn plain_hash(key: Str) -> u64 {
   plain.hash(:held(key), Place { start: 0, end: key.size }, salt)
@@ -119,7 +119,7 @@ fn plain_hash(key: Str) -> u64 {
 
 // Checks that a row has this key, in each way that it may be read.
 fn check_key(row: Str, number: FieldNumber, key: Str, edit rng: random.Rng) {
-  field = Field { number, separator: ',', is_csv: true }
+  field = Field { number, format: :csv(',') }
   file = file_of("row", row)
   place = field.find(row) else panic("the field wasn't found")
   expect field.find_among("\"{row}{"\",".repeat(32)}", Span { start: 1, end: u32(1 + row.size) })
@@ -142,7 +142,7 @@ test "a CSV key is its field's value, and is hashed as that would be in a plain 
   row = plain_csv.row_of(values, edit rng)
   for at, key in values { check_key(row, at + 1, key, edit rng) }
 
-  expect Field { number: values.size + 1, separator: ',', is_csv: true }.find(row) is none
+  expect Field { number: values.size + 1, format: :csv(',') }.find(row) is none
 }
 
 test "a long CSV key is its field's value, wherever its quotes fall among its blocks" {

@@ -7,8 +7,7 @@ import ./quotes { Format }
 
 const usual_separators = ascii_set(",;\t |")
 
-// A run's first record, which may be too long to hold. Its fields are divided as they are when
-// there's no `--separator`.
+// A run's first record, which may be too long to hold.
 pub type FirstRecord { checker: Checker, seems_divided: Bool = false }
 
 pub fn FirstRecord.new(format: Format) -> FirstRecord {
@@ -21,7 +20,12 @@ pub fn FirstRecord.check(edit self, bytes: [u8]) -> Bool {
   line = bytes[..lines.find_end(bytes, @checker.format, @checker.quoting)]
   if bytes.is_empty() { @checker.check_end() } else { @checker.check(line) }
 
-  has_second_field = if @checker.format is :lines { line.has('\t') } else { @checker.fields() > 1 }
+  has_second_field = if @checker.format is :lines(separator) {
+    line.has(separator)
+  } else {
+    @checker.fields() > 1
+  }
+
   if has_second_field { return true }
 
   @seems_divided = @seems_divided or line.find_in(usual_separators) is not none

@@ -18,7 +18,7 @@ fn is_refused(text: Str, format: Format, step: Size) -> Bool {
 }
 
 fn should_be_refused(text: Str, format: Format) -> Bool {
-  fields = if format is :lines {
+  fields = if format is :lines(_) {
     text.cut('\n').0.split('\t').map(field => Text(field))
   } else {
     plain_csv.parse(text).rows.first()?.values else []
@@ -28,7 +28,7 @@ fn should_be_refused(text: Str, format: Format) -> Bool {
 }
 
 test "every short text is judged by its first record's fields, however it's divided" {
-  (format, step) = (each(Format.lines, Format.csv(',')), each(1, 2, 100))
+  (format, step) = (each(Format.lines('\t'), Format.csv(',')), each(1, 2, 100))
   symbols = ["\"", ",", "\t", "\n", "\r", "a", ";", ""]
   for number in 0..8.pow(5) {
     text = List.filled_by(5, at => symbols[number / 8.pow(at) % 8]).join("")
@@ -38,5 +38,5 @@ test "every short text is judged by its first record's fields, however it's divi
 
 test "only the usual separators make a first record seem divided" {
   text = "a{Char(u8(each(0..128)))}b\n"
-  expect is_refused(text, :lines, 100) == should_be_refused(text, :lines)
+  expect is_refused(text, :lines('\t'), 100) == should_be_refused(text, :lines('\t'))
 }

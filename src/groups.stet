@@ -90,7 +90,7 @@ pub simd fn Groups.number(
   end: Size,
   edit scratch: [u8],
 ) -> Bool {
-  proved require lists_bounds(words(starts), end, @by.format().blanked(bytes))
+  proved require lists_bounds(words(starts), end, @by.format.blanked(bytes))
     and @describes(bytes, scratch)
   claim if succeeds { @describes(bytes, scratch) }
   claim @records == old @records and @by == old @by
@@ -159,7 +159,7 @@ fn Groups.look_up(
   spec salt = @salt
   proved require entries.size <= homes.size and table.size % entry_size == 0
   proved require first <= words(slot_of).size
-    and first + entries.size < bounds(by.format().blanked(bytes)).size
+    and first + entries.size < bounds(by.format.blanked(bytes)).size
   proved require is_numbering(entries_of(table), words(slot_of)[..first], bytes, by, salt)
   proved require every k in 0..entries.size {
     key_of(bytes, first + k, by) is some(key)
@@ -223,15 +223,15 @@ inline fn set_entry(edit table: [u8], slot: Int, entry: Entry) {
 
 inline fn Entry.of(bytes: [u8], span: Span, by: Field, salt: u64) -> Entry {
   claim span.start <= span.end <= bytes.size
-  claim result.holds(value_of(bytes[span.start..span.end], by.format()), bytes, by, salt) == true
+  claim result.holds(value_of(bytes[span.start..span.end], by.format), bytes, by, salt) == true
 
   key = by.text_among(bytes, span)
   proof if span.start <= span.end <= bytes.size {
     value.keeps_quotes(Value { text: bytes[key.start..key.end], is_quoted: key != span })
   }
 
-  if by.is_csv and key.of(bytes).has('"') {
-    hash = bytewise_hash(Value.of(span.of(bytes), by.format()), salt)
+  if by.format is :csv(_) and key.of(bytes).has('"') {
+    hash = bytewise_hash(Value.of(span.of(bytes), by.format), salt)
     return Entry { low: span.bits(), high: long_key | hash }
   }
 
@@ -273,7 +273,7 @@ inline fn Entry.has_same_key(self, other: Entry, bytes: [u8], by: Field) -> Bool
 
   if @high != other.high { return false }
   if @high < long_key { return @low == other.low }
-  value.are_equal(Span.from_bits(@low).of(bytes), Span.from_bits(other.low).of(bytes), by.format())
+  value.are_equal(Span.from_bits(@low).of(bytes), Span.from_bits(other.low).of(bytes), by.format)
 }
 
 // The slot at which the search for it begins.
@@ -299,7 +299,7 @@ pub spec fn keeps_groups(bytes: [u8], order: [Int], by: Field) -> Bool {
 
 pub spec fn key_at(bytes: [u8], start: Int, by: Field) -> [u8]? {
   opaque
-  by.key_in(lines.record_at(bytes, start, by.format()))
+  by.key_in(lines.record_at(bytes, start, by.format))
 }
 
 // Makes an array of the records' starts, with their groups in a random order, and each group's
@@ -311,7 +311,7 @@ pub fn Groups.shuffle(
   edit rng: random.Rng,
   edit scratch: [u8],
 ) -> Size {
-  spec blanked = @by.format().blanked(_bytes)
+  spec blanked = @by.format.blanked(_bytes)
   require @numbered == @records
   proved require lists_bounds(words(starts), @records, blanked) and @describes(_bytes, scratch)
   claim result + word_size * @records <= scratch.size

@@ -1,6 +1,6 @@
 import ./lines { Span }
 
-const by = Field { number: 1, separator: ',' }
+const by = Field { number: 1, format: :lines(',') }
 const salt: u64 = 0x243f_6a88_85a3_08d3
 
 data Numbering { of_record: List<u32>, count: Size }

@@ -109,12 +109,12 @@ pub BadName is Shown {
 fn as_typed(name: Str) -> LogLine { "`{system.unquoted_line(name)}`" }
 
 // Returns the number of the column with this name, which is as the command line gave it.
-pub fn Header.find_column(self, name: Str, format: Format, separator: u8) -> FieldNumber {
+pub fn Header.find_column(self, name: Str, format: Format) -> FieldNumber {
   wanted = system.raw_name_bytes(name)
   var found: FieldNumber? = none, number = 1
 
   // Even without a CR, a value that's cut to this size is too long to match.
-  @each_value(format, separator, wanted.size + 2, value => {
+  @each_value(format, wanted.size + 2, value => {
     if value == wanted and replace(edit found, number) is not none { fail BadName.repeated(name) }
     number += 1
   })
@@ -126,11 +126,10 @@ pub fn Header.find_column(self, name: Str, format: Format, separator: u8) -> Fie
 fn Header.each_value<E>(
   self,
   format: Format,
-  separator: u8,
   limit: Size,
   f: fn([u8]) fails E | io.Error | Stopped,
 ) {
-  var value = List<u8>(), cursor = Cursor { format, separator }
+  var value = List<u8>(), cursor = Cursor { format }
   value.reserve_exact(limit)
   @names.record().each_piece(piece => {
     if not tasks.yield_now() { fail Stopped {} }
@@ -148,19 +147,19 @@ fn Header.each_value<E>(
 }
 
 // Goes through a header a byte at a time.
-data Cursor { format: Format, separator: u8, quoting: Quoting = :ready, previous: u8? = none }
+data Cursor { format: Format, quoting: Quoting = :ready, previous: u8? = none }
 
 // The CR of a CR LF is taken for part of a value, until its LF comes.
 type Role = value | quote | separator | newline | end_of_cr_lf
 
 fn Cursor.step(edit self, byte: u8) -> Role {
   (was_quoted, previous) = (@quoting is :quoted, replace(edit @previous, byte))
-  if @format is :csv(_) { @quoting = @quoting.after(byte, @separator) }
+  if @format is :csv(separator) { @quoting = @quoting.after(byte, separator) }
   if not was_quoted and byte == '\n' {
     return if previous == '\r' { :end_of_cr_lf } else { :newline }
   }
 
-  if not was_quoted and byte == @separator { return :separator }
+  if not was_quoted and byte == @format.separator() { return :separator }
 
   // A quote that opens or closes is left out, but the second of `""` is kept.
   is_left_out = was_quoted != (@quoting is :quoted) and (was_quoted or previous != '"')
@@ -172,9 +171,8 @@ fn Cursor.step(edit self, byte: u8) -> Role {
 type Digester { cursor: Cursor, hash: Sha256 = Sha256.new(), spelled: List<u8> = [] }
 
 fn Digester.new(format: Format) -> Digester {
-  // A plain header has no quotes, so it needn't be divided.
-  separator: u8 = if format is :csv(byte) { byte } else { '\n' }
-  Digester { cursor: Cursor { format, separator } }
+  // A plain header has no quotes, so it isn't divided, even if its separator is a CR.
+  Digester { cursor: Cursor { format: if format is :csv(_) { format } else { :lines('\n') } } }
 }
 
 fn Digester.add(edit self, piece: [u8]) {

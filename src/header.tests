@@ -6,7 +6,7 @@ import ./plain_csv
 with Fs, Disk, FileInfo, FileControl = FakeDisk.new(), Stdin = system.FakeStdin.new("")
 
 // What a header writes, and then what it left in its source, which a file and a stream agree on.
-fn divided(text: Str, has_names: Bool = true, format: Format = :lines) -> (Text, Text) {
+fn divided(text: Str, has_names: Bool = true, format: Format = :lines(',')) -> (Text, Text) {
   Fs.files["in"] = copy text.bytes
   file = io.open("in")
   from_file = divide(Source.of_file(file, text.size), has_names, format)
@@ -37,10 +37,10 @@ test "a header may end anywhere in a read, and be too long to hold" {
   expect divided(names) == ("{names}\n", "")
 }
 
-fn column_in(text: [u8], name: Str, format: Format = :lines) -> FieldNumber {
+fn column_in(text: [u8], name: Str, format: Format = :lines(',')) -> FieldNumber {
   Fs.files["in"] = copy text
   var source = Source.new(io.reader("in"))
-  Header.read(edit source, true, format, ".").find_column(name, format, ',')
+  Header.read(edit source, true, format, ".").find_column(name, format)
 }
 
 test "a column is found by its exact name" {
@@ -96,10 +96,10 @@ fn is_same_header(first: Str, later: Str, format: Format) -> Bool {
 
 test "plain headers are the same if only their marks and endings differ, however long they are" {
   names = "x".repeat(each(1, read_step - 1, 2 * max_piece))
-  expect is_same_header("{names}\n", "{byte_order_mark}{names}\r\n", :lines)
-  expect is_same_header("{names}\r\n", names, :lines)
-  expect not is_same_header("{names}\n", each("{names}\r\r\n", "\"{names}\"\n", "\n"), :lines)
-  expect not is_same_header("{names}a\n", "{names}b\n", :lines)
+  expect is_same_header("{names}\n", "{byte_order_mark}{names}\r\n", :lines(','))
+  expect is_same_header("{names}\r\n", names, :lines(','))
+  expect not is_same_header("{names}\n", each("{names}\r\r\n", "\"{names}\"\n", "\n"), :lines(','))
+  expect not is_same_header("{names}a\n", "{names}b\n", :lines(','))
 }
 
 test "CSV headers are the same just when their values are" (seed: u64) {

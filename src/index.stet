@@ -38,7 +38,7 @@ pub spec fn Index.describes(self, bytes: [u8], space: [u8]) -> Bool {
     and @quoting == @format.after(:ready, bytes[..@scanned])
     and if @groups is some(known) {
       known.records == @records
-        and known.by.format() == @format
+        and known.by.format == @format
         and known.describes(bytes[..@scanned], space[starts_size..])
     }
 }
@@ -48,7 +48,7 @@ pub spec fn is_shuffle(order: [Int], bytes: [u8], format: Format, group_by: Fiel
   is_permutation(order, starts_of(format.blanked(bytes)))
     and lines.bounds(format.blanked(bytes)).last() == bytes.size
     and if group_by is some(by) {
-      by.format() == format and groups.keeps_groups(bytes, order, by)
+      by.format == format and groups.keeps_groups(bytes, order, by)
     }
 }
 
@@ -60,7 +60,7 @@ pub fn Index.new(
   salt: u64,
   edit space: [u8],
 ) -> Index {
-  require space.size >= min_space(records, group_by), (group_by?.format() else format) == format
+  require space.size >= min_space(records, group_by), (group_by?.format else format) == format
   claim result.format == format
   claim result.describes([], space) and result.records == records and result.group_by() == group_by
   claim never allocates

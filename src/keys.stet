@@ -45,12 +45,7 @@ pub simd fn Keys.choose_piles(self, bytes: [u8], starts: [u8], edit piles: [u8])
     every pile in piles { pile < @piles }
   }
 
-  // Each call is compiled by itself, so plain lines pay nothing for CSV.
-  if @by.is_csv {
-    @choose_by(Field { ..@by, is_csv: true }, bytes, starts, edit piles)
-  } else {
-    @choose_by(Field { ..@by, is_csv: false }, bytes, starts, edit piles)
-  }
+  @by.specialize(by => @choose_by(by, bytes, starts, edit piles))
 }
 
 inline fn Keys.choose_by(self, by: Field, bytes: [u8], starts: [u8], edit piles: [u8]) -> Size? {
@@ -69,7 +64,8 @@ inline fn Keys.choose_by(self, by: Field, bytes: [u8], starts: [u8], edit piles:
       found = by.find_among(bytes, word_arrays.record(starts, first + k)) else return first + k
       key = by.text_among(bytes, found)
       is_short = key.size() <= max_short_key and Int(key.start) + max_short_key < bytes.size
-      if is_short and not (by.is_csv and Value.of(found.of(bytes), by.format()).is_escaped()) {
+      if is_short
+          and not (by.format is :csv(_) and Value.of(found.of(bytes), by.format).is_escaped()) {
         (places[k], sizes[k]) = (key.start, u64(key.size()))
         longest = max(longest, key.size())
       } else {

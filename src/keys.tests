@@ -7,7 +7,12 @@ with Fs, Disk, FileInfo, FileControl = FakeDisk.new()
 
 fn check(sizes: [Int], seed: u64, piles: PileCount) {
   var rng = random.new(seed), bytes = List<u8>(), starts = List.filled(word_arrays.word_size, u8(0))
-  keys = Keys { by: Field { number: 2, separator: ',' }, salt: field.new_salt(edit rng), piles }
+  keys = Keys {
+    by: Field { number: 2, format: :lines(',') },
+    salt: field.new_salt(edit rng),
+    piles,
+  }
+
   for size in sizes {
     key = rng.bytes(size).map(byte => if byte is ',' | '\n' { 0 } else { byte })
     bytes.extend(concat(["x,", key, ["\n", "\r\n", ",y\n"][rng.below(3)]]))
@@ -36,7 +41,7 @@ test "keys of every length get the same piles over several strides as one at a t
 
 test "CSV keys get the piles that their values would get in plain lines" (seed: u64) {
   var rng = random.new(seed), bytes = List<u8>(), starts = List.filled(word_arrays.word_size, u8(0))
-  by = Field { number: 1, separator: ',', is_csv: true }
+  by = Field { number: 1, format: :csv(',') }
   keys = Keys { by, salt: field.new_salt(edit rng), piles: 128 }
   values = List.filled_by(100, _ => plain_csv.any_value(1 << rng.below(8), edit rng))
   for key in values {

@@ -104,15 +104,16 @@ pub proof fn starts_are_whole(bytes: [u8], order: [Int], format: Format) {
 }
 
 // Joining plain records in any order gives the same lines.
-pub proof fn same_lines(bytes: [u8], order: [Int]) {
+pub proof fn same_lines(bytes: [u8], order: [Int], format: Format) {
+  require format is :lines(_)
   require is_permutation(order, starts_of(bytes)), bounds(bytes).last() == bytes.size
-  claim is_permutation(joined(bytes, order, :lines).parts('\n'), bytes.parts('\n'))
+  claim is_permutation(joined(bytes, order, format).parts('\n'), bytes.parts('\n'))
 
   starts = starts_of(bytes)
-  joined_in_order(bytes, starts.size, :lines)
-  lines_of_joined(bytes, order, [])
-  lines_of_joined(bytes, starts, [])
-  permutation_map(order, starts, start => line_at(bytes, start))
+  joined_in_order(bytes, starts.size, format)
+  lines_of_joined(bytes, order, [], format)
+  lines_of_joined(bytes, starts, [], format)
+  permutation_map(order, starts, start => line_at(bytes, start, format))
 }
 
 // What a reader finds, going from the first byte to the last.
@@ -228,7 +229,7 @@ pub inline fn copy_block(bytes: [u8], from: Size, edit into: [u8]) -> u64 {
 pub inline fn find_end(bytes: [u8], format: Format, first: Quoting = :ready) -> Size {
   claim result == format.blanked_from(first, bytes).find_or_end('\n')
 
-  if format is :lines { return bytes.find_or_end('\n') }
+  if format is :lines(_) { return bytes.find_or_end('\n') }
 
   var quoting = first
   for block in 0..bytes.size by block_size {
@@ -248,7 +249,7 @@ pub inline fn find_end(bytes: [u8], format: Format, first: Quoting = :ready) -> 
 pub simd fn whole_size(bytes: [u8], format: Format) -> Size {
   claim result == (format.blanked(bytes).find_last('\n') else -1) + 1
 
-  if format is :lines { return (bytes.find_last('\n') else -1) + 1 }
+  if format is :lines(_) { return (bytes.find_last('\n') else -1) + 1 }
 
   var size: Size = 0, quoting = Quoting.ready
   for block in 0..bytes.size by block_size {
@@ -286,7 +287,7 @@ pub simd fn count(bytes: [u8], format: Format, edit quoting: Quoting) -> Size {
   claim result == blanked.count(byte => byte == '\n')
   claim quoting == format.after(old quoting, bytes)
 
-  if format is :lines { return bytes.count(byte => byte == '\n') }
+  if format is :lines(_) { return bytes.count(byte => byte == '\n') }
 
   var found: Size = 0
   for block in 0..bytes.size by block_size {
@@ -310,7 +311,7 @@ test "a newline is found at each place in a block, and an unfinished record is l
     var found = List<(Size, Size)>()
     end = each_span(
       "{"x".repeat(length)}\n\n{"y".repeat(70)}\nz",
-      :lines,
+      :lines(','),
       (from, to) => found.push((from, to)),
     )
     expect found == [(0, length + 1), (length + 1, length + 2), (length + 2, length + 73)]

@@ -9,7 +9,7 @@ import system
 import tasks
 import ./checker { BadQuote }
 import ./settings as choices { Settings }
-import ./field { Field, FieldNumber, MissingField }
+import ./field { FieldNumber, MissingField }
 import ./header { BadTop, Header, Top }
 import ./ledger { Ledger }
 import ./names { Names }
@@ -90,13 +90,10 @@ Memory is FromText {
   }
 }
 
-fn Options.separator_byte(self) -> u8 {
-  typed = @separator else return if @csv { ',' } else { '\t' }
-  if typed == `\t` { '\t' } else { typed[0] }
-}
-
 fn Options.format(self) -> Format {
-  if @csv { :csv(@separator_byte()) } else { :lines }
+  typed = @separator else return if @csv { :csv(',') } else { :lines('\t') }
+  separator: u8 = if typed == `\t` { '\t' } else { typed[0] }
+  if @csv { :csv(separator) } else { :lines(separator) }
 }
 
 // It's none if the column is named, or there are no groups.
@@ -106,11 +103,9 @@ fn Options.key_number(self) -> FieldNumber? {
   field_number(column) else panic("the command line's numbers were checked")
 }
 
-fn Options.key_field(self, header: Header) -> Field? {
+fn Options.key(self, header: Header) -> FieldNumber? {
   column = try @group_by
-  separator = @separator_byte()
-  number = @key_number() else header.find_column(column, @format(), separator)
-  Field { number, separator, is_csv: @csv }
+  @key_number() else header.find_column(column, @format())
 }
 
 fn Options.names(self, parsing: Size) -> Names {
@@ -142,7 +137,7 @@ fn Options.plan(self, given: Names) -> Plan {
 }
 
 fn Options.settings(self, header: Header, plan: Plan) -> Settings {
-  Settings { plan, format: @format(), group_by: @key_field(header), temp_folder: @temp_folder() }
+  Settings { plan, format: @format(), key: @key(header), temp_folder: @temp_folder() }
 }
 
 fn Options.temp_folder(self) -> Path { @temp_dir?.path() else io.temp_folder() }

@@ -235,7 +235,7 @@ type SecondKey {}
 // Compares the keys themselves, and not their hashes. It stops at the first that differs.
 pub fn Pile.has_one_key(self, by: Field, plan: Plan, temp_folder: Path) -> Bool {
   var first_key: Place? = none, held_key: List<u8>? = none
-  var source = @source(by.format())
+  var source = @source(by.format)
   source.each_record([], plan.chunk, plan.window, temp_folder, record => {
     key = by.find_in(record) else panic("a record's field is found before it's put in a pile")
     if first_key is some(place) {

@@ -63,7 +63,7 @@ test "a pile has one key only if they agree to the last byte, however long they 
   text = "1,{key}a\n22,{key}{ending}\n"
   pile = Pile { file: file_changes.create_unnamed("."), size: text.size, records: 2, seed: 0 }
   pile.file.write_at(0, text)
-  expect pile.has_one_key(Field { number: 2, separator: ',' }, Plan.new(1 << 20), ".")
+  expect pile.has_one_key(Field { number: 2, format: :lines(',') }, Plan.new(1 << 20), ".")
     == (ending == "a")
 }
 

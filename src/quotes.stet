@@ -6,8 +6,16 @@ import masks
 
 pub type CsvSeparator = u8 where it != '"' and it != '\r' and it != '\n'
 
-// In plain lines, quotes mean nothing.
-pub type Format = lines | csv(CsvSeparator)
+// How bytes are divided into records and fields. Each case has the fields' separator. In plain
+// lines, quotes mean nothing.
+pub type Format = lines(u8) | csv(CsvSeparator)
+
+pub inline fn Format.separator(self) -> u8 {
+  match self {
+    :lines(separator) => separator
+    :csv(separator) => separator
+  }
+}
 
 // How far a field has got. At its start a quote opens it, and so does one just after a closing
 // quote, which is how `""` is read. In a `bare` field, a quote is ordinary.
@@ -34,7 +42,7 @@ pub spec fn Format.blanked_from(self, first: Quoting, bytes: [u8]) -> [u8] {
   opaque
 
   claim result.size == bytes.size
-  claim if self is :lines { result == bytes }
+  claim if self is :lines(_) { result == bytes }
 
   last = bytes.last() else return []
   is_quoted = self is :csv(_) and @after(first, bytes) is :quoted
@@ -126,7 +134,7 @@ pub inline fn Format.matches_at(
     }
   }
 
-  claim if self is :lines { marks(result, bytes, at, wanted) }
+  claim if self is :lines(_) { marks(result, bytes, at, wanted) }
 
   found = matches_at(bytes, at, wanted)
   :csv(separator) = self else return found

@@ -43,6 +43,6 @@ test "a block at a time agrees with a byte at a time, wherever the bytes are div
 
 test "quotes hide a newline only in CSV" {
   var quoting = Quoting.ready
-  expect Format.lines.matches_at("\"\n\"\n", 0, '\n', edit quoting) == 0b1010
+  expect Format.lines(',').matches_at("\"\n\"\n", 0, '\n', edit quoting) == 0b1010
   expect commas.matches_at("\"\n\"\n", 0, '\n', edit quoting) == 0b1000
 }

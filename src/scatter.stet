@@ -73,7 +73,7 @@ pub fn into_piles(
   plan = settings.plan
   var rng = random.new(seed)
   var piles = List.filled_by(count, _ => new_pile(settings.temp_folder, edit rng))
-  keys = settings.group_by.map(by => Keys { by, salt: field.new_salt(edit rng), piles: count })
+  keys = settings.group_by().map(by => Keys { by, salt: field.new_salt(edit rng), piles: count })
   sorters = min(plan.cores, cores.count())
   blocks = min(sorters, 2)
   block_bytes = plan.pile_block(blocks)

@@ -64,7 +64,7 @@ pub fn send(
   Spaces.clear()
   for loader in 0..plan.loaders() { Spaces.put(loader, []) }
 
-  source.read_as(settings.format, settings.group_by?.number else 1)
+  source.read_as(settings.format, settings.key else 1)
   var space = wait_for_space(0, plan)
   limit = plan.max_read_ahead()
   if source.holds_all(edit space, limit, (bytes, records) => settings.fits(bytes, records)) {
@@ -93,7 +93,8 @@ fn send_whole(take header: Header, take space: List<u8>, seed: u64, settings: Se
 
   var quoting = Quoting.ready
   (size, records) = (space.size, lines.count(space, settings.format, edit quoting))
-  var all = Batch.new(space, size, records, settings.format, settings.group_by, seed, (_, _) => {})
+  var all =
+    Batch.new(space, size, records, settings.format, settings.group_by(), seed, (_, _) => {})
   Outlet.new(header, records, settings.plan).send(edit all, none, Position {}, 0)
 }
 
@@ -145,7 +146,7 @@ fn load_all(piles: [Pile], start: Position, out: Outlet, settings: Settings) -> 
   if loaders <= 1 {
     for at, pile in piles { load(pile, starts[at], 0, out, settings) }
   } else {
-    needs = piles.map(pile => batch.max_space(pile.size, pile.records, settings.group_by))
+    needs = piles.map(pile => batch.max_space(pile.size, pile.records, settings.group_by()))
     loader_of = settings.plan.share_out(needs, loaders)
 
     // The first core is left to the writer.
@@ -162,7 +163,7 @@ fn load_all(piles: [Pile], start: Position, out: Outlet, settings: Settings) -> 
 
 spec fn fits_space(pile: Pile, loader: Int, settings: Settings) -> Bool {
   pile.records > pile.size
-    or batch.max_space(pile.size, pile.records, settings.group_by)
+    or batch.max_space(pile.size, pile.records, settings.group_by())
       <= settings.plan.max_space(loader)
 }
 
@@ -178,7 +179,7 @@ fn load(pile: Pile, start: Position, loader: Int, out: Outlet, settings: Setting
   // The whole pile is sent, with what was set aside from it.
   claim before Outlet.send(_, batch, aside, at, _) {
     (batch.input().size, batch.records, batch.format, batch.group_by)
-        == (pile.size, pile.records, settings.format, settings.group_by)
+        == (pile.size, pile.records, settings.format, settings.group_by())
       and (aside?.size, at) == (pile.aside?.size, start)
   }
 
@@ -188,7 +189,7 @@ fn load(pile: Pile, start: Position, loader: Int, out: Outlet, settings: Setting
     pile.size,
     pile.records,
     settings.format,
-    settings.group_by,
+    settings.group_by(),
     pile.seed,
     (at, edit into) => pile.read_at(at, edit into),
   )

@@ -2,9 +2,10 @@ import io
 import random
 import siphash
 import system { FakeDisk }
-import ./field { Field, MissingField }
+import ./field { MissingField }
 import ./plain_csv
 import ./plan { Plan }
+import ./quotes { Format }
 import ./source { Source }
 
 with Fs, Disk, FileInfo, FileControl = FakeDisk.new(), Stdin = system.FakeStdin.new("")
@@ -98,9 +99,8 @@ fn parts_of(
   is_csv: Bool = false,
 ) -> List<List<Text>> {
   Fs.files["in"] = concat([names, records.join("")])
-  by = Field { number: 2, separator: ',', is_csv }
-  group_by: Field? = if is_grouped { by } else { none }
-  settings = Settings { plan, format: by.format(), group_by, temp_folder: "." }
+  format: Format = if is_csv { :csv(',') } else { :lines(',') }
+  settings = Settings { plan, format, key: if is_grouped { 2 } else { none }, temp_folder: "." }
   with Written = shelf.new<List<List<Text>>>(tasks.Notify.new()) {
     outlet.connect(
       () => send_input(seed, settings),
@@ -512,9 +512,9 @@ test "what's read from the disk is in proportion to the input, whatever its reco
   set_time_limit(120s)
   input = List.filled_by(12, n => table.record(n)).join("")
   Fs.files["in"] = concat([names, input])
-  field = Field { number: table.key_field(), separator: ',' }
+  key: Int? = if is_grouped { table.key_field() } else { none }
   plan = Plan { room: 3000, chunk: 500, window: 200, max_piles: 16, pile_buffer: 1024 }
-  settings = Settings { plan, group_by: if is_grouped { field } else { none }, temp_folder: "." }
+  settings = Settings { plan, format: :lines(','), key, temp_folder: "." }
   outlet.connect(
     () => send_input(seed, settings),
     () => {

@@ -40,7 +40,7 @@ pub type Source {
   ahead_used: Size = 0,
   pub readonly chunks: Size = 0,
   has_ended: Bool = false,
-  checker: Checker = Checker.new(:lines),
+  checker: Checker = Checker.new(:lines('\t')),
   first: FirstRecord? = none,  // Until it has passed its check.
 }
 
@@ -151,7 +151,7 @@ pub fn Source.next(edit self, ahead: [u8], edit into: [u8]) -> Chunk {
   require into.size > 0
 
   chunk = @begin_next(ahead, edit into)
-  if @format() is :lines { return chunk }
+  if @format() is :lines(_) { return chunk }
 
   // The next chunk's quoting depends on this one's bytes, so CSV is read in turn, even from a file.
   quoting = @checker.quoting
@@ -296,7 +296,7 @@ pub data Pieces { head: [u8], is_head_ended: Bool, whole: [u8], tail: [u8] }
 pub fn Pieces.of(chunk: [u8], format: Format, quoting: Quoting) -> Pieces {
   spec blanked = format.blanked_from(quoting, chunk)
   claim result.head + result.whole + result.tail == chunk
-  claim result.head.size == lines.record_at(blanked, 0, :lines).size
+  claim result.head.size == lines.record_at(blanked, 0, :lines(format.separator())).size
   claim result.is_head_ended == (blanked[..result.head.size].last() == '\n')
   claim result.whole.is_empty() or format.blanked(result.whole).last() == '\n'
   claim not blanked[chunk.size - result.tail.size..].has('\n')

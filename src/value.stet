@@ -110,4 +110,4 @@ expect are_equal(`5" nail`, `"5"" nail"`, :csv(','))
 expect are_equal("", `""`, :csv(','))
 expect not are_equal(`5"" nail`, `"5"" nail"`, :csv(','))
 expect not are_equal(`"ann"`, `anna`, :csv(','))
-expect not are_equal(`"ann"`, `ann`, :lines)
+expect not are_equal(`"ann"`, `ann`, :lines(','))

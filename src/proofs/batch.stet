@@ -17,17 +17,18 @@ spec fn is_copied(
   before: [u8],
   into: [u8],
   size: Int,
+  format: Format,
 ) -> Bool {
   excess = max(size - (into.size - block_size), 0)
   0 <= at <= starts.size
     and 0 <= size <= into.size
     and excess <= done
     and (if at < starts.size {
-      done < record_at(bytes, starts[at], :lines).size + Int(excess > 0)
+      done < record_at(bytes, starts[at], format).size + Int(excess > 0)
     } else {
       done == 0
     })
-    and so_far(bytes, starts, at, done, :lines) == before + into[..size]
+    and so_far(bytes, starts, at, done, format) == before + into[..size]
 }
 
 proof fn copy_more(
@@ -63,11 +64,12 @@ proof fn take_back(
   before: [u8],
   into: [u8],
   size: Int,
+  format: Format,
 ) {
-  require into.size > block_size, is_copied(bytes, starts, at, done, before, into, size)
+  require into.size > block_size, is_copied(bytes, starts, at, done, before, into, size, format)
 
   kept = min(size, into.size - block_size)
-  claim so_far(bytes, starts, at, done - (size - kept), :lines) == before + into[..kept]
+  claim so_far(bytes, starts, at, done - (size - kept), format) == before + into[..kept]
 }
 
 // A group's first record in the input is its first in the shuffled order too.

@@ -5,9 +5,9 @@ proof fn later_parts(by: Field, line: [u8], number: Int) {
   decreases number
 
   start = by.start_in(line, number)
-  parts = line.parts(by.separator)
+  parts = line.parts(by.separator())
   claim (start <= line.size) == (number <= parts.size)
-  claim if start <= line.size { line[start..].parts(by.separator) == parts[number - 1..] }
+  claim if start <= line.size { line[start..].parts(by.separator()) == parts[number - 1..] }
 
   if number > 1 { later_parts(by, line, number - 1) }
 }
@@ -23,7 +23,7 @@ proof fn starts_rise(by: Field, line: [u8], earlier: Int, later: Int) {
 // The mask has a bit for each place in the line's first block, from `from`, where a field ends.
 spec fn marks_ends(mask: u64, by: Field, line: [u8], from: Int) -> Bool {
   from >= 0 and every k in 0..64 {
-    has_bit(mask, k) == (from <= k <= line.size and (k == line.size or line[k] == by.separator))
+    has_bit(mask, k) == (from <= k <= line.size and (k == line.size or line[k] == by.separator()))
   }
 }
 
@@ -47,12 +47,12 @@ spec fn Field.is_in_field(self, line: [u8], number: Int, start: Int, reached: In
   1 <= number <= @number
     and start == @start_in(line, number)
     and start <= reached <= line.size
-    and every at in start..reached { line[at] != @separator }
+    and every at in start..reached { line[at] != @separator() }
 }
 
 spec fn Field.marks_separators(self, mask: u64, line: [u8], block: Int, from: Int) -> Bool {
   block >= 0 and every k in 0..64 {
-    has_bit(mask, k) == (from <= block + k < line.size and line[block + k] == @separator)
+    has_bit(mask, k) == (from <= block + k < line.size and line[block + k] == @separator())
   }
 }
 

@@ -69,18 +69,19 @@ proof fn first_record(bytes: [u8], record: [u8], rest: [u8], format: Format) {
   prove format.blanked(record + rest).find_or_end('\n') + 1 == record.size
 }
 
-spec fn line_at(bytes: [u8], start: Int) -> [u8] {
-  record_at(bytes, start, :lines)[..max(record_at(bytes, start, :lines).size - 1, 0)]
+spec fn line_at(bytes: [u8], start: Int, format: Format) -> [u8] {
+  record_at(bytes, start, format)[..max(record_at(bytes, start, format).size - 1, 0)]
 }
 
-proof fn lines_of_joined(bytes: [u8], starts: [Int], rest: [u8]) {
-  require every start in starts { starts_whole(bytes, start, :lines) }
-  claim (joined(bytes, starts, :lines) + rest).parts('\n')
-    == starts.map(start => line_at(bytes, start)) + rest.parts('\n')
+proof fn lines_of_joined(bytes: [u8], starts: [Int], rest: [u8], format: Format) {
+  require format is :lines(_)
+  require every start in starts { starts_whole(bytes, start, format) }
+  claim (joined(bytes, starts, format) + rest).parts('\n')
+    == starts.map(start => line_at(bytes, start, format)) + rest.parts('\n')
 
   if starts.last() is some(last) {
-    record = record_at(bytes, last, :lines)
-    lines_of_joined(bytes, starts[..starts.size - 1], record + rest)
+    record = record_at(bytes, last, format)
+    lines_of_joined(bytes, starts[..starts.size - 1], record + rest, format)
   }
 }
 

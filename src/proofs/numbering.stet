@@ -19,12 +19,12 @@ spec fn entries_of(table: [u8]) -> [Entry] {
 // The key of the record with this number.
 spec fn key_of(bytes: [u8], number: Int, by: Field) -> [u8]? {
   opaque
-  all = bounds(by.format().blanked(bytes))
+  all = bounds(by.format.blanked(bytes))
   if 0 <= number < all.size - 1 { by.key_in(bytes[all[number]..all[number + 1]]) } else { none }
 }
 
 spec fn is_short(key: [u8], by: Field) -> Bool {
-  key.size < entry_size and not (by.is_csv and key.has('"'))
+  key.size < entry_size and not (by.format is :csv(_) and key.has('"'))
 }
 
 spec fn folded(key: [u8], hash: u64) -> u64 {
@@ -39,7 +39,10 @@ spec fn signature(key: [u8], by: Field, salt: u64) -> Entry {
   claim result.high != 0 and (result.high < long_key) == is_short(key, by)
   claim result.high < long_key or result.low == 0
 
-  if by.is_csv and key.has('"') { return Entry { low: 0, high: long_key | folded(key, salt) } }
+  if by.format is :csv(_) and key.has('"') {
+    return Entry { low: 0, high: long_key | folded(key, salt) }
+  }
+
   if key.size >= 1 << 32 { return Entry { low: 0, high: long_key } }
   if key.size >= entry_size {
     return Entry { low: 0, high: long_key | long_hash(key, salt) }
@@ -52,7 +55,7 @@ spec fn signature(key: [u8], by: Field, salt: u64) -> Entry {
 spec fn Entry.long_key_in(self, bytes: [u8], by: Field) -> [u8]? {
   span = Span.from_bits(@low)
   if span.start <= span.end <= bytes.size {
-    value_of(bytes[span.start..span.end], by.format())
+    value_of(bytes[span.start..span.end], by.format)
   } else {
     none
   }
@@ -192,8 +195,8 @@ proof fn numbering_stays(
   require 0 <= size <= bytes.size, is_numbering(table, slots, bytes[..size], by, salt)
   claim is_numbering(table, slots, bytes, by, salt)
 
-  quotes.divides(by.format(), :ready, bytes, size)
-  lines.bounds_stay(by.format().blanked(bytes), size)
+  quotes.divides(by.format, :ready, bytes, size)
+  lines.bounds_stay(by.format.blanked(bytes), size)
   prove every number in 0..slots.size {
     key_of(bytes, number, by) is some(key) and is_found(table, slots[number], key, bytes, by, salt)
   } by {
@@ -217,20 +220,20 @@ proof fn found_stays(
 }
 
 proof fn starts_keep_groups(order: [Int], numbers: [Int], slots: [Int], bytes: [u8], by: Field) {
-  require slots.size == starts_of(by.format().blanked(bytes)).size, follow_keys(slots, bytes, by)
+  require slots.size == starts_of(by.format.blanked(bytes)).size, follow_keys(slots, bytes, by)
   require is_permutation(numbers, range_list(0, slots.size)), keeps_slots(numbers, slots)
-  require picks(order, starts_of(by.format().blanked(bytes)), numbers)
-  claim is_permutation(order, starts_of(by.format().blanked(bytes)))
+  require picks(order, starts_of(by.format.blanked(bytes)), numbers)
+  claim is_permutation(order, starts_of(by.format.blanked(bytes)))
   claim keeps_groups(bytes, order, by)
 
-  all = bounds(by.format().blanked(bytes))
+  all = bounds(by.format.blanked(bytes))
   prove order == numbers.map(number => all.get(number) else 0)
-  prove starts_of(by.format().blanked(bytes))
+  prove starts_of(by.format.blanked(bytes))
     == range_list(0, slots.size).map(number => all.get(number) else 0)
-  lines.bounds_are_records(by.format().blanked(bytes))
+  lines.bounds_are_records(by.format.blanked(bytes))
   prove every at in 0..order.size {
     key_at(bytes, order[at], by) == key_of(bytes, numbers[at], by)
   } by {
-    lines.record_is_at_its_start(bytes, all[numbers[at]], all[numbers[at] + 1], by.format())
+    lines.record_is_at_its_start(bytes, all[numbers[at]], all[numbers[at] + 1], by.format)
   }
 }
