@@ -6,7 +6,6 @@ import io
 import settings
 import sockets
 import system
-import tasks
 import ./checker { BadQuote }
 import ./settings as choices { Settings }
 import ./field { FieldNumber, MissingField }
@@ -20,6 +19,7 @@ import ./parts { Parts }
 import ./plan { Budget, Plan }
 import ./quotes { Format }
 import ./shuffle
+import ./signals { Catching, Shield }
 import ./source { Source }
 import ./temp
 
@@ -143,10 +143,10 @@ fn Options.settings(self, header: Header, plan: Plan) -> Settings {
 fn Options.temp_folder(self) -> Path { @temp_dir?.path() else io.temp_folder() }
 
 // Reads the first header, and tells `input` what its later files begin with.
-fn Options.read_header(self, edit input: Source, is_streamed: Bool) -> Header {
+fn Options.read_header(self, edit input: Source, shield: any Shield) -> Header {
   var header = Header.empty()
   if @header or @csv {
-    shield(is_streamed, () => {
+    shield.cover(() => {
       header = Header.read(edit input, @header, @format(), @temp_folder())
     })
 
@@ -193,12 +193,12 @@ fn Options.refusal(self, input: Size, reason: LogLine) -> Refused {
   Refused { message: "{quoted_line(name)}: {reason}" }
 }
 
-fn send_input(options: Options, plan: Plan, is_streamed: Bool) {
+fn send_input(options: Options, plan: Plan, shield: any Shield) {
   var input = options.open_inputs()
   {
-    header = options.read_header(edit input, is_streamed)
+    header = options.read_header(edit input, shield)
     settings = options.settings(header, plan)
-    shuffle.send(header, input, options.seed, settings, step => shield(is_streamed, step))
+    shuffle.send(header, input, options.seed, settings, shield)
   } catch e {
     // The shuffle counts the lines of all the inputs together, and leaves out their headers.
     match e {
@@ -238,9 +238,8 @@ fn write_parts(parts: Parts, folder: Path) {
   })
 }
 
-// Whether the output is written directly, so that a run which is stopped has none to remove.
-fn Options.is_streamed(self) -> Bool {
-  if @out is some(out) { output.is_stream(out.path()) } else { true }
+fn Options.catching(self) -> Catching {
+  if @out is some(out) and not output.is_stream(out.path()) { :throughout } else { :only_in_steps }
 }
 
 // How many files a run may open if it needs no piles.
@@ -248,11 +247,11 @@ fn Options.files_at_start(self) -> Size {
   if @parts is some(parts) { output.files_for_parts(parts.count()) } else { open_files.spare }
 }
 
-fn run(options: Options, parsing: Size, is_streamed: Bool) {
+fn run(options: Options, parsing: Size, shield: any Shield) {
   options.check_inputs()
   plan = options.plan(options.names(parsing))
   outlet.connect(
-    () => send_input(options, plan, is_streamed),
+    () => send_input(options, plan, shield),
     () => {
       if options.parts is some(parts) and options.out is some(folder) {
         write_parts(parts, folder.path())
@@ -261,34 +260,6 @@ fn run(options: Options, parsing: Size, is_streamed: Bool) {
       }
     },
   )
-}
-
-// Runs a step that makes temporary files.
-fn shield<E>(is_streamed: Bool, step: fn() fails E) {
-  // Buffered output mustn't be written during the step either. A later write reports a failure.
-  _ = Stdout.flush()
-  catch_signals(is_streamed, step)
-}
-
-// How long a run may take to clean up after a signal. Removing a huge output takes a while.
-const grace_period = 30s
-
-// Runs `work`. A signal cancels it, and ends the program once it has cleaned up. It mustn't write
-// to a stream, since a write that has stalled can't be canceled.
-fn catch_signals<E>(is_streamed: Bool, work: fn() fails E) {
-  (failure, received) = sockets.until_signal([:int, :term, :hup], grace_period, () => {
-    work() catch e { return some(e) }
-    none
-  })
-
-  if received is some(signal) {
-    Signals.exit_with_signal(signal)
-
-    // There's nothing left to remove, and more output or a message could stall.
-    if is_streamed { tasks.quit(signal.exit_code()) }
-  }
-
-  if take failure is some(e) { fail e }
 }
 
 // A temporary file has a name for a moment, so none is made while a signal could end us at once.
@@ -302,14 +273,8 @@ fn main() -> u8 {
 
   {
     open_files.check_free(options.files_at_start())
-
-    // An unfinished output may be huge and has a hidden name, so it's removed before a signal ends
-    // us. With a stream, signals are caught only while temporary files are being made.
-    if options.is_streamed() {
-      run(options, parsing, true)
-    } else {
-      catch_signals(false, () => run(options, parsing, false))
-    }
+    catching = options.catching()
+    catching.run(() => run(options, parsing, catching))
   } catch e {
     if e is cli.Error(invalid) { return cli.report(invalid) }
 

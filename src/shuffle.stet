@@ -8,14 +8,12 @@
 // Two tasks share the work. One deals with the piles, and has other cores, the *loaders*, make them
 // into batches and gather their records. The other writes what they send.
 import cores
-import io
 import random
 import tasks
 import ./batch { Batch }
 import ./busy
-import ./checker { BadQuote }
-import ./field { MissingField }
-import ./header { BadTop, Header }
+import ./field
+import ./header { Header }
 import ./keys
 import ./lines
 import ./open_files
@@ -25,7 +23,8 @@ import ./plan { Plan }
 import ./quotes { Quoting }
 import ./scatter
 import ./settings as choices { Settings }
-import ./shelf { Shelf, Stopped }
+import ./shelf { Shelf }
+import ./signals { Shield }
 import ./source { Source }
 
 // The most that's reserved for a space at the start. The system may refuse a reservation that's
@@ -40,16 +39,13 @@ const space_freed = tasks.Notify.new()
 default Spaces = shelf.new<List<u8>>(space_freed)
 
 // Shuffles the records that follow `header`, and sends both to the outlet. Call it inside
-// `outlet.connect`. Each step that makes temporary files is run by `shield`, and no output is
-// written meanwhile.
+// `outlet.connect`.
 pub fn send(
   take header: Header,
   take source: Source,
   seed: u64,
   settings: Settings,
-  shield: fn(
-    fn() fails io.Error | BadQuote | BadTop | MissingField | Stopped,
-  ) fails io.Error | BadQuote | BadTop | MissingField | Stopped,
+  shield: any Shield,
 ) {
   // Every choice is made with rejection. Raw draws are only for seeds and salts, and for keys'
   // piles, which have a claim of their own.
@@ -74,14 +70,14 @@ pub fn send(
 
     // A file's size doesn't choose the number of piles, since a pipe has to get the same order.
     var unread: Source? = source, piles = List<Pile>()
-    shield(() => {
+    shield.cover(() => {
       input = unread.take() else panic("a step is run once")
       piles = scatter.into_piles(input, space, plan.max_piles, seed, settings)
     })
 
     Spaces.put(0, space)
     out = Outlet.new(header, piles.sum(pile => pile.records), plan)
-    shield(() => busy.set_aside(edit piles, settings))
+    shield.cover(() => busy.set_aside(edit piles, settings))
     send_piles(piles, out, settings, shield)
   }
 }
@@ -99,14 +95,7 @@ fn send_whole(take header: Header, take space: List<u8>, seed: u64, settings: Se
 }
 
 // Sends piles from the last to the first.
-fn send_piles(
-  take waiting: List<Pile>,
-  out: Outlet,
-  settings: Settings,
-  shield: fn(
-    fn() fails io.Error | BadQuote | BadTop | MissingField | Stopped,
-  ) fails io.Error | BadQuote | BadTop | MissingField | Stopped,
-) {
+fn send_piles(take waiting: List<Pile>, out: Outlet, settings: Settings, shield: any Shield) {
   var position = Position {}
   loop {
     too_large = waiting.find_last_where(pile => settings.cost_of(pile) > settings.plan.room)
@@ -117,7 +106,7 @@ fn send_piles(
     var next = waiting.pop() else return
     var is_one_group = false
     outlet.wait_until_written(settings.plan)
-    shield(() => {
+    shield.cover(() => {
       is_one_group = settings.is_one_group(next)
       if not is_one_group {
         count = settings.plan.piles_for(settings.cost_of(next))

@@ -2,6 +2,7 @@ import io
 import random
 import siphash
 import system { FakeDisk }
+import ./checker { BadQuote }
 import ./field { MissingField }
 import ./plain_csv
 import ./plan { Plan }
@@ -64,19 +65,23 @@ shared port Written = Shelf<List<List<Text>>>
 
 // Signals are caught during a shielded step, so a write that stalled then couldn't be ended. Every
 // test here checks that none is made.
-shared port Shield = ShieldState { set, is_up }
-with Shield = ShieldState {}
+shared port Watch = ShieldState { set, is_up }
+with Watch = ShieldState {}
 
 type ShieldState { is_raised: Bool = false }
 
 fn ShieldState.set(edit self, is_raised: Bool) { @is_raised = is_raised }
 fn ShieldState.is_up(self) -> Bool { @is_raised }
 
-fn shield<E>(step: fn() fails E) {
-  Shield.set(true)
-  _ = tasks.sleep(2ms)
-  step()
-  Shield.set(false)
+type WatchedShield {}
+
+WatchedShield is Shield {
+  fn cover<E>(self, step: fn() fails E) fails E {
+    Watch.set(true)
+    _ = tasks.sleep(2ms)
+    step()
+    Watch.set(false)
+  }
 }
 
 // Every input here has this header, and every part is checked for it.
@@ -85,7 +90,7 @@ const names = "id,key\n"
 fn send_input(seed: u64, settings: Settings) {
   var source = Source.new(io.reader("in"))
   header = Header.read(edit source, true, settings.format, ".")
-  send(header, source, seed, settings, step => shield(step))
+  send(header, source, seed, settings, WatchedShield {})
 }
 
 // Returns the parts that end at `ends`. If `is_grouped`, the key is the second of the fields that
@@ -122,7 +127,7 @@ fn next_part(edit shuffle: outlet.Shuffled, end: Size, is_csv: Bool = false) -> 
     // The header's write is slow, so that a step could begin meanwhile. An empty part's has no
     // parcel to wait for, but parts are never written to a stream.
     if output.is_empty() { _ = tasks.sleep(1ms) }
-    if is_whole or not output.is_empty() { expect not Shield.is_up() }
+    if is_whole or not output.is_empty() { expect not Watch.is_up() }
     output.extend(bytes)
   })
 

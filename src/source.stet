@@ -353,7 +353,7 @@ pub fn Source.each_record<E>(
   chunk_size: Size,
   window: Size,
   temp_folder: Path,
-  f: fn(Record) fails E | io.Error | BadQuote | BadTop | MissingField | Stopped,
+  f: fn(Record) fails E | io.Error,
 ) {
   var buffer = List.filled(chunk_size, u8(0))
   var partial = Partial.new(window), finished = Partial.new(window)
