@@ -3,7 +3,7 @@
 // be loaded. That has no effect on the order, so it's enough to guess which group is the busiest.
 import cores
 import io
-import ./settings as choices { Settings }
+import ./settings { Settings }
 import ./field { Field, Place }
 import ./lines
 import ./pile { Aside, Pile }

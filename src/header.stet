@@ -9,10 +9,11 @@ import ./field { FieldNumber, MissingField }
 import ./first_record { FirstRecord }
 import ./ledger { Ledger }
 import ./lines
+import ./origin { Origin }
 import ./quotes { Format, Quoting }
 import ./record { Partial, max_piece }
 import ./shelf { Stopped }
-import ./source { Source, byte_order_mark }
+import ./source { Source }
 
 // How much of it is read at a time.
 const read_step = 16 * 1024
@@ -29,38 +30,43 @@ pub fn Header.read(
   format: Format,
   temp_folder: Path,
 ) -> Header {
-  var has_mark = skip_mark(edit source)
-  while source.is_at_end() and source.open_next() {
-    if skip_mark(edit source) { has_mark = true }
+  var has_mark = skip_mark(edit source.origin)
+  while source.origin.is_at_end() and source.open_next() {
+    if skip_mark(edit source.origin) { has_mark = true }
   }
 
   if not has_names { return Header { ..Header.empty(), has_mark } }
 
   var names = Partial.new(max_piece)
-  take_names(edit source, format, piece => names.add(piece, temp_folder))
+  take_names(edit source.origin, format, piece => names.add(piece, temp_folder))
   Header { has_mark, names }
 }
 
-fn skip_mark(edit source: Source) -> Bool {
-  has_mark = source.has_byte_order_mark()
-  if has_mark { source.skip(byte_order_mark.size) }
+const byte_order_mark = "\u{feff}"
+
+// Takes UTF-8's byte-order mark from the start of an input, and returns whether there was one.
+fn skip_mark(edit origin: Origin) -> Bool {
+  var first = List.filled(byte_order_mark.size, u8(0))
+  size = origin.peek(edit first)
+  has_mark = first[..size] == byte_order_mark.bytes
+  if has_mark { origin.skip(size) }
   has_mark
 }
 
 // Passes the next record to `f` in pieces, with a newline even if it lacks one.
 fn take_names<E>(
-  edit source: Source,
+  edit origin: Origin,
   format: Format,
   f: fn([u8]) fails E | io.Error | BadQuote | MissingField | Stopped,
 ) {
-  if source.is_at_end() { return }
+  if origin.is_at_end() { return }
 
   var buffer = List.filled(read_step, u8(0)), checker = Checker.new(format), line_count: Size = 0
   loop {
     // It may be as long as any file, and nothing else here would notice a signal.
     if not tasks.yield_now() { fail Stopped {} }
 
-    size = source.peek(edit buffer)
+    size = origin.peek(edit buffer)
     if size == 0 {
       checker.check_end()
       f("\n")
@@ -72,7 +78,7 @@ fn take_names<E>(
     checker.check(piece)
     line_count += piece.count(byte => byte == '\n')
     f(piece)
-    source.skip(piece.size)
+    origin.skip(piece.size)
     if end < size { break }
   }
 
@@ -212,16 +218,16 @@ pub fn Header.top(self, format: Format) -> Top {
   :names(digester.hash.digest())
 }
 
-// Takes it from the start of the input that `source` has just opened.
-pub fn Top.skip(self, edit source: Source, format: Format) {
+// Takes it from the start of the input that `origin` has just opened.
+pub fn Top.skip(self, edit origin: Origin, format: Format) {
   // Leaving it out of the first key would change the orders that seeds have given.
-  if self is :no_mark and source.has_byte_order_mark() { fail BadTop.mark_in_key }
-  if self is :mark | :names(_) { _ = skip_mark(edit source) }
+  if self is :no_mark and skip_mark(edit origin) { fail BadTop.mark_in_key }
+  if self is :mark | :names(_) { _ = skip_mark(edit origin) }
   :names(wanted) = self else return
-  if source.is_at_end() { return }
+  if origin.is_at_end() { return }
 
   var digester = Digester.new(format)
-  take_names(edit source, format, piece => digester.add(piece)) catch BadQuote(bad) {
+  take_names(edit origin, format, piece => digester.add(piece)) catch BadQuote(bad) {
     fail BadTop.bad_quote(bad)
   }
 

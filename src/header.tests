@@ -9,8 +9,8 @@ with Fs, Disk, FileInfo, FileControl = FakeDisk.new(), Stdin = system.FakeStdin.
 fn divided(text: Str, has_names: Bool = true, format: Format = :lines(',')) -> (Text, Text) {
   Fs.files["in"] = copy text.bytes
   file = io.open("in")
-  from_file = divide(Source.of_file(file, text.size), has_names, format)
-  expect divide(Source.new(io.reader("in")), has_names, format) == from_file
+  from_file = divide(Source.new(Origin.of_file(file, text.size)), has_names, format)
+  expect divide(Source.new(Origin.of_stream(io.reader("in"))), has_names, format) == from_file
   from_file
 }
 
@@ -39,7 +39,7 @@ test "a header may end anywhere in a read, and be too long to hold" {
 
 fn column_in(text: [u8], name: Str, format: Format = :lines(',')) -> FieldNumber {
   Fs.files["in"] = copy text
-  var source = Source.new(io.reader("in"))
+  var source = Source.new(Origin.of_stream(io.reader("in")))
   Header.read(edit source, true, format, ".").find_column(name, format)
 }
 
@@ -80,17 +80,17 @@ test "a CSV column is found by its value, however it's quoted" (seed: u64) {
 // Whether an input that begins with `later` is taken to have the header `first`.
 fn is_same_header(first: Str, later: Str, format: Format) -> Bool {
   Fs.files["in"] = copy first.bytes
-  var source = Source.new(io.reader("in"))
+  var source = Source.new(Origin.of_stream(io.reader("in")))
   top = Header.read(edit source, true, format, ".").top(format)
 
   Fs.files["in"] = copy later.bytes
-  source = Source.new(io.reader("in"))
-  top.skip(edit source, format) catch BadTop(bad) {
+  source = Source.new(Origin.of_stream(io.reader("in")))
+  top.skip(edit source.origin, format) catch BadTop(bad) {
     expect bad is :other_names
     return false
   }
 
-  expect source.is_at_end()
+  expect source.origin.is_at_end()
   true
 }
 

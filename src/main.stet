@@ -13,6 +13,7 @@ import ./header { BadTop, Header, Top }
 import ./ledger { Ledger }
 import ./names { Names }
 import ./open_files
+import ./origin { Origin }
 import ./outlet { Shuffled }
 import ./output
 import ./parts { Parts }
@@ -152,7 +153,7 @@ fn Options.read_header(self, edit input: Source, shield: any Shield) -> Header {
 
     if @files.size > 1 { input.expect_top(header.top(@format())) }
   } else if @key_number() == 1 {
-    Top.no_mark.skip(edit input, @format())
+    Top.no_mark.skip(edit input.origin, @format())
     input.expect_top(:no_mark)
   }
 
@@ -175,7 +176,11 @@ fn Options.check_inputs(self) {
 }
 
 fn Options.open_inputs(self) -> Source {
-  if @files.size <= 1 { Source.open(@files.first()?.path()) } else { Source.join(@files) }
+  if @files.size <= 1 {
+    Source.new(Origin.open(@files.first()?.path()))
+  } else {
+    Source.join(@files)
+  }
 }
 
 // An input was refused for what's in it.

@@ -7,7 +7,7 @@ import cores
 import io
 import random
 import tasks
-import ./settings as choices { Settings }
+import ./settings { Settings }
 import ./field { Field, MissingField }
 import ./keys { Keys }
 import ./lines { block_size, bounds, lists_bounds }
@@ -16,9 +16,10 @@ import ./plan { PileCount, Plan }
 import ./quotes { Format, Quoting }
 import ./record { Partial, Record }
 import ./shelf { Shelf }
-import ./source { Pieces, Source }
+import ./source { Source }
 import ./word_arrays { word, word_size, words }
 import ./temp
+import ./pieces
 
 // A number for each pile, with room for any byte as the pile's number.
 type ByPile = [Int; 256]
@@ -118,9 +119,9 @@ fn sort_chunks(ahead: [u8], piles: [Pile], block_bytes: Size, keys: Keys?, setti
     var source = shelf.wait_for(Input, 0)
     chunk = source.next(ahead, edit input)
     Input.put(0, source)
-    chunk.finish(edit input)
+    size = chunk.bytes.finish(edit input)
 
-    pieces = Pieces.of(input[..chunk.size], settings.format, chunk.quoting)
+    pieces = pieces.Pieces.of(input[..size], settings.format, chunk.quoting)
     sorter.find_records(pieces.whole)
     keyless = if keys is some(chooser) { sorter.choose_by_key(pieces.whole, chooser) } else { none }
 
@@ -141,7 +142,7 @@ fn sort_chunks(ahead: [u8], piles: [Pile], block_bytes: Size, keys: Keys?, setti
     sorter.sort(pieces.whole)
     if head_place is some((pile, offset)) { writer.put_record(pile, offset, head.record()) }
     sorter.put_runs(pieces.whole, offsets, edit writer)
-    if chunk.size == 0 { return }
+    if size == 0 { return }
   }
 }
 

@@ -22,7 +22,7 @@ import ./pile { Pile }
 import ./plan { Plan }
 import ./quotes { Quoting }
 import ./scatter
-import ./settings as choices { Settings }
+import ./settings { Settings }
 import ./shelf { Shelf }
 import ./signals { Shield }
 import ./source { Source }

@@ -4,6 +4,7 @@ import siphash
 import system { FakeDisk }
 import ./checker { BadQuote }
 import ./field { MissingField }
+import ./origin { Origin }
 import ./plain_csv
 import ./plan { Plan }
 import ./quotes { Format }
@@ -88,7 +89,7 @@ WatchedShield is Shield {
 const names = "id,key\n"
 
 fn send_input(seed: u64, settings: Settings) {
-  var source = Source.new(io.reader("in"))
+  var source = Source.new(Origin.of_stream(io.reader("in")))
   header = Header.read(edit source, true, settings.format, ".")
   send(header, source, seed, settings, WatchedShield {})
 }

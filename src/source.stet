@@ -1,7 +1,6 @@
 // Divides the input or a pile into chunks, which needn't end where records do.
 import cli
 import io
-import system { FileId }
 import tasks
 import ./checker { BadQuote, Checker }
 import ./field { FieldNumber, MissingField }
@@ -9,21 +8,14 @@ import ./first_record { FirstRecord }
 import ./header { BadTop, Top }
 import ./ledger { Ledger }
 import ./lines
+import ./origin { Origin, PendingRead }
 import ./quotes { Format, Quoting }
 import ./record { Partial, Record }
 import ./shelf { Stopped }
+import ./pieces
 
 // How much a list grows at a time as it's read into, so that a short input takes little memory.
 const read_ahead_step = 64 * 1024
-
-// A smaller file is read as a stream, since those in /proc and /sys misstate their sizes.
-const min_shared_file = 1 << 20
-
-// Some of a file that's open elsewhere.
-data Extent { file: FileId, name: Text, start: Size, end: Size }
-
-// Several cores can read a file at once, but they have to take turns at a stream.
-type Origin = stream(io.Reader) | file(Extent)
 
 // Several inputs, which are read as one. Only one is open at a time, since there may be thousands.
 data Joined {
@@ -33,40 +25,21 @@ data Joined {
 }
 
 pub type Source {
-  origin: Origin,
-  opened: io.File? = none,  // The input, which stays open for as long as it's the origin.
+  pub origin: Origin,
   joined: Joined? = none,
   ahead: Size = 0,  // How many bytes `holds_all` read.
   ahead_used: Size = 0,
   pub readonly chunks: Size = 0,
-  has_ended: Bool = false,
   checker: Checker = Checker.new(:lines('\t')),
   first: FirstRecord? = none,  // Until it has passed its check.
 }
 
-pub fn Source.new(take reader: io.Reader) -> Source { Source { origin: :stream(reader) } }
+pub fn Source.new(take origin: Origin) -> Source { Source { origin } }
 
-// Reads the first `size` bytes of a file, which has to stay open.
-pub fn Source.of_file(file: io.File, size: Size) -> Source {
-  Source { origin: :file(Extent { file: file.handle.id(), name: file.name, start: 0, end: size }) }
-}
-
-// Reads a file up to the size that it has now, or else standard input.
-pub fn Source.open(path: Path?) -> Source {
-  reader = io.reader_or_stdin(path)
-  if (reader.size() else 0) < min_shared_file { return Source.new(reader) }
-
-  opened: io.File? = if path is some(named) { io.open(named) } else { io.open_stdin() }
-  file = take opened else return Source.new(reader)
-  var source = Source.of_file(file, file.size())
-  source.opened = file
-  source
-}
-
-// Reads each of these in turn, as `open` would. A last record that lacks its newline is given one.
+// Reads each of these in turn. A last record that lacks its newline is given one.
 pub fn Source.join(take files: List<cli.FileOrDash>) -> Source {
   files.reverse()
-  var source = Source.open(files.pop()?.path())
+  var source = Source.new(Origin.open(files.pop()?.path()))
   source.joined = Joined { unopened: files }
   source
 }
@@ -76,8 +49,7 @@ pub fn Source.open_next(edit self) -> Bool {
   edit joined = @joined else return false
   file = joined.unopened.pop() else return false
   Ledger.begin_next()
-  Source { origin, opened, .. } = Source.open(file.path())
-  (@origin, @opened, @has_ended) = (origin, opened, false)
+  @origin = Origin.open(file.path())
   true
 }
 
@@ -96,107 +68,59 @@ pub fn Source.check_separator(edit self, format: Format) { @first = FirstRecord.
 
 pub fn Source.format(self) -> Format { @checker.format }
 
-pub const byte_order_mark = "\u{feff}"
+// The chunks are numbered from 0, and all those after the end are empty. `quoting` is as the
+// earlier ones left it.
+pub data Chunk { number: Size, quoting: Quoting, bytes: PendingRead }
 
-// Whether it begins with UTF-8's byte-order mark. Ask before any of it is read.
-pub fn Source.has_byte_order_mark(edit self) -> Bool {
-  var first = List.filled(byte_order_mark.size, u8(0))
-  size = @peek(edit first)
-  first[..size] == byte_order_mark.bytes
-}
-
-// Whether the input that's open has no more bytes.
-pub fn Source.is_at_end(edit self) -> Bool {
-  var next = [u8(0)]
-  @peek(edit next) == 0
-}
-
-// Fills `into` with the open input's next bytes, or as many as there are, and returns how many.
-// They're left to be read again. Ask before any chunk is read from that input.
-pub fn Source.peek(edit self, edit into: [u8]) -> Size {
-  match edit @origin {
-    :file(left) => {
-      size = min(left.end - left.start, into.size)
-      Chunk { number: 0, size, unread: left }.finish(edit into)
-      size
-    }
-    :stream(reader) => {
-      if not @has_ended { @has_ended = reader.fill(into.size) < into.size }
-      piece = reader.buffered().first_items(into.size)
-      into[..piece.size].copy_from(piece)
-      piece.size
-    }
-  }
-}
-
-// Leaves out some of the bytes that `peek` gave.
-pub fn Source.skip(edit self, size: Size) {
-  match edit @origin {
-    :file(left) => left.start += size
-    :stream(reader) => reader.skip(size)
-  }
-}
-
-// The chunks are numbered from 0, and all those after the end are empty.
-pub type Chunk {
-  pub readonly number: Size,
-  pub readonly size: Size,
-  pub readonly quoting: Quoting = :ready,  // As the earlier chunks left it.
-  unread: Extent? = none,
-}
-
-// Returns the next chunk, which is in `into` once its `finish` has been called. `ahead` has to
-// begin with what `holds_all` read.
+// Returns the next chunk, which is in `into` once its bytes' `finish` has been called. `ahead` has
+// to begin with what `holds_all` read.
 pub fn Source.next(edit self, ahead: [u8], edit into: [u8]) -> Chunk {
   require into.size > 0
 
-  chunk = @begin_next(ahead, edit into)
-  if @format() is :lines(_) { return chunk }
+  (number, quoting) = (@chunks, @checker.quoting)
+  @chunks += 1
+  bytes = if @ahead_used < @ahead { @repeat(ahead, edit into) } else { @start_read(edit into) }
+  if @format() is :lines(_) { return Chunk { number, quoting, bytes } }
 
   // The next chunk's quoting depends on this one's bytes, so CSV is read in turn, even from a file.
-  quoting = @checker.quoting
-  chunk.finish(edit into)
-  @checker.check_chunk(into[..chunk.size])
-  Chunk { number: chunk.number, size: chunk.size, quoting }
+  size = bytes.finish(edit into)
+  @checker.check_chunk(into[..size])
+  Chunk { number, quoting, bytes: PendingRead.done(size) }
 }
 
-fn Source.begin_next(edit self, ahead: [u8], edit into: [u8]) -> Chunk {
-  number = @chunks
-  @chunks += 1
-  if @ahead_used == @ahead { return @begin_read(number, edit into) }
-
+// Gives the next of the bytes that were read ahead.
+fn Source.repeat(edit self, ahead: [u8], edit into: [u8]) -> PendingRead {
   size = min(@ahead - @ahead_used, into.size)
   into[..size].copy_from(ahead[@ahead_used..@ahead_used + size])
   @ahead_used += size
-  Chunk { number, size }
+  PendingRead.done(size)
 }
 
-fn Source.begin_read(edit self, number: Size, edit into: [u8]) -> Chunk {
-  chunk = if @joined is none {
-    @begin_from_origin(number, edit into)
+fn Source.start_read(edit self, edit into: [u8]) -> PendingRead {
+  bytes = if @joined is none {
+    @origin.start_read(edit into)
   } else {
-    Chunk { number, size: @read_joined(edit into) }
+    PendingRead.done(@read_joined(edit into))
   }
 
-  edit first = @first else return chunk
-  chunk.finish(edit into)
-  if first.check(into[..chunk.size]) { @first = none }
-  Chunk { number, size: chunk.size }
+  edit first = @first else return bytes
+  size = bytes.finish(edit into)
+  if first.check(into[..size]) { @first = none }
+  PendingRead.done(size)
 }
 
 // Reads some of one input, and returns how many bytes that is. It leaves nothing for later, when
 // the file might have been closed. The checker has to have been given all the earlier bytes.
 fn Source.read_joined(edit self, edit into: [u8]) -> Size {
   loop {
-    chunk = @begin_from_origin(0, edit into)
-    chunk.finish(edit into)
-    if chunk.size == 0 { @checker.check_end() }
+    read = @origin.start_read(edit into).finish(edit into)
+    if read == 0 { @checker.check_end() }
 
     edit joined = @joined else panic("it has several inputs")
-    (size, top) = (joined.pass(chunk.size, edit into), joined.top)
+    (size, top) = (joined.pass(read, edit into), joined.top)
     Ledger.add_records(into[..size].count(byte => byte == '\n'))
     if size > 0 or not @open_next() { return size }
-    top.skip(edit self, @format())
+    top.skip(edit @origin, @format())
   }
 }
 
@@ -213,41 +137,6 @@ fn Joined.pass(edit self, size: Size, edit bytes: [u8]) -> Size {
   1
 }
 
-fn Source.begin_from_origin(edit self, number: Size, edit into: [u8]) -> Chunk {
-  match edit @origin {
-    :file(left) => {
-      size = min(left.end - left.start, into.size)
-      unread = Extent { ..left, end: left.start + size }
-      left.start += size
-      Chunk { number, size, unread }
-    }
-    :stream(reader) => {
-      var size: Size = 0
-      while size < into.size {
-        if not @has_ended { @has_ended = reader.fill(1) == 0 }
-        piece = reader.buffered().first_items(into.size - size)
-        if piece.is_empty() { break }
-        into[size..size + piece.size].copy_from(piece)
-        size += piece.size
-        reader.skip(piece.size)
-      }
-
-      Chunk { number, size }
-    }
-  }
-}
-
-// Does the part of the reading that other cores needn't wait for.
-pub fn Chunk.finish(self, edit into: [u8]) {
-  from = @unread else return
-  size = from.file.read(from.start, edit into[..@size]) catch why {
-    fail io.Error { path: from.name, reason: why }
-  }
-
-  // This is what an `io.Reader` says of a file that has become shorter.
-  if size < @size { fail io.Error { path: from.name, reason: :busy } }
-}
-
 // Reads ahead into an empty list, and returns whether that has all the records, they have fewer
 // than `limit` bytes, and `fits` accepts their numbers of bytes and of records.
 pub fn Source.holds_all(
@@ -261,7 +150,7 @@ pub fn Source.holds_all(
   claim if succeeds and result { fits(buffer.size, lines.whole_records(buffer, @format())) }
   claim @format() == old @format()
 
-  if @origin is :file(all) and all.end - all.start >= limit { return false }
+  if @origin.size_left() is some(left) and left >= limit { return false }
 
   // The checker goes back to the start afterward, since `next` gives these bytes again.
   (format, at_start) = (@format(), copy @checker)
@@ -272,11 +161,10 @@ pub fn Source.holds_all(
 
     start = buffer.size
     buffer.grow_to(min(start + read_ahead_step, limit), 0)
-    chunk = @begin_read(0, edit buffer[start..])
-    chunk.finish(edit buffer[start..])
-    buffer.truncate(start + chunk.size)
+    size = @start_read(edit buffer[start..]).finish(edit buffer[start..])
+    buffer.truncate(start + size)
     @checker.check_chunk(buffer[start..])
-    if chunk.size == 0 {
+    if size == 0 {
       if (buffer.last() else '\n') == '\n' { break }
       buffer.push('\n')
     }
@@ -287,62 +175,6 @@ pub fn Source.holds_all(
 
   (@ahead, @checker) = (buffer.size, at_start)
   buffer.size < limit and fits(buffer.size, records)
-}
-
-// A chunk's bytes. `head` belongs to the record that was under way, `whole` is whole records, and
-// `tail` begins another.
-pub data Pieces { head: [u8], is_head_ended: Bool, whole: [u8], tail: [u8] }
-
-pub fn Pieces.of(chunk: [u8], format: Format, quoting: Quoting) -> Pieces {
-  spec blanked = format.blanked_from(quoting, chunk)
-  claim result.head + result.whole + result.tail == chunk
-  claim result.head.size == lines.record_at(blanked, 0, :lines(format.separator())).size
-  claim result.is_head_ended == (blanked[..result.head.size].last() == '\n')
-  claim result.whole.is_empty() or format.blanked(result.whole).last() == '\n'
-  claim not blanked[chunk.size - result.tail.size..].has('\n')
-  claim result.is_head_ended or result.head == chunk
-
-  newline = lines.find_end(chunk, format, quoting)
-  start = min(newline + 1, chunk.size)
-  end = start + lines.whole_size(chunk[start..], format)
-  proof if newline < chunk.size { quotes.starts_afresh(format, quoting, chunk, start) }
-  proof quotes.divides(format, :ready, chunk[start..], end - start)
-  Pieces {
-    head: chunk[..start],
-    is_head_ended: newline < chunk.size,
-    whole: chunk[start..end],
-    tail: chunk[end..],
-  }
-}
-
-// Carries `partial` over this chunk. If its record ends there, this moves that to `finished`, and
-// returns true. A last record that lacks its newline is given one, or it would run into whichever
-// record came next.
-pub fn Pieces.carry(
-  self,
-  edit partial: Partial,
-  edit finished: Partial,
-  temp_folder: Path,
-) -> Bool {
-  // No byte of the head or the tail is lost. An empty head is the end of the input.
-  spec lacks_newline = @head.is_empty() and old partial.size > 0
-  spec ending = if lacks_newline { "\n".bytes } else { @head }
-  claim if succeeds { result == (lacks_newline or @is_head_ended) }
-  claim if succeeds and not result { partial.has_added(old partial, ending) }
-  claim if succeeds and result {
-    finished.has_added(old partial, ending)
-      and partial.size == @tail.size
-      and (partial.bytes() is none or partial.bytes() == @tail)
-  }
-
-  is_cut_off = @head.is_empty() and partial.size > 0
-  partial.add(if is_cut_off { "\n".bytes } else { @head }, temp_folder)
-  if not is_cut_off and not @is_head_ended { return false }
-
-  swap(edit partial, edit finished)
-  partial.clear()
-  partial.add(@tail, temp_folder)
-  true
 }
 
 // Calls `f` with each record. One that's in several chunks, and longer than `window`, is stored in
@@ -362,10 +194,10 @@ pub fn Source.each_record<E>(
     if not tasks.yield_now() { fail Stopped {} }
 
     chunk = @next(ahead, edit buffer)
-    chunk.finish(edit buffer)
-    pieces = Pieces.of(buffer[..chunk.size], @format(), chunk.quoting)
+    size = chunk.bytes.finish(edit buffer)
+    pieces = pieces.Pieces.of(buffer[..size], @format(), chunk.quoting)
     if pieces.carry(edit partial, edit finished, temp_folder) { f(finished.record()) }
     _ = lines.each_span(pieces.whole, @format(), (start, end) => f(:held(pieces.whole[start..end])))
-    if chunk.size == 0 { return }
+    if size == 0 { return }
   }
 }

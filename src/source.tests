@@ -7,7 +7,7 @@ type Window = Int where 1 <= it <= 40
 
 fn source_of(text: Str) -> Source {
   Fs.files["in"] = copy text.bytes
-  Source.new(io.reader("in"))
+  Source.new(Origin.of_stream(io.reader("in")))
 }
 
 fn records_of(take source: Source, buffer: [u8], chunk: Window, window: Window) -> List<Text> {
@@ -39,7 +39,7 @@ test "each record comes whole, whatever the window and however far it has looked
 
   var source = source_of(text), buffer = List<u8>()
   file = io.open("in")
-  if not is_stream { source = Source.of_file(file, text.size) }
+  if not is_stream { source = Source.new(Origin.of_file(file, text.size)) }
   expect not source.holds_all(edit buffer, lookahead, (_, _) => false)
   expect records_of(source, buffer, chunk, window) == records
 }
@@ -82,5 +82,8 @@ test "reading stops when it's canceled" {
 test "a file that has become shorter is reported" {
   io.save("in", "a\n")
   file = io.open("in")
-  expect records_of(Source.of_file(file, 3), [], 8, 8) fails io.Error { reason: :busy, .. }
+  expect records_of(Source.new(Origin.of_file(file, 3)), [], 8, 8) fails io.Error {
+    reason: :busy,
+    ..,
+  }
 }
