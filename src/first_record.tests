@@ -11,7 +11,7 @@ fn is_refused(text: Str, format: Format, step: Size) -> Bool {
     is_done = first.check([])
     expect is_done
   } catch e {
-    return e is BadTop(:one_field)
+    return e is OneField(_)
   }
 
   false

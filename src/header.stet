@@ -3,49 +3,41 @@
 import io
 import sha256 { Sha256 }
 import system
-import tasks
-import ./checker { BadQuote, Checker }
-import ./field { FieldNumber, MissingField }
-import ./first_record { FirstRecord }
+import ./checker { Checker }
+import ./field { FieldNumber }
 import ./ledger { Ledger }
 import ./lines
 import ./origin { Origin }
 import ./quotes { Format, Quoting }
 import ./record { Partial, max_piece }
-import ./shelf { Stopped }
-import ./source { Source }
+import ./shelf
 
 // How much of it is read at a time.
-const read_step = 16 * 1024
+pub const read_step = 16 * 1024
 
-pub type Header { has_mark: Bool = false, names: Partial }
+pub type Header { has_mark: Bool, names: Partial }
 
-pub fn Header.empty() -> Header { Header { names: Partial.new(0) } }
+pub fn Header.without_names(has_mark: Bool = false) -> Header {
+  Header { has_mark, names: Partial.new(0) }
+}
 
-// Takes any mark from the start of `source`, and then its first record if it `has_names`. A long
-// one is stored in `temp_folder`. Inputs that have no record are passed over.
+// Takes its names from the start of an input, which follows any mark. Long ones are stored in
+// `temp_folder`.
 pub fn Header.read(
-  edit source: Source,
-  has_names: Bool,
+  edit origin: Origin,
+  has_mark: Bool,
   format: Format,
   temp_folder: Path,
 ) -> Header {
-  var has_mark = skip_mark(edit source.origin)
-  while source.origin.is_at_end() and source.open_next() {
-    if skip_mark(edit source.origin) { has_mark = true }
-  }
-
-  if not has_names { return Header { ..Header.empty(), has_mark } }
-
   var names = Partial.new(max_piece)
-  take_names(edit source.origin, format, piece => names.add(piece, temp_folder))
+  take_names(edit origin, format, piece => names.add(piece, temp_folder))
   Header { has_mark, names }
 }
 
-const byte_order_mark = "\u{feff}"
+pub const byte_order_mark = "\u{feff}"
 
 // Takes UTF-8's byte-order mark from the start of an input, and returns whether there was one.
-fn skip_mark(edit origin: Origin) -> Bool {
+pub fn skip_mark(edit origin: Origin) -> Bool {
   var first = List.filled(byte_order_mark.size, u8(0))
   size = origin.peek(edit first)
   has_mark = first[..size] == byte_order_mark.bytes
@@ -54,18 +46,12 @@ fn skip_mark(edit origin: Origin) -> Bool {
 }
 
 // Passes the next record to `f` in pieces, with a newline even if it lacks one.
-fn take_names<E>(
-  edit origin: Origin,
-  format: Format,
-  f: fn([u8]) fails E | io.Error | BadQuote | MissingField | Stopped,
-) {
+fn take_names<E>(edit origin: Origin, format: Format, f: fn([u8]) fails E | io.Error) {
   if origin.is_at_end() { return }
 
   var buffer = List.filled(read_step, u8(0)), checker = Checker.new(format), line_count: Size = 0
   loop {
-    // It may be as long as any file, and nothing else here would notice a signal.
-    if not tasks.yield_now() { fail Stopped {} }
-
+    shelf.stop_if_canceled()
     size = origin.peek(edit buffer)
     if size == 0 {
       checker.check_end()
@@ -90,12 +76,11 @@ pub fn Header.write<E>(self, add: fn([u8]) fails E | io.Error) {
   if @names.size > 0 { @names.record().each_piece(add) }
 }
 
-// Refuses one that seems to have another separator than the default.
-pub fn Header.check_separator(self, format: Format) {
-  var first = FirstRecord.new(format), has_passed = false
+// Passes its names' record to `f` in pieces. That may be as long as any file, so a signal stops it.
+pub fn Header.each_piece<E>(self, f: fn([u8]) fails E | io.Error) {
   @names.record().each_piece(piece => {
-    if not tasks.yield_now() { fail Stopped {} }
-    has_passed = has_passed or first.check(piece)
+    shelf.stop_if_canceled()
+    f(piece)
   })
 }
 
@@ -129,17 +114,10 @@ pub fn Header.find_column(self, name: Str, format: Format) -> FieldNumber {
 }
 
 // Calls `f` with each field's value, of which it keeps at most `limit` bytes.
-fn Header.each_value<E>(
-  self,
-  format: Format,
-  limit: Size,
-  f: fn([u8]) fails E | io.Error | Stopped,
-) {
+fn Header.each_value<E>(self, format: Format, limit: Size, f: fn([u8]) fails E | io.Error) {
   var value = List<u8>(), cursor = Cursor { format }
   value.reserve_exact(limit)
-  @names.record().each_piece(piece => {
-    if not tasks.yield_now() { fail Stopped {} }
-
+  @each_piece(piece => {
     for byte in piece {
       role = cursor.step(byte)
       if role is :value and value.size < limit { value.push(byte) }
@@ -198,56 +176,20 @@ fn Digester.add(edit self, piece: [u8]) {
   }
 }
 
-// What an input may have before its records.
-pub type Top =
-  | nothing  // A mark is part of the first record.
-  | no_mark  // It would be part of the first key too, so it's refused.
-  | mark
-  | names([u8; 32])  // Any mark, and a header with this digest.
+pub type Digest = [u8; 32]
 
-// What later inputs have, if they're tables like the one that has this header.
-pub fn Header.top(self, format: Format) -> Top {
-  if @names.size == 0 { return :mark }
+// It's none if there are no names.
+pub fn Header.digest(self, format: Format) -> Digest? {
+  if @names.size == 0 { return none }
 
   var digester = Digester.new(format)
-  @names.record().each_piece(piece => {
-    if not tasks.yield_now() { fail Stopped {} }
-    digester.add(piece)
-  })
-
-  :names(digester.hash.digest())
+  @each_piece(piece => digester.add(piece))
+  digester.hash.digest()
 }
 
-// Takes it from the start of the input that `origin` has just opened.
-pub fn Top.skip(self, edit origin: Origin, format: Format) {
-  // Leaving it out of the first key would change the orders that seeds have given.
-  if self is :no_mark and skip_mark(edit origin) { fail BadTop.mark_in_key }
-  if self is :mark | :names(_) { _ = skip_mark(edit origin) }
-  :names(wanted) = self else return
-  if origin.is_at_end() { return }
-
+// Takes a later input's names from its start, and returns their digest.
+pub fn skip_names(edit origin: Origin, format: Format) -> Digest {
   var digester = Digester.new(format)
-  take_names(edit origin, format, piece => digester.add(piece)) catch BadQuote(bad) {
-    fail BadTop.bad_quote(bad)
-  }
-
-  if digester.hash.digest() != wanted { fail BadTop.other_names }
-}
-
-// Why the input that was opened last is refused.
-pub type BadTop = mark_in_key | bad_quote(BadQuote) | other_names | one_field
-
-pub BadTop is Shown {
-  fn text(self) -> LogLine {
-    harm: Literal = "would part the first record from its group"
-    remedy: Literal = "to remove it, pass the input through `tail -c +4`"
-    usual: Literal = "a comma, semicolon, tab, space or |"
-    advice: Literal = "to say what divides its fields, give --csv or --separator"
-    match self {
-      :mark_in_key => "the input begins with a byte-order mark, which {harm} ({remedy})"
-      :bad_quote(bad) => bad.text()
-      :other_names => "its header doesn't name the same columns as the first, in that order"
-      :one_field => "the first record is all one field, though it has {usual} ({advice})"
-    }
-  }
+  take_names(edit origin, format, piece => digester.add(piece))
+  digester.hash.digest()
 }

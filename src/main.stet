@@ -9,11 +9,12 @@ import system
 import ./checker { BadQuote }
 import ./settings as choices { Settings }
 import ./field { FieldNumber, MissingField }
-import ./header { BadTop, Header, Top }
+import ./first_record { OneField }
+import ./header { Header }
+import ./inputs { Layout }
 import ./ledger { Ledger }
 import ./names { Names }
 import ./open_files
-import ./origin { Origin }
 import ./outlet { Shuffled }
 import ./output
 import ./parts { Parts }
@@ -21,8 +22,8 @@ import ./plan { Budget, Plan }
 import ./quotes { Format }
 import ./shuffle
 import ./signals { Catching, Shield }
-import ./source { Source }
 import ./temp
+import ./top { BadTop }
 
 // Shuffles the lines of some files together, which may be far larger than memory.
 data Options {
@@ -143,25 +144,13 @@ fn Options.settings(self, header: Header, plan: Plan) -> Settings {
 
 fn Options.temp_folder(self) -> Path { @temp_dir?.path() else io.temp_folder() }
 
-// Reads the first header, and tells `input` what its later files begin with.
-fn Options.read_header(self, edit input: Source, shield: any Shield) -> Header {
-  var header = Header.empty()
-  if @header or @csv {
-    shield.cover(() => {
-      header = Header.read(edit input, @header, @format(), @temp_folder())
-    })
-
-    if @files.size > 1 { input.expect_top(header.top(@format())) }
-  } else if @key_number() == 1 {
-    Top.no_mark.skip(edit input.origin, @format())
-    input.expect_top(:no_mark)
+fn Options.layout(self) -> Layout {
+  Layout {
+    format: @format(),
+    has_header: @header,
+    is_key_first: @key_number() == 1,
+    is_separator_given: @separator is not none,
   }
-
-  if @key_number() == 1 and @separator is none {
-    if @header { header.check_separator(@format()) } else { input.check_separator(@format()) }
-  }
-
-  header
 }
 
 // Looks up every input, so that what its path takes can be measured. A wrong name among several is
@@ -172,14 +161,6 @@ fn Options.check_inputs(self) {
     if file.path() is some(path) and not output.is_stream(path) and @files.size > 1 {
       _ = io.reader(path)
     }
-  }
-}
-
-fn Options.open_inputs(self) -> Source {
-  if @files.size <= 1 {
-    Source.new(Origin.open(@files.first()?.path()))
-  } else {
-    Source.join(@files)
   }
 }
 
@@ -199,9 +180,8 @@ fn Options.refusal(self, input: Size, reason: LogLine) -> Refused {
 }
 
 fn send_input(options: Options, plan: Plan, shield: any Shield) {
-  var input = options.open_inputs()
   {
-    header = options.read_header(edit input, shield)
+    (input, header) = inputs.open(options.files, options.layout(), options.temp_folder(), shield)
     settings = options.settings(header, plan)
     shuffle.send(header, input, options.seed, settings, shield)
   } catch e {
@@ -216,6 +196,7 @@ fn send_input(options: Options, plan: Plan, shield: any Shield) {
         fail options.refusal(at, BadQuote { ..bad, line }.text())
       }
       BadTop(bad) => fail options.refusal(Ledger.open_input(), bad.text())
+      OneField(bad) => fail options.refusal(Ledger.open_input(), bad.text())
       else => fail e
     }
   }

@@ -3,6 +3,7 @@ part proofs/pile
 
 import io
 import ./field { Field, Place }
+import ./inputs { Inputs }
 import ./origin { Origin }
 import ./plan { Plan }
 import ./quotes { Format }
@@ -226,9 +227,7 @@ pub fn read_exactly(file: io.File, at: Size, edit into: [u8]) {
 pub fn Pile.discard(self) { @file.resize(0) }
 
 pub fn Pile.source(self, format: Format) -> Source {
-  var source = Source.new(Origin.of_file(@file, @size))
-  source.read_as(format)
-  source
+  Source.new(Inputs.only(Origin.of_file(@file, @size)), format)
 }
 
 type SecondKey {}

@@ -10,6 +10,11 @@ pub Stopped is Shown {
   fn text(self) -> LogLine { "it was stopped" }
 }
 
+// Lets other tasks run, and notices a signal. Work that may go on for long with no wait calls this.
+pub fn stop_if_canceled() {
+  if not tasks.yield_now() { fail Stopped {} }
+}
+
 pub fn new<T: Owned>(stocked: tasks.Notify) -> Shelf<T> { Shelf { stocked } }
 
 pub fn Shelf.put<T: Owned>(edit self, number: Int, take item: T) {
@@ -29,7 +34,7 @@ internal fn Shelf.bell<T: Owned>(self) -> tasks.Notify { @stocked }
 // Waits for the item with this number, and takes it.
 pub fn wait_for<T: Owned>(shelf: port Shelf<T>, number: Int) -> T {
   // A task that always finds its item would otherwise keep its core's other tasks from running.
-  if not tasks.yield_now() { fail Stopped {} }
+  stop_if_canceled()
 
   :ok(item) = shelf.bell().derive(number).wait_for_item(() => shelf.remove(number))
     else fail Stopped {}

@@ -14,6 +14,7 @@ import ./batch { Batch }
 import ./busy
 import ./field
 import ./header { Header }
+import ./inputs { Inputs }
 import ./keys
 import ./lines
 import ./open_files
@@ -42,7 +43,7 @@ default Spaces = shelf.new<List<u8>>(space_freed)
 // `outlet.connect`.
 pub fn send(
   take header: Header,
-  take source: Source,
+  take inputs: Inputs,
   seed: u64,
   settings: Settings,
   shield: any Shield,
@@ -60,7 +61,7 @@ pub fn send(
   Spaces.clear()
   for loader in 0..plan.loaders() { Spaces.put(loader, []) }
 
-  source.read_as(settings.format, settings.key else 1)
+  var source = Source.new(inputs, settings.format, settings.key else 1)
   var space = wait_for_space(0, plan)
   limit = plan.max_read_ahead()
   if source.holds_all(edit space, limit, (bytes, records) => settings.fits(bytes, records)) {

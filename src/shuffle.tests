@@ -8,7 +8,6 @@ import ./origin { Origin }
 import ./plain_csv
 import ./plan { Plan }
 import ./quotes { Format }
-import ./source { Source }
 
 with Fs, Disk, FileInfo, FileControl = FakeDisk.new(), Stdin = system.FakeStdin.new("")
 
@@ -89,9 +88,9 @@ WatchedShield is Shield {
 const names = "id,key\n"
 
 fn send_input(seed: u64, settings: Settings) {
-  var source = Source.new(Origin.of_stream(io.reader("in")))
-  header = Header.read(edit source, true, settings.format, ".")
-  send(header, source, seed, settings, WatchedShield {})
+  var origin = Origin.of_stream(io.reader("in"))
+  header = Header.read(edit origin, false, settings.format, ".")
+  send(header, Inputs.only(origin), seed, settings, WatchedShield {})
 }
 
 // Returns the parts that end at `ends`. If `is_grouped`, the key is the second of the fields that

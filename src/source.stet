@@ -1,70 +1,30 @@
 // Divides the input or a pile into chunks, which needn't end where records do.
-import cli
 import io
-import tasks
-import ./checker { BadQuote, Checker }
-import ./field { FieldNumber, MissingField }
-import ./first_record { FirstRecord }
-import ./header { BadTop, Top }
-import ./ledger { Ledger }
+import ./checker { Checker }
+import ./field { FieldNumber }
+import ./inputs { Inputs }
 import ./lines
-import ./origin { Origin, PendingRead }
+import ./origin { PendingRead }
+import ./pieces { Pieces }
 import ./quotes { Format, Quoting }
 import ./record { Partial, Record }
-import ./shelf { Stopped }
-import ./pieces
+import ./shelf
 
 // How much a list grows at a time as it's read into, so that a short input takes little memory.
 const read_ahead_step = 64 * 1024
 
-// Several inputs, which are read as one. Only one is open at a time, since there may be thousands.
-data Joined {
-  unopened: List<cli.FileOrDash>,  // The next is last.
-  top: Top = :nothing,
-  lacks_newline: Bool = false,
-}
-
 pub type Source {
-  pub origin: Origin,
-  joined: Joined? = none,
-  ahead: Size = 0,  // How many bytes `holds_all` read.
+  inputs: Inputs,
+  checker: Checker,  // It follows CSV's quotes from one chunk to the next.
+  ahead: Size = 0,   // How many bytes `holds_all` read.
   ahead_used: Size = 0,
   pub readonly chunks: Size = 0,
-  checker: Checker = Checker.new(:lines('\t')),
-  first: FirstRecord? = none,  // Until it has passed its check.
 }
 
-pub fn Source.new(take origin: Origin) -> Source { Source { origin } }
-
-// Reads each of these in turn. A last record that lacks its newline is given one.
-pub fn Source.join(take files: List<cli.FileOrDash>) -> Source {
-  files.reverse()
-  var source = Source.new(Origin.open(files.pop()?.path()))
-  source.joined = Joined { unopened: files }
-  source
+// In CSV, reading it will refuse a bad quote, or a record that has fewer than so many `fields`.
+pub fn Source.new(take inputs: Inputs, format: Format, fields: FieldNumber = 1) -> Source {
+  Source { inputs, checker: Checker.new(format, fields) }
 }
-
-// Moves on to the next input, and returns whether there was one.
-pub fn Source.open_next(edit self) -> Bool {
-  edit joined = @joined else return false
-  file = joined.unopened.pop() else return false
-  Ledger.begin_next()
-  @origin = Origin.open(file.path())
-  true
-}
-
-// Each later input will have this taken from its start.
-pub fn Source.expect_top(edit self, top: Top) {
-  if edit @joined is some(joined) { joined.top = top }
-}
-
-// If the rest is CSV, reading it will refuse a bad quote, or a record with too few fields.
-pub fn Source.read_as(edit self, format: Format, fields: FieldNumber = 1) {
-  @checker = Checker.new(format, fields)
-}
-
-// Reading the first record will refuse it if it seems to have another separator than the default.
-pub fn Source.check_separator(edit self, format: Format) { @first = FirstRecord.new(format) }
 
 pub fn Source.format(self) -> Format { @checker.format }
 
@@ -79,7 +39,7 @@ pub fn Source.next(edit self, ahead: [u8], edit into: [u8]) -> Chunk {
 
   (number, quoting) = (@chunks, @checker.quoting)
   @chunks += 1
-  bytes = if @ahead_used < @ahead { @repeat(ahead, edit into) } else { @start_read(edit into) }
+  bytes = if @ahead_used < @ahead { @repeat(ahead, edit into) } else { @read_on(edit into) }
   if @format() is :lines(_) { return Chunk { number, quoting, bytes } }
 
   // The next chunk's quoting depends on this one's bytes, so CSV is read in turn, even from a file.
@@ -96,45 +56,9 @@ fn Source.repeat(edit self, ahead: [u8], edit into: [u8]) -> PendingRead {
   PendingRead.done(size)
 }
 
-fn Source.start_read(edit self, edit into: [u8]) -> PendingRead {
-  bytes = if @joined is none {
-    @origin.start_read(edit into)
-  } else {
-    PendingRead.done(@read_joined(edit into))
-  }
-
-  edit first = @first else return bytes
-  size = bytes.finish(edit into)
-  if first.check(into[..size]) { @first = none }
-  PendingRead.done(size)
-}
-
-// Reads some of one input, and returns how many bytes that is. It leaves nothing for later, when
-// the file might have been closed. The checker has to have been given all the earlier bytes.
-fn Source.read_joined(edit self, edit into: [u8]) -> Size {
-  loop {
-    read = @origin.start_read(edit into).finish(edit into)
-    if read == 0 { @checker.check_end() }
-
-    edit joined = @joined else panic("it has several inputs")
-    (size, top) = (joined.pass(read, edit into), joined.top)
-    Ledger.add_records(into[..size].count(byte => byte == '\n'))
-    if size > 0 or not @open_next() { return size }
-    top.skip(edit @origin, @format())
-  }
-}
-
-// Takes note of the `size` bytes that were read, and returns how many there now are. At an input's
-// end, it adds any newline that's lacking.
-fn Joined.pass(edit self, size: Size, edit bytes: [u8]) -> Size {
-  if size > 0 {
-    @lacks_newline = bytes[size - 1] != '\n'
-    return size
-  }
-
-  if not replace(edit @lacks_newline, false) { return 0 }
-  bytes[0] = '\n'
-  1
+// No quote may run on into the next input.
+fn Source.read_on(edit self, edit into: [u8]) -> PendingRead {
+  @inputs.start_read(edit into, () => @checker.check_end())
 }
 
 // Reads ahead into an empty list, and returns whether that has all the records, they have fewer
@@ -150,7 +74,7 @@ pub fn Source.holds_all(
   claim if succeeds and result { fits(buffer.size, lines.whole_records(buffer, @format())) }
   claim @format() == old @format()
 
-  if @origin.size_left() is some(left) and left >= limit { return false }
+  if @inputs.least_left() >= limit { return false }
 
   // The checker goes back to the start afterward, since `next` gives these bytes again.
   (format, at_start) = (@format(), copy @checker)
@@ -161,7 +85,7 @@ pub fn Source.holds_all(
 
     start = buffer.size
     buffer.grow_to(min(start + read_ahead_step, limit), 0)
-    size = @start_read(edit buffer[start..]).finish(edit buffer[start..])
+    size = @read_on(edit buffer[start..]).finish(edit buffer[start..])
     buffer.truncate(start + size)
     @checker.check_chunk(buffer[start..])
     if size == 0 {
@@ -191,7 +115,7 @@ pub fn Source.each_record<E>(
   var partial = Partial.new(window), finished = Partial.new(window)
   loop {
     // A pile may take minutes to read, and nothing else here would notice a signal.
-    if not tasks.yield_now() { fail Stopped {} }
+    shelf.stop_if_canceled()
 
     chunk = @next(ahead, edit buffer)
     size = chunk.bytes.finish(edit buffer)

@@ -1,13 +1,16 @@
 import io
 import system { FakeDisk }
+import tasks
+import ./origin { Origin, stream_of }
 
 with Fs, Disk, FileInfo, FileControl = FakeDisk.new(), Stdin = system.FakeStdin.new("")
 
 type Window = Int where 1 <= it <= 40
 
-fn source_of(text: Str) -> Source {
-  Fs.files["in"] = copy text.bytes
-  Source.new(Origin.of_stream(io.reader("in")))
+fn source_of(text: Str) -> Source { Source.new(Inputs.only(stream_of(text)), :lines(',')) }
+
+fn file_source(file: io.File, size: Size) -> Source {
+  Source.new(Inputs.only(Origin.of_file(file, size)), :lines(','))
 }
 
 fn records_of(take source: Source, buffer: [u8], chunk: Window, window: Window) -> List<Text> {
@@ -39,7 +42,7 @@ test "each record comes whole, whatever the window and however far it has looked
 
   var source = source_of(text), buffer = List<u8>()
   file = io.open("in")
-  if not is_stream { source = Source.new(Origin.of_file(file, text.size)) }
+  if not is_stream { source = file_source(file, text.size) }
   expect not source.holds_all(edit buffer, lookahead, (_, _) => false)
   expect records_of(source, buffer, chunk, window) == records
 }
@@ -82,8 +85,5 @@ test "reading stops when it's canceled" {
 test "a file that has become shorter is reported" {
   io.save("in", "a\n")
   file = io.open("in")
-  expect records_of(Source.new(Origin.of_file(file, 3)), [], 8, 8) fails io.Error {
-    reason: :busy,
-    ..,
-  }
+  expect records_of(file_source(file, 3), [], 8, 8) fails io.Error { reason: :busy, .. }
 }
