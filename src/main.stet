@@ -9,6 +9,7 @@ import system
 import ./checker { BadQuote }
 import ./settings as choices { Settings }
 import ./field { FieldNumber, MissingField }
+import ./file_kinds
 import ./first_record { OneField }
 import ./header { Header }
 import ./inputs { Layout }
@@ -16,7 +17,8 @@ import ./ledger { Ledger }
 import ./names { Names }
 import ./open_files
 import ./outlet { Shuffled }
-import ./output
+import ./output_file
+import ./output_folder
 import ./parts { Parts }
 import ./plan { Budget, Plan }
 import ./quotes { Format }
@@ -47,7 +49,7 @@ data Options {
     parts is none or out is not none, "--parts needs --out",
     (parts?.count() else 1) <= 20_000 or memory.bytes >= 8 << 20,
     "more than 20,000 parts need a --memory of 8M or more",
-    output.can_save_folder(out?.text() else "", parts?.count() else 1),
+    output_folder.can_save_folder(out?.text() else "", parts?.count() else 1),
     "more than 10,000 parts need a folder whose own name has 238 bytes or fewer"
 
 Options is cli.Cli {
@@ -125,7 +127,7 @@ fn Options.names(self, parsing: Size) -> Names {
 // The names come out of the budget, and a run is refused if they leave too little.
 fn Options.plan(self, given: Names) -> Plan {
   part_count = @parts?.count() else 1
-  cost = given.cost(output.cost_of_parts(part_count))
+  cost = given.cost(output_folder.cost_of_parts(part_count))
   smaller = Plan.new(@memory.bytes).without(cost) else {
     enough = Memory { bytes: plan.budget_to_give_up(cost) }
     costly = if given.are_many_or_long() { "names of {@files.size} inputs" } else { "long paths" }
@@ -158,7 +160,7 @@ fn Options.layout(self) -> Layout {
 fn Options.check_inputs(self) {
   for file in @files {
     // A named pipe isn't tried, since its writer would notice.
-    if file.path() is some(path) and not output.is_stream(path) and @files.size > 1 {
+    if file.path() is some(path) and not file_kinds.is_stream(path) and @files.size > 1 {
       _ = io.reader(path)
     }
   }
@@ -205,7 +207,7 @@ fn send_input(options: Options, plan: Plan, shield: any Shield) {
 // Both kinds of output are opened before the input is read, so that a wrong path is reported at
 // once.
 fn write_whole(out: Path?) {
-  output.save_or_print(out, add => {
+  output_file.save_or_print(out, add => {
     var shuffled = Shuffled.new(total => [total])
     shuffled.write_until(shuffled.records, add)
   })
@@ -214,23 +216,31 @@ fn write_whole(out: Path?) {
 // The folder appears with all of its parts or not at all. Parts from two runs would share records,
 // so they must never be mixed.
 fn write_parts(parts: Parts, folder: Path) {
-  output.save_folder(folder, parts.count(), (edit writer) => {
+  output_folder.save_folder(folder, parts.count(), (edit writer) => {
     var shuffled = Shuffled.new(total => parts.ends(total))
     ends = shuffled.ends
     for index, end in ends {
-      name = output.part_name(index, ends.size)
-      output.add_file(edit writer, folder, name, add => shuffled.write_until(end, add))
+      name = output_folder.part_name(index, ends.size)
+      output_folder.add_file(edit writer, folder, name, add => shuffled.write_until(end, add))
     }
   })
 }
 
 fn Options.catching(self) -> Catching {
-  if @out is some(out) and not output.is_stream(out.path()) { :throughout } else { :only_in_steps }
+  if @out is some(out) and not file_kinds.is_stream(out.path()) {
+    :throughout
+  } else {
+    :only_in_steps
+  }
 }
 
 // How many files a run may open if it needs no piles.
 fn Options.files_at_start(self) -> Size {
-  if @parts is some(parts) { output.files_for_parts(parts.count()) } else { open_files.spare }
+  if @parts is some(parts) {
+    output_folder.files_for_parts(parts.count())
+  } else {
+    open_files.spare
+  }
 }
 
 fn run(options: Options, parsing: Size, shield: any Shield) {

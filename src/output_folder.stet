@@ -1,129 +1,16 @@
-// Saves a file or a folder of files, whole or not at all. A save ends with a sync, which takes as
-// long as the disk needs for whatever it hasn't been sent yet. So these sync as they write, too.
+// Saves a folder of parts, whole or not at all.
 import error
-import file_details
 import file_trees
 import io
-import system { Disk, FileId, OpenFile }
+import system { Disk, OpenFile }
 import tasks
 import unix { FileControl, FileInfo }
 import ./access
-
-// An output is synced whenever it has grown by this much.
-const sync_step = 4 << 20
-
-// With two, the disk has work while one of them is ending.
-const syncers = 2
+import ./file_kinds { is_empty, is_empty_folder }
+import ./syncing { sync_file, sync_while }
 
 // Small files spend their syncs waiting, so this many are synced at a time.
 const part_syncers = 16
-
-const grown = tasks.Notify.new()
-
-shared port Backlog = Unsynced { add, end, next_step }
-
-type Unsynced { bytes: Size = 0, has_ended: Bool = false }
-type Step = sync | stop
-
-fn Unsynced.add(edit self, bytes: Size) {
-  @bytes += bytes
-  if @bytes >= sync_step { grown.wake_all() }
-}
-
-fn Unsynced.end(edit self) {
-  @has_ended = true
-  grown.wake_all()
-}
-
-fn Unsynced.next_step(edit self) -> Step? {
-  if @has_ended { return :stop }
-  if @bytes < sync_step { return none }
-  @bytes = 0
-  :sync
-}
-
-// Runs `write`, which reports the size of each write, while other tasks call `sync` now and then. A
-// disk may report a lost write only once, so this succeeds only if every one of those calls did.
-fn sync_while<E>(write: fn(fn(Size)) fails E | io.Error, sync: concurrent fn() fails io.Error) {
-  with Backlog = Unsynced {} {
-    _ = tasks.all(
-      () => {
-        write(bytes => Backlog.add(bytes))
-        Backlog.end()
-      },
-      () => tasks.each_index(syncers, _ => {
-        while grown.wait_for_item(() => Backlog.next_step()) is :ok(:sync) { sync() }
-      }),
-    )
-  }
-}
-
-// Does what `io.save_or_print` does.
-pub fn save_or_print<E>(out: Path?, fill: fn(fn([u8]) fails io.Error) fails E | io.Error) {
-  if out is some(path)
-      and is_ordinary(path)
-      and path.name() is some(name)
-      and Disk.open_to_change(:path(path)) is :ok(folder)
-      and Disk.draft(folder, name.bytes, :writable, none) is :ok(draft) {
-    save_draft(draft, path, fill) catch e {
-      _ = as_cleanup(() => Disk.unlink(draft))
-      fail e
-    }
-
-    as_cleanup(() => io.sync_parent(path))
-  } else {
-    // It also says why, if there could be no draft.
-    io.save_or_print(out, fill)
-  }
-}
-
-// Whether it's a regular file or a free name for one, and not a link, a pipe or a device.
-fn is_ordinary(path: Path) -> Bool {
-  text = path.display()
-  if text.starts_with("/dev/") or text.ends_with("/") { return false }
-  details = file_details.metadata(path, false) catch _ { return false }
-  (details?.kind else :file) is :file
-}
-
-// Whether it leads to something that's written directly, such as a pipe or a terminal.
-pub fn is_stream(path: Path) -> Bool {
-  // Opening it will report the failure.
-  found = io.stat(path) catch _ { return false }
-  found?.kind is some(:pipe | :socket | :char_device)
-}
-
-fn save_draft<E>(
-  draft: OpenFile,
-  path: Path,
-  fill: fn(fn([u8]) fails io.Error) fails E | io.Error,
-) {
-  var size: Size = 0
-  sync_while(
-    wrote => fill(bytes => {
-      draft.write_at(size, bytes) catch reason { fail io.error(path, reason) }
-      size += bytes.size
-      wrote(bytes.size)
-    }),
-    () => sync_file(draft, path),
-  )
-
-  sync_file(draft, path)
-  match Disk.publish(draft, false, false) {
-    :done => {}
-    :failed(reason) => fail io.error(path, reason)
-    :canceled => fail io.error(path, :canceled)
-    else => fail io.error(path, :other)
-  }
-}
-
-fn sync_file(file: OpenFile, path: Path) {
-  match Disk.sync_yielding(file, true) {
-    :done => {}
-    :failed(reason) => fail io.error(path, reason)
-    :canceled => fail io.error(path, :canceled)
-    else => fail io.error(path, :other)
-  }
-}
 
 pub fn part_name(index: Int, count: Int) -> Text { "part-{(index + 1).zero_pad("{count}".size)}" }
 
@@ -191,16 +78,6 @@ pub UnusableFolder is Shown {
 fn is_about_place(reason: system.FsError) -> Bool {
   reason is :exists | :invalid | :denied | :busy | :read_only | :cross_device
 }
-
-// One that can't be listed counts as empty, and the library refuses it.
-fn is_empty_folder(path: Path) -> Bool {
-  found = io.stat(path) catch _ { return false }  // Saving it will report the failure.
-  if found?.kind != :folder { return false }
-  :ok(folder) = Disk.open(:path(path), :read, :private) else return true
-  is_empty(folder)
-}
-
-fn is_empty(folder: OpenFile) -> Bool { FileInfo.read_names(folder, true) is not :ok([_, ..]) }
 
 // Gives the unfinished folder the access of the empty one before `fill` is called, so that the
 // parts get what any new file there would.

@@ -1,28 +1,12 @@
+import file_details
 import file_trees
 import io
 import system { FakeDisk }
 import tasks
 import unix
+import ./syncing { sync_step }
 
 with Fs, Disk, FileInfo, FileControl = FakeDisk.new(), Process = unix.FakeProcess.new()
-
-fn one_step() -> List<u8> { List.filled(sync_step, u8(7)) }
-
-test "a file is synced as it's written, and isn't saved if such a sync fails" {
-  io.save("out", "old")
-  does_fail = each(false, true)
-  Fs.failing_syncs = Int(does_fail)
-  save_or_print("out", add => {
-    add(one_step())
-    _ = tasks.sleep(1s)
-    expect Fs.failing_syncs == 0
-  }) catch _ {
-    expect does_fail
-  }
-
-  expect io.read("out").size == if does_fail { 3 } else { sync_step }
-  expect io.list_names(".") == ["out"]
-}
 
 test "a part is synced as it's written, and isn't saved if such a sync fails" {
   does_fail = each(false, true)
@@ -30,7 +14,7 @@ test "a part is synced as it's written, and isn't saved if such a sync fails" {
   file_trees.save_tree_with("out", options, (edit tree) => {
     Fs.failing_syncs = Int(does_fail)
     add_file(edit tree, "out", "part", add => {
-      add(one_step())
+      add(List.filled(sync_step, u8(7)))
       _ = tasks.sleep(1s)
       expect Fs.failing_syncs == 0
     })
@@ -130,11 +114,4 @@ test "an empty folder is used though a killed run's has been opened up and can't
   file_details.make_folder("out", 0o700)
   expect save_unlisted("out") and has_every_part("out")
   expect file_details.metadata("out", false)?.mode == 0o700
-}
-
-test "a file is saved through a link" {
-  io.save("real", "old")
-  file_details.make_symlink("real", "link")
-  save_or_print("link", add => add("new"))
-  expect io.read_text("real") == "new"
 }
