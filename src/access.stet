@@ -1,5 +1,5 @@
 // Who may use a folder, and the files that are made in it.
-import system { OpenFile }
+import system { Disk, OpenFile }
 import unix { FileControl, FileInfo }
 
 // The attributes that hold access lists and labels.
@@ -17,7 +17,12 @@ type Id = Int where 0 <= it < 0xffff_ffff
 type Mode = Int where 0 <= it <= 0xfff
 
 // Returns none if it can't all be read.
-pub fn of(folder: OpenFile) -> Access? {
+pub fn at(path: Path) -> Access? {
+  :ok(folder) = Disk.open(:path(path), :read, :private) else return none
+  of(folder)
+}
+
+fn of(folder: OpenFile) -> Access? {
   :ok(found) = FileInfo.stat_of(folder) else return none
   var lists = List<List<u8>>()
   for name in list_names {
@@ -39,8 +44,10 @@ pub fn Access.give_to(self, folder: OpenFile) -> Bool {
     _ = FileControl.chown_in(folder, "", @user, @group)
   }
 
-  for at, name in list_names {
-    if had.lists[at] != @lists[at] { _ = FileControl.set_attribute(folder, name, @lists[at]) }
+  for index, name in list_names {
+    if had.lists[index] != @lists[index] {
+      _ = FileControl.set_attribute(folder, name, @lists[index])
+    }
   }
 
   if of(folder)?.mode != @mode { _ = FileControl.chmod_in(folder, "", @mode) }

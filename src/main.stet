@@ -49,7 +49,7 @@ data Options {
     parts is none or out is not none, "--parts needs --out",
     (parts?.count() else 1) <= 20_000 or memory.bytes >= 8 << 20,
     "more than 20,000 parts need a --memory of 8M or more",
-    output_folder.can_save_folder(out?.text() else "", parts?.count() else 1),
+    output_folder.can_save(out?.text() else "", parts?.count() else 1),
     "more than 10,000 parts need a folder whose own name has 238 bytes or fewer"
 
 Options is cli.Cli {
@@ -216,7 +216,7 @@ fn write_whole(out: Path?) {
 // The folder appears with all of its parts or not at all. Parts from two runs would share records,
 // so they must never be mixed.
 fn write_parts(parts: Parts, folder: Path) {
-  output_folder.save_folder(folder, parts.count(), (edit writer) => {
+  output_folder.save(folder, parts.count(), (edit writer) => {
     var shuffled = Shuffled.new(total => parts.ends(total))
     ends = shuffled.ends
     for index, end in ends {

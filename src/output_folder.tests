@@ -30,7 +30,7 @@ const count = 20
 
 // Returns whether it succeeded. The library syncs nothing, unless it keeps the folder out of reach.
 fn save_unlisted(folder: Path) -> Bool {
-  save_folder(
+  save(
     folder,
     count,
     max_listed: 0,
@@ -81,14 +81,14 @@ test "a folder of very many parts is saved even if its name is too long to find 
 
 test "very many parts are accepted just when their unfinished folder can be found by name" {
   name = "x".repeat(each(238, 239))
-  save_folder("./{name}", 0, (edit _tree) => {
-    expect can_save_folder(name, 10_001) == (find_unfinished("./{name}") is not none)
+  save("./{name}", 0, (edit _tree) => {
+    expect can_save(name, 10_001) == (unfinished.find("./{name}") is not none)
   })
 }
 
-expect can_save_folder("x".repeat(239), 10_000)
-expect can_save_folder("{"x".repeat(239)}/{"é".repeat(119)}//", 10_001)
-expect not can_save_folder("a/{"é".repeat(120)}/", 10_001)
+expect can_save("x".repeat(239), 10_000)
+expect can_save("{"x".repeat(239)}/{"é".repeat(119)}//", 10_001)
+expect not can_save("a/{"é".repeat(120)}/", 10_001)
 
 test "an empty folder is refused if its group or mode can't be kept, even with no error" {
   io.make_folders("out")
@@ -101,9 +101,7 @@ test "an empty folder is refused if its group or mode can't be kept, even with n
     FileControl.chmod_in.answer_next(if is_quiet { :done } else { :failed(:denied) })
   }
 
-  expect save_folder("out", 1, (edit _tree) => panic("no part is written")) fails UnusableFolder {
-    ..,
-  }
+  expect save("out", 1, (edit _tree) => panic("no part is written")) fails UnusableFolder { .. }
 
   expect io.list_names(".") == ["out"] and file_details.metadata("out", false)?.mode == 0o2770
 }
