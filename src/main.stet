@@ -5,11 +5,10 @@ import error
 import io
 import sockets
 import system
-import ./file_kinds
 import ./inputs
-import ./names { Names }
+import ./names { CommandLine }
 import ./open_files
-import ./options { Memory, Options }
+import ./options { Options }
 import ./outlet { Shuffled }
 import ./output_file
 import ./output_folder
@@ -20,50 +19,6 @@ import ./settings { Settings }
 import ./shuffle
 import ./signals { Shield }
 import ./temp
-
-fn names_of(options: Options, parsing: Size) -> Names {
-  // It takes more memory through a link. Only a run that uses it needs it to be there.
-  folder = options.temp_folder()
-  real_size = if system.Disk.real_path(folder) is :ok(real) { real.size } else { 0 }
-  Names {
-    inputs: options.files.size,
-    input_bytes: options.files.sum(file => file.file()?.text().size else 0),
-    temp_path_bytes: max(folder.display().size, real_size),
-    parsing,
-  }
-}
-
-// The names come out of the budget, and a run is refused if they leave too little.
-fn plan_for(options: Options, given: Names) -> Plan {
-  part_count = options.parts?.count() else 1
-  cost = given.cost(output_folder.cost_of_parts(part_count))
-  smaller = Plan.new(options.memory.bytes).without(cost) else {
-    enough = Memory { bytes: plan.budget_to_give_up(cost) }
-    costly = if given.are_many_or_long() {
-      "names of {options.files.size} inputs"
-    } else {
-      "long paths"
-    }
-
-    fail cli.invalid(
-      "fairshuffle",
-      "the {system.unquoted_line(costly)} need more --memory, such as {enough.text()}",
-    )
-  }
-
-  smaller.for_parts(part_count)
-}
-
-// Looks up every input, so that what its path takes can be measured. A wrong name among several is
-// reported before any input is read.
-fn check_inputs(options: Options) {
-  for file in options.files {
-    // A named pipe isn't tried, since its writer would notice.
-    if file.path() is some(path) and not file_kinds.is_stream(path) and options.files.size > 1 {
-      _ = io.reader(path)
-    }
-  }
-}
 
 fn send_input(options: Options, plan: Plan, shield: any Shield) {
   refusal.locate(options.files, () => {
@@ -105,9 +60,7 @@ fn files_at_start(options: Options) -> Size {
   }
 }
 
-fn run(options: Options, parsing: Size, shield: any Shield) {
-  check_inputs(options)
-  plan = plan_for(options, names_of(options, parsing))
+fn run(options: Options, plan: Plan, shield: any Shield) {
   outlet.connect(
     () => send_input(options, plan, shield),
     () => {
@@ -124,15 +77,14 @@ fn run(options: Options, parsing: Size, shield: any Shield) {
 claim before temp.create(_) inside sockets.until_signal { true }
 
 fn main() -> u8 {
-  at_start = names.allocated_at_start()
-  options = cli.read<Options>("fairshuffle") catch e { return cli.report(e) }
-  parsing = max(names.allocated() - at_start, 0)
+  command_line = CommandLine.read() catch e { return cli.report(e) }
+  options = command_line.options
   cores.at_most(Plan.new(options.memory.bytes).cores)
 
   {
     open_files.check_free(files_at_start(options))
     catching = options.catching()
-    catching.run(() => run(options, parsing, catching))
+    catching.run(() => run(options, command_line.plan(), catching))
   } catch e {
     if e is cli.Error(invalid) { return cli.report(invalid) }
 

@@ -1,65 +1,76 @@
-// What a run's names take in memory: its inputs', its output's and its temporary folder's. The
-// runtime keeps megabytes for a path that's very deep, so this asks it.
+// Takes a run's names out of its budget: its inputs', its output's and its temporary folder's. The
+// runtime keeps megabytes for a path that's very deep, so this measures what it has allocated.
+import cli
+import io
 import runtime
+import system
 import tasks
+import ./file_kinds
+import ./name_cost { Names }
+import ./options { Memory, Options }
+import ./output_folder
+import ./plan { Plan }
 
-// How much of the program's own 6 MB it may have allocated before it reads any input.
-const max_at_start = 1700 << 10
-
-// So few fit in the program's own 6 MB, beside whatever else the command line has, if they take so
-// little. That includes what any run starts with.
-const max_free_names = 64
-const max_free_bytes = 400 << 10
-
-// What a name is supposed to take beside its copies, where the runtime doesn't say.
-const usual_cost = 1500
-
-// The copies of an input's name that reading the command line makes, and those that the runtime
-// doesn't count or that come later.
-const parsed_copies = 4
-const unseen_copies = 4
-
-// Each open pile keeps copies of its folder's path. The program's 6 MB allows for a usual one.
-const copies_per_pile = 7
-const usual_path = 200
-
-// Four levels of scattering would fill any disk. The rest are for busy groups and long records.
-const max_open_piles = 4 * 128 + 50
-
-pub data Names {
-  inputs: Size,
-  input_bytes: Size,
-  temp_path_bytes: Size,
-  parsing: Size,  // What was allocated to read the whole command line, with any list of parts.
-}
+// The options, and what was allocated to read them, with any list of parts.
+pub type CommandLine { pub readonly options: Options, bytes: Size }
 
 // The runtime makes about so many copies of the command line before main starts.
 const copies_at_start = 6
 
-pub fn allocated() -> Size { runtime.read(:memory) else 0 }
-
-// What's allocated for other things than the command line. Ask before that's read.
-pub fn allocated_at_start() -> Int {
-  allocated() - copies_at_start * Env.args().sum(argument => argument.size)
+pub fn CommandLine.read() -> CommandLine {
+  others = allocated() - copies_at_start * Env.args().sum(argument => argument.size)
+  options = cli.read<Options>("fairshuffle")
+  CommandLine { options, bytes: max(allocated() - others, 0) }
 }
 
-// How much of the budget they take. Ask once every path has been looked up, and before any work is
-// done. `to_come` is what the parts will add, since those share the program's 6 MB too.
-pub fn Names.cost(self, to_come: Size) -> Size {
-  parsed = parsed_copies * @input_bytes
-  unseen = unseen_copies * @input_bytes
-    + copies_per_pile * max_open_piles * max(@temp_path_bytes - usual_path, 0)
-  if @inputs <= max_free_names and allocated() - @parsing + parsed + unseen <= max_free_bytes {
-    return 0
+// Shares out what the names leave of the budget, or refuses the run if that's too little. Call it
+// before any work is done, since all that has been allocated is put down to them.
+pub fn CommandLine.plan(self) -> Plan {
+  names = look_up(@options)
+  cost = if names.are_free(allocated() - @bytes) {
+    0
+  } else {
+    names.cost(settled_allocation(), output_folder.cost_of_parts(@options.part_count()))
   }
 
-  // The runtime's figure may be 10 ms old, but a small run isn't made to wait for it.
-  _ = tasks.sleep(20ms)
-  seen = runtime.read(:memory) else (usual_cost * @inputs + parsed)
-  max(seen + unseen + to_come - max_at_start, 0)
+  smaller = Plan.new(@options.memory.bytes).without(cost) else fail too_costly(names, cost)
+  smaller.for_parts(@options.part_count())
 }
 
-// Whether the inputs are to blame for a refusal, and not the other paths.
-pub fn Names.are_many_or_long(self) -> Bool {
-  @inputs > max_free_names or (parsed_copies + unseen_copies) * @input_bytes > max_free_bytes / 2
+// Has the runtime look up every path, so that what it keeps for those can be measured. A wrong name
+// among several inputs is reported now, before any is read.
+fn look_up(options: Options) -> Names {
+  if options.out is some(out) { _ = file_kinds.is_stream(out.path()) }
+  for file in options.files {
+    // A named pipe isn't opened, since its writer would notice.
+    if file.path() is some(path) and not file_kinds.is_stream(path) and options.files.size > 1 {
+      _ = io.reader(path)
+    }
+  }
+
+  // It takes more memory through a link. Only a run that uses it needs it to be there.
+  folder = options.temp_folder()
+  real_size = if system.Disk.real_path(folder) is :ok(real) { real.size } else { 0 }
+  Names {
+    inputs: options.files.size,
+    input_bytes: options.files.sum(file => file.file()?.text().size else 0),
+    temp_path_bytes: max(folder.display().size, real_size),
+  }
+}
+
+// The runtime's figure may be 10 ms old, but a small run isn't made to wait for it.
+fn allocated() -> Size { runtime.read(:memory) else 0 }
+
+fn settled_allocation() -> Size? {
+  _ = tasks.sleep(20ms)
+  try runtime.read(:memory)
+}
+
+fn too_costly(names: Names, cost: Size) -> cli.Error {
+  enough = Memory { bytes: plan.budget_to_give_up(cost) }
+  costly = if names.are_many_or_long() { "names of {names.inputs} inputs" } else { "long paths" }
+  cli.invalid(
+    "fairshuffle",
+    "the {system.unquoted_line(costly)} need more --memory, such as {enough.text()}",
+  )
 }

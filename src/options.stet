@@ -97,6 +97,8 @@ pub fn Options.key(self, header: Header) -> FieldNumber? {
   @key_number() else header.find_column(column, @format())
 }
 
+pub fn Options.part_count(self) -> Int { @parts?.count() else 1 }
+
 pub fn Options.temp_folder(self) -> Path { @temp_dir?.path() else io.temp_folder() }
 
 pub fn Options.layout(self) -> Layout {

@@ -8,7 +8,8 @@ pub type Budget = Int where it >= 64 * 1024
 
 // A scatter keeps a file open for each pile, and scatters nest. This many leaves room for several
 // levels under the usual limit of 1,024 open files.
-pub type PileCount = Int where 2 <= it <= 128
+pub const max_pile_count = 128
+pub type PileCount = Int where 2 <= it <= max_pile_count
 
 // With more, reading and writing would take longer than shuffling anyway.
 type CoreCount = Int where 1 <= it <= 8
@@ -62,8 +63,8 @@ pub fn Plan.new(budget: Budget) -> Plan {
     <= result.room + if budget < 1 << 20 { max_borrowed } else { 0 }
   claim result.scatter_cost() <= bytes_per_extra_core
 
-  buffers = min(budget / 4, 128 * max_pile_buffer)
-  max_piles = min(buffers / min_pile_buffer, 128)
+  buffers = min(budget / 4, max_pile_count * max_pile_buffer)
+  max_piles = min(buffers / min_pile_buffer, max_pile_count)
   cores = min(1 + budget / 8 / bytes_per_extra_core, 8)
   Plan {
     room: min(budget - buffers - (cores - 1) * bytes_per_extra_core, batch.max_bytes),
