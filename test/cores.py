@@ -5,6 +5,8 @@ import itertools
 import os
 import subprocess
 
+from program import PROGRAM, on_cores
+
 # People keep seeds to repeat their experiments, so this order must never change.
 SAVED_ORDER = "09c6aec428db762c6904aff75817cbc3f4d3bc1397650a02295a822f2ac2c4ac"
 
@@ -24,9 +26,8 @@ def event(n):
 
 
 def run(budget, cores, *options):
-    command = [os.environ["PROGRAM"], "in", "-s", "3", "-g", "2", "-m", budget, "-T", ".", *options]
-    environment = {**os.environ, "STET_CORES": str(cores)}
-    return subprocess.run(command, env=environment, stdout=subprocess.PIPE, check=True).stdout
+    command = [PROGRAM, "in", "-s", "3", "-g", "2", "-m", budget, "-T", ".", *options]
+    return subprocess.run(command, env=on_cores(cores), stdout=subprocess.PIPE, check=True).stdout
 
 
 def cuts_near(groups):
@@ -77,8 +78,8 @@ for budget in ["64M", "96M"]:
 with open("in", "wb") as file:
     file.writelines([*records[:400_000], b"no key\n", *records[400_000:401_000], b"nor this\n"])
 failure = subprocess.run(
-    [os.environ["PROGRAM"], "in", "-s", "3", "-g", "2", "-m", "96M", "-T", ".", "-o", "out"],
-    env={**os.environ, "STET_CORES": "4"},
+    [PROGRAM, "in", "-s", "3", "-g", "2", "-m", "96M", "-T", ".", "-o", "out"],
+    env=on_cores(4),
     capture_output=True,
     timeout=120,
 )

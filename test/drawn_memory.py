@@ -6,9 +6,9 @@ more cases than the gate tries, give the first seed and the last.
 """
 import os
 import random
-import sys
 
 from peak import measure, skip_without_proc
+from program import drawn_seeds
 
 
 def write_input(rng, budget_kb, is_grouped):
@@ -27,8 +27,7 @@ def write_input(rng, budget_kb, is_grouped):
 
 
 skip_without_proc()
-first, last = map(int, sys.argv[1:] or [1, 24])
-for seed in range(first, last + 1):
+for seed in drawn_seeds(24):
     rng = random.Random(seed)
     budget_kb = rng.randint(64, rng.choice([1, 8, 128, 128]) << 10)
     is_grouped = rng.random() < 0.7

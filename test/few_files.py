@@ -5,15 +5,16 @@ import os
 import shutil
 import subprocess
 
+from program import on_cores, with_file_limit
+
 REFUSAL = b"fairshuffle: the limit on open files is too low (see ulimit -n)\n"
 
 LOWEST = 6  # With fewer, the runtime may not get as far as the program.
 
 
 def shuffle(limit, cores, arguments):
-    limited = ["sh", "-c", f'ulimit -n {limit} && exec "$@"', "sh", os.environ["PROGRAM"]]
-    command = [*limited, "-s", "1", "-T", "w", *arguments.split()]
-    return subprocess.run(command, capture_output=True, env={**os.environ, "STET_CORES": str(cores)})
+    command = [*with_file_limit(limit), "-s", "1", "-T", "w", *arguments.split()]
+    return subprocess.run(command, capture_output=True, env=on_cores(cores))
 
 
 def check_refusal(run, name):

@@ -10,7 +10,8 @@ import os
 import random
 import struct
 import subprocess
-import sys
+
+from program import PROGRAM, drawn_seeds
 
 LISTS = ["system.posix_acl_access", "system.posix_acl_default"]
 GROUPS = [0, 50, 60] if os.getuid() == 0 else [os.getgid(), *os.getgroups()]
@@ -74,7 +75,7 @@ def check(seed):
 
     # Over 10,000 parts are saved another way.
     count = 10_001 if seed % 50 == 0 and len(out) < 200 else 2
-    command = [os.environ["PROGRAM"], "-s", "1", "-p", "1," + "0," * (count - 2) + "rest", "-o", out]
+    command = [PROGRAM, "-s", "1", "-p", "1," + "0," * (count - 2) + "rest", "-o", out]
     run = subprocess.run(command, input=b"a\nb\n", capture_output=True)
     assert (run.returncode, run.stderr) == (0, b""), (seed, run.stderr)
     assert (access(parent), access(out)) == folders, (seed, access(out), folders[1])
@@ -84,6 +85,5 @@ def check(seed):
         assert access(f"{out}/{part}") == new_file, (seed, access(f"{out}/{part}"), new_file)
 
 
-first, last = map(int, sys.argv[1:] or [1, 200])
-for seed in range(first, last + 1):
+for seed in drawn_seeds(200):
     check(seed)

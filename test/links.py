@@ -6,11 +6,13 @@ import os
 import subprocess
 import tempfile
 
+from program import PROGRAM
+
 RECORDS = b"".join(b"%d\n" % n for n in range(20_000))  # They need piles.
 
 
 def shuffle(*arguments, **variables):
-    command = [os.environ["PROGRAM"], "-s", "1", "-m", "64K", *arguments]
+    command = [PROGRAM, "-s", "1", "-m", "64K", *arguments]
     run = subprocess.run(command, input=RECORDS, capture_output=True, env=variables)
     assert (run.returncode, run.stderr) == (0, b""), (arguments, variables, run.stderr)
     return run.stdout

@@ -7,12 +7,11 @@ import os
 import random
 import re
 import subprocess
-import sys
 
 from peak import OVERHEAD_MB, run_for_peak, skip_without_proc
+from program import PROGRAM, drawn_seeds, write_numbers
 
 REFUSAL = rb"fairshuffle: the .* need more --memory, such as (\d+)M \(see --help\)\n"
-PROGRAM = os.environ["PROGRAM"]
 
 
 def check(name, arguments, budget_kb, out, expected, may_refuse=True):
@@ -29,11 +28,6 @@ def check(name, arguments, budget_kb, out, expected, may_refuse=True):
     with open(out, "rb") as file:
         assert file.read() == plain.stdout, f"{name}: the names changed the order"
     os.remove(out)
-
-
-def write_numbers(path, count, times=1):
-    with open(path, "wb") as file:
-        file.write(b"".join(b"%d\n" % n for n in range(1, count + 1)) * times)
 
 
 skip_without_proc()
@@ -59,8 +53,7 @@ def draw_folder(role, rng):
 # Any name may be long: those of the inputs, the output, the temporary folders and the working one.
 write_numbers("large", 100_000, 40)
 top = os.getcwd()
-first, last = map(int, sys.argv[1:] or [1, 16])
-for seed in range(first, last + 1):
+for seed in drawn_seeds(16):
     rng = random.Random(seed)
     inputs, out, temp, unused, working = (draw_folder(f"{role}{seed}", rng) for role in "iotuw")
     count = rng.choice([1, 2, 64, rng.randint(1, 64), rng.randint(65, 300)])

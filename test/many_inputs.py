@@ -8,19 +8,17 @@ import os
 import random
 import re
 import subprocess
-import sys
 
 from peak import OVERHEAD_MB, run_for_peak, skip_without_proc
+from program import PROGRAM, drawn_seeds, with_file_limit
 
 REFUSAL = rb"fairshuffle: the names of \d+ inputs need more --memory, such as (\d+)M \(see --help\)\n"
-PROGRAM = os.environ["PROGRAM"]
 
 
 def shuffle(names, budget_kb, *options):
     """Returns the exit code and the message of a run that can't keep all of its inputs open."""
-    limited = ["sh", "-c", 'ulimit -n 1000 && exec "$@"', "sh", PROGRAM]
     settings = ["-s", "1", "-m", f"{budget_kb}K", "-T", ".", *options]
-    code, errors, peak = run_for_peak([*limited, *names, *settings, "-o", "out"])
+    code, errors, peak = run_for_peak([*with_file_limit(1000), *names, *settings, "-o", "out"])
     if code != 0:
         assert code == 2 and re.fullmatch(REFUSAL, errors) and not os.path.exists("out"), errors
         return code, errors
@@ -74,8 +72,7 @@ code, errors = shuffle(names, 1024)
 assert code == 2 and shuffle(names, int(re.fullmatch(REFUSAL, errors)[1]) << 10) == (0, b"")
 
 # Nearly the most names that a budget allows.
-first, last = map(int, sys.argv[1:] or [1, 6])
-for seed in range(first, last + 1):
+for seed in drawn_seeds(6):
     rng = random.Random(seed)
     budget_kb = rng.randint(64, [1, 8, 40][seed % 3] << 10)
     folder, temp = rng.choice(["days", "linked"]), rng.choice([".", "linked"])

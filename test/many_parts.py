@@ -7,9 +7,9 @@ import os
 import random
 import shutil
 import subprocess
-import sys
 
 from peak import OVERHEAD_MB, run_for_peak, skip_without_proc
+from program import PROGRAM, drawn_seeds, write_numbers
 
 REFUSAL = b"fairshuffle: more than 20,000 parts need a --memory of 8M or more (see --help)\n"
 
@@ -17,7 +17,7 @@ REFUSAL = b"fairshuffle: more than 20,000 parts need a --memory of 8M or more (s
 def check(budget_kb, sizes, *options):
     """Divides `in` into parts of these sizes, and a last one for the rest."""
     name = f"{len(sizes) + 1} parts in {budget_kb}K"
-    command = [os.environ["PROGRAM"], "in", "-s", "1", "-m", f"{budget_kb}K", "-T", ".", *options]
+    command = [PROGRAM, "in", "-s", "1", "-m", f"{budget_kb}K", "-T", ".", *options]
     code, errors, peak = run_for_peak([*command, "-o", "out", "-p", ",".join([*sizes, "rest"])])
     extra_kb = int(peak * 1024) - budget_kb
     print(f"{name}: exit code {code}, the budget and {extra_kb} KB", flush=True)
@@ -38,18 +38,13 @@ def check(budget_kb, sizes, *options):
     shutil.rmtree("out")
 
 
-def write_numbers(count):
-    with open("in", "wb") as file:
-        file.writelines(b"%d\n" % n for n in range(1, count + 1))
-
-
 skip_without_proc()
 
-write_numbers(1_000_000)
+write_numbers("in", 1_000_000)
 check(1024, ["1"] * 64_999)
 
 # Each side of the limits.
-write_numbers(5)
+write_numbers("in", 5)
 check(8191, ["0"] * 19_999 + ["2"])
 check(8192, ["0"] * 19_999 + ["2"])
 check(64, ["0"] * 19_998 + ["2"])
@@ -58,9 +53,8 @@ check(64, ["0"] * 19_998 + ["2"])
 check(64, ["000000000000"] * 9_998 + ["2"])
 
 # Any budget, and any list that fits in an argument, which Linux limits to 128 KB.
-write_numbers(1_000_000)
-first, last = map(int, sys.argv[1:] or [1, 6])
-for seed in range(first, last + 1):
+write_numbers("in", 1_000_000)
+for seed in drawn_seeds(6):
     rng = random.Random(seed)
     count = rng.choice([rng.randint(2, 20_000), 10_000, 20_000, rng.randint(20_001, 65_000)])
     sizes = [size for size in ["1", "15", "00010", "0.001%"] if (len(size) + 1) * count < 131_000]

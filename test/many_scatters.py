@@ -3,11 +3,12 @@
 
 The gate tries the small budgets, where the margin is thinnest. With --all it tries larger ones too.
 """
-import os
 import random
 import subprocess
 import sys
 import tempfile
+
+from program import PROGRAM, skip_without
 
 # Each is a seed and a budget in KB.
 SMALL = [(0, 1024), (1, 4000), (5, 64), (7, 512), (6, 8192), (8, 512)]
@@ -36,12 +37,8 @@ def write_input(file, rng, budget_kb, is_csv):
         file.write(b"s%d\t%s\n" % (key, b"x" * rng.choice([1000, 3000])))
 
 
-if not os.path.exists("/usr/bin/time"):
-    with open(os.environ["SKIP_FILE"], "w") as skip:
-        skip.write("there's no GNU time to measure memory by")
-    raise SystemExit
+skip_without("/usr/bin/time", "there's no GNU time to measure memory by")
 
-program = os.path.abspath(os.environ["PROGRAM"])
 over = []
 for seed, budget_kb in SMALL + (LARGE if "--all" in sys.argv else []):
     with tempfile.TemporaryDirectory(dir=".") as work:
@@ -52,7 +49,7 @@ for seed, budget_kb in SMALL + (LARGE if "--all" in sys.argv else []):
         # The most parts that the budget allows, in the longest list that an argument holds.
         sizes = "00001," * 19_999 if budget_kb < 8192 else "1," * 65_500
         options += ["--parts", f"{sizes}rest"]
-        subprocess.run(["/usr/bin/time", "-f%M", "-opeak", program, *options], cwd=work, check=True)
+        subprocess.run(["/usr/bin/time", "-f%M", "-opeak", PROGRAM, *options], cwd=work, check=True)
         with open(f"{work}/peak") as file:
             extra_kb = int(file.read()) - budget_kb
     print(f"{budget_kb}K: the budget and {extra_kb} KB", flush=True)

@@ -6,24 +6,13 @@ For more drawn cases than the gate tries, give the first seed and the last.
 import os
 import pty
 import random
-import re
 import select
 import signal
 import subprocess
-import sys
 import time
 
-SIGNALS = [signal.SIGINT, signal.SIGTERM, signal.SIGHUP]
-
-
-def heed_signals():
-    for number in SIGNALS:
-        signal.signal(number, signal.SIG_DFL)
-
-
-def start(arguments, **streams):
-    command = [os.environ["PROGRAM"], "-s", "1", "-T", "work", *arguments]
-    return subprocess.Popen(command, preexec_fn=heed_signals, **{"stderr": subprocess.PIPE, **streams})
+from program import drawn_seeds
+from stopping import SIGNALS, faults_of_stop, start
 
 
 def wait_until_full(run, output):
@@ -34,15 +23,7 @@ def wait_until_full(run, output):
 
 
 def stop(name, run, number):
-    """It has to end by the signal within a second, say a line at most, and leave nothing."""
-    run.send_signal(number)
-    try:
-        run.wait(1)
-    except subprocess.TimeoutExpired:
-        run.kill()
-    outcome = (run.wait(), run.stderr.read().decode() if run.stderr else "", os.listdir("work"))
-    if not re.fullmatch("(fairshuffle:.*\n)?", outcome[1]) or outcome[::2] != (-number, []):
-        failures.append(f"{name}, {number.name}: {outcome}"[:300])
+    failures.extend(faults_of_stop(name, run, number, seconds=1))
 
 
 os.mkdir("work")
@@ -76,8 +57,7 @@ with open("in", "wb") as file:
     for n in range(600_000):
         file.write(b"%d\t%s\n" % (n % (1 + n % 997), b"x" * (300_000 if n % 30_000 == 0 else 60)))
 
-first, last = map(int, sys.argv[1:] or [1, 60])
-for seed in range(first, last + 1):
+for seed in drawn_seeds(60):
     rng = random.Random(seed)
     arguments = ["in", "-m", rng.choice(["64K", "64K", "300K", "4M", "64M", "1G"])]
     arguments += rng.choice([[], ["-g", "1"]])

@@ -5,6 +5,8 @@ import os
 import subprocess
 import time
 
+from program import PROGRAM, skip_without
+
 OVERHEAD_MB = 6  # The program itself, and its buffers for input and output.
 
 
@@ -16,7 +18,7 @@ def peak_mb(pid):
 
 def measure(name, budget_kb, *options):
     """Shuffles `in` from a file and from a pipe, into files of those names, and checks each peak."""
-    command = [os.environ["PROGRAM"], "-m", f"{budget_kb}K", "-T", ".", *options]
+    command = [PROGRAM, "-m", f"{budget_kb}K", "-T", ".", *options]
     size = os.path.getsize("in")
     for source in ["file", "pipe"]:
         cat = subprocess.Popen(["cat", "in"], stdout=subprocess.PIPE) if source == "pipe" else None
@@ -50,7 +52,4 @@ def run_for_peak(command):
 
 
 def skip_without_proc():
-    if not os.path.exists("/proc/self/status"):
-        with open(os.environ["SKIP_FILE"], "w") as skip:
-            skip.write("there's no /proc to measure memory by")
-        raise SystemExit
+    skip_without("/proc/self/status", "there's no /proc to measure memory by")

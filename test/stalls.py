@@ -3,13 +3,11 @@
 import itertools
 import os
 import pty
-import re
 import signal
 import socket
-import subprocess
 import time
 
-SIGNALS = [signal.SIGINT, signal.SIGTERM, signal.SIGHUP]
+from stopping import SIGNALS, faults_of_stop, start
 
 with open("in", "wb") as file:
     file.write(b"a record\n" * 1_000_000)
@@ -45,26 +43,10 @@ stalls = [
     (["in", "-o", f"/dev/fd/{clogged}"], {"pass_fds": [clogged]}),
 ]
 
-
-def heed_signals():
-    for number in SIGNALS:
-        signal.signal(number, signal.SIG_DFL)
-
-
 failures = []
 for (arguments, streams), number in zip(stalls, itertools.cycle([*SIGNALS, signal.SIGTERM])):
-    command = [os.environ["PROGRAM"], "-s", "1", "-T", "work", *arguments]
-    run = subprocess.Popen(command, stderr=subprocess.PIPE, preexec_fn=heed_signals, **streams)
+    run = start(arguments, **streams)
     time.sleep(0.5)
-    run.send_signal(number)
-    try:
-        outcome = (run.wait(10), os.listdir("work"))
-    except subprocess.TimeoutExpired:
-        run.kill()
-        run.wait()
-        outcome = "still running after 10 seconds"
-    said = run.stderr.read().decode()
-    if outcome != (-number, []) or not re.fullmatch("(fairshuffle:.*\n)?", said):
-        failures.append(f"{' '.join(arguments)} {streams}, {number.name}: {outcome}, {said!r}")
+    failures += faults_of_stop(f"{' '.join(arguments)} {streams}", run, number, seconds=10)
 
 assert not failures, "\n".join(failures)

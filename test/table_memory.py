@@ -3,6 +3,7 @@
 import os
 
 from peak import OVERHEAD_MB, measure, run_for_peak, skip_without_proc
+from program import PROGRAM
 
 
 def shuffle(name, records, budget_mb, *options):
@@ -22,7 +23,7 @@ row = b"," * 2_000_001 + b"ann\n"
 assert shuffle("a CSV header", [header, row], 1, "--csv", "--header", "-g", "user") == header + row
 
 # A later input's header is compared with the first, and isn't held either.
-command = [os.environ["PROGRAM"], "in", "in", "-s", "1", "-m", "1M", "-T", ".", "-o", "twice"]
+command = [PROGRAM, "in", "in", "-s", "1", "-m", "1M", "-T", ".", "-o", "twice"]
 code, errors, peak = run_for_peak(command + ["--csv", "--header"])
 assert (code, errors, os.path.getsize("twice")) == (0, b"", len(header + row + row))
 assert peak <= 1 + OVERHEAD_MB, f"two headers: {peak} MB"
@@ -46,7 +47,7 @@ shuffle("many rows, and busy groups", rows, 16, "--csv", "-g", "1")
 for start, line in [(b'"', 1), (b'id\n"', 2)]:
     with open("in", "wb") as file:
         file.writelines([start, text, text])
-    command = [os.environ["PROGRAM"], "in", "-s", "1", "-m", "1M", "-T", ".", "-o", "out", "--csv"]
+    command = [PROGRAM, "in", "-s", "1", "-m", "1M", "-T", ".", "-o", "out", "--csv"]
     code, errors, peak = run_for_peak(command + ["--header"])
     assert (code, errors) == (1, b"fairshuffle: line %d has a quote that's never closed\n" % line)
     assert peak <= 1 + OVERHEAD_MB and not os.path.exists("out"), f"an unclosed quote: {peak} MB"

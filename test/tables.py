@@ -6,14 +6,15 @@ import os
 import random
 import subprocess
 
+from program import PROGRAM, on_cores
+
 MARK = b"\xef\xbb\xbf"
 HEADER = MARK + b'id,"the\r\nreview",user\r\n'
 
 
 def run(*options, cores=4, **streams):
-    command = [os.environ["PROGRAM"], "-s", "3", "-T", ".", *options]
-    environment = {**os.environ, "STET_CORES": str(cores)}
-    return subprocess.run(command, env=environment, capture_output=True, **streams)
+    command = [PROGRAM, "-s", "3", "-T", ".", *options]
+    return subprocess.run(command, env=on_cores(cores), capture_output=True, **streams)
 
 
 def spelled(value, rng):
