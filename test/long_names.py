@@ -8,7 +8,7 @@ import random
 import re
 import subprocess
 
-from peak import OVERHEAD_MB, run_for_peak, skip_without_proc
+from peak import check_peak, run_for_peak, skip_without_proc
 from program import PROGRAM, drawn_seeds, write_numbers
 
 REFUSAL = rb"fairshuffle: the .* need more --memory, such as (\d+)M \(see --help\)\n"
@@ -20,10 +20,8 @@ def check(name, arguments, budget_kb, out, expected, may_refuse=True):
         assert not os.path.exists(out), name
         return check(name, arguments, int(advice[1]) << 10, out, expected, may_refuse=False)
 
-    extra_kb = int(peak * 1024) - budget_kb
-    print(f"{name}, in {budget_kb}K: the budget and {extra_kb} KB", flush=True)
     assert (code, errors) == (0, b""), f"{name}: {errors}"
-    assert extra_kb <= OVERHEAD_MB << 10, f"{name}: over the budget"
+    check_peak(name, peak, budget_kb)
     plain = subprocess.run([PROGRAM, *expected, "-m", f"{budget_kb}K"], stdout=subprocess.PIPE)
     with open(out, "rb") as file:
         assert file.read() == plain.stdout, f"{name}: the names changed the order"

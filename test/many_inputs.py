@@ -9,7 +9,7 @@ import random
 import re
 import subprocess
 
-from peak import OVERHEAD_MB, run_for_peak, skip_without_proc
+from peak import check_peak, run_for_peak, skip_without_proc
 from program import PROGRAM, drawn_seeds, with_file_limit
 
 REFUSAL = rb"fairshuffle: the names of \d+ inputs need more --memory, such as (\d+)M \(see --help\)\n"
@@ -23,9 +23,7 @@ def shuffle(names, budget_kb, *options):
         assert code == 2 and re.fullmatch(REFUSAL, errors) and not os.path.exists("out"), errors
         return code, errors
 
-    extra_kb = int(peak * 1024) - budget_kb
-    print(f"{len(names)} inputs in {budget_kb}K: the budget and {extra_kb} KB", flush=True)
-    assert extra_kb <= OVERHEAD_MB << 10, "over the budget"
+    check_peak(f"{len(names)} inputs", peak, budget_kb)
     with open("joined", "wb") as joined:
         for name in names:
             with open(name, "rb") as file:

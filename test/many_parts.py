@@ -8,7 +8,7 @@ import random
 import shutil
 import subprocess
 
-from peak import OVERHEAD_MB, run_for_peak, skip_without_proc
+from peak import check_peak, run_for_peak, skip_without_proc
 from program import PROGRAM, drawn_seeds, write_numbers
 
 REFUSAL = b"fairshuffle: more than 20,000 parts need a --memory of 8M or more (see --help)\n"
@@ -19,9 +19,7 @@ def check(budget_kb, sizes, *options):
     name = f"{len(sizes) + 1} parts in {budget_kb}K"
     command = [PROGRAM, "in", "-s", "1", "-m", f"{budget_kb}K", "-T", ".", *options]
     code, errors, peak = run_for_peak([*command, "-o", "out", "-p", ",".join([*sizes, "rest"])])
-    extra_kb = int(peak * 1024) - budget_kb
-    print(f"{name}: exit code {code}, the budget and {extra_kb} KB", flush=True)
-    assert extra_kb <= OVERHEAD_MB << 10, f"{name}: over the budget"
+    check_peak(name, peak, budget_kb)
     if len(sizes) >= 20_000 and budget_kb < 8 << 10:
         assert (code, errors, os.listdir()) == (2, REFUSAL, ["in"]), f"{name}: {errors}"
         return

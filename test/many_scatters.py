@@ -8,6 +8,7 @@ import subprocess
 import sys
 import tempfile
 
+from peak import check_peak
 from program import PROGRAM, skip_without
 
 # Each is a seed and a budget in KB.
@@ -39,7 +40,6 @@ def write_input(file, rng, budget_kb, is_csv):
 
 skip_without("/usr/bin/time", "there's no GNU time to measure memory by")
 
-over = []
 for seed, budget_kb in SMALL + (LARGE if "--all" in sys.argv else []):
     with tempfile.TemporaryDirectory(dir=".") as work:
         with open(f"{work}/in", "wb") as file:
@@ -51,9 +51,4 @@ for seed, budget_kb in SMALL + (LARGE if "--all" in sys.argv else []):
         options += ["--parts", f"{sizes}rest"]
         subprocess.run(["/usr/bin/time", "-f%M", "-opeak", PROGRAM, *options], cwd=work, check=True)
         with open(f"{work}/peak") as file:
-            extra_kb = int(file.read()) - budget_kb
-    print(f"{budget_kb}K: the budget and {extra_kb} KB", flush=True)
-    if extra_kb > 6 << 10:
-        over.append(budget_kb)
-
-assert not over, f"over these budgets: {over}"
+            check_peak(f"seed {seed}", int(file.read()), budget_kb)

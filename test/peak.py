@@ -1,4 +1,4 @@
-"""Measures the built program's peak memory, for the scripts beside this."""
+"""Measures the built program's peak memory and judges it, for the scripts beside this."""
 import contextlib
 import filecmp
 import os
@@ -7,13 +7,18 @@ import time
 
 from program import PROGRAM, skip_without
 
-OVERHEAD_MB = 6  # The program itself, and its buffers for input and output.
+OVERHEAD_KB = 6 << 10  # The program itself, and its buffers for input and output.
 
 
-def peak_mb(pid):
+def check_peak(name, peak_kb, budget_kb):
+    print(f"{name}: its budget of {budget_kb}K and {peak_kb - budget_kb} KB", flush=True)
+    assert peak_kb <= budget_kb + OVERHEAD_KB, f"{name}: took {peak_kb} KB in a budget of {budget_kb}K"
+
+
+def peak_so_far(pid):
     # getrusage would count this script's memory too, which the child had before its exec.
     with open(f"/proc/{pid}/status") as status:
-        return next(int(line.split()[1]) for line in status if line.startswith("VmHWM")) / 1024
+        return next(int(line.split()[1]) for line in status if line.startswith("VmHWM"))
 
 
 def measure(name, budget_kb, *options):
@@ -31,22 +36,21 @@ def measure(name, budget_kb, *options):
                 piece = run.stdout.read(min(left, 1 << 20))
                 assert piece, f"{name}: the output is short"
                 out.write(piece)
-            peak = peak_mb(run.pid)
+            peak = peak_so_far(run.pid)
             out.write(run.stdout.read())
         assert run.wait() == 0 and (not cat or cat.wait() == 0), name
-        assert peak <= budget_kb / 1024 + OVERHEAD_MB, f"{name}, from a {source}: took {peak} MB"
-        print(f"{name}, from a {source}: {peak:.1f} MB")
+        check_peak(f"{name}, from a {source}", peak, budget_kb)
 
     assert filecmp.cmp("file", "pipe", shallow=False), f"{name}: a pipe changed the order"
 
 
 def run_for_peak(command):
-    """Returns a command's exit code, its standard error, and the highest peak that was seen."""
+    """Returns a command's exit code, its standard error, and the highest peak that was seen, in KB."""
     run, peak = subprocess.Popen(command, stderr=subprocess.PIPE), 0
     while run.poll() is None:
         # A process that has just ended has no figure.
         with contextlib.suppress(StopIteration, ProcessLookupError):
-            peak = max(peak, peak_mb(run.pid))
+            peak = max(peak, peak_so_far(run.pid))
         time.sleep(0.002)
     return run.returncode, run.stderr.read(), peak
 

@@ -2,7 +2,7 @@
 """Checks that a table stays within its budget, however large its header or its quoted fields are."""
 import os
 
-from peak import OVERHEAD_MB, measure, run_for_peak, skip_without_proc
+from peak import check_peak, measure, run_for_peak, skip_without_proc
 from program import PROGRAM
 
 
@@ -26,7 +26,7 @@ assert shuffle("a CSV header", [header, row], 1, "--csv", "--header", "-g", "use
 command = [PROGRAM, "in", "in", "-s", "1", "-m", "1M", "-T", ".", "-o", "twice"]
 code, errors, peak = run_for_peak(command + ["--csv", "--header"])
 assert (code, errors, os.path.getsize("twice")) == (0, b"", len(header + row + row))
-assert peak <= 1 + OVERHEAD_MB, f"two headers: {peak} MB"
+check_peak("two headers", peak, 1024)
 
 header = b"x" * 30_000_000 + b"\n"
 assert shuffle("a plain header", [header, b"a\n"], 1, "--header") == header + b"a\n"
@@ -50,4 +50,5 @@ for start, line in [(b'"', 1), (b'id\n"', 2)]:
     command = [PROGRAM, "in", "-s", "1", "-m", "1M", "-T", ".", "-o", "out", "--csv"]
     code, errors, peak = run_for_peak(command + ["--header"])
     assert (code, errors) == (1, b"fairshuffle: line %d has a quote that's never closed\n" % line)
-    assert peak <= 1 + OVERHEAD_MB and not os.path.exists("out"), f"an unclosed quote: {peak} MB"
+    assert not os.path.exists("out")
+    check_peak("an unclosed quote", peak, 1024)
