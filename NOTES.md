@@ -68,8 +68,8 @@ None.
 - An input is shuffled without piles if it takes well under half of the budget, and under 2 GB. Only
   an input that needs piles, or has a long header, finds out that `--temp-dir` is wrong.
 - Each level of scattering keeps up to 128 files open, and busy groups and long records take up to
-  about 50 more. Each core takes two, and eight are kept free. Under a hard limit of 6, the runtime
-  may exit with 102 before the program starts.
+  about 50 more. Each core takes two, and eight are kept free. With a hard limit below 6, the
+  runtime may exit with 102 before the program starts.
 
 **Seeds**
 - A seed has 64 bits, so seeds can't reach every order of more than 20 records, and the order is no

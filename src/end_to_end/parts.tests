@@ -9,6 +9,19 @@ import ../main {
   five, group_and_mode, make_shared_folder, names_in, numbered_lines, refusal, staff, with_tool,
 }
 
+test "README.md's example splits a table with each user in one part" with scenarios {
+  with_tool(() => {
+    early = "ann,open\nbob,open\nann,search\ncy,open\ndee,open\n"
+    late = "bob,buy\nann,buy\neve,open\ncy,search\ndee,buy\n"
+    write_file("events.csv", "user,event\n{early}{late}")
+    options = "--seed 42 --csv --header --group-by user --parts 70%,30% --out split"
+    expect run_command("events.csv {options}") == CommandResult {}
+    expect read_file("split/part-1")
+      == "user,event\nann,open\nann,search\nann,buy\nbob,open\nbob,buy\ncy,open\ncy,search\n"
+    expect read_file("split/part-2") == "user,event\neve,open\ndee,open\ndee,buy\n"
+  })
+}
+
 test "parts go in a new folder, in the order that one file would have" with scenarios {
   with_tool(() => {
     expect run_command("in -s 1 -p 1,40%,0,rest -o out") == CommandResult {}
