@@ -4,12 +4,12 @@ part proofs/batch
 
 import masks
 import ./field { Field }
-import ./index { Index }
 import ./groups { key_at }
+import ./index { Index }
 import ./lines { block_size, joined, record_at }
 import ./quotes { Format }
-import ./word_arrays { word, word_size, words }
 import ./value { value_of }
+import ./word_arrays { word, word_size, words }
 
 // Offsets are 32 bits, which halves the index. It's no limit on the input, since a larger pile is
 // scattered again.

@@ -3,12 +3,12 @@
 // be loaded. That has no effect on the order, so it's enough to guess which group is the busiest.
 import cores
 import io
-import ./settings { Settings }
 import ./field { Field, Place }
 import ./lines
 import ./pile { Aside, Pile }
 import ./quotes { Format }
 import ./record { Record }
+import ./settings { Settings }
 import ./temp
 import ./value { value_of }
 

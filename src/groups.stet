@@ -7,8 +7,8 @@ import random
 import ./field { Field, MissingField }
 import ./lines { Span, bounds, lists_bounds, starts_of }
 import ./quotes
-import ./word_arrays { set_word, word, word_size, words }
 import ./value { Value, value_of }
+import ./word_arrays { set_word, word, word_size, words }
 
 // Keys are looked up this many at a time, so that their waits for memory overlap.
 const stride = 64

@@ -5,8 +5,8 @@ import random
 import ./field { Field, Place }
 import ./plan { PileCount }
 import ./record { Record }
-import ./word_arrays
 import ./value { Value }
+import ./word_arrays
 
 // The salt is new for each scatter, or keys that had shared a pile would share one again.
 pub data Keys { by: Field, salt: [u8; 16], piles: PileCount }

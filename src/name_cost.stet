@@ -53,9 +53,10 @@ pub fn Names.cost(self, allocated: Size?, to_come: Size) -> Size {
   max(seen + @unseen_bytes() + @pile_bytes() + to_come - max_at_start, 0)
 }
 
-const usual_names = Names { inputs: 64, input_bytes: 64 * 20, temp_path_bytes: 200 }
-
-expect usual_names.are_free(200 << 10) and not usual_names.are_free(400 << 10)
-expect not Names { ..usual_names, inputs: 65 }.are_free(0)
-expect usual_names.cost(1700 << 10, 80) == 4 * 64 * 20 + 80
-expect Names { ..usual_names, temp_path_bytes: 1200 }.cost(1700 << 10, 0) == 4 * 64 * 20 + 3_934_000
+test "a few usual names are free, and a long temporary path is counted for each pile" {
+  usual = Names { inputs: 64, input_bytes: 64 * 20, temp_path_bytes: 200 }
+  expect usual.are_free(200 << 10) and not usual.are_free(400 << 10)
+  expect not Names { ..usual, inputs: 65 }.are_free(0)
+  expect usual.cost(1700 << 10, 80) == 4 * 64 * 20 + 80
+  expect Names { ..usual, temp_path_bytes: 1200 }.cost(1700 << 10, 0) == 4 * 64 * 20 + 3_934_000
+}

@@ -7,19 +7,19 @@ import cores
 import io
 import random
 import tasks
-import ./settings { Settings }
 import ./field { Field, MissingField }
 import ./keys { Keys }
 import ./lines { block_size, bounds, lists_bounds }
+import ./pieces { Pieces }
 import ./pile { Aside, Pile, PileBuffer, Put }
 import ./plan { PileCount, Plan }
 import ./quotes { Format, Quoting }
 import ./record { Partial, Record }
+import ./settings { Settings }
 import ./shelf { Shelf }
 import ./source { Source }
-import ./word_arrays { word, word_size, words }
 import ./temp
-import ./pieces
+import ./word_arrays { word, word_size, words }
 
 // A number for each pile, with room for any byte as the pile's number.
 type ByPile = [Int; 256]
@@ -121,7 +121,7 @@ fn sort_chunks(ahead: [u8], piles: [Pile], block_bytes: Size, keys: Keys?, setti
     Input.put(0, source)
     size = chunk.bytes.finish(edit input)
 
-    pieces = pieces.Pieces.of(input[..size], settings.format, chunk.quoting)
+    pieces = Pieces.of(input[..size], settings.format, chunk.quoting)
     sorter.find_records(pieces.whole)
     keyless = if keys is some(chooser) { sorter.choose_by_key(pieces.whole, chooser) } else { none }
 

@@ -119,7 +119,7 @@ pub fn Source.each_record<E>(
 
     chunk = @next(ahead, edit buffer)
     size = chunk.bytes.finish(edit buffer)
-    pieces = pieces.Pieces.of(buffer[..size], @format(), chunk.quoting)
+    pieces = Pieces.of(buffer[..size], @format(), chunk.quoting)
     if pieces.carry(edit partial, edit finished, temp_folder) { f(finished.record()) }
     _ = lines.each_span(pieces.whole, @format(), (start, end) => f(:held(pieces.whole[start..end])))
     if size == 0 { return }

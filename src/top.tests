@@ -41,3 +41,7 @@ test "CSV headers are the same just when their values are" (seed: u64) {
     }
   }
 }
+
+test "a plain header's line ending doesn't count, even if its separator is a CR" {
+  expect is_same_header("a\rb\n", "a\rb\r\n", :lines('\r'))
+}

@@ -8,7 +8,7 @@
 // 3. If it can't remove what a killed run left, it works inside that, under the same hidden name.
 // 4. To sync the unfinished folder, it lists all of it at once.
 //
-// Its documentation gives only the first. If a later version differs, nothing is found here. Then
+// Its documentation gives only that name. If a later version differs, nothing is found here. Then
 // saves are slower, an empty folder is refused, and the tests of output_folder.stet fail.
 import file_trees
 import system { Disk, OpenFile }
